@@ -1,0 +1,3 @@
+# Annealer
+
+A worker that runs several glass kilns under one electrical limit. SPEC.md describes it.
