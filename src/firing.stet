@@ -1,0 +1,95 @@
+// One load on its way through its program. A Firing moves a setpoint, a turn at a time, and the
+// kiln wants heat whenever it's below that.
+must only panic explicitly
+
+import ./kiln { Kiln }
+import ./request { Segment }
+import ./units { Rate, Temperature, degree }
+
+// `ahead` is what's left of the program. Once it's empty, the load comes down at its safe rate.
+pub type Firing {
+  pub readonly ahead: List<Segment>,
+  pub readonly safe_cooling: Rate,
+  pub readonly setpoint: Temperature,
+  soaked_seconds: Int = 0,
+}
+
+pub fn Firing.new(take program: List<Segment>, safe_cooling: Rate, start: Temperature) -> Firing {
+  Firing { ahead: program, safe_cooling, setpoint: start }
+}
+
+// The highest setpoint that this load has yet to see, the present one included.
+pub fn Firing.hottest_ahead(self) -> Temperature {
+  claim result >= @setpoint
+  claim every segment in @ahead { result >= segment.to * degree }
+  claim result == @setpoint or any segment in @ahead { result == segment.to * degree }
+
+  var hottest = @setpoint
+  for segment in @ahead { hottest = max(hottest, segment.to * degree) }
+  hottest
+}
+
+// Moves on by one turn. `measured` is none while the thermometer is silent, and then the setpoint
+// can only fall, and a soak doesn't count.
+pub fn Firing.advance(edit self, kiln: Kiln, measured: Temperature?) {
+  // The load is never asked to cool faster than is safe, whatever its program says.
+  claim @setpoint >= old @setpoint - @safe_cooling * kiln.turn_seconds
+  claim @safe_cooling == old @safe_cooling
+
+  // The forecast never rises, so the turns that a load was given at its start are always enough.
+  claim @hottest_ahead() <= (old self).hottest_ahead()
+  claim if measured is none { @setpoint <= old @setpoint }
+
+  segment = @ahead.first() else {
+    lowest = min(@setpoint, kiln.coasting_point(@safe_cooling))
+    @setpoint = max(@setpoint - @safe_cooling * kiln.turn_seconds, lowest)
+    return
+  }
+
+  goal = segment.to * degree
+  if @setpoint > goal {
+    @setpoint = max(@setpoint - min(segment.rate, @safe_cooling) * kiln.turn_seconds, goal)
+    return
+  }
+
+  // A natural cooling to the room's temperature would never quite get there.
+  is_final_ramp = @ahead.size == 1 and segment.soak_minutes == 0
+
+  // The program waits for a kiln that has fallen behind it.
+  temperature = measured else return
+  if temperature < @setpoint - kiln.ripple() { return }
+  if @setpoint < goal {
+    @setpoint = min(@setpoint + min(segment.rate, kiln.heating) * kiln.turn_seconds, goal)
+  } else if temperature <= goal + kiln.ripple() or is_final_ramp {
+    if @soaked_seconds < Int(segment.soak_minutes) * 60 {
+      @soaked_seconds += kiln.turn_seconds
+    } else {
+      @ahead.remove(0)
+      @soaked_seconds = 0
+    }
+  }
+}
+
+// Drops the rest of the program, so that the load comes down from where it is.
+pub fn Firing.bring_down(edit self, temperature: Temperature) {
+  claim @ahead.is_empty() and @safe_cooling == old @safe_cooling
+  claim @setpoint == min(old @setpoint, temperature)
+
+  @ahead.clear()
+  @setpoint = min(@setpoint, temperature)
+}
+
+// Carries on from where the load really is, after a device let it drift. Otherwise it would be
+// rushed back to the setpoint, at full power or with none.
+pub fn Firing.resume_from(edit self, kiln: Kiln, temperature: Temperature) {
+  if (temperature - @setpoint).abs() > kiln.ripple() { @setpoint = temperature }
+}
+
+// Whether the program is over, and the setpoint is so low that the kiln cools safely by itself.
+pub fn Firing.is_down(self, kiln: Kiln) -> Bool {
+  claim if result {
+    kiln.heat_loss * (@setpoint - kiln.room * degree) <= @safe_cooling * 100 * degree
+  }
+
+  @ahead.is_empty() and @setpoint <= kiln.coasting_point(@safe_cooling)
+}
