@@ -1,0 +1,72 @@
+// What the worker tells the studio.
+must only panic explicitly
+
+import ./request { Refusal, Segment }
+import ./units { Temperature, degree }
+
+pub table Alarm      | text: Str {
+  thermometer_failed | "the thermometer gives no usable reading"
+  switch_failed      | "the switch doesn't confirm its orders"
+  cooling_too_fast   | "the load is cooling too quickly"
+  too_hot            | "the kiln is hotter than its program"
+  stalled            | "the kiln isn't reaching its temperature"
+  short_of_power     | "there isn't enough power left for every load"
+}
+
+pub table Wait | text: Str {
+  for_power    | "it could starve another load of heat"
+  for_devices  | "its thermometer or switch hasn't answered"
+  in_line      | "an earlier firing is waiting for power"
+}
+
+pub table Outcome | text: Str {
+  completed       | "finished"
+  cut_short       | "brought down early"
+}
+
+// What happened at one kiln.
+pub type News =
+  | accepted
+  | waiting(Wait)
+  | started(Temperature)
+  | began(Segment)
+  | coming_down(Temperature)
+  | ended(Outcome, Temperature)
+  | dropped
+  | alarm(Alarm)
+  | all_clear(Alarm)
+
+pub type Event = at_kiln(Text, News) | refused(line: Int, Refusal) | stopping
+
+pub fn Event.text(self) -> Text {
+  match self {
+    :at_kiln(name, news) => "{name}: {news.text()}"
+    :refused(line, refusal) => "line {line} refused: {refusal.reason()}"
+    :stopping => "stopping: bringing every load down safely"
+  }
+}
+
+fn News.text(self) -> Text {
+  match self {
+    :accepted => "accepted"
+    :waiting(wait) => "waiting: {wait.text}"
+    :started(temperature) => "started at {celsius(temperature)}"
+    :began(segment) => {
+      soak = if segment.soak_minutes > 0 { ", then soaking {segment.soak_minutes} min" } else { "" }
+      "ramping to {segment.to} C at {segment.rate} C/h{soak}"
+    }
+    :coming_down(temperature) => "coming down from {celsius(temperature)}"
+    :ended(outcome, temperature) => "{outcome.text}, and left to cool from {celsius(temperature)}"
+    :dropped => "dropped without starting"
+    :alarm(alarm) => "ALARM: {alarm.text}"
+    :all_clear(alarm) => "alarm over: {alarm.text}"
+  }
+}
+
+fn celsius(temperature: Temperature) -> Text { "{(temperature + degree / 2).floor_div(degree)} C" }
+
+test celsius {
+  520 * degree - 1    => "520 C"
+  520 * degree + 1799 => "520 C"
+  -3 * degree         => "-3 C"
+}
