@@ -1,0 +1,200 @@
+// One kiln, with its two devices and the load that's in it.
+must only panic explicitly
+
+import ./events { Alarm, News, Outcome, Wait }
+import ./firing { Firing }
+import ./gauge { Gauge }
+import ./health { Health }
+import ./kiln { Kiln, holds }
+import ./request { Request }
+import ./units { Temperature, Turns, cycle }
+import ./watch { Watch }
+
+// After this long without a thermometer, a load's program is given up, and it's brought down.
+const max_blind_seconds = 30 * 60
+
+pub type Load = empty | waiting(Waiting) | running(Running)
+
+// The lowest ticket has waited longest.
+pub data Waiting { request: Request, ticket: Int, reason: Wait? = none }
+
+pub data Running {
+  firing: Firing,
+  watch: Watch,
+  outcome: Outcome = :completed,
+  blind_turns: Int = 0,
+  may_have_drifted: Bool = false,
+}
+
+pub type Station {
+  pub readonly kiln: Kiln,
+  pub readonly gauge: Gauge,
+  pub readonly switch: Health = Health.new(),
+  pub readonly load: Load = :empty,
+  alarms: List<Alarm> = [],
+  news: List<News> = [],
+}
+
+pub fn Station.new(take kiln: Kiln) -> Station {
+  gauge = Gauge.new(kiln)
+  Station { kiln, gauge }
+}
+
+// Returns what has happened here since the last call.
+pub fn Station.take_news(edit self) -> List<News> { replace(edit @news, []) }
+
+// Returns whether the reading was believed.
+pub fn Station.hear_thermometer(edit self, reading: Temperature?) -> Bool {
+  is_believed = @gauge.hear(@kiln, reading)
+  @update_alarms()
+  is_believed
+}
+
+pub fn Station.hear_switch(edit self, went_well: Bool) {
+  @switch.record(went_well)
+  @update_alarms()
+}
+
+pub fn Station.has_working_devices(self) -> Bool {
+  @gauge.health.is_working() and @switch.is_working()
+}
+
+pub fn Station.accept(edit self, take request: Request, ticket: Int) {
+  require @load is :empty
+
+  @load = :waiting(Waiting { request, ticket })
+  @news.push(:accepted)
+}
+
+// Says why the load is still waiting, unless that's been said already.
+pub fn Station.keep_waiting(edit self, reason: Wait) {
+  if edit @load is :waiting(waiting) and waiting.reason != reason {
+    waiting.reason = reason
+    @news.push(:waiting(reason))
+  }
+}
+
+// The firing that a request would become if it started now.
+pub fn Station.firing_for(self, request: Request) -> Firing {
+  Firing.new(request.program, request.safe_cooling, @gauge.temperature)
+}
+
+pub fn Station.start(edit self, take firing: Firing) {
+  @news.push(:started(@gauge.temperature))
+  @news.push(stage(firing))
+  @load = :running(Running { firing, watch: Watch.new(@gauge.temperature) })
+}
+
+// Drops a load that's waiting, and starts bringing down one that's running.
+pub fn Station.stop(edit self) {
+  claim @is_winding_down()
+  claim (@load is :running(_)) == ((old self).load is :running(_))
+
+  match edit @load {
+    :empty => {}
+    :waiting(_) => {
+      @load = :empty
+      @news.push(:dropped)
+    }
+    :running(running) => if not running.firing.ahead.is_empty() {
+      running.firing.bring_down(@gauge.temperature)
+      running.outcome = :cut_short
+      @news.push(stage(running.firing))
+    }
+  }
+}
+
+// Whether nothing is left to do here, apart from bringing a load down.
+pub spec fn Station.is_winding_down(self) -> Bool {
+  match @load {
+    :empty => true
+    :waiting(_) => false
+    :running(running) => running.firing.ahead.is_empty()
+  }
+}
+
+pub fn Station.end_turn(edit self, was_heated: Bool) {
+  @gauge.end_turn(@kiln, was_heated)
+  if edit @load is :running(running) {
+    segments_ahead = running.firing.ahead.size
+    running.advance(@kiln, @gauge, @switch)
+    if running.firing.ahead.size != segments_ahead { @news.push(stage(running.firing)) }
+    if running.is_over(@kiln, @gauge, @switch) {
+      @news.push(:ended(running.outcome, @gauge.temperature))
+      @load = :empty
+    }
+  }
+
+  @update_alarms()
+}
+
+fn Running.advance(edit self, kiln: Kiln, gauge: Gauge, switch: Health) {
+  if not gauge.health.is_working() or not switch.is_working() {
+    @may_have_drifted = true
+  } else if @may_have_drifted {
+    @may_have_drifted = false
+    @firing.resume_from(kiln, gauge.temperature)
+    @watch = Watch.new(gauge.temperature)
+  }
+
+  if gauge.health.is_working() { @blind_turns = 0 } else { @blind_turns += 1 }
+  if @blind_turns >= max_blind_seconds / kiln.turn_seconds and not @firing.ahead.is_empty() {
+    @firing.bring_down(gauge.temperature)
+    @outcome = :cut_short
+  }
+
+  @firing.advance(kiln, gauge.measured())
+  @watch.observe(kiln, @firing.safe_cooling, @firing.setpoint, gauge.temperature)
+}
+
+fn Running.is_over(self, kiln: Kiln, gauge: Gauge, switch: Health) -> Bool {
+  // A heater that's stuck on keeps its load hot, and that load will still have to be brought down.
+  is_held_hot = not switch.is_working()
+    and gauge.measured() is some(temperature)
+    and temperature > kiln.coasting_point(@firing.safe_cooling)
+
+  @firing.is_down(kiln) and not is_held_hot
+}
+
+fn stage(firing: Firing) -> News {
+  if firing.ahead.first() is some(segment) {
+    :began(segment)
+  } else {
+    :coming_down(firing.setpoint)
+  }
+}
+
+pub fn Station.is_below_setpoint(self) -> Bool {
+  @load is :running(running) and @gauge.temperature < running.firing.setpoint
+}
+
+pub fn Station.overcooling(self) -> Size {
+  if @load is :running(running) { running.watch.overcooling } else { 0 }
+}
+
+// The forecast: enough turns to hold the load at the hottest point that's still ahead of it. It
+// doesn't say when, since a ramp may run late, and a stop may start every load cooling at once.
+pub fn forecast(kiln: Kiln, firing: Firing) -> Turns {
+  claim result == cycle or holds(kiln, firing.hottest_ahead(), result)
+
+  // A kiln can be found hotter than its heater could keep it, and then a whole cycle has to do.
+  min(kiln.turns_to_hold(firing.hottest_ahead()), cycle)
+}
+
+// Reports each alarm once as it begins, and once as it ends.
+fn Station.update_alarms(edit self) {
+  var alarms = List<Alarm>()
+  if @gauge.health.has_failed() { alarms.push(:thermometer_failed) }
+  if @switch.has_failed() { alarms.push(:switch_failed) }
+  if @load is :running(running) { alarms.append(running.watch.alarms(@kiln)) }
+
+  for alarm in @alarms {
+    if not alarms.has(alarm) { @news.push(:all_clear(alarm)) }
+  }
+
+  for alarm in alarms {
+    if not @alarms.has(alarm) { @news.push(:alarm(alarm)) }
+  }
+
+  @alarms = alarms
+}

@@ -1,0 +1,86 @@
+import ./request { Segment }
+import ./samples { sample_kiln }
+import ./units { degree }
+
+const soak = Segment { rate: 100, to: 520, soak_minutes: 60 }
+const soaking = Request { kiln: "a", safe_cooling: 66, program: [soak] }
+
+// Has working devices, and has just started an hour's soak at 520 degrees.
+fn soaking_station() -> Station {
+  var station = Station.new(sample_kiln())
+  station.hear_switch(true)
+  for _ in 0..2 { _ = station.hear_thermometer(520 * degree) }
+  station.start(station.firing_for(soaking))
+  expect station.take_news() == [:started(520 * degree), :began(soak)]
+  station
+}
+
+// Lets time pass in a kiln that follows the model, and is heated whenever it's below its setpoint.
+fn Station.run(edit self, minutes: Int, is_blind: Bool = false) {
+  for _ in 0..minutes * 6 {
+    is_heated = @is_below_setpoint()
+    _ = @hear_thermometer(
+      if is_blind { none } else { @kiln.predict(@gauge.temperature, is_heated) }
+    )
+    @end_turn(is_heated)
+  }
+}
+
+fn Station.setpoint(self) -> Temperature {
+  :running(running) = @load else panic("the load is running")
+  running.firing.setpoint
+}
+
+test "a load is done once its kiln cools safely by itself" {
+  var station = soaking_station()
+  station.run(330)
+  expect station.take_news() == [:coming_down(520 * degree)]
+  station.run(5)
+  expect station.take_news() is [:ended(:completed, temperature)] and temperature < 222 * degree
+  expect station.load is :empty
+}
+
+test "a reason for waiting is given once, and a stop drops the request" {
+  var station = Station.new(sample_kiln())
+  station.accept(soaking, 1)
+  for _ in 0..3 { station.keep_waiting(:for_power) }
+  station.stop()
+  expect station.take_news() == [:accepted, :waiting(:for_power), :dropped]
+}
+
+test "a load is held through a short loss of its thermometer, and then carries on" {
+  var station = soaking_station()
+  station.run(25, is_blind: true)
+  station.run(55)
+  expect station.take_news() == [:alarm(:thermometer_failed), :all_clear(:thermometer_failed)]
+  expect station.setpoint() == 520 * degree
+}
+
+test "a load is brought down after half an hour without its thermometer" {
+  var station = soaking_station()
+  station.run(310, is_blind: true)
+  expect station.take_news()
+    is [:alarm(:thermometer_failed), :coming_down(_), :ended(:cut_short, _)]
+}
+
+test "a load that a stuck heater kept hot is still brought down" {
+  var station = soaking_station()
+  station.stop()
+  for _ in 0..6 * 600 {
+    station.hear_switch(false)
+    _ = station.hear_thermometer(700 * degree)
+    station.end_turn(was_heated: true)
+  }
+
+  expect station.take_news().has(:alarm(:too_hot))
+  station.hear_switch(true)
+  station.run(60)
+  expect (station.setpoint() - 634 * degree).abs() < degree
+}
+
+test "the forecast is for the hottest point ahead" {
+  kiln = sample_kiln()
+  expect forecast(kiln, Firing.new([soak], 66, 20 * degree)) == 14
+  expect forecast(kiln, Firing.new([soak], 66, 820 * degree)) == 22
+  expect forecast(kiln, Firing.new([], 66, 2000 * degree)) == cycle
+}
