@@ -10,7 +10,6 @@ pub table Alarm      | text: Str {
   cooling_too_fast   | "the load is cooling too quickly"
   too_hot            | "the kiln is hotter than its program"
   stalled            | "the kiln isn't reaching its temperature"
-  short_of_power     | "there isn't enough power left for every load"
 }
 
 pub table Wait | text: Str {
@@ -36,12 +35,18 @@ pub type News =
   | alarm(Alarm)
   | all_clear(Alarm)
 
-pub type Event = at_kiln(Text, News) | refused(line: Int, Refusal) | stopping
+pub type Event =
+  | at_kiln(Text, News)
+  | refused(line: Int, Refusal)
+  | short_of_power(is_short: Bool)
+  | stopping
 
 pub fn Event.text(self) -> Text {
   match self {
     :at_kiln(name, news) => "{name}: {news.text()}"
     :refused(line, refusal) => "line {line} refused: {refusal.reason()}"
+    :short_of_power(true) => "ALARM: there isn't enough power for every load"
+    :short_of_power(false) => "alarm over: there isn't enough power for every load"
     :stopping => "stopping: bringing every load down safely"
   }
 }

@@ -22,6 +22,12 @@ pub spec fn booked_watts(bookings: [Booking], slot: Slot) -> Int {
   bookings.sum(booking => if booking.slots[slot] { booking.watts } else { 0 })
 }
 
+pub fn Rota.empty(limit: Watts) -> Rota { Rota { limit, bookings: [] } }
+
+pub fn Rota.is_booked(self, kiln: Size, slot: Slot) -> Bool {
+  @bookings.get(kiln) is some(booking) and booking.slots[slot]
+}
+
 // Books every need, or returns none if it finds no way to. It places the largest heaters first,
 // each in the emptiest slots. That can miss a tight fit, and then a firing waits longer than it had
 // to.

@@ -1,0 +1,240 @@
+// All of the worker's state and decisions. It reaches no device and reads no clock: the worker's
+// tasks tell it what happened, and ask it what to do. A kiln is named by its position.
+must only panic explicitly
+
+import ./events { Event, Wait }
+import ./kiln { Kiln }
+import ./panel { Order, Panel, Report }
+import ./request { Refusal }
+import ./rota { Need, Rota, Slot }
+import ./sharing { Bid }
+import ./station { Station, forecast }
+import ./units { Temperature, Watts, cycle }
+
+pub type Studio {
+  stations: List<Station>,
+  panel: Panel,
+  rota: Rota,
+  slot: Slot = 0,
+  turn: Int = 0,
+  last_turns: Map<Size, Int> = Map(),  // the latest turn that each kiln was given
+  tickets_given: Int = 0,
+  is_short_of_power: Bool = false,
+  is_stopping: Bool = false,
+  expects_requests: Bool = true,
+  events: List<Event> = [],
+} where stations.size == panel.heaters.size
+
+pub fn Studio.new(limit: Watts, kilns: [Kiln], last_order: Int) -> Studio {
+  Studio {
+    stations: kilns.map(kiln => Station.new(kiln)),
+    panel: Panel.new(limit, kilns.map(kiln => kiln.watts), last_order),
+    rota: Rota.empty(limit),
+  }
+}
+
+// Takes one line of input. An accepted firing starts at a later turn, as soon as that's safe.
+pub fn Studio.submit(edit self, line_number: Int, line: [u8]) {
+  @accept(line) catch refusal { @refuse(line_number, refusal) }
+}
+
+pub fn Studio.refuse(edit self, line_number: Int, take refusal: Refusal) {
+  @events.push(:refused(line_number, refusal))
+}
+
+fn Studio.accept(edit self, line: [u8]) {
+  if @is_stopping { fail Refusal.stopping }
+  asked = request.parse(line)
+  kiln = @stations.find_where(station => station.kiln.name == asked.kiln)
+    else fail Refusal.no_such_kiln(asked.kiln)
+  if @stations[kiln].load is not :empty { fail Refusal.kiln_in_use(asked.kiln) }
+  asked.check(@stations[kiln].kiln)
+
+  @tickets_given += 1
+  @stations[kiln].accept(asked, @tickets_given)
+  @collect_news(kiln)
+}
+
+// No more requests will come. Those that were accepted still run.
+pub fn Studio.end_requests(edit self) { @expects_requests = false }
+
+pub fn Studio.stop(edit self) {
+  if not @is_stopping { @events.push(:stopping) }
+  for kiln in 0..@stations.size {
+    @stations[kiln].stop()
+    @collect_news(kiln)
+  }
+
+  @is_stopping = true
+}
+
+// Whether every load is down, and there'll be no more.
+pub fn Studio.is_finished(self) -> Bool {
+  (@is_stopping or not @expects_requests) and @stations.all(station => station.load is :empty)
+}
+
+// The names of the kilns whose heaters count as on.
+pub fn Studio.heaters_on(self) -> List<Text> {
+  var names = List<Text>()
+  for kiln, station in @stations {
+    if @panel.counts_as_on(kiln) { names.push(station.kiln.name) }
+  }
+
+  names
+}
+
+// Returns false if the thermometer should be tried again.
+pub fn Studio.hear_thermometer(edit self, kiln: Size, reading: Temperature?) -> Bool {
+  require kiln < @stations.size
+
+  is_believed = @stations[kiln].hear_thermometer(reading)
+  @collect_news(kiln)
+  is_believed
+}
+
+// Whether this kiln has the turn, and the heaters before it have made way.
+pub fn Studio.may_heat(self, kiln: Size) -> Bool {
+  require kiln < @stations.size
+
+  @has_turn(kiln) and @panel.has_room_for(kiln)
+}
+
+fn Studio.has_turn(self, kiln: Size) -> Bool { @last_turns.get(kiln) == @turn }
+
+// The order to send to this kiln's switch now.
+pub fn Studio.next_order(edit self, kiln: Size) -> Order {
+  require kiln < @stations.size
+
+  @panel.order(kiln, @has_turn(kiln))
+}
+
+// Takes in the switch's answer to an order, if it gave one. Returns false if it should be tried
+// again.
+pub fn Studio.hear_switch(edit self, kiln: Size, order: Order, answer: Report?) -> Bool {
+  require kiln < @stations.size
+
+  if answer is some(report) { @panel.hear(kiln, report) }
+
+  // A switch that says it stayed off, as one may with its door open, can still be relied on.
+  went_well =
+    answer is some(report) and report.number == order.number and (order.is_on or not report.is_on)
+
+  @stations[kiln].hear_switch(went_well)
+  @collect_news(kiln)
+  went_well
+}
+
+// Ends one turn and begins the next.
+pub fn Studio.take_turn(edit self) {
+  for kiln in 0..@stations.size { @stations[kiln].end_turn(@panel.counts_as_on(kiln)) }
+  @start_waiting_loads()
+  for kiln in 0..@stations.size { @collect_news(kiln) }
+  @mend_rota()
+
+  @turn += 1
+  @slot = rota.next_slot(@slot)
+  for kiln, is_heated in sharing.share(@panel.limit, @bids()) {
+    if is_heated { @last_turns[kiln] = @turn }
+  }
+}
+
+// Loads start in the order that they were asked for, so small ones can't hold a large one back
+// forever. One that's only waiting for its own devices keeps nobody waiting.
+fn Studio.start_waiting_loads(edit self) {
+  var line = List<(Int, Size)>()
+  for kiln, station in @stations {
+    if station.load is :waiting(waiting) { line.push((waiting.ticket, kiln)) }
+  }
+
+  var is_line_held = false
+  for (_, kiln) in line.sorted() {
+    if not @stations[kiln].has_working_devices() {
+      @stations[kiln].keep_waiting(:for_devices)
+    } else if is_line_held {
+      @stations[kiln].keep_waiting(:in_line)
+    } else if not @try_to_start(kiln) {
+      @stations[kiln].keep_waiting(:for_power)
+      is_line_held = true
+    }
+  }
+}
+
+// Starts this kiln's load if there's a rota that has room for it beside all the others.
+fn Studio.try_to_start(edit self, kiln: Size) -> Bool {
+  require kiln < @stations.size
+
+  :waiting(waiting) = @stations[kiln].load else return false
+  firing = @stations[kiln].firing_for(waiting.request)
+  var needs = @needs()
+  needs[kiln].turns = forecast(@stations[kiln].kiln, firing)
+  @rota = rota.plan(@panel.limit, needs) else return false
+  @stations[kiln].start(firing)
+  true
+}
+
+// Needs only grow when a device fails. If no rota then meets them, nobody's booking can be honored,
+// and power goes to the loads that are in most danger.
+fn Studio.mend_rota(edit self) {
+  needs = @needs()
+  if not @rota.covers(needs) and rota.plan(@panel.limit, needs) is some(mended) { @rota = mended }
+
+  is_short = not @rota.covers(needs) and @stations.any(station => station.load is :running(_))
+  if is_short != @is_short_of_power { @events.push(:short_of_power(is_short)) }
+  @is_short_of_power = is_short
+}
+
+fn Studio.needs(self) -> List<Need> { List.filled_by(@stations.size, kiln => @need(kiln)) }
+
+fn Studio.need(self, kiln: Size) -> Need {
+  require kiln < @stations.size
+
+  station = @stations[kiln]
+  turns = if @is_stuck(kiln) {
+    cycle
+  } else if station.load is :running(running) {
+    forecast(station.kiln, running.firing)
+  } else {
+    0
+  }
+
+  Need { watts: station.kiln.watts, turns }
+}
+
+fn Studio.is_stuck(self, kiln: Size) -> Bool {
+  require kiln < @stations.size
+
+  @panel.counts_as_on(kiln) and not @stations[kiln].switch.is_working()
+}
+
+fn Studio.bids(self) -> List<Bid> {
+  List.filled_by(@stations.size, kiln => {
+    station = @stations[kiln]
+
+    // Ordering a failed switch on would tie up its power for as long as it stayed silent. But if
+    // that's happened already, the order costs nothing, and it may be only the answers that are
+    // lost.
+    can_be_heated = station.switch.is_working() or @is_stuck(kiln)
+
+    Bid {
+      watts: station.kiln.watts,
+      wants_heat: can_be_heated and station.is_below_setpoint(),
+      is_booked: not @is_short_of_power and @rota.is_booked(kiln, @slot),
+      is_stuck: @is_stuck(kiln),
+      overcooling: station.overcooling(),
+      last_turn: @last_turns.get(kiln) else 0,
+    }
+  })
+}
+
+fn Studio.collect_news(edit self, kiln: Size) {
+  require kiln < @stations.size
+
+  for news in @stations[kiln].take_news() {
+    @events.push(:at_kiln(@stations[kiln].kiln.name, news))
+  }
+}
+
+pub fn Studio.has_events(self) -> Bool { not @events.is_empty() }
+
+// Returns what has happened since the last call.
+pub fn Studio.take_events(edit self) -> List<Event> { replace(edit @events, []) }

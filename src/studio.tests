@@ -1,0 +1,139 @@
+// These tests take the studio's decisions one at a time.
+import ./samples { request_line, sample_kiln }
+import ./units { Celsius, degree }
+
+// Has three kilns, and power for one at a time. No device has answered yet.
+fn new_studio() -> Studio {
+  Studio.new(10_000, [sample_kiln("a"), sample_kiln("b"), sample_kiln("c")], 0)
+}
+
+// Has a kiln's switch obey its next order, and returns whether that was "on".
+fn Studio.obey(edit self, kiln: Size) -> Bool {
+  order = @next_order(kiln)
+  expect @hear_switch(kiln, order, Report { number: order.number, is_on: order.is_on })
+  order.is_on
+}
+
+fn Studio.read(edit self, kiln: Size, celsius: Celsius) {
+  for _ in 0..2 { _ = @hear_thermometer(kiln, celsius * degree) }
+}
+
+fn ready_studio() -> Studio {
+  var studio = new_studio()
+  for kiln in 0..3 {
+    _ = studio.obey(kiln)
+    studio.read(kiln, 20)
+  }
+
+  studio
+}
+
+// Asks for a firing. A peak of 520 degrees needs 14 of the 50 turns, and one of 1,020 needs 28.
+fn Studio.ask(edit self, name: Str, peak: Celsius) {
+  @submit(1, request_line(name, 60, [(600, peak, 60)]))
+}
+
+// The lines that the studio has for its user, apart from routine ones.
+fn Studio.lines(edit self) -> List<Text> {
+  @take_events().filter(event => event is not :at_kiln(_, :accepted | :began(_))).map(e => e.text())
+}
+
+const starves = "waiting: it could starve another load of heat"
+
+test "a request that can't run is refused" {
+  var studio = ready_studio()
+  for name in ["a", "a", "z"] { studio.ask(name, 520) }
+  studio.ask("b", 1900)
+  expect studio.lines() == [
+    "line 1 refused: a already has a firing",
+    `line 1 refused: there's no kiln named "z"`,
+    "line 1 refused: segment 1 is hotter than the kiln can be sure to hold",
+  ]
+}
+
+test "a firing waits for a clash that's hours away, and later ones wait behind it" {
+  var studio = ready_studio()
+  studio.ask("c", 1020)
+  studio.ask("b", 1020)
+  studio.ask("a", 520)
+  studio.take_turn()
+  expect studio.lines()
+    == ["a: waiting: an earlier firing is waiting for power", "b: {starves}", "c: started at 20 C"]
+}
+
+test "a firing waits for its own devices, and holds nobody up" {
+  var studio = new_studio()
+  for kiln in 0..3 { _ = studio.obey(kiln) }
+  studio.read(1, 20)
+  for name in ["a", "b"] { studio.ask(name, 520) }
+  studio.take_turn()
+  expect studio.lines()
+    == ["a: waiting: its thermometer or switch hasn't answered", "b: started at 20 C"]
+}
+
+test "a firing waits while a heater that may be on leaves it no power" {
+  var studio = new_studio()
+  for kiln in 0..2 { _ = studio.obey(kiln) }
+  studio.read(0, 20)
+  studio.ask("a", 520)
+  studio.take_turn()
+  expect studio.lines() == ["a: {starves}"]
+
+  _ = studio.obey(2)
+  studio.take_turn()
+  expect studio.lines() == ["a: started at 20 C"]
+}
+
+test "kilns that all want heat take turns" {
+  var studio = ready_studio(), turns = [0; 3]
+  for name in ["a", "b", "c"] { studio.ask(name, 520) }
+  studio.take_turn()
+  for _ in 0..cycle {
+    studio.take_turn()
+    for kiln in 0..3 { _ = studio.obey(kiln) }
+    for kiln in 0..3 {
+      if studio.obey(kiln) { turns[kiln] += 1 }
+      studio.read(kiln, 20)
+    }
+
+    expect studio.heaters_on().size == 1
+  }
+
+  expect turns.all(count => count >= 14)
+}
+
+test "a switch that won't go off keeps its power, and raises alarms" {
+  var studio = ready_studio()
+  studio.ask("a", 520)
+  studio.take_turn()
+  for _ in 0..3 {
+    order = studio.next_order(1)
+    expect not studio.hear_switch(1, order, Report { number: order.number, is_on: true })
+  }
+
+  studio.take_turn()
+  expect not studio.obey(0) and studio.heaters_on() == ["b"]
+  expect studio.lines() == [
+    "a: started at 20 C",
+    "b: ALARM: the switch doesn't confirm its orders",
+    "ALARM: there isn't enough power for every load",
+  ]
+
+  _ = studio.obey(1)
+  studio.take_turn()
+  expect studio.obey(0) and studio.lines().size == 2
+}
+
+test "after a stop, nothing starts" {
+  var studio = ready_studio()
+  studio.ask("a", 520)
+  studio.stop()
+  studio.ask("b", 520)
+  studio.take_turn()
+  expect studio.is_finished()
+  expect studio.lines() == [
+    "stopping: bringing every load down safely",
+    "a: dropped without starting",
+    "line 1 refused: the worker is stopping",
+  ]
+}
