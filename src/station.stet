@@ -143,8 +143,9 @@ fn Running.advance(edit self, kiln: Kiln, gauge: Gauge, switch: Health) {
     @outcome = :cut_short
   }
 
-  @firing.advance(kiln, gauge.measured())
+  // The kiln is judged by the setpoint that it was given, and not by the next one.
   @watch.observe(kiln, @firing.safe_cooling, @firing.setpoint, gauge.temperature)
+  @firing.advance(kiln, gauge.measured())
 }
 
 fn Running.is_over(self, kiln: Kiln, gauge: Gauge, switch: Health) -> Bool {

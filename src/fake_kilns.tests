@@ -1,0 +1,84 @@
+// Kilns for the tests to fire. Their physics is worked out here, without the worker's model, and
+// the limit is checked at every flick of a switch.
+import sim
+import ./devices { Devices }
+import ./kiln { Kiln }
+import ./panel { Order, Report }
+import ./units { Temperature, degree }
+
+pub type Fault = working | silent | mute | welded
+
+pub data FakeKiln {
+  kiln: Kiln,
+  celsius: F64 = 20.0,
+  is_on: Bool = false,
+  last_order: Int = 0,
+  true_loss: F64 = 1.0,  // its heat loss, as a multiple of what the worker was told
+  thermometer: Fault = :working,
+  switch: Fault = :working,  // A silent one gets no orders. A mute one obeys, but doesn't answer.
+
+  // What the glass went through.
+  safe_cooling: F64 = 60.0,
+  peak: F64 = 20.0,
+  safe_floor: F64 = 20.0,
+  worst_overcooling: F64 = 0.0,  // degrees lost in any stretch of time, beyond the safe rate's
+}
+
+fn FakeKiln.pass(edit self, hours: F64) {
+  loss = F64(@kiln.heat_loss) / 100.0 * @true_loss
+  resting = F64(@kiln.room) + if @is_on { F64(@kiln.heating) / loss } else { 0.0 }
+  @celsius = resting + (@celsius - resting) * (-loss * hours).exp()
+
+  @peak = max(@peak, @celsius)
+  @safe_floor = max(@safe_floor - @safe_cooling * hours, @celsius)
+  @worst_overcooling = max(@worst_overcooling, @safe_floor - @celsius)
+}
+
+pub shared type FakeKilns {
+  pub limit: Int,
+  pub kilns: List<FakeKiln>,
+  pub most_on_at_once: Int = 0,
+  updated: MonotonicTime? = none,
+}
+
+pub fn FakeKilns.new(limit: Int, kilns: [Kiln]) -> FakeKilns {
+  FakeKilns { limit, kilns: kilns.map(kiln => FakeKiln { kiln }) }
+}
+
+// Brings the temperatures up to the present.
+pub fn FakeKilns.catch_up(edit self) {
+  now = Clock.monotonic()
+  hours = (now - (@updated else now)).float_seconds() / 3600.0
+  for edit fake in @kilns { fake.pass(hours) }
+  @updated = now
+}
+
+pub FakeKilns is Devices {
+  fn read_thermometer(edit self, kiln: Size) -> Devices.read_thermometer {
+    @catch_up()
+    if @kilns[kiln].thermometer is not :working {
+      Sim.delay(60_000)
+      return :no_answer
+    }
+
+    // It reads to a quarter of a degree.
+    quarters = (@kilns[kiln].celsius * 4.0).round().to_int() else panic("a kiln's heat is finite")
+    if Temperature.of(quarters * degree / 4) is some(value) { :reading(value) } else { :no_answer }
+  }
+
+  fn set_switch(edit self, kiln: Size, order: Order) -> Devices.set_switch {
+    @catch_up()
+    edit fake = @kilns[kiln]
+    if fake.switch is not :silent and order.number > fake.last_order {
+      fake.last_order = order.number
+      fake.is_on = order.is_on or (fake.is_on and fake.switch is :welded)
+    }
+
+    if fake.switch is :silent | :mute { Sim.delay(60_000) }
+    report = Report { number: fake.last_order, is_on: fake.is_on }
+
+    expect @kilns.sum(other => if other.is_on { other.kiln.watts } else { 0 }) <= @limit
+    @most_on_at_once = max(@most_on_at_once, @kilns.count(other => other.is_on))
+    :reported(report)
+  }
+}

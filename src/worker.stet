@@ -1,0 +1,167 @@
+// The tasks that run a studio. Each device has its own, so a silent one delays no other, and so do
+// the turns, the requests, the signals and the output. They share only the Studio.
+import io
+import sockets
+import streams
+import tasks
+import ./devices { Devices }
+import ./kiln { Kiln }
+import ./studio { Studio }
+import ./units { Watts }
+
+const retry_pause = 500ms
+
+// How long to keep trying a switch that won't confirm "off", once there's nothing else to do.
+const last_switch_patience = 10m
+
+// Running out of memory would end the worker with its heaters on.
+const max_line_bytes = 1 << 20
+
+shared port Control = Studio {
+  submit,
+  refuse,
+  end_requests,
+  stop,
+  is_finished,
+  heaters_on,
+  hear_thermometer,
+  may_heat,
+  next_order,
+  hear_switch,
+  take_turn,
+  has_events,
+  take_events,
+}
+
+const power_changed = tasks.Notify.new()
+const events_changed = tasks.Notify.new()
+
+pub data Ending { heaters_on: List<Text>, was_output_lost: Bool }
+
+// Returns once every load is down, and no more can come.
+pub fn run(limit: Watts, kilns: [Kiln], turn: Duration) -> Ending {
+  // Starting from the time puts this run's order numbers above an earlier run's.
+  with Control = Studio.new(limit, kilns, last_order: Clock.now().ms()) {
+    sockets.receive_signals([:int, :term, :hup, :quit], signals => {
+      was_printed = tasks.cancel_when(print_events, () => run_kilns(kilns.size, turn, signals))
+      Ending { heaters_on: Control.heaters_on(), was_output_lost: not was_printed }
+    })
+  }
+}
+
+fn run_kilns(kiln_count: Size, turn: Duration, signals: sockets.SignalQueue) {
+  tasks.cancel_when(
+    () => take_turns(turn),
+    () => {
+      _ = tasks.all(
+        () => tasks.each_index(kiln_count, kiln => tend_switch(kiln, turn)),
+        () => tasks.each_index(kiln_count, kiln => tend_thermometer(kiln, turn)),
+        () => stop_at_signal(signals),
+        read_requests,
+      )
+    },
+  )
+}
+
+// Programs count turns and not the clock, so a busy machine can slow a ramp but never hurry it.
+fn take_turns(turn: Duration) {
+  while tasks.sleep(turn) is :woke {
+    Control.take_turn()
+    announce_power()
+    if Control.is_finished() { break }
+  }
+
+  _ = power_changed.wait_until(last_switch_patience, () => Control.heaters_on().is_empty())
+}
+
+// Sends an order whenever it changes, and repeats it once a turn to check on the switch.
+fn tend_switch(kiln: Size, turn: Duration) {
+  while not tasks.is_canceled() {
+    order = Control.next_order(kiln)
+    answer = if Devices.set_switch(kiln, order) is :reported(report) { some(report) } else { none }
+    if tasks.is_canceled() { return }
+
+    went_well = Control.hear_switch(kiln, order, answer)
+    announce_power()
+    if went_well {
+      _ = power_changed.wait_until(turn, () => Control.may_heat(kiln) != order.is_on)
+    } else {
+      _ = tasks.sleep(retry_pause)
+    }
+  }
+}
+
+// Reads twice a turn, so that each turn has a fresh reading.
+fn tend_thermometer(kiln: Size, turn: Duration) {
+  while not tasks.is_canceled() {
+    reading = if Devices.read_thermometer(kiln) is :reading(value) { some(value) } else { none }
+    if tasks.is_canceled() { return }
+
+    is_believed = Control.hear_thermometer(kiln, reading)
+    announce_events()
+    _ = tasks.sleep(if is_believed { turn / 2 } else { retry_pause })
+  }
+}
+
+// A second signal changes nothing, since giving up halfway down would crack the glass.
+fn stop_at_signal(signals: sockets.SignalQueue) {
+  while signals.next() is not none {
+    Control.stop()
+    announce_events()
+  }
+}
+
+fn read_requests() {
+  var input = io.stdin(), lines = streams.LineReader.new(max_line_bytes)
+
+  // Waiting for the output keeps a flood of requests from piling up answers.
+  while tasks.yield_now() and events_changed.wait_until(forever, () => not Control.has_events()) {
+    has_line = lines.next(() => input.next()) catch e {
+      if tasks.is_canceled() { return }
+      match e {
+        streams.LineTooLong(_) => {
+          Control.refuse(lines.number, :unreadable("it's over {max_line_bytes} bytes"))
+          announce_events()
+          continue
+        }
+        io.Error(error) => {
+          Control.refuse(lines.number + 1, :unreadable("{error}"))
+          false
+        }
+      }
+    }
+
+    if not has_line { break }
+    if not lines.line().trim().is_empty() { Control.submit(lines.number, lines.line()) }
+    announce_events()
+  }
+
+  Control.end_requests()
+  announce_events()
+}
+
+// Prints until it's canceled, and returns whether everything got out. The kilns carry on even if
+// nobody is reading.
+fn print_events() -> Bool {
+  var was_printed = true
+  loop {
+    _ = events_changed.wait_until(forever, () => Control.has_events())
+    if not Control.has_events() { return was_printed }
+
+    now = Moment.from_seconds(Clock.now().seconds())
+    text = Control.take_events().map(event => "{now} {event.text()}\n").join("")
+    events_changed.wake_all()
+
+    // As a cleanup, the last lines still get out after the cancel.
+    as_cleanup(() => io.write_stdout(text) catch _ { was_printed = false })
+  }
+}
+
+fn announce_power() {
+  power_changed.wake_all()
+  announce_events()
+}
+
+fn announce_events() {
+  if Control.has_events() { events_changed.wake_all() }
+}
