@@ -61,6 +61,8 @@ pub FakeKilns is Devices {
       return :no_answer
     }
 
+    if sim.should_fail("garbled reading") { return :no_answer }
+
     // It reads to a quarter of a degree.
     quarters = (@kilns[kiln].celsius * 4.0).round().to_int() else panic("a kiln's heat is finite")
     if Temperature.of(quarters * degree / 4) is some(value) { :reading(value) } else { :no_answer }
@@ -79,6 +81,6 @@ pub FakeKilns is Devices {
 
     expect @kilns.sum(other => if other.is_on { other.kiln.watts } else { 0 }) <= @limit
     @most_on_at_once = max(@most_on_at_once, @kilns.count(other => other.is_on))
-    :reported(report)
+    if sim.should_fail("garbled report") { :no_answer } else { :reported(report) }
   }
 }

@@ -2,7 +2,7 @@
 import sim
 import sockets { FakeSignals }
 import system { FakeStdin, FakeStdout }
-import ./fake_kilns { FakeKilns }
+import ./fake_kilns { FakeKilns, Fault }
 import ./samples { request_line, sample_kiln }
 import ./units { Celsius }
 
@@ -22,8 +22,8 @@ fn ask(name: Str, peak: Celsius, after: Duration = 0s) {
 }
 
 // Runs the worker to a clean end, and then leaves the kilns to cool.
-fn fire() {
-  expect run(limit, trio, 10s) == Ending { heaters_on: [], was_output_lost: false }
+fn fire(kilns: [Kiln] = trio) {
+  expect run(limit, kilns, 10s) == Ending { heaters_on: [], was_output_lost: false }
   expect Devices.kilns.all(fake => not fake.is_on)
   for _ in 0..30 {
     _ = tasks.sleep(10m)
@@ -90,4 +90,146 @@ test "bad lines are refused, and the rest still run" {
   expect output().contains("line 3 refused: it's over 1048576 bytes")
   expect output().contains("line 5 refused: a already has a firing")
   expect output().contains("a: finished")
+}
+
+// Runs the worker while `trouble` happens to its kilns.
+fn fire_during(trouble: concurrent fn()) { _ = tasks.all(() => fire(), trouble) }
+
+fn sleep(time: Duration) { _ = tasks.sleep(time) }
+
+// Breaks a switch at a moment when its heater is on, or off.
+fn break_switch(kiln: Size, fault: Fault, while_on: Bool) {
+  while Devices.kilns[kiln].is_on != while_on { sleep(1s) }
+  Devices.kilns[kiln].switch = fault
+}
+
+test "a load anneals on the model's estimate while its thermometer is silent" {
+  for name in ["a", "b"] { ask(name, 520) }
+  fire_during(() => {
+    while not output().contains("a: ramping to 490") { sleep(1m) }
+    Devices.kilns[0].thermometer = :silent
+  })
+
+  expect output().contains("a: ALARM: the thermometer") and output().contains("a: brought down")
+  expect output().contains("b: finished") and output().count("ALARM") == 1
+  expect cooled_safely(0) and cooled_safely(1)
+}
+
+test "a heater whose switch fails keeps its power until it's confirmed off" {
+  for name in ["a", "b", "c"] { ask(name, 520) }
+  fault = each(Fault.silent, :mute, :welded)
+  fire_during(() => {
+    sleep(4h)
+    break_switch(0, fault, while_on: true)
+    sleep(20m)
+    Devices.kilns[0].switch = :working
+  })
+
+  // b can't be on beside a, so nothing could have kept it from cooling. But c can.
+  expect output().contains("a: ALARM: the switch")
+    and output().contains("ALARM: there isn't enough")
+  expect output().contains("a: alarm over: the switch") and output().count(": finished") == 3
+  expect cooled_safely(0) and cooled_safely(2) and peaked_at(2, 520.0)
+}
+
+test "a switch that's silent but known to be off takes no power from the others" {
+  ask("a", 520)
+  fire_during(() => {
+    sleep(1h)
+    break_switch(1, :silent, while_on: false)
+  })
+
+  expect output().contains("b: ALARM: the switch") and output().count("ALARM") == 1
+  expect output().contains("a: finished") and cooled_safely(0)
+}
+
+test "the worker names a heater that it couldn't confirm off" {
+  Devices.kilns[2].switch = :silent
+  ask("a", 100)
+  expect run(limit, trio, 10s).heaters_on == ["c"] and output().contains("a: finished")
+}
+
+test "a stop ends even if a hot kiln's devices never come back" {
+  ask("a", 520)
+  Signals.after(2h, :term)
+  (ending, _) = tasks.all(
+    () => run(limit, trio, 10s),
+    () => {
+      sleep(1h)
+      break_switch(0, :silent, while_on: true)
+      Devices.kilns[0].thermometer = :silent
+    },
+  )
+
+  expect ending.heaters_on == ["a"]
+}
+
+test "a kiln that leaks far more heat than it should raises alarms" {
+  ask("a", 520)
+  fire_during(() => {
+    sleep(90m)
+    Devices.kilns[0].true_loss = 8.0
+    sleep(40m)
+    Devices.kilns[0].true_loss = 1.0
+  })
+
+  expect output().contains("a: ALARM: the load is cooling too quickly")
+  expect output().contains("a: ALARM: the kiln isn't reaching") and output().contains("a: finished")
+}
+
+test "whatever happens to the calls, the limit holds and the heaters end up off" {
+  for name in ["a", "b", "c"] {
+    Stdin.after(0s, "{request_line(name, 900, [(600, 35, 0)])}\n")
+  }
+
+  // A read of the input that's lost looks like input that's still open, so that run needs a stop.
+  Signals.after(4m, :term)
+
+  // The firings take three minutes, and an outage up to ten.
+  :whole(ending) = simulate(() => tasks.within(30m, () => run(limit, trio, 10s)))
+    else panic("the worker never finished")
+  for fake in Devices.kilns {
+    expect not fake.is_on or ending.heaters_on.has(fake.kiln.name)
+  }
+}
+
+// A kiln and a load of the sizes that studios have, with power for any one of them.
+data Job {
+  kilowatts: Kilowatts,
+  heating: Heating,
+  heat_loss: HeatLoss,
+  peak: Peak,
+  safe_cooling: SafeCooling,
+  asked_at_minute: u8,
+}
+
+type Kilowatts = Int where 2 <= it <= 10
+type Heating = Int where 500 <= it <= 700
+type HeatLoss = Int where 25 <= it <= 50
+type Peak = Int where 450 <= it <= 820
+type SafeCooling = Int where 60 <= it <= 200
+
+test "any five loads come through safely, whenever the stop comes" (
+  jobs: [Job; 5],
+  stop_at_minute: u8?,
+) {
+  set_time_limit(120s)
+  kilns = List.filled_by(jobs.size, at => Kiln {
+    ..sample_kiln("k{at}", jobs[at].kilowatts * 1000),
+    heating: jobs[at].heating,
+    heat_loss: jobs[at].heat_loss,
+  })
+
+  Devices.kilns = FakeKilns.new(limit, kilns).kilns
+  for at, job in jobs {
+    Devices.kilns[at].safe_cooling = F64(job.safe_cooling)
+    line = request_line("k{at}", job.safe_cooling, [(500, job.peak, 20), (60, job.peak - 30, 0)])
+    Stdin.after(1m * job.asked_at_minute, "{line}\n")
+  }
+
+  if stop_at_minute is some(minute) { Signals.after(2m * minute, :term) }
+  fire(kilns)
+  expect not output().contains("ALARM")
+  expect stop_at_minute is not none or output().count(": finished") == jobs.size
+  for at in 0..jobs.size { expect cooled_safely(at) }
 }
