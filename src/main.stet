@@ -1,23 +1,40 @@
 // annealer STUDIO
 //
-// Runs several glass kilns under one electrical limit.
+// Runs several glass kilns under one electrical limit. It reads firing requests from standard
+// input, and prints what happens on standard output.
 import cli
 import io
 import settings
 import system
 import ./config { Config }
+import ./devices { Devices }
+import ./tcp_devices { TcpDevices }
+import ./worker
 
-// Runs glass kilns under one power limit.
+// Runs glass kilns under one power limit. Reads firing requests from standard input, one on each
+// line.
 data Options {
-  studio: cli.File,  // a JSON file with the power limit and the kilns
+  studio: cli.File,  // a folder whose studio.json has the power limit and the kilns
 }
 
 Options is cli.Cli { studio as "STUDIO" }
 
 fn load_config() -> Config {
   settings.load(() => {
-    config.check(settings.read_json<config.StudioFile>(cli.given<Options>().studio.path()))
+    folder = cli.given<Options>().studio.path()
+    config.check(settings.read_json<config.StudioFile>("{folder}/studio.json"))
   })
+}
+
+fn run(studio: Config) -> u8 {
+  with Devices = TcpDevices { wiring: studio.wiring } {
+    ending = worker.run(studio.limit, studio.kilns, studio.turn)
+    if not ending.heaters_on.is_empty() {
+      return report(1, "these heaters may still be on: {ending.heaters_on.join(", ")}")
+    }
+
+    if ending.was_output_lost { report(3, "some output was lost") } else { 0 }
+  }
 }
 
 fn report(exit_code: u8, message: Str) -> u8 {
@@ -25,8 +42,8 @@ fn report(exit_code: u8, message: Str) -> u8 {
 }
 
 fn main() -> u8 {
-  _ = cli.read<Options>("annealer") catch e { return cli.report(e) }
-  _ = load_config() catch e {
+  options = cli.read<Options>("annealer") catch e { return cli.report(e) }
+  studio = load_config() catch e {
     return match e {
       cli.Error(error) => cli.report(error)
       config.Invalid(invalid) => report(2, invalid.reason)
@@ -34,5 +51,13 @@ fn main() -> u8 {
     }
   }
 
-  0
+  // Two workers would each think that they had the whole limit.
+  _lock = io.lock("{options.studio.path()}/lock", wait: 0s) catch e {
+    return report(
+      2,
+      if e.reason is :busy { "another worker is running this studio" } else { "{e}" },
+    )
+  }
+
+  run(studio)
 }

@@ -1,5 +1,8 @@
 // These tests run the real main on a simulated machine.
-import server/scenarios { CommandResult, run_command, write_file }
+import net
+import streams
+import tasks
+import server/scenarios { CommandResult, run_command, start_command, wait, write_file }
 
 const studio_json = """
   \{"limit_watts": 10000, "kilns": [
@@ -9,22 +12,44 @@ const studio_json = """
       "thermometer": "127.0.0.1:7003", "switch": "127.0.0.1:7004"}]}
   """
 
-fn with_tool(scene: fn()) {
-  scenarios.run(main, autostart: false, files: [("studio.json", studio_json)], scene)
+// Thermometers that always read 30 degrees, and switches that confirm every order. The device at
+// port 7005 takes calls, and never answers.
+fn serve_devices() {
+  _ = tasks.map([7001, 7002, 7003, 7004, 7005], number => {
+    port = net.Port.of(number) else panic("that's a port")
+    listener = net.listen("127.0.0.1", port) catch e { panic("{e}") }
+    tasks.workers(() => listener.next_client(), client => answer(client, number) catch _ {})
+  })
 }
+
+fn answer(client: net.Conn, port: Int) {
+  var lines = streams.LineReader.new(100)
+  while client.next_line(edit lines) {
+    line = lines.line().utf8_lossy()
+    if port != 7005 {
+      client.add(if line == "READ" { "30.0\r\n" } else { "{line}\n" })
+    }
+  }
+}
+
+fn with_tool(scene: fn()) {
+  files: [(Str, [u8])] = [("shop/studio.json", studio_json)]
+  scenarios.run(main, autostart: false, files: files, beside: serve_devices, scene)
+}
+
+const soak = `{"kiln":"a","safe_cooling":60,"program":[{"rate":60,"to":30,"soak_minutes":1}]}`
 
 // Runs the tool with one mistake in its studio file, and returns its complaint.
 fn complaint(right: Str, wrong: Str) -> Text {
-  write_file("wrong.json", studio_json.replace(right, wrong))
-  outcome = run_command("wrong.json")
+  write_file("shop/studio.json", studio_json.replace(right, wrong))
+  outcome = run_command("shop")
   expect outcome.exit_code == 2 and outcome.stdout == ""
   outcome.stderr
 }
 
 test "a mistake in the studio file is reported" with scenarios {
   with_tool(() => {
-    expect run_command("studio.json") == CommandResult {}
-    expect run_command("missing.json").exit_code == 2
+    expect run_command("missing").exit_code == 2
     expect complaint(`"b"`, `"a"`) == "annealer: two kilns are named a\n"
     expect complaint("10000", "5999") == "annealer: a alone draws over the limit\n"
     expect complaint("7004", "7002") == "annealer: b has another kiln's switch\n"
@@ -35,5 +60,52 @@ test "a mistake in the studio file is reported" with scenarios {
     expect complaint("5000", "0").contains(":4: watts must be 1 to")
     expect complaint(`"b"`, `" "`).contains("not blank")
     expect complaint("limit_watts", `rom":5,"limit_watts`).contains("rom")
+  })
+}
+
+test "a firing runs to its end over the network" with scenarios {
+  with_tool(() => {
+    expect run_command("shop") == CommandResult {}
+    outcome = run_command("shop", input: soak)
+    expect outcome.exit_code == 0 and outcome.stderr == ""
+    expect outcome.stdout.lines().map(line => line.cut(' ').1 else "") == [
+      "a: accepted",
+      "a: started at 30 C",
+      "a: ramping to 30 C at 60 C/h, then soaking 1 min",
+      "a: coming down from 30 C",
+      "a: finished, and left to cool from 30 C",
+    ]
+  })
+}
+
+test "a switch that hangs or refuses calls is reported, and so is its heater" with scenarios {
+  with_tool(() => {
+    write_file("shop/studio.json", studio_json.replace("7004", each("7005", "7006")))
+    process = start_command("shop")
+    wait(8s)
+    expect process.stdout().contains("b: ALARM: the switch doesn't confirm its orders")
+    process.signal(:term)
+    expect process.wait_for_exit(11m) == 1
+    expect process.stderr() == "annealer: these heaters may still be on: b\n"
+  })
+}
+
+test "a second worker refuses to run the same studio" with scenarios {
+  with_tool(() => {
+    _ = start_command("shop")
+    wait(1s)
+    expect run_command("shop")
+      == CommandResult { exit_code: 2, stderr: "annealer: another worker is running this studio\n" }
+  })
+}
+
+test "a firing carries on when nobody reads the output" with scenarios {
+  with_tool(() => {
+    process = start_command("shop")
+    process.close_output()
+    process.type_text("{soak}\n")
+    process.close_input()
+    expect process.wait_for_exit(1m) is none
+    expect process.wait_for_exit(1m) == 3
   })
 }
