@@ -1,0 +1,85 @@
+#!/usr/bin/env python3
+"""Runs the built program, $PROGRAM, with real sockets, signals and time, in an empty folder."""
+import asyncio
+import json
+import os
+import signal
+import sys
+from pathlib import Path
+
+sys.dont_write_bytecode = True
+sys.path.insert(0, str(Path(__file__).resolve().parent.parent / "demo"))
+from kilns import Studio
+
+PORT = int(os.environ["PORT"])
+PIPE = asyncio.subprocess.PIPE
+
+
+async def start(folder, limit, kiln_count):
+    """Starts a worker, and its pretend 6 kW kilns. Each kiln has its own loopback address."""
+    config = {"limit_watts": limit, "turn_seconds": 1, "kilns": [
+        {"name": f"k{n}", "watts": 6000, "heating": 54000, "heat_loss": 5000,
+         "thermometer": f"127.0.0.{n + 1}:{PORT}", "switch": f"127.0.0.{n + 1}:{PORT + 1}"}
+        for n in range(kiln_count)]}
+    os.mkdir(folder)
+    Path(folder, "studio.json").write_text(json.dumps(config))
+    studio = Studio(config)
+    await studio.listen()
+    worker = await asyncio.create_subprocess_exec(os.environ["PROGRAM"], folder, stdin=PIPE, stdout=PIPE)
+    return studio, worker
+
+
+def request(kiln, peak, segment_count=1):
+    program = [{"rate": 54000, "to": peak, "soak_minutes": 60}] * segment_count
+    return json.dumps({"kiln": kiln, "safe_cooling": 3600, "program": program}).encode() + b"\n"
+
+
+async def finish(studio, worker, limit):
+    """Stops the worker, and returns the rest of its output."""
+    worker.send_signal(signal.SIGTERM)
+    output = (await worker.stdout.read()).decode()
+    assert await worker.wait() == 0, output
+    assert studio.watts() == 0 and studio.peak_watts == limit, studio.peak_watts
+    return output
+
+
+async def two_kilns_share_one_heaters_power(studio, worker):
+    worker.stdin.write(request("k0", 95) + request("k1", 95))
+    while min(kiln.celsius for kiln in studio.kilns) < 88:
+        await asyncio.sleep(0.1)
+
+    second = await asyncio.create_subprocess_exec(os.environ["PROGRAM"], "two", stderr=PIPE)
+    assert b"another worker" in await second.stderr.read() and await second.wait() == 2
+
+    output = await finish(studio, worker, 6000)
+    assert output.count("brought down early") == 2, output
+
+
+async def many_kilns_with_long_programs_and_unread_output(studio, worker):
+    worker.stdin.write(request("k0", 40, segment_count=21_000))  # This nearly fills a line.
+    for n in range(1, 100):
+        worker.stdin.write(request(f"k{n}", 40))
+
+    # The refusals of these fill the output's pipe, which mustn't hold up the kilns.
+    worker.stdin.write(b"nonsense\n" * 50_000)
+    await asyncio.sleep(3)
+    while min(kiln.celsius for kiln in studio.kilns) < 35:
+        await asyncio.sleep(0.1)
+
+    output = await finish(studio, worker, 240_000)
+    assert output.count("brought down early") == 100, output[-2000:]
+
+
+async def check(story, folder, limit, kiln_count):
+    studio, worker = await start(folder, limit, kiln_count)
+    try:
+        await asyncio.wait_for(story(studio, worker), 120)
+    finally:
+        if worker.returncode is None:
+            worker.kill()
+        for server in studio.servers:
+            server.close()
+
+
+asyncio.run(check(two_kilns_share_one_heaters_power, "two", 6000, 2))
+asyncio.run(check(many_kilns_with_long_programs_and_unread_output, "many", 240_000, 100))
