@@ -3,8 +3,8 @@
 must only panic explicitly
 
 import ./events { Event, Wait }
-import ./kiln { Kiln }
-import ./panel { Order, Panel, Report }
+import ./kiln { Kiln, holds }
+import ./panel { Order, Panel, Report, worst_draw }
 import ./request { Refusal }
 import ./rota { Need, Rota, Slot }
 import ./sharing { Bid }
@@ -24,8 +24,22 @@ pub type Studio {
   expects_requests: Bool = true,
   events: List<Event> = [],
 } where stations.size == panel.heaters.size
+  // The panel counts each heater at its kiln's draw, and the rota is planned for the same limit.
+  claim every kiln, station in @stations { @panel.heaters[kiln].watts == station.kiln.watts }
+  claim @rota.limit == @panel.limit
+  claim every method { @panel.limit == old @panel.limit }
+
+  // After a stop, no load is waiting or following its program, and that can't be undone.
+  claim if @is_stopping {
+    every station in @stations { station.is_winding_down() }
+  }
+  claim every method {
+    if old @is_stopping { @is_stopping }
+  }
 
 pub fn Studio.new(limit: Watts, kilns: [Kiln], last_order: Int) -> Studio {
+  claim result.panel.limit == limit
+
   Studio {
     stations: kilns.map(kiln => Station.new(kiln)),
     panel: Panel.new(limit, kilns.map(kiln => kiln.watts), last_order),
@@ -59,6 +73,8 @@ fn Studio.accept(edit self, line: [u8]) {
 pub fn Studio.end_requests(edit self) { @expects_requests = false }
 
 pub fn Studio.stop(edit self) {
+  claim @is_stopping
+
   if not @is_stopping { @events.push(:stopping) }
   for kiln in 0..@stations.size {
     @stations[kiln].stop()
@@ -112,6 +128,7 @@ pub fn Studio.next_order(edit self, kiln: Size) -> Order {
 // again.
 pub fn Studio.hear_switch(edit self, kiln: Size, order: Order, answer: Report?) -> Bool {
   require kiln < @stations.size
+  claim if answer is none { @panel == old @panel }
 
   if answer is some(report) { @panel.hear(kiln, report) }
 
@@ -126,6 +143,8 @@ pub fn Studio.hear_switch(edit self, kiln: Size, order: Order, answer: Report?) 
 
 // Ends one turn and begins the next.
 pub fn Studio.take_turn(edit self) {
+  claim @panel == old @panel
+
   for kiln in 0..@stations.size { @stations[kiln].end_turn(@panel.counts_as_on(kiln)) }
   @start_waiting_loads()
   for kiln in 0..@stations.size { @collect_news(kiln) }
@@ -162,6 +181,11 @@ fn Studio.start_waiting_loads(edit self) {
 // Starts this kiln's load if there's a rota that has room for it beside all the others.
 fn Studio.try_to_start(edit self, kiln: Size) -> Bool {
   require kiln < @stations.size
+  claim if result {
+    every other in 0..@stations.size { @is_provided_for(other) }
+  }
+
+  claim if not result { identical(self, old self) }
 
   :waiting(waiting) = @stations[kiln].load else return false
   firing = @stations[kiln].firing_for(waiting.request)
@@ -170,6 +194,17 @@ fn Studio.try_to_start(edit self, kiln: Size) -> Bool {
   @rota = rota.plan(@panel.limit, needs) else return false
   @stations[kiln].start(firing)
   true
+}
+
+// Whether this kiln's booked turns can hold its load at the hottest point that it has yet to see,
+// and so slow its cooling as much as is needed. Having every turn is the most that can be asked.
+spec fn Studio.is_provided_for(self, kiln: Size) -> Bool {
+  station = @stations[kiln]
+  :running(running) = station.load else return true
+  booking = @rota.bookings.get(kiln) else return false
+  turns = booking.slots.count(is_booked => is_booked)
+  booking.watts == station.kiln.watts
+    and (turns >= cycle or holds(station.kiln, running.firing.hottest_ahead(), turns))
 }
 
 // Needs only grow when a device fails. If no rota then meets them, nobody's booking can be honored,

@@ -40,6 +40,8 @@ pub data Ending { heaters_on: List<Text>, was_output_lost: Bool }
 
 // Returns once every load is down, and no more can come.
 pub fn run(limit: Watts, kilns: [Kiln], turn: Duration) -> Ending {
+  claim never uses Devices.set_switch except [tend_switch]
+
   // Starting from the time puts this run's order numbers above an earlier run's.
   with Control = Studio.new(limit, kilns, last_order: Clock.now().ms()) {
     sockets.receive_signals([:int, :term, :hup, :quit], signals => {
@@ -76,6 +78,12 @@ fn take_turns(turn: Duration) {
 
 // Sends an order whenever it changes, and repeats it once a turn to check on the switch.
 fn tend_switch(kiln: Size, turn: Duration) {
+  // A switch only gets the panel's orders for it, and the panel only hears what that switch said.
+  claim before Devices.set_switch(to, order) { last Control.next_order(to) returned order }
+  claim before Control.hear_switch(from, _, answer) {
+    if answer is some(report) { last Devices.set_switch(from, _) returned :reported(report) }
+  }
+
   while not tasks.is_canceled() {
     order = Control.next_order(kiln)
     answer = if Devices.set_switch(kiln, order) is :reported(report) { some(report) } else { none }
