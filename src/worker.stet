@@ -44,7 +44,7 @@ pub fn run(limit: Watts, kilns: [Kiln], turn: Duration) -> Ending {
 
   // Starting from the time puts this run's order numbers above an earlier run's.
   with Control = Studio.new(limit, kilns, last_order: Clock.now().ms()) {
-    sockets.receive_signals([:int, :term, :hup, :quit], signals => {
+    sockets.receive_signals([:int, :term, :hup, :quit, :tstp], signals => {
       was_printed = tasks.cancel_when(print_events, () => run_kilns(kilns.size, turn, signals))
       Ending { heaters_on: Control.heaters_on(), was_output_lost: not was_printed }
     })
@@ -111,10 +111,11 @@ fn tend_thermometer(kiln: Size, turn: Duration) {
   }
 }
 
-// A second signal changes nothing, since giving up halfway down would crack the glass.
+// A second signal changes nothing, since giving up halfway down would crack the glass. Nor does
+// Ctrl-Z, which would freeze the worker with its heaters on.
 fn stop_at_signal(signals: sockets.SignalQueue) {
-  while signals.next() is not none {
-    Control.stop()
+  while signals.next() is some(signal) {
+    if signal is not :tstp { Control.stop() }
     announce_events()
   }
 }

@@ -64,13 +64,40 @@ test "a stop brings every load down safely, and starts nothing new" {
   Stdin.stays_open = true
   for name in ["a", "b"] { ask(name, 1020) }
   ask("c", 520, after: 2h)
-  Signals.after(90m, each(:term, :int, :hup))
+  Signals.after(90m, each(:term, :int, :hup, :quit))
   Signals.after(100m, :int)
   fire()
   expect output().contains("a: brought down early") and output().contains("b: dropped")
   expect output().contains("line 3 refused: the worker is stopping")
   expect peaked_at(0, 620.0) and cooled_safely(0)
   expect Devices.kilns[1].peak < 20.1 and Devices.kilns[2].peak < 20.1
+}
+
+test "loads that need every turn between them are held, in kilns a little leakier than stated" {
+  for kiln in 0..2 { Devices.kilns[kiln].true_loss = 1.05 }
+
+  // Each needs 25 of the 50 turns at 920 degrees, and they're there together for hours.
+  for name in ["a", "b"] {
+    Stdin.after(0s, "{request_line(name, 60, [(600, 920, 300)])}\n")
+  }
+
+  fire()
+  expect not output().contains("waiting") and not output().contains("ALARM")
+  for kiln in 0..2 { expect peaked_at(kiln, 920.0) and cooled_safely(kiln) }
+}
+
+test "an empty program brings down a load that an earlier run left hot" {
+  Devices.kilns[0].celsius = 600.0
+  Stdin.after(0s, "{request_line("a", 60, [])}\n")
+  fire()
+  expect output().contains("a: finished") and peaked_at(0, 600.0) and cooled_safely(0)
+}
+
+test "Ctrl-Z doesn't interrupt a firing" {
+  ask("a", 100)
+  Signals.after(5m, :tstp)
+  fire()
+  expect output().contains("a: finished")
 }
 
 test "heaters that were left on are switched off" {
@@ -141,6 +168,19 @@ test "a switch that's silent but known to be off takes no power from the others"
 
   expect output().contains("b: ALARM: the switch") and output().count("ALARM") == 1
   expect output().contains("a: finished") and cooled_safely(0)
+}
+
+test "a load whose switch fails while it's off raises alarms, and is then finished" {
+  for name in ["a", "c"] { ask(name, 520) }
+  fire_during(() => {
+    sleep(100m)
+    break_switch(0, :silent, while_on: false)
+    sleep(30m)
+    Devices.kilns[0].switch = :working
+  })
+
+  expect output().contains("a: ALARM: the load is cooling too quickly")
+  expect output().count(": finished") == 2 and peaked_at(0, 520.0) and cooled_safely(2)
 }
 
 test "the worker names a heater that it couldn't confirm off" {

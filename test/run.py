@@ -48,6 +48,7 @@ async def two_kilns_share_one_heaters_power(studio, worker):
     while min(kiln.celsius for kiln in studio.kilns) < 88:
         await asyncio.sleep(0.1)
 
+    worker.send_signal(signal.SIGTSTP)  # It has to carry on.
     second = await asyncio.create_subprocess_exec(os.environ["PROGRAM"], "two", stderr=PIPE)
     assert b"another worker" in await second.stderr.read() and await second.wait() == 2
 
