@@ -1,3 +1,90 @@
 # Annealer
 
-A worker that runs several glass kilns under one electrical limit. SPEC.md describes it.
+A worker that runs several glass kilns under one electrical limit. It switches their heaters on in turns, and makes a new firing wait if it could leave another load without the heat to cool slowly.
+
+## Try it
+
+The demo has three pretend kilns that run about sixty times as fast as real ones, and takes four minutes. One firing has to wait for power.
+
+    stet build
+    python3 demo/kilns.py demo/studio.json > tmp/kilns.log &
+    tmp/main demo < demo/firings.jsonl
+    kill $!
+
+It prints a line for each event, and tmp/kilns.log shows each kiln's temperature and heater.
+
+    2027-01-06T05:41:29.000Z big: ramping to 520 C at 30000 C/h
+    2027-01-06T05:41:29.000Z tall: waiting: it could starve another load of heat
+
+## The studio
+
+The one argument is a folder that holds studio.json. The worker keeps a lock there, so that a second one can't start. Numbers are whole, temperatures are in °C, and rates are in °C an hour.
+
+    {
+      "limit_watts": 10000,
+      "kilns": [
+        {"name": "big", "watts": 6000, "heating": 600, "heat_loss": 30,
+         "thermometer": "127.0.0.1:7301", "switch": "127.0.0.1:7302"}
+      ]
+    }
+
+| Field | Meaning | Range |
+|-|-|-|
+| `limit_watts`, `watts` | The limit, and one heater's draw | 1 to 10^9 |
+| `heating` | How fast the kiln heats from cold, at full power | 1 to 100,000 |
+| `heat_loss` | How fast it cools with the heater off, for each 100° above the room. One that loses 150° an hour at 520° has 30. If in doubt, guess high | 1 to 5,000 |
+| `room` | The room at its coldest. It's 20 if left out | -100 to 2,000 |
+| `turn_seconds` | The length of a turn. It's 10 if left out, and should be ten times as long as a switch takes to answer | 1 to 60 |
+
+## Firings
+
+Send one request on each line of standard input, once the kiln is loaded. Each segment ramps `to` a temperature at a `rate`, and may then soak there.
+
+    {"kiln": "big", "safe_cooling": 60, "program": [{"rate": 200, "to": 516, "soak_minutes": 120}, {"rate": 30, "to": 370}]}
+
+After its program, a load is brought down at `safe_cooling` until the kiln cools no faster than that by itself. So it's still hot when it's reported as finished.
+
+Each running load is booked enough turns, in a cycle of 50, to hold it at the hottest point that's still ahead of it. A new firing starts only if it can be booked beside all the others. Turns that aren't booked or wanted go first to any load that's cooling too quickly, and then round in order.
+
+**Stopping.** At the end of its input, the worker finishes the firings that it has, and exits. At Ctrl-C, SIGTERM, SIGHUP or SIGQUIT it starts nothing new, brings each load down at its safe rate, and switches everything off. That takes hours, so don't let a service manager kill it meanwhile.
+
+| Exit code | Meaning |
+|-|-|
+| 0 | Every heater is confirmed off |
+| 1 | A heater may still be on. It's named on standard error |
+| 2 | The worker couldn't start |
+| 3 | The heaters are off, but some output was lost |
+
+**Alarms** are lines with `ALARM:` in them. They report a failed thermometer or switch, a load that's cooling too quickly, a kiln that's too hot or isn't reaching its temperature, and too little power after a switch has failed.
+
+**If the worker is killed,** its firings are forgotten. Start it again, and send `"program": []` to bring a hot load down from where it is.
+
+## Devices
+
+Each exchange is a TCP connection with one line each way, and has 2 seconds.
+
+| Device | Is sent | Answers |
+|-|-|-|
+| Thermometer | `READ` | The temperature, as in `516.25` |
+| Switch | `ON 17` or `OFF 18` | Its state, and the highest number that it has seen, as in `OFF 18` |
+
+A switch has to ignore an order whose number isn't above all that it has seen, so that a delayed `ON` can't undo an `OFF`. Numbers need 64 bits. demo/kilns.py shows both devices.
+
+The worker can't switch off a heater that it can't reach, or tell that a steady reading is wrong, so each kiln still needs its own over-temperature cutoff. Orders are repeated every turn, so a switch can also turn itself off when they stop.
+
+## What's proved
+
+- A switch is only ordered on if its heater, with all the others that count as on, is within the limit.
+- A heater counts as on at startup, and from before it's ordered on. Only its switch's "off", numbered at least as high as the latest order, ends that.
+- When a firing starts, every running load is booked enough turns to hold the hottest point ahead of it, with a tenth to spare, or else every turn. No turn is booked over the limit. The rota is checked for both each time that one is planned. That one is found when there's room is only tested.
+- Following a program never lowers a load's setpoint faster than its safe rate, nor raises the hottest point ahead of it. That leaves out moving the setpoint to the load's real temperature, at a stop or after a device has failed.
+- After a stop, no load is waiting or following its program, ever again.
+
+## What's only tested
+
+The tests play the thermometers, switches and clock, with physics of their own, and check the real draw at every switching.
+
+- That loads get their booked turns, and really do cool safely. With working devices, and kilns that heat at up to 700° an hour, no stretch of cooling loses 5° more than the safe rate allows.
+- That a stop brings loads down, and ends with the heaters off.
+- Timeouts, retries and alarms, including lost and late calls, silent thermometers and welded switches.
+- Reading the studio file and the requests, and the devices' protocol. test/run.py runs the built program with up to 100 kilns, on real sockets.
