@@ -15,7 +15,8 @@ pub data FakeKiln {
   last_order: Int = 0,
   true_loss: F64 = 1.0,  // its heat loss, as a multiple of what the worker was told
   thermometer: Fault = :working,
-  switch: Fault = :working,  // A silent one gets no orders. A mute one obeys, but doesn't answer.
+  wrong_reading: F64? = none,  // what its thermometer says in place of the truth
+  switch: Fault = :working,    // A silent one gets no orders. A mute one obeys, but doesn't answer.
 
   // What the glass went through.
   safe_cooling: F64 = 60.0,
@@ -64,8 +65,9 @@ pub FakeKilns is Devices {
     if sim.should_fail("garbled reading") { return :no_answer }
 
     // It reads to a quarter of a degree.
-    quarters = (@kilns[kiln].celsius * 4.0).round().to_int() else panic("a kiln's heat is finite")
-    if Temperature.of(quarters * degree / 4) is some(value) { :reading(value) } else { :no_answer }
+    celsius = @kilns[kiln].wrong_reading else ((@kilns[kiln].celsius * 4.0).round() / 4.0)
+    reading = (celsius * F64(degree)).round().to_int() else panic("a kiln's heat is finite")
+    if Temperature.of(reading) is some(value) { :reading(value) } else { :no_answer }
   }
 
   fn set_switch(edit self, kiln: Size, order: Order) -> Devices.set_switch {

@@ -2,6 +2,7 @@
 import sim
 import sockets { FakeSignals }
 import system { FakeStdin, FakeStdout }
+import time
 import ./fake_kilns { FakeKilns, Fault }
 import ./samples { request_line, sample_kiln }
 import ./units { Celsius }
@@ -122,7 +123,7 @@ test "bad lines are refused, and the rest still run" {
 // Runs the worker while `trouble` happens to its kilns.
 fn fire_during(trouble: concurrent fn()) { _ = tasks.all(() => fire(), trouble) }
 
-fn sleep(time: Duration) { _ = tasks.sleep(time) }
+fn sleep(span: Duration) { _ = tasks.sleep(span) }
 
 // Breaks a switch at a moment when its heater is on, or off.
 fn break_switch(kiln: Size, fault: Fault, while_on: Bool) {
@@ -272,4 +273,105 @@ test "any five loads come through safely, whenever the stop comes" (
   expect not output().contains("ALARM")
   expect stop_at_minute is not none or output().count(": finished") == jobs.size
   for at in 0..jobs.size { expect cooled_safely(at) }
+}
+
+// Soaks for an hour at 516 degrees, and anneals down to 370.
+fn ask_to_anneal(name: Str) {
+  Stdin.after(0s, "{request_line(name, 60, [(200, 516, 60), (30, 370, 0)])}\n")
+}
+
+// Waits until kiln a has annealed down to this temperature.
+fn wait_for_fall_to(celsius: F64) {
+  while not output().contains("a: ramping to 370") { sleep(1m) }
+  while Devices.kilns[0].celsius > celsius { sleep(5s) }
+}
+
+fn go_silent(span: Duration) {
+  Devices.kilns[0].thermometer = :silent
+  sleep(span)
+  Devices.kilns[0].thermometer = :working
+}
+
+fn misread(celsius: F64, span: Duration) {
+  Devices.kilns[0].wrong_reading = celsius
+  sleep(span)
+  Devices.kilns[0].wrong_reading = none
+}
+
+fn first_line_with(words: Str) -> Text {
+  output().lines().first_where(line => line.contains(words)) else panic("no {words} in {output()}")
+}
+
+fn time_of(words: Str) -> Moment {
+  time.parse(first_line_with(words).cut(' ').0) else panic("each line begins with its time")
+}
+
+// The temperature that comes after these words in the output.
+fn celsius_after(words: Str) -> Int {
+  rest = first_line_with(words).cut_text(words).1 else ""
+  rest.trim_suffix(" C").trim().to_int() else panic("no temperature after {words}")
+}
+
+fn is_unharmed(kiln: Size) -> Bool { Devices.kilns[kiln].peak < 521.0 and cooled_safely(kiln) }
+
+const thermometer_alarm = "a: ALARM: the thermometer"
+const thermometer_all_clear = "a: alarm over: the thermometer"
+
+test "twenty seconds of silence and twenty of a wrong reading do a load no harm" {
+  for name in ["a", "c"] { ask_to_anneal(name) }
+  wrong = each(1372.0, 0.0)
+  fire_during(() => {
+    wait_for_fall_to(500.0)
+    go_silent(20s)
+    misread(wrong, 20s)
+    expect output().contains(thermometer_alarm) and not output().contains(thermometer_all_clear)
+  })
+
+  expect is_unharmed(0)
+  expect output().count("ALARM") == 1 and output().count(thermometer_all_clear) == 1
+  expect (time_of("a: finished") - time_of("c: finished")).abs() < 5m
+}
+
+test "a load is brought down after half an hour of a wrong reading" {
+  ask_to_anneal("a")
+  (wrong, is_for_good) = each((20.0, false), (20.0, true), (1372.0, true))
+  fire_during(() => {
+    wait_for_fall_to(500.0)
+    Devices.kilns[0].wrong_reading = wrong
+    sleep(1m)
+    expect output().contains(thermometer_alarm)
+    sleep(59m)
+    if not is_for_good { Devices.kilns[0].wrong_reading = none }
+  })
+
+  expect is_unharmed(0) and output().contains("a: brought down early")
+  expect output().count("ALARM") == 1
+  expect (time_of("a: coming down") - time_of(thermometer_alarm) - 30m).abs() < 1m
+}
+
+test "a stop during a wrong reading brings the load down from where it really is" {
+  ask_to_anneal("a")
+  stop_after = 4h + 12m
+  Signals.after(stop_after, :term)
+  fire_during(() => {
+    sleep(stop_after - 10s)
+    misread(0.0, 20s)
+  })
+
+  expect is_unharmed(0)
+  expect 490 <= celsius_after("a: coming down from") <= 500
+  expect celsius_after("a: brought down early, and left to cool from") < 220
+}
+
+test "a leaky kiln's thermometer is believed again after two hours of silence" {
+  Devices.kilns[0].true_loss = 1.2
+  ask_to_anneal("a")
+  fire_during(() => {
+    wait_for_fall_to(500.0)
+    go_silent(2h)
+    sleep(1m)
+    expect output().contains(thermometer_all_clear)
+  })
+
+  expect output().count(thermometer_alarm) == 1
 }
