@@ -13,7 +13,8 @@ pub data FakeKiln {
   celsius: F64 = 20.0,
   is_on: Bool = false,
   last_order: Int = 0,
-  true_loss: F64 = 1.0,  // its heat loss, as a multiple of what the worker was told
+  true_loss: F64 = 1.0,     // its heat loss, as a multiple of what the worker was told
+  true_heating: F64 = 1.0,  // and its heating, likewise
   thermometer: Fault = :working,
   wrong_reading: F64? = none,  // what its thermometer says in place of the truth
   switch: Fault = :working,    // A silent one gets no orders. A mute one obeys, but doesn't answer.
@@ -27,7 +28,7 @@ pub data FakeKiln {
 
 fn FakeKiln.pass(edit self, hours: F64) {
   loss = F64(@kiln.heat_loss) / 100.0 * @true_loss
-  resting = F64(@kiln.room) + if @is_on { F64(@kiln.heating) / loss } else { 0.0 }
+  resting = F64(@kiln.room) + if @is_on { F64(@kiln.heating) * @true_heating / loss } else { 0.0 }
   @celsius = resting + (@celsius - resting) * (-loss * hours).exp()
 
   @peak = max(@peak, @celsius)

@@ -375,3 +375,78 @@ test "a leaky kiln's thermometer is believed again after two hours of silence" {
 
   expect output().count(thermometer_alarm) == 1
 }
+
+// A spell of trouble with a thermometer, which is right for a while, then silent, and then wrong.
+data Spell { right_minutes: u8, silent_seconds: u8, error: Error, wrong_seconds: WrongSeconds }
+
+type Spells = List<Spell> where 1 <= it.size <= 3
+type WrongSeconds = Int where 1 <= it <= 20_000
+
+// In the longest of those silences, the kiln could have strayed by less than this.
+type Error = Int where -600 <= it <= 1400 and it.abs() >= 30
+
+// The fake refuses a reading that's off its scale at once, as the real provider does.
+const no_answer = 9999.0
+
+// What was said of one kiln, up to the end of its firing.
+fn story_of(name: Str) -> List<Text> {
+  lines = output().lines().filter(line => line.contains(" {name}: "))
+  end = lines.find_where(line => line.contains("left to cool")) else panic("the firing has ended")
+  lines[..end + 1].map(line => line.replace(" {name}: ", " "))
+}
+
+test "a reading that the kiln couldn't have reached does just what no answer does" (
+  spells: Spells,
+  stop_at_minute: u8?,
+) {
+  set_time_limit(120s)
+  for name in ["a", "c"] { ask_to_anneal(name) }
+  if stop_at_minute is some(minute) { Signals.after(1m + 2m * minute, :term) }
+  fire_during(() => {
+    for spell in spells {
+      sleep(1m + 1m * spell.right_minutes)
+      for kiln in [0, 2] { Devices.kilns[kiln].wrong_reading = no_answer }
+      sleep(1s * spell.silent_seconds)
+
+      // The tenth keeps it from being the very number that the truth comes back as.
+      Devices.kilns[0].wrong_reading = Devices.kilns[0].celsius.round() + F64(spell.error) + 0.1
+      sleep(1s * spell.wrong_seconds)
+      for kiln in [0, 2] { Devices.kilns[kiln].wrong_reading = none }
+    }
+  })
+
+  expect story_of("a") == story_of("c") and Devices.kilns[0].peak == Devices.kilns[2].peak
+  expect Devices.kilns[0].worst_overcooling == Devices.kilns[2].worst_overcooling
+}
+
+type Percent = Int where 75 <= it <= 125
+
+// A switch that fails during a silence, for up to an hour.
+data SwitchTrouble { fault: Fault, while_on: Bool, quarter_minutes: u8 }
+
+test "a true reading is believed when it comes back, in a kiln within a quarter of its figures" (
+  heating: Percent,
+  heat_loss: Percent,
+  silent_from_minute: u8,
+  silent_minutes: u8,
+  trouble: SwitchTrouble,
+) {
+  set_time_limit(120s)
+  Devices.kilns[0].true_heating = F64(heating) / 100.0
+  Devices.kilns[0].true_loss = F64(heat_loss) / 100.0
+  ask_to_anneal("a")
+  fire_during(() => {
+    // By then the load is hot enough for its firing to outlast the trouble with its switch.
+    sleep(100m + 1m * silent_from_minute)
+    expect not output().contains(thermometer_alarm)
+    Devices.kilns[0].thermometer = :silent
+    break_switch(0, trouble.fault, trouble.while_on)
+    sleep(15s * trouble.quarter_minutes)
+    Devices.kilns[0].switch = :working
+    go_silent(10s + 1m * silent_minutes)
+    sleep(1m)
+    expect output().contains(thermometer_all_clear) or output().contains("left to cool")
+  })
+
+  expect output().count(thermometer_alarm) == 1
+}
