@@ -1,10 +1,7 @@
 # Notes
 
 ## Open questions
-- **Does a load's fastest safe cooling apply at every temperature?** The spec gives one figure for each load, so it does. A program that crash-cools from a fusing temperature is refused, unless that figure allows it.
-- **Should a stop still hold the annealing soak?** It doesn't. "Down safely" is taken to mean no faster than the load's safe cooling, from wherever the load is.
-- **May a firing queue behind another in the same kiln?** No. Nobody would have changed the glass in between, so the request is refused.
-- **Should firings outlive a crash?** The spec doesn't ask for that, so nothing is saved.
+None.
 
 ## Rules that must always hold
 1. The heaters together never draw more than the limit.
@@ -13,10 +10,14 @@
 4. While its devices work, no load cools faster than its safe rate, beyond the ripple of taking turns.
 5. A silent device is timed out, retried and reported, and the other kilns' devices don't wait for it.
 6. Once I ask it to stop, nothing new starts, every load comes down safely, and every heater is switched off.
+7. Once a firing has been given heat, a reading that its kiln couldn't have reached does no more to the load than silence would.
+8. A working thermometer, in a kiln that's close to its stated figures, is never given up on.
 
 ## Other rules
 **Requests**
 - A request is refused if a segment is colder than the room, cools faster than the safe rate, or is too hot for the kiln to hold with a tenth to spare. So is one with an unknown field, or on a line of over 1 MiB. A refusal doesn't change the exit code.
+- One safe rate applies at every temperature, so a program can't crash-cool from a fusing temperature unless that rate allows it.
+- A kiln that has a firing refuses a second request.
 - A first ramp that turns out to go down is slowed to the safe rate.
 - Firings start in the order that they were asked for. One that's waiting for its own devices holds nobody up.
 - The forecast assumes that every load may be at its hottest at once, so a firing may wait though the timings would have missed each other.
@@ -30,11 +31,12 @@
 
 **Devices**
 - A failed call is tried again after half a second, without end. Three failures in a row raise an alarm.
-- A reading is only believed if it's within three ripples of the one before.
+- A reading is only believed if it's within three ripples of the one before. One that was refused as out of reach doesn't count as the one before.
 - Without its thermometer, a load is heated by the model's estimate. It doesn't climb, and its soak doesn't count. After 30 minutes it's brought down.
 - A failed switch whose heater counts as on keeps its power, even if that starves another load. The limit comes first. If the rest can't be booked around it, turns go to the loads that are cooling fastest.
 - When a failed device comes back, the program carries on from the load's real temperature.
 
 **Stopping**
+- A stop skips any soak, and brings the load down from where it is.
 - A second signal, or Ctrl-Z, changes nothing.
 - Once every load is down, a switch gets ten more minutes to confirm "off". A load that a stuck heater is seen to keep hot isn't down.

@@ -50,6 +50,10 @@ pub fn FakeKilns.new(limit: Int, kilns: [Kiln]) -> FakeKilns {
 // Brings the temperatures up to the present.
 pub fn FakeKilns.catch_up(edit self) {
   now = Clock.monotonic()
+
+  // Passing no time would still round, and two kilns that are treated alike would come to differ.
+  if @updated == now { return }
+
   hours = (now - (@updated else now)).float_seconds() / 3600.0
   for edit fake in @kilns { fake.pass(hours) }
   @updated = now

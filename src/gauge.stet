@@ -3,6 +3,7 @@ must only panic explicitly
 
 import ./health { Health }
 import ./kiln { Kiln }
+import ./reach { Heat, Reach }
 import ./units { Temperature, degree }
 
 pub type Gauge {
@@ -10,15 +11,40 @@ pub type Gauge {
   pub readonly health: Health = Health.new(),
   last_reading: Temperature? = none,
   was_read_this_turn: Bool = false,
+
+  // Where the kiln could have got to since the last believed reading, as of `updated`. It goes by
+  // the clock and not by turns, since a kiln doesn't wait for a busy machine.
+  reach: Reach,
+  pub readonly heat: Heat = :unsure,
+  updated: MonotonicTime? = none,
+
+  // The latest reading that was out of reach, unless one has been believed since.
+  refused: Temperature? = none,
 }
 
-pub fn Gauge.new(kiln: Kiln) -> Gauge { Gauge { temperature: kiln.room * degree } }
+pub fn Gauge.new(kiln: Kiln) -> Gauge {
+  Gauge { temperature: kiln.room * degree, reach: Reach.new(kiln, kiln.room * degree) }
+}
 
 // Takes in the outcome of one try at reading the thermometer, and returns whether it was believed.
 // A reading has to be near the one before it, since one wild value could otherwise become a
 // firing's starting point.
-pub fn Gauge.hear(edit self, kiln: Kiln, reading: Temperature?) -> Bool {
+pub fn Gauge.hear(
+  edit self,
+  kiln: Kiln,
+  now: MonotonicTime,
+  reading: Temperature?,
+  is_firing: Bool,
+) -> Bool {
+  @catch_up(kiln, now)
   temperature = reading else {
+    @health.record(false)
+    return false
+  }
+
+  // The reach widens with time, and that mustn't let in a thermometer that's still stuck.
+  if is_firing and (not @reach.allows(kiln, temperature) or @refused == temperature) {
+    @refused = temperature
     @health.record(false)
     return false
   }
@@ -29,9 +55,26 @@ pub fn Gauge.hear(edit self, kiln: Kiln, reading: Temperature?) -> Bool {
   if is_believed {
     @temperature = temperature
     @was_read_this_turn = true
+    @reach = Reach.new(kiln, temperature)
+    @refused = none
   }
 
   is_believed
+}
+
+// Is told what the heater is doing from now on.
+pub fn Gauge.set_heat(edit self, kiln: Kiln, now: MonotonicTime, heat: Heat) {
+  @catch_up(kiln, now)
+  @heat = heat
+}
+
+fn Gauge.catch_up(edit self, kiln: Kiln, now: MonotonicTime) {
+  time = now - (@updated else now)
+
+  // Orders are repeated every turn, and a switch may turn itself off when they stop.
+  is_neglected = @heat is :on and time > 2s * kiln.turn_seconds
+  @reach.pass(kiln, if is_neglected { :unsure } else { @heat }, time)
+  @updated = now
 }
 
 // Fills in for a turn in which there was no reading.

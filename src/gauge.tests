@@ -1,10 +1,15 @@
+import tasks
 import ./samples { sample_kiln }
+import ./units { Celsius }
 
 const annealer = sample_kiln()
 
 fn gauge_after(readings: List<Temperature?>) -> Gauge {
   var gauge = Gauge.new(annealer)
-  for reading in readings { _ = gauge.hear(annealer, reading) }
+  for reading in readings {
+    _ = gauge.hear(annealer, Clock.monotonic(), reading, is_firing: false)
+  }
+
   gauge
 }
 
@@ -33,4 +38,66 @@ test "the model fills in for turns that have no reading" {
   expect gauge.temperature == hot
   gauge.end_turn(annealer, was_heated: false)
   expect gauge.temperature == hot - 150 * 10
+}
+
+// Has read 520 degrees in a firing, and its heater is doing this.
+fn hot_gauge(heat: Heat) -> Gauge {
+  var gauge = gauge_after([hot, hot])
+  gauge.set_heat(annealer, Clock.monotonic(), heat)
+  gauge
+}
+
+// Whether a reading is believed in a firing, if it's given twice.
+fn Gauge.believes(edit self, celsius: Celsius) -> Bool {
+  _ = @hear(annealer, Clock.monotonic(), celsius * degree, is_firing: true)
+  @hear(annealer, Clock.monotonic(), celsius * degree, is_firing: true)
+}
+
+// Lets time pass while the thermometer is tried, and is silent.
+fn Gauge.wait(edit self, minutes: Int) {
+  for _ in 0..minutes * 6 {
+    _ = tasks.sleep(10s)
+    _ = @hear(annealer, Clock.monotonic(), none, is_firing: true)
+  }
+}
+
+test "with no firing, any two readings that agree are believed" {
+  expect gauge_after([hot, hot, wild, wild]).measured() == wild
+  expect gauge_after([hot, hot, 0, 0]).measured() == 0
+}
+
+test "what's believed in a firing depends on the heat that the kiln has had" {
+  (heat, celsius, is_believed) = each(
+    (Heat.off, 400, true),
+    (Heat.off, 520, false),
+    (Heat.on, 400, false),
+    (Heat.on, 900, true),
+    (Heat.unsure, 400, true),
+    (Heat.unsure, 900, true),
+    (Heat.unsure, 1372, false),
+  )
+
+  var gauge = hot_gauge(heat)
+  gauge.wait(60)
+  expect gauge.believes(celsius) == is_believed
+}
+
+test "a reading that's out of reach doesn't count against the true one after it" {
+  var gauge = hot_gauge(:off)
+  expect not gauge.believes(0)
+  expect gauge.hear(annealer, Clock.monotonic(), hot, is_firing: true)
+}
+
+test "a stuck reading isn't believed even once the kiln could have got there" {
+  var gauge = hot_gauge(:off)
+  expect not gauge.believes(400)
+  gauge.wait(60)
+  expect not gauge.believes(400)
+  expect gauge.believes(399) and gauge.believes(400)
+}
+
+test "the worker may have been held up for an hour, whether or not the heater stayed on" {
+  var gauge = hot_gauge(:on)
+  _ = tasks.sleep(1h)
+  expect gauge.believes(each(400, 900))
 }

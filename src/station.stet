@@ -6,6 +6,7 @@ import ./firing { Firing }
 import ./gauge { Gauge }
 import ./health { Health }
 import ./kiln { Kiln, holds }
+import ./reach { Heat }
 import ./request { Request }
 import ./units { Temperature, Turns, cycle }
 import ./watch { Watch }
@@ -44,13 +45,20 @@ pub fn Station.new(take kiln: Kiln) -> Station {
 pub fn Station.take_news(edit self) -> List<News> { replace(edit @news, []) }
 
 // Returns whether the reading was believed.
-pub fn Station.hear_thermometer(edit self, reading: Temperature?) -> Bool {
-  is_believed = @gauge.hear(@kiln, reading)
+pub fn Station.hear_thermometer(edit self, now: MonotonicTime, reading: Temperature?) -> Bool {
+  is_believed = @gauge.hear(@kiln, now, reading, is_firing: @load is :running(_))
   @update_alarms()
   is_believed
 }
 
-pub fn Station.hear_switch(edit self, went_well: Bool) {
+// An order that would change the heater may take effect at any moment, or never.
+pub fn Station.order_switch(edit self, now: MonotonicTime, is_on: Bool) {
+  ordered: Heat = if is_on { :on } else { :off }
+  if @gauge.heat != ordered { @gauge.set_heat(@kiln, now, :unsure) }
+}
+
+pub fn Station.hear_switch(edit self, now: MonotonicTime, went_well: Bool, heat: Heat) {
+  @gauge.set_heat(@kiln, now, heat)
   @switch.record(went_well)
   @update_alarms()
 }

@@ -1,3 +1,4 @@
+import tasks
 import ./request { Segment }
 import ./samples { sample_kiln }
 import ./units { degree }
@@ -8,8 +9,11 @@ const soaking = Request { kiln: "a", safe_cooling: 66, program: [soak] }
 // Has working devices, and has just started an hour's soak at 520 degrees.
 fn soaking_station() -> Station {
   var station = Station.new(sample_kiln())
-  station.hear_switch(true)
-  for _ in 0..2 { _ = station.hear_thermometer(520 * degree) }
+  station.hear_switch(Clock.monotonic(), true, :off)
+  for _ in 0..2 {
+    _ = station.hear_thermometer(Clock.monotonic(), 520 * degree)
+  }
+
   station.start(station.firing_for(soaking))
   expect station.take_news() == [:started(520 * degree), :began(soak)]
   station
@@ -19,8 +23,11 @@ fn soaking_station() -> Station {
 fn Station.run(edit self, minutes: Int, is_blind: Bool = false) {
   for _ in 0..minutes * 6 {
     is_heated = @is_below_setpoint()
+    @hear_switch(Clock.monotonic(), true, if is_heated { :on } else { :off })
+    _ = tasks.sleep(10s)
     _ = @hear_thermometer(
-      if is_blind { none } else { @kiln.predict(@gauge.temperature, is_heated) }
+      Clock.monotonic(),
+      if is_blind { none } else { @kiln.predict(@gauge.temperature, is_heated) },
     )
     @end_turn(is_heated)
   }
@@ -66,14 +73,14 @@ test "a load is brought down after half an hour without its thermometer" {
 test "a load that a stuck heater kept hot is still brought down" {
   var station = soaking_station()
   station.stop()
-  for _ in 0..6 * 600 {
-    station.hear_switch(false)
-    _ = station.hear_thermometer(700 * degree)
+  for turn in 0..6 * 600 {
+    station.hear_switch(Clock.monotonic(), false, :unsure)
+    _ = tasks.sleep(10s)
+    _ = station.hear_thermometer(Clock.monotonic(), min(520 + turn, 700) * degree)
     station.end_turn(was_heated: true)
   }
 
   expect station.take_news().has(:alarm(:too_hot))
-  station.hear_switch(true)
   station.run(60)
   expect (station.setpoint() - 634 * degree).abs() < degree
 }

@@ -5,6 +5,7 @@ must only panic explicitly
 import ./events { Event, Wait }
 import ./kiln { Kiln, holds }
 import ./panel { Order, Panel, Report, worst_draw }
+import ./reach { Heat }
 import ./request { Refusal }
 import ./rota { Need, Rota, Slot }
 import ./sharing { Bid }
@@ -100,10 +101,15 @@ pub fn Studio.heaters_on(self) -> List<Text> {
 }
 
 // Returns false if the thermometer should be tried again.
-pub fn Studio.hear_thermometer(edit self, kiln: Size, reading: Temperature?) -> Bool {
+pub fn Studio.hear_thermometer(
+  edit self,
+  kiln: Size,
+  reading: Temperature?,
+  now: MonotonicTime,
+) -> Bool {
   require kiln < @stations.size
 
-  is_believed = @stations[kiln].hear_thermometer(reading)
+  is_believed = @stations[kiln].hear_thermometer(now, reading)
   @collect_news(kiln)
   is_believed
 }
@@ -118,15 +124,23 @@ pub fn Studio.may_heat(self, kiln: Size) -> Bool {
 fn Studio.has_turn(self, kiln: Size) -> Bool { @last_turns.get(kiln) == @turn }
 
 // The order to send to this kiln's switch now.
-pub fn Studio.next_order(edit self, kiln: Size) -> Order {
+pub fn Studio.next_order(edit self, kiln: Size, now: MonotonicTime) -> Order {
   require kiln < @stations.size
 
-  @panel.order(kiln, @has_turn(kiln))
+  order = @panel.order(kiln, @has_turn(kiln))
+  @stations[kiln].order_switch(now, order.is_on)
+  order
 }
 
 // Takes in the switch's answer to an order, if it gave one. Returns false if it should be tried
 // again.
-pub fn Studio.hear_switch(edit self, kiln: Size, order: Order, answer: Report?) -> Bool {
+pub fn Studio.hear_switch(
+  edit self,
+  kiln: Size,
+  order: Order,
+  answer: Report?,
+  now: MonotonicTime,
+) -> Bool {
   require kiln < @stations.size
   claim if answer is none { @panel == old @panel }
 
@@ -136,7 +150,8 @@ pub fn Studio.hear_switch(edit self, kiln: Size, order: Order, answer: Report?) 
   went_well =
     answer is some(report) and report.number == order.number and (order.is_on or not report.is_on)
 
-  @stations[kiln].hear_switch(went_well)
+  heat: Heat = if not @panel.counts_as_on(kiln) { :off } else if went_well { :on } else { :unsure }
+  @stations[kiln].hear_switch(now, went_well, heat)
   @collect_news(kiln)
   went_well
 }

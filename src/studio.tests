@@ -9,13 +9,16 @@ fn new_studio() -> Studio {
 
 // Has a kiln's switch obey its next order, and returns whether that was "on".
 fn Studio.obey(edit self, kiln: Size) -> Bool {
-  order = @next_order(kiln)
-  expect @hear_switch(kiln, order, Report { number: order.number, is_on: order.is_on })
+  order = @next_order(kiln, Clock.monotonic())
+  report = Report { number: order.number, is_on: order.is_on }
+  expect @hear_switch(kiln, order, report, Clock.monotonic())
   order.is_on
 }
 
 fn Studio.read(edit self, kiln: Size, celsius: Celsius) {
-  for _ in 0..2 { _ = @hear_thermometer(kiln, celsius * degree) }
+  for _ in 0..2 {
+    _ = @hear_thermometer(kiln, celsius * degree, Clock.monotonic())
+  }
 }
 
 fn ready_studio() -> Studio {
@@ -107,8 +110,9 @@ test "a switch that won't go off keeps its power, and raises alarms" {
   studio.ask("a", 520)
   studio.take_turn()
   for _ in 0..3 {
-    order = studio.next_order(1)
-    expect not studio.hear_switch(1, order, Report { number: order.number, is_on: true })
+    order = studio.next_order(1, Clock.monotonic())
+    report = Report { number: order.number, is_on: true }
+    expect not studio.hear_switch(1, order, report, Clock.monotonic())
   }
 
   studio.take_turn()

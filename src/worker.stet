@@ -79,17 +79,17 @@ fn take_turns(turn: Duration) {
 // Sends an order whenever it changes, and repeats it once a turn to check on the switch.
 fn tend_switch(kiln: Size, turn: Duration) {
   // A switch only gets the panel's orders for it, and the panel only hears what that switch said.
-  claim before Devices.set_switch(to, order) { last Control.next_order(to) returned order }
-  claim before Control.hear_switch(from, _, answer) {
+  claim before Devices.set_switch(to, order) { last Control.next_order(to, _) returned order }
+  claim before Control.hear_switch(from, _, answer, _) {
     if answer is some(report) { last Devices.set_switch(from, _) returned :reported(report) }
   }
 
   while not tasks.is_canceled() {
-    order = Control.next_order(kiln)
+    order = Control.next_order(kiln, Clock.monotonic())
     answer = if Devices.set_switch(kiln, order) is :reported(report) { some(report) } else { none }
     if tasks.is_canceled() { return }
 
-    went_well = Control.hear_switch(kiln, order, answer)
+    went_well = Control.hear_switch(kiln, order, answer, Clock.monotonic())
     announce_power()
     if went_well {
       _ = power_changed.wait_until(turn, () => Control.may_heat(kiln) != order.is_on)
@@ -105,7 +105,7 @@ fn tend_thermometer(kiln: Size, turn: Duration) {
     reading = if Devices.read_thermometer(kiln) is :reading(value) { some(value) } else { none }
     if tasks.is_canceled() { return }
 
-    is_believed = Control.hear_thermometer(kiln, reading)
+    is_believed = Control.hear_thermometer(kiln, reading, Clock.monotonic())
     announce_events()
     _ = tasks.sleep(if is_believed { turn / 2 } else { retry_pause })
   }
