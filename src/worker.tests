@@ -92,6 +92,7 @@ test "an empty program brings down a load that an earlier run left hot" {
   Stdin.after(0s, "{request_line("a", 60, [])}\n")
   fire()
   expect output().contains("a: finished") and peaked_at(0, 600.0) and cooled_safely(0)
+  expect output().count("started at") == 1
 }
 
 test "Ctrl-Z doesn't interrupt a firing" {
@@ -449,4 +450,18 @@ test "a true reading is believed when it comes back, in a kiln within a quarter 
   })
 
   expect output().count(thermometer_alarm) == 1
+}
+
+test "a cold kiln that reads full scale at the start is fired from its true temperature" {
+  ask_to_anneal("a")
+  silence = each(0s, 1m)
+  Devices.kilns[0].wrong_reading = 1372.0
+  fire_during(() => {
+    misread(1372.0, 2m)
+    go_silent(silence)
+    sleep(1h)
+    expect (Devices.kilns[0].celsius - 220.0).abs() < 5.0
+  })
+
+  expect is_unharmed(0) and output().contains("a: finished")
 }
