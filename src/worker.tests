@@ -3,7 +3,7 @@ import sim
 import sockets { FakeSignals }
 import system { FakeStdin, FakeStdout }
 import time
-import ./fake_kilns { FakeKilns, Fault }
+import ./fake_kilns { FakeKiln, FakeKilns, Fault }
 import ./samples { request_line, sample_kiln }
 import ./units { Celsius }
 
@@ -464,4 +464,47 @@ test "a cold kiln that reads full scale at the start is fired from its true temp
   })
 
   expect is_unharmed(0) and output().contains("a: finished")
+}
+
+// A firing that starts on a reading this high has no reason to heat its kiln.
+type HighReading = Int where 516 <= it <= 2000
+type TrueStart = Int where 20 <= it <= 490
+
+test "a firing gets no heat until its thermometer is right, and then runs its whole program" (
+  wrong: HighReading,
+  start: TrueStart,
+  wrong_minutes: u8,
+  silent_minutes: u8,
+  is_stopped: Bool,
+) {
+  set_time_limit(120s)
+  Devices.kilns[0].celsius = F64(start)
+  Devices.kilns[0].wrong_reading = F64(wrong)
+  ask_to_anneal("a")
+  if is_stopped { Signals.after(20s + 1m * wrong_minutes, :term) }
+  fire_during(() => {
+    misread(F64(wrong), 30s + 1m * wrong_minutes)
+    go_silent(1m * silent_minutes)
+    expect Devices.most_on_at_once == 0
+
+    // After hours of silence, the load may have been given up already.
+    if output().contains("left to cool") { return }
+
+    // Nothing could have been done for a hot load until now.
+    sleep(90s)
+    celsius = Devices.kilns[0].celsius
+    restarted = Clock.now()
+    Devices.kilns[0] = FakeKiln {
+      ..Devices.kilns[0],
+      peak: celsius,
+      safe_floor: celsius,
+      worst_overcooling: 0.0,
+    }
+
+    while not output().contains("left to cool") { sleep(10m) }
+    expect cooled_safely(0) and peaked_at(0, if is_stopped { celsius } else { 516.0 })
+    if not is_stopped {
+      expect time_of("a: finished") - restarted > 8h + 30m  // to soak, anneal and come down
+    }
+  })
 }
