@@ -34,6 +34,8 @@ None.
 - A reading is only believed if it's within three ripples of the one before. One that was refused as out of reach doesn't count as the one before.
 - Without its thermometer, a load is heated by the model's estimate. It doesn't climb, and its soak doesn't count. After 30 minutes it's brought down.
 - A failed switch whose heater counts as on keeps its power, even if that starves another load. The limit comes first. If the rest can't be booked around it, turns go to the loads that are cooling fastest.
+- A firing that starts over is booked afresh, at its old place in line. Until its first heat it starts over even if it had been given up for want of a thermometer, but after a stop it only comes down.
+- A firing has had heat once its heater may have been on. A switch that answers that it stayed off has given none.
 - When a failed device comes back, the program carries on from the load's real temperature.
 
 **Stopping**

@@ -28,6 +28,7 @@ pub type News =
   | accepted
   | waiting(Wait)
   | started(Temperature)
+  | starting_over
   | began(Segment)
   | coming_down(Temperature)
   | ended(Outcome, Temperature)
@@ -56,6 +57,7 @@ fn News.text(self) -> Text {
     :accepted => "accepted"
     :waiting(wait) => "waiting: {wait.text}"
     :started(temperature) => "started at {celsius(temperature)}"
+    :starting_over => "starting over: the kiln is cooler than it last read"
     :began(segment) => {
       soak = if segment.soak_minutes > 0 { ", then soaking {segment.soak_minutes} min" } else { "" }
       "ramping to {segment.to} C at {segment.rate} C/h{soak}"

@@ -6,8 +6,13 @@ import ./kiln { Kiln }
 import ./reach { Heat, Reach }
 import ./units { Temperature, degree }
 
+// How far a kiln's firing has got, which decides what its thermometer may say.
+pub type Phase = no_firing | unheated | heated
+
 pub type Gauge {
   pub readonly temperature: Temperature,
+  pub readonly is_estimate: Bool = true,
+  pub readonly last_believed: Temperature,
   pub readonly health: Health = Health.new(),
   last_reading: Temperature? = none,
   was_read_this_turn: Bool = false,
@@ -23,7 +28,8 @@ pub type Gauge {
 }
 
 pub fn Gauge.new(kiln: Kiln) -> Gauge {
-  Gauge { temperature: kiln.room * degree, reach: Reach.new(kiln, kiln.room * degree) }
+  room = kiln.room * degree
+  Gauge { temperature: room, last_believed: room, reach: Reach.new(kiln, room) }
 }
 
 // Takes in the outcome of one try at reading the thermometer, and returns whether it was believed.
@@ -34,7 +40,7 @@ pub fn Gauge.hear(
   kiln: Kiln,
   now: MonotonicTime,
   reading: Temperature?,
-  is_firing: Bool,
+  phase: Phase,
 ) -> Bool {
   @catch_up(kiln, now)
   temperature = reading else {
@@ -42,8 +48,7 @@ pub fn Gauge.hear(
     return false
   }
 
-  // The reach widens with time, and that mustn't let in a thermometer that's still stuck.
-  if is_firing and (not @reach.allows(kiln, temperature) or @refused == temperature) {
+  if not @is_possible(kiln, temperature, phase) {
     @refused = temperature
     @health.record(false)
     return false
@@ -54,12 +59,24 @@ pub fn Gauge.hear(
   @health.record(is_believed)
   if is_believed {
     @temperature = temperature
+    @is_estimate = false
+    @last_believed = temperature
     @was_read_this_turn = true
     @reach = Reach.new(kiln, temperature)
     @refused = none
   }
 
   is_believed
+}
+
+fn Gauge.is_possible(self, kiln: Kiln, reading: Temperature, phase: Phase) -> Bool {
+  // The reach widens with time, and that mustn't let in a thermometer that's still stuck.
+  is_in_reach = @reach.allows(kiln, reading) and @refused != reading
+  match phase {
+    :no_firing => true
+    :unheated => is_in_reach or reading < @last_believed  // It may have been wrong from the start.
+    :heated => is_in_reach
+  }
 }
 
 // Is told what the heater is doing from now on.
@@ -79,7 +96,8 @@ fn Gauge.catch_up(edit self, kiln: Kiln, now: MonotonicTime) {
 
 // Fills in for a turn in which there was no reading.
 pub fn Gauge.end_turn(edit self, kiln: Kiln, was_heated: Bool) {
-  if not @was_read_this_turn { @temperature = kiln.predict(@temperature, was_heated) }
+  @is_estimate = not @was_read_this_turn
+  if @is_estimate { @temperature = kiln.predict(@temperature, was_heated) }
   @was_read_this_turn = false
 }
 

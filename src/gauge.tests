@@ -7,7 +7,7 @@ const annealer = sample_kiln()
 fn gauge_after(readings: List<Temperature?>) -> Gauge {
   var gauge = Gauge.new(annealer)
   for reading in readings {
-    _ = gauge.hear(annealer, Clock.monotonic(), reading, is_firing: false)
+    _ = gauge.hear(annealer, Clock.monotonic(), reading, :no_firing)
   }
 
   gauge
@@ -49,15 +49,15 @@ fn hot_gauge(heat: Heat) -> Gauge {
 
 // Whether a reading is believed in a firing, if it's given twice.
 fn Gauge.believes(edit self, celsius: Celsius) -> Bool {
-  _ = @hear(annealer, Clock.monotonic(), celsius * degree, is_firing: true)
-  @hear(annealer, Clock.monotonic(), celsius * degree, is_firing: true)
+  _ = @hear(annealer, Clock.monotonic(), celsius * degree, :heated)
+  @hear(annealer, Clock.monotonic(), celsius * degree, :heated)
 }
 
 // Lets time pass while the thermometer is tried, and is silent.
 fn Gauge.wait(edit self, minutes: Int) {
   for _ in 0..minutes * 6 {
     _ = tasks.sleep(10s)
-    _ = @hear(annealer, Clock.monotonic(), none, is_firing: true)
+    _ = @hear(annealer, Clock.monotonic(), none, :heated)
   }
 }
 
@@ -85,7 +85,7 @@ test "what's believed in a firing depends on the heat that the kiln has had" {
 test "a reading that's out of reach doesn't count against the true one after it" {
   var gauge = hot_gauge(:off)
   expect not gauge.believes(0)
-  expect gauge.hear(annealer, Clock.monotonic(), hot, is_firing: true)
+  expect gauge.hear(annealer, Clock.monotonic(), hot, :heated)
 }
 
 test "a stuck reading isn't believed even once the kiln could have got there" {
@@ -100,4 +100,14 @@ test "the worker may have been held up for an hour, whether or not the heater st
   var gauge = hot_gauge(:on)
   _ = tasks.sleep(1h)
   expect gauge.believes(each(400, 900))
+}
+
+test "before any heat, two readings that agree are believed if they're lower, and not if higher" {
+  var gauge = hot_gauge(:off)
+  for _ in 0..5 {
+    expect not gauge.hear(annealer, Clock.monotonic(), wild, :unheated)
+  }
+
+  expect not gauge.hear(annealer, Clock.monotonic(), 20 * degree, :unheated)
+  expect gauge.hear(annealer, Clock.monotonic(), 20 * degree, :unheated)
 }

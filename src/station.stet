@@ -3,7 +3,7 @@ must only panic explicitly
 
 import ./events { Alarm, News, Outcome, Wait }
 import ./firing { Firing }
-import ./gauge { Gauge }
+import ./gauge { Gauge, Phase }
 import ./health { Health }
 import ./kiln { Kiln, holds }
 import ./reach { Heat }
@@ -25,6 +25,9 @@ pub data Running {
   outcome: Outcome = :completed,
   blind_turns: Int = 0,
   may_have_drifted: Bool = false,
+  has_had_heat: Bool = false,
+  must_start_over: Bool = false,
+  asked: Waiting?,  // what it starts over as, unless it has been stopped
 }
 
 pub type Station {
@@ -46,9 +49,24 @@ pub fn Station.take_news(edit self) -> List<News> { replace(edit @news, []) }
 
 // Returns whether the reading was believed.
 pub fn Station.hear_thermometer(edit self, now: MonotonicTime, reading: Temperature?) -> Bool {
-  is_believed = @gauge.hear(@kiln, now, reading, is_firing: @load is :running(_))
+  phase = @phase()
+  before = @gauge.last_believed
+  is_believed = @gauge.hear(@kiln, now, reading, phase)
+
+  // A hot kiln reads a little lower each time until it's heated, and that's no reason to start
+  // over.
+  has_dropped = @gauge.last_believed < before - reach.margin(@kiln)
+  if edit @load is :running(running) and phase is :unheated and has_dropped {
+    running.must_start_over = true
+  }
+
   @update_alarms()
   is_believed
+}
+
+fn Station.phase(self) -> Phase {
+  :running(running) = @load else return :no_firing
+  if running.has_had_heat or @gauge.heat is not :off { :heated } else { :unheated }
 }
 
 // An order that would change the heater may take effect at any moment, or never.
@@ -59,6 +77,7 @@ pub fn Station.order_switch(edit self, now: MonotonicTime, is_on: Bool) {
 
 pub fn Station.hear_switch(edit self, now: MonotonicTime, went_well: Bool, heat: Heat) {
   @gauge.set_heat(@kiln, now, heat)
+  if edit @load is :running(running) and heat is not :off { running.has_had_heat = true }
   @switch.record(went_well)
   @update_alarms()
 }
@@ -90,7 +109,23 @@ pub fn Station.firing_for(self, request: Request) -> Firing {
 pub fn Station.start(edit self, take firing: Firing) {
   @news.push(:started(@gauge.temperature))
   @news.push(stage(firing))
-  @load = :running(Running { firing, watch: Watch.new(@gauge.temperature) })
+  asked = if @load is :waiting(waiting) { some(Waiting { ..waiting, reason: none }) } else { none }
+  @load = :running(Running { firing, watch: Watch.new(@gauge.temperature), asked })
+}
+
+// The load gets back in line at its old place, so that its whole program is booked afresh. After a
+// stop it only comes down from where it really is.
+fn Station.start_over(edit self) {
+  :running(running) = edit @load else return
+  if running.asked is some(waiting) {
+    @load = :waiting(waiting)
+    @news.push(:starting_over)
+  } else {
+    running.must_start_over = false
+    running.firing.bring_down(@gauge.temperature)
+    running.watch = Watch.new(@gauge.temperature)
+    @news.push(stage(running.firing))
+  }
 }
 
 // Drops a load that's waiting, and starts bringing down one that's running.
@@ -104,10 +139,13 @@ pub fn Station.stop(edit self) {
       @load = :empty
       @news.push(:dropped)
     }
-    :running(running) => if not running.firing.ahead.is_empty() {
-      running.firing.bring_down(@gauge.temperature)
-      running.outcome = :cut_short
-      @news.push(stage(running.firing))
+    :running(running) => {
+      running.asked = none
+      if not running.firing.ahead.is_empty() {
+        running.firing.bring_down(@gauge.temperature)
+        running.outcome = :cut_short
+        @news.push(stage(running.firing))
+      }
     }
   }
 }
@@ -117,12 +155,13 @@ pub spec fn Station.is_winding_down(self) -> Bool {
   match @load {
     :empty => true
     :waiting(_) => false
-    :running(running) => running.firing.ahead.is_empty()
+    :running(running) => running.firing.ahead.is_empty() and running.asked is none
   }
 }
 
 pub fn Station.end_turn(edit self, was_heated: Bool) {
   @gauge.end_turn(@kiln, was_heated)
+  if @load is :running(Running { must_start_over: true, .. }) { @start_over() }
   if edit @load is :running(running) {
     segments_ahead = running.firing.ahead.size
     running.advance(@kiln, @gauge, @switch)
@@ -173,8 +212,11 @@ fn stage(firing: Firing) -> News {
   }
 }
 
-pub fn Station.is_below_setpoint(self) -> Bool {
-  @load is :running(running) and @gauge.temperature < running.firing.setpoint
+// An estimate never earns a firing its first heat, since it may come from a wrong first reading.
+pub fn Station.wants_heat(self) -> Bool {
+  @load is :running(running)
+    and @gauge.temperature < running.firing.setpoint
+    and (running.has_had_heat or not @gauge.is_estimate)
 }
 
 pub fn Station.overcooling(self) -> Size {

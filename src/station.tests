@@ -22,7 +22,7 @@ fn soaking_station() -> Station {
 // Lets time pass in a kiln that follows the model, and is heated whenever it's below its setpoint.
 fn Station.run(edit self, minutes: Int, is_blind: Bool = false) {
   for _ in 0..minutes * 6 {
-    is_heated = @is_below_setpoint()
+    is_heated = @wants_heat()
     @hear_switch(Clock.monotonic(), true, if is_heated { :on } else { :off })
     _ = tasks.sleep(10s)
     _ = @hear_thermometer(
@@ -57,14 +57,16 @@ test "a reason for waiting is given once, and a stop drops the request" {
 
 test "a load is held through a short loss of its thermometer, and then carries on" {
   var station = soaking_station()
+  station.run(1)
   station.run(25, is_blind: true)
-  station.run(55)
+  station.run(54)
   expect station.take_news() == [:alarm(:thermometer_failed), :all_clear(:thermometer_failed)]
   expect station.setpoint() == 520 * degree
 }
 
 test "a load is brought down after half an hour without its thermometer" {
   var station = soaking_station()
+  station.run(1)
   station.run(310, is_blind: true)
   expect station.take_news()
     is [:alarm(:thermometer_failed), :coming_down(_), :ended(:cut_short, _)]

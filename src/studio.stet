@@ -267,7 +267,7 @@ fn Studio.bids(self) -> List<Bid> {
 
     Bid {
       watts: station.kiln.watts,
-      wants_heat: can_be_heated and station.is_below_setpoint(),
+      wants_heat: can_be_heated and station.wants_heat(),
       is_booked: not @is_short_of_power and @rota.is_booked(kiln, @slot),
       is_stuck: @is_stuck(kiln),
       overcooling: station.overcooling(),

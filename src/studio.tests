@@ -91,6 +91,7 @@ test "kilns that all want heat take turns" {
   var studio = ready_studio(), turns = [0; 3]
   for name in ["a", "b", "c"] { studio.ask(name, 520) }
   studio.take_turn()
+  for kiln in 0..3 { studio.read(kiln, 20) }
   for _ in 0..cycle {
     studio.take_turn()
     for kiln in 0..3 { _ = studio.obey(kiln) }
@@ -115,6 +116,7 @@ test "a switch that won't go off keeps its power, and raises alarms" {
     expect not studio.hear_switch(1, order, report, Clock.monotonic())
   }
 
+  studio.read(0, 20)
   studio.take_turn()
   expect not studio.obey(0) and studio.heaters_on() == ["b"]
   expect studio.lines() == [
@@ -124,6 +126,7 @@ test "a switch that won't go off keeps its power, and raises alarms" {
   ]
 
   _ = studio.obey(1)
+  studio.read(0, 20)
   studio.take_turn()
   expect studio.obey(0) and studio.lines().size == 2
 }
@@ -140,4 +143,52 @@ test "after a stop, nothing starts" {
     "a: dropped without starting",
     "line 1 refused: the worker is stopping",
   ]
+}
+
+// Kiln a has just started a firing at 300 degrees, and has the turn.
+fn studio_about_to_heat() -> Studio {
+  var studio = ready_studio()
+  studio.read(0, 300)
+  studio.ask("a", 520)
+  for _ in 0..2 {
+    studio.read(0, 300)
+    studio.take_turn()
+  }
+
+  expect studio.lines() == ["a: started at 300 C"] and studio.may_heat(0)
+  studio
+}
+
+test "a firing starts over from a lower reading only if its heater can't have been on" {
+  var studio = studio_about_to_heat()
+  order = studio.next_order(0, Clock.monotonic())
+  said_on = each(some(false), some(true), none)
+  answer = said_on.map(is_on => Report { number: order.number, is_on })
+  _ = studio.hear_switch(0, order, answer, Clock.monotonic())
+  studio.read(0, 20)
+  studio.take_turn()
+
+  started_over: List<Text> = [
+    "a: starting over: the kiln is cooler than it last read",
+    "a: started at 20 C",
+  ]
+  expect studio.lines() == if said_on == false { started_over } else { [] }
+}
+
+test "the estimate earns a firing more heat, but not its first" {
+  var studio = studio_about_to_heat()
+  has_had_heat = each(false, true)
+  if has_had_heat { expect studio.obey(0) }
+  for _ in 0..2 { studio.take_turn() }
+  expect studio.may_heat(0) == has_had_heat
+}
+
+test "after a stop, a lower reading doesn't bring a program back" {
+  var studio = studio_about_to_heat()
+  is_stopped_first = each(false, true)
+  if is_stopped_first { studio.stop() }
+  studio.read(0, 20)
+  studio.stop()
+  studio.take_turn()
+  expect studio.lines().last() == "a: brought down early, and left to cool from 20 C"
 }
