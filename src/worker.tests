@@ -508,3 +508,27 @@ test "a firing gets no heat until its thermometer is right, and then runs its wh
     }
   })
 }
+
+test "a thermocouple that shorts in a kiln that's still cold doesn't melt the load" {
+  ask_to_anneal("a")
+  shorts_after = each(0s, 2m)
+  fire_during(() => {
+    sleep(shorts_after)
+    misread(20.0, 4h)
+  })
+
+  expect Devices.kilns[0].peak < 60.0
+  expect output().contains(thermometer_alarm) and output().contains("a: brought down early")
+}
+
+test "a thermometer that was stuck for half an hour is believed again" {
+  ask_to_anneal("a")
+  fire_during(() => {
+    sleep(1h)
+    misread(218.0, 30m)
+    sleep(1m)
+    expect output().count(thermometer_alarm) == output().count(thermometer_all_clear)
+  })
+
+  expect is_unharmed(0) and output().contains("a: finished")
+}
