@@ -532,3 +532,22 @@ test "a thermometer that was stuck for half an hour is believed again" {
 
   expect is_unharmed(0) and output().contains("a: finished")
 }
+
+test "a thermometer that sticks is found out, and is believed again when it comes right" (
+  sticks_at_minute: u8,
+  stuck_minutes: u8,
+) {
+  set_time_limit(120s)
+  ask_to_anneal("a")
+  fire_during(() => {
+    sleep(2m * sticks_at_minute)
+    misread(Devices.kilns[0].celsius.round(), 1m * stuck_minutes)
+    sleep(1m)
+    is_believed = output().count(thermometer_alarm) == output().count(thermometer_all_clear)
+    expect is_believed or output().contains("left to cool")
+  })
+
+  // It's found out once even the slowest kiln would have moved by the margin of 13 degrees. By then
+  // this one may have climbed 22, or climbed that far and then gone unheated for half an hour.
+  expect Devices.kilns[0].peak < 521.0 + 22.0 and Devices.kilns[0].worst_overcooling < 45.0
+}
