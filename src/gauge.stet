@@ -17,8 +17,8 @@ pub type Gauge {
   last_reading: Temperature? = none,
   was_read_this_turn: Bool = false,
 
-  // Where the kiln could have got to since the last believed reading, as of `updated`. It goes by
-  // the clock and not by turns, since a kiln doesn't wait for a busy machine.
+  // Where the kiln could have got to from `last_believed`, as of `updated`. It goes by the clock
+  // and not by turns, since a kiln doesn't wait for a busy machine.
   reach: Reach,
   pub readonly heat: Heat = :unsure,
   updated: MonotonicTime? = none,
@@ -58,11 +58,14 @@ pub fn Gauge.hear(
   @last_reading = temperature
   @health.record(is_believed)
   if is_believed {
+    // If a repeat began the reach again, a stuck thermometer would always be within the margin.
+    is_repeat = phase is :heated and temperature == @last_believed
+    if not is_repeat { @reach = Reach.new(kiln, temperature) }
+
     @temperature = temperature
     @is_estimate = false
     @last_believed = temperature
     @was_read_this_turn = true
-    @reach = Reach.new(kiln, temperature)
     @refused = none
   }
 
