@@ -33,8 +33,6 @@ pub fn Gauge.new(kiln: Kiln) -> Gauge {
 }
 
 // Takes in the outcome of one try at reading the thermometer, and returns whether it was believed.
-// A reading has to be near the one before it, since one wild value could otherwise become a
-// firing's starting point.
 pub fn Gauge.hear(
   edit self,
   kiln: Kiln,
@@ -43,6 +41,12 @@ pub fn Gauge.hear(
   phase: Phase,
 ) -> Bool {
   @catch_up(kiln, now)
+  @judge(kiln, reading, phase)
+}
+
+// A reading has to be near the one before it, since one wild value could otherwise become a
+// firing's starting point.
+fn Gauge.judge(edit self, kiln: Kiln, reading: Temperature?, phase: Phase) -> Bool {
   temperature = reading else {
     @health.record(false)
     return false
@@ -107,4 +111,26 @@ pub fn Gauge.end_turn(edit self, kiln: Kiln, was_heated: Bool) {
 // The temperature, unless it's only an estimate for a thermometer that has failed.
 pub fn Gauge.measured(self) -> Temperature? {
   if @health.is_working() { @temperature } else { none }
+}
+
+// Once a firing has had heat, a reading that's out of reach leaves the gauge as no answer would.
+pub proof fn out_of_reach_is_no_answer(gauge: Gauge, kiln: Kiln, reading: Temperature) {
+  require reading < gauge.reach.low - 2 * kiln.ripple()
+    or reading > gauge.reach.high + 2 * kiln.ripple()
+  claim identical(gauge.after(kiln, reading, :heated), Gauge {
+    ..gauge.after(kiln, none, :heated),
+    refused: reading,
+  })
+}
+
+// A reading that's in reach is believed if it's given twice, unless it's the one that was refused.
+pub proof fn in_reach_is_believed(gauge: Gauge, kiln: Kiln, reading: Temperature, phase: Phase) {
+  require gauge.reach.low <= reading <= gauge.reach.high and gauge.refused != reading
+  claim gauge.after(kiln, reading, phase).after(kiln, reading, phase).measured() == reading
+}
+
+fn Gauge.after(self, kiln: Kiln, reading: Temperature?, phase: Phase) -> Gauge {
+  var gauge = copy self
+  _ = gauge.judge(kiln, reading, phase)
+  gauge
 }
