@@ -19,6 +19,7 @@ class Kiln:
         self.updated = time.monotonic()
         self.is_on = False
         self.last_order = 0
+        self.wrong_reading = None  # what its thermometer says in place of the truth
 
     def catch_up(self):
         now = time.monotonic()
@@ -30,7 +31,7 @@ class Kiln:
 
     def thermometer(self, _line):
         self.catch_up()
-        return f"{self.celsius:.2f}"
+        return self.wrong_reading or f"{self.celsius:.2f}"
 
     def switch(self, line):
         self.catch_up()

@@ -60,6 +60,10 @@ test "a mistake in the studio file is reported" with scenarios {
     expect complaint("5000", "0").contains(":4: watts must be 1 to")
     expect complaint(`"b"`, `" "`).contains("not blank")
     expect complaint("limit_watts", `rom":5,"limit_watts`).contains("rom")
+    expect complaint(`"thermometer": "127.0.0.1:7001", `, "").contains("thermometer")
+    expect complaint(`"heating": 600`, `"heating": 0`).contains("heating")
+    expect complaint(`"heat_loss": 30`, `"heat_loss": 5001`).contains("heat_loss")
+    expect complaint("limit_watts", `turn_seconds":61,"limit_watts`).contains("turn_seconds")
   })
 }
 

@@ -29,9 +29,9 @@ async def start(folder, limit, kiln_count):
     return studio, worker
 
 
-def request(kiln, peak, segment_count=1):
+def request(kiln, peak, segment_count=1, safe_cooling=3600):
     program = [{"rate": 54000, "to": peak, "soak_minutes": 60}] * segment_count
-    return json.dumps({"kiln": kiln, "safe_cooling": 3600, "program": program}).encode() + b"\n"
+    return json.dumps({"kiln": kiln, "safe_cooling": safe_cooling, "program": program}).encode() + b"\n"
 
 
 async def finish(studio, worker, limit):
@@ -82,5 +82,6 @@ async def check(story, folder, limit, kiln_count):
             server.close()
 
 
-asyncio.run(check(two_kilns_share_one_heaters_power, "two", 6000, 2))
-asyncio.run(check(many_kilns_with_long_programs_and_unread_output, "many", 240_000, 100))
+if __name__ == "__main__":
+    asyncio.run(check(two_kilns_share_one_heaters_power, "two", 6000, 2))
+    asyncio.run(check(many_kilns_with_long_programs_and_unread_output, "many", 240_000, 100))
