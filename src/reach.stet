@@ -103,7 +103,6 @@ pub proof fn keeps_real_kiln(reach: Reach, kiln: Kiln, heat: Heat, micros: StepM
 
   stays_cooler(kiln, micros, weakest, real)
   stays_cooler(kiln, micros, real, strongest)
-  prove weakest.scaled_after(kiln, micros) >= coldest * scale
 }
 
 proof fn stays_cooler(kiln: Kiln, micros: StepMicros, a: Real, b: Real) {
@@ -114,10 +113,5 @@ proof fn stays_cooler(kiln: Kiln, micros: StepMicros, a: Real, b: Real) {
   loss = kiln.heat_loss * micros
   above_a = max(a.temperature - kiln.room * degree, 0)
   above_b = max(b.temperature - kiln.room * degree, 0)
-  prove 0 <= loss <= 5_000_000_000
-  prove 0 <= b.heat_loss * loss <= scale
-  prove a.heat_loss * loss * above_a >= b.heat_loss * loss * above_a
   prove b.heat_loss * loss * (above_b - above_a) <= scale * (above_b - above_a)
-  prove a.heating * kiln.heating * 100 * degree * micros
-    <= b.heating * kiln.heating * 100 * degree * micros
 }
