@@ -6,6 +6,16 @@ import sys
 
 sys.dont_write_bytecode = True
 from run import check, finish, request
+from kilns import Kiln
+
+to_hold_up = []  # A worker here is stopped when it next reads a kiln whose heater is on.
+read_thermometer = Kiln.thermometer
+
+
+def hold_up_and_read(kiln, line):
+    if to_hold_up and kiln.is_on:
+        to_hold_up.pop().send_signal(signal.SIGSTOP)
+    return read_thermometer(kiln, line)
 
 
 async def only_true_readings_are_believed(studio, worker):
@@ -26,9 +36,10 @@ async def only_true_readings_are_believed(studio, worker):
     assert kiln.celsius < 130, kiln.celsius
 
     # The heater goes on heating while no turn passes, and the worker has to believe where that led.
-    while not kiln.is_on:
-        await asyncio.sleep(0.01)
-    worker.send_signal(signal.SIGSTOP)
+    # The answer that it finds waiting is long out of date.
+    to_hold_up.append(worker)
+    while to_hold_up:
+        await asyncio.sleep(0.1)
     await asyncio.sleep(8)
     worker.send_signal(signal.SIGCONT)
     await asyncio.sleep(3)
@@ -37,4 +48,5 @@ async def only_true_readings_are_believed(studio, worker):
     assert "ALARM: the thermometer" not in output, output
 
 
+Kiln.thermometer = hold_up_and_read
 asyncio.run(check(only_true_readings_are_believed, "loose", 6000, 1))
