@@ -2,7 +2,9 @@
 import ./panel { Order, Report }
 import ./units { Temperature }
 
+pub const answer_time = 2s
+
 pub port Devices {
-  read_thermometer(kiln: Size) within 2s -> reading(Temperature) | no_answer
-  set_switch(kiln: Size, order: Order) within 2s -> reported(Report) | no_answer
+  read_thermometer(kiln: Size) within answer_time -> reading(Temperature) | no_answer
+  set_switch(kiln: Size, order: Order) within answer_time -> reported(Report) | no_answer
 }

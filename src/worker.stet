@@ -4,7 +4,7 @@ import io
 import sockets
 import streams
 import tasks
-import ./devices { Devices }
+import ./devices { Devices, answer_time }
 import ./kiln { Kiln }
 import ./studio { Studio }
 import ./units { Watts }
@@ -102,10 +102,15 @@ fn tend_switch(kiln: Size, turn: Duration) {
 // Reads twice a turn, so that each turn has a fresh reading.
 fn tend_thermometer(kiln: Size, turn: Duration) {
   while not tasks.is_canceled() {
-    reading = if Devices.read_thermometer(kiln) is :reading(value) { some(value) } else { none }
+    asked_at = Clock.monotonic()
+    answer = Devices.read_thermometer(kiln)
     if tasks.is_canceled() { return }
 
-    is_believed = Control.hear_thermometer(kiln, reading, Clock.monotonic())
+    // If the worker was held up, the answer that it finds waiting is of a kiln that has moved on.
+    now = Clock.monotonic()
+    is_fresh = now - asked_at <= answer_time
+    reading = if is_fresh and answer is :reading(value) { some(value) } else { none }
+    is_believed = Control.hear_thermometer(kiln, reading, now)
     announce_events()
     _ = tasks.sleep(if is_believed { turn / 2 } else { retry_pause })
   }
