@@ -1,7 +1,7 @@
 # Notes
 
 ## Open questions
-None.
+- **What if a wrong reading has been believed, and then the true one comes back?** That can happen if it was wrong from the start, drifted slowly, or came after a long silence. The true one is then out of reach, and looks just like a wrong one, so rules 7 and 8 can't both be kept. Rule 7 is: it's refused, with an alarm, and the load is brought down by the estimate.
 
 ## Rules that must always hold
 1. The heaters together never draw more than the limit.

@@ -31,8 +31,8 @@ The one argument is a folder that holds studio.json. The worker keeps a lock the
 | Field | Meaning | Range |
 |-|-|-|
 | `limit_watts`, `watts` | The limit, and one heater's draw | 1 to 10^9 |
-| `heating` | How fast the kiln heats from cold, at full power | 1 to 100,000 |
-| `heat_loss` | How fast it cools with the heater off, for each 100° above the room. One that loses 150° an hour at 520° has 30. If in doubt, guess high | 1 to 5,000 |
+| `heating` | How fast the kiln heats from cold, at full power. The real figure should be within a quarter of it | 1 to 100,000 |
+| `heat_loss` | How fast it cools with the heater off, for each 100° above the room. One that loses 150° an hour at 520° has 30. If in doubt, guess a little high, but keep within a quarter | 1 to 5,000 |
 | `room` | The room at its coldest. It's 20 if left out | -100 to 2,000 |
 | `turn_seconds` | The length of a turn. It's 10 if left out, and should be ten times as long as a switch takes to answer | 1 to 60 |
 
@@ -70,15 +70,35 @@ Each exchange is a TCP connection with one line each way, and has 2 seconds.
 
 A switch has to ignore an order whose number isn't above all that it has seen, so that a delayed `ON` can't undo an `OFF`. Numbers need 64 bits. demo/kilns.py shows both devices.
 
-The worker can't switch off a heater that it can't reach, or tell that a steady reading is wrong, so each kiln still needs its own over-temperature cutoff. Orders are repeated every turn, so a switch can also turn itself off when they stop.
+The worker can't switch off a heater that it can't reach, or catch every wrong reading, so each kiln still needs its own over-temperature cutoff. Orders are repeated every turn, so a switch can also turn itself off when they stop.
+
+## Wrong readings
+
+In a kiln with no firing running, two readings that agree are believed. During a firing, a reading also has to be **in reach**: a temperature that the kiln could have got to since its last believed one, with the heat that it has had. That allows for a real heating and heat loss from 75% to 125% of the stated ones, and for anything that a heater may have done while its switch didn't confirm.
+
+**The margin** beyond that is 6°, plus what the heater adds in four turns. It's 12.7° for the kiln above.
+
+A reading that's out of reach counts as no answer, for as long as it's repeated. It's retried and raises an alarm, the load is heated by an estimate, and after 30 minutes it's brought down. A reading that doesn't change is judged from when it was first believed, so a stuck thermometer is refused once the kiln must have moved by the margin.
+
+**Until a firing has had any heat,** two readings that agree on a lower temperature are believed too. If they're lower by more than the margin, the firing starts over from there. Its first heat is only given on a believed reading.
+
+These still can't be told from true readings:
+- One that's wrong from the start, or too low before the first heat.
+- One that's off by less than the margin, or that drifts or wavers away from the truth by less than that at each reading. A stuck thermometer whose last digit flickers is one of these.
+- One that's in reach because the thermometer has been silent or refused for long. The reach of the kiln above is about 150° wide after an hour at 500°, and wider if its switch has failed too.
+- A stuck one, until the kiln must have moved. By then the kiln above, annealing at about 500°, may be 22° too hot, or have lost up to 45° too many.
+
+Once one of the first three has been believed in a heated firing, the true reading may be the one that's refused. It may also be if the kiln is more than a quarter off its figures, and its thermometer has been silent or its reading hasn't moved.
 
 ## What's proved
 
 - A switch is only ordered on if its heater, with all the others that count as on, is within the limit.
 - A heater counts as on at startup, and from before it's ordered on. Only its switch's "off", numbered at least as high as the latest order, ends that.
 - When a firing starts, every running load is booked enough turns to hold the hottest point ahead of it, with a tenth to spare, or else every turn. No turn is booked over the limit. The rota is checked for both each time that one is planned. That one is found when there's room is only tested.
-- Following a program never lowers a load's setpoint faster than its safe rate, nor raises the hottest point ahead of it. That leaves out moving the setpoint to the load's real temperature, at a stop or after a device has failed.
+- Following a program never lowers a load's setpoint faster than its safe rate, nor raises the hottest point ahead of it. That leaves out moving the setpoint to the load's real temperature, at a stop, after a device has failed or when a firing starts over.
 - After a stop, no load is waiting or following its program, ever again.
+- Once a firing has had heat, a reading that's out of reach by more than the margin leaves the kiln's temperature and its thermometer's health just as no answer would. One that's in reach is believed if it's given twice, unless it's exactly the one that was last refused.
+- Each step of the reach, of up to a second, keeps any kiln inside it that's within a quarter of its figures, taking its loss as steady for that step. That the steps follow the real clock and heater, and that a firing knows whether it has had heat, is only tested.
 
 ## What's only tested
 
@@ -86,5 +106,6 @@ The tests play the thermometers, switches and clock, with physics of their own, 
 
 - That loads get their booked turns, and really do cool safely. With working devices, and kilns that heat at up to 700° an hour, no stretch of cooling loses 5° more than the safe rate allows.
 - That a stop brings loads down, and ends with the heaters off.
+- That a load goes through the same with a reading that's out of reach as with none, that a true reading is believed after a silence or a failed switch, that a stuck thermometer is found out, and the rules for a firing that has had no heat.
 - Timeouts, retries and alarms, including lost and late calls, silent thermometers and welded switches.
-- Reading the studio file and the requests, and the devices' protocol. test/run.py runs the built program with up to 100 kilns, on real sockets.
+- Reading the studio file and the requests, and the devices' protocol. The scripts in test/ run the built program with up to 100 kilns, on real sockets.
