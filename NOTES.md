@@ -1,7 +1,7 @@
 # Notes
 
 ## Open questions
-- **What if a wrong reading has been believed, and then the true one comes back?** That can happen if it was wrong from the start, drifted slowly, or came after a long silence. The true one is then out of reach, and looks just like a wrong one, so rules 7 and 8 can't both be kept. Rule 7 is: it's refused, with an alarm, and the load is brought down by the estimate.
+- **What if a wrong reading has been believed, and then the true one comes back?** That can happen if it was wrong from the start, drifted slowly, or came after a long silence. The true one is then out of reach, and looks just like a wrong one, so rules 7 and 8 can't both be kept. Rule 7 wins: it's refused, with an alarm, and the load is brought down by the estimate.
 
 ## Rules that must always hold
 1. The heaters together never draw more than the limit.
@@ -33,7 +33,7 @@
 - A failed call is tried again after half a second, without end. Three failures in a row raise an alarm.
 - A reading is only believed if it's within three ripples of the one before. One that was refused as out of reach doesn't count as the one before.
 - A kiln whose reading doesn't move at all under heat, as with a dead element, looks like a shorted thermocouple. It gets the thermometer's alarm, and is brought down.
-- Without its thermometer, a load is heated by the model's estimate. It doesn't climb, and its soak doesn't count. After 30 minutes it's brought down.
+- Without its thermometer, a load that has had heat is heated by the model's estimate. It doesn't climb, and its soak doesn't count. After 30 minutes it's brought down.
 - A failed switch whose heater counts as on keeps its power, even if that starves another load. The limit comes first. If the rest can't be booked around it, turns go to the loads that are cooling fastest.
 - A firing that starts over is booked afresh, at its old place in line. Until its first heat it starts over even if it had been given up for want of a thermometer, but after a stop it only comes down.
 - A firing has had heat once its heater may have been on. A switch that answers that it stayed off has given none.
