@@ -551,3 +551,29 @@ test "a thermometer that sticks is found out, and is believed again when it come
   // this one may have climbed 22, or climbed that far and then gone unheated for half an hour.
   expect Devices.kilns[0].peak < 521.0 + 22.0 and Devices.kilns[0].worst_overcooling < 45.0
 }
+
+// Fires kiln a, whose real figures are these percentages of its stated ones. Its thermometer is
+// right throughout, so nothing should be reported.
+fn fire_off_figures(heating: Int, heat_loss: Int) {
+  Devices.kilns[0].true_heating = F64(heating) / 100.0
+  Devices.kilns[0].true_loss = F64(heat_loss) / 100.0
+  ask_to_anneal("a")
+  expect run(limit, trio[..1], 10s) == Ending { heaters_on: [], was_output_lost: false }
+  expect output().contains("a: finished") and not output().contains("ALARM")
+  expect peaked_at(0, 516.0) and cooled_safely(0)
+}
+
+test "a kiln that's well off its figures keeps its thermometer, and finishes" {
+  (heating, heat_loss) = each((60, 160), (160, 60), (60, 60), (160, 160), (100, 20), (40, 100))
+  fire_off_figures(heating, heat_loss)
+}
+
+type RoughPercent = Int where 60 <= it <= 160
+
+test "so does any kiln with 60% to 160% of its figures" (
+  heating: RoughPercent,
+  heat_loss: RoughPercent,
+) {
+  set_time_limit(120s)
+  fire_off_figures(heating, heat_loss)
+}
