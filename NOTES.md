@@ -2,6 +2,7 @@
 
 ## Open questions
 - **What if a wrong reading has been believed, and then the true one comes back?** That can happen if it was wrong from the start, drifted slowly, or came after a long silence. The true one is then out of reach, and looks just like a wrong one, so rules 7 and 8 can't both be kept. Rule 7 wins: it's refused, with an alarm, and the load is brought down by the estimate.
+- **What if a kiln is so far off its figures that it has all but stopped climbing?** It reads just like a stuck thermometer that flickers, and believing that one melts a load. Rule 7 wins again: the thermometer is refused, with an alarm. The estimate then gives such a kiln too little heat, so its load may cool too quickly.
 
 ## Rules that must always hold
 1. The heaters together never draw more than the limit.
@@ -32,7 +33,8 @@
 **Devices**
 - A failed call is tried again after half a second, without end. Three failures in a row raise an alarm.
 - A reading is only believed if it's within three ripples of the one before. One that was refused as out of reach doesn't count as the one before.
-- A kiln whose reading doesn't move at all under heat, as with a dead element, looks like a shorted thermocouple. It gets the thermometer's alarm, and is brought down.
+- After a refusal, a reading that's within the margin of the refused ones has to be in reach without the margin.
+- A kiln whose reading hardly moves under heat, as with a dead element, looks like a shorted thermocouple. It gets the thermometer's alarm, and is brought down.
 - Without its thermometer, a load that has had heat is heated by the model's estimate. It doesn't climb, and its soak doesn't count. After 30 minutes it's brought down.
 - A failed switch whose heater counts as on keeps its power, even if that starves another load. The limit comes first. If the rest can't be booked around it, turns go to the loads that are cooling fastest.
 - A firing that starts over is booked afresh, at its old place in line. Until its first heat it starts over even if it had been given up for want of a thermometer, but after a stop it only comes down.

@@ -78,17 +78,19 @@ In a kiln with no firing running, two readings that agree are believed. During a
 
 **The margin** beyond that is 6°, plus what the heater adds in four turns. It's 12.7° for the kiln above.
 
-A reading that's out of reach counts as no answer, for as long as it's repeated. It's retried and raises an alarm, the load is heated by an estimate, and after 30 minutes it's brought down. A reading that doesn't change is judged from when it was first believed, so a stuck thermometer is refused once the kiln must have moved by the margin.
+A reading that's out of reach counts as no answer, for as long as it's repeated. It's retried and raises an alarm, the load is heated by an estimate, and after 30 minutes it's brought down. So do the readings that it flickers to.
+
+**A stuck thermometer** is refused once the kiln must have moved by the margin, even if it flickers or creeps. That's because the reach only starts afresh from a new reading that needs none of the margin, or from readings that are really moving: a degree further in all than in their largest step. In a soak, a kiln that's well off its figures can look stuck too. So the worker first aims it up to 3° higher or lower, until its reading moves.
 
 **Until a firing has had any heat,** two readings that agree on a lower temperature are believed too. If they're lower by more than the margin, the firing starts over from there. Its first heat is only given on a believed reading.
 
 These still can't be told from true readings:
 - One that's wrong from the start, or too low before the first heat.
-- One that's off by less than the margin, or that drifts or wavers away from the truth by less than that at each reading. A stuck thermometer whose last digit flickers is one of these.
+- One that's off by less than the margin, or that keeps moving away from the truth by less than that at each reading. Noise of several degrees can pass for moving, and so can a drift of a degree or two in the time that it takes to find a stuck one. A hot kiln's reach may also catch up with a slower drift.
 - One that's in reach because the thermometer has been silent or refused for long. The reach of the kiln above is about 150° wide after an hour at 500°, and wider if its switch has failed too.
 - A stuck one, until the kiln must have moved. By then the kiln above, annealing at about 500°, may be 22° too hot, or have lost up to 45° too many.
 
-Once one of the first three has been believed in a heated firing, the true reading may be the one that's refused. It may also be if the kiln is more than a quarter off its figures, and its thermometer has been silent or its reading hasn't moved.
+Once one of the first three has been believed in a heated firing, the true reading may be the one that's refused. It may also be if the kiln is more than a quarter off its figures, and its thermometer has been silent or it can hardly climb on the heat that it gets. With 60% of its heating and 160% of its heat loss, the kiln above keeps its thermometer up to about 700°, and could never pass 770°.
 
 ## What's proved
 
@@ -97,7 +99,7 @@ Once one of the first three has been believed in a heated firing, the true readi
 - When a firing starts, every running load is booked enough turns to hold the hottest point ahead of it, with a tenth to spare, or else every turn. No turn is booked over the limit. The rota is checked for both each time that one is planned. That one is found when there's room is only tested.
 - Following a program never lowers a load's setpoint faster than its safe rate, nor raises the hottest point ahead of it. That leaves out moving the setpoint to the load's real temperature, at a stop, after a device has failed or when a firing starts over.
 - After a stop, no load is waiting or following its program, ever again.
-- Once a firing has had heat, a reading that's out of reach by more than the margin leaves the kiln's temperature and its thermometer's health just as no answer would. One that's in reach is believed if it's given twice, unless it's exactly the one that was last refused.
+- Once a firing has had heat, a reading that's out of reach by more than the margin leaves the kiln's temperature and its thermometer's health just as no answer would. One that's in reach is believed if it's given twice, unless it's among those that have just been refused.
 - Each step of the reach, of up to a second, keeps any kiln inside it that's within a quarter of its figures, taking its loss as steady for that step. That the steps follow the real clock and heater, and that a firing knows whether it has had heat, is only tested.
 
 ## What's only tested

@@ -8,6 +8,9 @@ import ./units { Temperature, degree }
 
 pub type Fault = working | silent | mute | welded
 
+// A wrong reading is so much higher for this long, then as it was for as long, and so on.
+pub data Flicker { celsius: F64 = 0.0, period: Duration = 5s }
+
 pub data FakeKiln {
   kiln: Kiln,
   celsius: F64 = 20.0,
@@ -17,7 +20,8 @@ pub data FakeKiln {
   true_heating: F64 = 1.0,  // and its heating, likewise
   thermometer: Fault = :working,
   wrong_reading: F64? = none,  // what its thermometer says in place of the truth
-  switch: Fault = :working,    // A silent one gets no orders. A mute one obeys, but doesn't answer.
+  flicker: Flicker = Flicker {},
+  switch: Fault = :working,  // A silent one gets no orders. A mute one obeys, but doesn't answer.
 
   // What the glass went through.
   safe_cooling: F64 = 60.0,
@@ -34,6 +38,13 @@ fn FakeKiln.pass(edit self, hours: F64) {
   @peak = max(@peak, @celsius)
   @safe_floor = max(@safe_floor - @safe_cooling * hours, @celsius)
   @worst_overcooling = max(@worst_overcooling, @safe_floor - @celsius)
+}
+
+fn FakeKiln.reading(self) -> F64 {
+  // It reads to a quarter of a degree.
+  wrong = @wrong_reading else return (@celsius * 4.0).round() / 4.0
+  is_higher = Clock.now().ms() / @flicker.period.ms() % 2 == 1
+  if is_higher { wrong + @flicker.celsius } else { wrong }
 }
 
 pub shared type FakeKilns {
@@ -69,8 +80,7 @@ pub FakeKilns is Devices {
 
     if sim.should_fail("garbled reading") { return :no_answer }
 
-    // It reads to a quarter of a degree.
-    celsius = @kilns[kiln].wrong_reading else ((@kilns[kiln].celsius * 4.0).round() / 4.0)
+    celsius = @kilns[kiln].reading()
     reading = (celsius * F64(degree)).round().to_int() else panic("a kiln's heat is finite")
     if Temperature.of(reading) is some(value) { :reading(value) } else { :no_answer }
   }

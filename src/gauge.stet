@@ -5,6 +5,10 @@ import ./health { Health }
 import ./kiln { Kiln }
 import ./reach { Heat, Reach }
 import ./units { Temperature, degree }
+import ./waver { Span, Waver }
+
+// Enough to make a working thermometer move, even if it reads in whole degrees.
+pub const max_nudge = 3 * degree
 
 // How far a kiln's firing has got, which decides what its thermometer may say.
 pub type Phase = no_firing | unheated | heated
@@ -17,14 +21,18 @@ pub type Gauge {
   last_reading: Temperature? = none,
   was_read_this_turn: Bool = false,
 
-  // Where the kiln could have got to from `last_believed`, as of `updated`. It goes by the clock
-  // and not by turns, since a kiln doesn't wait for a busy machine.
+  // Where the kiln could have got to, as of `updated`, from the last reading that showed the
+  // thermometer to be working. It goes by the clock and not by turns, since a kiln doesn't wait for
+  // a busy machine.
   reach: Reach,
   pub readonly heat: Heat = :unsure,
   updated: MonotonicTime? = none,
 
-  // The latest reading that was out of reach, unless one has been believed since.
-  refused: Temperature? = none,
+  // Readings that were believed, though either they're stuck or the kiln is off its figures.
+  doubted: Waver? = none,
+
+  // The latest readings that were out of reach, unless one has been believed since.
+  refused: Span? = none,
 }
 
 pub fn Gauge.new(kiln: Kiln) -> Gauge {
@@ -53,7 +61,7 @@ fn Gauge.judge(edit self, kiln: Kiln, reading: Temperature?, phase: Phase) -> Bo
   }
 
   if not @is_possible(kiln, temperature, phase) {
-    @refused = temperature
+    @refused = @refused_with(kiln, temperature)
     @health.record(false)
     return false
   }
@@ -62,9 +70,7 @@ fn Gauge.judge(edit self, kiln: Kiln, reading: Temperature?, phase: Phase) -> Bo
   @last_reading = temperature
   @health.record(is_believed)
   if is_believed {
-    // If a repeat began the reach again, a stuck thermometer would always be within the margin.
-    is_repeat = phase is :heated and temperature == @last_believed
-    if not is_repeat { @reach = Reach.new(kiln, temperature) }
+    if phase is :heated { @follow(kiln, temperature) } else { @restart_reach(kiln, temperature) }
 
     @temperature = temperature
     @is_estimate = false
@@ -76,9 +82,53 @@ fn Gauge.judge(edit self, kiln: Kiln, reading: Temperature?, phase: Phase) -> Bo
   is_believed
 }
 
+// If every reading began the reach again, a stuck thermometer would always be within the margin. So
+// that takes a new reading that needs none of the margin, or else readings that are really moving.
+fn Gauge.follow(edit self, kiln: Kiln, reading: Temperature) {
+  if reading != @last_believed and @reach.has(reading) {
+    @restart_reach(kiln, reading)
+  } else if edit @doubted is some(doubted) {
+    doubted.add(reading)
+    if doubted.has_moved() { @restart_reach(kiln, reading) }
+  } else if @reach.farthest_from(reading) > kiln.ripple() / 2 {
+    @doubted = Waver.new(reading)
+  }
+}
+
+fn Gauge.restart_reach(edit self, kiln: Kiln, reading: Temperature) {
+  @reach = Reach.new(kiln, reading)
+  @doubted = none
+}
+
+// A wrong reading is refused along with the others that it flickers to.
+fn Gauge.refused_with(self, kiln: Kiln, reading: Temperature) -> Span {
+  if @refused is some(span) and @is_near_refused(kiln, reading) {
+    span.including(reading)
+  } else if @doubted is some(doubted) and doubted.span.has(reading) {
+    doubted.span
+  } else {
+    Span.new(reading)
+  }
+}
+
+fn Gauge.was_refused(self, reading: Temperature) -> Bool {
+  @refused is some(span) and span.has(reading)
+}
+
+fn Gauge.is_near_refused(self, kiln: Kiln, reading: Temperature) -> Bool {
+  @refused is some(span) and span.including(reading).width() <= reach.margin(kiln)
+}
+
 fn Gauge.is_possible(self, kiln: Kiln, reading: Temperature, phase: Phase) -> Bool {
-  // The reach widens with time, and that mustn't let in a thermometer that's still stuck.
-  is_in_reach = @reach.allows(kiln, reading) and @refused != reading
+  // The reach widens with time, and that mustn't let in a thermometer that's still stuck. Nor does
+  // the margin let in one that has drifted a little.
+  is_in_reach = not @was_refused(reading)
+    and if @is_near_refused(kiln, reading) {
+      @reach.has(reading)
+    } else {
+      @reach.allows(kiln, reading)
+    }
+
   match phase {
     :no_firing => true
     :unheated => is_in_reach or reading < @last_believed  // It may have been wrong from the start.
@@ -113,19 +163,39 @@ pub fn Gauge.measured(self) -> Temperature? {
   if @health.is_working() { @temperature } else { none }
 }
 
+// How far above its setpoint to aim the kiln. In a soak, a kiln that's off its figures reads just
+// like one whose thermometer is stuck. So a doubted reading is pushed the way that the reach has
+// gone. A true one then moves, and a stuck one soon falls out of reach.
+pub fn Gauge.nudge(self, kiln: Kiln) -> Int {
+  claim -max_nudge <= result <= max_nudge
+
+  // Most true readings move by themselves before long.
+  is_overdue = @doubted is not none and @reach.farthest_from(@temperature) > kiln.ripple()
+  if not is_overdue or @is_estimate { return 0 }
+  if @temperature < @reach.low {
+    max_nudge
+  } else if @temperature > @reach.high {
+    -max_nudge
+  } else {
+    0
+  }
+}
+
 // Once a firing has had heat, a reading that's out of reach leaves the gauge as no answer would.
 pub proof fn out_of_reach_is_no_answer(gauge: Gauge, kiln: Kiln, reading: Temperature) {
   require reading < gauge.reach.low - 2 * kiln.ripple()
     or reading > gauge.reach.high + 2 * kiln.ripple()
   claim identical(gauge.after(kiln, reading, :heated), Gauge {
     ..gauge.after(kiln, none, :heated),
-    refused: reading,
+    refused: gauge.after(kiln, reading, :heated).refused,
   })
+
+  claim gauge.after(kiln, reading, :heated).was_refused(reading)
 }
 
-// A reading that's in reach is believed if it's given twice, unless it's the one that was refused.
+// A reading that's in reach is believed if it's given twice, unless it's among those refused.
 pub proof fn in_reach_is_believed(gauge: Gauge, kiln: Kiln, reading: Temperature, phase: Phase) {
-  require gauge.reach.low <= reading <= gauge.reach.high and gauge.refused != reading
+  require gauge.reach.low <= reading <= gauge.reach.high and not gauge.was_refused(reading)
   claim gauge.after(kiln, reading, phase).after(kiln, reading, phase).measured() == reading
 }
 

@@ -96,6 +96,14 @@ test "a stuck reading isn't believed even once the kiln could have got there" {
   expect gauge.believes(399) and gauge.believes(400)
 }
 
+test "nor is one that flickers" {
+  var gauge = hot_gauge(:off)
+  expect not gauge.believes(400) and not gauge.believes(402)
+  gauge.wait(60)
+  for celsius in [400, 402, 401] { expect not gauge.believes(celsius) }
+  expect gauge.believes(399) and gauge.believes(400)
+}
+
 test "the worker may have been held up for an hour, whether or not the heater stayed on" {
   var gauge = hot_gauge(:on)
   _ = tasks.sleep(1h)

@@ -56,12 +56,19 @@ fn change(
   ((gained - lost) * micros).floor_div(100 * 100 * degree * 1_000_000)
 }
 
+pub fn Reach.has(self, reading: Temperature) -> Bool { @low <= reading <= @high }
+
 // How far outside its ends a true reading may be. That's a ripple for each of the two readings,
 // which aren't exact and take time to arrive.
 pub fn margin(kiln: Kiln) -> Int { 2 * kiln.ripple() }
 
 pub fn Reach.allows(self, kiln: Kiln, reading: Temperature) -> Bool {
   @low - margin(kiln) <= reading <= @high + margin(kiln)
+}
+
+// How wrong a reading could be.
+pub fn Reach.farthest_from(self, reading: Temperature) -> Int {
+  max(reading - @low, @high - reading)
 }
 
 // Exact temperatures are multiplied by this, so that they need no rounding.

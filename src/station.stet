@@ -215,7 +215,7 @@ fn stage(firing: Firing) -> News {
 // An estimate never earns a firing its first heat, since it may come from a wrong first reading.
 pub fn Station.wants_heat(self) -> Bool {
   @load is :running(running)
-    and @gauge.temperature < running.firing.setpoint
+    and @gauge.temperature < running.firing.setpoint + @gauge.nudge(@kiln)
     and (running.has_had_heat or not @gauge.is_estimate)
 }
 

@@ -1,9 +1,10 @@
 // These tests run the whole worker, and play its thermometers, switches, input and clock.
+import random
 import sim
 import sockets { FakeSignals }
 import system { FakeStdin, FakeStdout }
 import time
-import ./fake_kilns { FakeKiln, FakeKilns, Fault }
+import ./fake_kilns { FakeKiln, FakeKilns, Fault, Flicker }
 import ./samples { request_line, sample_kiln }
 import ./units { Celsius }
 
@@ -399,8 +400,10 @@ fn story_of(name: Str) -> List<Text> {
 test "a reading that the kiln couldn't have reached does just what no answer does" (
   spells: Spells,
   stop_at_minute: u8?,
+  flickers: Bool,
 ) {
   set_time_limit(120s)
+  if flickers { Devices.kilns[0].flicker = Flicker { celsius: 0.1 } }
   for name in ["a", "c"] { ask_to_anneal(name) }
   if stop_at_minute is some(minute) { Signals.after(1m + 2m * minute, :term) }
   fire_during(() => {
@@ -409,7 +412,7 @@ test "a reading that the kiln couldn't have reached does just what no answer doe
       for kiln in [0, 2] { Devices.kilns[kiln].wrong_reading = no_answer }
       sleep(1s * spell.silent_seconds)
 
-      // The tenth keeps it from being the very number that the truth comes back as.
+      // The tenth keeps it, and its flicker, from the very number that the truth comes back as.
       Devices.kilns[0].wrong_reading = Devices.kilns[0].celsius.round() + F64(spell.error) + 0.1
       sleep(1s * spell.wrong_seconds)
       for kiln in [0, 2] { Devices.kilns[kiln].wrong_reading = none }
@@ -533,15 +536,12 @@ test "a thermometer that was stuck for half an hour is believed again" {
   expect is_unharmed(0) and output().contains("a: finished")
 }
 
-test "a thermometer that sticks is found out, and is believed again when it comes right" (
-  sticks_at_minute: u8,
-  stuck_minutes: u8,
-) {
-  set_time_limit(120s)
+// Fires kiln a, whose thermometer sticks for a while at what it last read.
+fn stick(after: Duration, span: Duration) {
   ask_to_anneal("a")
   fire_during(() => {
-    sleep(2m * sticks_at_minute)
-    misread(Devices.kilns[0].celsius.round(), 1m * stuck_minutes)
+    sleep(after)
+    misread(Devices.kilns[0].celsius.round(), span)
     sleep(1m)
     is_believed = output().count(thermometer_alarm) == output().count(thermometer_all_clear)
     expect is_believed or output().contains("left to cool")
@@ -550,6 +550,14 @@ test "a thermometer that sticks is found out, and is believed again when it come
   // It's found out once even the slowest kiln would have moved by the margin of 13 degrees. By then
   // this one may have climbed 22, or climbed that far and then gone unheated for half an hour.
   expect Devices.kilns[0].peak < 521.0 + 22.0 and Devices.kilns[0].worst_overcooling < 45.0
+}
+
+test "a thermometer that sticks is found out, and is believed again when it comes right" (
+  sticks_at_minute: u8,
+  stuck_minutes: u8,
+) {
+  set_time_limit(120s)
+  stick(2m * sticks_at_minute, 1m * stuck_minutes)
 }
 
 // Fires kiln a, whose real figures are these percentages of its stated ones. Its thermometer is
@@ -576,4 +584,55 @@ test "so does any kiln with 60% to 160% of its figures" (
 ) {
   set_time_limit(120s)
   fire_off_figures(heating, heat_loss)
+}
+
+test "a thermocouple that's left outside the kiln doesn't melt the load, though it flickers" {
+  Devices.kilns[0].wrong_reading = 20.0
+  Devices.kilns[0].flicker = Flicker {
+    celsius: each(0.25, 1.0, -1.0, 5.0),
+    period: each(5s, 10s, 1m),
+  }
+
+  ask_to_anneal("a")
+  fire_during(() => misread(20.0, 4h))
+  expect Devices.kilns[0].peak < 60.0
+  expect output().contains(thermometer_alarm) and output().contains("a: brought down early")
+}
+
+test "nor does one that's noisy, and drifts up as the room warms" (seed: u8) {
+  set_time_limit(120s)
+  Devices.kilns[0].wrong_reading = 20.0
+  ask_to_anneal("a")
+  fire_during(() => {
+    var rng = random.new(seed)
+    for step in 0..720 { misread(20.0 + F64(step) / 100.0 + rng.float(), 5s) }
+  })
+
+  expect Devices.kilns[0].peak < 60.0 and output().contains("a: brought down early")
+}
+
+test "a reading that flickers about the temperature of a soak is found out" {
+  ask_to_anneal("a")
+  Devices.kilns[0].flicker = Flicker { celsius: each(0.25, 1.0), period: each(5s, 10s, 1m) }
+  fire_during(() => {
+    sleep(160m)
+    misread(515.75, 2h)
+  })
+
+  expect Devices.kilns[0].peak < 521.0 + 22.0
+  expect output().count("ALARM") == 1 and output().contains("a: brought down early")
+}
+
+type FlickerQuarters = Int where 1 <= it <= 4
+type FlickerSeconds = Int where 1 <= it <= 60
+
+test "a thermometer that sticks and flickers is found out too, and is believed again" (
+  sticks_at_minute: u8,
+  stuck_minutes: u8,
+  quarters: FlickerQuarters,
+  seconds: FlickerSeconds,
+) {
+  set_time_limit(120s)
+  Devices.kilns[0].flicker = Flicker { celsius: F64(quarters) / 4.0, period: 1s * seconds }
+  stick(2m * sticks_at_minute, 1m * stuck_minutes)
 }
