@@ -181,10 +181,12 @@ pub fn Gauge.nudge(self, kiln: Kiln) -> Int {
   }
 }
 
-// Once a firing has had heat, a reading that's out of reach leaves the gauge as no answer would.
+// Once a firing has had heat, a reading that's out of reach leaves the gauge as no answer would. So
+// does one that has been refused, however far the reach has widened since.
 pub proof fn out_of_reach_is_no_answer(gauge: Gauge, kiln: Kiln, reading: Temperature) {
   require reading < gauge.reach.low - 2 * kiln.ripple()
     or reading > gauge.reach.high + 2 * kiln.ripple()
+    or gauge.was_refused(reading)
   claim identical(gauge.after(kiln, reading, :heated), Gauge {
     ..gauge.after(kiln, none, :heated),
     refused: gauge.after(kiln, reading, :heated).refused,
@@ -197,6 +199,25 @@ pub proof fn out_of_reach_is_no_answer(gauge: Gauge, kiln: Kiln, reading: Temper
 pub proof fn in_reach_is_believed(gauge: Gauge, kiln: Kiln, reading: Temperature, phase: Phase) {
   require gauge.reach.low <= reading <= gauge.reach.high and not gauge.was_refused(reading)
   claim gauge.after(kiln, reading, phase).after(kiln, reading, phase).measured() == reading
+}
+
+// A thermometer that flickers between two readings can't hold back a reach that has left them
+// behind, whatever they are and in whatever order they come.
+pub proof fn flicker_keeps_reach(
+  gauge: Gauge,
+  kiln: Kiln,
+  reading: Temperature,
+  other: Temperature,
+) {
+  require reading < gauge.reach.low or reading > gauge.reach.high
+  require gauge.has_only_doubted(reading, other)
+  claim gauge.after(kiln, reading, :heated).reach == gauge.reach
+  claim gauge.after(kiln, reading, :heated).has_only_doubted(reading, other)
+  claim gauge.after(kiln, reading, :heated).has_only_doubted(other, reading)
+}
+
+spec fn Gauge.has_only_doubted(self, a: Int, b: Int) -> Bool {
+  if @doubted is some(doubted) { doubted.is_flicker(a, b) } else { true }
 }
 
 fn Gauge.after(self, kiln: Kiln, reading: Temperature?, phase: Phase) -> Gauge {

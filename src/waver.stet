@@ -23,6 +23,13 @@ pub fn Waver.new(reading: Temperature) -> Waver {
   Waver { span: Span.new(reading), latest: reading }
 }
 
+// Whether this run has only gone back and forth between these two readings.
+pub spec fn Waver.is_flicker(self, a: Int, b: Int) -> Bool {
+  [@span.low, @span.high, @latest].all(reading => reading == a or reading == b)
+    and @span.has(@latest)
+    and @span.width() <= @widest_step
+}
+
 pub fn Waver.add(edit self, reading: Temperature) {
   @span = @span.including(reading)
   @widest_step = max(@widest_step, (reading - @latest).abs())
