@@ -10,6 +10,9 @@ import ./units {
 // figures and the gap between two turns, and lets a load climb all the way to its peak.
 const padded_percent = 110
 
+// The real room may be warmer than the stated one, and a kiln would then never get any cooler.
+const max_room_warmth = 50 * degree
+
 pub data Kiln {
   name: Text,
   watts: Watts,
@@ -43,6 +46,12 @@ pub fn Kiln.coasting_point(self, safe_cooling: Rate) -> Temperature {
 
   above_room = safe_cooling * 100 * degree * 100 / (@heat_loss * padded_percent)
   min(@room * degree + above_room, hottest)
+}
+
+// Whether a load at this temperature can be left to itself, give or take the ripple.
+pub fn Kiln.is_cool_enough(self, safe_cooling: Rate, temperature: Temperature) -> Bool {
+  above_room = temperature - @room * degree
+  above_room <= max(safe_cooling * 100 * degree / @heat_loss + @ripple(), max_room_warmth)
 }
 
 // What a thermometer would read a turn later. Like a thermometer, it stops at the ends of its

@@ -8,7 +8,7 @@ import ./health { Health }
 import ./kiln { Kiln, holds }
 import ./reach { Heat }
 import ./request { Request }
-import ./units { Temperature, Turns, cycle }
+import ./units { Temperature, Turns, cycle, degree }
 import ./watch { Watch }
 
 // After this long without a thermometer, a load's program is given up, and it's brought down.
@@ -37,6 +37,20 @@ pub type Station {
   pub readonly load: Load = :empty,
   alarms: List<Alarm> = [],
   news: List<News> = [],
+}
+  // A load is only let go once it's cool enough, unless neither of its devices works.
+  claim every method {
+    if old @load is :running(running) and @load is :empty {
+      @can_be_left(running.firing.safe_cooling)
+        or not (@gauge.health.is_working() or @switch.is_working())
+    }
+  }
+
+// With no heat, the kiln loses no more than the safe rate, or else it's nearly as cool as the room.
+spec fn Station.can_be_left(self, safe_cooling: Int) -> Bool {
+  above_room = @gauge.temperature - @kiln.room * degree
+  @kiln.heat_loss * (above_room - @kiln.ripple()) <= safe_cooling * 100 * degree
+    or above_room <= 50 * degree
 }
 
 pub fn Station.new(take kiln: Kiln) -> Station {
@@ -201,7 +215,10 @@ fn Running.is_over(self, kiln: Kiln, gauge: Gauge, switch: Health) -> Bool {
     and gauge.measured() is some(temperature)
     and temperature > kiln.coasting_point(@firing.safe_cooling)
 
-  @firing.is_down(kiln) and not is_held_hot
+  // The setpoint can be far below the load. But with neither device, there's no more to be done.
+  is_cool = kiln.is_cool_enough(@firing.safe_cooling, gauge.temperature)
+  is_out_of_touch = not gauge.health.is_working() and not switch.is_working()
+  @firing.is_down(kiln) and not is_held_hot and (is_cool or is_out_of_touch)
 }
 
 fn stage(firing: Firing) -> News {

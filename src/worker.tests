@@ -40,6 +40,12 @@ fn cooled_safely(kiln: Size) -> Bool { Devices.kilns[kiln].worst_overcooling < 5
 
 fn peaked_at(kiln: Size, celsius: F64) -> Bool { (Devices.kilns[kiln].peak - celsius).abs() < 5.0 }
 
+// From now on, a load is judged only by what's yet to happen to it.
+fn forget_history(kiln: Size) {
+  edit fake = Devices.kilns[kiln]
+  fake = FakeKiln { ..fake, peak: fake.celsius, safe_floor: fake.celsius, worst_overcooling: 0.0 }
+}
+
 test "three kilns fire at once, on power for two" {
   for name in ["a", "b", "c"] { ask(name, 520) }
   fire()
@@ -497,12 +503,7 @@ test "a firing gets no heat until its thermometer is right, and then runs its wh
     sleep(90s)
     celsius = Devices.kilns[0].celsius
     restarted = Clock.now()
-    Devices.kilns[0] = FakeKiln {
-      ..Devices.kilns[0],
-      peak: celsius,
-      safe_floor: celsius,
-      worst_overcooling: 0.0,
-    }
+    forget_history(0)
 
     while not output().contains("left to cool") { sleep(10m) }
     expect cooled_safely(0) and peaked_at(0, if is_stopped { celsius } else { 516.0 })
@@ -635,4 +636,39 @@ test "a thermometer that sticks and flickers is found out too, and is believed a
   set_time_limit(120s)
   Devices.kilns[0].flicker = Flicker { celsius: F64(quarters) / 4.0, period: 1s * seconds }
   stick(2m * sticks_at_minute, 1m * stuck_minutes)
+}
+
+test "a load that a stuck heater overheated isn't let go for want of a thermometer" {
+  ask("a", 300)
+  Signals.after(1h, :term)
+  fire_during(() => {
+    sleep(55m)
+    break_switch(0, :welded, while_on: true)
+    Devices.kilns[0].thermometer = :silent
+    sleep(90m)
+    Devices.kilns[0].switch = :working
+    go_silent(20m)
+
+    // Nothing could have been done for it until now.
+    expect Devices.kilns[0].celsius > 700.0
+    sleep(1m)
+    forget_history(0)
+  })
+
+  expect cooled_safely(0) and celsius_after("left to cool from") < 220
+}
+
+test "a tight kiln that lags behind its setpoint is watched until it's cool" {
+  Devices.kilns[0].true_loss = 0.2
+  ask("a", 520)
+  fire()
+  expect 220 < celsius_after("a: finished, and left to cool from") < 230
+}
+
+test "a load that has to cool very slowly still finishes in a room that's warmer than stated" {
+  Devices.kilns[0].kiln.room = 32
+  Devices.kilns[0].celsius = 33.0
+  Stdin.after(0s, "{request_line("a", 1, [])}\n")
+  expect tasks.within(12h, () => run(limit, trio[..1], 10s)) is :whole(_)
+  expect output().contains("a: finished") and not output().contains("ALARM")
 }
