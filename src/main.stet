@@ -27,6 +27,10 @@ fn load_config() -> Config {
 }
 
 fn run(studio: Config) -> u8 {
+  // It's 1 if a heater may still be on, and only then.
+  claim last worker.run(_, _, _) returned ending
+    and (result == 1) == not ending.heaters_on.is_empty()
+
   with Devices = TcpDevices { wiring: studio.wiring } {
     ending = worker.run(studio.limit, studio.kilns, studio.turn)
     if not ending.heaters_on.is_empty() {
@@ -42,6 +46,9 @@ fn report(exit_code: u8, message: Str) -> u8 {
 }
 
 fn main() -> u8 {
+  // Once the worker has run, exit codes 0 and 3 mean that every heater is confirmed off.
+  claim every worker.run(_, _, _) returned ending { result == 1 or ending.heaters_on.is_empty() }
+
   options = cli.read<Options>("annealer") catch e { return cli.report(e) }
   studio = load_config() catch e {
     return match e {

@@ -87,11 +87,17 @@ pub fn Studio.stop(edit self) {
 
 // Whether every load is down, and there'll be no more.
 pub fn Studio.is_finished(self) -> Bool {
+  claim if result {
+    every station in @stations { station.load is :empty }
+  }
+
   (@is_stopping or not @expects_requests) and @stations.all(station => station.load is :empty)
 }
 
 // The names of the kilns whose heaters count as on.
 pub fn Studio.heaters_on(self) -> List<Text> {
+  claim result.is_empty() == every heater in @panel.heaters { not heater.counts_as_on }
+
   var names = List<Text>()
   for kiln, station in @stations {
     if @panel.counts_as_on(kiln) { names.push(station.kiln.name) }

@@ -42,6 +42,11 @@ pub data Ending { heaters_on: List<Text>, was_output_lost: Bool }
 pub fn run(limit: Watts, kilns: [Kiln], turn: Duration) -> Ending {
   claim never uses Devices.set_switch except [tend_switch]
 
+  // It reports what the panel says once no more orders can be made or sent.
+  claim last Studio.heaters_on(_) returned names and names == result.heaters_on
+  claim after run_kilns(_, _, _) returned _ { Studio.heaters_on called }
+  claim never uses tend_switch except [run_kilns]
+
   // Starting from the time puts this run's order numbers above an earlier run's.
   with Control = Studio.new(limit, kilns, last_order: Clock.now().ms()) {
     sockets.receive_signals([:int, :term, :hup, :quit, :tstp], signals => {
