@@ -82,6 +82,13 @@ pub fn Firing.bring_down(edit self, temperature: Temperature) {
 // Carries on from where the load really is, after a device let it drift. Otherwise it would be
 // rushed back to the setpoint, at full power or with none.
 pub fn Firing.resume_from(edit self, kiln: Kiln, temperature: Temperature) {
+  claim @ahead == old @ahead and @safe_cooling == old @safe_cooling
+  claim (@setpoint - temperature).abs() <= kiln.ripple()
+
+  // The forecast only rises for a load that's already that hot, and by more than a ripple.
+  claim @hottest_ahead() <= (old self).hottest_ahead()
+    or (@hottest_ahead() == temperature and temperature > old @setpoint + kiln.ripple())
+
   if (temperature - @setpoint).abs() > kiln.ripple() { @setpoint = temperature }
 }
 

@@ -249,6 +249,26 @@ pub fn forecast(kiln: Kiln, firing: Firing) -> Turns {
   min(kiln.turns_to_hold(firing.hottest_ahead()), cycle)
 }
 
+// A load that got too hot while a device had failed will be brought down from there, once both
+// devices work. No new firing may take the turns for that meanwhile.
+pub fn Station.turns_needed(self) -> Turns {
+  claim if @load is :running(running) {
+    result == cycle or holds(@kiln, running.firing.hottest_ahead(), result)
+  }
+
+  claim if @is_overheated() { result == cycle or holds(@kiln, @gauge.temperature, result) }
+
+  :running(running) = @load else return 0
+  for_now = if @is_overheated() { min(@kiln.turns_to_hold(@gauge.temperature), cycle) } else { 0 }
+  max(forecast(@kiln, running.firing), for_now)
+}
+
+pub fn Station.is_overheated(self) -> Bool {
+  @load is :running(running)
+    and running.may_have_drifted
+    and @gauge.temperature > running.firing.setpoint + @kiln.ripple()
+}
+
 // Reports each alarm once as it begins, and once as it ends.
 fn Station.update_alarms(edit self) {
   var alarms = List<Alarm>()

@@ -245,14 +245,7 @@ fn Studio.need(self, kiln: Size) -> Need {
   require kiln < @stations.size
 
   station = @stations[kiln]
-  turns = if @is_stuck(kiln) {
-    cycle
-  } else if station.load is :running(running) {
-    forecast(station.kiln, running.firing)
-  } else {
-    0
-  }
-
+  turns = if @is_stuck(kiln) { cycle } else { station.turns_needed() }
   Need { watts: station.kiln.watts, turns }
 }
 

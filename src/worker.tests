@@ -672,3 +672,21 @@ test "a load that has to cool very slowly still finishes in a room that's warmer
   expect tasks.within(12h, () => run(limit, trio[..1], 10s)) is :whole(_)
   expect output().contains("a: finished") and not output().contains("ALARM")
 }
+
+test "a new firing leaves room for a load that a stuck heater has overheated unseen" {
+  ask("a", 520)
+  ask("b", 1020, after: 3h)
+  fire_during(() => {
+    sleep(100m)
+    break_switch(0, :welded, while_on: true)
+    Devices.kilns[0].thermometer = :silent
+    sleep(90m)
+    Devices.kilns[0].switch = :working
+    go_silent(5m)
+    sleep(1m)
+    forget_history(0)
+  })
+
+  expect Devices.kilns[0].peak > 1000.0 and not output().contains("there isn't enough power")
+  expect output().contains("b: finished") and cooled_safely(0) and cooled_safely(1)
+}
