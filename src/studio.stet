@@ -30,6 +30,11 @@ pub type Studio {
   claim @rota.limit == @panel.limit
   claim every method { @panel.limit == old @panel.limit }
 
+  // Every running load stays provided for, unless the alarm for too little power is on.
+  claim every method {
+    if (old self).keeps_its_word() { @keeps_its_word() }
+  }
+
   // After a stop, no load is waiting or following its program, and that can't be undone.
   claim if @is_stopping {
     every station in @stations { station.is_winding_down() }
@@ -39,7 +44,7 @@ pub type Studio {
   }
 
 pub fn Studio.new(limit: Watts, kilns: [Kiln], last_order: Int) -> Studio {
-  claim result.panel.limit == limit
+  claim result.panel.limit == limit and result.keeps_its_word()
 
   Studio {
     stations: kilns.map(kiln => Station.new(kiln)),
@@ -165,6 +170,7 @@ pub fn Studio.hear_switch(
 // Ends one turn and begins the next.
 pub fn Studio.take_turn(edit self) {
   claim @panel == old @panel
+  claim @keeps_its_word()
 
   for kiln in 0..@stations.size { @stations[kiln].end_turn(@panel.counts_as_on(kiln)) }
   @start_waiting_loads()
@@ -202,8 +208,11 @@ fn Studio.start_waiting_loads(edit self) {
 // Starts this kiln's load if there's a rota that has room for it beside all the others.
 fn Studio.try_to_start(edit self, kiln: Size) -> Bool {
   require kiln < @stations.size
+  claim if result { @provides_for_all() }
   claim if result {
-    every other in 0..@stations.size { @is_provided_for(other) }
+    every other, station in @stations {
+      if station.is_overheated() { @can_hold(other, station.gauge.temperature) }
+    }
   }
 
   claim if not result { identical(self, old self) }
@@ -217,20 +226,30 @@ fn Studio.try_to_start(edit self, kiln: Size) -> Bool {
   true
 }
 
-// Whether this kiln's booked turns can hold its load at the hottest point that it has yet to see,
-// and so slow its cooling as much as is needed. Having every turn is the most that can be asked.
-spec fn Studio.is_provided_for(self, kiln: Size) -> Bool {
+spec fn Studio.keeps_its_word(self) -> Bool { @is_short_of_power or @provides_for_all() }
+
+// Whether each load's booked turns can hold it at the hottest point that it has yet to see, and so
+// slow its cooling as much as is needed.
+spec fn Studio.provides_for_all(self) -> Bool {
+  every kiln, station in @stations {
+    if station.load is :running(running) { @can_hold(kiln, running.firing.hottest_ahead()) }
+  }
+}
+
+// Having every turn is the most that can be asked.
+spec fn Studio.can_hold(self, kiln: Size, temperature: Int) -> Bool {
   station = @stations[kiln]
-  :running(running) = station.load else return true
   booking = @rota.bookings.get(kiln) else return false
   turns = booking.slots.count(is_booked => is_booked)
   booking.watts == station.kiln.watts
-    and (turns >= cycle or holds(station.kiln, running.firing.hottest_ahead(), turns))
+    and (turns >= cycle or holds(station.kiln, temperature, turns))
 }
 
 // Needs only grow when a device fails. If no rota then meets them, nobody's booking can be honored,
 // and power goes to the loads that are in most danger.
 fn Studio.mend_rota(edit self) {
+  claim @keeps_its_word()
+
   needs = @needs()
   if not @rota.covers(needs) and rota.plan(@panel.limit, needs) is some(mended) { @rota = mended }
 
