@@ -173,7 +173,22 @@ pub spec fn Station.is_winding_down(self) -> Bool {
   }
 }
 
+pub spec fn Station.is_untroubled(self) -> Bool {
+  if @load is :running(running) {
+    @has_working_devices() and not running.may_have_drifted
+  } else {
+    true
+  }
+}
+
 pub fn Station.end_turn(edit self, was_heated: Bool) {
+  // While its devices work, a load never comes to need more than it was booked for.
+  claim if (old self).is_untroubled() and @load is :running(running) {
+    @is_untroubled()
+      and old @load is :running(before)
+      and running.firing.hottest_ahead() <= before.firing.hottest_ahead()
+  }
+
   @gauge.end_turn(@kiln, was_heated)
   if @load is :running(Running { must_start_over: true, .. }) { @start_over() }
   if edit @load is :running(running) {

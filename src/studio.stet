@@ -28,6 +28,9 @@ pub type Studio {
   // The panel counts each heater at its kiln's draw, and the rota is planned for the same limit.
   claim every kiln, station in @stations { @panel.heaters[kiln].watts == station.kiln.watts }
   claim @rota.limit == @panel.limit
+  claim @rota.bookings.is_empty()
+    or (@rota.bookings.size == @stations.size
+      and every kiln, station in @stations { @rota.bookings[kiln].watts == station.kiln.watts })
   claim every method { @panel.limit == old @panel.limit }
 
   // Every running load stays provided for, unless the alarm for too little power is on.
@@ -172,9 +175,22 @@ pub fn Studio.take_turn(edit self) {
   claim @panel == old @panel
   claim @keeps_its_word()
 
-  for kiln in 0..@stations.size { @stations[kiln].end_turn(@panel.counts_as_on(kiln)) }
+  // Only a failed device can leave the studio short of power.
+  claim if (old self).is_in_order() { not @is_short_of_power }
+
+  for kiln in 0..@stations.size {
+    invariant if (old self).is_in_order() { @is_in_order() }
+
+    @stations[kiln].end_turn(@panel.counts_as_on(kiln))
+  }
+
   @start_waiting_loads()
-  for kiln in 0..@stations.size { @collect_news(kiln) }
+  for kiln in 0..@stations.size {
+    invariant if (old self).is_in_order() { @is_in_order() }
+
+    @collect_news(kiln)
+  }
+
   @mend_rota()
 
   @turn += 1
@@ -187,6 +203,8 @@ pub fn Studio.take_turn(edit self) {
 // Loads start in the order that they were asked for, so small ones can't hold a large one back
 // forever. One that's only waiting for its own devices keeps nobody waiting.
 fn Studio.start_waiting_loads(edit self) {
+  claim if (old self).is_in_order() { @is_in_order() }
+
   var line = List<(Int, Size)>()
   for kiln, station in @stations {
     if station.load is :waiting(waiting) { line.push((waiting.ticket, kiln)) }
@@ -194,6 +212,8 @@ fn Studio.start_waiting_loads(edit self) {
 
   var is_line_held = false
   for (_, kiln) in line.sorted() {
+    invariant if (old self).is_in_order() { @is_in_order() }
+
     if not @stations[kiln].has_working_devices() {
       @stations[kiln].keep_waiting(:for_devices)
     } else if is_line_held {
@@ -216,6 +236,9 @@ fn Studio.try_to_start(edit self, kiln: Size) -> Bool {
   }
 
   claim if not result { identical(self, old self) }
+  claim if (old self).is_in_order() and (old @stations)[kiln].has_working_devices() {
+    @is_in_order()
+  }
 
   :waiting(waiting) = @stations[kiln].load else return false
   firing = @stations[kiln].firing_for(waiting.request)
@@ -236,6 +259,13 @@ spec fn Studio.provides_for_all(self) -> Bool {
   }
 }
 
+// Every load is provided for, no heater is stuck, and no load has a device that's failed or has
+// only just come back.
+spec fn Studio.is_in_order(self) -> Bool {
+  @provides_for_all()
+    and every kiln, station in @stations { not @is_stuck(kiln) and station.is_untroubled() }
+}
+
 // Having every turn is the most that can be asked.
 spec fn Studio.can_hold(self, kiln: Size, temperature: Int) -> Bool {
   station = @stations[kiln]
@@ -249,6 +279,7 @@ spec fn Studio.can_hold(self, kiln: Size, temperature: Int) -> Bool {
 // and power goes to the loads that are in most danger.
 fn Studio.mend_rota(edit self) {
   claim @keeps_its_word()
+  claim if (old self).is_in_order() { not @is_short_of_power }
 
   needs = @needs()
   if not @rota.covers(needs) and rota.plan(@panel.limit, needs) is some(mended) { @rota = mended }
