@@ -246,6 +246,15 @@ fn stage(firing: Firing) -> News {
 
 // An estimate never earns a firing its first heat, since it may come from a wrong first reading.
 pub fn Station.wants_heat(self) -> Bool {
+  // A load that's over 3 degrees too cool asks for heat, and one that's 3 too hot doesn't.
+  claim if result {
+    @load is :running(running) and @gauge.temperature < running.firing.setpoint + 3 * degree
+  }
+
+  claim if @load is :running(running) and (running.has_had_heat or not @gauge.is_estimate) {
+    result or @gauge.temperature >= running.firing.setpoint - 3 * degree
+  }
+
   @load is :running(running)
     and @gauge.temperature < running.firing.setpoint + @gauge.nudge(@kiln)
     and (running.has_had_heat or not @gauge.is_estimate)

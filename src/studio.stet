@@ -32,6 +32,7 @@ pub type Studio {
     or (@rota.bookings.size == @stations.size
       and every kiln, station in @stations { @rota.bookings[kiln].watts == station.kiln.watts })
   claim every method { @panel.limit == old @panel.limit }
+  claim every _, turn in @last_turns { turn <= @turn }
 
   // Every running load stays provided for, unless the alarm for too little power is on.
   claim every method {
@@ -140,6 +141,8 @@ fn Studio.has_turn(self, kiln: Size) -> Bool { @last_turns.get(kiln) == @turn }
 // The order to send to this kiln's switch now.
 pub fn Studio.next_order(edit self, kiln: Size, now: MonotonicTime) -> Order {
   require kiln < @stations.size
+  claim result.is_on == (old self).may_heat(kiln)
+  claim if result.is_on { worst_draw(@panel.heaters) <= @panel.limit }
 
   order = @panel.order(kiln, @has_turn(kiln))
   @stations[kiln].order_switch(now, order.is_on)
@@ -178,6 +181,11 @@ pub fn Studio.take_turn(edit self) {
   // Only a failed device can leave the studio short of power.
   claim if (old self).is_in_order() { not @is_short_of_power }
 
+  // The cycle moves on, its bookings are honored, and all who have the turn can be on together.
+  claim @slot == rota.next_slot(old @slot)
+  claim @honors_bookings() and @only_heats_loads()
+  claim @is_short_of_power or @is_idle() or @turn_draw() <= @panel.limit
+
   for kiln in 0..@stations.size {
     invariant if (old self).is_in_order() { @is_in_order() }
 
@@ -193,10 +201,63 @@ pub fn Studio.take_turn(edit self) {
 
   @mend_rota()
 
+  @hand_out_turn()
+}
+
+fn Studio.hand_out_turn(edit self) {
+  claim identical(self, Studio { ..old self, turn: @turn, slot: @slot, last_turns: @last_turns })
+  claim @slot == rota.next_slot(old @slot)
+  claim @honors_bookings() and @only_heats_loads()
+  claim if not @is_short_of_power and (old self).books_stuck_heaters() {
+    @turn_draw() <= @panel.limit
+  }
+
   @turn += 1
   @slot = rota.next_slot(@slot)
-  for kiln, is_heated in sharing.share(@panel.limit, @bids()) {
+  bids = @bids()
+  heated = sharing.share(@panel.limit, bids)
+  for kiln, is_heated in heated {
+    invariant every other in 0..heated.size { @has_turn(other) == (other < kiln and heated[other]) }
+
     if is_heated { @last_turns[kiln] = @turn }
+  }
+
+  prove @turn_draw() == sharing.draw(bids, heated)
+  prove if not @is_short_of_power and (old self).books_stuck_heaters() {
+    sharing.first_draw(bids) <= rota.booked_watts(@rota.bookings, @slot)
+  }
+}
+
+// A load that wants heat in a turn that it's booked for has that turn, if its switch works.
+spec fn Studio.honors_bookings(self) -> Bool {
+  @is_short_of_power or every kiln, station in @stations {
+    if @rota.is_booked(kiln, @slot) and station.wants_heat() and station.switch.is_working() {
+      @has_turn(kiln)
+    }
+  }
+}
+
+spec fn Studio.only_heats_loads(self) -> Bool {
+  every kiln, station in @stations {
+    if @has_turn(kiln) { station.load is :running(_) and station.wants_heat() }
+  }
+}
+
+// What's drawn if every kiln that has the turn is on, along with any that's stuck.
+spec fn Studio.turn_draw(self) -> Int {
+  range_list(0, @stations.size)
+    .sum(kiln => if @has_turn(kiln) or @is_stuck(kiln) { @stations[kiln].kiln.watts } else { 0 })
+}
+
+spec fn Studio.is_idle(self) -> Bool {
+  every station in @stations { station.load is not :running(_) }
+}
+
+spec fn Studio.books_stuck_heaters(self) -> Bool {
+  @rota.bookings.size == @stations.size and every kiln, booking in @rota.bookings {
+    if @is_stuck(kiln) {
+      every slot in 0..cycle { booking.slots[slot] }
+    }
   }
 }
 
@@ -280,6 +341,7 @@ spec fn Studio.can_hold(self, kiln: Size, temperature: Int) -> Bool {
 fn Studio.mend_rota(edit self) {
   claim @keeps_its_word()
   claim if (old self).is_in_order() { not @is_short_of_power }
+  claim @is_short_of_power or @is_idle() or @books_stuck_heaters()
 
   needs = @needs()
   if not @rota.covers(needs) and rota.plan(@panel.limit, needs) is some(mended) { @rota = mended }
