@@ -27,6 +27,10 @@ fn ask(name: Str, peak: Celsius, after: Duration = 0s) {
 fn fire(kilns: [Kiln] = trio) {
   expect run(limit, kilns, 10s) == Ending { heaters_on: [], was_output_lost: false }
   expect Devices.kilns.all(fake => not fake.is_on)
+  leave_to_cool()
+}
+
+fn leave_to_cool() {
   for _ in 0..30 {
     _ = tasks.sleep(10m)
     Devices.catch_up()
@@ -258,11 +262,8 @@ type HeatLoss = Int where 25 <= it <= 50
 type Peak = Int where 450 <= it <= 820
 type SafeCooling = Int where 60 <= it <= 200
 
-test "any five loads come through safely, whenever the stop comes" (
-  jobs: [Job; 5],
-  stop_at_minute: u8?,
-) {
-  set_time_limit(120s)
+// Loads a kiln for each job, and returns those kilns.
+fn ask_for_jobs(jobs: [Job]) -> List<Kiln> {
   kilns = List.filled_by(jobs.size, at => Kiln {
     ..sample_kiln("k{at}", jobs[at].kilowatts * 1000),
     heating: jobs[at].heating,
@@ -276,11 +277,74 @@ test "any five loads come through safely, whenever the stop comes" (
     Stdin.after(1m * job.asked_at_minute, "{line}\n")
   }
 
+  kilns
+}
+
+test "any five loads come through safely, whenever the stop comes" (
+  jobs: [Job; 5],
+  stop_at_minute: u8?,
+) {
+  set_time_limit(120s)
+  kilns = ask_for_jobs(jobs)
   if stop_at_minute is some(minute) { Signals.after(2m * minute, :term) }
   fire(kilns)
   expect not output().contains("ALARM")
   expect stop_at_minute is not none or output().count(": finished") == jobs.size
   for at in 0..jobs.size { expect cooled_safely(at) }
+}
+
+// One of kiln k0's devices fails for a while, once its firing has begun.
+data Breakdown { device: BrokenDevice, after_minutes: u8, minutes: BrokenMinutes }
+
+type BrokenDevice = thermometer | switch_off | switch_on | mute_switch | welded_switch
+type BrokenMinutes = Int where 1 <= it <= 60
+
+fn Breakdown.happen(self) {
+  while not output().contains("k0: started") and not output().contains("stopping") { sleep(1m) }
+  sleep(1m + 1m * @after_minutes)
+
+  // The load may be past needing heat, so this doesn't wait long for its heater.
+  while_on = @device is not :switch_off
+  for _ in 0..300 {
+    if Devices.kilns[0].is_on != while_on { sleep(1s) }
+  }
+
+  match @device {
+    :thermometer => Devices.kilns[0].thermometer = :silent
+    :switch_off | :switch_on => Devices.kilns[0].switch = :silent
+    :mute_switch => Devices.kilns[0].switch = :mute
+    :welded_switch => Devices.kilns[0].switch = :welded
+  }
+
+  sleep(1m * @minutes)
+  Devices.kilns[0].thermometer = :working
+  Devices.kilns[0].switch = :working
+}
+
+test "one failing device among five loads harms no other, unless power is said to be short" (
+  jobs: [Job; 5],
+  stop_at_minute: u8?,
+  breakdown: Breakdown,
+) {
+  set_time_limit(120s)
+  kilns = ask_for_jobs(jobs)
+  if stop_at_minute is some(minute) { Signals.after(2m * minute, :term) }
+  (ending, _) = tasks.all(() => run(limit, kilns, 10s), () => breakdown.happen())
+  leave_to_cool()
+
+  // The worker may have had to end before the switch came back.
+  expect ending.heaters_on.all(name => name == "k0" and breakdown.device is not :thermometer)
+  for fake in Devices.kilns {
+    expect not fake.is_on or ending.heaters_on.has(fake.kiln.name)
+  }
+
+  was_short = output().contains("there isn't enough power")
+  for at in 1..jobs.size {
+    expect stop_at_minute is not none or output().contains("k{at}: finished")
+    expect was_short or (cooled_safely(at) and not output().contains("k{at}: ALARM"))
+  }
+
+  if breakdown.device is :thermometer { expect not was_short and cooled_safely(0) }
 }
 
 // Soaks for an hour at 516 degrees, and anneals down to 370.
