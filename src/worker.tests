@@ -246,6 +246,61 @@ test "whatever happens to the calls, the limit holds and the heaters end up off"
   }
 }
 
+// Left alone, these would lose 600 degrees an hour at first, and 37 too many in all.
+const quick_pair: List<Kiln> = [
+  Kiln { ..sample_kiln("a", 6000), heating: 1800, heat_loss: 150 },
+  Kiln { ..sample_kiln("b", 6000), heating: 1800, heat_loss: 150 },
+]
+
+test "hot loads that share one heater's power cool safely, whichever call is lost or late" {
+  set_time_limit(120s)
+  Devices.kilns = quick_pair.map(kiln => FakeKiln { kiln, celsius: 420.0, safe_cooling: 360.0 })
+  for name in ["a", "b"] { Stdin.after(0s, "{request_line(name, 360, [])}\n") }
+
+  // The input may seem to stay open, as above. A stop changes nothing for a load that's coming
+  // down.
+  Signals.after(1m, :term)
+
+  // Nothing could slow a load's cooling while its switch is out of reach for minutes.
+  ending = simulate(except: [:outage], () => run(limit, quick_pair, 10s))
+  leave_to_cool()
+  expect ending.heaters_on.is_empty()
+  for fake in Devices.kilns {
+    expect not fake.is_on and fake.peak < 425.0
+
+    // If the input failed, the worker was never told of the load.
+    if output().contains("{fake.kiln.name}: accepted") { expect fake.worst_overcooling < 10.0 }
+  }
+}
+
+// A simulation mostly tries one fault in each run, and this has hundreds.
+test "three loads anneal safely while calls and replies keep getting lost" (seed: u8) {
+  set_time_limit(120s)
+  for name in ["a", "b", "c"] { ask(name, 520) }
+  fire_during(() => {
+    var rng = random.new(seed)
+    while output().count("left to cool") < 3 {
+      kiln = rng.below(3)
+      match rng.below(3) {
+        0 => Devices.kilns[kiln].thermometer = :silent
+        1 => Devices.kilns[kiln].switch = :silent
+        else => Devices.kilns[kiln].switch = :mute
+      }
+
+      sleep(3s)
+      Devices.kilns[kiln].thermometer = :working
+      Devices.kilns[kiln].switch = :working
+      sleep(5s + 1ms * rng.below(10_000))
+    }
+  })
+
+  // A thermometer's very first reading can't be believed, so two lost calls there raise its alarm.
+  expect output().cut_text("started at").1 is some(since_start)
+    and not since_start.contains("ALARM")
+  expect output().count(": finished") == 3
+  for kiln in 0..3 { expect peaked_at(kiln, 520.0) and cooled_safely(kiln) }
+}
+
 // A kiln and a load of the sizes that studios have, with power for any one of them.
 data Job {
   kilowatts: Kilowatts,
