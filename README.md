@@ -88,26 +88,42 @@ These still can't be told from true readings:
 - One that's wrong from the start, or too low before the first heat.
 - One that's off by less than the margin, or that keeps moving away from the truth by less than that at each reading. Noise of several degrees can pass for moving, and so can a drift of a degree or two in the time that it takes to find a stuck one. A hot kiln's reach may also catch up with a slower drift.
 - One that's in reach because the thermometer has been silent or refused for long. The reach of the kiln above is about 150° wide after an hour at 500°, and wider if its switch has failed too.
-- A stuck one, until the kiln must have moved. By then the kiln above, annealing at about 500°, may be 22° too hot, or have lost up to 45° too many.
+- A stuck one, until the kiln must have moved. By then the kiln above, annealing at about 500°, may be 26° too hot, or have lost up to 45° too many.
 
 Once one of the first three has been believed in a heated firing, the true reading may be the one that's refused. It may also be if the kiln is more than a quarter off its figures, and its thermometer has been silent or it can hardly climb on the heat that it gets. With 60% of its heating and 160% of its heat loss, the kiln above keeps its thermometer up to about 700°, and could never pass 770°.
 
 ## What's proved
 
+These are about the worker's decisions, and the temperatures that it reads or estimates. No proof covers the real kilns, or that the worker's tasks run on time.
+
+**Power**
 - A switch is only ordered on if its heater, with all the others that count as on, is within the limit.
 - A heater counts as on at startup, and from before it's ordered on. Only its switch's "off", numbered at least as high as the latest order, ends that.
-- When a firing starts, every running load is booked enough turns to hold the hottest point ahead of it, with a tenth to spare, or else every turn. No turn is booked over the limit. The rota is checked for both each time that one is planned. That one is found when there's room is only tested.
-- Following a program never lowers a load's setpoint faster than its safe rate, nor raises the hottest point ahead of it. That leaves out moving the setpoint to the load's real temperature, at a stop, after a device has failed or when a firing starts over.
+- Once the worker has run, it exits with 1 if any heater still counts as on. So 0 and 3 mean that every one is confirmed off.
+
+**Turns**
+- When a firing starts, every running load is booked enough turns to hold the hottest point ahead of it, with a tenth to spare, or else every turn. One that got too hot while a device had failed is booked for that temperature too. No turn is booked over the limit. The rota is checked for both each time that one is planned. That one is found when there's room is only tested.
+- Every load stays booked for the hottest point ahead of it on every later turn, unless the studio is short of power. It can only become short if a heater is stuck, or a load's device has failed or just come back. That the alarm is then printed is only tested.
+- Unless the studio is short, a load that wants its booked turn gets it if its switch works, and all the kilns that get a turn fit under the limit beside any stuck heaters. A kiln that has the turn is ordered on if there's room when its order is made. That the others make way promptly, and that each slot comes round once in a cycle, is only tested.
+- Only a running load that wants heat is given a turn. It wants heat if it's over 3° below its setpoint, apart from its first heat on an estimate, and never if it's 3° above.
+
+**Programs**
+- Following a program never lowers a load's setpoint faster than its safe rate, nor raises the hottest point ahead of it. That leaves out moving the setpoint to the load's real temperature, at a stop, after a device has failed or when a firing starts over. When a device comes back, the hottest point ahead can only rise to the temperature that the load already has.
+- A load is only let go once it's within a ripple of where its kiln, by its stated figures, cools safely by itself, or within 50° of the room. That leaves out a load whose devices have both failed. That it's ever let go, and that the worker waits for that before it exits, is only tested.
 - After a stop, no load is waiting or following its program, ever again.
-- Once a firing has had heat, a reading that's out of reach by more than the margin leaves the kiln's temperature and its thermometer's health just as no answer would. One that's in reach is believed if it's given twice, unless it's among those that have just been refused.
+
+**Readings**
+- Once a firing has had heat, a reading that's out of reach by more than the margin, or among those that have just been refused, leaves the kiln's temperature and its thermometer's health just as no answer would. Any other that's in reach without the margin is believed if it's given twice.
+- Flickering between two readings that the reach has left behind never starts the reach afresh, so long as no third one has been doubted since it last started. That such a thermometer is then refused in time is only tested.
 - Each step of the reach, of up to a second, keeps any kiln inside it that's within a quarter of its figures, taking its loss as steady for that step. That the steps follow the real clock and heater, and that a firing knows whether it has had heat, is only tested.
 
 ## What's only tested
 
 The tests play the thermometers, switches and clock, with physics of their own, and check the real draw at every switching.
 
-- That loads get their booked turns, and really do cool safely. With working devices, and kilns that heat at up to 700° an hour, no stretch of cooling loses 5° more than the safe rate allows.
+- That loads really do cool safely. With working devices, and kilns that heat at up to 700° an hour, no stretch of cooling loses 5° more than the safe rate allows. That also holds while calls keep getting lost for seconds at a time, and for the other loads when one kiln's device fails, unless there's an alarm for too little power.
 - That a stop brings loads down, and ends with the heaters off.
-- That a load goes through the same with a reading that's out of reach as with none, that a true reading is believed after a silence or a failed switch, that a stuck thermometer is found out, and the rules for a firing that has had no heat.
-- Timeouts, retries and alarms, including lost and late calls, silent thermometers and welded switches.
+- That a load goes through the same with a reading that's out of reach as with none, that a true reading is believed after a silence or a failed switch, that a stuck thermometer is found out even if it flickers, and the rules for a firing that has had no heat.
+- That the kiln above anneals at 516° with no alarm, with anything from 60% to 160% of its figures. A kiln that's much leakier than stated is let go too hot, though, and then cools faster than the safe rate for a while.
+- Timeouts, retries and alarms, including lost and late calls, silent thermometers and welded switches. The simulations only try a sample of their faults.
 - Reading the studio file and the requests, and the devices' protocol. The scripts in test/ run the built program with up to 100 kilns, on real sockets.
