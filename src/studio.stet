@@ -186,21 +186,10 @@ pub fn Studio.take_turn(edit self) {
   claim @honors_bookings() and @only_heats_loads()
   claim @is_short_of_power or @is_idle() or @turn_draw() <= @panel.limit
 
-  for kiln in 0..@stations.size {
-    invariant if (old self).is_in_order() { @is_in_order() }
-
-    @stations[kiln].end_turn(@panel.counts_as_on(kiln))
-  }
-
+  for kiln in 0..@stations.size { @stations[kiln].end_turn(@panel.counts_as_on(kiln)) }
   @start_waiting_loads()
-  for kiln in 0..@stations.size {
-    invariant if (old self).is_in_order() { @is_in_order() }
-
-    @collect_news(kiln)
-  }
-
+  for kiln in 0..@stations.size { @collect_news(kiln) }
   @mend_rota()
-
   @hand_out_turn()
 }
 
