@@ -809,3 +809,42 @@ test "a new firing leaves room for a load that a stuck heater has overheated uns
   expect Devices.kilns[0].peak > 1000.0 and not output().contains("there isn't enough power")
   expect output().contains("b: finished") and cooled_safely(0) and cooled_safely(1)
 }
+
+// Runs the worker with kiln a alone. It has to end by itself, with the heater off.
+fn fire_within(time: Duration) {
+  expect tasks.within(time, () => run(limit, trio[..1], 10s)) is :whole(ending)
+    and ending.heaters_on.is_empty()
+}
+
+// The worker is still told that the room is at 20 degrees.
+fn warm_room_to(celsius: Celsius) {
+  Devices.kilns[0].kiln.room = celsius
+  Devices.kilns[0].celsius = F64(celsius)
+}
+
+test "a program that soaks at the stated room's temperature finishes in a warmer room" {
+  warm_room_to(28)
+  Stdin.after(0s, "{request_line("a", 60, [(400, 300, 0), (60, 20, 10)])}\n")
+  fire_within(24h)
+  expect output().contains("a: finished") and not output().contains("ALARM")
+}
+
+test "a kiln that comes to rest in a warm room keeps its thermometer" {
+  warm_room_to(40)
+  Stdin.after(0s, "{request_line("a", 1, [(400, 45, 0)])}\n")
+  fire_within(24h)
+  expect output().contains("a: finished") and not output().contains("ALARM")
+}
+
+test "a stop ends in a warm room, though a switch that's off has failed" {
+  warm_room_to(30)
+  Stdin.after(0s, "{request_line("a", 2, [])}\n")
+  Signals.after(10m, :term)
+  _ = tasks.all(
+    () => fire_within(12h),
+    () => {
+      sleep(1m)
+      break_switch(0, :silent, while_on: false)
+    },
+  )
+}
