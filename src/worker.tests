@@ -848,3 +848,30 @@ test "a stop ends in a warm room, though a switch that's off has failed" {
     },
   )
 }
+
+type RealRoom = Int where 20 <= it <= 60
+type SlowCooling = Int where 2 <= it <= 10
+
+// A segment that ends near the room, as for a delayed start or the end of a thick casting.
+data Rest { to: RealRoom, soak_minutes: u8 }
+
+test "any program near the room's temperature finishes with no alarm, however warm the day" (
+  room: RealRoom,
+  safe_cooling: SlowCooling,
+  first: Rest,
+  last: Rest,
+) {
+  set_time_limit(120s)
+  warm_room_to(room)
+  line = request_line("a", safe_cooling, [
+    (safe_cooling, first.to, first.soak_minutes),
+    (400, 65, 0),
+    (safe_cooling, last.to, last.soak_minutes),
+  ])
+
+  Stdin.after(0s, "{line}\n")
+
+  // Its slow ramps cover at most 85 degrees, and its soaks take under nine hours.
+  fire_within(85h / safe_cooling + 9h)
+  expect output().contains("a: finished") and not output().contains("ALARM")
+}
