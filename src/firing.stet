@@ -52,7 +52,7 @@ pub fn Firing.advance(edit self, kiln: Kiln, measured: Temperature?) {
     return
   }
 
-  // A natural cooling to the room's temperature would never quite get there.
+  // With nothing to come after it, a ramp needn't wait for a kiln that's slow to cool.
   is_final_ramp = @ahead.size == 1 and segment.soak_minutes == 0
 
   // The program waits for a kiln that has fallen behind it.
@@ -60,7 +60,7 @@ pub fn Firing.advance(edit self, kiln: Kiln, measured: Temperature?) {
   if temperature < @setpoint - kiln.ripple() { return }
   if @setpoint < goal {
     @setpoint = min(@setpoint + min(segment.rate, kiln.heating) * kiln.turn_seconds, goal)
-  } else if temperature <= goal + kiln.ripple() or is_final_ramp {
+  } else if temperature <= max(goal + kiln.ripple(), kiln.warmest_room()) or is_final_ramp {
     if @soaked_seconds < Int(segment.soak_minutes) * 60 {
       @soaked_seconds += kiln.turn_seconds
     } else {

@@ -10,7 +10,7 @@ import ./units {
 // figures and the gap between two turns, and lets a load climb all the way to its peak.
 const padded_percent = 110
 
-// The real room may be warmer than the stated one, and a kiln would then never get any cooler.
+// The real room may be this much warmer than the stated one.
 const max_room_warmth = 50 * degree
 
 pub data Kiln {
@@ -51,8 +51,12 @@ pub fn Kiln.coasting_point(self, safe_cooling: Rate) -> Temperature {
 // Whether a load at this temperature can be left to itself, give or take the ripple.
 pub fn Kiln.is_cool_enough(self, safe_cooling: Rate, temperature: Temperature) -> Bool {
   above_room = temperature - @room * degree
-  above_room <= max(safe_cooling * 100 * degree / @heat_loss + @ripple(), max_room_warmth)
+  above_room <= safe_cooling * 100 * degree / @heat_loss + @ripple()
+    or temperature <= @warmest_room()
 }
+
+// Nothing may wait for the kiln to get cooler than this, since it may never do so.
+pub fn Kiln.warmest_room(self) -> Int { @room * degree + max_room_warmth }
 
 // What a thermometer would read a turn later. Like a thermometer, it stops at the ends of its
 // range.

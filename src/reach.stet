@@ -38,8 +38,11 @@ fn Reach.after_step(self, kiln: Kiln, heat: Heat, micros: StepMicros) -> Reach {
   high =
     @high + change(kiln, @high, if heat is :off { 0 } else { most_percent }, least_percent, micros)
 
+  // A kiln may come to rest in a warm room. The margin allows the rest of the room's warmth.
+  resting = min(@high, kiln.warmest_room() - margin(kiln))
+
   // A change is rounded down, and the ends stop where a thermometer's range does.
-  Reach { low: low.clamp(coldest, hottest), high: (high + 1).clamp(coldest, hottest) }
+  Reach { low: low.clamp(coldest, hottest), high: max(high + 1, resting).clamp(coldest, hottest) }
 }
 
 type Percent = Int where 0 <= it <= most_percent

@@ -228,7 +228,7 @@ fn Running.is_over(self, kiln: Kiln, gauge: Gauge, switch: Health) -> Bool {
   // A heater that's stuck on keeps its load hot, and that load will still have to be brought down.
   is_held_hot = not switch.is_working()
     and gauge.measured() is some(temperature)
-    and temperature > kiln.coasting_point(@firing.safe_cooling)
+    and temperature > max(kiln.coasting_point(@firing.safe_cooling), kiln.warmest_room())
 
   // The setpoint can be far below the load. But with neither device, there's no more to be done.
   is_cool = kiln.is_cool_enough(@firing.safe_cooling, gauge.temperature)
