@@ -875,3 +875,11 @@ test "any program near the room's temperature finishes with no alarm, however wa
   fire_within(85h / safe_cooling + 9h)
   expect output().contains("a: finished") and not output().contains("ALARM")
 }
+
+test "a stop ends, though a thermometer has read full scale from the start" {
+  Devices.kilns[0].wrong_reading = 1372.0
+  ask_to_anneal("a")
+  Signals.after(1h, :term)
+  fire_within(24h)
+  expect output().contains(thermometer_alarm) and Devices.most_on_at_once == 0
+}
