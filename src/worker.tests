@@ -883,3 +883,28 @@ test "a stop ends, though a thermometer has read full scale from the start" {
   fire_within(24h)
   expect output().contains(thermometer_alarm) and Devices.most_on_at_once == 0
 }
+
+type AnyReading = Int where 0 <= it <= 1400
+
+test "a firing is brought down and ends, whenever and wherever its thermometer sticks for good" (
+  reading: AnyReading,
+  flicker: FlickerQuarters?,
+  sticks_at_minute: u8?,
+  stop_at_minute: u8?,
+) {
+  set_time_limit(120s)
+  Devices.kilns[0].flicker = Flicker { celsius: F64(flicker else 0) / 4.0 }
+  ask_to_anneal("a")
+  if stop_at_minute is some(minute) { Signals.after(1h + 2m * minute, :term) }
+  if sticks_at_minute is none { Devices.kilns[0].wrong_reading = F64(reading) }
+  _ = tasks.all(
+    () => fire_within(24h),
+    () => {
+      sleep(1m * (sticks_at_minute else 0))
+      Devices.kilns[0].wrong_reading = F64(reading)
+    },
+  )
+
+  expect stop_at_minute is not none or output().contains(thermometer_alarm)
+  expect output().contains("a: brought down early")
+}
