@@ -82,7 +82,7 @@ A reading that's out of reach counts as no answer, for as long as it's repeated.
 
 **A stuck thermometer** is refused once the kiln must have moved by the margin, even if it flickers or creeps. That's because the reach only starts afresh from a new reading that needs none of the margin, or from readings that are really moving: a degree further in all than in their largest step. In a soak, a kiln that's well off its figures can look stuck too. So the worker first aims it up to 3° higher or lower, until its reading moves.
 
-**Until a firing has had any heat,** two readings that agree on a lower temperature are believed too. If they're lower by more than the margin, the firing starts over from there. Its first heat is only given on a believed reading.
+**Until a firing has had any heat,** two readings that agree are also believed if they're below its reach. So are two that have dropped by more than the margin, and the firing starts over from there. A stuck one is refused as at any other time, unless it's within 50° of the room. Its first heat is only given on a believed reading.
 
 These still can't be told from true readings:
 - One that's wrong from the start, or too low before the first heat.

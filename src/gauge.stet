@@ -60,7 +60,8 @@ fn Gauge.judge(edit self, kiln: Kiln, reading: Temperature?, phase: Phase) -> Bo
     return false
   }
 
-  if not @is_possible(kiln, temperature, phase) {
+  is_fresh_start = @is_fresh_start(kiln, temperature, phase)
+  if not is_fresh_start and not @is_in_reach(kiln, temperature) {
     @refused = @refused_with(kiln, temperature)
     @health.record(false)
     return false
@@ -70,7 +71,7 @@ fn Gauge.judge(edit self, kiln: Kiln, reading: Temperature?, phase: Phase) -> Bo
   @last_reading = temperature
   @health.record(is_believed)
   if is_believed {
-    if phase is :heated { @follow(kiln, temperature) } else { @restart_reach(kiln, temperature) }
+    if is_fresh_start { @restart_reach(kiln, temperature) } else { @follow(kiln, temperature) }
 
     @temperature = temperature
     @is_estimate = false
@@ -119,21 +120,21 @@ fn Gauge.is_near_refused(self, kiln: Kiln, reading: Temperature) -> Bool {
   @refused is some(span) and span.including(reading).width() <= reach.margin(kiln)
 }
 
-fn Gauge.is_possible(self, kiln: Kiln, reading: Temperature, phase: Phase) -> Bool {
-  // The reach widens with time, and that mustn't let in a thermometer that's still stuck. Nor does
-  // the margin let in one that has drifted a little.
-  is_in_reach = not @was_refused(reading)
-    and if @is_near_refused(kiln, reading) {
-      @reach.has(reading)
-    } else {
-      @reach.allows(kiln, reading)
-    }
-
+// Whether a reading needs no support from earlier ones. Before any heat, those may have been too
+// high from the start.
+fn Gauge.is_fresh_start(self, kiln: Kiln, reading: Temperature, phase: Phase) -> Bool {
   match phase {
     :no_firing => true
-    :unheated => is_in_reach or reading < @last_believed  // It may have been wrong from the start.
-    :heated => is_in_reach
+    :unheated => reading < max(@reach.low, @last_believed - reach.margin(kiln))
+    :heated => false
   }
+}
+
+// The reach widens with time, and that mustn't let in a thermometer that's still stuck. Nor does
+// the margin let in one that has drifted a little.
+fn Gauge.is_in_reach(self, kiln: Kiln, reading: Temperature) -> Bool {
+  if @was_refused(reading) { return false }
+  if @is_near_refused(kiln, reading) { @reach.has(reading) } else { @reach.allows(kiln, reading) }
 }
 
 // Is told what the heater is doing from now on.
