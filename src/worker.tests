@@ -908,3 +908,39 @@ test "a firing is brought down and ends, whenever and wherever its thermometer s
   expect stop_at_minute is not none or output().contains(thermometer_alarm)
   expect output().contains("a: brought down early")
 }
+
+// Mends both of kiln a's devices. Nothing could have been done for its load until now.
+fn mend_devices() {
+  Devices.kilns[0].thermometer = :working
+  Devices.kilns[0].switch = :working
+  sleep(1m)
+  Devices.catch_up()
+  forget_history(0)
+}
+
+test "a load that a welded switch keeps hot isn't let go in twenty seconds of silence" {
+  ask("a", 300)
+  Signals.after(1h, :term)
+  fire_during(() => {
+    sleep(55m)
+    break_switch(0, :welded, while_on: true)
+    sleep(110m)
+    go_silent(20s)
+    mend_devices()
+  })
+
+  expect Devices.kilns[0].peak > 1000.0 and cooled_safely(0)
+}
+
+test "nor is one that it has only begun to heat" {
+  Stdin.after(0s, "{request_line("a", 60, [(400, 120, 0)])}\n")
+  ask("c", 520)
+  fire_during(() => {
+    sleep(12m)
+    break_switch(0, :welded, while_on: true)
+    sleep(1h)
+    mend_devices()
+  })
+
+  expect Devices.kilns[0].peak > 500.0 and cooled_safely(0)
+}
