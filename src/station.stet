@@ -189,6 +189,11 @@ pub fn Station.end_turn(edit self, was_heated: Bool) {
       and running.firing.hottest_ahead() <= before.firing.hottest_ahead()
   }
 
+  // A load is only let go if it's cool enough, and its heater is known to be off.
+  claim if old @load is :running(running) and @load is :empty {
+    @can_be_left(running.firing.safe_cooling) and not was_heated
+  }
+
   @gauge.end_turn(@kiln, was_heated)
   if @load is :running(Running { must_start_over: true, .. }) { @start_over() }
   if edit @load is :running(running) {

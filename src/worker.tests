@@ -944,3 +944,33 @@ test "nor is one that it has only begun to heat" {
 
   expect Devices.kilns[0].peak > 500.0 and cooled_safely(0)
 }
+
+type LowPeak = Int where 50 <= it <= 350
+
+test "a worker that's still running brings down any load that a failed switch has heated" (
+  peak: LowPeak,
+  after_half_minutes: u8,
+  fault: Fault,
+  half_minutes: u8,
+  is_blind: Bool,
+) {
+  set_time_limit(120s)
+  Stdin.after(0s, "{request_line("a", 60, [(400, peak, 10)])}\n")
+
+  // The input stays open until the trouble is over.
+  Stdin.after(6h, "\n")
+  fire_during(() => {
+    sleep(1m + 30s * after_half_minutes)
+    while not Devices.kilns[0].is_on {
+      if output().contains("left to cool") { return }
+      sleep(1s)
+    }
+
+    Devices.kilns[0].switch = fault
+    if is_blind { Devices.kilns[0].thermometer = :silent }
+    sleep(30s * half_minutes)
+    mend_devices()
+  })
+
+  expect cooled_safely(0) and celsius_after("left to cool from") < 230
+}
