@@ -28,7 +28,7 @@
 **Programs**
 - A kiln is at its temperature when it's within its ripple: 3°, plus what its heater adds in two turns. Nothing waits for a kiln to cool once it's within 50° of the stated room, since the real room may be that warm.
 - A rising ramp waits for a kiln that's behind, and a soak only counts while the kiln is at its temperature. So a firing can take longer than its program says.
-- A load isn't let go until its own temperature, read or estimated, is within a ripple of where the kiln cools safely by itself, or within 50° of the room. If both of its devices have failed, only its setpoint has to come down.
+- A load isn't let go until its own temperature, read or estimated, is within a ripple of where the kiln cools safely by itself, or within 50° of the room. Its heater also has to be confirmed off.
 - The alarms are for cooling by two ripples more than the safe rate allows, being three ripples too hot, and making no headway for 30 minutes. None of them ends a firing.
 
 **Devices**
@@ -45,4 +45,5 @@
 **Stopping**
 - A stop skips any soak, and brings the load down from where it is.
 - A second signal, or Ctrl-Z, changes nothing.
-- Once every load is down, a switch gets ten more minutes to confirm "off". A load that a stuck heater is seen to keep hot isn't down.
+- A load whose switch has failed is only given up when the worker has nothing else to wait for, and no sooner than 30 minutes after its setpoint has come down. One that's seen to be hot is never given up.
+- Once every load is down or given up, a switch gets ten more minutes to confirm "off".

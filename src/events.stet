@@ -21,6 +21,7 @@ pub table Wait | text: Str {
 pub table Outcome | text: Str {
   completed       | "finished"
   cut_short       | "brought down early"
+  given_up        | "given up for want of its switch"
 }
 
 // What happened at one kiln.

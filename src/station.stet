@@ -14,6 +14,9 @@ import ./watch { Watch }
 // After this long without a thermometer, a load's program is given up, and it's brought down.
 const max_blind_seconds = 30 * 60
 
+// How long a worker with nothing else to do waits for the switch of a load that may still need it.
+const max_stranded_seconds = 30 * 60
+
 pub type Load = empty | waiting(Waiting) | running(Running)
 
 // The lowest ticket has waited longest.
@@ -24,6 +27,7 @@ pub data Running {
   watch: Watch,
   outcome: Outcome = :completed,
   blind_turns: Int = 0,
+  stranded_turns: Int = 0,
   may_have_drifted: Bool = false,
   has_had_heat: Bool = false,
   must_start_over: Bool = false,
@@ -200,7 +204,9 @@ pub fn Station.end_turn(edit self, was_heated: Bool) {
     segments_ahead = running.firing.ahead.size
     running.advance(@kiln, @gauge, @switch)
     if running.firing.ahead.size != segments_ahead { @news.push(stage(running.firing)) }
-    if running.is_over(@kiln, @gauge, @switch) {
+
+    // A heater that won't go off makes its load hot again.
+    if running.is_done(@kiln, @gauge) and not was_heated {
       @news.push(:ended(running.outcome, @gauge.temperature))
       @load = :empty
     }
@@ -227,18 +233,31 @@ fn Running.advance(edit self, kiln: Kiln, gauge: Gauge, switch: Health) {
   // The kiln is judged by the setpoint that it was given, and not by the next one.
   @watch.observe(kiln, @firing.safe_cooling, @firing.setpoint, gauge.temperature)
   @firing.advance(kiln, gauge.measured())
+  if @is_stranded(kiln, gauge, switch) { @stranded_turns += 1 } else { @stranded_turns = 0 }
 }
 
-fn Running.is_over(self, kiln: Kiln, gauge: Gauge, switch: Health) -> Bool {
-  // A heater that's stuck on keeps its load hot, and that load will still have to be brought down.
-  is_held_hot = not switch.is_working()
-    and gauge.measured() is some(temperature)
-    and temperature > max(kiln.coasting_point(@firing.safe_cooling), kiln.warmest_room())
+// Whether the load needs no more heat. Its setpoint can be far below it, so both have to be down.
+fn Running.is_done(self, kiln: Kiln, gauge: Gauge) -> Bool {
+  @firing.is_down(kiln) and kiln.is_cool_enough(@firing.safe_cooling, gauge.temperature)
+}
 
-  // The setpoint can be far below the load. But with neither device, there's no more to be done.
-  is_cool = kiln.is_cool_enough(@firing.safe_cooling, gauge.temperature)
-  is_out_of_touch = not gauge.health.is_working() and not switch.is_working()
-  @firing.is_down(kiln) and not is_held_hot and (is_cool or is_out_of_touch)
+// Whether the load is only waiting for a failed switch, and isn't seen to be hot.
+fn Running.is_stranded(self, kiln: Kiln, gauge: Gauge, switch: Health) -> Bool {
+  not switch.is_working()
+    and if gauge.health.is_working() { @is_done(kiln, gauge) } else { @firing.is_down(kiln) }
+}
+
+pub fn Station.is_beyond_help(self) -> Bool {
+  @load is :running(running)
+    and running.is_stranded(@kiln, @gauge, @switch)
+    and running.stranded_turns >= max_stranded_seconds / @kiln.turn_seconds
+}
+
+// Lets go of a load that's beyond help, so that the worker can end.
+pub fn Station.give_up(edit self) {
+  if not @is_beyond_help() { return }
+  @news.push(:ended(:given_up, @gauge.temperature))
+  @load = :empty
 }
 
 fn stage(firing: Firing) -> News {
@@ -251,18 +270,22 @@ fn stage(firing: Firing) -> News {
 
 // An estimate never earns a firing its first heat, since it may come from a wrong first reading.
 pub fn Station.wants_heat(self) -> Bool {
-  // A load that's over 3 degrees too cool asks for heat, and one that's 3 too hot doesn't.
+  // A load that's over 3 degrees too cool asks for heat, unless it's ready to be let go. One that's
+  // 3 too hot doesn't.
   claim if result {
     @load is :running(running) and @gauge.temperature < running.firing.setpoint + 3 * degree
   }
 
   claim if @load is :running(running) and (running.has_had_heat or not @gauge.is_estimate) {
-    result or @gauge.temperature >= running.firing.setpoint - 3 * degree
+    result
+      or @gauge.temperature >= running.firing.setpoint - 3 * degree
+      or (running.firing.ahead.is_empty() and @can_be_left(running.firing.safe_cooling))
   }
 
   @load is :running(running)
     and @gauge.temperature < running.firing.setpoint + @gauge.nudge(@kiln)
     and (running.has_had_heat or not @gauge.is_estimate)
+    and not running.is_done(@kiln, @gauge)
 }
 
 pub fn Station.overcooling(self) -> Size {

@@ -100,8 +100,10 @@ pub fn Studio.is_finished(self) -> Bool {
     every station in @stations { station.load is :empty }
   }
 
-  (@is_stopping or not @expects_requests) and @stations.all(station => station.load is :empty)
+  @is_closing() and @stations.all(station => station.load is :empty)
 }
+
+fn Studio.is_closing(self) -> Bool { @is_stopping or not @expects_requests }
 
 // The names of the kilns whose heaters count as on.
 pub fn Studio.heaters_on(self) -> List<Text> {
@@ -187,10 +189,19 @@ pub fn Studio.take_turn(edit self) {
   claim @is_short_of_power or @is_idle() or @turn_draw() <= @panel.limit
 
   for kiln in 0..@stations.size { @stations[kiln].end_turn(@panel.counts_as_on(kiln)) }
+  @give_up_last_loads()
   @start_waiting_loads()
   for kiln in 0..@stations.size { @collect_news(kiln) }
   @mend_rota()
   @hand_out_turn()
+}
+
+// A switch may come back at any time, so a load is only given up if the worker can then end.
+fn Studio.give_up_last_loads(edit self) {
+  if @is_closing()
+      and @stations.all(station => station.load is :empty or station.is_beyond_help()) {
+    for kiln in 0..@stations.size { @stations[kiln].give_up() }
+  }
 }
 
 fn Studio.hand_out_turn(edit self) {

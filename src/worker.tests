@@ -214,7 +214,7 @@ test "a stop ends even if a hot kiln's devices never come back" {
     },
   )
 
-  expect ending.heaters_on == ["a"]
+  expect ending.heaters_on == ["a"] and output().contains("a: given up for want of its switch")
 }
 
 test "a kiln that leaks far more heat than it should raises alarms" {
