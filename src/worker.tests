@@ -974,3 +974,19 @@ test "a worker that's still running brings down any load that a failed switch ha
 
   expect cooled_safely(0) and celsius_after("left to cool from") < 230
 }
+
+test "after a restart, a cold firing doesn't take the turns of a load that's still hot" {
+  Devices.kilns[0].celsius = 900.0
+  ask("b", 1020)
+  Stdin.after(0s, "{request_line("a", 60, [])}\n")
+  fire()
+  expect cooled_safely(0) and cooled_safely(1) and output().count(": finished") == 2
+}
+
+test "nor does a hot load wait in line behind one, while there's power for it" {
+  Devices.kilns[2].celsius = 516.0
+  for name in ["a", "b"] { ask(name, 1020) }
+  Stdin.after(0s, "{request_line("c", 60, [])}\n")
+  fire()
+  expect cooled_safely(2) and output().count(": finished") == 3
+}
