@@ -192,3 +192,29 @@ test "after a stop, a lower reading doesn't bring a program back" {
   studio.take_turn()
   expect studio.lines().last() == "a: brought down early, and left to cool from 20 C"
 }
+
+// A kiln that's either cold, or too hot to be left without heat, and the firing that's asked of it.
+data Arrival { hot_at: Hot?, peak: Hot }
+
+type Hot = Int where 300 <= it <= 1200
+
+// What's said of the hot kilns at the first turn.
+fn news_of_hot_loads(arrivals: [Arrival; 3], with_cold_ones: Bool) -> List<Text> {
+  var studio = ready_studio(), hot_names = List<Text>()
+  for kiln, arrival in arrivals {
+    name = studio.stations[kiln].kiln.name
+    studio.read(kiln, arrival.hot_at else 20)
+    if arrival.hot_at is not none { hot_names.push(name) }
+    if arrival.hot_at is not none or with_cold_ones { studio.ask(name, arrival.peak) }
+  }
+
+  studio.take_turn()
+  studio.lines().filter(line => hot_names.has(line.cut(':').0))
+}
+
+test "cold firings that have yet to start make no difference to a hot load" (
+  arrivals: [Arrival; 3],
+) {
+  expect news_of_hot_loads(arrivals, with_cold_ones: true)
+    == news_of_hot_loads(arrivals, with_cold_ones: false)
+}
