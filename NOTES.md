@@ -20,7 +20,7 @@
 - One safe rate applies at every temperature, so a program can't crash-cool from a fusing temperature unless that rate allows it.
 - A kiln that has a firing refuses a second request.
 - A first ramp that turns out to go down is slowed to the safe rate.
-- Firings start in the order that they were asked for. One that's waiting for its own devices holds nobody up.
+- Firings start in the order that they were asked for. One that's waiting for its own devices holds nobody up. A load that's already too hot to be left without heat goes ahead of the rest, and starts as soon as it can be booked.
 - The forecast assumes that every load may be at its hottest at once, so a firing may wait though the timings would have missed each other.
 - A waiting load gets no heat, even in a hot kiln.
 - While the output isn't being read, no more requests are, but the kilns carry on.

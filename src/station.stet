@@ -111,6 +111,12 @@ pub fn Station.accept(edit self, take request: Request, ticket: Int) {
   @news.push(:accepted)
 }
 
+// Whether a load that has yet to start is already too hot to go without heat.
+pub fn Station.is_waiting_hot(self) -> Bool {
+  @load is :waiting(waiting)
+    and not @kiln.is_cool_enough(waiting.request.safe_cooling, @gauge.temperature)
+}
+
 // Says why the load is still waiting, unless that's been said already.
 pub fn Station.keep_waiting(edit self, reason: Wait) {
   if edit @load is :waiting(waiting) and waiting.reason != reason {

@@ -262,22 +262,25 @@ spec fn Studio.books_stuck_heaters(self) -> Bool {
 }
 
 // Loads start in the order that they were asked for, so small ones can't hold a large one back
-// forever. One that's only waiting for its own devices keeps nobody waiting.
+// forever. One that's only waiting for its own devices keeps nobody waiting. But a hot load can't
+// wait, so it goes first and stands in no line.
 fn Studio.start_waiting_loads(edit self) {
   claim if (old self).is_in_order() { @is_in_order() }
 
-  var line = List<(Int, Size)>()
+  var line = List<(Bool, Int, Size)>()
   for kiln, station in @stations {
-    if station.load is :waiting(waiting) { line.push((waiting.ticket, kiln)) }
+    if station.load is :waiting(waiting) {
+      line.push((not station.is_waiting_hot(), waiting.ticket, kiln))
+    }
   }
 
   var is_line_held = false
-  for (_, kiln) in line.sorted() {
+  for (can_wait, _, kiln) in line.sorted() {
     invariant if (old self).is_in_order() { @is_in_order() }
 
     if not @stations[kiln].has_working_devices() {
       @stations[kiln].keep_waiting(:for_devices)
-    } else if is_line_held {
+    } else if is_line_held and can_wait {
       @stations[kiln].keep_waiting(:in_line)
     } else if not @try_to_start(kiln) {
       @stations[kiln].keep_waiting(:for_power)
