@@ -22,7 +22,7 @@
 - A first ramp that turns out to go down is slowed to the safe rate.
 - Firings start in the order that they were asked for. One that's waiting for its own devices holds nobody up. A load that's already too hot to be left without heat goes ahead of the rest, and starts as soon as it can be booked.
 - The forecast assumes that every load may be at its hottest at once, so a firing may wait though the timings would have missed each other.
-- A waiting load gets no heat, even in a hot kiln.
+- A waiting load gets no heat, even in a hot kiln. A hot one raises an alarm with each reason for waiting, and if it's dropped. No "alarm over" follows that.
 - While the output isn't being read, no more requests are, but the kilns carry on.
 
 **Programs**

@@ -55,9 +55,9 @@ Each running load is booked enough turns, in a cycle of 50, to hold it at the ho
 | 2 | The worker couldn't start |
 | 3 | The heaters are off, but some output was lost |
 
-**Alarms** are lines with `ALARM:` in them. They report a failed thermometer or switch, a load that's cooling too quickly, a kiln that's too hot or isn't reaching its temperature, and too little power after a switch has failed.
+**Alarms** are lines with `ALARM:` in them. They report a failed thermometer or switch, a load that's cooling too quickly, a hot load that's kept waiting or dropped, a kiln that's too hot or isn't reaching its temperature, and too little power after a switch has failed.
 
-**If the worker is killed,** its firings are forgotten. Start it again, and send `"program": []` to bring a hot load down from where it is.
+**If the worker is killed,** its firings are forgotten. Start it again, and send `"program": []` to bring a hot load down from where it is. Do that before any new firing, and let it start before you stop the worker.
 
 ## Devices
 

@@ -34,6 +34,7 @@ pub type News =
   | coming_down(Temperature)
   | ended(Outcome, Temperature)
   | dropped
+  | left_hot(Temperature)
   | alarm(Alarm)
   | all_clear(Alarm)
 
@@ -66,6 +67,8 @@ fn News.text(self) -> Text {
     :coming_down(temperature) => "coming down from {celsius(temperature)}"
     :ended(outcome, temperature) => "{outcome.text}, and left to cool from {celsius(temperature)}"
     :dropped => "dropped without starting"
+    :left_hot(temperature) =>
+      "ALARM: the load is at {celsius(temperature)} with no heat, and will cool too quickly"
     :alarm(alarm) => "ALARM: {alarm.text}"
     :all_clear(alarm) => "alarm over: {alarm.text}"
   }

@@ -122,6 +122,7 @@ pub fn Station.keep_waiting(edit self, reason: Wait) {
   if edit @load is :waiting(waiting) and waiting.reason != reason {
     waiting.reason = reason
     @news.push(:waiting(reason))
+    if @is_waiting_hot() { @news.push(:left_hot(@gauge.temperature)) }
   }
 }
 
@@ -160,8 +161,9 @@ pub fn Station.stop(edit self) {
   match edit @load {
     :empty => {}
     :waiting(_) => {
-      @load = :empty
       @news.push(:dropped)
+      if @is_waiting_hot() { @news.push(:left_hot(@gauge.temperature)) }
+      @load = :empty
     }
     :running(running) => {
       running.asked = none

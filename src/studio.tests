@@ -218,3 +218,20 @@ test "cold firings that have yet to start make no difference to a hot load" (
   expect news_of_hot_loads(arrivals, with_cold_ones: true)
     == news_of_hot_loads(arrivals, with_cold_ones: false)
 }
+
+test "a hot load that's kept waiting or is dropped raises an alarm" {
+  var studio = ready_studio()
+  studio.ask("a", 1020)
+  studio.take_turn()
+  studio.read(1, 1000)
+  studio.ask("b", 1000)
+  for _ in 0..2 {
+    studio.take_turn()
+    studio.read(1, 1000)
+  }
+
+  alarm = "b: ALARM: the load is at 1000 C with no heat, and will cool too quickly"
+  expect studio.lines() == ["a: started at 20 C", "b: {starves}", alarm]
+  studio.stop()
+  expect studio.lines().last_items(2) == ["b: dropped without starting", alarm]
+}
