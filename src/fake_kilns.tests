@@ -28,6 +28,9 @@ pub data FakeKiln {
   peak: F64 = 20.0,
   safe_floor: F64 = 20.0,
   worst_overcooling: F64 = 0.0,  // degrees lost in any stretch of time, beyond the safe rate's
+  ramp_rate: F64 = 50.0,
+  ramp_ceiling: F64 = 20.0,
+  worst_rush: F64 = 0.0,  // and degrees gained, beyond the ramp's
 }
 
 fn FakeKiln.pass(edit self, hours: F64) {
@@ -38,6 +41,8 @@ fn FakeKiln.pass(edit self, hours: F64) {
   @peak = max(@peak, @celsius)
   @safe_floor = max(@safe_floor - @safe_cooling * hours, @celsius)
   @worst_overcooling = max(@worst_overcooling, @safe_floor - @celsius)
+  @ramp_ceiling = min(@ramp_ceiling + @ramp_rate * hours, @celsius)
+  @worst_rush = max(@worst_rush, @celsius - @ramp_ceiling)
 }
 
 fn FakeKiln.reading(self) -> F64 {

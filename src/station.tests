@@ -93,3 +93,24 @@ test "the forecast is for the hottest point ahead" {
   expect forecast(kiln, Firing.new([soak], 66, 820 * degree)) == 22
   expect forecast(kiln, Firing.new([], 66, 2000 * degree)) == cycle
 }
+
+// The worker is held up, and its heater stays as it was. Returns the temperature that it finds.
+fn Station.hold_up(edit self, minutes: Int, is_heated: Bool) -> Temperature {
+  @hear_switch(Clock.monotonic(), true, if is_heated { :on } else { :off })
+  _ = tasks.sleep(1m * minutes)
+  var found = @gauge.temperature
+  for _ in 0..minutes * 6 { found = @kiln.predict(found, is_heated) }
+  for _ in 0..2 {
+    @end_turn(is_heated)
+    _ = @hear_thermometer(Clock.monotonic(), found)
+  }
+
+  found
+}
+
+test "a load that got too hot while the worker was held up is cooled at its safe rate" {
+  var station = soaking_station()
+  found = station.hold_up(30, is_heated: true)
+  station.run(60)
+  expect found > 700 * degree and station.gauge.temperature > found - 70 * degree
+}

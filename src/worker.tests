@@ -990,3 +990,20 @@ test "nor does a hot load wait in line behind one, while there's power for it" {
   fire()
   expect cooled_safely(2) and output().count(": finished") == 3
 }
+
+// No stretch of heating added more than 50 degrees an hour, plus the margin and some ripple.
+fn was_heated_gently(kiln: Size) -> Bool { Devices.kilns[kiln].worst_rush < 17.0 }
+
+test "a load that another kiln's stuck heater starved is warmed again at its program's pace" {
+  Stdin.after(0s, "{request_line("b", 60, [(50, 516, 60)])}\n")
+  ask("a", 300, after: 7h)
+  fire_during(() => {
+    sleep(8h)
+    break_switch(0, :silent, while_on: true)
+    sleep(1h)
+    mend_devices()
+  })
+
+  expect output().contains("there isn't enough power") and output().contains("b: finished")
+  expect was_heated_gently(1) and peaked_at(1, 516.0)
+}
