@@ -21,7 +21,8 @@ pub data FakeKiln {
   thermometer: Fault = :working,
   wrong_reading: F64? = none,  // what its thermometer says in place of the truth
   flicker: Flicker = Flicker {},
-  switch: Fault = :working,  // A silent one gets no orders. A mute one obeys, but doesn't answer.
+  switch: Fault = :working,    // A silent one gets no orders. A mute one obeys, but doesn't answer.
+  is_door_open: Bool = false,  // Its switch then stays off, and says so.
 
   // What the glass went through.
   safe_cooling: F64 = 60.0,
@@ -95,7 +96,8 @@ pub FakeKilns is Devices {
     edit fake = @kilns[kiln]
     if fake.switch is not :silent and order.number > fake.last_order {
       fake.last_order = order.number
-      fake.is_on = order.is_on or (fake.is_on and fake.switch is :welded)
+      fake.is_on =
+        (order.is_on and not fake.is_door_open) or (fake.is_on and fake.switch is :welded)
     }
 
     if fake.switch is :silent | :mute { Sim.delay(60_000) }

@@ -224,6 +224,9 @@ pub fn Station.end_turn(edit self, was_heated: Bool) {
 }
 
 fn Running.advance(edit self, kiln: Kiln, gauge: Gauge, switch: Health) {
+  // However a load fell behind, it's never so far below its setpoint that it would be rushed back.
+  claim @firing.setpoint <= gauge.temperature + 6 * degree + 4 * kiln.heating * kiln.turn_seconds
+
   if not gauge.health.is_working() or not switch.is_working() {
     @may_have_drifted = true
   } else if @may_have_drifted {

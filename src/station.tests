@@ -114,3 +114,19 @@ test "a load that got too hot while the worker was held up is cooled at its safe
   station.run(60)
   expect found > 700 * degree and station.gauge.temperature > found - 70 * degree
 }
+
+type HeldMinutes = Int where 0 <= it <= 60
+
+test "after any hold-up, a load goes back to its soak no faster than its program allows" (
+  minutes: HeldMinutes,
+  is_heated: Bool,
+) {
+  var station = soaking_station()
+  station.run(1)
+  found = station.hold_up(minutes, is_heated)
+  for seconds in 60..=1800 by 60 {
+    station.run(1)
+    change = station.gauge.temperature - found
+    expect -66 * seconds - 15 * degree < change < 100 * seconds + 15 * degree
+  }
+}

@@ -1007,3 +1007,25 @@ test "a load that another kiln's stuck heater starved is warmed again at its pro
   expect output().contains("there isn't enough power") and output().contains("b: finished")
   expect was_heated_gently(1) and peaked_at(1, 516.0)
 }
+
+test "so is one that goes without heat at any point of its firing" (
+  opens_at: u8,
+  open_minutes: u8,
+  stop_at: u8?,
+) {
+  set_time_limit(120s)
+  Stdin.after(0s, "{request_line("a", 60, [(50, 400, 60), (30, 370, 0)])}\n")
+  if stop_at is some(at) { Signals.after(1m + 3m * at, :term) }
+  _ = tasks.all(
+    () => fire_within(24h),
+    () => {
+      sleep(3m * opens_at)
+      Devices.kilns[0].is_door_open = true
+      sleep(1m * open_minutes)
+      Devices.kilns[0].is_door_open = false
+    },
+  )
+
+  expect was_heated_gently(0)
+  expect stop_at is not none or (output().contains("a: finished") and Devices.kilns[0].peak > 393.0)
+}
