@@ -28,6 +28,7 @@
 **Programs**
 - A kiln is at its temperature when it's within its ripple: 3°, plus what its heater adds in two turns. Nothing waits for a kiln to cool once it's within 50° of the stated room, since the real room may be that warm.
 - A rising ramp waits for a kiln that's behind, and a soak only counts while the kiln is at its temperature. So a firing can take longer than its program says.
+- A load that loses heat, as when power is short or its door is open, only regains two ripples at full power. From there it goes on at its program's pace.
 - A load isn't let go until its own temperature, read or estimated, is within a ripple of where the kiln cools safely by itself, or within 50° of the room. Its heater also has to be confirmed off.
 - The alarms are for cooling by two ripples more than the safe rate allows, being three ripples too hot, and making no headway for 30 minutes. None of them ends a firing.
 
@@ -40,7 +41,7 @@
 - A failed switch whose heater counts as on keeps its power, even if that starves another load. The limit comes first. If the rest can't be booked around it, turns go to the loads that are cooling fastest.
 - A firing that starts over is booked afresh, at its old place in line. Until its first heat it starts over even if it had been given up for want of a thermometer, but after a stop it only comes down.
 - A firing has had heat once its heater may have been on. A switch that answers that it stayed off has given none.
-- When a failed device comes back, the program carries on from the load's real temperature. If that's hotter than the load was booked for, it's booked for more, and by the estimate until then.
+- When a failed device comes back, or a kiln has moved by more than the margin while the worker was held up, the program carries on from the load's real temperature. If that's hotter than the load was booked for, it's booked for more, and by the estimate until then.
 
 **Stopping**
 - A stop skips any soak, and brings the load down from where it is.

@@ -92,6 +92,15 @@ pub fn Firing.resume_from(edit self, kiln: Kiln, temperature: Temperature) {
   if (temperature - @setpoint).abs() > kiln.ripple() { @setpoint = temperature }
 }
 
+// Follows a load that's losing heat down, so that it's warmed again at its program's pace. The
+// setpoint stays far enough above it for the load to count as behind.
+pub fn Firing.stay_with(edit self, kiln: Kiln, temperature: Temperature) {
+  claim @ahead == old @ahead and @safe_cooling == old @safe_cooling
+  claim @hottest_ahead() <= (old self).hottest_ahead()
+
+  @setpoint = min(@setpoint, temperature + 2 * kiln.ripple())
+}
+
 // Whether the program is over, and the setpoint is so low that the kiln cools safely by itself.
 pub fn Firing.is_down(self, kiln: Kiln) -> Bool {
   claim if result {

@@ -24,7 +24,7 @@ pub type Gauge {
   // Where the kiln could have got to, as of `updated`, from the last reading that showed the
   // thermometer to be working. It goes by the clock and not by turns, since a kiln doesn't wait for
   // a busy machine.
-  reach: Reach,
+  pub readonly reach: Reach,
   pub readonly heat: Heat = :unsure,
   updated: MonotonicTime? = none,
 

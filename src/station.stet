@@ -78,6 +78,13 @@ pub fn Station.hear_thermometer(edit self, now: MonotonicTime, reading: Temperat
     running.must_start_over = true
   }
 
+  // A kiln can only really move this far between readings if it went unwatched, as it does while
+  // the worker is held up.
+  has_jumped = (@gauge.last_believed - before).abs() > reach.margin(@kiln)
+  if edit @load is :running(running) and has_jumped and @gauge.reach.has(@gauge.last_believed) {
+    running.may_have_drifted = true
+  }
+
   @update_alarms()
   is_believed
 }
@@ -244,6 +251,7 @@ fn Running.advance(edit self, kiln: Kiln, gauge: Gauge, switch: Health) {
   // The kiln is judged by the setpoint that it was given, and not by the next one.
   @watch.observe(kiln, @firing.safe_cooling, @firing.setpoint, gauge.temperature)
   @firing.advance(kiln, gauge.measured())
+  @firing.stay_with(kiln, gauge.temperature)
   if @is_stranded(kiln, gauge, switch) { @stranded_turns += 1 } else { @stranded_turns = 0 }
 }
 

@@ -180,7 +180,7 @@ pub fn Studio.take_turn(edit self) {
   claim @panel == old @panel
   claim @keeps_its_word()
 
-  // Only a failed device can leave the studio short of power.
+  // Only a failed device, or a load that drifted unwatched, can leave the studio short of power.
   claim if (old self).is_in_order() { not @is_short_of_power }
 
   // The cycle moves on, its bookings are honored, and all who have the turn can be on together.
@@ -323,8 +323,8 @@ spec fn Studio.provides_for_all(self) -> Bool {
   }
 }
 
-// Every load is provided for, no heater is stuck, and no load has a device that's failed or has
-// only just come back.
+// Every load is provided for, no heater is stuck, and no load has a failed device or may have
+// drifted unwatched.
 spec fn Studio.is_in_order(self) -> Bool {
   @provides_for_all()
     and every kiln, station in @stations { not @is_stuck(kiln) and station.is_untroubled() }
@@ -339,8 +339,8 @@ spec fn Studio.can_hold(self, kiln: Size, temperature: Int) -> Bool {
     and (turns >= cycle or holds(station.kiln, temperature, turns))
 }
 
-// Needs only grow when a device fails. If no rota then meets them, nobody's booking can be honored,
-// and power goes to the loads that are in most danger.
+// Needs only grow when a device fails or a load drifts. If no rota then meets them, nobody's
+// booking can be honored, and power goes to the loads that are in most danger.
 fn Studio.mend_rota(edit self) {
   claim @keeps_its_word()
   claim if (old self).is_in_order() { not @is_short_of_power }
