@@ -28,7 +28,7 @@
 **Programs**
 - A kiln is at its temperature when it's within its ripple: 3°, plus what its heater adds in two turns. Nothing waits for a kiln to cool once it's within 50° of the stated room, since the real room may be that warm.
 - A rising ramp waits for a kiln that's behind, and a soak only counts while the kiln is at its temperature. So a firing can take longer than its program says.
-- A load that loses heat, as when power is short or its door is open, only regains two ripples at full power. From there it goes on at its program's pace.
+- A load that loses heat, as when power is short or its door is open, only regains two ripples at full power. From there it goes on at its program's pace. What it regains by itself, it keeps.
 - A load isn't let go until its own temperature, read or estimated, is within a ripple of where the kiln cools safely by itself, or within 50° of the room. Its heater also has to be confirmed off.
 - The alarms are for cooling by two ripples more than the safe rate allows, being three ripples too hot, and making no headway for 30 minutes. None of them ends a firing.
 

@@ -12,6 +12,7 @@ pub type Firing {
   pub readonly safe_cooling: Rate,
   pub readonly setpoint: Temperature,
   soaked_seconds: Int = 0,
+  ceded: Int = 0,  // how far the setpoint has followed the load down, and not yet back up
 }
 
 pub fn Firing.new(take program: List<Segment>, safe_cooling: Rate, start: Temperature) -> Firing {
@@ -89,7 +90,9 @@ pub fn Firing.resume_from(edit self, kiln: Kiln, temperature: Temperature) {
   claim @hottest_ahead() <= (old self).hottest_ahead()
     or (@hottest_ahead() == temperature and temperature > old @setpoint + kiln.ripple())
 
-  if (temperature - @setpoint).abs() > kiln.ripple() { @setpoint = temperature }
+  if (temperature - @setpoint).abs() <= kiln.ripple() { return }
+  if temperature > @setpoint { @ceded -= min(@ceded, temperature - @setpoint) }
+  @setpoint = temperature
 }
 
 // Follows a load that's losing heat down, so that it's warmed again at its program's pace. The
@@ -98,7 +101,14 @@ pub fn Firing.stay_with(edit self, kiln: Kiln, temperature: Temperature) {
   claim @ahead == old @ahead and @safe_cooling == old @safe_cooling
   claim @hottest_ahead() <= (old self).hottest_ahead()
 
-  @setpoint = min(@setpoint, temperature + 2 * kiln.ripple())
+  lowered = min(@setpoint, temperature + 2 * kiln.ripple())
+  @ceded += @setpoint - lowered
+  @setpoint = lowered
+}
+
+// Whether a load that was followed down has come back by itself, as when a door is shut.
+pub fn Firing.has_rebounded(self, kiln: Kiln, temperature: Temperature) -> Bool {
+  @ceded > 0 and temperature > @setpoint + kiln.ripple()
 }
 
 // Whether the program is over, and the setpoint is so low that the kiln cools safely by itself.

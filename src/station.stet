@@ -81,7 +81,9 @@ pub fn Station.hear_thermometer(edit self, now: MonotonicTime, reading: Temperat
   // A kiln can only really move this far between readings if it went unwatched, as it does while
   // the worker is held up.
   has_jumped = (@gauge.last_believed - before).abs() > reach.margin(@kiln)
-  if edit @load is :running(running) and has_jumped and @gauge.reach.has(@gauge.last_believed) {
+    and @gauge.reach.has(@gauge.last_believed)
+  if edit @load is :running(running)
+      and (has_jumped or running.firing.has_rebounded(@kiln, @gauge.temperature)) {
     running.may_have_drifted = true
   }
 

@@ -180,7 +180,7 @@ pub fn Studio.take_turn(edit self) {
   claim @panel == old @panel
   claim @keeps_its_word()
 
-  // Only a failed device, or a load that drifted unwatched, can leave the studio short of power.
+  // Only a failed device, or a load that has drifted, can leave the studio short of power.
   claim if (old self).is_in_order() { not @is_short_of_power }
 
   // The cycle moves on, its bookings are honored, and all who have the turn can be on together.
@@ -324,7 +324,7 @@ spec fn Studio.provides_for_all(self) -> Bool {
 }
 
 // Every load is provided for, no heater is stuck, and no load has a failed device or may have
-// drifted unwatched.
+// drifted.
 spec fn Studio.is_in_order(self) -> Bool {
   @provides_for_all()
     and every kiln, station in @stations { not @is_stuck(kiln) and station.is_untroubled() }

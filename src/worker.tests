@@ -1029,3 +1029,24 @@ test "so is one that goes without heat at any point of its firing" (
   expect was_heated_gently(0)
   expect stop_at is not none or (output().contains("a: finished") and Devices.kilns[0].peak > 393.0)
 }
+
+// The air in a kiln does this when its door is opened a crack, and the walls then warm it again.
+test "a load that dips and comes back by itself carries on from where it was" {
+  ask_to_anneal("a")
+  fire_during(() => {
+    wait_for_fall_to(500.0)
+    while Devices.kilns[0].celsius > 420.0 {
+      Devices.kilns[0].celsius -= 3.0
+      sleep(5s)
+    }
+
+    while Devices.kilns[0].celsius < 495.0 {
+      Devices.kilns[0].celsius += 3.0
+      sleep(5s)
+    }
+
+    forget_history(0)
+  })
+
+  expect output().contains("a: finished") and is_unharmed(0)
+}
