@@ -23,6 +23,7 @@ pub data FakeKiln {
   flicker: Flicker = Flicker {},
   switch: Fault = :working,    // A silent one gets no orders. A mute one obeys, but doesn't answer.
   is_door_open: Bool = false,  // Its switch then stays off, and says so.
+  switch_ms: Size = 0,         // how long its switch takes to answer
 
   // What the glass went through.
   safe_cooling: F64 = 60.0,
@@ -101,6 +102,7 @@ pub FakeKilns is Devices {
     }
 
     if fake.switch is :silent | :mute { Sim.delay(60_000) }
+    if fake.switch_ms > 0 { Sim.delay(fake.switch_ms) }
     report = Report { number: fake.last_order, is_on: fake.is_on }
 
     expect @kilns.sum(other => if other.is_on { other.kiln.watts } else { 0 }) <= @limit

@@ -1050,3 +1050,23 @@ test "a load that dips and comes back by itself carries on from where it was" {
 
   expect output().contains("a: finished") and is_unharmed(0)
 }
+
+// Soaks kilns a and b together for five hours, from these temperatures.
+fn soak_both(celsius: [Celsius; 2], switch_ms: [SwitchMs; 2]) {
+  for kiln, name in ["a", "b"] {
+    Devices.kilns[kiln].celsius = F64(celsius[kiln])
+    Devices.kilns[kiln].switch_ms = switch_ms[kiln]
+    Stdin.after(0s, "{request_line(name, 600, [(600, celsius[kiln], 300)])}\n")
+  }
+
+  Signals.after(6h, :term)
+  fire()
+  expect not output().contains("ALARM") and output().count(": finished") == 2
+}
+
+// A turn should be ten times as long as this.
+type SwitchMs = Int where 0 <= it <= 1000
+
+test "loads that need every turn are held, though each switch takes a tenth of one to answer" {
+  soak_both([920, 920], [1000, 1000])
+}
