@@ -1070,3 +1070,15 @@ type SwitchMs = Int where 0 <= it <= 1000
 test "loads that need every turn are held, though each switch takes a tenth of one to answer" {
   soak_both([920, 920], [1000, 1000])
 }
+
+type BookedTurns = Int where 15 <= it <= 35
+
+test "so are any two that fill the rota, on any switches that are as quick" (
+  turns: BookedTurns,
+  switch_ms: [SwitchMs; 2],
+) {
+  set_time_limit(120s)
+
+  // Each turn of the cycle holds one of these kilns 36 degrees above the room.
+  soak_both([20 + 36 * turns, 20 + 36 * (50 - turns)], switch_ms)
+}
