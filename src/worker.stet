@@ -33,6 +33,15 @@ shared port Control = Studio {
   take_events,
 }
 
+// Counts the times that every switch has been due to have its order repeated.
+type Rounds { count: Int = 0 }
+
+fn Rounds.begin(edit self) { @count += 1 }
+
+fn Rounds.latest(self) -> Int { @count }
+
+shared port Repeats = Rounds { begin, latest }
+
 const power_changed = tasks.Notify.new()
 const events_changed = tasks.Notify.new()
 
@@ -48,7 +57,7 @@ pub fn run(limit: Watts, kilns: [Kiln], turn: Duration) -> Ending {
   claim never uses tend_switch except [run_kilns]
 
   // Starting from the time puts this run's order numbers above an earlier run's.
-  with Control = Studio.new(limit, kilns, last_order: Clock.now().ms()) {
+  with Control = Studio.new(limit, kilns, last_order: Clock.now().ms()), Repeats = Rounds {} {
     sockets.receive_signals([:int, :term, :hup, :quit, :tstp], signals => {
       was_printed = tasks.cancel_when(print_events, () => run_kilns(kilns.size, turn, signals))
       Ending { heaters_on: Control.heaters_on(), was_output_lost: not was_printed }
@@ -72,7 +81,12 @@ fn run_kilns(kiln_count: Size, turn: Duration, signals: sockets.SignalQueue) {
 
 // Programs count turns and not the clock, so a busy machine can slow a ramp but never hurry it.
 fn take_turns(turn: Duration) {
-  while tasks.sleep(turn) is :woke {
+  while tasks.sleep(turn / 2) is :woke {
+    // Orders are repeated in mid-turn, so that no switch is busy with one when power changes hands.
+    Repeats.begin()
+    power_changed.wake_all()
+    if tasks.sleep(turn / 2) is not :woke { break }
+
     Control.take_turn()
     announce_power()
     if Control.is_finished() { break }
@@ -97,7 +111,12 @@ fn tend_switch(kiln: Size, turn: Duration) {
     went_well = Control.hear_switch(kiln, order, answer, Clock.monotonic())
     announce_power()
     if went_well {
-      _ = power_changed.wait_until(turn, () => Control.may_heat(kiln) != order.is_on)
+      // The time limit keeps the repeats going once the last turn is over.
+      round = Repeats.latest()
+      _ = power_changed.wait_until(
+        2 * turn,
+        () => Control.may_heat(kiln) != order.is_on or Repeats.latest() != round,
+      )
     } else {
       _ = tasks.sleep(retry_pause)
     }
