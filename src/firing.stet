@@ -6,13 +6,17 @@ import ./kiln { Kiln }
 import ./request { Segment }
 import ./units { Rate, Temperature, degree }
 
+// No load can regain more than a thermometer's whole range.
+const max_ceded = units.hottest - units.coldest
+type Ceded = Int where 0 <= it <= max_ceded
+
 // `ahead` is what's left of the program. Once it's empty, the load comes down at its safe rate.
 pub type Firing {
   pub readonly ahead: List<Segment>,
   pub readonly safe_cooling: Rate,
   pub readonly setpoint: Temperature,
   soaked_seconds: Int = 0,
-  ceded: Int = 0,  // how far the setpoint has followed the load down, and not yet back up
+  ceded: Ceded = 0,  // how far the setpoint has followed the load down, and not yet back up
 }
 
 pub fn Firing.new(take program: List<Segment>, safe_cooling: Rate, start: Temperature) -> Firing {
@@ -102,7 +106,7 @@ pub fn Firing.stay_with(edit self, kiln: Kiln, temperature: Temperature) {
   claim @hottest_ahead() <= (old self).hottest_ahead()
 
   lowered = min(@setpoint, temperature + 2 * kiln.ripple())
-  @ceded += @setpoint - lowered
+  @ceded = min(@ceded + @setpoint - lowered, max_ceded)
   @setpoint = lowered
 }
 

@@ -198,6 +198,8 @@ pub fn Studio.take_turn(edit self) {
 
 // A switch may come back at any time, so a load is only given up if the worker can then end.
 fn Studio.give_up_last_loads(edit self) {
+  claim if (old self).is_in_order() { identical(self, old self) }
+
   if @is_closing()
       and @stations.all(station => station.load is :empty or station.is_beyond_help()) {
     for kiln in 0..@stations.size { @stations[kiln].give_up() }
