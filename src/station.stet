@@ -210,6 +210,17 @@ pub fn Station.end_turn(edit self, was_heated: Bool) {
       and running.firing.hottest_ahead() <= before.firing.hottest_ahead()
   }
 
+  // Nor does its setpoint fall faster than is safe, unless the load is already well below it.
+  claim if (old self).is_untroubled()
+      and old @load is :running(before)
+      and not before.must_start_over
+      and @load is :running(running) {
+    running.firing.setpoint >= min(
+      before.firing.setpoint - before.firing.safe_cooling * @kiln.turn_seconds,
+      @gauge.temperature + 6 * degree,
+    )
+  }
+
   // A load is only let go if it's cool enough, and its heater is known to be off.
   claim if old @load is :running(running) and @load is :empty {
     @can_be_left(running.firing.safe_cooling) and not was_heated

@@ -146,6 +146,13 @@ pub fn Studio.next_order(edit self, kiln: Size, now: MonotonicTime) -> Order {
   claim result.is_on == (old self).may_heat(kiln)
   claim if result.is_on { worst_draw(@panel.heaters) <= @panel.limit }
 
+  // The heater counts as on before the order leaves, and no order counts any heater as off.
+  claim @panel.heaters[kiln].last_order == result.number
+  claim every other, heater in @panel.heaters {
+    heater.counts_as_on
+      == ((old @panel).heaters[other].counts_as_on or (other == kiln and result.is_on))
+  }
+
   order = @panel.order(kiln, @has_turn(kiln))
   @stations[kiln].order_switch(now, order.is_on)
   order
@@ -162,6 +169,16 @@ pub fn Studio.hear_switch(
 ) -> Bool {
   require kiln < @stations.size
   claim if answer is none { @panel == old @panel }
+
+  // A heater only stops counting as on if its own switch says so, of its latest order.
+  claim every other, heater in old @panel.heaters {
+    if heater.counts_as_on and not @panel.heaters[other].counts_as_on {
+      other == kiln
+        and answer is some(report)
+        and not report.is_on
+        and report.number >= heater.last_order
+    }
+  }
 
   if answer is some(report) { @panel.hear(kiln, report) }
 
@@ -199,10 +216,17 @@ pub fn Studio.take_turn(edit self) {
 // A switch may come back at any time, so a load is only given up if the worker can then end.
 fn Studio.give_up_last_loads(edit self) {
   claim if (old self).is_in_order() { identical(self, old self) }
+  claim identical(self, old self) or @is_finished()
 
   if @is_closing()
       and @stations.all(station => station.load is :empty or station.is_beyond_help()) {
-    for kiln in 0..@stations.size { @stations[kiln].give_up() }
+    for kiln in 0..@stations.size {
+      invariant every other, station in @stations {
+        station.load is :empty or (other >= kiln and station.is_beyond_help())
+      }
+
+      @stations[kiln].give_up()
+    }
   }
 }
 

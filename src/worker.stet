@@ -6,6 +6,7 @@ import streams
 import tasks
 import ./devices { Devices, answer_time }
 import ./kiln { Kiln }
+import ./panel { Panel }
 import ./studio { Studio }
 import ./units { Watts }
 
@@ -50,6 +51,8 @@ pub data Ending { heaters_on: List<Text>, was_output_lost: Bool }
 // Returns once every load is down, and no more can come.
 pub fn run(limit: Watts, kilns: [Kiln], turn: Duration) -> Ending {
   claim never uses Devices.set_switch except [tend_switch]
+  claim never uses Panel.hear except [Studio.hear_switch]
+  claim never uses Control.hear_switch except [tend_switch]
 
   // It reports what the panel says once no more orders can be made or sent.
   claim last Studio.heaters_on(_) returned names and names == result.heaters_on
