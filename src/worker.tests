@@ -1082,3 +1082,27 @@ test "so are any two that fill the rota, on any switches that are as quick" (
   // Each turn of the cycle holds one of these kilns 36 degrees above the room.
   soak_both([20 + 36 * turns, 20 + 36 * (50 - turns)], switch_ms)
 }
+
+type LongTurn = Int where 10 <= it <= 60
+type AnyHeating = Int where 500 <= it <= 3000
+
+test "with longer turns and stronger heaters, loads cool safely to within their ripple" (
+  jobs: [Job; 3],
+  heating: [AnyHeating; 3],
+  turn_seconds: LongTurn,
+) {
+  set_time_limit(120s)
+  _ = ask_for_jobs(jobs)
+  for at in 0..jobs.size {
+    edit kiln = Devices.kilns[at].kiln
+    kiln = Kiln { ..kiln, heating: heating[at], turn_seconds }
+  }
+
+  ending = run(limit, Devices.kilns.map(fake => fake.kiln), 1s * turn_seconds)
+  leave_to_cool()
+  expect ending.heaters_on.is_empty()
+  expect output().count(": finished") == jobs.size and not output().contains("ALARM")
+  for at, fake in Devices.kilns {
+    expect fake.worst_overcooling < 3.0 + F64(2 * heating[at] * turn_seconds) / 3600.0
+  }
+}
