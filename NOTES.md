@@ -3,6 +3,10 @@
 ## Open questions
 - **What if a wrong reading has been believed, and then the true one comes back?** That can happen if it was wrong from the start, drifted slowly, or came after a long silence. The true one is then out of reach, and looks just like a wrong one, so rules 7 and 8 can't both be kept. Rule 7 wins: it's refused, with an alarm, and the load is brought down by the estimate.
 - **What if a kiln is so far off its figures that it has all but stopped climbing?** It reads just like a stuck thermometer that flickers, and believing that one melts a load. Rule 7 wins again: the thermometer is refused, with an alarm. The estimate then gives such a kiln too little heat, so its load may cool too quickly.
+- **Should a reading that rises far too slowly be refused?** One that keeps moving is believed, as from a weak kiln. So a thermocouple that's half out of its kiln can melt a load, with no alarm. Refusing a kiln that gains less than, say, a third of its figures would catch that, but would end the firing of one that has lost most of its elements.
+- **How far off its figures may a kiln be, and still be safe from starving?** Bookings spare a tenth. Covering the quarter that readings allow would take half as many turns again, so fewer kilns would fire at once, and hot programs would be refused sooner. The point where a load is let go also goes by the stated figures, and could go by its measured cooling.
+- **At a stop, is a hot load that hasn't started a current load?** It's taken to be new, so it's dropped, with an alarm. The alternative is to bring it down, which switches on a new heater after the stop, and can add hours. Nor is it given spare turns while it waits.
+- **Should an overheated load be heated on its estimate alone?** If its switch comes back but its thermometer doesn't, it gets no heat until the estimate is down to its setpoint, so it cools too quickly. But the estimate takes a silent heater to have been on, and following it would overheat a load whose heater was off.
 
 ## Rules that must always hold
 1. The heaters together never draw more than the limit.

@@ -31,10 +31,14 @@ The one argument is a folder that holds studio.json. The worker keeps a lock the
 | Field | Meaning | Range |
 |-|-|-|
 | `limit_watts`, `watts` | The limit, and one heater's draw | 1 to 10^9 |
-| `heating` | How fast the kiln heats from cold, at full power. The real figure should be within a quarter of it | 1 to 100,000 |
+| `heating` | How fast the kiln heats from cold, at full power. If in doubt, guess a little low, but keep within a quarter | 1 to 100,000 |
 | `heat_loss` | How fast it cools with the heater off, for each 100° above the room. One that loses 150° an hour at 520° has 30. If in doubt, guess a little high, but keep within a quarter | 1 to 5,000 |
 | `room` | The room at its coldest. It's 20 if left out | -100 to 2,000 |
 | `turn_seconds` | The length of a turn. It's 10 if left out, and should be ten times as long as a switch takes to answer | 1 to 60 |
+
+A quarter is what the check on readings allows. **Booking turns only allows a tenth,** for a weaker heater, a leakier kiln and a slow switch together. A kiln that's worse than that can be starved once others start.
+
+No two kilns may share a switch or a thermometer. That's only checked by how the addresses are spelled.
 
 ## Firings
 
@@ -86,7 +90,7 @@ A reading that's out of reach counts as no answer, for as long as it's repeated.
 
 These still can't be told from true readings:
 - One that's wrong from the start, or too low before the first heat.
-- One that's off by less than the margin, or that keeps moving away from the truth by less than that at each reading. Noise of several degrees can pass for moving, and so can a drift of a degree or two in the time that it takes to find a stuck one. A hot kiln's reach may also catch up with a slower drift.
+- One that's off by less than the margin, or that keeps moving away from the truth by less than that at each reading. Noise of several degrees can pass for moving, and so can a drift of a degree or two in the time that it takes to find a stuck one. A hot kiln's reach may also catch up with a slower drift. **A reading that keeps rising slowly can melt a load, with no alarm.**
 - One that's in reach because the thermometer has been silent or refused for long. The reach of the kiln above is about 150° wide after an hour at 500°, and wider if its switch has failed too.
 - A stuck one, until the kiln must have moved. By then the kiln above, annealing at about 500°, may be 26° too hot, or have lost up to 45° too many.
 
@@ -110,7 +114,7 @@ These are about the worker's decisions, and the temperatures that it reads or es
 **Programs**
 - Following a program never lowers a load's setpoint faster than its safe rate, nor raises the hottest point ahead of it. That leaves out moving the setpoint to the load's real temperature, at a stop, after a device has failed or a reading has jumped, when the load has fallen far behind or when a firing starts over. When a device comes back or a reading jumps, the hottest point ahead can only rise to the temperature that the load already has.
 - Each turn leaves a load's setpoint at most the margin above its temperature. That it's then warmed no faster than its program is only tested.
-- A load is only let go once it's within a ripple of where its kiln, by its stated figures, cools safely by itself, or within 50° of the room, and its heater no longer counts as on. That leaves out a load whose switch has failed, when the worker gives it up in order to exit. That a load is ever let go, and that the worker waits for that before it exits, is only tested.
+- A load is only let go once it's within a ripple of where its kiln, by its stated figures, cools safely by itself, or within 50° of the room, and its heater no longer counts as on. That leaves out a load whose switch has failed, which is only given up if that leaves the worker with no load and none to come. That a load is ever let go, and that the worker waits for that before it exits, is only tested.
 - After a stop, no load is waiting or following its program, ever again.
 
 **Readings**
@@ -122,9 +126,10 @@ These are about the worker's decisions, and the temperatures that it reads or es
 
 The tests play the thermometers, switches and clock, with physics of their own, and check the real draw at every switching.
 
-- That loads really do cool safely. With working devices, and kilns that heat at up to 700° an hour, no stretch of cooling loses 5° more than the safe rate allows. That also holds while calls keep getting lost for seconds at a time, and for the other loads when one kiln's device fails, unless there's an alarm for too little power.
+- That loads really do cool safely. With working devices, ten-second turns, and kilns that match their figures and heat at up to 700° an hour, no stretch of cooling loses 5° more than the safe rate allows. That also holds while calls keep getting lost for seconds at a time, and for the other loads when one kiln's device fails, unless there's an alarm for too little power. With longer turns or stronger heaters, it's 3° plus what the heater adds in two turns.
+- That booked loads are held on switches that take a tenth of a turn to answer, that hot loads start before cold ones, and that firings finish in a room that's up to 40° warmer than stated.
 - That a stop brings loads down, and ends with the heaters off.
 - That a load goes through the same with a reading that's out of reach as with none, that a true reading is believed after a silence or a failed switch, that a stuck thermometer is found out even if it flickers, and the rules for a firing that has had no heat.
 - That the kiln above anneals at 516° with no alarm, with anything from 60% to 160% of its figures. A kiln that's much leakier than stated is let go too hot, though, and then cools faster than the safe rate for a while.
 - Timeouts, retries and alarms, including lost and late calls, silent thermometers and welded switches. The simulations only try a sample of their faults.
-- Reading the studio file and the requests, and the devices' protocol. The scripts in test/ run the built program with up to 100 kilns, on real sockets.
+- That the worker is given the file's limit and kilns. Reading the studio file and the requests, and the devices' protocol. The scripts in test/ run the built program with up to 100 kilns, on real sockets.
