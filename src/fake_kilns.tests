@@ -11,6 +11,9 @@ pub type Fault = working | silent | mute | welded
 // A wrong reading is so much higher for this long, then as it was for as long, and so on.
 pub data Flicker { celsius: F64 = 0.0, period: Duration = 5s }
 
+// A thermocouple that's partly out of its kiln shows only this share of any rise above a point.
+pub data Slip { above: F64, share: F64 }
+
 pub data FakeKiln {
   kiln: Kiln,
   celsius: F64 = 20.0,
@@ -21,6 +24,7 @@ pub data FakeKiln {
   thermometer: Fault = :working,
   wrong_reading: F64? = none,  // what its thermometer says in place of the truth
   flicker: Flicker = Flicker {},
+  slip: Slip? = none,
   switch: Fault = :working,    // A silent one gets no orders. A mute one obeys, but doesn't answer.
   is_door_open: Bool = false,  // Its switch then stays off, and says so.
   switch_ms: Size = 0,         // how long its switch takes to answer
@@ -47,9 +51,14 @@ fn FakeKiln.pass(edit self, hours: F64) {
   @worst_rush = max(@worst_rush, @celsius - @ramp_ceiling)
 }
 
+fn FakeKiln.sensed(self) -> F64 {
+  slip = @slip else return @celsius
+  min(@celsius, slip.above + (@celsius - slip.above) * slip.share)
+}
+
 fn FakeKiln.reading(self) -> F64 {
   // It reads to a quarter of a degree.
-  wrong = @wrong_reading else return (@celsius * 4.0).round() / 4.0
+  wrong = @wrong_reading else return (@sensed() * 4.0).round() / 4.0
   is_higher = Clock.now().ms() / @flicker.period.ms() % 2 == 1
   if is_higher { wrong + @flicker.celsius } else { wrong }
 }

@@ -4,7 +4,7 @@ import sim
 import sockets { FakeSignals }
 import system { FakeStdin, FakeStdout }
 import time
-import ./fake_kilns { FakeKiln, FakeKilns, Fault, Flicker }
+import ./fake_kilns { FakeKiln, FakeKilns, Fault, Flicker, Slip }
 import ./samples { request_line, sample_kiln }
 import ./units { Celsius }
 
@@ -1105,4 +1105,37 @@ test "with longer turns and stronger heaters, loads cool safely to within their 
   for at, fake in Devices.kilns {
     expect fake.worst_overcooling < 3.0 + F64(2 * heating[at] * turn_seconds) / 3600.0
   }
+}
+
+const slow_alarm = "a: ALARM: the kiln is heating far too slowly"
+
+fn expect_early_slow_alarm() {
+  expect Devices.kilns[0].peak < 130.0
+  expect time_of(slow_alarm) - time_of("a: accepted") <= 10m
+  expect output().count("ALARM") == 1 and output().contains("a: brought down early")
+}
+
+test "a thermocouple that shows a fifth of the rise ends its own firing, and no other" {
+  Devices.kilns[0].slip = Slip { above: 20.0, share: 0.2 }
+  for name in ["a", "c"] { ask_to_anneal(name) }
+  fire()
+  expect_early_slow_alarm()
+  expect output().contains("c: finished") and is_unharmed(2)
+}
+
+test "so does a reading that just climbs at 60 degrees an hour" {
+  ask_to_anneal("a")
+  fire_during(() => {
+    for step in 0..720 * 9 { misread(20.0 + F64(step) / 12.0, 5s) }
+  })
+
+  expect_early_slow_alarm()
+}
+
+test "so does a thermocouple that's true up to 300 degrees, and shows a fifth of the rest" {
+  Devices.kilns[0].slip = Slip { above: 300.0, share: 0.2 }
+  ask_to_anneal("a")
+  fire_within(24h)
+  expect Devices.kilns[0].peak < 450.0
+  expect output().count(slow_alarm) == 1 and output().contains("a: brought down early")
 }
