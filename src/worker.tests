@@ -6,7 +6,7 @@ import system { FakeStdin, FakeStdout }
 import time
 import ./fake_kilns { FakeKiln, FakeKilns, Fault, Flicker, Slip }
 import ./samples { request_line, sample_kiln }
-import ./units { Celsius }
+import ./units { Celsius, Rate }
 
 // Only c can be on beside another.
 const limit = 10_000
@@ -1138,4 +1138,34 @@ test "so does a thermocouple that's true up to 300 degrees, and shows a fifth of
   fire_within(24h)
   expect Devices.kilns[0].peak < 450.0
   expect output().count(slow_alarm) == 1 and output().contains("a: brought down early")
+}
+
+type SlipPoint = Int where 20 <= it <= 300
+type ShownPercent = Int where 0 <= it <= 20
+type BriskRate = Int where 150 <= it <= 1000
+type RampCount = Int where 1 <= it <= 200
+
+test "no thermocouple that shows so little of a climb takes a load past its program's peak" (
+  above: SlipPoint,
+  shown: ShownPercent,
+  rate: BriskRate,
+  ramps: RampCount,
+  is_patchy: Bool,
+) {
+  set_time_limit(120s)
+  Devices.kilns[0].slip = Slip { above: F64(above), share: F64(shown) / 100.0 }
+  var program = List<(Rate, Celsius, u32)>()
+  for ramp in 1..=ramps { program.push((rate, 20 + 496 * ramp / ramps, 0)) }
+  Stdin.after(0s, "{request_line("a", 60, program)}\n")
+  tasks.cancel_when(
+    () => fire_within(24h),
+    () => {
+      while tasks.sleep(2m) is :woke {
+        if is_patchy { go_silent(20s) }
+      }
+    },
+  )
+
+  expect Devices.kilns[0].peak < 521.0
+  expect output().contains("a: ALARM") and output().contains("a: brought down early")
 }
