@@ -3,7 +3,7 @@
 ## Open questions
 - **What if a wrong reading has been believed, and then the true one comes back?** That can happen if it was wrong from the start, drifted slowly, or came after a long silence. The true one is then out of reach, and looks just like a wrong one, so rules 7 and 8 can't both be kept. Rule 7 wins: it's refused, with an alarm, and the load is brought down by the estimate.
 - **What if a kiln is so far off its figures that it has all but stopped climbing?** It reads just like a stuck thermometer that flickers, and believing that one melts a load. Rule 7 wins again: the thermometer is refused, with an alarm. The estimate then gives such a kiln too little heat, so its load may cool too quickly.
-- **Should a reading that rises far too slowly be refused?** One that keeps moving is believed, as from a weak kiln. So a thermocouple that's half out of its kiln can melt a load, with no alarm. Refusing a kiln that gains less than, say, a third of its figures would catch that, but would end the firing of one that has lost most of its elements.
+- **Is regaining lost heat a rising ramp?** It's taken not to be, in a soak or on the way down, so that opening a door there doesn't end a firing. A thermocouple that slips out slowly in a soak is therefore not caught.
 - **How far off its figures may a kiln be, and still be safe from starving?** Bookings spare a tenth. Covering the quarter that readings allow would take half as many turns again, so fewer kilns would fire at once, and hot programs would be refused sooner. The point where a load is let go also goes by the stated figures, and could go by its measured cooling.
 - **At a stop, is a hot load that hasn't started a current load?** It's taken to be new, so it's dropped, with an alarm. The alternative is to bring it down, which switches on a new heater after the stop, and can add hours. Nor is it given spare turns while it waits.
 - **Should an overheated load be heated on its estimate alone?** If its switch comes back but its thermometer doesn't, it gets no heat until the estimate is down to its setpoint, so it cools too quickly. But the estimate takes a silent heater to have been on, and following it would overheat a load whose heater was off.
@@ -17,6 +17,7 @@
 6. Once I ask it to stop, nothing new starts, every load comes down safely, and every heater is switched off.
 7. Once a firing has been given heat, a reading that its kiln couldn't have reached does no more to the load than silence would.
 8. A working thermometer, in a kiln that's close to its stated figures, is never given up on.
+9. A working kiln, with 60% to 160% of its figures, is never said to heat far too slowly.
 
 ## Other rules
 **Requests**
@@ -35,6 +36,8 @@
 - A load that loses heat, as when power is short or its door is open, only regains two ripples at full power. From there it goes on at its program's pace. What it regains by itself, it keeps.
 - A load isn't let go until its own temperature, read or estimated, is within a ripple of where the kiln cools safely by itself, or within 50° of the room. Its heater also has to be confirmed off.
 - The alarms are for cooling by two ripples more than the safe rate allows, being three ripples too hot, and making no headway for 30 minutes. None of them ends a firing.
+- The alarm for heating far too slowly does end one, and no "alarm over" follows it. A stretch runs on through a silence, and from one rising ramp into the next unless there's a soak between them. Opening the door on a rising ramp can raise it.
+- No such stretch starts before the last reading ahead of a firing's first heat, or reaches back past a believed reading that was then refused as stuck.
 
 **Devices**
 - A failed call is tried again after half a second, without end. Three failures in a row raise an alarm.

@@ -59,7 +59,7 @@ Each running load is booked enough turns, in a cycle of 50, to hold it at the ho
 | 2 | The worker couldn't start |
 | 3 | The heaters are off, but some output was lost |
 
-**Alarms** are lines with `ALARM:` in them. They report a failed thermometer or switch, a load that's cooling too quickly, a hot load that's kept waiting or dropped, a kiln that's too hot or isn't reaching its temperature, and too little power after a switch has failed.
+**Alarms** are lines with `ALARM:` in them. They report a failed thermometer or switch, a load that's cooling too quickly, a hot load that's kept waiting or dropped, a kiln that's too hot, is heating far too slowly or isn't reaching its temperature, and too little power after a switch has failed.
 
 **If the worker is killed,** its firings are forgotten. Start it again, and send `"program": []` to bring a hot load down from where it is. Do that before any new firing, and let it start before you stop the worker.
 
@@ -90,11 +90,24 @@ A reading that's out of reach counts as no answer, for as long as it's repeated.
 
 These still can't be told from true readings:
 - One that's wrong from the start, or too low before the first heat.
-- One that's off by less than the margin, or that keeps moving away from the truth by less than that at each reading. Noise of several degrees can pass for moving, and so can a drift of a degree or two in the time that it takes to find a stuck one. A hot kiln's reach may also catch up with a slower drift. **A reading that keeps rising slowly can melt a load, with no alarm.**
+- One that's off by less than the margin, or that keeps moving away from the truth by less than that at each reading. Noise of several degrees can pass for moving, and so can a drift of a degree or two in the time that it takes to find a stuck one. A hot kiln's reach may also catch up with a slower drift. The next section's rule catches some of those that rise too slowly.
 - One that's in reach because the thermometer has been silent or refused for long. The reach of the kiln above is about 150° wide after an hour at 500°, and wider if its switch has failed too.
 - A stuck one, until the kiln must have moved. By then the kiln above, annealing at about 500°, may be 26° too hot, or have lost up to 45° too many.
 
 Once one of the first three has been believed in a heated firing, the true reading may be the one that's refused. It may also be if the kiln is more than a quarter off its figures, and its thermometer has been silent or it can hardly climb on the heat that it gets. With 60% of its heating and 160% of its heat loss, the kiln above keeps its thermometer up to about 700°, and could never pass 770°.
+
+## Heating far too slowly
+
+On a rising ramp, the believed readings are compared with a kiln that has half the stated heating and 160% of the stated heat loss, given the heat that the switch has confirmed. If over any stretch they fall behind it by more than the margin, the worker prints `ALARM: the kiln is heating far too slowly`, and brings that load down as at a stop. It ends "brought down early", and never goes back to its program. The other kilns carry on.
+
+That catches a thermocouple that's half out, and a kiln that has lost most of its elements. Say that the kiln above ramps at 200 to 516°. If its thermocouple shows a fifth of the rise, the alarm comes after five minutes, at about 65°. If that only begins at 300°, it comes at about 415°.
+
+**What it misses can still melt a load, with no alarm:**
+- A thermocouple that shows half of the rise, or more. With half, that firing reaches about 1,015°.
+- One that slips when the kiln is already hot, or on a slow ramp, since the slow kiln would then hardly climb either. Showing a fifth of the rise above 400° takes that firing to about 990°. A fifth above 300°, on a ramp of 30, takes it to about 1,390°.
+- One that slips in a soak or on the way down, where nothing is compared, or in a climb that soaks cut into steps of a few degrees.
+
+After the alarm, the load is still brought down by its readings, so it may cool too quickly or be let go too hot.
 
 ## What's proved
 
@@ -121,6 +134,7 @@ These are about the worker's decisions, and the temperatures that it reads or es
 - Once a firing has had heat, a reading that's out of reach by more than the margin, or among those that have just been refused, leaves the kiln's temperature and its thermometer's health just as no answer would. Any other that's in reach without the margin is believed if it's given twice.
 - Flickering between two readings that the reach has left behind never starts the reach afresh, so long as no third one has been doubted since it last started. That such a thermometer is then refused in time is only tested.
 - Each step of the reach, of up to a second, keeps any kiln inside it that's within a quarter of its figures, taking its loss as steady for that step. That the steps follow the real clock and heater, and that a firing knows whether it has had heat, is only tested.
+- Each such step keeps the slow kiln from passing any kiln that has 60% to 160% of its figures. Once a firing has had heat, a believed reading on a rising ramp that's over the margin behind the slow kiln brings the load down for good. That the comparison covers every stretch of just those ramps, that the alarm is printed, and that a working kiln never gets it in a whole firing, is only tested.
 
 ## What's only tested
 

@@ -10,6 +10,7 @@ pub table Alarm      | text: Str {
   cooling_too_fast   | "the load is cooling too quickly"
   too_hot            | "the kiln is hotter than its program"
   stalled            | "the kiln isn't reaching its temperature"
+  heating_too_slowly | "the kiln is heating far too slowly"
 }
 
 pub table Wait | text: Str {

@@ -15,12 +15,13 @@ pub type Firing {
   pub readonly ahead: List<Segment>,
   pub readonly safe_cooling: Rate,
   pub readonly setpoint: Temperature,
+  ramp_start: Temperature,  // the setpoint when the present segment began
   soaked_seconds: Int = 0,
   ceded: Ceded = 0,  // how far the setpoint has followed the load down, and not yet back up
 }
 
 pub fn Firing.new(take program: List<Segment>, safe_cooling: Rate, start: Temperature) -> Firing {
-  Firing { ahead: program, safe_cooling, setpoint: start }
+  Firing { ahead: program, safe_cooling, setpoint: start, ramp_start: start }
 }
 
 // The highest setpoint that this load has yet to see, the present one included.
@@ -32,6 +33,14 @@ pub fn Firing.hottest_ahead(self) -> Temperature {
   var hottest = @setpoint
   for segment in @ahead { hottest = max(hottest, segment.to * degree) }
   hottest
+}
+
+// Whether the program is on a rising ramp. Regaining lost heat in a soak or on the way down isn't
+// one.
+pub fn Firing.is_rising(self) -> Bool {
+  segment = @ahead.first() else return false
+  goal = segment.to * degree
+  @ramp_start < goal and @setpoint <= goal and @soaked_seconds == 0
 }
 
 // Moves on by one turn. `measured` is none while the thermometer is silent, and then the setpoint
@@ -70,6 +79,7 @@ pub fn Firing.advance(edit self, kiln: Kiln, measured: Temperature?) {
       @soaked_seconds += kiln.turn_seconds
     } else {
       @ahead.remove(0)
+      @ramp_start = goal
       @soaked_seconds = 0
     }
   }

@@ -3,6 +3,7 @@ must only panic explicitly
 
 import ./health { Health }
 import ./kiln { Kiln }
+import ./pace { Pace }
 import ./reach { Heat, Reach }
 import ./units { Temperature, degree }
 import ./waver { Span, Waver }
@@ -28,6 +29,9 @@ pub type Gauge {
   pub readonly heat: Heat = :unsure,
   updated: MonotonicTime? = none,
 
+  // What the readings have to keep up with, also as of `updated`.
+  pub readonly pace: Pace,
+
   // Readings that were believed, though either they're stuck or the kiln is off its figures.
   doubted: Waver? = none,
 
@@ -37,7 +41,12 @@ pub type Gauge {
 
 pub fn Gauge.new(kiln: Kiln) -> Gauge {
   room = kiln.room * degree
-  Gauge { temperature: room, last_believed: room, reach: Reach.new(kiln, room) }
+  Gauge {
+    temperature: room,
+    last_believed: room,
+    reach: Reach.new(kiln, room),
+    pace: Pace.new(room),
+  }
 }
 
 // Takes in the outcome of one try at reading the thermometer, and returns whether it was believed.
@@ -49,6 +58,10 @@ pub fn Gauge.hear(
   phase: Phase,
 ) -> Bool {
   @catch_up(kiln, now)
+
+  // A believed reading that has since been refused was stuck, and the kiln may have cooled behind
+  // it.
+  if @was_refused(@last_believed) { @pace = Pace.new(units.coldest) }
   @judge(kiln, reading, phase)
 }
 
@@ -137,6 +150,11 @@ fn Gauge.is_in_reach(self, kiln: Kiln, reading: Temperature) -> Bool {
   if @is_near_refused(kiln, reading) { @reach.has(reading) } else { @reach.allows(kiln, reading) }
 }
 
+// Is called after each believed reading. Outside a climb, the earlier ones no longer count.
+pub fn Gauge.set_pace(edit self, is_climbing: Bool) {
+  @pace = if is_climbing { @pace.including(@last_believed) } else { Pace.new(@last_believed) }
+}
+
 // Is told what the heater is doing from now on.
 pub fn Gauge.set_heat(edit self, kiln: Kiln, now: MonotonicTime, heat: Heat) {
   @catch_up(kiln, now)
@@ -148,7 +166,9 @@ fn Gauge.catch_up(edit self, kiln: Kiln, now: MonotonicTime) {
 
   // Orders are repeated every turn, and a switch may turn itself off when they stop.
   is_neglected = @heat is :on and time > 2s * kiln.turn_seconds
-  @reach.pass(kiln, if is_neglected { :unsure } else { @heat }, time)
+  heat: Heat = if is_neglected { :unsure } else { @heat }
+  @reach.pass(kiln, heat, time)
+  @pace.pass(kiln, heat, time)
   @updated = now
 }
 

@@ -24,10 +24,14 @@ pub fn Reach.new(kiln: Kiln, reading: Temperature) -> Reach {
 }
 
 pub fn Reach.pass(edit self, kiln: Kiln, heat: Heat, time: Duration) {
+  each_step(time, micros => { self = @after_step(kiln, heat, micros) })
+}
+
+pub fn each_step(time: Duration, step: fn(StepMicros)) {
   var micros_left = time.micros()
   while micros_left > 0 {
     micros = min(micros_left, max_step_micros)
-    self = @after_step(kiln, heat, micros)
+    step(micros)
     micros_left -= micros
   }
 }
@@ -45,9 +49,10 @@ fn Reach.after_step(self, kiln: Kiln, heat: Heat, micros: StepMicros) -> Reach {
   Reach { low: low.clamp(coldest, hottest), high: max(high + 1, resting).clamp(coldest, hottest) }
 }
 
-type Percent = Int where 0 <= it <= most_percent
+pub type Percent = Int where 0 <= it <= 160
 
-fn change(
+// What a kiln with these percentages of its figures gains in a step, rounded down.
+pub fn change(
   kiln: Kiln,
   from: Temperature,
   heating: Percent,
@@ -75,12 +80,12 @@ pub fn Reach.farthest_from(self, reading: Temperature) -> Int {
 }
 
 // Exact temperatures are multiplied by this, so that they need no rounding.
-const scale = 100 * 100 * degree * 1_000_000
+pub const scale = 100 * 100 * degree * 1_000_000
 
 // A real kiln, whose heating and heat loss are these percentages of the stated ones.
 pub spec data Real { temperature: Int, heating: Int, heat_loss: Int }
 
-spec fn Real.scaled_after(self, kiln: Kiln, micros: Int) -> Int {
+pub spec fn Real.scaled_after(self, kiln: Kiln, micros: Int) -> Int {
   gained = @heating * kiln.heating * 100 * degree * micros
   lost = @heat_loss * (kiln.heat_loss * micros) * max(@temperature - kiln.room * degree, 0)
   @temperature * scale + gained - lost
@@ -115,9 +120,9 @@ pub proof fn keeps_real_kiln(reach: Reach, kiln: Kiln, heat: Heat, micros: StepM
   stays_cooler(kiln, micros, real, strongest)
 }
 
-proof fn stays_cooler(kiln: Kiln, micros: StepMicros, a: Real, b: Real) {
+pub proof fn stays_cooler(kiln: Kiln, micros: StepMicros, a: Real, b: Real) {
   require a.temperature <= b.temperature and a.heating <= b.heating
-  require 125 >= a.heat_loss >= b.heat_loss >= 0
+  require 160 >= a.heat_loss >= b.heat_loss >= 0
   claim a.scaled_after(kiln, micros) <= b.scaled_after(kiln, micros)
 
   loss = kiln.heat_loss * micros

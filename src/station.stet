@@ -50,6 +50,11 @@ pub type Station {
     }
   }
 
+  // A load that's being brought down for good never goes back to its program.
+  claim every method {
+    if old @load is :running(_) and (old self).is_winding_down() { @is_winding_down() }
+  }
+
 // With no heat, the kiln loses no more than the safe rate, or else it's nearly as cool as the room.
 spec fn Station.can_be_left(self, safe_cooling: Int) -> Bool {
   above_room = @gauge.temperature - @kiln.room * degree
@@ -67,6 +72,19 @@ pub fn Station.take_news(edit self) -> List<News> { replace(edit @news, []) }
 
 // Returns whether the reading was believed.
 pub fn Station.hear_thermometer(edit self, now: MonotonicTime, reading: Temperature?) -> Bool {
+  // A load whose believed reading has fallen too far behind on a rising ramp is brought down for
+  // good. No other reading cuts a program short.
+  claim if old @load is :running(earlier) {
+    @load is :running(running)
+      and if result
+          and (old self).is_climbing()
+          and @gauge.pace.has_outrun(@kiln, @gauge.temperature) {
+            @is_winding_down() and running.outcome is :cut_short
+          } else {
+            running.firing == earlier.firing
+          }
+  }
+
   phase = @phase()
   before = @gauge.last_believed
   is_believed = @gauge.hear(@kiln, now, reading, phase)
@@ -88,7 +106,23 @@ pub fn Station.hear_thermometer(edit self, now: MonotonicTime, reading: Temperat
   }
 
   @update_alarms()
+  if is_believed { @check_pace() }
   is_believed
+}
+
+// A thermocouple that's half out of its kiln keeps moving, so it's believed, and it would keep the
+// heater on until the load melted.
+fn Station.check_pace(edit self) {
+  @gauge.set_pace(@is_climbing())
+  if @gauge.pace.has_outrun(@kiln, @gauge.last_believed) {
+    @news.push(:alarm(:heating_too_slowly))
+    @stop()
+  }
+}
+
+// Until a firing has had heat, a fall only shows that the earlier readings were too high.
+fn Station.is_climbing(self) -> Bool {
+  @load is :running(running) and running.firing.is_rising() and @phase() is :heated
 }
 
 fn Station.phase(self) -> Phase {
@@ -141,6 +175,8 @@ pub fn Station.firing_for(self, request: Request) -> Firing {
 }
 
 pub fn Station.start(edit self, take firing: Firing) {
+  require @load is not :running(_)
+
   @news.push(:started(@gauge.temperature))
   @news.push(stage(firing))
   asked = if @load is :waiting(waiting) { some(Waiting { ..waiting, reason: none }) } else { none }

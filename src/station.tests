@@ -6,14 +6,20 @@ import ./units { degree }
 const soak = Segment { rate: 100, to: 520, soak_minutes: 60 }
 const soaking = Request { kiln: "a", safe_cooling: 66, program: [soak] }
 
-// Has working devices, and has just started an hour's soak at 520 degrees.
-fn soaking_station() -> Station {
+// Has working devices, and is at 520 degrees.
+fn hot_station() -> Station {
   var station = Station.new(sample_kiln())
   station.hear_switch(Clock.monotonic(), true, :off)
   for _ in 0..2 {
     _ = station.hear_thermometer(Clock.monotonic(), 520 * degree)
   }
 
+  station
+}
+
+// Has just started an hour's soak there.
+fn soaking_station() -> Station {
+  var station = hot_station()
   station.start(station.firing_for(soaking))
   expect station.take_news() == [:started(520 * degree), :began(soak)]
   station
@@ -129,4 +135,36 @@ test "after any hold-up, a load goes back to its soak no faster than its program
     change = station.gauge.temperature - found
     expect -66 * seconds - 15 * degree < change < 100 * seconds + 15 * degree
   }
+}
+
+// The air in the kiln loses 30 degrees in under a minute, as when its door is opened.
+fn Station.dip(edit self) {
+  for _ in 0..5 {
+    @hear_switch(Clock.monotonic(), true, :on)
+    for _ in 0..2 {
+      _ = tasks.sleep(5s)
+      expect @hear_thermometer(Clock.monotonic(), @gauge.temperature - 3 * degree)
+    }
+
+    @end_turn(was_heated: true)
+  }
+}
+
+test "falling behind ends a firing on a rising ramp, and not in a soak or on the way down" {
+  (minutes, is_rising) = each((10, true), (40, false), (68, false), (80, true))
+  program: List<Segment> = [
+    Segment { rate: 60, to: 550, soak_minutes: 20 },
+    Segment { rate: 60, to: 530 },
+    Segment { rate: 60, to: 560 },
+  ]
+
+  var station = hot_station()
+  station.accept(Request { ..soaking, program }, 1)
+  station.start(station.firing_for(Request { ..soaking, program }))
+  station.run(minutes)
+  station.dip()
+  station.run(480)
+  news = station.take_news()
+  expect news.has(:alarm(:heating_too_slowly)) == is_rising
+  expect news.any(it => it is :ended(outcome, _) and (outcome is :cut_short) == is_rising)
 }

@@ -692,7 +692,7 @@ fn fire_off_figures(heating: Int, heat_loss: Int) {
 }
 
 test "a kiln that's well off its figures keeps its thermometer, and finishes" {
-  (heating, heat_loss) = each((60, 160), (160, 60), (60, 60), (160, 160), (100, 20), (40, 100))
+  (heating, heat_loss) = each((60, 160), (160, 60), (60, 60), (160, 160), (100, 20))
   fire_off_figures(heating, heat_loss)
 }
 
@@ -1140,6 +1140,14 @@ test "so does a thermocouple that's true up to 300 degrees, and shows a fifth of
   expect output().count(slow_alarm) == 1 and output().contains("a: brought down early")
 }
 
+test "so does a kiln that has lost most of its elements" {
+  Devices.kilns[0].true_heating = 0.4
+  ask_to_anneal("a")
+  fire()
+  expect output().count("ALARM") == 1 and output().contains(slow_alarm)
+  expect output().contains("a: brought down early") and cooled_safely(0)
+}
+
 type SlipPoint = Int where 20 <= it <= 300
 type ShownPercent = Int where 0 <= it <= 20
 type BriskRate = Int where 150 <= it <= 1000
@@ -1168,4 +1176,56 @@ test "no thermocouple that shows so little of a climb takes a load past its prog
 
   expect Devices.kilns[0].peak < 521.0
   expect output().contains("a: ALARM") and output().contains("a: brought down early")
+}
+
+test "kilns with 60% to 160% of their figures aren't called slow, though they share the power" (
+  heating: [RoughPercent; 3],
+  heat_loss: [RoughPercent; 3],
+  switch_ms: [SwitchMs; 3],
+  rate: BriskRate,
+) {
+  set_time_limit(120s)
+  for kiln, name in ["a", "b", "c"] {
+    Devices.kilns[kiln].true_heating = F64(heating[kiln]) / 100.0
+    Devices.kilns[kiln].true_loss = F64(heat_loss[kiln]) / 100.0
+    Devices.kilns[kiln].switch_ms = switch_ms[kiln]
+    Stdin.after(0s, "{request_line(name, 200, [(rate, 300, 0)])}\n")
+  }
+
+  fire()
+  expect not output().contains("far too slowly") and output().count(": finished") == 3
+}
+
+test "nor is a true kiln whose ramp is held back to half its rate" {
+  for name in ["a", "b"] {
+    Stdin.after(0s, "{request_line(name, 200, [(600, 516, 0)])}\n")
+  }
+
+  fire()
+  expect time_of("a: coming down") - time_of("a: started") > 100m
+  expect not output().contains("ALARM") and output().count(": finished") == 2
+}
+
+test "nor is the weakest kiln that works, whichever of its devices fails for a while" (
+  breakdown: Breakdown,
+) {
+  set_time_limit(120s)
+  kiln = sample_kiln("k0")
+  Devices.kilns = [FakeKiln { kiln, true_heating: 0.6, true_loss: 1.6 }]
+  Stdin.after(0s, "{request_line("k0", 200, [(120, 516, 0)])}\n")
+  _ = tasks.all(() => run(limit, [kiln], 10s), () => breakdown.happen())
+  expect not output().contains("far too slowly")
+}
+
+test "nor is one that cooled behind a stuck reading, which has since been refused" {
+  Devices.kilns[0].celsius = 450.0
+  Stdin.after(0s, "{request_line("a", 200, [(10, 470, 0)])}\n")
+  fire_during(() => {
+    sleep(30m)
+    Devices.kilns[0].wrong_reading = Devices.kilns[0].celsius.round() + 2.0
+    while not output().contains(thermometer_alarm) { sleep(5s) }
+    Devices.kilns[0].wrong_reading = none
+  })
+
+  expect not output().contains(slow_alarm) and output().contains("a: finished")
 }
