@@ -1229,3 +1229,46 @@ test "nor is one that cooled behind a stuck reading, which has since been refuse
 
   expect not output().contains(slow_alarm) and output().contains("a: finished")
 }
+
+test "a hot load that's stopped before it starts comes down from where it is" {
+  Devices.kilns[0].celsius = 516.0
+  line = each(request_line("a", 60, []), request_line("a", 60, [(200, 800, 0)]))
+  Stdin.after(0s, "{line}\n")
+  Signals.after(3s, :term)
+  fire()
+  expect is_unharmed(0) and 514 <= celsius_after("a: coming down from") <= 516
+  expect celsius_after("a: brought down early, and left to cool from") < 220
+}
+
+fn stop_hot_load_with_silent_switch() {
+  Devices.kilns[0].celsius = 516.0
+  Devices.kilns[0].switch = :silent
+  Stdin.after(0s, "{request_line("a", 60, [])}\n")
+  Signals.after(15s, :term)
+}
+
+test "so does one whose switch only answers after the stop" {
+  stop_hot_load_with_silent_switch()
+  fire_during(() => {
+    sleep(30s)
+    Devices.kilns[0].switch = :working
+  })
+
+  expect is_unharmed(0) and output().contains("a: brought down early")
+}
+
+test "a hot load whose switch never answers is dropped half an hour after the first stop" {
+  stop_hot_load_with_silent_switch()
+  Signals.after(20m, :int)
+  expect run(limit, trio, 10s).heaters_on == ["a"]
+  expect 30m <= time_of("a: dropped without starting") - time_of("stopping") <= 30m + 10s
+  expect output().lines().last() is some(line) and line.contains("a: ALARM: the load is at")
+}
+
+test "a cold load that's stopped before it starts is dropped at once, and gets no heat" {
+  ask_to_anneal("a")
+  Signals.after(3s, :term)
+  fire()
+  expect time_of("a: dropped without starting") == time_of("stopping")
+  expect Devices.most_on_at_once == 0 and not output().contains("ALARM")
+}
