@@ -50,6 +50,13 @@ pub type Station {
     }
   }
 
+  // One that has yet to start is only dropped if it's cool enough, or for want of a device.
+  claim every method {
+    if old @load is :waiting(waiting) and @load is :empty {
+      @can_be_left(waiting.request.safe_cooling) or not @has_working_devices()
+    }
+  }
+
   // A load that's being brought down for good never goes back to its program.
   claim every method {
     if old @load is :running(_) and (old self).is_winding_down() { @is_winding_down() }

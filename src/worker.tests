@@ -1272,3 +1272,31 @@ test "a cold load that's stopped before it starts is dropped at once, and gets n
   expect time_of("a: dropped without starting") == time_of("stopping")
   expect Devices.most_on_at_once == 0 and not output().contains("ALARM")
 }
+
+// A load that's found in its kiln after a restart, and whose switch may be slow to come back.
+data Leftover { hot_at: Peak?, peak: Peak, silent_seconds: StartupSeconds }
+
+type StartupSeconds = Int where 0 <= it <= 30
+
+test "an early stop brings every hot load down safely, and takes none through its program" (
+  loads: [Leftover; 3],
+  stop_at_second: StartupSeconds,
+) {
+  set_time_limit(120s)
+  for kiln, load in loads {
+    Devices.kilns[kiln].celsius = F64(load.hot_at else 20)
+    Devices.kilns[kiln].switch = :silent
+    ask(trio[kiln].name, load.peak)
+  }
+
+  Signals.after(1s + 1s * stop_at_second, :term)
+  fire_during(() => tasks.each_index(3, kiln => {
+    sleep(1s * loads[kiln].silent_seconds)
+    Devices.kilns[kiln].switch = :working
+  }))
+
+  for kiln, load in loads {
+    expect cooled_safely(kiln) and peaked_at(kiln, F64(load.hot_at else 20))
+    expect load.hot_at is none or output().contains("{trio[kiln].name}: brought down early")
+  }
+}
