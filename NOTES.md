@@ -5,7 +5,7 @@
 - **What if a kiln is so far off its figures that it has all but stopped climbing?** It reads just like a stuck thermometer that flickers, and believing that one melts a load. Rule 7 wins again: the thermometer is refused, with an alarm. The estimate then gives such a kiln too little heat, so its load may cool too quickly.
 - **Is regaining lost heat a rising ramp?** It's taken not to be, in a soak or on the way down, so that opening a door there doesn't end a firing. A thermocouple that slips out slowly in a soak is therefore not caught.
 - **How far off its figures may a kiln be, and still be safe from starving?** Bookings spare a tenth. Covering the quarter that readings allow would take half as many turns again, so fewer kilns would fire at once, and hot programs would be refused sooner. The point where a load is let go also goes by the stated figures, and could go by its measured cooling.
-- **At a stop, is a hot load that hasn't started a current load?** It's taken to be new, so it's dropped, with an alarm. The alternative is to bring it down, which switches on a new heater after the stop, and can add hours. Nor is it given spare turns while it waits.
+- **When is a waiting load known to be too hot?** It's taken to need a believed reading that says so. Without its thermometer, it stays so until the estimate has cooled. One whose thermometer has never been believed, as in the worker's first half second, is dropped at once by a stop.
 - **Should an overheated load be heated on its estimate alone?** If its switch comes back but its thermometer doesn't, it gets no heat until the estimate is down to its setpoint, so it cools too quickly. But the estimate takes a silent heater to have been on, and following it would overheat a load whose heater was off.
 
 ## Rules that must always hold
@@ -14,7 +14,7 @@
 3. A new firing never takes the heat that another load will need, now or later, to slow its cooling. It waits instead.
 4. While its devices work, no load cools faster than its safe rate, beyond the ripple of taking turns.
 5. A silent device is timed out, retried and reported, and the other kilns' devices don't wait for it.
-6. Once I ask it to stop, nothing new starts, every load comes down safely, and every heater is switched off.
+6. Once I ask it to stop, nothing new starts, no load follows its program, every load comes down safely, and every heater is switched off. A hot load is only dropped for want of a device.
 7. Once a firing has been given heat, a reading that its kiln couldn't have reached does no more to the load than silence would.
 8. A working thermometer, in a kiln that's close to its stated figures, is never given up on.
 9. A working kiln, with 60% to 160% of its figures, is never said to heat far too slowly.
@@ -52,6 +52,7 @@
 
 **Stopping**
 - A stop skips any soak, and brings the load down from where it is.
+- A waiting load's readings aren't checked against its reach. So after a stop, two wrong low ones drop it, and a stuck high one keeps it waiting for as long as there's no power.
 - A second signal, or Ctrl-Z, changes nothing.
 - A load whose switch has failed is only given up when the worker has nothing else to wait for, and no sooner than 30 minutes after its setpoint has come down. One that's seen to be hot is never given up.
 - Once every load is down or given up, a switch gets ten more minutes to confirm "off".

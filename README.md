@@ -52,6 +52,8 @@ Each running load is booked enough turns, in a cycle of 50, to hold it at the ho
 
 **Stopping.** At the end of its input, the worker finishes the firings that it has, and exits. At Ctrl-C, SIGTERM, SIGHUP or SIGQUIT it starts nothing new, brings each load down at its safe rate, and switches everything off. That takes hours, so don't let a service manager kill it meanwhile.
 
+An accepted load that's known to be too hot to go without heat isn't dropped by a stop. It starts as soon as its devices work and it can be booked, only comes down from where it is, and ends "brought down early". It's dropped if it cools enough while it waits, or if it hasn't started and a device of its own is failing 30 minutes or more after the stop. Any other waiting load is dropped at once.
+
 | Exit code | Meaning |
 |-|-|
 | 0 | Every heater is confirmed off |
@@ -61,7 +63,7 @@ Each running load is booked enough turns, in a cycle of 50, to hold it at the ho
 
 **Alarms** are lines with `ALARM:` in them. They report a failed thermometer or switch, a load that's cooling too quickly, a hot load that's kept waiting or dropped, a kiln that's too hot, is heating far too slowly or isn't reaching its temperature, and too little power after a switch has failed.
 
-**If the worker is killed,** its firings are forgotten. Start it again, and send `"program": []` to bring a hot load down from where it is. Do that before any new firing, and let it start before you stop the worker.
+**If the worker is killed,** its firings are forgotten. Start it again, and send `"program": []` to bring a hot load down from where it is. Do that before any new firing.
 
 ## Devices
 
@@ -128,7 +130,8 @@ These are about the worker's decisions, and the temperatures that it reads or es
 - Following a program never lowers a load's setpoint faster than its safe rate, nor raises the hottest point ahead of it. That leaves out moving the setpoint to the load's real temperature, at a stop, after a device has failed or a reading has jumped, when the load has fallen far behind or when a firing starts over. When a device comes back or a reading jumps, the hottest point ahead can only rise to the temperature that the load already has.
 - Each turn leaves a load's setpoint at most the margin above its temperature. That it's then warmed no faster than its program is only tested.
 - A load is only let go once it's within a ripple of where its kiln, by its stated figures, cools safely by itself, or within 50° of the room, and its heater no longer counts as on. That leaves out a load whose switch has failed, which is only given up if that leaves the worker with no load and none to come. That a load is ever let go, and that the worker waits for that before it exits, is only tested.
-- After a stop, no load is waiting or following its program, ever again.
+- After a stop, no load follows its program, ever again.
+- A waiting load that last read too hot to be let go, and still is, is only dropped if a device of its own isn't working, and 30 minutes' worth of turns have passed since the stop. That it starts as soon as it can, and that other waiting loads are dropped, is only tested.
 
 **Readings**
 - Once a firing has had heat, a reading that's out of reach by more than the margin, or among those that have just been refused, leaves the kiln's temperature and its thermometer's health just as no answer would. Any other that's in reach without the margin is believed if it's given twice.

@@ -17,10 +17,18 @@ const max_blind_seconds = 30 * 60
 // How long a worker with nothing else to do waits for the switch of a load that may still need it.
 const max_stranded_seconds = 30 * 60
 
+// After a stop, how long a hot load that has yet to start waits for a failed device.
+const max_stopped_seconds = 30 * 60
+
 pub type Load = empty | waiting(Waiting) | running(Running)
 
 // The lowest ticket has waited longest.
-pub data Waiting { request: Request, ticket: Int, reason: Wait? = none }
+pub data Waiting {
+  request: Request,
+  ticket: Int,
+  reason: Wait? = none,
+  stopped_turns: Size? = none,  // how many have begun since the stop, if there has been one
+}
 
 pub data Running {
   firing: Firing,
@@ -50,10 +58,16 @@ pub type Station {
     }
   }
 
-  // One that has yet to start is only dropped if it's cool enough, or for want of a device.
+  // One that has yet to start is only dropped if it's cool enough, or for want of a device. Unless
+  // it was last known to be cool, that device has had half an hour since the stop.
   claim every method {
     if old @load is :waiting(waiting) and @load is :empty {
-      @can_be_left(waiting.request.safe_cooling) or not @has_working_devices()
+      @can_be_left(waiting.request.safe_cooling)
+        or (not @has_working_devices()
+          and waiting.stopped_turns is some(turns)
+          and turns * @kiln.turn_seconds >= 30 * 60)
+        or (not @gauge.health.is_working()
+          and @kiln.is_cool_enough(waiting.request.safe_cooling, @gauge.last_believed))
     }
   }
 
@@ -167,6 +181,13 @@ pub fn Station.is_waiting_hot(self) -> Bool {
     and not @kiln.is_cool_enough(waiting.request.safe_cooling, @gauge.temperature)
 }
 
+// The estimate alone doesn't show that, since it takes a silent heater to be on.
+fn Station.is_known_hot(self) -> Bool {
+  :waiting(waiting) = @load else return false
+  was_read_hot = not @kiln.is_cool_enough(waiting.request.safe_cooling, @gauge.last_believed)
+  @is_waiting_hot() and (was_read_hot or @gauge.health.is_working())
+}
+
 // Says why the load is still waiting, unless that's been said already.
 pub fn Station.keep_waiting(edit self, reason: Wait) {
   if edit @load is :waiting(waiting) and waiting.reason != reason {
@@ -182,12 +203,17 @@ pub fn Station.firing_for(self, request: Request) -> Firing {
 }
 
 pub fn Station.start(edit self, take firing: Firing) {
-  require @load is not :running(_)
-
+  :waiting(waiting) = @load else panic("only a waiting load is started")
   @news.push(:started(@gauge.temperature))
   @news.push(stage(firing))
-  asked = if @load is :waiting(waiting) { some(Waiting { ..waiting, reason: none }) } else { none }
-  @load = :running(Running { firing, watch: Watch.new(@gauge.temperature), asked })
+  var running = Running { firing, watch: Watch.new(@gauge.temperature), asked: none }
+  if waiting.stopped_turns is none {
+    running.asked = Waiting { ..waiting, reason: none }
+  } else {
+    running.outcome = :cut_short
+  }
+
+  @load = :running(running)
 }
 
 // The load gets back in line at its old place, so that its whole program is booked afresh. After a
@@ -205,17 +231,18 @@ fn Station.start_over(edit self) {
   }
 }
 
-// Drops a load that's waiting, and starts bringing down one that's running.
+// Starts bringing down a load that's running. One that's waiting loses its program, and is dropped
+// unless it's hot.
 pub fn Station.stop(edit self) {
   claim @is_winding_down()
   claim (@load is :running(_)) == ((old self).load is :running(_))
 
   match edit @load {
     :empty => {}
-    :waiting(_) => {
-      @news.push(:dropped)
-      if @is_waiting_hot() { @news.push(:left_hot(@gauge.temperature)) }
-      @load = :empty
+    :waiting(waiting) => {
+      waiting.request.program.clear()
+      if waiting.stopped_turns is none { waiting.stopped_turns = 0 }
+      @drop_if_due()
     }
     :running(running) => {
       running.asked = none
@@ -228,11 +255,23 @@ pub fn Station.stop(edit self) {
   }
 }
 
+// After a stop, only a hot load goes on waiting. It waits as long as it takes for power, but not
+// for its own devices. The first turn that's counted may begin just after the stop.
+fn Station.drop_if_due(edit self) {
+  :waiting(Waiting { stopped_turns: some(turns), .. }) = @load else return
+  is_overdue = turns > max_stopped_seconds.ceil_div(@kiln.turn_seconds)
+  if @is_known_hot() and (@has_working_devices() or not is_overdue) { return }
+
+  @news.push(:dropped)
+  if @is_waiting_hot() { @news.push(:left_hot(@gauge.temperature)) }
+  @load = :empty
+}
+
 // Whether nothing is left to do here, apart from bringing a load down.
 pub spec fn Station.is_winding_down(self) -> Bool {
   match @load {
     :empty => true
-    :waiting(_) => false
+    :waiting(waiting) => waiting.request.program.is_empty() and waiting.stopped_turns is not none
     :running(running) => running.firing.ahead.is_empty() and running.asked is none
   }
 }
@@ -270,6 +309,11 @@ pub fn Station.end_turn(edit self, was_heated: Bool) {
   }
 
   @gauge.end_turn(@kiln, was_heated)
+  if edit @load is :waiting(Waiting { stopped_turns: some(turns), .. }) {
+    turns += 1
+    @drop_if_due()
+  }
+
   if @load is :running(Running { must_start_over: true, .. }) { @start_over() }
   if edit @load is :running(running) {
     segments_ahead = running.firing.ahead.size

@@ -20,8 +20,9 @@ fn hot_station() -> Station {
 // Has just started an hour's soak there.
 fn soaking_station() -> Station {
   var station = hot_station()
+  station.accept(soaking, 1)
   station.start(station.firing_for(soaking))
-  expect station.take_news() == [:started(520 * degree), :began(soak)]
+  expect station.take_news() == [:accepted, :started(520 * degree), :began(soak)]
   station
 }
 

@@ -39,7 +39,8 @@ pub type Studio {
     if (old self).keeps_its_word() { @keeps_its_word() }
   }
 
-  // After a stop, no load is waiting or following its program, and that can't be undone.
+  // After a stop, no load has a program to follow, even one that's waiting, and that can't be
+  // undone.
   claim if @is_stopping {
     every station in @stations { station.is_winding_down() }
   }

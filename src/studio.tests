@@ -131,7 +131,7 @@ test "a switch that won't go off keeps its power, and raises alarms" {
   expect studio.obey(0) and studio.lines().size == 2
 }
 
-test "after a stop, nothing starts" {
+test "after a stop, nothing new starts" {
   var studio = ready_studio()
   studio.ask("a", 520)
   studio.stop()
@@ -219,19 +219,67 @@ test "cold firings that have yet to start make no difference to a hot load" (
     == news_of_hot_loads(arrivals, with_cold_ones: false)
 }
 
-test "a hot load that's kept waiting or is dropped raises an alarm" {
+// Takes turns while kiln a stays at 1,020 degrees, and kiln b at this temperature.
+fn Studio.wait(edit self, turns: Int, celsius: Celsius) {
+  for _ in 0..turns {
+    @read(0, 1020)
+    @read(1, celsius)
+    @take_turn()
+  }
+}
+
+const left_hot = "b: ALARM: the load is at 1000 C with no heat, and will cool too quickly"
+
+// An hour after a stop, kiln b's load is still waiting for turns that kiln a's needs.
+fn studio_with_hot_load_waiting() -> Studio {
   var studio = ready_studio()
-  studio.ask("a", 1020)
-  studio.take_turn()
-  studio.read(1, 1000)
-  studio.ask("b", 1000)
-  for _ in 0..2 {
-    studio.take_turn()
-    studio.read(1, 1000)
+  studio.submit(1, request_line("a", 1, []))
+  studio.ask("b", 1200)
+  studio.wait(2, 1000)
+  expect studio.lines()
+    == ["a: started at 1020 C", "a: coming down from 1020 C", "b: {starves}", left_hot]
+  studio.stop()
+  studio.wait(360, 1000)
+  expect studio.lines() == ["stopping: bringing every load down safely"]
+  studio
+}
+
+test "after a stop, a hot load starts once it can be booked for the heat that it has" {
+  var studio = studio_with_hot_load_waiting()
+  studio.wait(1, 800)
+  expect studio.lines() == ["b: started at 800 C", "b: coming down from 800 C"]
+}
+
+test "it's dropped with no alarm if it cools enough first" {
+  var studio = studio_with_hot_load_waiting()
+  studio.wait(1, 220)
+  expect studio.lines() == ["b: dropped without starting"]
+}
+
+test "it's dropped with an alarm if a device fails, that long after the stop" {
+  var studio = studio_with_hot_load_waiting()
+  is_blind = each(false, true)
+  for _ in 0..3 {
+    now = Clock.monotonic()
+    if is_blind {
+      _ = studio.hear_thermometer(1, none, now)
+    } else {
+      studio.read(1, 1000)
+      order = studio.next_order(1, now)
+      _ = studio.hear_switch(1, order, none, now)
+    }
   }
 
-  alarm = "b: ALARM: the load is at 1000 C with no heat, and will cool too quickly"
-  expect studio.lines() == ["a: started at 20 C", "b: {starves}", alarm]
-  studio.stop()
+  studio.take_turn()
+  alarm = left_hot.replace("1000", if is_blind { "999" } else { "1000" })
   expect studio.lines().last_items(2) == ["b: dropped without starting", alarm]
+}
+
+test "a stop drops a load at once if only the estimate says that it's hot" {
+  var studio = new_studio()
+  studio.ask("a", 520)
+  for _ in 0..360 { studio.take_turn() }
+  expect studio.stations[0].is_waiting_hot()
+  studio.stop()
+  expect studio.is_finished()
 }
