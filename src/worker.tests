@@ -1300,3 +1300,16 @@ test "an early stop brings every hot load down safely, and takes none through it
     expect load.hot_at is none or output().contains("{trio[kiln].name}: brought down early")
   }
 }
+
+test "a load that's brought down without its thermometer has an estimated temperature" {
+  ask_to_anneal("a")
+  comes_back = each(false, true)
+  fire_during(() => {
+    wait_for_fall_to(500.0)
+    go_silent(if comes_back { 1h } else { 24h })
+  })
+
+  expect 480 <= celsius_after("a: coming down from an estimated") <= 490
+  last_words = if comes_back { "left to cool from" } else { "left to cool from an estimated" }
+  expect celsius_after(last_words) < 220
+}
