@@ -27,6 +27,7 @@ fn ask(name: Str, peak: Celsius, after: Duration = 0s) {
 fn fire(kilns: [Kiln] = trio) {
   expect run(limit, kilns, 10s) == Ending { heaters_on: [], was_output_lost: false }
   expect Devices.kilns.all(fake => not fake.is_on)
+  expect_estimates_marked()
   leave_to_cool()
 }
 
@@ -38,6 +39,20 @@ fn leave_to_cool() {
 }
 
 fn output() -> Text { Stdout.out.utf8_lossy() }
+
+// Every temperature but a ramp's goal is called an estimate just while its thermometer's alarm is
+// on.
+fn expect_estimates_marked() {
+  var blind = Set<Text>()
+  for line in output().lines() {
+    [_, kiln, ..] = line.words().list() else continue
+    if line.contains("ALARM: the thermometer") { _ = blind.add(kiln) }
+    if line.contains("alarm over: the thermometer") { _ = blind.swap_remove(kiln) }
+    if line.words().has("C") and not line.contains("ramping to") {
+      expect line.contains("an estimated") == blind.has(kiln)
+    }
+  }
+}
 
 // No stretch of cooling took off more than the safe rate allows, plus five degrees of ripple.
 fn cooled_safely(kiln: Size) -> Bool { Devices.kilns[kiln].worst_overcooling < 5.0 }
@@ -814,6 +829,7 @@ test "a new firing leaves room for a load that a stuck heater has overheated uns
 fn fire_within(time: Duration) {
   expect tasks.within(time, () => run(limit, trio[..1], 10s)) is :whole(ending)
     and ending.heaters_on.is_empty()
+  expect_estimates_marked()
 }
 
 // The worker is still told that the room is at 20 degrees.
@@ -1312,4 +1328,31 @@ test "a load that's brought down without its thermometer has an estimated temper
   expect 480 <= celsius_after("a: coming down from an estimated") <= 490
   last_words = if comes_back { "left to cool from" } else { "left to cool from an estimated" }
   expect celsius_after(last_words) < 220
+}
+
+test "so has any load, waiting or running, just while its thermometer's alarm is on" (
+  silent_from_minute: u8,
+  silent_minutes: u8,
+  switch_minutes: u8,
+  stop_at_minute: u8,
+) {
+  set_time_limit(120s)
+  Devices.kilns[0].celsius = 516.0
+  ask("a", 520, after: 1m)
+  Signals.after(1m * stop_at_minute, :term)
+  _ = tasks.all(
+    () => run(limit, trio[..1], 10s),
+    () => {
+      sleep(1s)
+      Devices.kilns[0].switch = :silent
+      sleep(1m * switch_minutes)
+      Devices.kilns[0].switch = :working
+    },
+    () => {
+      sleep(1m * silent_from_minute)
+      go_silent(1m * silent_minutes)
+    },
+  )
+
+  expect_estimates_marked()
 }
