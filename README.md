@@ -61,7 +61,7 @@ An accepted load that's known to be too hot to go without heat isn't dropped by 
 | 2 | The worker couldn't start |
 | 3 | The heaters are off, but some output was lost |
 
-**Alarms** are lines with `ALARM:` in them. They report a failed thermometer or switch, a load that's cooling too quickly, a hot load that's kept waiting or dropped, a kiln that's too hot, is heating far too slowly or isn't reaching its temperature, and too little power after a switch has failed.
+**Alarms** are lines with `ALARM:` in them. They report a failed thermometer or switch, a load that's cooling too quickly, a hot load that's kept waiting or dropped, a kiln that's too hot, is heating far too slowly or isn't reaching its temperature, and too little power after a switch has failed. While a thermometer's alarm is on, its load's temperature is given as an estimate, as in `coming down from an estimated 485 C`.
 
 **If the worker is killed,** its firings are forgotten. Start it again, and send `"program": []` to bring a hot load down from where it is. Do that before any new firing.
 

@@ -25,17 +25,20 @@ pub table Outcome | text: Str {
   given_up        | "given up for want of its switch"
 }
 
+// A load's temperature, as it's reported.
+pub type Figure = measured(Temperature) | estimated(Temperature)
+
 // What happened at one kiln.
 pub type News =
   | accepted
   | waiting(Wait)
-  | started(Temperature)
+  | started(Figure)
   | starting_over
   | began(Segment)
-  | coming_down(Temperature)
-  | ended(Outcome, Temperature)
+  | coming_down(Figure)
+  | ended(Outcome, Figure)
   | dropped
-  | left_hot(Temperature)
+  | left_hot(Figure)
   | alarm(Alarm)
   | all_clear(Alarm)
 
@@ -59,19 +62,26 @@ fn News.text(self) -> Text {
   match self {
     :accepted => "accepted"
     :waiting(wait) => "waiting: {wait.text}"
-    :started(temperature) => "started at {celsius(temperature)}"
+    :started(figure) => "started at {figure.text()}"
     :starting_over => "starting over: the kiln is cooler than it last read"
     :began(segment) => {
       soak = if segment.soak_minutes > 0 { ", then soaking {segment.soak_minutes} min" } else { "" }
       "ramping to {segment.to} C at {segment.rate} C/h{soak}"
     }
-    :coming_down(temperature) => "coming down from {celsius(temperature)}"
-    :ended(outcome, temperature) => "{outcome.text}, and left to cool from {celsius(temperature)}"
+    :coming_down(figure) => "coming down from {figure.text()}"
+    :ended(outcome, figure) => "{outcome.text}, and left to cool from {figure.text()}"
     :dropped => "dropped without starting"
-    :left_hot(temperature) =>
-      "ALARM: the load is at {celsius(temperature)} with no heat, and will cool too quickly"
+    :left_hot(figure) =>
+      "ALARM: the load is at {figure.text()} with no heat, and will cool too quickly"
     :alarm(alarm) => "ALARM: {alarm.text}"
     :all_clear(alarm) => "alarm over: {alarm.text}"
+  }
+}
+
+fn Figure.text(self) -> Text {
+  match self {
+    :measured(temperature) => celsius(temperature)
+    :estimated(temperature) => "an estimated {celsius(temperature)}"
   }
 }
 

@@ -1,6 +1,7 @@
 // A kiln's temperature: what its thermometer says, or failing that, what the model predicts.
 must only panic explicitly
 
+import ./events { Figure }
 import ./health { Health }
 import ./kiln { Kiln }
 import ./pace { Pace }
@@ -182,6 +183,11 @@ pub fn Gauge.end_turn(edit self, kiln: Kiln, was_heated: Bool) {
 // The temperature, unless it's only an estimate for a thermometer that has failed.
 pub fn Gauge.measured(self) -> Temperature? {
   if @health.is_working() { @temperature } else { none }
+}
+
+// While the thermometer's alarm is on, nothing that's said of the kiln has been measured.
+pub fn Gauge.figure(self, temperature: Temperature) -> Figure {
+  if @health.has_failed() { :estimated(temperature) } else { :measured(temperature) }
 }
 
 // How far above its setpoint to aim the kiln. In a soak, a kiln that's off its figures reads just

@@ -193,7 +193,7 @@ pub fn Station.keep_waiting(edit self, reason: Wait) {
   if edit @load is :waiting(waiting) and waiting.reason != reason {
     waiting.reason = reason
     @news.push(:waiting(reason))
-    if @is_waiting_hot() { @news.push(:left_hot(@gauge.temperature)) }
+    if @is_waiting_hot() { @news.push(:left_hot(@gauge.figure(@gauge.temperature))) }
   }
 }
 
@@ -204,8 +204,8 @@ pub fn Station.firing_for(self, request: Request) -> Firing {
 
 pub fn Station.start(edit self, take firing: Firing) {
   :waiting(waiting) = @load else panic("only a waiting load is started")
-  @news.push(:started(@gauge.temperature))
-  @news.push(stage(firing))
+  @news.push(:started(@gauge.figure(@gauge.temperature)))
+  @news.push(stage(firing, @gauge))
   var running = Running { firing, watch: Watch.new(@gauge.temperature), asked: none }
   if waiting.stopped_turns is none {
     running.asked = Waiting { ..waiting, reason: none }
@@ -227,7 +227,7 @@ fn Station.start_over(edit self) {
     running.must_start_over = false
     running.firing.bring_down(@gauge.temperature)
     running.watch = Watch.new(@gauge.temperature)
-    @news.push(stage(running.firing))
+    @news.push(stage(running.firing, @gauge))
   }
 }
 
@@ -249,7 +249,7 @@ pub fn Station.stop(edit self) {
       if not running.firing.ahead.is_empty() {
         running.firing.bring_down(@gauge.temperature)
         running.outcome = :cut_short
-        @news.push(stage(running.firing))
+        @news.push(stage(running.firing, @gauge))
       }
     }
   }
@@ -263,7 +263,7 @@ fn Station.drop_if_due(edit self) {
   if @is_known_hot() and (@has_working_devices() or not is_overdue) { return }
 
   @news.push(:dropped)
-  if @is_waiting_hot() { @news.push(:left_hot(@gauge.temperature)) }
+  if @is_waiting_hot() { @news.push(:left_hot(@gauge.figure(@gauge.temperature))) }
   @load = :empty
 }
 
@@ -318,11 +318,11 @@ pub fn Station.end_turn(edit self, was_heated: Bool) {
   if edit @load is :running(running) {
     segments_ahead = running.firing.ahead.size
     running.advance(@kiln, @gauge, @switch)
-    if running.firing.ahead.size != segments_ahead { @news.push(stage(running.firing)) }
+    if running.firing.ahead.size != segments_ahead { @news.push(stage(running.firing, @gauge)) }
 
     // A heater that won't go off makes its load hot again.
     if running.is_done(@kiln, @gauge) and not was_heated {
-      @news.push(:ended(running.outcome, @gauge.temperature))
+      @news.push(:ended(running.outcome, @gauge.figure(@gauge.temperature)))
       @load = :empty
     }
   }
@@ -375,15 +375,15 @@ pub fn Station.is_beyond_help(self) -> Bool {
 // Lets go of a load that's beyond help, so that the worker can end.
 pub fn Station.give_up(edit self) {
   if not @is_beyond_help() { return }
-  @news.push(:ended(:given_up, @gauge.temperature))
+  @news.push(:ended(:given_up, @gauge.figure(@gauge.temperature)))
   @load = :empty
 }
 
-fn stage(firing: Firing) -> News {
+fn stage(firing: Firing, gauge: Gauge) -> News {
   if firing.ahead.first() is some(segment) {
     :began(segment)
   } else {
-    :coming_down(firing.setpoint)
+    :coming_down(gauge.figure(firing.setpoint))
   }
 }
 

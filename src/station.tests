@@ -22,7 +22,7 @@ fn soaking_station() -> Station {
   var station = hot_station()
   station.accept(soaking, 1)
   station.start(station.firing_for(soaking))
-  expect station.take_news() == [:accepted, :started(520 * degree), :began(soak)]
+  expect station.take_news() == [:accepted, :started(:measured(520 * degree)), :began(soak)]
   station
 }
 
@@ -48,9 +48,10 @@ fn Station.setpoint(self) -> Temperature {
 test "a load is done once its kiln cools safely by itself" {
   var station = soaking_station()
   station.run(330)
-  expect station.take_news() == [:coming_down(520 * degree)]
+  expect station.take_news() == [:coming_down(:measured(520 * degree))]
   station.run(5)
-  expect station.take_news() is [:ended(:completed, temperature)] and temperature < 222 * degree
+  expect station.take_news() is [:ended(:completed, :measured(temperature))]
+    and temperature < 222 * degree
   expect station.load is :empty
 }
 

@@ -271,7 +271,7 @@ test "it's dropped with an alarm if a device fails, that long after the stop" {
   }
 
   studio.take_turn()
-  alarm = left_hot.replace("1000", if is_blind { "999" } else { "1000" })
+  alarm = left_hot.replace("1000", if is_blind { "an estimated 999" } else { "1000" })
   expect studio.lines().last_items(2) == ["b: dropped without starting", alarm]
 }
 

@@ -451,7 +451,8 @@ fn time_of(words: Str) -> Moment {
 // The temperature that comes after these words in the output.
 fn celsius_after(words: Str) -> Int {
   rest = first_line_with(words).cut_text(words).1 else ""
-  rest.trim_suffix(" C").trim().to_int() else panic("no temperature after {words}")
+  rest.trim_prefix(" an estimated").trim_suffix(" C").trim().to_int()
+    else panic("no temperature after {words}")
 }
 
 fn is_unharmed(kiln: Size) -> Bool { Devices.kilns[kiln].peak < 521.0 and cooled_safely(kiln) }
@@ -1326,8 +1327,8 @@ test "a load that's brought down without its thermometer has an estimated temper
   })
 
   expect 480 <= celsius_after("a: coming down from an estimated") <= 490
-  last_words = if comes_back { "left to cool from" } else { "left to cool from an estimated" }
-  expect celsius_after(last_words) < 220
+  expect output().contains("left to cool from an estimated") == not comes_back
+  expect celsius_after("left to cool from") < 220
 }
 
 test "so has any load, waiting or running, just while its thermometer's alarm is on" (
