@@ -15,7 +15,7 @@ PORT = int(os.environ["PORT"])
 PIPE = asyncio.subprocess.PIPE
 
 
-async def start(folder, limit, kiln_count):
+async def start(folder, limit, kiln_count, stdin, stderr):
     """Starts a worker, and its pretend 6 kW kilns. Each kiln has its own loopback address."""
     config = {"limit_watts": limit, "turn_seconds": 1, "kilns": [
         {"name": f"k{n}", "watts": 6000, "heating": 54000, "heat_loss": 5000,
@@ -25,7 +25,8 @@ async def start(folder, limit, kiln_count):
     Path(folder, "studio.json").write_text(json.dumps(config))
     studio = Studio(config)
     await studio.listen()
-    worker = await asyncio.create_subprocess_exec(os.environ["PROGRAM"], folder, stdin=PIPE, stdout=PIPE)
+    worker = await asyncio.create_subprocess_exec(
+        os.environ["PROGRAM"], folder, stdin=stdin, stdout=PIPE, stderr=stderr)
     return studio, worker
 
 
@@ -71,8 +72,14 @@ async def many_kilns_with_long_programs_and_unread_output(studio, worker):
     assert output.count("brought down early") == 100, output[-2000:]
 
 
-async def check(story, folder, limit, kiln_count):
-    studio, worker = await start(folder, limit, kiln_count)
+async def unreadable_input_is_reported(_studio, worker):
+    output, errors = await worker.communicate()
+    assert worker.returncode == 3 and output == b"", (worker.returncode, output)
+    assert b"standard input" in errors, errors
+
+
+async def check(story, folder, limit, kiln_count, stdin=PIPE, stderr=None):
+    studio, worker = await start(folder, limit, kiln_count, stdin, stderr)
     try:
         await asyncio.wait_for(story(studio, worker), 120)
     finally:
@@ -85,3 +92,4 @@ async def check(story, folder, limit, kiln_count):
 if __name__ == "__main__":
     asyncio.run(check(two_kilns_share_one_heaters_power, "two", 6000, 2))
     asyncio.run(check(many_kilns_with_long_programs_and_unread_output, "many", 240_000, 100))
+    asyncio.run(check(unreadable_input_is_reported, "deaf", 6000, 1, stdin=os.open(".", os.O_RDONLY), stderr=PIPE))
