@@ -1357,3 +1357,21 @@ test "so has any load, waiting or running, just while its thermometer's alarm is
 
   expect_estimates_marked()
 }
+
+test "whenever the input fails, the firings so far finish, and the ending isn't clean" {
+  asked = each(0..=3)
+  reason = each(system.FsError.is_folder, :denied, :other)
+  Stdin.stays_open = true
+  for kiln in trio[..asked] { ask(kiln.name, 100) }
+  Stdin.after(2m, "\n")
+  (ending, _) = tasks.all(
+    () => run(limit, trio, 10s),
+    () => {
+      sleep(1m)
+      Stdin.read_into.answer_next(:failed(reason))
+    },
+  )
+
+  expect ending != Ending { heaters_on: [], was_output_lost: false }
+  expect output().count(": finished") == asked and not output().contains("refused")
+}
