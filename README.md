@@ -50,7 +50,7 @@ After its program, a load is brought down at `safe_cooling` until the kiln cools
 
 Each running load is booked enough turns, in a cycle of 50, to hold it at the hottest point that's still ahead of it. A new firing starts only if it can be booked beside all the others. Turns that aren't booked or wanted go first to any load that's cooling too quickly, and then round in order.
 
-**Stopping.** At the end of its input, the worker finishes the firings that it has, and exits. At Ctrl-C, SIGTERM, SIGHUP or SIGQUIT it starts nothing new, brings each load down at its safe rate, and switches everything off. That takes hours, so don't let a service manager kill it meanwhile.
+**Stopping.** At the end of its input, or if it can't be read, the worker finishes the firings that it has, and exits. At Ctrl-C, SIGTERM, SIGHUP or SIGQUIT it starts nothing new, brings each load down at its safe rate, and switches everything off. That takes hours, so don't let a service manager kill it meanwhile.
 
 An accepted load that's known to be too hot to go without heat isn't dropped by a stop. It starts as soon as its devices work and it can be booked, only comes down from where it is, and ends "brought down early". It's dropped if it cools enough while it waits, or if it hasn't started and a device of its own is failing 30 minutes or more after the stop. Any other waiting load is dropped at once.
 
@@ -59,7 +59,7 @@ An accepted load that's known to be too hot to go without heat isn't dropped by 
 | 0 | Every heater is confirmed off |
 | 1 | A heater may still be on. It's named on standard error |
 | 2 | The worker couldn't start |
-| 3 | The heaters are off, but some output was lost |
+| 3 | The heaters are off, but some output was lost, or standard input couldn't be read. Standard error says which |
 
 **Alarms** are lines with `ALARM:` in them. They report a failed thermometer or switch, a load that's cooling too quickly, a hot load that's kept waiting or dropped, a kiln that's too hot, is heating far too slowly or isn't reaching its temperature, and too little power after a switch has failed. While a thermometer's alarm is on, its load's temperature is given as an estimate, as in `coming down from an estimated 485 C`.
 
@@ -118,7 +118,7 @@ These are about the worker's decisions, and the temperatures that it reads or es
 **Power**
 - A switch is only ordered on if its heater, with all the others that count as on, is within the limit.
 - A heater counts as on at startup, and from before it's ordered on. Only its switch's "off", numbered at least as high as the latest order, ends that.
-- Once the worker has run, it exits with 1 if any heater still counts as on. So 0 and 3 mean that every one is confirmed off.
+- Once the worker has run, it exits with 1 if any heater still counts as on. So 0 and 3 mean that every one is confirmed off. It never exits with 0 once it has noticed lost input or output. Noticing that is only tested.
 
 **Turns**
 - When a firing starts, every running load is booked enough turns to hold the hottest point ahead of it, with a tenth to spare, or else every turn. One that got too hot while a device had failed is booked for that temperature too. No turn is booked over the limit. The rota is checked for both each time that one is planned. That one is found when there's room is only tested.

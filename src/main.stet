@@ -31,13 +31,22 @@ fn run(studio: Config) -> u8 {
   claim last worker.run(_, _, _) returned ending
     and (result == 1) == not ending.heaters_on.is_empty()
 
+  // It's only 0 if no input or output was lost.
+  claim last worker.run(_, _, _) returned ending
+    and (result != 0 or (ending.input_error is none and not ending.was_output_lost))
+
   with Devices = TcpDevices { wiring: studio.wiring } {
     ending = worker.run(studio.limit, studio.kilns, studio.turn)
+
+    // Every problem is reported, and the last one decides the code.
+    var exit_code: u8 = 0
+    if ending.input_error is some(error) { exit_code = report(3, "couldn't read {error}") }
+    if ending.was_output_lost { exit_code = report(3, "some output was lost") }
     if not ending.heaters_on.is_empty() {
-      return report(1, "these heaters may still be on: {ending.heaters_on.join(", ")}")
+      exit_code = report(1, "these heaters may still be on: {ending.heaters_on.join(", ")}")
     }
 
-    if ending.was_output_lost { report(3, "some output was lost") } else { 0 }
+    exit_code
   }
 }
 

@@ -23,6 +23,7 @@ pub type Studio {
   is_short_of_power: Bool = false,
   is_stopping: Bool = false,
   expects_requests: Bool = true,
+  input_error: Text? = none,
   events: List<Event> = [],
 } where stations.size == panel.heaters.size
   // The panel counts each heater at its kiln's draw, and the rota is planned for the same limit.
@@ -82,6 +83,11 @@ fn Studio.accept(edit self, line: [u8]) {
 
 // No more requests will come. Those that were accepted still run.
 pub fn Studio.end_requests(edit self) { @expects_requests = false }
+
+// The input couldn't be read to its end, which is reported when the worker exits.
+pub fn Studio.lose_input(edit self, take why: Text) { @input_error = why }
+
+pub fn Studio.why_input_was_lost(self) -> Text? { @input_error }
 
 pub fn Studio.stop(edit self) {
   claim @is_stopping

@@ -22,6 +22,8 @@ shared port Control = Studio {
   submit,
   refuse,
   end_requests,
+  lose_input,
+  why_input_was_lost,
   stop,
   is_finished,
   heaters_on,
@@ -46,7 +48,7 @@ shared port Repeats = Rounds { begin, latest }
 const power_changed = tasks.Notify.new()
 const events_changed = tasks.Notify.new()
 
-pub data Ending { heaters_on: List<Text>, was_output_lost: Bool }
+pub data Ending { heaters_on: List<Text>, was_output_lost: Bool, input_error: Text? = none }
 
 // Returns once every load is down, and no more can come.
 pub fn run(limit: Watts, kilns: [Kiln], turn: Duration) -> Ending {
@@ -63,7 +65,11 @@ pub fn run(limit: Watts, kilns: [Kiln], turn: Duration) -> Ending {
   with Control = Studio.new(limit, kilns, last_order: Clock.now().ms()), Repeats = Rounds {} {
     sockets.receive_signals([:int, :term, :hup, :quit, :tstp], signals => {
       was_printed = tasks.cancel_when(print_events, () => run_kilns(kilns.size, turn, signals))
-      Ending { heaters_on: Control.heaters_on(), was_output_lost: not was_printed }
+      Ending {
+        heaters_on: Control.heaters_on(),
+        was_output_lost: not was_printed,
+        input_error: Control.why_input_was_lost(),
+      }
     })
   }
 }
@@ -166,7 +172,7 @@ fn read_requests() {
           continue
         }
         io.Error(error) => {
-          Control.refuse(lines.number + 1, :unreadable("{error}"))
+          Control.lose_input(error.unquoted())
           false
         }
       }

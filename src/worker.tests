@@ -1372,6 +1372,7 @@ test "whenever the input fails, the firings so far finish, and the ending isn't 
     },
   )
 
-  expect ending != Ending { heaters_on: [], was_output_lost: false }
+  expect ending.input_error is some(why) and why.starts_with("standard input: ")
+  expect ending.heaters_on.is_empty()
   expect output().count(": finished") == asked and not output().contains("refused")
 }
