@@ -54,6 +54,16 @@ test "a request that can't run is refused" {
   ]
 }
 
+test "an unknown kiln's name is shown with its control characters escaped" {
+  var studio = ready_studio()
+  studio.submit(1, `{"kiln":"x\u009b2J\u202ey","safe_cooling":60,"program":[]}`)
+  studio.ask("é", 520)
+  expect studio.lines() == [
+    `line 1 refused: there's no kiln named "x\xc2\x9b2J\xe2\x80\xaey"`,
+    `line 1 refused: there's no kiln named "é"`,
+  ]
+}
+
 test "a firing waits for a clash that's hours away, and later ones wait behind it" {
   var studio = ready_studio()
   studio.ask("c", 1020)
