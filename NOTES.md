@@ -21,7 +21,7 @@
 
 ## Other rules
 **Requests**
-- A request is refused if a segment is colder than the room, cools faster than the safe rate, or is too hot for the kiln to hold with a tenth to spare. So is one with an unknown field, or on a line of over 1 MiB. A refusal doesn't change the exit code.
+- A request is refused if a segment is colder than the room, cools faster than the safe rate, or is too hot for the kiln to hold with a tenth to spare. So is one with an unknown field, or on a line of over 1 MiB. A refusal doesn't change the exit code, and shows any control characters escaped.
 - One safe rate applies at every temperature, so a program can't crash-cool from a fusing temperature unless that rate allows it.
 - A kiln that has a firing refuses a second request.
 - A first ramp that turns out to go down is slowed to the safe rate.

@@ -1,6 +1,7 @@
 // What the worker tells the studio.
 must only panic explicitly
 
+import system
 import ./request { Refusal, Segment }
 import ./units { Temperature, degree }
 
@@ -51,7 +52,7 @@ pub type Event =
 pub fn Event.text(self) -> Text {
   match self {
     :at_kiln(name, news) => "{name}: {news.text()}"
-    :refused(line, refusal) => "line {line} refused: {refusal.reason()}"
+    :refused(line, refusal) => "line {line} refused: {system.unquoted_line(refusal.reason())}"
     :short_of_power(true) => "ALARM: there isn't enough power for every load"
     :short_of_power(false) => "alarm over: there isn't enough power for every load"
     :stopping => "stopping: bringing every load down safely"
