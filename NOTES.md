@@ -1,12 +1,8 @@
 # Notes
 
 ## Open questions
-- **What if a wrong reading has been believed, and then the true one comes back?** That can happen if it was wrong from the start, drifted slowly, or came after a long silence. The true one is then out of reach, and looks just like a wrong one, so rules 7 and 8 can't both be kept. Rule 7 wins: it's refused, with an alarm, and the load is brought down by the estimate.
-- **What if a kiln is so far off its figures that it has all but stopped climbing?** It reads just like a stuck thermometer that flickers, and believing that one melts a load. Rule 7 wins again: the thermometer is refused, with an alarm. The estimate then gives such a kiln too little heat, so its load may cool too quickly.
 - **Is regaining lost heat a rising ramp?** It's taken not to be, in a soak or on the way down, so that opening a door there doesn't end a firing. A thermocouple that slips out slowly in a soak is therefore not caught.
-- **How far off its figures may a kiln be, and still be safe from starving?** Bookings spare a tenth. Covering the quarter that readings allow would take half as many turns again, so fewer kilns would fire at once, and hot programs would be refused sooner. The point where a load is let go also goes by the stated figures, and could go by its measured cooling.
 - **When is a waiting load known to be too hot?** It's taken to need a believed reading that says so. Without its thermometer, it stays so until the estimate has cooled. One whose thermometer has never been believed, as in the worker's first half second, is dropped at once by a stop.
-- **Should an overheated load be heated on its estimate alone?** If its switch comes back but its thermometer doesn't, it gets no heat until the estimate is down to its setpoint, so it cools too quickly. But the estimate takes a silent heater to have been on, and following it would overheat a load whose heater was off.
 
 ## Rules that must always hold
 1. The heaters together never draw more than the limit.
@@ -16,7 +12,7 @@
 5. A silent device is timed out, retried and reported, and the other kilns' devices don't wait for it.
 6. Once I ask it to stop, nothing new starts, no load follows its program, every load comes down safely, and every heater is switched off. A hot load is only dropped for want of a device.
 7. Once a firing has been given heat, a reading that its kiln couldn't have reached does no more to the load than silence would.
-8. A working thermometer, in a kiln that's close to its stated figures, is never given up on.
+8. A working thermometer, in a kiln that's close to its stated figures, is never given up on. Where that clashes with rule 7, rule 7 wins.
 9. A working kiln, with 60% to 160% of its figures, is never said to heat far too slowly.
 
 ## Other rules

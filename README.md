@@ -46,7 +46,7 @@ Send one request on each line of standard input, once the kiln is loaded. Each s
 
     {"kiln": "big", "safe_cooling": 60, "program": [{"rate": 200, "to": 516, "soak_minutes": 120}, {"rate": 30, "to": 370}]}
 
-After its program, a load is brought down at `safe_cooling` until the kiln cools no faster than that by itself. So it's still hot when it's reported as finished.
+After its program, a load is brought down at `safe_cooling` until the kiln cools no faster than that by itself. So it's still hot when it's reported as finished. That point goes by the kiln's stated figures, so a leakier kiln then cools too quickly for a while.
 
 Each running load is booked enough turns, in a cycle of 50, to hold it at the hottest point that's still ahead of it. A new firing starts only if it can be booked beside all the others. Turns that aren't booked or wanted go first to any load that's cooling too quickly, and then round in order.
 
@@ -96,7 +96,9 @@ These still can't be told from true readings:
 - One that's in reach because the thermometer has been silent or refused for long. The reach of the kiln above is about 150° wide after an hour at 500°, and wider if its switch has failed too.
 - A stuck one, until the kiln must have moved. By then the kiln above, annealing at about 500°, may be 26° too hot, or have lost up to 45° too many.
 
-Once one of the first three has been believed in a heated firing, the true reading may be the one that's refused. It may also be if the kiln is more than a quarter off its figures, and its thermometer has been silent or it can hardly climb on the heat that it gets. With 60% of its heating and 160% of its heat loss, the kiln above keeps its thermometer up to about 700°, and could never pass 770°.
+Once one of the first three has been believed in a heated firing, the true reading may be the one that's refused. It may also be if the kiln is more than a quarter off its figures, and its thermometer has been silent or it can hardly climb on the heat that it gets. With 60% of its heating and 160% of its heat loss, the kiln above keeps its thermometer up to about 700°, and could never pass 770°. Such a true reading looks just like a wrong one, so it's treated as one. The estimate may then give the load too little heat, and let it cool too quickly.
+
+**An overheated load isn't heated on its estimate alone,** since that takes a silent heater to have been on. If a failed switch comes back without its thermometer, the load gets no heat until the estimate is down to its setpoint, so it may cool too quickly.
 
 ## Heating far too slowly
 
@@ -145,7 +147,8 @@ The tests play the thermometers, switches and clock, with physics of their own, 
 
 - That loads really do cool safely. With working devices, ten-second turns, and kilns that match their figures and heat at up to 700° an hour, no stretch of cooling loses 5° more than the safe rate allows. That also holds while calls keep getting lost for seconds at a time, and for the other loads when one kiln's device fails, unless there's an alarm for too little power. With longer turns or stronger heaters, it's 3° plus what the heater adds in two turns.
 - That booked loads are held on switches that take a tenth of a turn to answer, that hot loads start before cold ones, and that firings finish in a room that's up to 40° warmer than stated.
-- That a stop brings loads down, and ends with the heaters off.
+- That a stop brings loads down, including hot ones that hadn't started, and ends with the heaters off.
+- That estimates are marked in the output, and control characters escaped.
 - That a load goes through the same with a reading that's out of reach as with none, that a true reading is believed after a silence or a failed switch, that a stuck thermometer is found out even if it flickers, and the rules for a firing that has had no heat.
 - That the kiln above anneals at 516° with no alarm, with anything from 60% to 160% of its figures. A kiln that's much leakier than stated is let go too hot, though, and then cools faster than the safe rate for a while.
 - Timeouts, retries and alarms, including lost and late calls, silent thermometers and welded switches. The simulations only try a sample of their faults.
