@@ -133,7 +133,7 @@ These are about the worker's decisions, and the temperatures that it reads or es
 - Each turn leaves a load's setpoint at most the margin above its temperature. That it's then warmed no faster than its program is only tested.
 - A load is only let go once it's within a ripple of where its kiln, by its stated figures, cools safely by itself, or within 50° of the room, and its heater no longer counts as on. That leaves out a load whose switch has failed, which is only given up if that leaves the worker with no load and none to come. That a load is ever let go, and that the worker waits for that before it exits, is only tested.
 - After a stop, no load follows its program, ever again.
-- A waiting load that last read too hot to be let go, and still is, is only dropped if a device of its own isn't working, and 30 minutes' worth of turns have passed since the stop. That it starts as soon as it can, and that other waiting loads are dropped, is only tested.
+- A waiting load that last read too hot to be let go, and still is, is only dropped if a device of its own isn't working, and 30 minutes' worth of turns have been counted since the stop. That the count follows the clock, that it starts as soon as it can, and that other waiting loads are dropped, is only tested.
 
 **Readings**
 - Once a firing has had heat, a reading that's out of reach by more than the margin, or among those that have just been refused, leaves the kiln's temperature and its thermometer's health just as no answer would. Any other that's in reach without the margin is believed if it's given twice.

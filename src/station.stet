@@ -181,7 +181,7 @@ pub fn Station.is_waiting_hot(self) -> Bool {
     and not @kiln.is_cool_enough(waiting.request.safe_cooling, @gauge.temperature)
 }
 
-// The estimate alone doesn't show that, since it takes a silent heater to be on.
+// Whether a waiting load is hot by more than the estimate, which takes a silent heater to be on.
 fn Station.is_known_hot(self) -> Bool {
   :waiting(waiting) = @load else return false
   was_read_hot = not @kiln.is_cool_enough(waiting.request.safe_cooling, @gauge.last_believed)
