@@ -1,24 +1,27 @@
 # Notes
 
 ## Open questions
-- **Is regaining lost heat a rising ramp?** It's taken not to be, in a soak or on the way down, so that opening a door there doesn't end a firing. A thermocouple that slips out slowly in a soak is therefore not caught.
-- **When is a waiting load known to be too hot?** It's taken to need a believed reading that says so. Without its thermometer, it stays so until the estimate has cooled. One whose thermometer has never been believed, as in the worker's first half second, is dropped at once by a stop.
+- **Is a soak that's forgotten on starting over a missed one?** It's taken to be, and gets the alarm, if the kiln could really have cooled that far and is now too cold to owe it again. Otherwise the earlier readings are taken to have been wrong. So two wrong low readings, before a hot load's first heat, still let it go with no soak and no alarm.
+- **What if `from` is within 50° of the room?** The kiln may never get that cool, and a stop has to end. So the soak is also paid, and isn't owed again, anywhere from there up to 50° above the room, as a program's soak is.
 
 ## Rules that must always hold
 1. The heaters together never draw more than the limit.
 2. A heater counts as on until its switch confirms that it's off.
-3. A new firing never takes the heat that another load will need, now or later, to slow its cooling. It waits instead.
-4. While its devices work, no load cools faster than its safe rate, beyond the ripple of taking turns.
+3. A new firing never takes the heat that another load will need, now or later, for its annealing soak or to slow its cooling. It waits instead.
+4. While its devices work, no load cools faster than the safe rate for its temperature, beyond the ripple of taking turns.
 5. A silent device is timed out, retried and reported, and the other kilns' devices don't wait for it.
-6. Once I ask it to stop, nothing new starts, no load follows its program, every load comes down safely, and every heater is switched off. A hot load is only dropped for want of a device.
+6. Once I ask it to stop, nothing new starts, no load follows its program, every load comes down safely, and the worker ends with every heater switched off. A hot load is only dropped for want of a device.
 7. Once a firing has been given heat, a reading that its kiln couldn't have reached does no more to the load than silence would.
 8. A working thermometer, in a kiln that's close to its stated figures, is never given up on. Where that clashes with rule 7, rule 7 wins.
 9. A working kiln, with 60% to 160% of its figures, is never said to heat far too slowly.
+10. A running load that has reached its annealing temperature is never let go without its whole soak, unless an alarm says so.
 
 ## Other rules
 **Requests**
 - A request is refused if a segment is colder than the room, cools faster than the safe rate, or is too hot for the kiln to hold with a tenth to spare. So is one with an unknown field, or on a line of over 1 MiB. A refusal doesn't change the exit code, and shows any control characters escaped.
-- One safe rate applies at every temperature, so a program can't crash-cool from a fusing temperature unless that rate allows it.
+- Without `anneal`, one safe rate applies at every temperature. With it, there's none above `from`, it's `safe_cooling` down to `to`, and `cooling_below` under that.
+- A falling segment is refused if it's too fast anywhere along its way. One that's only too fast below `to` is said to break `cooling_below`, even if that was left out.
+- An `anneal` is refused if `to` is colder than the room or isn't below `from`, if the kiln can't be sure to hold `from`, or if `cooling_below` is less than `safe_cooling`. It's checked before the program.
 - A kiln that has a firing refuses a second request.
 - A first ramp that turns out to go down is slowed to the safe rate.
 - Firings start in the order that they were asked for. One that's waiting for its own devices holds nobody up. A load that's already too hot to be left without heat goes ahead of the rest, and starts as soon as it can be booked.
@@ -35,6 +38,17 @@
 - The alarm for heating far too slowly does end one, and no "alarm over" follows it. A stretch runs on through a silence, and from one rising ramp into the next unless there's a soak between them. Opening the door on a rising ramp can raise it.
 - No such stretch starts before the last reading ahead of a firing's first heat, or reaches back past a believed reading that was then refused as stuck.
 
+**The annealing soak**
+- A running load owes it once it's within its ripple of `from`, or hotter, and owes it all again whenever it's over the margin above. Time within its ripple pays it off. All of that goes by the estimate if need be, even one that takes a silent heater to be on.
+- A load that owes any is held at `from` before it's taken lower or let go, and its program waits. A program that climbs to within a ripple below `from` may soak there, or climb on, without being held.
+- "annealing at" is printed once, and again only if the whole soak comes to be owed again.
+- A load that gets too cold while it owes is warmed back at its segment's rate or `safe_cooling`, whichever is slower. Without its thermometer it doesn't climb, nor get its first heat.
+- It gets 30 minutes of being too cold in all, counted once it's being brought down early or there has been a stop. Then it gets the alarm for a missed soak, as it does if it's given up while it owes. If its program is already over, they also count once its thermometer has been out for 30 minutes, and it still ends "finished".
+- A load is booked for `from` while it owes, and beforehand if its program comes within the margin of `from`.
+- One that's being brought down from above `from` gets no new turn until it's within the margin of it. It's booked only for `from`, even if a device fails.
+- A setpoint that has fallen to `from` waits there for its load, even if no soak is owed.
+- A waiting load that would owe a soak is hot.
+
 **Devices**
 - A failed call is tried again after half a second, without end. Three failures in a row raise an alarm.
 - A reading is only believed if it's within three ripples of the one before. One that was refused as out of reach doesn't count as the one before.
@@ -47,8 +61,8 @@
 - When a failed device comes back, or a kiln has moved by more than the margin while the worker was held up, the program carries on from the load's real temperature. If that's hotter than the load was booked for, it's booked for more, and by the estimate until then.
 
 **Stopping**
-- A stop skips any soak, and brings the load down from where it is.
+- A stop skips any soak of the program's, but not the annealing soak, and brings the load down from where it is.
 - A waiting load's readings aren't checked against its reach. So after a stop, two wrong low ones drop it, and a stuck high one keeps it waiting for as long as there's no power.
 - A second signal, or Ctrl-Z, changes nothing.
-- A load whose switch has failed is only given up when the worker has nothing else to wait for, and no sooner than 30 minutes after its setpoint has come down. One that's seen to be hot is never given up.
+- A load whose switch has failed is only given up when the worker has nothing else to wait for, and no sooner than 30 minutes after its setpoint has come down. A setpoint that's kept up for annealing counts as down if the load reads too cool to be hot, or if it has no thermometer and its heater counts as on. One that's seen to be hot is never given up.
 - Once every load is down or given up, a switch gets ten more minutes to confirm "off".

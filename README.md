@@ -52,7 +52,7 @@ Each running load is booked enough turns, in a cycle of 50, to hold it at the ho
 
 **Stopping.** At the end of its input, or if it can't be read, the worker finishes the firings that it has, and exits. At Ctrl-C, SIGTERM, SIGHUP or SIGQUIT it starts nothing new, brings each load down at its safe rate, and switches everything off. That takes hours, so don't let a service manager kill it meanwhile.
 
-An accepted load that's known to be too hot to go without heat isn't dropped by a stop. It starts as soon as its devices work and it can be booked, only comes down from where it is, and ends "brought down early". It's dropped if it cools enough while it waits, or if it hasn't started and a device of its own is failing 30 minutes or more after the stop. Any other waiting load is dropped at once.
+An accepted load that's known to be too hot to go without heat isn't dropped by a stop. It starts as soon as its devices work and it can be booked, only comes down from where it is, and ends "brought down early". It's dropped if it cools enough while it waits, or if it hasn't started and a device of its own is failing 30 minutes or more after the stop. Any other waiting load is dropped at once. Knowing that a load is hot takes a believed reading, and without its thermometer it stays so until the estimate has cooled. So one whose thermometer has never been believed, as in the worker's first half second, is dropped at once.
 
 | Exit code | Meaning |
 |-|-|
@@ -102,7 +102,7 @@ Once one of the first three has been believed in a heated firing, the true readi
 
 ## Heating far too slowly
 
-On a rising ramp, the believed readings are compared with a kiln that has half the stated heating and 160% of the stated heat loss, given the heat that the switch has confirmed. If over any stretch they fall behind it by more than the margin, the worker prints `ALARM: the kiln is heating far too slowly`, and brings that load down as at a stop. It ends "brought down early", and never goes back to its program. The other kilns carry on.
+On a rising ramp, the believed readings are compared with a kiln that has half the stated heating and 160% of the stated heat loss, given the heat that the switch has confirmed. If over any stretch they fall behind it by more than the margin, the worker prints `ALARM: the kiln is heating far too slowly`, and brings that load down as at a stop. It ends "brought down early", and never goes back to its program. The other kilns carry on. Regaining lost heat in a soak or on the way down isn't a rising ramp, so opening a door there doesn't end a firing.
 
 That catches a thermocouple that's half out, and a kiln that has lost most of its elements. Say that the kiln above ramps at 200 to 516°. If its thermocouple shows a fifth of the rise, the alarm comes after five minutes, at about 65°. If that only begins at 300°, it comes at about 415°.
 
