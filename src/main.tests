@@ -64,6 +64,10 @@ test "a mistake in the studio file is reported" with scenarios {
     expect complaint(`"heating": 600`, `"heating": 0`).contains("heating")
     expect complaint(`"heat_loss": 30`, `"heat_loss": 5001`).contains("heat_loss")
     expect complaint("limit_watts", `turn_seconds":61,"limit_watts`).contains("turn_seconds")
+    expect complaint("limit_watts", `room":-101,"limit_watts`).contains("room")
+
+    anneal = `"anneal": {"from": 482, "soak_minutes": 60, "to": 371}`
+    expect complaint(`"name": "a"`, `"name": "a", ` + anneal).contains("studio.json")
   })
 }
 

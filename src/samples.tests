@@ -1,5 +1,6 @@
 // Values that several modules' tests share.
 import json
+import ./glass { Anneal }
 import ./kiln { Kiln }
 import ./request { Request, Segment }
 import ./units { Celsius, Rate, Watts }
@@ -9,8 +10,21 @@ pub fn sample_kiln(name: Str = "a", watts: Watts = 6000) -> Kiln {
   Kiln { name, watts, heating: 600, heat_loss: 30, room: 20, turn_seconds: 10 }
 }
 
-// A request, as a line of input. Each segment is a rate, a temperature and minutes of soak.
-pub fn request_line(kiln: Str, safe_cooling: Rate, segments: [(Rate, Celsius, u32)]) -> Text {
+// A segment's rate, temperature and minutes of soak.
+pub type Step = (Rate, Celsius, u32)
+
+// An ordinary full fuse, of glass whose `safe_cooling` is 83.
+pub const fusing_range = Anneal { from: 482, soak_minutes: 60, to: 371, cooling_below: 300 }
+pub const climb: List<Step> = [(222, 677, 30), (333, 804, 10)]
+pub const fuse: List<Step> = climb + [(9999, 482, 60), (83, 371, 0)]
+
+// A request, as a line of input.
+pub fn request_line(
+  kiln: Str,
+  safe_cooling: Rate,
+  segments: [Step],
+  anneal: Anneal? = none,
+) -> Text {
   program = segments.map(((rate, to, soak_minutes)) => Segment { rate, to, soak_minutes })
-  json.encode(Request { kiln, safe_cooling, program })
+  json.encode(Request { kiln, safe_cooling, program, anneal })
 }
