@@ -2,6 +2,7 @@
 // the limit is checked at every flick of a switch.
 import sim
 import ./devices { Devices }
+import ./glass { Anneal }
 import ./kiln { Kiln }
 import ./panel { Order, Report }
 import ./units { Temperature, degree }
@@ -31,6 +32,7 @@ pub data FakeKiln {
 
   // What the glass went through.
   safe_cooling: F64 = 60.0,
+  anneal: Anneal? = none,
   peak: F64 = 20.0,
   safe_floor: F64 = 20.0,
   worst_overcooling: F64 = 0.0,  // degrees lost in any stretch of time, beyond the safe rate's
@@ -45,10 +47,18 @@ fn FakeKiln.pass(edit self, hours: F64) {
   @celsius = resting + (@celsius - resting) * (-loss * hours).exp()
 
   @peak = max(@peak, @celsius)
-  @safe_floor = max(@safe_floor - @safe_cooling * hours, @celsius)
+  @safe_floor = max(@safe_floor_after(hours), @celsius)
   @worst_overcooling = max(@worst_overcooling, @safe_floor - @celsius)
   @ramp_ceiling = min(@ramp_ceiling + @ramp_rate * hours, @celsius)
   @worst_rush = max(@worst_rush, @celsius - @ramp_ceiling)
+}
+
+fn FakeKiln.safe_floor_after(self, hours: F64) -> F64 {
+  anneal = @anneal else return @safe_floor - @safe_cooling * hours
+  start = min(@safe_floor, F64(anneal.from))
+  hours_in_range = ((start - F64(anneal.to)) / @safe_cooling).clamp(0.0, hours)
+  cooling_below = anneal.cooling_below.map(rate => F64(rate)) else @safe_cooling
+  start - @safe_cooling * hours_in_range - cooling_below * (hours - hours_in_range)
 }
 
 fn FakeKiln.sensed(self) -> F64 {

@@ -2,9 +2,10 @@
 // kiln wants heat whenever it's below that.
 must only panic explicitly
 
+import ./glass { Glass }
 import ./kiln { Kiln }
 import ./request { Segment }
-import ./units { Rate, Temperature, degree }
+import ./units { Temperature, degree }
 
 // No load can regain more than a thermometer's whole range.
 const max_ceded = units.hottest - units.coldest
@@ -13,15 +14,15 @@ type Ceded = Int where 0 <= it <= max_ceded
 // `ahead` is what's left of the program. Once it's empty, the load comes down at its safe rate.
 pub type Firing {
   pub readonly ahead: List<Segment>,
-  pub readonly safe_cooling: Rate,
+  pub readonly glass: Glass,
   pub readonly setpoint: Temperature,
   ramp_start: Temperature,  // the setpoint when the present segment began
   soaked_seconds: Int = 0,
   ceded: Ceded = 0,  // how far the setpoint has followed the load down, and not yet back up
 }
 
-pub fn Firing.new(take program: List<Segment>, safe_cooling: Rate, start: Temperature) -> Firing {
-  Firing { ahead: program, safe_cooling, setpoint: start, ramp_start: start }
+pub fn Firing.new(take program: List<Segment>, glass: Glass, start: Temperature) -> Firing {
+  Firing { ahead: program, glass, setpoint: start, ramp_start: start }
 }
 
 // The highest setpoint that this load has yet to see, the present one included.
@@ -43,26 +44,31 @@ pub fn Firing.is_rising(self) -> Bool {
   @ramp_start < goal and @setpoint <= goal and @soaked_seconds == 0
 }
 
-// Moves on by one turn. `measured` is none while the thermometer is silent, and then the setpoint
-// can only fall, and a soak doesn't count.
-pub fn Firing.advance(edit self, kiln: Kiln, measured: Temperature?) {
+// Moves on by one turn. While the thermometer is silent, the temperature is an estimate. The
+// setpoint can then only fall, and a segment's soak doesn't count.
+pub fn Firing.advance(edit self, kiln: Kiln, temperature: Temperature, is_measured: Bool) {
   // The load is never asked to cool faster than is safe, whatever its program says.
-  claim @setpoint >= old @setpoint - @safe_cooling * kiln.turn_seconds
-  claim @safe_cooling == old @safe_cooling
+  claim @setpoint >= @glass.coolest_next(kiln, old @setpoint)
+  claim @glass == old @glass
 
   // The forecast never rises, so the turns that a load was given at its start are always enough.
   claim @hottest_ahead() <= (old self).hottest_ahead()
-  claim if measured is none { @setpoint <= old @setpoint }
+  claim if not is_measured { @setpoint <= old @setpoint }
+
+  coolest = if @awaits_load(kiln, temperature) {
+    @setpoint
+  } else {
+    @glass.coolest_next(kiln, @setpoint)
+  }
 
   segment = @ahead.first() else {
-    lowest = min(@setpoint, kiln.coasting_point(@safe_cooling))
-    @setpoint = max(@setpoint - @safe_cooling * kiln.turn_seconds, lowest)
+    @setpoint = max(coolest, min(@setpoint, @glass.coasting_point(kiln)))
     return
   }
 
   goal = segment.to * degree
   if @setpoint > goal {
-    @setpoint = max(@setpoint - min(segment.rate, @safe_cooling) * kiln.turn_seconds, goal)
+    @setpoint = max(max(@setpoint - segment.rate * kiln.turn_seconds, coolest), goal)
     return
   }
 
@@ -70,8 +76,7 @@ pub fn Firing.advance(edit self, kiln: Kiln, measured: Temperature?) {
   is_final_ramp = @ahead.size == 1 and segment.soak_minutes == 0
 
   // The program waits for a kiln that has fallen behind it.
-  temperature = measured else return
-  if temperature < @setpoint - kiln.ripple() { return }
+  if not is_measured or temperature < @setpoint - kiln.ripple() { return }
   if @setpoint < goal {
     @setpoint = min(@setpoint + min(segment.rate, kiln.heating) * kiln.turn_seconds, goal)
   } else if temperature <= max(goal + kiln.ripple(), kiln.warmest_room()) or is_final_ramp {
@@ -85,9 +90,17 @@ pub fn Firing.advance(edit self, kiln: Kiln, measured: Temperature?) {
   }
 }
 
+// Above the range, a setpoint can fall far faster than its kiln. If it didn't wait at the top, the
+// load would follow it through the range with no heat.
+pub fn Firing.awaits_load(self, kiln: Kiln, temperature: Temperature) -> Bool {
+  @glass.anneal is some(anneal)
+    and @setpoint == anneal.from * degree
+    and temperature > max(@setpoint, kiln.warmest_room())
+}
+
 // Drops the rest of the program, so that the load comes down from where it is.
 pub fn Firing.bring_down(edit self, temperature: Temperature) {
-  claim @ahead.is_empty() and @safe_cooling == old @safe_cooling
+  claim @ahead.is_empty() and @glass == old @glass
   claim @setpoint == min(old @setpoint, temperature)
 
   @ahead.clear()
@@ -97,7 +110,7 @@ pub fn Firing.bring_down(edit self, temperature: Temperature) {
 // Carries on from where the load really is, after a device let it drift. Otherwise it would be
 // rushed back to the setpoint, at full power or with none.
 pub fn Firing.resume_from(edit self, kiln: Kiln, temperature: Temperature) {
-  claim @ahead == old @ahead and @safe_cooling == old @safe_cooling
+  claim @ahead == old @ahead and @glass == old @glass
   claim (@setpoint - temperature).abs() <= kiln.ripple()
 
   // The forecast only rises for a load that's already that hot, and by more than a ripple.
@@ -112,7 +125,7 @@ pub fn Firing.resume_from(edit self, kiln: Kiln, temperature: Temperature) {
 // Follows a load that's losing heat down, so that it's warmed again at its program's pace. The
 // setpoint stays far enough above it for the load to count as behind.
 pub fn Firing.stay_with(edit self, kiln: Kiln, temperature: Temperature) {
-  claim @ahead == old @ahead and @safe_cooling == old @safe_cooling
+  claim @ahead == old @ahead and @glass == old @glass
   claim @hottest_ahead() <= (old self).hottest_ahead()
 
   lowered = min(@setpoint, temperature + 2 * kiln.ripple())
@@ -127,9 +140,16 @@ pub fn Firing.has_rebounded(self, kiln: Kiln, temperature: Temperature) -> Bool 
 
 // Whether the program is over, and the setpoint is so low that the kiln cools safely by itself.
 pub fn Firing.is_down(self, kiln: Kiln) -> Bool {
-  claim if result {
-    kiln.heat_loss * (@setpoint - kiln.room * degree) <= @safe_cooling * 100 * degree
+  spec is_past_range = @glass.anneal is some(anneal) and @setpoint <= anneal.to * degree
+  spec safe_rate = if is_past_range {
+    max(@glass.safe_cooling, @glass.cooling_below())
+  } else {
+    @glass.safe_cooling
   }
 
-  @ahead.is_empty() and @setpoint <= kiln.coasting_point(@safe_cooling)
+  claim if result {
+    kiln.heat_loss * (@setpoint - kiln.room * degree) <= safe_rate * 100 * degree
+  }
+
+  @ahead.is_empty() and @setpoint <= @glass.coasting_point(kiln)
 }

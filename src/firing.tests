@@ -4,12 +4,14 @@ const annealer = sample_kiln()
 
 // Lets time pass, in a kiln that's always right at the setpoint.
 fn Firing.follow(edit self, minutes: Int) {
-  for _ in 0..minutes * 6 { @advance(annealer, @setpoint) }
+  for _ in 0..minutes * 6 { @advance(annealer, @setpoint, is_measured: true) }
 }
 
 // Lets time pass, while the thermometer keeps saying the same.
 fn Firing.stay_at(edit self, measured: Temperature?, minutes: Int) {
-  for _ in 0..minutes * 6 { @advance(annealer, measured) }
+  for _ in 0..minutes * 6 {
+    @advance(annealer, measured else @setpoint, measured is not none)
+  }
 }
 
 fn annealing(start: Int) -> Firing {
@@ -18,7 +20,7 @@ fn annealing(start: Int) -> Firing {
     Segment { rate: 30, to: 400 },
   ]
 
-  Firing.new(program, 66, start * degree)
+  Firing.new(program, Glass { safe_cooling: 66 }, start * degree)
 }
 
 test "a load ramps, soaks, anneals, and then comes down at its safe rate" {
@@ -30,11 +32,11 @@ test "a load ramps, soaks, anneals, and then comes down at its safe rate" {
   expect firing.setpoint == 520 * degree and firing.ahead.size == 2
 
   // Changing segments takes a turn.
-  firing.advance(annealer, firing.setpoint)
+  firing.advance(annealer, firing.setpoint, is_measured: true)
   firing.follow(240)
   expect firing.setpoint == 400 * degree and firing.hottest_ahead() == 400 * degree
 
-  firing.advance(annealer, firing.setpoint)
+  firing.advance(annealer, firing.setpoint, is_measured: true)
   firing.follow(60)
   expect firing.setpoint == 334 * degree and not firing.is_down(annealer)
   firing.follow(120)
@@ -63,7 +65,7 @@ test "a first ramp that turns out to go down is slowed to the safe rate" {
 }
 
 test "a last ramp to the room's temperature doesn't wait for the kiln to get there" {
-  var firing = Firing.new([Segment { rate: 60, to: 20 }], 60, 80 * degree)
+  var firing = Firing.new([Segment { rate: 60, to: 20 }], Glass { safe_cooling: 60 }, 80 * degree)
   firing.stay_at(70 * degree, 61)
   expect firing.is_down(annealer)
 }

@@ -1,6 +1,6 @@
 // Values that several modules' tests share.
 import json
-import ./glass { Anneal }
+import ./glass { Anneal, Glass }
 import ./kiln { Kiln }
 import ./request { Request, Segment }
 import ./units { Celsius, Rate, Watts }
@@ -13,8 +13,9 @@ pub fn sample_kiln(name: Str = "a", watts: Watts = 6000) -> Kiln {
 // A segment's rate, temperature and minutes of soak.
 pub type Step = (Rate, Celsius, u32)
 
-// An ordinary full fuse, of glass whose `safe_cooling` is 83.
+// An ordinary full fuse.
 pub const fusing_range = Anneal { from: 482, soak_minutes: 60, to: 371, cooling_below: 300 }
+pub const fusing_glass = Glass { safe_cooling: 83, anneal: fusing_range }
 pub const climb: List<Step> = [(222, 677, 30), (333, 804, 10)]
 pub const fuse: List<Step> = climb + [(9999, 482, 60), (83, 371, 0)]
 

@@ -4,6 +4,7 @@ must only panic explicitly
 import ./events { Alarm, News, Outcome, Wait }
 import ./firing { Firing }
 import ./gauge { Gauge, Phase }
+import ./glass { Glass }
 import ./health { Health }
 import ./kiln { Kiln, holds }
 import ./reach { Heat }
@@ -53,8 +54,7 @@ pub type Station {
   // A load is only let go once it's cool enough, unless neither of its devices works.
   claim every method {
     if old @load is :running(running) and @load is :empty {
-      @can_be_left(running.firing.safe_cooling)
-        or not (@gauge.health.is_working() or @switch.is_working())
+      @can_be_left(running.firing.glass) or not (@gauge.health.is_working() or @switch.is_working())
     }
   }
 
@@ -62,12 +62,12 @@ pub type Station {
   // it was last known to be cool, that device has had half an hour since the stop.
   claim every method {
     if old @load is :waiting(waiting) and @load is :empty {
-      @can_be_left(waiting.request.safe_cooling)
+      @can_be_left(waiting.request.glass())
         or (not @has_working_devices()
           and waiting.stopped_turns is some(turns)
           and turns * @kiln.turn_seconds >= 30 * 60)
         or (not @gauge.health.is_working()
-          and @kiln.is_cool_enough(waiting.request.safe_cooling, @gauge.last_believed))
+          and waiting.request.glass().is_cool_enough(@kiln, @gauge.last_believed))
     }
   }
 
@@ -76,11 +76,8 @@ pub type Station {
     if old @load is :running(_) and (old self).is_winding_down() { @is_winding_down() }
   }
 
-// With no heat, the kiln loses no more than the safe rate, or else it's nearly as cool as the room.
-spec fn Station.can_be_left(self, safe_cooling: Int) -> Bool {
-  above_room = @gauge.temperature - @kiln.room * degree
-  @kiln.heat_loss * (above_room - @kiln.ripple()) <= safe_cooling * 100 * degree
-    or above_room <= 50 * degree
+spec fn Station.can_be_left(self, glass: Glass) -> Bool {
+  glass.can_be_left(@kiln, @gauge.temperature)
 }
 
 pub fn Station.new(take kiln: Kiln) -> Station {
@@ -178,13 +175,13 @@ pub fn Station.accept(edit self, take request: Request, ticket: Int) {
 // Whether a load that has yet to start is already too hot to go without heat.
 pub fn Station.is_waiting_hot(self) -> Bool {
   @load is :waiting(waiting)
-    and not @kiln.is_cool_enough(waiting.request.safe_cooling, @gauge.temperature)
+    and not waiting.request.glass().is_cool_enough(@kiln, @gauge.temperature)
 }
 
 // Whether a waiting load is hot by more than the estimate, which takes a silent heater to be on.
 fn Station.is_known_hot(self) -> Bool {
   :waiting(waiting) = @load else return false
-  was_read_hot = not @kiln.is_cool_enough(waiting.request.safe_cooling, @gauge.last_believed)
+  was_read_hot = not waiting.request.glass().is_cool_enough(@kiln, @gauge.last_believed)
   @is_waiting_hot() and (was_read_hot or @gauge.health.is_working())
 }
 
@@ -199,7 +196,7 @@ pub fn Station.keep_waiting(edit self, reason: Wait) {
 
 // The firing that a request would become if it started now.
 pub fn Station.firing_for(self, request: Request) -> Firing {
-  Firing.new(request.program, request.safe_cooling, @gauge.temperature)
+  Firing.new(request.program, request.glass(), @gauge.temperature)
 }
 
 pub fn Station.start(edit self, take firing: Firing) {
@@ -298,14 +295,14 @@ pub fn Station.end_turn(edit self, was_heated: Bool) {
       and not before.must_start_over
       and @load is :running(running) {
     running.firing.setpoint >= min(
-      before.firing.setpoint - before.firing.safe_cooling * @kiln.turn_seconds,
+      before.firing.glass.coolest_next(@kiln, before.firing.setpoint),
       @gauge.temperature + 6 * degree,
     )
   }
 
   // A load is only let go if it's cool enough, and its heater is known to be off.
   claim if old @load is :running(running) and @load is :empty {
-    @can_be_left(running.firing.safe_cooling) and not was_heated
+    @can_be_left(running.firing.glass) and not was_heated
   }
 
   @gauge.end_turn(@kiln, was_heated)
@@ -349,21 +346,24 @@ fn Running.advance(edit self, kiln: Kiln, gauge: Gauge, switch: Health) {
   }
 
   // The kiln is judged by the setpoint that it was given, and not by the next one.
-  @watch.observe(kiln, @firing.safe_cooling, @firing.setpoint, gauge.temperature)
-  @firing.advance(kiln, gauge.measured())
+  @watch.observe(kiln, @firing.glass, @firing.setpoint, gauge.temperature)
+  @firing.advance(kiln, gauge.temperature, is_measured: gauge.measured() is not none)
   @firing.stay_with(kiln, gauge.temperature)
   if @is_stranded(kiln, gauge, switch) { @stranded_turns += 1 } else { @stranded_turns = 0 }
 }
 
 // Whether the load needs no more heat. Its setpoint can be far below it, so both have to be down.
 fn Running.is_done(self, kiln: Kiln, gauge: Gauge) -> Bool {
-  @firing.is_down(kiln) and kiln.is_cool_enough(@firing.safe_cooling, gauge.temperature)
+  @firing.is_down(kiln) and @firing.glass.is_cool_enough(kiln, gauge.temperature)
 }
 
 // Whether the load is only waiting for a failed switch, and isn't seen to be hot.
 fn Running.is_stranded(self, kiln: Kiln, gauge: Gauge, switch: Health) -> Bool {
-  not switch.is_working()
-    and if gauge.health.is_working() { @is_done(kiln, gauge) } else { @firing.is_down(kiln) }
+  if switch.is_working() or not @firing.ahead.is_empty() { return false }
+  if gauge.health.is_working() { return @is_done(kiln, gauge) }
+
+  // An estimate that takes the heater to be on will never come down to the annealing range.
+  @firing.is_down(kiln) or (gauge.heat is not :off and @firing.awaits_load(kiln, gauge.temperature))
 }
 
 pub fn Station.is_beyond_help(self) -> Bool {
@@ -398,7 +398,7 @@ pub fn Station.wants_heat(self) -> Bool {
   claim if @load is :running(running) and (running.has_had_heat or not @gauge.is_estimate) {
     result
       or @gauge.temperature >= running.firing.setpoint - 3 * degree
-      or (running.firing.ahead.is_empty() and @can_be_left(running.firing.safe_cooling))
+      or (running.firing.ahead.is_empty() and @can_be_left(running.firing.glass))
   }
 
   @load is :running(running)

@@ -97,9 +97,9 @@ test "a load that a stuck heater kept hot is still brought down" {
 
 test "the forecast is for the hottest point ahead" {
   kiln = sample_kiln()
-  expect forecast(kiln, Firing.new([soak], 66, 20 * degree)) == 14
-  expect forecast(kiln, Firing.new([soak], 66, 820 * degree)) == 22
-  expect forecast(kiln, Firing.new([], 66, 2000 * degree)) == cycle
+  expect forecast(kiln, Firing.new([soak], soaking.glass(), 20 * degree)) == 14
+  expect forecast(kiln, Firing.new([soak], soaking.glass(), 820 * degree)) == 22
+  expect forecast(kiln, Firing.new([], soaking.glass(), 2000 * degree)) == cycle
 }
 
 // The worker is held up, and its heater stays as it was. Returns the temperature that it finds.

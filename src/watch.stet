@@ -3,8 +3,9 @@
 must only panic explicitly
 
 import ./events { Alarm }
+import ./glass { Glass }
 import ./kiln { Kiln }
-import ./units { Rate, Temperature }
+import ./units { Temperature }
 
 const stall_seconds = 30 * 60
 
@@ -27,11 +28,11 @@ pub fn Watch.new(temperature: Temperature) -> Watch {
 pub fn Watch.observe(
   edit self,
   kiln: Kiln,
-  safe_cooling: Rate,
+  glass: Glass,
   setpoint: Temperature,
   temperature: Temperature,
 ) {
-  @floor = max(@floor - safe_cooling * kiln.turn_seconds, temperature)
+  @floor = max(glass.coolest_next(kiln, @floor), temperature)
   @ceiling = max(min(@ceiling, temperature), setpoint)
   @overcooling = @floor - temperature
 

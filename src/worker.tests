@@ -5,7 +5,8 @@ import sockets { FakeSignals }
 import system { FakeStdin, FakeStdout }
 import time
 import ./fake_kilns { FakeKiln, FakeKilns, Fault, Flicker, Slip }
-import ./samples { request_line, sample_kiln }
+import ./glass { Anneal, Glass }
+import ./samples { Step, climb, fuse, fusing_glass, fusing_range, request_line, sample_kiln }
 import ./units { Celsius, Rate }
 
 // Only c can be on beside another.
@@ -1375,4 +1376,69 @@ test "whenever the input fails, the firings so far finish, and the ending isn't 
   expect ending.input_error is some(why) and why.starts_with("standard input: ")
   expect ending.heaters_on.is_empty()
   expect output().count(": finished") == asked and not output().contains("refused")
+}
+
+// Loads a kiln with glass that has an annealing range, which it's then judged by.
+fn ask_to_fire(program: [Step], glass: Glass = fusing_glass, kiln: Size = 0, after: Duration = 0s) {
+  Devices.kilns[kiln].safe_cooling = F64(glass.safe_cooling)
+  Devices.kilns[kiln].anneal = glass.anneal
+  line = request_line(Devices.kilns[kiln].kiln.name, glass.safe_cooling, program, glass.anneal)
+  Stdin.after(after, "{line}\n")
+}
+
+// Fires kiln a alone, which has to cool safely with no alarm.
+fn fire_calmly() {
+  fire(trio[..1])
+  expect cooled_safely(0) and not output().contains("ALARM")
+}
+
+fn expect_at(minute: Int, words: Str) {
+  expect (time_of(words) - time_of("a: accepted") - 1m * minute).abs() <= 3m
+}
+
+fn expect_left(outcome: Str, celsius: Int, minute: Int) {
+  words = "a: {outcome}, and left to cool from"
+  expect_at(minute, words)
+  expect (celsius_after(words) - celsius).abs() <= 3
+}
+
+const unsoaked_glass = Glass { ..fusing_glass, anneal: Anneal { ..fusing_range, soak_minutes: 0 } }
+
+test "a full fuse falls freely to its range, and is let go at the end of it" {
+  ask_to_fire(fuse)
+  fire_calmly()
+  expect_left("finished", 371, minute: 484)
+  expect not output().contains("annealing at")
+}
+
+test "a load that falls freely is slowed once it's in its range, though it has no soak" {
+  Devices.kilns[0].celsius = 700.0
+  has_first_ramp = each(false, true)
+  program: List<Step> = if has_first_ramp { [(9999, 371, 0)] } else { [] }
+  ask_to_fire(program, unsoaked_glass)
+  fire_calmly()
+  expect_left("finished", 371, minute: 158)
+  expect not output().contains("annealing at")
+}
+
+// Both of kiln a's devices fail for good at the top of a fuse, and there's a stop.
+fn lose_devices_at_top(glass: Glass, while_on: Bool) {
+  ask_to_fire(fuse, glass)
+  Signals.after(238m, :term)
+  (ending, _) = tasks.all(
+    () => tasks.within(24h, () => run(limit, trio[..1], 10s)),
+    () => {
+      sleep(235m)
+      break_switch(0, :silent, while_on)
+      Devices.kilns[0].thermometer = :silent
+    },
+  )
+
+  // A heater that's known to be off lets the estimate come down.
+  outcome = if while_on { "given up for want of its switch" } else { "brought down early" }
+  expect ending is :whole(_) and time_of("a: {outcome}") - time_of("stopping") < 6h
+}
+
+test "a stop ends even if a load that's above its range never gets its devices back" {
+  lose_devices_at_top(unsoaked_glass, while_on: each(false, true))
 }
