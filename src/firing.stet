@@ -20,9 +20,17 @@ pub type Firing {
   soaked_seconds: Int = 0,
   ceded: Ceded = 0,  // how far the setpoint has followed the load down, and not yet back up
 }
+  // A load that's being brought down is never kept above its annealing range.
+  claim if @ahead.is_empty() and @glass.anneal is some(anneal) { @setpoint <= anneal.from * degree }
 
 pub fn Firing.new(take program: List<Segment>, glass: Glass, start: Temperature) -> Firing {
-  Firing { ahead: program, glass, setpoint: start, ramp_start: start }
+  setpoint = if program.is_empty() { glass.first_at_risk(start) } else { start }
+  Firing { ahead: program, glass, setpoint, ramp_start: start }
+}
+
+// The setpoint from which a load at this temperature would carry on.
+pub fn Firing.setpoint_for(self, temperature: Temperature) -> Temperature {
+  if @ahead.is_empty() { @glass.first_at_risk(temperature) } else { temperature }
 }
 
 // The highest setpoint that this load has yet to see, the present one included.
@@ -86,6 +94,7 @@ pub fn Firing.advance(edit self, kiln: Kiln, temperature: Temperature, is_measur
       @ahead.remove(0)
       @ramp_start = goal
       @soaked_seconds = 0
+      if @ahead.is_empty() { @setpoint = @glass.first_at_risk(@setpoint) }
     }
   }
 }
@@ -101,25 +110,26 @@ pub fn Firing.awaits_load(self, kiln: Kiln, temperature: Temperature) -> Bool {
 // Drops the rest of the program, so that the load comes down from where it is.
 pub fn Firing.bring_down(edit self, temperature: Temperature) {
   claim @ahead.is_empty() and @glass == old @glass
-  claim @setpoint == min(old @setpoint, temperature)
+  claim @setpoint == @glass.first_at_risk(min(old @setpoint, temperature))
 
+  @setpoint = @glass.first_at_risk(min(@setpoint, temperature))
   @ahead.clear()
-  @setpoint = min(@setpoint, temperature)
 }
 
 // Carries on from where the load really is, after a device let it drift. Otherwise it would be
 // rushed back to the setpoint, at full power or with none.
 pub fn Firing.resume_from(edit self, kiln: Kiln, temperature: Temperature) {
   claim @ahead == old @ahead and @glass == old @glass
-  claim (@setpoint - temperature).abs() <= kiln.ripple()
+  claim (@setpoint - temperature).abs() <= kiln.ripple() or @setpoint == @setpoint_for(temperature)
 
   // The forecast only rises for a load that's already that hot, and by more than a ripple.
   claim @hottest_ahead() <= (old self).hottest_ahead()
-    or (@hottest_ahead() == temperature and temperature > old @setpoint + kiln.ripple())
+    or (@hottest_ahead() == @setpoint_for(temperature)
+      and temperature > old @setpoint + kiln.ripple())
 
   if (temperature - @setpoint).abs() <= kiln.ripple() { return }
   if temperature > @setpoint { @ceded -= min(@ceded, temperature - @setpoint) }
-  @setpoint = temperature
+  @setpoint = @setpoint_for(temperature)
 }
 
 // Follows a load that's losing heat down, so that it's warmed again at its program's pace. The

@@ -202,7 +202,7 @@ pub fn Station.firing_for(self, request: Request) -> Firing {
 pub fn Station.start(edit self, take firing: Firing) {
   :waiting(waiting) = @load else panic("only a waiting load is started")
   @news.push(:started(@gauge.figure(@gauge.temperature)))
-  @news.push(stage(firing, @gauge))
+  @news.push(stage(@kiln, firing, @gauge))
   var running = Running { firing, watch: Watch.new(@gauge.temperature), asked: none }
   if waiting.stopped_turns is none {
     running.asked = Waiting { ..waiting, reason: none }
@@ -224,7 +224,7 @@ fn Station.start_over(edit self) {
     running.must_start_over = false
     running.firing.bring_down(@gauge.temperature)
     running.watch = Watch.new(@gauge.temperature)
-    @news.push(stage(running.firing, @gauge))
+    @news.push(stage(@kiln, running.firing, @gauge))
   }
 }
 
@@ -246,7 +246,7 @@ pub fn Station.stop(edit self) {
       if not running.firing.ahead.is_empty() {
         running.firing.bring_down(@gauge.temperature)
         running.outcome = :cut_short
-        @news.push(stage(running.firing, @gauge))
+        @news.push(stage(@kiln, running.firing, @gauge))
       }
     }
   }
@@ -315,7 +315,9 @@ pub fn Station.end_turn(edit self, was_heated: Bool) {
   if edit @load is :running(running) {
     segments_ahead = running.firing.ahead.size
     running.advance(@kiln, @gauge, @switch)
-    if running.firing.ahead.size != segments_ahead { @news.push(stage(running.firing, @gauge)) }
+    if running.firing.ahead.size != segments_ahead {
+      @news.push(stage(@kiln, running.firing, @gauge))
+    }
 
     // A heater that won't go off makes its load hot again.
     if running.is_done(@kiln, @gauge) and not was_heated {
@@ -379,9 +381,11 @@ pub fn Station.give_up(edit self) {
   @load = :empty
 }
 
-fn stage(firing: Firing, gauge: Gauge) -> News {
+fn stage(kiln: Kiln, firing: Firing, gauge: Gauge) -> News {
   if firing.ahead.first() is some(segment) {
     :began(segment)
+  } else if firing.awaits_load(kiln, gauge.temperature) {
+    :coming_down(gauge.figure(gauge.temperature))
   } else {
     :coming_down(gauge.figure(firing.setpoint))
   }
@@ -427,10 +431,13 @@ pub fn Station.turns_needed(self) -> Turns {
     result == cycle or holds(@kiln, running.firing.hottest_ahead(), result)
   }
 
-  claim if @is_overheated() { result == cycle or holds(@kiln, @gauge.temperature, result) }
+  claim if @is_overheated() and @load is :running(running) {
+    result == cycle or holds(@kiln, running.firing.setpoint_for(@gauge.temperature), result)
+  }
 
   :running(running) = @load else return 0
-  for_now = if @is_overheated() { min(@kiln.turns_to_hold(@gauge.temperature), cycle) } else { 0 }
+  resumed = running.firing.setpoint_for(@gauge.temperature)
+  for_now = if @is_overheated() { min(@kiln.turns_to_hold(resumed), cycle) } else { 0 }
   max(forecast(@kiln, running.firing), for_now)
 }
 

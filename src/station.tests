@@ -1,6 +1,6 @@
 import tasks
 import ./request { Segment }
-import ./samples { sample_kiln }
+import ./samples { fusing_glass, sample_kiln }
 import ./units { degree }
 
 const soak = Segment { rate: 100, to: 520, soak_minutes: 60 }
@@ -100,6 +100,7 @@ test "the forecast is for the hottest point ahead" {
   expect forecast(kiln, Firing.new([soak], soaking.glass(), 20 * degree)) == 14
   expect forecast(kiln, Firing.new([soak], soaking.glass(), 820 * degree)) == 22
   expect forecast(kiln, Firing.new([], soaking.glass(), 2000 * degree)) == cycle
+  expect forecast(kiln, Firing.new([], fusing_glass, 2000 * degree)) == 13
 }
 
 // The worker is held up, and its heater stays as it was. Returns the temperature that it finds.

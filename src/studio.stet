@@ -328,7 +328,9 @@ fn Studio.try_to_start(edit self, kiln: Size) -> Bool {
   claim if result { @provides_for_all() }
   claim if result {
     every other, station in @stations {
-      if station.is_overheated() { @can_hold(other, station.gauge.temperature) }
+      if station.is_overheated() and station.load is :running(running) {
+        @can_hold(other, running.firing.setpoint_for(station.gauge.temperature))
+      }
     }
   }
 

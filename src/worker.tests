@@ -1442,3 +1442,53 @@ fn lose_devices_at_top(glass: Glass, while_on: Bool) {
 test "a stop ends even if a load that's above its range never gets its devices back" {
   lose_devices_at_top(unsoaked_glass, while_on: each(false, true))
 }
+
+// Waits until kiln a is being brought down from 804 degrees, and follows it to its range.
+fn expect_free_fall() {
+  while not output().contains("a: coming down") { sleep(1s) }
+  expect (celsius_after("a: coming down from") - 804).abs() <= 3
+  while Devices.kilns[0].celsius >= 495.0 {
+    sleep(1s)
+    expect not Devices.kilns[0].is_on
+  }
+}
+
+test "a load that's brought down gets no heat above its range" {
+  ask_to_fire(climb, unsoaked_glass)
+  _ = tasks.all(fire_calmly, expect_free_fall)
+  expect_at(240, "a: coming down")
+  expect_left("finished", 371, minute: 428)
+}
+
+test "a stop on the way down to the range says where the load really is" {
+  ask_to_fire(fuse, unsoaked_glass)
+  Signals.after(270m, :term)
+  fire_calmly()
+  expect (celsius_after("a: coming down from") - 696).abs() <= 3
+}
+
+// Kiln b needs 36 of the 50 turns. Kiln a needs 22 at its peak, and 13 for annealing.
+fn ask_beside_climb(glass: Glass) -> List<Kiln> {
+  Devices.kilns[1].kiln.heating = 300
+  ask_to_fire(climb, glass)
+  Stdin.after(1h, "{request_line("b", 60, [(100, 660, 0)])}\n")
+  [trio[0], Devices.kilns[1].kiln]
+}
+
+test "a waiting firing starts as soon as a load is brought down to its range" {
+  kilns = ask_beside_climb(unsoaked_glass)
+  is_blind = each(false, true)
+  _ = tasks.all(
+    () => fire(kilns),
+    () => {
+      sleep(245m)
+      if is_blind { go_silent(10m) }
+    },
+  )
+
+  expect output().contains("b: waiting: it could starve")
+  expect time_of("b: started") == time_of("a: coming down")
+  expect_left("finished", 371, minute: 428)
+  expect cooled_safely(0) and cooled_safely(1)
+  expect output().count("ALARM") == if is_blind { 1 } else { 0 }
+}
