@@ -3,7 +3,7 @@ must only panic explicitly
 
 import system
 import ./request { Refusal, Segment }
-import ./units { Temperature, degree }
+import ./units { Celsius, Temperature, degree }
 
 pub table Alarm      | text: Str {
   thermometer_failed | "the thermometer gives no usable reading"
@@ -37,6 +37,7 @@ pub type News =
   | starting_over
   | began(Segment)
   | coming_down(Figure)
+  | annealing(at: Celsius, minutes: Int)
   | ended(Outcome, Figure)
   | dropped
   | left_hot(Figure)
@@ -70,6 +71,7 @@ fn News.text(self) -> Text {
       "ramping to {segment.to} C at {segment.rate} C/h{soak}"
     }
     :coming_down(figure) => "coming down from {figure.text()}"
+    :annealing(at, minutes) => "annealing at {at} C for {minutes} min"
     :ended(outcome, figure) => "{outcome.text}, and left to cool from {figure.text()}"
     :dropped => "dropped without starting"
     :left_hot(figure) =>

@@ -36,6 +36,9 @@ pub data FakeKiln {
   peak: F64 = 20.0,
   safe_floor: F64 = 20.0,
   worst_overcooling: F64 = 0.0,  // degrees lost in any stretch of time, beyond the safe rate's
+  // The time that it has spent within 10 degrees of its annealing point, since it was last over 15
+  // above.
+  annealed_minutes: F64 = 0.0,
   ramp_rate: F64 = 50.0,
   ramp_ceiling: F64 = 20.0,
   worst_rush: F64 = 0.0,  // and degrees gained, beyond the ramp's
@@ -51,6 +54,11 @@ fn FakeKiln.pass(edit self, hours: F64) {
   @worst_overcooling = max(@worst_overcooling, @safe_floor - @celsius)
   @ramp_ceiling = min(@ramp_ceiling + @ramp_rate * hours, @celsius)
   @worst_rush = max(@worst_rush, @celsius - @ramp_ceiling)
+  if @anneal is some(anneal) {
+    above = @celsius - F64(anneal.from)
+    if above.abs() <= 10.0 { @annealed_minutes += hours * 60.0 }
+    if above > 15.0 { @annealed_minutes = 0.0 }
+  }
 }
 
 fn FakeKiln.safe_floor_after(self, hours: F64) -> F64 {

@@ -2,10 +2,12 @@
 // kiln wants heat whenever it's below that.
 must only panic explicitly
 
+import ./events { News }
 import ./glass { Glass }
 import ./kiln { Kiln }
 import ./request { Segment }
-import ./units { Temperature, degree }
+import ./soak { Soak }
+import ./units { Rate, Temperature, degree }
 
 // No load can regain more than a thermometer's whole range.
 const max_ceded = units.hottest - units.coldest
@@ -16,6 +18,7 @@ pub type Firing {
   pub readonly ahead: List<Segment>,
   pub readonly glass: Glass,
   pub readonly setpoint: Temperature,
+  pub readonly soak: Soak,  // the annealing soak, which is no part of the program
   ramp_start: Temperature,  // the setpoint when the present segment began
   soaked_seconds: Int = 0,
   ceded: Ceded = 0,  // how far the setpoint has followed the load down, and not yet back up
@@ -23,9 +26,16 @@ pub type Firing {
   // A load that's being brought down is never kept above its annealing range.
   claim if @ahead.is_empty() and @glass.anneal is some(anneal) { @setpoint <= anneal.from * degree }
 
-pub fn Firing.new(take program: List<Segment>, glass: Glass, start: Temperature) -> Firing {
+pub fn Firing.new(
+  kiln: Kiln,
+  take program: List<Segment>,
+  glass: Glass,
+  start: Temperature,
+) -> Firing {
   setpoint = if program.is_empty() { glass.first_at_risk(start) } else { start }
-  Firing { ahead: program, glass, setpoint, ramp_start: start }
+  var soak = Soak.new()
+  if glass.anneal is some(anneal) { soak.incur(kiln, anneal, start) }
+  Firing { ahead: program, glass, setpoint, soak, ramp_start: start }
 }
 
 // The setpoint from which a load at this temperature would carry on.
@@ -34,14 +44,21 @@ pub fn Firing.setpoint_for(self, temperature: Temperature) -> Temperature {
 }
 
 // The highest setpoint that this load has yet to see, the present one included.
-pub fn Firing.hottest_ahead(self) -> Temperature {
+pub fn Firing.hottest_ahead(self, kiln: Kiln) -> Temperature {
   claim result >= @setpoint
   claim every segment in @ahead { result >= segment.to * degree }
-  claim result == @setpoint or any segment in @ahead { result == segment.to * degree }
+  claim if @soak.is_owed() and @glass.anneal is some(anneal) { result >= anneal.from * degree }
+  claim result == @setpoint
+    or (@glass.anneal is some(anneal) and result == anneal.from * degree)
+    or any segment in @ahead { result == segment.to * degree }
 
   var hottest = @setpoint
   for segment in @ahead { hottest = max(hottest, segment.to * degree) }
-  hottest
+  if @glass.anneal is some(anneal) and @soak.lies_ahead(kiln, anneal, hottest) {
+    max(hottest, anneal.from * degree)
+  } else {
+    hottest
+  }
 }
 
 // Whether the program is on a rising ramp. Regaining lost heat in a soak or on the way down isn't
@@ -52,6 +69,24 @@ pub fn Firing.is_rising(self) -> Bool {
   @ramp_start < goal and @setpoint <= goal and @soaked_seconds == 0
 }
 
+// Counts a turn for or against the annealing soak, and returns anything that's to be said of it.
+pub fn Firing.count_soak(edit self, kiln: Kiln, temperature: Temperature) -> News? {
+  anneal = try @glass.anneal
+  @soak.incur(kiln, anneal, temperature)
+  is_held = @held_at() is not none
+  @soak.pass_turn(kiln, anneal, temperature, is_held)
+}
+
+// Where the load is held for its annealing soak, if it would otherwise be taken lower or let go.
+fn Firing.held_at(self) -> Temperature? {
+  anneal = try @glass.anneal
+  from = anneal.from * degree
+  if not @soak.is_owed() or @setpoint > from { return none }
+  segment = @ahead.first() else return from
+  goal = segment.to * degree
+  if goal < from and goal < max(@setpoint, @ramp_start) { from } else { none }
+}
+
 // Moves on by one turn. While the thermometer is silent, the temperature is an estimate. The
 // setpoint can then only fall, and a segment's soak doesn't count.
 pub fn Firing.advance(edit self, kiln: Kiln, temperature: Temperature, is_measured: Bool) {
@@ -60,8 +95,15 @@ pub fn Firing.advance(edit self, kiln: Kiln, temperature: Temperature, is_measur
   claim @glass == old @glass
 
   // The forecast never rises, so the turns that a load was given at its start are always enough.
-  claim @hottest_ahead() <= (old self).hottest_ahead()
+  claim @hottest_ahead(kiln) <= (old self).hottest_ahead(kiln)
   claim if not is_measured { @setpoint <= old @setpoint }
+
+  // The program waits for a kiln that has fallen behind it.
+  is_keeping_up = is_measured and temperature >= @setpoint - kiln.ripple()
+  if @held_at() is some(from) {
+    if is_keeping_up { @climb(kiln, from, @glass.safe_cooling) }
+    return
+  }
 
   coolest = if @awaits_load(kiln, temperature) {
     @setpoint
@@ -83,10 +125,9 @@ pub fn Firing.advance(edit self, kiln: Kiln, temperature: Temperature, is_measur
   // With nothing to come after it, a ramp needn't wait for a kiln that's slow to cool.
   is_final_ramp = @ahead.size == 1 and segment.soak_minutes == 0
 
-  // The program waits for a kiln that has fallen behind it.
-  if not is_measured or temperature < @setpoint - kiln.ripple() { return }
+  if not is_keeping_up { return }
   if @setpoint < goal {
-    @setpoint = min(@setpoint + min(segment.rate, kiln.heating) * kiln.turn_seconds, goal)
+    @climb(kiln, goal, segment.rate)
   } else if temperature <= max(goal + kiln.ripple(), kiln.warmest_room()) or is_final_ramp {
     if @soaked_seconds < Int(segment.soak_minutes) * 60 {
       @soaked_seconds += kiln.turn_seconds
@@ -97,6 +138,10 @@ pub fn Firing.advance(edit self, kiln: Kiln, temperature: Temperature, is_measur
       if @ahead.is_empty() { @setpoint = @glass.first_at_risk(@setpoint) }
     }
   }
+}
+
+fn Firing.climb(edit self, kiln: Kiln, goal: Temperature, rate: Rate) {
+  @setpoint = min(@setpoint + min(rate, kiln.heating) * kiln.turn_seconds, goal)
 }
 
 // Above the range, a setpoint can fall far faster than its kiln. If it didn't wait at the top, the
@@ -123,8 +168,8 @@ pub fn Firing.resume_from(edit self, kiln: Kiln, temperature: Temperature) {
   claim (@setpoint - temperature).abs() <= kiln.ripple() or @setpoint == @setpoint_for(temperature)
 
   // The forecast only rises for a load that's already that hot, and by more than a ripple.
-  claim @hottest_ahead() <= (old self).hottest_ahead()
-    or (@hottest_ahead() == @setpoint_for(temperature)
+  claim @hottest_ahead(kiln) <= (old self).hottest_ahead(kiln)
+    or (@hottest_ahead(kiln) == @setpoint_for(temperature)
       and temperature > old @setpoint + kiln.ripple())
 
   if (temperature - @setpoint).abs() <= kiln.ripple() { return }
@@ -136,7 +181,7 @@ pub fn Firing.resume_from(edit self, kiln: Kiln, temperature: Temperature) {
 // setpoint stays far enough above it for the load to count as behind.
 pub fn Firing.stay_with(edit self, kiln: Kiln, temperature: Temperature) {
   claim @ahead == old @ahead and @glass == old @glass
-  claim @hottest_ahead() <= (old self).hottest_ahead()
+  claim @hottest_ahead(kiln) <= (old self).hottest_ahead(kiln)
 
   lowered = min(@setpoint, temperature + 2 * kiln.ripple())
   @ceded = min(@ceded + @setpoint - lowered, max_ceded)
@@ -148,7 +193,8 @@ pub fn Firing.has_rebounded(self, kiln: Kiln, temperature: Temperature) -> Bool 
   @ceded > 0 and temperature > @setpoint + kiln.ripple()
 }
 
-// Whether the program is over, and the setpoint is so low that the kiln cools safely by itself.
+// Whether the program is over, no soak is owed, and the setpoint is so low that the kiln cools
+// safely by itself.
 pub fn Firing.is_down(self, kiln: Kiln) -> Bool {
   spec is_past_range = @glass.anneal is some(anneal) and @setpoint <= anneal.to * degree
   spec safe_rate = if is_past_range {
@@ -161,5 +207,5 @@ pub fn Firing.is_down(self, kiln: Kiln) -> Bool {
     kiln.heat_loss * (@setpoint - kiln.room * degree) <= safe_rate * 100 * degree
   }
 
-  @ahead.is_empty() and @setpoint <= @glass.coasting_point(kiln)
+  @ahead.is_empty() and not @soak.is_owed() and @setpoint <= @glass.coasting_point(kiln)
 }

@@ -20,12 +20,12 @@ fn annealing(start: Int) -> Firing {
     Segment { rate: 30, to: 400 },
   ]
 
-  Firing.new(program, Glass { safe_cooling: 66 }, start * degree)
+  Firing.new(annealer, program, Glass { safe_cooling: 66 }, start * degree)
 }
 
 test "a load ramps, soaks, anneals, and then comes down at its safe rate" {
   var firing = annealing(20)
-  expect firing.hottest_ahead() == 520 * degree
+  expect firing.hottest_ahead(annealer) == 520 * degree
   firing.follow(60)
   expect firing.setpoint == 270 * degree
   firing.follow(120)
@@ -34,7 +34,7 @@ test "a load ramps, soaks, anneals, and then comes down at its safe rate" {
   // Changing segments takes a turn.
   firing.advance(annealer, firing.setpoint, is_measured: true)
   firing.follow(240)
-  expect firing.setpoint == 400 * degree and firing.hottest_ahead() == 400 * degree
+  expect firing.setpoint == 400 * degree and firing.hottest_ahead(annealer) == 400 * degree
 
   firing.advance(annealer, firing.setpoint, is_measured: true)
   firing.follow(60)
@@ -65,7 +65,8 @@ test "a first ramp that turns out to go down is slowed to the safe rate" {
 }
 
 test "a last ramp to the room's temperature doesn't wait for the kiln to get there" {
-  var firing = Firing.new([Segment { rate: 60, to: 20 }], Glass { safe_cooling: 60 }, 80 * degree)
+  var firing =
+    Firing.new(annealer, [Segment { rate: 60, to: 20 }], Glass { safe_cooling: 60 }, 80 * degree)
   firing.stay_at(70 * degree, 61)
   expect firing.is_down(annealer)
 }

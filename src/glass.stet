@@ -13,6 +13,15 @@ pub data Anneal is Json {
   cooling_below: Rate? = none,
 }
 
+// Whether a load is below the temperatures at which it can soak.
+pub fn Anneal.is_too_cold(self, kiln: Kiln, temperature: Int) -> Bool {
+  temperature < @from * degree - kiln.ripple()
+}
+
+pub fn Anneal.calls_for_soak(self, kiln: Kiln, temperature: Int) -> Bool {
+  @soak_minutes > 0 and not @is_too_cold(kiln, temperature)
+}
+
 // Without a range, `safe_cooling` applies at every temperature.
 pub data Glass { safe_cooling: Rate, anneal: Anneal? = none }
 

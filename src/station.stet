@@ -196,7 +196,7 @@ pub fn Station.keep_waiting(edit self, reason: Wait) {
 
 // The firing that a request would become if it started now.
 pub fn Station.firing_for(self, request: Request) -> Firing {
-  Firing.new(request.program, request.glass(), @gauge.temperature)
+  Firing.new(@kiln, request.program, request.glass(), @gauge.temperature)
 }
 
 pub fn Station.start(edit self, take firing: Firing) {
@@ -286,7 +286,7 @@ pub fn Station.end_turn(edit self, was_heated: Bool) {
   claim if (old self).is_untroubled() and @load is :running(running) {
     @is_untroubled()
       and old @load is :running(before)
-      and running.firing.hottest_ahead() <= before.firing.hottest_ahead()
+      and running.firing.hottest_ahead(@kiln) <= before.firing.hottest_ahead(@kiln)
   }
 
   // Nor does its setpoint fall faster than is safe, unless the load is already well below it.
@@ -314,10 +314,12 @@ pub fn Station.end_turn(edit self, was_heated: Bool) {
   if @load is :running(Running { must_start_over: true, .. }) { @start_over() }
   if edit @load is :running(running) {
     segments_ahead = running.firing.ahead.size
-    running.advance(@kiln, @gauge, @switch)
+    soak_news = running.advance(@kiln, @gauge, @switch)
     if running.firing.ahead.size != segments_ahead {
       @news.push(stage(@kiln, running.firing, @gauge))
     }
+
+    if soak_news is some(news) { @news.push(news) }
 
     // A heater that won't go off makes its load hot again.
     if running.is_done(@kiln, @gauge) and not was_heated {
@@ -329,7 +331,8 @@ pub fn Station.end_turn(edit self, was_heated: Bool) {
   @update_alarms()
 }
 
-fn Running.advance(edit self, kiln: Kiln, gauge: Gauge, switch: Health) {
+// Returns anything that's to be said of the annealing soak.
+fn Running.advance(edit self, kiln: Kiln, gauge: Gauge, switch: Health) -> News? {
   // However a load fell behind, it's never so far below its setpoint that it would be rushed back.
   claim @firing.setpoint <= gauge.temperature + 6 * degree + 4 * kiln.heating * kiln.turn_seconds
 
@@ -349,9 +352,11 @@ fn Running.advance(edit self, kiln: Kiln, gauge: Gauge, switch: Health) {
 
   // The kiln is judged by the setpoint that it was given, and not by the next one.
   @watch.observe(kiln, @firing.glass, @firing.setpoint, gauge.temperature)
+  soak_news = @firing.count_soak(kiln, gauge.temperature)
   @firing.advance(kiln, gauge.temperature, is_measured: gauge.measured() is not none)
   @firing.stay_with(kiln, gauge.temperature)
   if @is_stranded(kiln, gauge, switch) { @stranded_turns += 1 } else { @stranded_turns = 0 }
+  soak_news
 }
 
 // Whether the load needs no more heat. Its setpoint can be far below it, so both have to be down.
@@ -418,17 +423,17 @@ pub fn Station.overcooling(self) -> Size {
 // The forecast: enough turns to hold the load at the hottest point that's still ahead of it. It
 // doesn't say when, since a ramp may run late, and a stop may start every load cooling at once.
 pub fn forecast(kiln: Kiln, firing: Firing) -> Turns {
-  claim result == cycle or holds(kiln, firing.hottest_ahead(), result)
+  claim result == cycle or holds(kiln, firing.hottest_ahead(kiln), result)
 
   // A kiln can be found hotter than its heater could keep it, and then a whole cycle has to do.
-  min(kiln.turns_to_hold(firing.hottest_ahead()), cycle)
+  min(kiln.turns_to_hold(firing.hottest_ahead(kiln)), cycle)
 }
 
 // A load that got too hot while a device had failed will be brought down from there, once both
 // devices work. No new firing may take the turns for that meanwhile.
 pub fn Station.turns_needed(self) -> Turns {
   claim if @load is :running(running) {
-    result == cycle or holds(@kiln, running.firing.hottest_ahead(), result)
+    result == cycle or holds(@kiln, running.firing.hottest_ahead(@kiln), result)
   }
 
   claim if @is_overheated() and @load is :running(running) {

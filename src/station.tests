@@ -97,10 +97,10 @@ test "a load that a stuck heater kept hot is still brought down" {
 
 test "the forecast is for the hottest point ahead" {
   kiln = sample_kiln()
-  expect forecast(kiln, Firing.new([soak], soaking.glass(), 20 * degree)) == 14
-  expect forecast(kiln, Firing.new([soak], soaking.glass(), 820 * degree)) == 22
-  expect forecast(kiln, Firing.new([], soaking.glass(), 2000 * degree)) == cycle
-  expect forecast(kiln, Firing.new([], fusing_glass, 2000 * degree)) == 13
+  expect forecast(kiln, Firing.new(kiln, [soak], soaking.glass(), 20 * degree)) == 14
+  expect forecast(kiln, Firing.new(kiln, [soak], soaking.glass(), 820 * degree)) == 22
+  expect forecast(kiln, Firing.new(kiln, [], soaking.glass(), 2000 * degree)) == cycle
+  expect forecast(kiln, Firing.new(kiln, [], fusing_glass, 2000 * degree)) == 13
 }
 
 // The worker is held up, and its heater stays as it was. Returns the temperature that it finds.
@@ -170,4 +170,11 @@ test "falling behind ends a firing on a rising ramp, and not in a soak or on the
   news = station.take_news()
   expect news.has(:alarm(:heating_too_slowly)) == is_rising
   expect news.any(it => it is :ended(outcome, _) and (outcome is :cut_short) == is_rising)
+}
+
+test "a load is booked for its annealing soak if its program comes within the margin of it" {
+  kiln = sample_kiln()
+  (to, booked_for) = each((469, 469), (470, 482))
+  firing = Firing.new(kiln, [Segment { rate: 100, to }], fusing_glass, 20 * degree)
+  expect firing.hottest_ahead(kiln) == booked_for * degree
 }

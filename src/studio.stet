@@ -354,7 +354,9 @@ spec fn Studio.keeps_its_word(self) -> Bool { @is_short_of_power or @provides_fo
 // slow its cooling as much as is needed.
 spec fn Studio.provides_for_all(self) -> Bool {
   every kiln, station in @stations {
-    if station.load is :running(running) { @can_hold(kiln, running.firing.hottest_ahead()) }
+    if station.load is :running(running) {
+      @can_hold(kiln, running.firing.hottest_ahead(station.kiln))
+    }
   }
 }
 

@@ -41,15 +41,16 @@ fn leave_to_cool() {
 
 fn output() -> Text { Stdout.out.utf8_lossy() }
 
-// Every temperature but a ramp's goal is called an estimate just while its thermometer's alarm is
-// on.
+// Every temperature that didn't come from a request is called an estimate just while its
+// thermometer's alarm is on.
 fn expect_estimates_marked() {
   var blind = Set<Text>()
   for line in output().lines() {
     [_, kiln, ..] = line.words().list() else continue
     if line.contains("ALARM: the thermometer") { _ = blind.add(kiln) }
     if line.contains("alarm over: the thermometer") { _ = blind.swap_remove(kiln) }
-    if line.words().has("C") and not line.contains("ramping to") {
+    is_goal = line.contains("ramping to") or line.contains("annealing at")
+    if line.words().has("C") and not is_goal {
       expect line.contains("an estimated") == blind.has(kiln)
     }
   }
@@ -1408,7 +1409,7 @@ test "a full fuse falls freely to its range, and is let go at the end of it" {
   ask_to_fire(fuse)
   fire_calmly()
   expect_left("finished", 371, minute: 484)
-  expect not output().contains("annealing at")
+  expect was_annealed(0) and not output().contains("annealing at")
 }
 
 test "a load that falls freely is slowed once it's in its range, though it has no soak" {
@@ -1468,15 +1469,15 @@ test "a stop on the way down to the range says where the load really is" {
 }
 
 // Kiln b needs 36 of the 50 turns. Kiln a needs 22 at its peak, and 13 for annealing.
-fn ask_beside_climb(glass: Glass) -> List<Kiln> {
+fn ask_beside_climb() -> List<Kiln> {
   Devices.kilns[1].kiln.heating = 300
-  ask_to_fire(climb, glass)
+  ask_to_fire(climb)
   Stdin.after(1h, "{request_line("b", 60, [(100, 660, 0)])}\n")
   [trio[0], Devices.kilns[1].kiln]
 }
 
 test "a waiting firing starts as soon as a load is brought down to its range" {
-  kilns = ask_beside_climb(unsoaked_glass)
+  kilns = ask_beside_climb()
   is_blind = each(false, true)
   _ = tasks.all(
     () => fire(kilns),
@@ -1488,7 +1489,90 @@ test "a waiting firing starts as soon as a load is brought down to its range" {
 
   expect output().contains("b: waiting: it could starve")
   expect time_of("b: started") == time_of("a: coming down")
-  expect_left("finished", 371, minute: 428)
+  expect_held(60, from_minute: 344)
+  expect_left("finished", 371, minute: 483)
   expect cooled_safely(0) and cooled_safely(1)
   expect output().count("ALARM") == if is_blind { 1 } else { 0 }
+}
+
+fn was_annealed(kiln: Size) -> Bool { Devices.kilns[kiln].annealed_minutes >= 60.0 }
+
+// Kiln a's load was held once, from this time, and so had its whole soak.
+fn expect_held(minutes: Int, from_minute: Int) {
+  expect output().count("annealing at") == 1 and was_annealed(0)
+  expect_at(from_minute, "a: annealing at 482 C for ")
+  said = first_line_with("annealing at").cut_text(" for ").1 else ""
+  expect said.strip_suffix(" min")?.to_int() is some(owed) and (owed - minutes).abs() <= 1
+}
+
+test "a program that soaks too briefly is held for the rest" {
+  ask_to_fire(climb + [(9999, 482, 15), (83, 371, 0)])
+  fire_calmly()
+  expect_held(45, from_minute: 359)
+  expect_left("finished", 371, minute: 484)
+}
+
+test "a program that ramps through its range is held on the way" {
+  ask_to_fire(climb + [(83, 371, 0)])
+  fire_calmly()
+  expect_held(56, from_minute: 473)
+  expect_left("finished", 371, minute: 609)
+}
+
+test "a program that ends at its peak is annealed, and let go where its glass allows" {
+  cases: List<(Rate, Rate?, Int, Int)> = [
+    (83, 300, 371, 483),
+    (83, 90, 293, 537),
+    (83, none, 272, 556),
+    (300, 300, 482, 404),
+  ]
+  (safe_cooling, cooling_below, celsius, minute) = each(cases)
+  ask_to_fire(climb, Glass { safe_cooling, anneal: Anneal { ..fusing_range, cooling_below } })
+  _ = tasks.all(fire_calmly, expect_free_fall)
+  expect_held(60, from_minute: 344)
+  expect_left("finished", celsius, minute)
+}
+
+test "a stop doesn't skip what's left of the annealing soak" {
+  (stop_minute, owed, from_minute, end_minute) = each((235, 60, 339, 478), (364, 40, 364, 484))
+  ask_to_fire(fuse)
+  Signals.after(1m * stop_minute, :term)
+  fire_calmly()
+  expect_held(owed, from_minute)
+  expect_left("brought down early", 371, end_minute)
+}
+
+test "a load that's stopped before it gets that hot has no soak" {
+  (stop_minute, celsius, end_minute) = each((116, 371, 172), (75, 298, 75))
+  ask_to_fire(fuse)
+  Signals.after(1m * stop_minute, :term)
+  fire_calmly()
+  expect not output().contains("annealing at")
+  expect_left("brought down early", celsius, end_minute)
+}
+
+test "a load that's heated again after its soak gets another" {
+  ask_to_fire([(222, 482, 60), (222, 600, 0)])
+  fire_calmly()
+  expect_held(60, from_minute: 260)
+  expect_left("finished", 371, minute: 399)
+}
+
+test "a program may rest just below its annealing point on the way up" {
+  ask_to_fire([(222, each(475, 478), 20), (222, 600, 0)])
+  fire_calmly()
+  expect output().count("annealing at") == 1 and was_annealed(0)
+  expect time_of("a: annealing at") > time_of("a: coming down")
+}
+
+test "a load is annealed by the estimate if its thermometer goes silent" {
+  ask_to_fire(fuse)
+  fire_during(() => {
+    sleep(235m)
+    Devices.kilns[0].thermometer = :silent
+  })
+
+  expect output().contains(thermometer_alarm) and output().count("ALARM") == 1
+  expect was_annealed(0) and cooled_safely(0)
+  expect (celsius_after("left to cool from an estimated") - 371).abs() <= 3
 }

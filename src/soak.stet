@@ -1,0 +1,56 @@
+// The annealing soak, and how much of it a load still owes.
+must only panic explicitly
+
+import ./events { News }
+import ./glass { Anneal }
+import ./kiln { Kiln }
+import ./units { Temperature, degree }
+
+pub type Soak {
+  pub readonly was_incurred: Bool = false,  // whether the load has been hot enough to owe it
+  pub readonly owed_seconds: Size = 0,
+  was_announced: Bool = false,
+}
+
+pub fn Soak.new() -> Soak { Soak {} }
+
+pub fn Soak.is_owed(self) -> Bool { @owed_seconds > 0 }
+
+// Whether a load whose setpoint will get this high has to be booked for the soak. It may run a
+// ripple above its setpoint.
+pub fn Soak.lies_ahead(self, kiln: Kiln, anneal: Anneal, peak: Temperature) -> Bool {
+  @is_owed() or (not @was_incurred and anneal.calls_for_soak(kiln, peak + kiln.ripple()))
+}
+
+// The whole soak is owed on first getting hot enough, and again on getting well above that.
+pub fn Soak.incur(edit self, kiln: Kiln, anneal: Anneal, temperature: Temperature) {
+  is_well_above = temperature > hottest_to_soak(kiln, anneal) + kiln.ripple()
+  if anneal.calls_for_soak(kiln, temperature) and (is_well_above or not @was_incurred) {
+    @was_incurred = true
+    @owed_seconds = Int(anneal.soak_minutes) * 60
+    @was_announced = false
+  }
+}
+
+// Counts a turn at this temperature, and returns anything that's to be said of it.
+pub fn Soak.pass_turn(
+  edit self,
+  kiln: Kiln,
+  anneal: Anneal,
+  temperature: Temperature,
+  is_held: Bool,
+) -> News? {
+  if not @is_owed() or temperature > hottest_to_soak(kiln, anneal) { return none }
+  if anneal.is_too_cold(kiln, temperature) { return none }
+
+  minutes = @owed_seconds.ceil_div(60)
+  @owed_seconds = max(@owed_seconds - kiln.turn_seconds, 0)
+  if not is_held or @was_announced { return none }
+  @was_announced = true
+  :annealing(anneal.from, minutes)
+}
+
+// A kiln may never get cooler than a warm room, and a stop still has to end.
+fn hottest_to_soak(kiln: Kiln, anneal: Anneal) -> Int {
+  max(anneal.from * degree + kiln.ripple(), kiln.warmest_room())
+}

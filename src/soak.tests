@@ -1,0 +1,28 @@
+import ./samples { fusing_range, sample_kiln }
+import ./units { Celsius }
+
+// The minutes that a load owes after so many minutes at each of these temperatures. Its ripple is
+// 6.3 degrees, and it anneals for an hour at 482.
+fn owed_after(stays: [(Celsius, Int)]) -> Int {
+  var soak = Soak.new()
+  for (celsius, minutes) in stays {
+    for _ in 0..minutes * 6 {
+      soak.incur(sample_kiln(), fusing_range, celsius * degree)
+      _ = soak.pass_turn(sample_kiln(), fusing_range, celsius * degree, is_held: false)
+    }
+  }
+
+  soak.owed_seconds.ceil_div(60)
+}
+
+test owed_after {
+  [(475, 10)]                      => 0
+  [(476, 10)]                      => 50
+  [(488, 10)]                      => 50
+  [(489, 10)]                      => 60
+  [(482, 10), (475, 90), (482, 5)] => 45
+  [(482, 10), (494, 90)]           => 50
+  [(482, 10), (495, 1)]            => 60
+  [(482, 60), (300, 1), (494, 1)]  => 0
+  [(482, 60), (495, 1)]            => 60
+}
