@@ -12,6 +12,7 @@ pub table Alarm      | text: Str {
   too_hot            | "the kiln is hotter than its program"
   stalled            | "the kiln isn't reaching its temperature"
   heating_too_slowly | "the kiln is heating far too slowly"
+  missed_soak        | "the load missed its annealing soak"
 }
 
 pub table Wait | text: Str {

@@ -7,7 +7,7 @@ import ./glass { Glass }
 import ./kiln { Kiln }
 import ./request { Segment }
 import ./soak { Soak }
-import ./units { Rate, Temperature, degree }
+import ./units { Temperature, degree }
 
 // No load can regain more than a thermometer's whole range.
 const max_ceded = units.hottest - units.coldest
@@ -70,11 +70,11 @@ pub fn Firing.is_rising(self) -> Bool {
 }
 
 // Counts a turn for or against the annealing soak, and returns anything that's to be said of it.
-pub fn Firing.count_soak(edit self, kiln: Kiln, temperature: Temperature) -> News? {
+pub fn Firing.count_soak(edit self, kiln: Kiln, temperature: Temperature, must_end: Bool) -> News? {
   anneal = try @glass.anneal
   @soak.incur(kiln, anneal, temperature)
   is_held = @held_at() is not none
-  @soak.pass_turn(kiln, anneal, temperature, is_held)
+  @soak.pass_turn(kiln, anneal, temperature, is_held, must_end)
 }
 
 // Where the load is held for its annealing soak, if it would otherwise be taken lower or let go.
@@ -101,7 +101,7 @@ pub fn Firing.advance(edit self, kiln: Kiln, temperature: Temperature, is_measur
   // The program waits for a kiln that has fallen behind it.
   is_keeping_up = is_measured and temperature >= @setpoint - kiln.ripple()
   if @held_at() is some(from) {
-    if is_keeping_up { @climb(kiln, from, @glass.safe_cooling) }
+    if is_keeping_up { @climb(kiln, from, temperature) }
     return
   }
 
@@ -127,7 +127,7 @@ pub fn Firing.advance(edit self, kiln: Kiln, temperature: Temperature, is_measur
 
   if not is_keeping_up { return }
   if @setpoint < goal {
-    @climb(kiln, goal, segment.rate)
+    @climb(kiln, goal, temperature)
   } else if temperature <= max(goal + kiln.ripple(), kiln.warmest_room()) or is_final_ramp {
     if @soaked_seconds < Int(segment.soak_minutes) * 60 {
       @soaked_seconds += kiln.turn_seconds
@@ -140,8 +140,18 @@ pub fn Firing.advance(edit self, kiln: Kiln, temperature: Temperature, is_measur
   }
 }
 
-fn Firing.climb(edit self, kiln: Kiln, goal: Temperature, rate: Rate) {
+fn Firing.climb(edit self, kiln: Kiln, goal: Temperature, temperature: Temperature) {
+  var rate = @ahead.first()?.rate else @glass.safe_cooling
+  if @is_warming_back(kiln, temperature) { rate = min(rate, @glass.safe_cooling) }
   @setpoint = min(@setpoint + min(rate, kiln.heating) * kiln.turn_seconds, goal)
+}
+
+// Whether any climb is to get the load back to a soak that it owes. A rising ramp takes over again
+// as soon as the load is warm enough to soak.
+fn Firing.is_warming_back(self, kiln: Kiln, temperature: Temperature) -> Bool {
+  anneal = @glass.anneal else return false
+  is_regaining = @setpoint < anneal.from * degree and not @is_rising()
+  @soak.is_owed() and (is_regaining or anneal.is_too_cold(kiln, temperature))
 }
 
 // Above the range, a setpoint can fall far faster than its kiln. If it didn't wait at the top, the

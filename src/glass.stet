@@ -62,6 +62,12 @@ pub fn Glass.is_cool_enough(self, kiln: Kiln, temperature: Temperature) -> Bool 
     and kiln.is_cool_enough(@cooling_below(), at_risk)
 }
 
+// Whether a load that was found at this temperature couldn't be let go.
+pub fn Glass.is_hot(self, kiln: Kiln, temperature: Temperature) -> Bool {
+  not @is_cool_enough(kiln, temperature)
+    or (@anneal is some(anneal) and anneal.calls_for_soak(kiln, temperature))
+}
+
 // With no heat, the kiln loses no more than the safe rate in what's left of the range, nor below
 // it.
 pub spec fn Glass.can_be_left(self, kiln: Kiln, temperature: Int) -> Bool {

@@ -6,10 +6,14 @@ import ./glass { Anneal }
 import ./kiln { Kiln }
 import ./units { Temperature, degree }
 
+// How long in all a load may be too cold for its soak, once its firing has to end.
+const max_cold_seconds = 30 * 60
+
 pub type Soak {
   pub readonly was_incurred: Bool = false,  // whether the load has been hot enough to owe it
   pub readonly owed_seconds: Size = 0,
   was_announced: Bool = false,
+  cold_seconds: Int = 0,
 }
 
 pub fn Soak.new() -> Soak { Soak {} }
@@ -39,9 +43,16 @@ pub fn Soak.pass_turn(
   anneal: Anneal,
   temperature: Temperature,
   is_held: Bool,
+  must_end: Bool,
 ) -> News? {
   if not @is_owed() or temperature > hottest_to_soak(kiln, anneal) { return none }
-  if anneal.is_too_cold(kiln, temperature) { return none }
+  if anneal.is_too_cold(kiln, temperature) {
+    if not must_end { return none }
+    @cold_seconds += kiln.turn_seconds
+    if @cold_seconds < max_cold_seconds { return none }
+    @owed_seconds = 0
+    return :alarm(:missed_soak)
+  }
 
   minutes = @owed_seconds.ceil_div(60)
   @owed_seconds = max(@owed_seconds - kiln.turn_seconds, 0)

@@ -8,7 +8,13 @@ fn owed_after(stays: [(Celsius, Int)]) -> Int {
   for (celsius, minutes) in stays {
     for _ in 0..minutes * 6 {
       soak.incur(sample_kiln(), fusing_range, celsius * degree)
-      _ = soak.pass_turn(sample_kiln(), fusing_range, celsius * degree, is_held: false)
+      _ = soak.pass_turn(
+        sample_kiln(),
+        fusing_range,
+        celsius * degree,
+        is_held: false,
+        must_end: false,
+      )
     }
   }
 
@@ -25,4 +31,26 @@ test owed_after {
   [(482, 10), (495, 1)]            => 60
   [(482, 60), (300, 1), (494, 1)]  => 0
   [(482, 60), (495, 1)]            => 60
+}
+
+test "the half hour of being too cold is added up, but only once the firing has to end" {
+  var soak = Soak.new(), alarms = List<Int>(), minute = 0
+  soak.incur(sample_kiln(), fusing_range, 482 * degree)
+  stays: List<(Celsius, Int, Bool)> = [
+    (470, 100, false),
+    (470, 20, true),
+    (482, 5, true),
+    (470, 60, true),
+  ]
+  for (celsius, minutes, must_end) in stays {
+    for _ in 0..minutes {
+      minute += 1
+      for _ in 0..6 {
+        news = soak.pass_turn(sample_kiln(), fusing_range, celsius * degree, true, must_end)
+        if news is some(:alarm(:missed_soak)) { alarms.push(minute) }
+      }
+    }
+  }
+
+  expect alarms == [135] and not soak.is_owed()
 }

@@ -345,14 +345,18 @@ fn Running.advance(edit self, kiln: Kiln, gauge: Gauge, switch: Health) -> News?
   }
 
   if gauge.health.is_working() { @blind_turns = 0 } else { @blind_turns += 1 }
-  if @blind_turns >= max_blind_seconds / kiln.turn_seconds and not @firing.ahead.is_empty() {
+  is_long_blind = @blind_turns >= max_blind_seconds / kiln.turn_seconds
+  if is_long_blind and not @firing.ahead.is_empty() {
     @firing.bring_down(gauge.temperature)
     @outcome = :cut_short
   }
 
   // The kiln is judged by the setpoint that it was given, and not by the next one.
   @watch.observe(kiln, @firing.glass, @firing.setpoint, gauge.temperature)
-  soak_news = @firing.count_soak(kiln, gauge.temperature)
+
+  // Without its thermometer, even a load whose program is over can't be warmed back.
+  must_end = @outcome is :cut_short or @asked is none or is_long_blind
+  soak_news = @firing.count_soak(kiln, gauge.temperature, must_end)
   @firing.advance(kiln, gauge.temperature, is_measured: gauge.measured() is not none)
   @firing.stay_with(kiln, gauge.temperature)
   if @is_stranded(kiln, gauge, switch) { @stranded_turns += 1 } else { @stranded_turns = 0 }
@@ -367,11 +371,17 @@ fn Running.is_done(self, kiln: Kiln, gauge: Gauge) -> Bool {
 // Whether the load is only waiting for a failed switch, and isn't seen to be hot.
 fn Running.is_stranded(self, kiln: Kiln, gauge: Gauge, switch: Health) -> Bool {
   if switch.is_working() or not @firing.ahead.is_empty() { return false }
-  if gauge.health.is_working() { return @is_done(kiln, gauge) }
+  is_owing = @firing.soak.is_owed()
+  if gauge.health.is_working() {
+    return @is_done(kiln, gauge) or (is_owing and not @firing.glass.is_hot(kiln, gauge.temperature))
+  }
 
   // An estimate that takes the heater to be on will never come down to the annealing range.
-  @firing.is_down(kiln) or (gauge.heat is not :off and @firing.awaits_load(kiln, gauge.temperature))
+  is_kept_up = is_owing or @firing.awaits_load(kiln, gauge.temperature)
+  @firing.is_down(kiln) or (is_kept_up and gauge.heat is not :off)
 }
+
+fn Station.owes_soak(self) -> Bool { @load is :running(running) and running.firing.soak.is_owed() }
 
 pub fn Station.is_beyond_help(self) -> Bool {
   @load is :running(running)
@@ -382,6 +392,7 @@ pub fn Station.is_beyond_help(self) -> Bool {
 // Lets go of a load that's beyond help, so that the worker can end.
 pub fn Station.give_up(edit self) {
   if not @is_beyond_help() { return }
+  if @owes_soak() { @news.push(:alarm(:missed_soak)) }
   @news.push(:ended(:given_up, @gauge.figure(@gauge.temperature)))
   @load = :empty
 }

@@ -1422,6 +1422,8 @@ test "a load that falls freely is slowed once it's in its range, though it has n
   expect not output().contains("annealing at")
 }
 
+const missed_soak = "a: ALARM: the load missed its annealing soak"
+
 // Both of kiln a's devices fail for good at the top of a fuse, and there's a stop.
 fn lose_devices_at_top(glass: Glass, while_on: Bool) {
   ask_to_fire(fuse, glass)
@@ -1441,7 +1443,9 @@ fn lose_devices_at_top(glass: Glass, while_on: Bool) {
 }
 
 test "a stop ends even if a load that's above its range never gets its devices back" {
-  lose_devices_at_top(unsoaked_glass, while_on: each(false, true))
+  has_soak = each(false, true)
+  lose_devices_at_top(if has_soak { fusing_glass } else { unsoaked_glass }, each(false, true))
+  expect output().count(missed_soak) == if has_soak { 1 } else { 0 }
 }
 
 // Waits until kiln a is being brought down from 804 degrees, and follows it to its range.
@@ -1575,4 +1579,92 @@ test "a load is annealed by the estimate if its thermometer goes silent" {
   expect output().contains(thermometer_alarm) and output().count("ALARM") == 1
   expect was_annealed(0) and cooled_safely(0)
   expect (celsius_after("left to cool from an estimated") - 371).abs() <= 3
+}
+
+// Once the door is shut, the load is judged by whether it's warmed faster than its safe_cooling.
+fn open_door(span: Duration) {
+  Devices.kilns[0].is_door_open = true
+  sleep(span)
+  Devices.catch_up()
+  edit fake = Devices.kilns[0]
+  fake = FakeKiln {
+    ..fake,
+    is_door_open: false,
+    ramp_rate: fake.safe_cooling,
+    ramp_ceiling: fake.celsius,
+    worst_rush: 0.0,
+  }
+}
+
+test "after a stop, a load that's too cold for half an hour misses its soak" {
+  ask_to_fire(fuse)
+  Signals.after(364m, :term)
+  fire_during(() => {
+    sleep(364m)
+    open_door(24h)
+  })
+
+  expect_at(397, missed_soak)
+  expect output().count("missed its") == 1 and output().contains("a: brought down early")
+  expect output().contains("a: ALARM: the load is cooling too quickly")
+}
+
+test "one that gets its heat back in time is warmed back, and has the rest" {
+  ask_to_fire(fuse)
+  Signals.after(364m, :term)
+  fire_during(() => {
+    sleep(364m)
+    open_door(8m)
+  })
+
+  expect_held(40, from_minute: 364)
+  expect was_heated_gently(0) and not output().contains(missed_soak)
+}
+
+test "with no stop, it's warmed back however long that takes, no faster than safe_cooling" {
+  // The door opens in a program's soak, in a hold within a program, and in one after it.
+  (program, minute) = each((fuse, 364m), (climb + [(83, 371, 0)], 490m), (climb, 364m))
+  ask_to_fire(program)
+  fire_during(() => {
+    sleep(minute)
+    open_door(90m)
+  })
+
+  expect was_annealed(0) and was_heated_gently(0)
+  expect output().contains("a: finished") and not output().contains(missed_soak)
+}
+
+test "so is one that gets too cold on its way up, and it then goes on at its program's pace" {
+  ask_to_fire(climb)
+  fire_during(() => {
+    sleep(135m)
+    open_door(1h)
+    while Devices.kilns[0].celsius < 475.0 { sleep(5s) }
+    expect was_heated_gently(0)
+    sleep(30m)
+    expect (Devices.kilns[0].celsius - 586.0).abs() < 5.0
+  })
+}
+
+test "a load that's too cold, and has lost its thermometer, ends without a stop" {
+  ask_to_fire(climb)
+  fire_during(() => {
+    sleep(364m)
+    Devices.kilns[0].thermometer = :silent
+    open_door(20m)
+  })
+
+  expect_at(424, missed_soak)
+  expect output().contains("a: finished")
+}
+
+test "a load that's given up for want of its switch is said to have missed its soak" {
+  ask_to_fire(climb)
+  fire_during(() => {
+    sleep(364m)
+    break_switch(0, :silent, while_on: false)
+  })
+
+  expect time_of(missed_soak) == time_of("a: given up for want of its switch")
+  expect output().count("missed its") == 1
 }
