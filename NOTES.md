@@ -1,7 +1,8 @@
 # Notes
 
 ## Open questions
-- **Is a soak that's forgotten on starting over a missed one?** It's taken to be, and gets the alarm, if the kiln could really have cooled that far and is now too cold to owe it again. Otherwise the earlier readings are taken to have been wrong. So two wrong low readings, before a hot load's first heat, still let it go with no soak and no alarm.
+- **Is a soak that's forgotten on starting over a missed one?** It's taken to be, and gets the alarm, if the load is now too cold to owe it again, and either the kiln could really have cooled that far or its readings had already fallen by more than the margin. Otherwise the earlier readings are taken to have been wrong. So two wrong low readings, in a hot load's first few minutes, still let it go with no soak and no alarm.
+- **Should a load that's found above `from` be annealed without its thermometer?** It has had no heat on its way down, and a first heat is still only given on a believed reading. So if its thermometer fails on the way, it misses its soak, with the alarm.
 - **What if `from` is within 50° of the room?** The kiln may never get that cool, and a stop has to end. So the soak is also paid, and isn't owed again, anywhere from there up to 50° above the room, as a program's soak is.
 
 ## Rules that must always hold

@@ -77,6 +77,10 @@ pub fn Firing.count_soak(edit self, kiln: Kiln, temperature: Temperature, must_e
   @soak.pass_turn(kiln, anneal, temperature, is_held, must_end)
 }
 
+pub fn Firing.forget_soak(edit self) {
+  if @soak.is_owed() { @soak = Soak.new() }
+}
+
 // Where the load is held for its annealing soak, if it would otherwise be taken lower or let go.
 fn Firing.held_at(self) -> Temperature? {
   anneal = try @glass.anneal

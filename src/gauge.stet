@@ -162,7 +162,8 @@ pub fn Gauge.set_heat(edit self, kiln: Kiln, now: MonotonicTime, heat: Heat) {
   @heat = heat
 }
 
-fn Gauge.catch_up(edit self, kiln: Kiln, now: MonotonicTime) {
+// Brings the reach and the pace up to the present.
+pub fn Gauge.catch_up(edit self, kiln: Kiln, now: MonotonicTime) {
   time = now - (@updated else now)
 
   // Orders are repeated every turn, and a switch may turn itself off when they stop.

@@ -77,6 +77,16 @@ pub spec fn Glass.can_be_left(self, kiln: Kiln, temperature: Int) -> Bool {
     and loses_at_most(kiln, anneal.cooling_below else @safe_cooling, top)
 }
 
+// A load that hasn't started also has to be too cool to owe a soak.
+pub spec fn Glass.can_be_dropped(self, kiln: Kiln, temperature: Int) -> Bool {
+  @can_be_left(kiln, temperature)
+    and if @anneal is some(anneal) {
+      anneal.soak_minutes == 0 or temperature + kiln.ripple() < anneal.from * degree
+    } else {
+      true
+    }
+}
+
 // That allows a ripple, and leaves out a kiln that's nearly as cool as the room.
 spec fn loses_at_most(kiln: Kiln, rate: Int, temperature: Int) -> Bool {
   above_room = temperature - kiln.room * degree

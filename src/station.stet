@@ -40,7 +40,9 @@ pub data Running {
   may_have_drifted: Bool = false,
   has_had_heat: Bool = false,
   must_start_over: Bool = false,
-  asked: Waiting?,  // what it starts over as, unless it has been stopped
+  started_at: Temperature,
+  was_really_hot: Bool = false,  // whether the readings before that may have been right
+  asked: Waiting?,               // what it starts over as, unless it has been stopped
 }
 
 pub type Station {
@@ -62,12 +64,12 @@ pub type Station {
   // it was last known to be cool, that device has had half an hour since the stop.
   claim every method {
     if old @load is :waiting(waiting) and @load is :empty {
-      @can_be_left(waiting.request.glass())
+      waiting.request.glass().can_be_dropped(@kiln, @gauge.temperature)
         or (not @has_working_devices()
           and waiting.stopped_turns is some(turns)
           and turns * @kiln.turn_seconds >= 30 * 60)
         or (not @gauge.health.is_working()
-          and waiting.request.glass().is_cool_enough(@kiln, @gauge.last_believed))
+          and not waiting.request.glass().is_hot(@kiln, @gauge.last_believed))
     }
   }
 
@@ -105,6 +107,8 @@ pub fn Station.hear_thermometer(edit self, now: MonotonicTime, reading: Temperat
 
   phase = @phase()
   before = @gauge.last_believed
+  @gauge.catch_up(@kiln, now)
+  earlier_reach = @gauge.reach
   is_believed = @gauge.hear(@kiln, now, reading, phase)
 
   // A hot kiln reads a little lower each time until it's heated, and that's no reason to start
@@ -112,6 +116,8 @@ pub fn Station.hear_thermometer(edit self, now: MonotonicTime, reading: Temperat
   has_dropped = @gauge.last_believed < before - reach.margin(@kiln)
   if edit @load is :running(running) and phase is :unheated and has_dropped {
     running.must_start_over = true
+    running.was_really_hot = earlier_reach.allows(@kiln, @gauge.last_believed)
+      or before < running.started_at - reach.margin(@kiln)
   }
 
   // A kiln can only really move this far between readings if it went unwatched, as it does while
@@ -174,14 +180,13 @@ pub fn Station.accept(edit self, take request: Request, ticket: Int) {
 
 // Whether a load that has yet to start is already too hot to go without heat.
 pub fn Station.is_waiting_hot(self) -> Bool {
-  @load is :waiting(waiting)
-    and not waiting.request.glass().is_cool_enough(@kiln, @gauge.temperature)
+  @load is :waiting(waiting) and waiting.request.glass().is_hot(@kiln, @gauge.temperature)
 }
 
 // Whether a waiting load is hot by more than the estimate, which takes a silent heater to be on.
 fn Station.is_known_hot(self) -> Bool {
   :waiting(waiting) = @load else return false
-  was_read_hot = not waiting.request.glass().is_cool_enough(@kiln, @gauge.last_believed)
+  was_read_hot = waiting.request.glass().is_hot(@kiln, @gauge.last_believed)
   @is_waiting_hot() and (was_read_hot or @gauge.health.is_working())
 }
 
@@ -203,7 +208,8 @@ pub fn Station.start(edit self, take firing: Firing) {
   :waiting(waiting) = @load else panic("only a waiting load is started")
   @news.push(:started(@gauge.figure(@gauge.temperature)))
   @news.push(stage(@kiln, firing, @gauge))
-  var running = Running { firing, watch: Watch.new(@gauge.temperature), asked: none }
+  started_at = @gauge.temperature
+  var running = Running { firing, watch: Watch.new(started_at), started_at, asked: none }
   if waiting.stopped_turns is none {
     running.asked = Waiting { ..waiting, reason: none }
   } else {
@@ -217,11 +223,22 @@ pub fn Station.start(edit self, take firing: Firing) {
 // stop it only comes down from where it really is.
 fn Station.start_over(edit self) {
   :running(running) = edit @load else return
+
+  // A soak is forgotten, since it may have been owed on a wrong reading. That's less likely if
+  // the kiln could have cooled this far, or had been seen to cool.
+  if running.was_really_hot
+      and running.firing.soak.is_owed()
+      and running.firing.glass.anneal is some(anneal)
+      and anneal.is_too_cold(@kiln, @gauge.temperature) {
+    @news.push(:alarm(:missed_soak))
+  }
+
   if running.asked is some(waiting) {
     @load = :waiting(waiting)
     @news.push(:starting_over)
   } else {
     running.must_start_over = false
+    running.firing.forget_soak()
     running.firing.bring_down(@gauge.temperature)
     running.watch = Watch.new(@gauge.temperature)
     @news.push(stage(@kiln, running.firing, @gauge))

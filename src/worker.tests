@@ -1668,3 +1668,49 @@ test "a load that's given up for want of its switch is said to have missed its s
   expect time_of(missed_soak) == time_of("a: given up for want of its switch")
   expect output().count("missed its") == 1
 }
+
+test "after a restart, a hot load gets its whole soak, even if it's stopped before it starts" {
+  Devices.kilns[0].celsius = 700.0
+  (safe_cooling, celsius, minute) = each((83, 371, 214), (300, 482, 135))
+  is_stopped = each(false, true)
+  ask_to_fire([], Glass { ..fusing_glass, safe_cooling })
+  if is_stopped { Signals.after(3s, :term) }
+  fire_calmly()
+  expect_held(60, from_minute: 75)
+  expect_left(if is_stopped { "brought down early" } else { "finished" }, celsius, minute)
+}
+
+test "a cold kiln that reads full scale at the start owes no soak" {
+  Devices.kilns[0].wrong_reading = 1372.0
+  is_stopped = each(false, true)
+  ask_to_fire([(222, 300, 0)])
+  if is_stopped { Signals.after(12s, :term) }
+  _ = tasks.all(fire_calmly, () => misread(1372.0, 14s))
+  expect output().contains("a: started at 1372 C") and not output().contains("annealing")
+  expect peaked_at(0, if is_stopped { 20.0 } else { 300.0 })
+}
+
+test "a hot load that starts over owes its soak again, or else is said to have missed it" {
+  Devices.kilns[0].celsius = 700.0
+  (silence, is_missed) = each((20m, false), (85m, true))
+  ask_to_fire([])
+  if each(false, true) { Signals.after(30s, :term) }
+  fire_during(() => {
+    sleep(1m)
+    go_silent(silence)
+  })
+
+  expect was_annealed(0) == not is_missed
+  expect output().count(missed_soak) == if is_missed { 1 } else { 0 }
+}
+
+test "so is one that was seen to be cooling, if its thermocouple shorts before its first heat" {
+  Devices.kilns[0].celsius = 700.0
+  ask_to_fire([])
+  fire_during(() => {
+    sleep(10m)
+    misread(20.0, 1m)
+  })
+
+  expect time_of(missed_soak) == time_of("a: starting over")
+}
