@@ -1714,3 +1714,135 @@ test "so is one that was seen to be cooling, if its thermocouple shorts before i
 
   expect time_of(missed_soak) == time_of("a: starting over")
 }
+
+// A load with an annealing range, which may be found hot. Its program goes to any temperatures,
+// and falls as fast as the range allows.
+data Batch {
+  from: AnnealingPoint,
+  soak_minutes: SoakMinutes,
+  safe_cooling: SafeCooling,
+  has_faster_end: Bool,
+  found_at: Peak?,
+  stays: Stays,
+}
+
+data Stay { celsius: StayCelsius, minutes: SoakMinutes }
+
+type AnnealingPoint = Int where 470 <= it <= 520
+type SoakMinutes = Int where 0 <= it <= 60
+type StayCelsius = Int where 350 <= it <= 600
+type Stays = List<Stay> where it.size <= 3
+
+fn Batch.ask(self, kiln: Size, after: Duration = 0s) {
+  var program = List<Step>(), last = 2000
+  for stay in @stays {
+    is_slow = stay.celsius < min(last, @from)
+    program.push((if is_slow { @safe_cooling } else { 600 }, stay.celsius, u32(stay.minutes)))
+    last = stay.celsius
+  }
+
+  anneal = Anneal {
+    from: @from,
+    soak_minutes: u32(@soak_minutes),
+    to: @from - 100,
+    cooling_below: if @has_faster_end { 300 } else { none },
+  }
+
+  Devices.kilns[kiln].celsius = F64(@found_at else 20)
+  ask_to_fire(program, Glass { safe_cooling: @safe_cooling, anneal }, kiln, after)
+}
+
+// Whether the glass had any soak that it came to need.
+fn Batch.had_soak(self, kiln: Size) -> Bool {
+  fake = Devices.kilns[kiln]
+  fake.peak < F64(@from - 4) or fake.annealed_minutes >= F64(@soak_minutes)
+}
+
+test "any three loads that share the power are annealed, whenever the stop comes" (
+  batches: [Batch; 3],
+  stop_at_minute: u8?,
+) {
+  set_time_limit(120s)
+  for kiln, batch in batches { batch.ask(kiln) }
+  if stop_at_minute is some(minute) { Signals.after(3s + 2m * minute, :term) }
+  fire()
+  expect not output().contains("ALARM")
+  expect stop_at_minute is not none or output().count(": finished") == 3
+  for kiln, batch in batches { expect batch.had_soak(kiln) and cooled_safely(kiln) }
+}
+
+test "a new firing that would take every spare turn leaves a load the heat for its soak" (
+  batch: Batch,
+  asked_at_minute: u8,
+  peak: GreedyPeak,
+) {
+  set_time_limit(120s)
+  batch.ask(0)
+  Stdin.after(2m * asked_at_minute + 1m, "{request_line("b", 600, [(600, peak, 60)])}\n")
+  fire(trio[..2])
+  expect output().count(": finished") == 2 and not output().contains("ALARM")
+  expect batch.had_soak(0) and cooled_safely(0)
+}
+
+// These need from 33 to 42 turns, and annealing needs 13 or 14.
+type GreedyPeak = Int where 1200 <= it <= 1540
+
+test "a load is annealed in any kiln with 60% to 160% of its figures" (
+  batch: Batch,
+  heating: RoughPercent,
+  heat_loss: RoughPercent,
+) {
+  set_time_limit(120s)
+  Devices.kilns[0].true_heating = F64(heating) / 100.0
+  Devices.kilns[0].true_loss = F64(heat_loss) / 100.0
+  batch.ask(0)
+  fire_within(48h)
+
+  // Above this, the weakest of these kilns cools at full power, and its thermometer isn't believed.
+  if Devices.kilns[0].peak > 700.0 and output().contains(thermometer_alarm) { return }
+  expect output().contains("a: finished") and not output().contains("ALARM") and batch.had_soak(0)
+}
+
+// Something goes wrong with kiln a, for so many minutes or else for good.
+data Mishap { kind: MishapKind, at_minute: u8, minutes: BrokenMinutes? }
+
+type MishapKind = thermometer | door | silent_switch | mute_switch
+type Mishaps = List<Mishap> where 1 <= it.size <= 2
+
+fn Mishap.happen(self) {
+  sleep(1m + 1m * @at_minute)
+  @set(is_broken: true)
+  minutes = @minutes else return
+  sleep(1m * minutes)
+  @set(is_broken: false)
+}
+
+fn Mishap.set(self, is_broken: Bool) {
+  edit fake = Devices.kilns[0]
+  match @kind {
+    :thermometer => fake.thermometer = if is_broken { :silent } else { :working }
+    :door => fake.is_door_open = is_broken
+    :silent_switch => fake.switch = if is_broken { :silent } else { :working }
+    :mute_switch => fake.switch = if is_broken { :mute } else { :working }
+  }
+}
+
+test "whatever fails, a stop ends, and a load has had its soak or an alarm says that it hasn't" (
+  batch: Batch,
+  mishaps: Mishaps,
+  stop_at_minute: u8,
+) {
+  set_time_limit(120s)
+  batch.ask(0)
+  Signals.after(1m + 1m * stop_at_minute, :term)
+  (ending, _) = tasks.all(
+    () => tasks.within(48h, () => run(limit, trio[..1], 10s)),
+    () => tasks.each_index(mishaps.size, at => mishaps[at].happen()),
+  )
+
+  expect ending is :whole(ended) and (ended.heaters_on == ["a"] or not Devices.kilns[0].is_on)
+
+  // The soak may be paid by the estimate, which is too high if it takes a silent heater to be on.
+  if output().contains(thermometer_alarm) and output().contains("a: ALARM: the switch") { return }
+  expect batch.had_soak(0) or output().contains(missed_soak)
+}
