@@ -25,6 +25,7 @@ pub type Firing {
 }
   // A load that's being brought down is never kept above its annealing range.
   claim if @ahead.is_empty() and @glass.anneal is some(anneal) { @setpoint <= anneal.from * degree }
+  claim @soak.owed_seconds <= Int(@glass.anneal?.soak_minutes else 0) * 60
 
 pub fn Firing.new(
   kiln: Kiln,
@@ -32,6 +33,12 @@ pub fn Firing.new(
   glass: Glass,
   start: Temperature,
 ) -> Firing {
+  claim if glass.anneal is some(anneal) and start >= anneal.from * degree - kiln.ripple() {
+    result.soak.owed_seconds == anneal.soak_minutes * 60
+  } else {
+    not result.soak.was_incurred
+  }
+
   setpoint = if program.is_empty() { glass.first_at_risk(start) } else { start }
   var soak = Soak.new()
   if glass.anneal is some(anneal) { soak.incur(kiln, anneal, start) }
@@ -48,17 +55,27 @@ pub fn Firing.hottest_ahead(self, kiln: Kiln) -> Temperature {
   claim result >= @setpoint
   claim every segment in @ahead { result >= segment.to * degree }
   claim if @soak.is_owed() and @glass.anneal is some(anneal) { result >= anneal.from * degree }
-  claim result == @setpoint
-    or (@glass.anneal is some(anneal) and result == anneal.from * degree)
-    or any segment in @ahead { result == segment.to * degree }
+
+  // A load that's being brought down needs no turns for anything above its annealing range.
+  claim if @ahead.is_empty() and @glass.anneal is some(anneal) { result <= anneal.from * degree }
+
+  peak = @program_peak()
+  if @glass.anneal is some(anneal) and @soak.lies_ahead(kiln, anneal, peak) {
+    max(peak, anneal.from * degree)
+  } else {
+    peak
+  }
+}
+
+// The same, leaving out the annealing soak.
+fn Firing.program_peak(self) -> Temperature {
+  claim result >= @setpoint
+  claim every segment in @ahead { result >= segment.to * degree }
+  claim result == @setpoint or any segment in @ahead { result == segment.to * degree }
 
   var hottest = @setpoint
   for segment in @ahead { hottest = max(hottest, segment.to * degree) }
-  if @glass.anneal is some(anneal) and @soak.lies_ahead(kiln, anneal, hottest) {
-    max(hottest, anneal.from * degree)
-  } else {
-    hottest
-  }
+  hottest
 }
 
 // Whether the program is on a rising ramp. Regaining lost heat in a soak or on the way down isn't
@@ -102,10 +119,18 @@ pub fn Firing.advance(edit self, kiln: Kiln, temperature: Temperature, is_measur
   claim @hottest_ahead(kiln) <= (old self).hottest_ahead(kiln)
   claim if not is_measured { @setpoint <= old @setpoint }
 
+  // A load that owes its soak isn't taken below it, nor rushed back to it.
+  claim @soak == old @soak
+  claim if @soak.is_owed() and @glass.anneal is some(anneal) {
+    @setpoint >= min(old @setpoint, anneal.from * degree)
+      and (temperature >= anneal.from * degree - kiln.ripple()
+        or @setpoint <= old @setpoint + @glass.safe_cooling * kiln.turn_seconds)
+  }
+
   // The program waits for a kiln that has fallen behind it.
   is_keeping_up = is_measured and temperature >= @setpoint - kiln.ripple()
   if @held_at() is some(from) {
-    if is_keeping_up { @climb(kiln, from, temperature) }
+    if is_keeping_up { @setpoint = min(@setpoint + @climb(kiln, temperature), from) }
     return
   }
 
@@ -131,7 +156,7 @@ pub fn Firing.advance(edit self, kiln: Kiln, temperature: Temperature, is_measur
 
   if not is_keeping_up { return }
   if @setpoint < goal {
-    @climb(kiln, goal, temperature)
+    @setpoint = min(@setpoint + @climb(kiln, temperature), goal)
   } else if temperature <= max(goal + kiln.ripple(), kiln.warmest_room()) or is_final_ramp {
     if @soaked_seconds < Int(segment.soak_minutes) * 60 {
       @soaked_seconds += kiln.turn_seconds
@@ -144,10 +169,11 @@ pub fn Firing.advance(edit self, kiln: Kiln, temperature: Temperature, is_measur
   }
 }
 
-fn Firing.climb(edit self, kiln: Kiln, goal: Temperature, temperature: Temperature) {
+// How far the setpoint may rise in one turn.
+fn Firing.climb(self, kiln: Kiln, temperature: Temperature) -> Int {
   var rate = @ahead.first()?.rate else @glass.safe_cooling
   if @is_warming_back(kiln, temperature) { rate = min(rate, @glass.safe_cooling) }
-  @setpoint = min(@setpoint + min(rate, kiln.heating) * kiln.turn_seconds, goal)
+  min(rate, kiln.heating) * kiln.turn_seconds
 }
 
 // Whether any climb is to get the load back to a soak that it owes. A rising ramp takes over again
@@ -181,10 +207,15 @@ pub fn Firing.resume_from(edit self, kiln: Kiln, temperature: Temperature) {
   claim @ahead == old @ahead and @glass == old @glass
   claim (@setpoint - temperature).abs() <= kiln.ripple() or @setpoint == @setpoint_for(temperature)
 
-  // The forecast only rises for a load that's already that hot, and by more than a ripple.
-  claim @hottest_ahead(kiln) <= (old self).hottest_ahead(kiln)
-    or (@hottest_ahead(kiln) == @setpoint_for(temperature)
-      and temperature > old @setpoint + kiln.ripple())
+  // The forecast only rises for a load that's over a ripple above its setpoint. It rises to where
+  // the load is, or to an annealing point that's within the margin of that.
+  claim if @hottest_ahead(kiln) > (old self).hottest_ahead(kiln) {
+    temperature > old @setpoint + kiln.ripple()
+      and (@hottest_ahead(kiln) == @setpoint_for(temperature)
+        or (@glass.anneal is some(anneal)
+          and @hottest_ahead(kiln) == anneal.from * degree
+          and temperature >= anneal.from * degree - 2 * kiln.ripple()))
+  }
 
   if (temperature - @setpoint).abs() <= kiln.ripple() { return }
   if temperature > @setpoint { @ceded -= min(@ceded, temperature - @setpoint) }

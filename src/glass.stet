@@ -56,6 +56,8 @@ pub fn Glass.coasting_point(self, kiln: Kiln) -> Temperature {
 
 // Whether the load can be left to itself from this temperature down, give or take the ripple.
 pub fn Glass.is_cool_enough(self, kiln: Kiln, temperature: Temperature) -> Bool {
+  claim result == @can_be_left(kiln, temperature)
+
   at_risk = @first_at_risk(temperature)
   is_past_range = @anneal is some(anneal) and temperature <= anneal.to * degree + kiln.ripple()
   (is_past_range or kiln.is_cool_enough(@safe_cooling, at_risk))
@@ -64,6 +66,8 @@ pub fn Glass.is_cool_enough(self, kiln: Kiln, temperature: Temperature) -> Bool 
 
 // Whether a load that was found at this temperature couldn't be let go.
 pub fn Glass.is_hot(self, kiln: Kiln, temperature: Temperature) -> Bool {
+  claim result == not @can_be_dropped(kiln, temperature)
+
   not @is_cool_enough(kiln, temperature)
     or (@anneal is some(anneal) and anneal.calls_for_soak(kiln, temperature))
 }

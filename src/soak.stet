@@ -13,7 +13,7 @@ pub type Soak {
   pub readonly was_incurred: Bool = false,  // whether the load has been hot enough to owe it
   pub readonly owed_seconds: Size = 0,
   was_announced: Bool = false,
-  cold_seconds: Int = 0,
+  cold_turns: Int = 0,
 }
 
 pub fn Soak.new() -> Soak { Soak {} }
@@ -24,6 +24,15 @@ pub fn Soak.is_owed(self) -> Bool { @owed_seconds > 0 }
 // ripple above its setpoint.
 pub fn Soak.lies_ahead(self, kiln: Kiln, anneal: Anneal, peak: Temperature) -> Bool {
   @is_owed() or (not @was_incurred and anneal.calls_for_soak(kiln, peak + kiln.ripple()))
+}
+
+// What's owed after one more turn at this temperature, unless the soak is missed.
+pub spec fn Soak.due_after(self, kiln: Kiln, anneal: Anneal, temperature: Int) -> Int {
+  low = anneal.from * degree - kiln.ripple()
+  high = max(anneal.from * degree + kiln.ripple(), (kiln.room + 50) * degree)
+  owes_all = temperature > high + kiln.ripple() or (temperature >= low and not @was_incurred)
+  owed = if owes_all { anneal.soak_minutes * 60 } else { @owed_seconds }
+  if low <= temperature <= high { max(owed - kiln.turn_seconds, 0) } else { owed }
 }
 
 // The whole soak is owed on first getting hot enough, and again on getting well above that.
@@ -48,8 +57,8 @@ pub fn Soak.pass_turn(
   if not @is_owed() or temperature > hottest_to_soak(kiln, anneal) { return none }
   if anneal.is_too_cold(kiln, temperature) {
     if not must_end { return none }
-    @cold_seconds += kiln.turn_seconds
-    if @cold_seconds < max_cold_seconds { return none }
+    @cold_turns += 1
+    if @cold_turns < max_cold_seconds.ceil_div(kiln.turn_seconds) { return none }
     @owed_seconds = 0
     return :alarm(:missed_soak)
   }

@@ -73,6 +73,19 @@ pub type Station {
     }
   }
 
+  // Only time at its annealing point pays off what a load owes. Letting it go doesn't, unless an
+  // alarm says so.
+  claim every method {
+    if old @load is :running(running)
+        and running.firing.glass.anneal is some(anneal)
+        and not running.must_start_over {
+      @owed_seconds() >= min(
+        running.firing.soak.owed_seconds,
+        running.firing.soak.due_after(@kiln, anneal, @gauge.temperature),
+      ) or @missed_soaks() > (old self).missed_soaks()
+    }
+  }
+
   // A load that's being brought down for good never goes back to its program.
   claim every method {
     if old @load is :running(_) and (old self).is_winding_down() { @is_winding_down() }
@@ -81,6 +94,8 @@ pub type Station {
 spec fn Station.can_be_left(self, glass: Glass) -> Bool {
   glass.can_be_left(@kiln, @gauge.temperature)
 }
+
+spec fn Station.missed_soaks(self) -> Int { @news.count(news => news is :alarm(:missed_soak)) }
 
 pub fn Station.new(take kiln: Kiln) -> Station {
   gauge = Gauge.new(kiln)
@@ -222,6 +237,8 @@ pub fn Station.start(edit self, take firing: Firing) {
 // The load gets back in line at its old place, so that its whole program is booked afresh. After a
 // stop it only comes down from where it really is.
 fn Station.start_over(edit self) {
+  require @load is :running(Running { must_start_over: true, .. })
+
   :running(running) = edit @load else return
 
   // A soak is forgotten, since it may have been owed on a wrong reading. That's less likely if
@@ -298,12 +315,26 @@ pub spec fn Station.is_untroubled(self) -> Bool {
   }
 }
 
+// Whether a load that isn't booked for its annealing point may be near it by the end of this turn,
+// and over a ripple hotter than it is booked for.
+pub spec fn Station.may_stray_into_soak(self) -> Bool {
+  :running(running) = @load else return false
+  anneal = running.firing.glass.anneal else return false
+  booked_for = running.firing.hottest_ahead(@kiln)
+  temperature = max(@gauge.temperature, @kiln.predict(@gauge.temperature, true))
+  booked_for < anneal.from * degree
+    and temperature > booked_for + @kiln.ripple()
+    and temperature >= anneal.from * degree - @kiln.ripple()
+}
+
 pub fn Station.end_turn(edit self, was_heated: Bool) {
-  // While its devices work, a load never comes to need more than it was booked for.
+  // While its devices work, a load never comes to need more than it was booked for, unless it
+  // strays into owing a soak.
   claim if (old self).is_untroubled() and @load is :running(running) {
     @is_untroubled()
       and old @load is :running(before)
-      and running.firing.hottest_ahead(@kiln) <= before.firing.hottest_ahead(@kiln)
+      and (running.firing.hottest_ahead(@kiln) <= before.firing.hottest_ahead(@kiln)
+        or (old self).may_stray_into_soak())
   }
 
   // Nor does its setpoint fall faster than is safe, unless the load is already well below it.
@@ -320,6 +351,22 @@ pub fn Station.end_turn(edit self, was_heated: Bool) {
   // A load is only let go if it's cool enough, and its heater is known to be off.
   claim if old @load is :running(running) and @load is :empty {
     @can_be_left(running.firing.glass) and not was_heated
+  }
+
+  // It owes just what its temperatures call for, and a load that has gone owes nothing.
+  claim if old @load is :running(before)
+      and before.firing.glass.anneal is some(anneal)
+      and not before.must_start_over {
+    @owed_seconds() == before.firing.soak.due_after(@kiln, anneal, @gauge.temperature)
+      or @missed_soaks() > (old self).missed_soaks()
+  }
+
+  // A load that has yet to get that hot will still owe its soak when it does.
+  claim if @load is :running(running)
+      and running.firing.soak.was_incurred
+      and running.firing.glass.anneal is some(anneal) {
+    (old @load is :running(before) and before.firing.soak.was_incurred)
+      or @gauge.temperature >= anneal.from * degree - @kiln.ripple()
   }
 
   @gauge.end_turn(@kiln, was_heated)
@@ -352,6 +399,10 @@ pub fn Station.end_turn(edit self, was_heated: Bool) {
 fn Running.advance(edit self, kiln: Kiln, gauge: Gauge, switch: Health) -> News? {
   // However a load fell behind, it's never so far below its setpoint that it would be rushed back.
   claim @firing.setpoint <= gauge.temperature + 6 * degree + 4 * kiln.heating * kiln.turn_seconds
+  claim @firing.glass == old @firing.glass
+  claim if @firing.glass.anneal is some(anneal) and result is not some(:alarm(:missed_soak)) {
+    @firing.soak.owed_seconds == (old @firing.soak).due_after(kiln, anneal, gauge.temperature)
+  }
 
   if not gauge.health.is_working() or not switch.is_working() {
     @may_have_drifted = true
@@ -398,7 +449,9 @@ fn Running.is_stranded(self, kiln: Kiln, gauge: Gauge, switch: Health) -> Bool {
   @firing.is_down(kiln) or (is_kept_up and gauge.heat is not :off)
 }
 
-fn Station.owes_soak(self) -> Bool { @load is :running(running) and running.firing.soak.is_owed() }
+fn Station.owed_seconds(self) -> Size {
+  if @load is :running(running) { running.firing.soak.owed_seconds } else { 0 }
+}
 
 pub fn Station.is_beyond_help(self) -> Bool {
   @load is :running(running)
@@ -409,7 +462,7 @@ pub fn Station.is_beyond_help(self) -> Bool {
 // Lets go of a load that's beyond help, so that the worker can end.
 pub fn Station.give_up(edit self) {
   if not @is_beyond_help() { return }
-  if @owes_soak() { @news.push(:alarm(:missed_soak)) }
+  if @owed_seconds() > 0 { @news.push(:alarm(:missed_soak)) }
   @news.push(:ended(:given_up, @gauge.figure(@gauge.temperature)))
   @load = :empty
 }
@@ -432,10 +485,20 @@ pub fn Station.wants_heat(self) -> Bool {
     @load is :running(running) and @gauge.temperature < running.firing.setpoint + 3 * degree
   }
 
+  // Nor does one that's being brought down, and is 3 above its annealing range.
+  claim if result
+      and @load is :running(running)
+      and running.firing.ahead.is_empty()
+      and running.firing.glass.anneal is some(anneal) {
+    @gauge.temperature < (anneal.from + 3) * degree
+  }
+
   claim if @load is :running(running) and (running.has_had_heat or not @gauge.is_estimate) {
     result
       or @gauge.temperature >= running.firing.setpoint - 3 * degree
-      or (running.firing.ahead.is_empty() and @can_be_left(running.firing.glass))
+      or (running.firing.ahead.is_empty()
+        and not running.firing.soak.is_owed()
+        and @can_be_left(running.firing.glass))
   }
 
   @load is :running(running)

@@ -205,7 +205,10 @@ pub fn Studio.take_turn(edit self) {
   claim @keeps_its_word()
 
   // Only a failed device, or a load that has drifted, can leave the studio short of power.
-  claim if (old self).is_in_order() { not @is_short_of_power }
+  claim if (old self).is_in_order()
+      and every station in old @stations { not station.may_stray_into_soak() } {
+    not @is_short_of_power
+  }
 
   // The cycle moves on, its bookings are honored, and all who have the turn can be on together.
   claim @slot == rota.next_slot(old @slot)
