@@ -1846,3 +1846,39 @@ test "whatever fails, a stop ends, and a load has had its soak or an alarm says 
   if output().contains(thermometer_alarm) and output().contains("a: ALARM: the switch") { return }
   expect batch.had_soak(0) or output().contains(missed_soak)
 }
+
+test "a load that a welded switch takes past its annealing point is annealed on its way back" {
+  ask_to_fire([(222, 300, 60)])
+  fire_during(() => {
+    sleep(90m)
+    break_switch(0, :welded, while_on: true)
+    sleep(40m)
+    mend_devices()
+  })
+
+  expect output().count("annealing at") == 1 and output().contains("a: finished")
+  expect was_annealed(0) and cooled_safely(0)
+}
+
+test "with longer turns and a stronger heater, a load with a range still ends with no alarm" (
+  batch: Batch,
+  heating: AnyHeating,
+  turn_seconds: LongTurn,
+) {
+  set_time_limit(120s)
+  kiln = Kiln { ..trio[0], heating, turn_seconds }
+  Devices.kilns[0].kiln = kiln
+  batch.ask(0)
+  expect tasks.within(48h, () => run(limit, [kiln], 1s * turn_seconds)) is :whole(_)
+  leave_to_cool()
+  expect output().contains("a: finished") and not output().contains("ALARM")
+  expect Devices.kilns[0].worst_overcooling < 3.0 + F64(2 * heating * turn_seconds) / 3600.0
+}
+
+test "a stop ends, though the room is warmer than the annealing point" {
+  warm_room_to(60)
+  ask_to_fire([], Glass { safe_cooling: 83, anneal: Anneal { from: 40, soak_minutes: 60, to: 30 } })
+  Signals.after(1m, :term)
+  fire_within(2h)
+  expect output().contains("a: annealing at 40 C for 60 min") and not output().contains("ALARM")
+}
