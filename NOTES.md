@@ -41,12 +41,13 @@
 
 **The annealing soak**
 - A running load owes it once it's within its ripple of `from`, or hotter, and owes it all again whenever it's over the margin above. Time within its ripple pays it off. All of that goes by the estimate if need be, even one that takes a silent heater to be on.
+- The soak goes by the temperature at each turn's end. A load that strays into owing it is booked for `from` from then on.
 - A load that owes any is held at `from` before it's taken lower or let go, and its program waits. A program that climbs to within a ripple below `from` may soak there, or climb on, without being held.
 - "annealing at" is printed once, and again only if the whole soak comes to be owed again.
-- A load that gets too cold while it owes is warmed back at its segment's rate or `safe_cooling`, whichever is slower. Without its thermometer it doesn't climb, nor get its first heat.
+- A load that gets too cold while it owes is warmed back at its segment's rate or `safe_cooling`, whichever is slower. A rising ramp has its own rate back once the load is within its ripple of `from`. Without its thermometer it doesn't climb, nor get its first heat.
 - It gets 30 minutes of being too cold in all, counted once it's being brought down early or there has been a stop. Then it gets the alarm for a missed soak, as it does if it's given up while it owes. If its program is already over, they also count once its thermometer has been out for 30 minutes, and it still ends "finished".
 - A load is booked for `from` while it owes, and beforehand if its program comes within the margin of `from`.
-- One that's being brought down from above `from` gets no new turn until it's within the margin of it. It's booked only for `from`, even if a device fails.
+- A load that's being brought down from above `from` gets no new turn until it's within the margin of it. It's booked only for `from`, even if a device fails. "coming down from" gives its own temperature, and not its setpoint's.
 - A setpoint that has fallen to `from` waits there for its load, even if no soak is owed.
 - A waiting load that would owe a soak is hot.
 

@@ -48,9 +48,9 @@ Send one request on each line of standard input, once the kiln is loaded. Each s
 
 After its program, a load is brought down at `safe_cooling` until the kiln cools no faster than that by itself. So it's still hot when it's reported as finished. That point goes by the kiln's stated figures, so a leakier kiln then cools too quickly for a while.
 
-Each running load is booked enough turns, in a cycle of 50, to hold it at the hottest point that's still ahead of it. A new firing starts only if it can be booked beside all the others. Turns that aren't booked or wanted go first to any load that's cooling too quickly, and then round in order.
+Each running load is booked enough turns, in a cycle of 50, to hold it at the hottest point that's still ahead of it, which may be its annealing soak. A new firing starts only if it can be booked beside all the others. Turns that aren't booked or wanted go first to any load that's cooling too quickly, and then round in order.
 
-**Stopping.** At the end of its input, or if it can't be read, the worker finishes the firings that it has, and exits. At Ctrl-C, SIGTERM, SIGHUP or SIGQUIT it starts nothing new, brings each load down at its safe rate, and switches everything off. That takes hours, so don't let a service manager kill it meanwhile.
+**Stopping.** At the end of its input, or if it can't be read, the worker finishes the firings that it has, and exits. At Ctrl-C, SIGTERM, SIGHUP or SIGQUIT it starts nothing new, brings each load down at its safe rate, with any annealing soak that it owes, and switches everything off. That takes hours, so don't let a service manager kill it meanwhile.
 
 An accepted load that's known to be too hot to go without heat isn't dropped by a stop. It starts as soon as its devices work and it can be booked, only comes down from where it is, and ends "brought down early". It's dropped if it cools enough while it waits, or if it hasn't started and a device of its own is failing 30 minutes or more after the stop. Any other waiting load is dropped at once. Knowing that a load is hot takes a believed reading, and without its thermometer it stays so until the estimate has cooled. So one whose thermometer has never been believed, as in the worker's first half second, is dropped at once.
 
@@ -61,9 +61,31 @@ An accepted load that's known to be too hot to go without heat isn't dropped by 
 | 2 | The worker couldn't start |
 | 3 | The heaters are off, but some output was lost, or standard input couldn't be read. Standard error says which |
 
-**Alarms** are lines with `ALARM:` in them. They report a failed thermometer or switch, a load that's cooling too quickly, a hot load that's kept waiting or dropped, a kiln that's too hot, is heating far too slowly or isn't reaching its temperature, and too little power after a switch has failed. While a thermometer's alarm is on, its load's temperature is given as an estimate, as in `coming down from an estimated 485 C`.
+**Alarms** are lines with `ALARM:` in them. They report a failed thermometer or switch, a load that's cooling too quickly or has missed its annealing soak, a hot load that's kept waiting or dropped, a kiln that's too hot, is heating far too slowly or isn't reaching its temperature, and too little power after a switch has failed. While a thermometer's alarm is on, its load's temperature is given as an estimate, as in `coming down from an estimated 485 C`.
 
-**If the worker is killed,** its firings are forgotten. Start it again, and send `"program": []` to bring a hot load down from where it is. Do that before any new firing.
+**If the worker is killed,** its firings are forgotten. Start it again, and send `"program": []` to bring a hot load down from where it is. Do that before any new firing, and give its `anneal` again.
+
+## Annealing
+
+A request may give its glass's annealing range. This is a full fuse, which takes eight hours in the kiln above.
+
+    {"kiln": "big", "safe_cooling": 83, "anneal": {"from": 482, "soak_minutes": 60, "to": 371, "cooling_below": 300}, "program": [{"rate": 222, "to": 677, "soak_minutes": 30}, {"rate": 333, "to": 804, "soak_minutes": 10}, {"rate": 9999, "to": 482, "soak_minutes": 60}, {"rate": 83, "to": 371}]}
+
+| Temperature | Safe rate |
+|-|-|
+| Above `from` | Any |
+| From there down to `to` | `safe_cooling` |
+| Below `to` | `cooling_below`, which is `safe_cooling` if left out, and can't be less |
+
+A falling segment is refused if it's too fast anywhere along its way. A load that's being brought down gets no heat until it's near `from`, and is only booked for that. It's let go once it owes no soak, and its kiln cools safely by itself at every temperature from there down.
+
+**The soak.** A load owes `soak_minutes` once it's within its ripple of `from`, or hotter. The ripple is 3°, plus what the heater adds in two turns, or 6.3° for the kiln above. Time within that of `from` pays the soak off, and getting over two ripples above makes it all owed again. If the program, its end, a stop or an alarm would take the load lower first, it's held for the rest:
+
+    2027-01-06T11:40:29.000Z big: annealing at 482 C for 45 min
+
+A load that gets too cold meanwhile is warmed back, no faster than `safe_cooling`. After a stop, or once it's being brought down early, it gets 30 minutes of being too cold in all. Then the worker prints `ALARM: the load missed its annealing soak`, and brings it down without. A load that's given up while it owes gets that alarm too.
+
+Without a thermometer, the soak goes by the estimate. That's wrong if the kiln is off its figures or its switch has failed too, and the glass may then miss its soak with only the devices' alarms. It may also be given a soak that it didn't need.
 
 ## Devices
 
@@ -123,17 +145,22 @@ These are about the worker's decisions, and the temperatures that it reads or es
 - Once the worker has run, it exits with 1 if any heater still counts as on. So 0 and 3 mean that every one is confirmed off. It never exits with 0 once it has noticed lost input or output. Noticing that is only tested.
 
 **Turns**
-- When a firing starts, every running load is booked enough turns to hold the hottest point ahead of it, with a tenth to spare, or else every turn. One that got too hot while a device had failed is booked for that temperature too. No turn is booked over the limit. The rota is checked for both each time that one is planned. That one is found when there's room is only tested.
-- Every load stays booked for the hottest point ahead of it on every later turn, unless the studio is short of power. It can only become short if a heater is stuck, a load's device has failed or just come back, or its reading has just jumped: by more than the margin, or back up from a dip. That the alarm is then printed is only tested.
+- When a firing starts, every running load is booked enough turns to hold the hottest point ahead of it, with a tenth to spare, or else every turn. That includes `from`, for a load that owes its annealing soak. One that got too hot while a device had failed is booked for that temperature too, though for no more than `from` if it's being brought down. No turn is booked over the limit. The rota is checked for both each time that one is planned. That one is found when there's room is only tested.
+- Every load stays booked for the hottest point ahead of it on every later turn, unless the studio is short of power. It can only become short if a heater is stuck, a load's device has failed or just come back, or its reading has just jumped: by more than the margin, or back up from a dip. It also can if a load that's booked for less than `from` is within a turn's heat of being both over a ripple above its booking and hot enough to soak. That the alarm is then printed is only tested.
 - Unless the studio is short, a load that wants its booked turn gets it if its switch works, and all the kilns that get a turn fit under the limit beside any stuck heaters. A kiln that has the turn is ordered on if there's room when its order is made. That the others make way promptly, and that each slot comes round once in a cycle, is only tested.
 - Only a running load that wants heat is given a turn. It wants heat if it's over 3° below its setpoint, apart from its first heat on an estimate or when it's ready to be let go, and never if it's 3° above.
 
 **Programs**
-- Following a program never lowers a load's setpoint faster than its safe rate, nor raises the hottest point ahead of it. That leaves out moving the setpoint to the load's real temperature, at a stop, after a device has failed or a reading has jumped, when the load has fallen far behind or when a firing starts over. When a device comes back or a reading jumps, the hottest point ahead can only rise to the temperature that the load already has.
+- Following a program never lowers a load's setpoint faster than the safe rate for that temperature, nor raises the hottest point ahead of it, unless the load strays into owing a soak, as above. Looking up that rate is only tested. This leaves out moving the setpoint to the load's real temperature, at a stop, after a device has failed or a reading has jumped, when the load has fallen far behind or when a firing starts over. When a device comes back or a reading jumps, the hottest point ahead can only rise to the temperature that the load already has, or to a `from` that's within the margin above it.
 - Each turn leaves a load's setpoint at most the margin above its temperature. That it's then warmed no faster than its program is only tested.
-- A load is only let go once it's within a ripple of where its kiln, by its stated figures, cools safely by itself, or within 50° of the room, and its heater no longer counts as on. That leaves out a load whose switch has failed, which is only given up if that leaves the worker with no load and none to come. That a load is ever let go, and that the worker waits for that before it exits, is only tested.
+- A load is only let go once it's within a ripple of where its kiln, by its stated figures, cools safely by itself all the way down, or within 50° of the room, and its heater no longer counts as on. That leaves out a load whose switch has failed, which is only given up if that leaves the worker with no load and none to come. That a load is ever let go, and that the worker waits for that before it exits, is only tested.
 - After a stop, no load follows its program, ever again.
-- A waiting load that last read too hot to be let go, and still is, is only dropped if a device of its own isn't working, and 30 minutes' worth of turns have been counted since the stop. That the count follows the clock, that it starts as soon as it can, and that other waiting loads are dropped, is only tested.
+- A waiting load that last read too hot to be let go, or hot enough to owe a soak, and still is, is only dropped if a device of its own isn't working, and 30 minutes' worth of turns have been counted since the stop. That the count follows the clock, that it starts as soon as it can, and that other waiting loads are dropped, is only tested.
+
+**The annealing soak**
+- At the end of each turn, a running load owes just what its temperatures call for, and it's never let go or given up while it still would. Both leave out a firing that's starting over, and a turn in which the alarm for a missed soak is raised. That the alarm only comes when it should, and is printed, is only tested.
+- While a load owes, following its program never lowers its setpoint below `from`. Nor, while it's too cold, does that raise it faster than `safe_cooling`. That it's warmed back at all, and that a stop ends, is only tested.
+- A load that's being brought down never wants heat at 3° or more above `from`, and the hottest point ahead of it is at most `from`.
 
 **Readings**
 - Once a firing has had heat, a reading that's out of reach by more than the margin, or among those that have just been refused, leaves the kiln's temperature and its thermometer's health just as no answer would. Any other that's in reach without the margin is believed if it's given twice.
@@ -148,6 +175,7 @@ The tests play the thermometers, switches and clock, with physics of their own, 
 - That loads really do cool safely. With working devices, ten-second turns, and kilns that match their figures and heat at up to 700° an hour, no stretch of cooling loses 5° more than the safe rate allows. That also holds while calls keep getting lost for seconds at a time, and for the other loads when one kiln's device fails, unless there's an alarm for too little power. With longer turns or stronger heaters, it's 3° plus what the heater adds in two turns.
 - That booked loads are held on switches that take a tenth of a turn to answer, that hot loads start before cold ones, and that firings finish in a room that's up to 40° warmer than stated.
 - That a stop brings loads down, including hot ones that hadn't started, and ends with the heaters off.
+- That the glass really spends its soak within 10° of `from`, beside other loads, whenever a stop comes, and in kilns with 60% to 160% of their figures that stay under 700°. In a kiln that matches its figures, it does so or gets the alarm if one device fails or the door is opened. That its setpoint waits at `from` for it to fall there.
 - That estimates are marked in the output, and control characters escaped.
 - That a load goes through the same with a reading that's out of reach as with none, that a true reading is believed after a silence or a failed switch, that a stuck thermometer is found out even if it flickers, and the rules for a firing that has had no heat.
 - That the kiln above anneals at 516° with no alarm, with anything from 60% to 160% of its figures. A kiln that's much leakier than stated is let go too hot, though, and then cools faster than the safe rate for a while.
