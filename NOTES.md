@@ -60,7 +60,7 @@
 - A failed switch whose heater counts as on keeps its power, even if that starves another load. The limit comes first. If the rest can't be booked around it, turns go to the loads that are cooling fastest.
 - A firing that starts over is booked afresh, at its old place in line. Until its first heat it starts over even if it had been given up for want of a thermometer, but after a stop it only comes down.
 - A firing has had heat once its heater may have been on. A switch that answers that it stayed off has given none.
-- When a failed device comes back, or a kiln has moved by more than the margin while the worker was held up, the program carries on from the load's real temperature. If that's hotter than the load was booked for, it's booked for more, and by the estimate until then.
+- When a failed device comes back, or a kiln has moved by more than the margin while the worker was held up, the program carries on from the load's real temperature. If that's hotter than the load was booked for, it's booked for more, and by the estimate until then. Above `from`, its setpoint isn't raised if it would fall freely from there anyway.
 
 **Stopping**
 - A stop skips any soak of the program's, but not the annealing soak, and brings the load down from where it is.

@@ -145,7 +145,7 @@ These are about the worker's decisions, and the temperatures that it reads or es
 - Once the worker has run, it exits with 1 if any heater still counts as on. So 0 and 3 mean that every one is confirmed off. It never exits with 0 once it has noticed lost input or output. Noticing that is only tested.
 
 **Turns**
-- When a firing starts, every running load is booked enough turns to hold the hottest point ahead of it, with a tenth to spare, or else every turn. That includes `from`, for a load that owes its annealing soak. One that got too hot while a device had failed is booked for that temperature too, though for no more than `from` if it's being brought down. No turn is booked over the limit. The rota is checked for both each time that one is planned. That one is found when there's room is only tested.
+- When a firing starts, every running load is booked enough turns to hold the hottest point ahead of it, with a tenth to spare, or else every turn. That includes `from`, for a load that owes its annealing soak. One that got too hot while a device had failed is booked for that temperature too, or above `from`, for the setpoint that it would carry on from. No turn is booked over the limit. The rota is checked for both each time that one is planned. That one is found when there's room is only tested.
 - Every load stays booked for the hottest point ahead of it on every later turn, unless the studio is short of power. It can only become short if a heater is stuck, a load's device has failed or just come back, or its reading has just jumped: by more than the margin, or back up from a dip. It also can if a load that's booked for less than `from` is within a turn's heat of being both over a ripple above its booking and hot enough to soak. That the alarm is then printed is only tested.
 - Unless the studio is short, a load that wants its booked turn gets it if its switch works, and all the kilns that get a turn fit under the limit beside any stuck heaters. A kiln that has the turn is ordered on if there's room when its order is made. That the others make way promptly, and that each slot comes round once in a cycle, is only tested.
 - Only a running load that wants heat is given a turn. It wants heat if it's over 3° below its setpoint, apart from its first heat on an estimate or when it's ready to be let go, and never if it's 3° above.

@@ -45,9 +45,19 @@ pub fn Firing.new(
   Firing { ahead: program, glass, setpoint, soak, ramp_start: start }
 }
 
-// The setpoint from which a load at this temperature would carry on.
-pub fn Firing.setpoint_for(self, temperature: Temperature) -> Temperature {
-  if @ahead.is_empty() { @glass.first_at_risk(temperature) } else { temperature }
+// The setpoint from which a load at this temperature would carry on. Above its annealing range, it
+// needn't rise for a load that would get no heat there anyway.
+pub fn Firing.setpoint_for(self, kiln: Kiln, temperature: Temperature) -> Temperature {
+  claim result == temperature
+    or (@glass.anneal is some(anneal)
+      and max(@setpoint, anneal.from * degree) == result < temperature)
+
+  if @ahead.first() is some(segment)
+      and (@setpoint < segment.to * degree or temperature > kiln.coasting_point(segment.rate)) {
+    return temperature
+  }
+
+  min(temperature, max(@setpoint, @glass.first_at_risk(temperature)))
 }
 
 // The highest setpoint that this load has yet to see, the present one included.
@@ -205,13 +215,14 @@ pub fn Firing.bring_down(edit self, temperature: Temperature) {
 // rushed back to the setpoint, at full power or with none.
 pub fn Firing.resume_from(edit self, kiln: Kiln, temperature: Temperature) {
   claim @ahead == old @ahead and @glass == old @glass
-  claim (@setpoint - temperature).abs() <= kiln.ripple() or @setpoint == @setpoint_for(temperature)
+  claim (@setpoint - temperature).abs() <= kiln.ripple()
+    or @setpoint == @setpoint_for(kiln, temperature)
 
   // The forecast only rises for a load that's over a ripple above its setpoint. It rises to where
   // the load is, or to an annealing point that's within the margin of that.
   claim if @hottest_ahead(kiln) > (old self).hottest_ahead(kiln) {
     temperature > old @setpoint + kiln.ripple()
-      and (@hottest_ahead(kiln) == @setpoint_for(temperature)
+      and (@hottest_ahead(kiln) == @setpoint_for(kiln, temperature)
         or (@glass.anneal is some(anneal)
           and @hottest_ahead(kiln) == anneal.from * degree
           and temperature >= anneal.from * degree - 2 * kiln.ripple()))
@@ -219,7 +230,7 @@ pub fn Firing.resume_from(edit self, kiln: Kiln, temperature: Temperature) {
 
   if (temperature - @setpoint).abs() <= kiln.ripple() { return }
   if temperature > @setpoint { @ceded -= min(@ceded, temperature - @setpoint) }
-  @setpoint = @setpoint_for(temperature)
+  @setpoint = @setpoint_for(kiln, temperature)
 }
 
 // Follows a load that's losing heat down, so that it's warmed again at its program's pace. The

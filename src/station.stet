@@ -528,11 +528,11 @@ pub fn Station.turns_needed(self) -> Turns {
   }
 
   claim if @is_overheated() and @load is :running(running) {
-    result == cycle or holds(@kiln, running.firing.setpoint_for(@gauge.temperature), result)
+    result == cycle or holds(@kiln, running.firing.setpoint_for(@kiln, @gauge.temperature), result)
   }
 
   :running(running) = @load else return 0
-  resumed = running.firing.setpoint_for(@gauge.temperature)
+  resumed = running.firing.setpoint_for(@kiln, @gauge.temperature)
   for_now = if @is_overheated() { min(@kiln.turns_to_hold(resumed), cycle) } else { 0 }
   max(forecast(@kiln, running.firing), for_now)
 }

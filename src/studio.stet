@@ -332,7 +332,7 @@ fn Studio.try_to_start(edit self, kiln: Size) -> Bool {
   claim if result {
     every other, station in @stations {
       if station.is_overheated() and station.load is :running(running) {
-        @can_hold(other, running.firing.setpoint_for(station.gauge.temperature))
+        @can_hold(other, running.firing.setpoint_for(station.kiln, station.gauge.temperature))
       }
     }
   }

@@ -1882,3 +1882,20 @@ test "a stop ends, though the room is warmer than the annealing point" {
   fire_within(2h)
   expect output().contains("a: annealing at 40 C for 60 min") and not output().contains("ALARM")
 }
+
+test "a silent thermometer in a program's own free fall doesn't leave the studio short" {
+  Devices.kilns[1].kiln.heating = 300
+  ask_to_fire(fuse)
+  Stdin.after(1h, "{request_line("b", 60, [(100, 660, 0)])}\n")
+  _ = tasks.all(
+    () => fire([trio[0], Devices.kilns[1].kiln]),
+    () => {
+      sleep(250m)
+      expect output().contains("b: started")
+      go_silent(10m)
+    },
+  )
+
+  expect output().count("ALARM") == 1 and was_annealed(0) and cooled_safely(0)
+  expect_left("finished", 371, minute: 484)
+}
