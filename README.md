@@ -151,7 +151,7 @@ These are about the worker's decisions, and the temperatures that it reads or es
 - Only a running load that wants heat is given a turn. It wants heat if it's over 3° below its setpoint, apart from its first heat on an estimate or when it's ready to be let go, and never if it's 3° above.
 
 **Programs**
-- Following a program never lowers a load's setpoint faster than the safe rate for that temperature, nor raises the hottest point ahead of it, unless the load strays into owing a soak, as above. Looking up that rate is only tested. This leaves out moving the setpoint to the load's real temperature, at a stop, after a device has failed or a reading has jumped, when the load has fallen far behind or when a firing starts over. When a device comes back or a reading jumps, the hottest point ahead can only rise to the temperature that the load already has, or to a `from` that's within the margin above it.
+- Following a program never lowers a load's setpoint faster than the safe rate for that temperature, nor raises the hottest point ahead of it, unless the load strays into owing a soak, as above. This leaves out moving the setpoint to the load's real temperature, at a stop, after a device has failed or a reading has jumped, when the load has fallen far behind or when a firing starts over. When a device comes back or a reading jumps, the hottest point ahead can only rise to the temperature that the load already has, or to a `from` that's within the margin above it.
 - Each turn leaves a load's setpoint at most the margin above its temperature. That it's then warmed no faster than its program is only tested.
 - A load is only let go once it's within a ripple of where its kiln, by its stated figures, cools safely by itself all the way down, or within 50° of the room, and its heater no longer counts as on. That leaves out a load whose switch has failed, which is only given up if that leaves the worker with no load and none to come. That a load is ever let go, and that the worker waits for that before it exits, is only tested.
 - After a stop, no load follows its program, ever again.

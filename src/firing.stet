@@ -65,6 +65,8 @@ pub fn Firing.hottest_ahead(self, kiln: Kiln) -> Temperature {
   claim result >= @setpoint
   claim every segment in @ahead { result >= segment.to * degree }
   claim if @soak.is_owed() and @glass.anneal is some(anneal) { result >= anneal.from * degree }
+  claim result == @program_peak()
+    or (@glass.anneal is some(anneal) and result == anneal.from * degree)
 
   // A load that's being brought down needs no turns for anything above its annealing range.
   claim if @ahead.is_empty() and @glass.anneal is some(anneal) { result <= anneal.from * degree }

@@ -29,12 +29,24 @@ pub fn Glass.cooling_below(self) -> Rate { @anneal?.cooling_below else @safe_coo
 
 // Where a load that cools from this temperature first has a safe rate to keep to.
 pub fn Glass.first_at_risk(self, temperature: Temperature) -> Temperature {
+  claim result == temperature
+    or (@anneal is some(anneal) and anneal.from * degree == result < temperature)
+
   anneal = @anneal else return temperature
   min(temperature, anneal.from * degree)
 }
 
 // The coolest that the load may be a turn later. It stops wherever its safe rate changes.
 pub fn Glass.coolest_next(self, kiln: Kiln, temperature: Temperature) -> Int {
+  claim if @anneal is some(anneal) {
+    result >= min(temperature - @safe_cooling * kiln.turn_seconds, anneal.from * degree)
+      or (temperature <= anneal.to * degree
+        and anneal.cooling_below is some(rate)
+        and result == temperature - rate * kiln.turn_seconds)
+  } else {
+    result == temperature - @safe_cooling * kiln.turn_seconds
+  }
+
   at_safe_cooling = temperature - @safe_cooling * kiln.turn_seconds
   anneal = @anneal else return at_safe_cooling
   if temperature > anneal.from * degree {
