@@ -1,9 +1,8 @@
 # Notes
 
 ## Open questions
-- **Is a soak that's forgotten on starting over a missed one?** It's taken to be, and gets the alarm, if the load is now too cold to owe it again, and either the kiln could really have cooled that far or its readings had already fallen by more than the margin. Otherwise the earlier readings are taken to have been wrong. So two wrong low readings, in a hot load's first few minutes, still let it go with no soak and no alarm.
-- **Should a load that's found above `from` be annealed without its thermometer?** It has had no heat on its way down, and a first heat is still only given on a believed reading. So if its thermometer fails on the way, it misses its soak, with the alarm.
-- **What if `from` is within 50° of the room?** The kiln may never get that cool, and a stop has to end. So the soak is also paid, and isn't owed again, anywhere from there up to 50° above the room, as a program's soak is.
+- **What if there's no power to warm a load back for a piece?** A load that has cooled below `from` gives up turns, and a new firing may have taken them. Taking them back could starve that one, against rules 3 and 4. So just then the line is refused, for a reason that the ticket doesn't list: "big can't be warmed back without starving another load of heat". The other way is to keep every load booked for `from` until it's let go, which would make firings wait longer though no piece ever came.
+- **Has a load been "seen to cool" if it fell during a silence?** Not if its reading drops by more than the margin in one step, since the earlier one may have been wrong. That still starts the firing over.
 
 ## Rules that must always hold
 1. The heaters together never draw more than the limit.
@@ -16,6 +15,8 @@
 8. A working thermometer, in a kiln that's close to its stated figures, is never given up on. Where that clashes with rule 7, rule 7 wins.
 9. A working kiln, with 60% to 160% of its figures, is never said to heat far too slowly.
 10. A running load that has reached its annealing temperature is never let go without its whole soak, unless an alarm says so.
+11. Once I've been told "piece added", that load is never let go without a whole soak after that line, unless an alarm says so.
+12. A refused line changes nothing.
 
 ## Other rules
 **Requests**
@@ -44,12 +45,18 @@
 - The soak goes by the temperature at each turn's end. A load that strays into owing it is booked for `from` from then on.
 - A load that owes any is held at `from` before it's taken lower or let go, and its program waits. A program that climbs to within a ripple below `from` may soak there, or climb on, without being held.
 - "annealing at" is printed once, and again only if the whole soak comes to be owed again.
-- A load that gets too cold while it owes is warmed back at its segment's rate or `safe_cooling`, whichever is slower. A rising ramp has its own rate back once the load is within its ripple of `from`. Without its thermometer it doesn't climb, nor get its first heat.
+- A load that gets too cold while it owes is warmed back at its segment's rate or `safe_cooling`, whichever is slower. A rising ramp has its own rate back once the load is within its ripple of `from`. Without its thermometer it doesn't climb, nor get its first heat unless it has been seen to cool.
 - It gets 30 minutes of being too cold in all, counted once it's being brought down early or there has been a stop. Then it gets the alarm for a missed soak, as it does if it's given up while it owes. If its program is already over, they also count once its thermometer has been out for 30 minutes, and it still ends "finished".
 - A load is booked for `from` while it owes, and beforehand if its program comes within the margin of `from`.
 - A load that's being brought down from above `from` gets no new turn until it's within the margin of it. It's booked only for `from`, even if a device fails. "coming down from" gives its own temperature, and not its setpoint's.
 - A setpoint that has fallen to `from` waits there for its load, even if no soak is owed.
 - A waiting load that would owe a soak is hot.
+
+**Pieces**
+- Any line with a `piece_added` field is taken to be about a piece. As with a request, a stop is the first reason for refusing it, and a mistake in the line is the second. Want of power is the last.
+- The turn in which a piece goes in doesn't count toward its soak. Its 30 minutes of being too cold also start afresh.
+- A load is warmed back for a piece at once, from any segment that ends over a ripple below `from`, even a level or a rising one. It then goes back at that segment's rate, or the safe rate if that's slower. A ramp that's rising to `from` or above carries on.
+- A firing that starts over still owes a piece's soak, however cold it turns out to be. If a stop drops it before it has started again, it gets the alarm for a missed soak.
 
 **Devices**
 - A failed call is tried again after half a second, without end. Three failures in a row raise an alarm.
@@ -60,6 +67,7 @@
 - A failed switch whose heater counts as on keeps its power, even if that starves another load. The limit comes first. If the rest can't be booked around it, turns go to the loads that are cooling fastest.
 - A firing that starts over is booked afresh, at its old place in line. Until its first heat it starts over even if it had been given up for want of a thermometer, but after a stop it only comes down.
 - A firing has had heat once its heater may have been on. A switch that answers that it stayed off has given none.
+- A load that starts above `from` also counts as having had heat once its readings have fallen by more than the margin, and its kiln has had the time to cool that far. A fall that outruns the reach by more than the margin begins that count again.
 - When a failed device comes back, or a kiln has moved by more than the margin while the worker was held up, the program carries on from the load's real temperature. If that's hotter than the load was booked for, it's booked for more, and by the estimate until then. Above `from`, its setpoint isn't raised if it would fall freely from there anyway.
 
 **Stopping**

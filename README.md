@@ -87,6 +87,10 @@ A load that gets too cold meanwhile is warmed back, no faster than `safe_cooling
 
 Without a thermometer, the soak goes by the estimate. That's wrong if the kiln is off its figures or its switch has failed too, and the glass may then miss its soak with only the devices' alarms. It may also be given a soak that it didn't need.
 
+A firing that starts over (see Wrong readings) forgets its soak. If it's then too cold to owe it again, it gets the alarm, so long as the kiln could really have cooled that far, or its readings had already fallen by more than the margin. Otherwise the earlier readings are taken to have been wrong. So two wrong low readings, in a hot load's first few minutes, let it go with no soak and no alarm.
+
+If `from` is within 50° of the room, the kiln may never get that cool. So the soak is also paid, and isn't owed again, anywhere from there up to 50° above the room.
+
 ## Devices
 
 Each exchange is a TCP connection with one line each way, and has 2 seconds.
