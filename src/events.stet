@@ -38,6 +38,7 @@ pub type News =
   | starting_over
   | began(Segment)
   | coming_down(Figure)
+  | piece_added
   | annealing(at: Celsius, minutes: Int)
   | ended(Outcome, Figure)
   | dropped
@@ -72,6 +73,7 @@ fn News.text(self) -> Text {
       "ramping to {segment.to} C at {segment.rate} C/h{soak}"
     }
     :coming_down(figure) => "coming down from {figure.text()}"
+    :piece_added => "piece added"
     :annealing(at, minutes) => "annealing at {at} C for {minutes} min"
     :ended(outcome, figure) => "{outcome.text}, and left to cool from {figure.text()}"
     :dropped => "dropped without starting"

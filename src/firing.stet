@@ -106,6 +106,11 @@ pub fn Firing.count_soak(edit self, kiln: Kiln, temperature: Temperature, must_e
   @soak.pass_turn(kiln, anneal, temperature, is_held, must_end)
 }
 
+pub fn Firing.add_piece(edit self) {
+  anneal = @glass.anneal else panic("only a load with an annealing soak takes a piece")
+  @soak = Soak.for_piece(anneal)
+}
+
 pub fn Firing.forget_soak(edit self) {
   if @soak.is_owed() { @soak = Soak.new() }
 }

@@ -61,6 +61,8 @@ test "a mistake in the studio file is reported" with scenarios {
     expect complaint(`"b"`, `" "`).contains("not blank")
     expect complaint("limit_watts", `rom":5,"limit_watts`).contains("rom")
     expect complaint(`"thermometer": "127.0.0.1:7001", `, "").contains("thermometer")
+    expect complaint(`"limit_watts": 10000, `, "").contains("limit_watts")
+    expect complaint("limit_watts", `turn_seconds":0,"limit_watts`).contains("turn_seconds")
     expect complaint(`"heating": 600`, `"heating": 0`).contains("heating")
     expect complaint(`"heat_loss": 30`, `"heat_loss": 5001`).contains("heat_loss")
     expect complaint("limit_watts", `turn_seconds":61,"limit_watts`).contains("turn_seconds")
@@ -68,6 +70,7 @@ test "a mistake in the studio file is reported" with scenarios {
 
     anneal = `"anneal": {"from": 482, "soak_minutes": 60, "to": 371}`
     expect complaint(`"name": "a"`, `"name": "a", ` + anneal).contains("studio.json")
+    expect complaint(`"name": "a"`, `"name": "a", "piece_added": true`).contains("studio.json")
   })
 }
 

@@ -1,4 +1,4 @@
-// A request for a firing, and the reasons why one can never run.
+// The lines of input, and the reasons why one is refused.
 must only panic explicitly
 
 import json { Json }
@@ -18,6 +18,11 @@ pub data Request is Json {
 
 pub fn Request.glass(self) -> Glass { Glass { safe_cooling: @safe_cooling, anneal: @anneal } }
 
+// Says that a piece has just gone into a kiln whose firing is running.
+data Piece is Json { kiln: Text, piece_added: Bool }
+
+pub type Line = firing(Request) | piece(kiln: Text)
+
 // Segments are numbered from 1.
 pub type Refusal =
   | unreadable(Text)
@@ -28,6 +33,7 @@ pub type Refusal =
   | cools_too_fast(segment: Int)
   | cools_too_fast_below(segment: Int)
   | bad_anneal(AnnealFault)
+  | bad_piece(kiln: Text, PieceFault)
   | stopping
 
 pub table AnnealFault | text: Str {
@@ -35,6 +41,13 @@ pub table AnnealFault | text: Str {
   no_range            | "doesn't end below where it begins"
   too_hot             | "begins hotter than the kiln can be sure to hold"
   slower_below        | "has a cooling_below that's less than safe_cooling"
+}
+
+pub table PieceFault | text: Str {
+  not_running        | "has no firing running"
+  no_soak            | "has no annealing soak"
+  cut_short          | "is being brought down early"
+  never_hot          | "hasn't reached its annealing temperature"
 }
 
 pub fn Refusal.reason(self) -> Text {
@@ -47,13 +60,30 @@ pub fn Refusal.reason(self) -> Text {
     :cools_too_fast(segment) => "segment {segment} cools faster than safe_cooling"
     :cools_too_fast_below(segment) => "segment {segment} cools faster than cooling_below"
     :bad_anneal(fault) => "anneal {fault.text}"
+    :bad_piece(name, fault) => "{name} {fault.text}"
     :stopping => "the worker is stopping"
   }
 }
 
 // An unknown field is refused, since a misspelled soak would otherwise be skipped.
-pub fn parse(line: [u8]) -> Request {
-  json.decode_strict<Request>(line) catch e { fail Refusal.unreadable("{e}") }
+pub fn parse(line: [u8]) -> Line {
+  request = json.decode_strict<Request>(line) catch e {
+    if is_about_piece(line) { return parse_piece(line) }
+    fail Refusal.unreadable("{e}")
+  }
+
+  :firing(request)
+}
+
+fn is_about_piece(line: [u8]) -> Bool {
+  doc = json.parse(line) catch _ { return false }
+  doc.root().get("piece_added") is not none
+}
+
+fn parse_piece(line: [u8]) -> Line {
+  piece = json.decode_strict<Piece>(line) catch e { fail Refusal.unreadable("{e}") }
+  if not piece.piece_added { fail Refusal.unreadable("piece_added can only be true") }
+  :piece(piece.kiln)
 }
 
 // Fails if the program couldn't run safely in this kiln, even with all the power to itself.

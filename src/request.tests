@@ -2,7 +2,11 @@ import ./samples { Step, climb, fusing_range, request_line, sample_kiln }
 
 // Returns why the line is refused, if it is.
 fn refusal(line: Str) -> Text? {
-  parse(line).check(sample_kiln()) catch e { return e.reason() }
+  parsed = parse(line) catch e { return e.reason() }
+  if parsed is :firing(request) {
+    request.check(sample_kiln()) catch e { return e.reason() }
+  }
+
   none
 }
 
@@ -13,7 +17,7 @@ fn program_refusal(segments: Str) -> Text? {
 test "a request is read from JSON" {
   line = `{"kiln":"a","safe_cooling":60,"program":[{"rate":200,"to":520,"soak_minutes":30}]}`
   program: List<Segment> = [Segment { rate: 200, to: 520, soak_minutes: 30 }]
-  expect parse(line) == Request { kiln: "a", safe_cooling: 60, program }
+  expect parse(line) == :firing(Request { kiln: "a", safe_cooling: 60, program })
 }
 
 test program_refusal {
@@ -85,4 +89,20 @@ test "a ramp is refused just if it's too fast for some degree along its way" {
 
   line = request_line("a", 83, [(600, start, 0), (rate, end, 0)], fusing_range)
   expect (refusal(line) is not none) == is_too_fast
+}
+
+test "a piece is read from JSON, and a mistake in it is pointed out" {
+  expect parse(`{"piece_added": true, "kiln": "big"}`) == :piece("big")
+  (fields, words) = each(
+    (`"kiln":"a","piece_added":false`, "piece_added"),
+    (`"kiln":"a","piece_added":1`, "piece_added"),
+    (`"kiln":"a","piece_added":"true"`, "piece_added"),
+    (`"kiln":"a","piece_added":null`, "piece_added"),
+    (`"kiln":"a","piece_added":false,"piece_added":true`, "column 13"),
+    (`"kiln":"a","piece_added":true,"program":[]`, "column 32"),
+    (`"kiln":"a","safe_cooling":60,"program":[],"piece_added":true`, "column 13"),
+    (`"piece_added":true`, "kiln"),
+  )
+
+  expect refusal("\{" + fields + "}") is some(why) and why.contains(words)
 }

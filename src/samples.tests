@@ -19,6 +19,11 @@ pub const fusing_glass = Glass { safe_cooling: 83, anneal: fusing_range }
 pub const climb: List<Step> = [(222, 677, 30), (333, 804, 10)]
 pub const fuse: List<Step> = climb + [(9999, 482, 60), (83, 371, 0)]
 
+// A glassblower's day at the annealing point.
+pub const day: List<Step> = [(333, 482, 600)]
+
+pub fn piece_line(kiln: Str) -> Text { "\{\"kiln\": {json.quote(kiln)}, \"piece_added\": true}" }
+
 // A request, as a line of input.
 pub fn request_line(
   kiln: Str,

@@ -12,6 +12,7 @@ const max_cold_seconds = 30 * 60
 pub type Soak {
   pub readonly was_incurred: Bool = false,  // whether the load has been hot enough to owe it
   pub readonly owed_seconds: Size = 0,
+  has_new_piece: Bool = false,  // whether one has been added in this turn
   was_announced: Bool = false,
   cold_turns: Int = 0,
 }
@@ -32,7 +33,8 @@ pub spec fn Soak.due_after(self, kiln: Kiln, anneal: Anneal, temperature: Int) -
   high = max(anneal.from * degree + kiln.ripple(), (kiln.room + 50) * degree)
   owes_all = temperature > high + kiln.ripple() or (temperature >= low and not @was_incurred)
   owed = if owes_all { anneal.soak_minutes * 60 } else { @owed_seconds }
-  if low <= temperature <= high { max(owed - kiln.turn_seconds, 0) } else { owed }
+  is_paying = low <= temperature <= high and not @has_new_piece
+  if is_paying { max(owed - kiln.turn_seconds, 0) } else { owed }
 }
 
 // The whole soak is owed on first getting hot enough, and again on getting well above that.
@@ -45,6 +47,11 @@ pub fn Soak.incur(edit self, kiln: Kiln, anneal: Anneal, temperature: Temperatur
   }
 }
 
+// A piece that has just gone in has had none of the soak, whatever the rest of the load has had.
+pub fn Soak.for_piece(anneal: Anneal) -> Soak {
+  Soak { was_incurred: true, owed_seconds: Int(anneal.soak_minutes) * 60, has_new_piece: true }
+}
+
 // Counts a turn at this temperature, and returns anything that's to be said of it.
 pub fn Soak.pass_turn(
   edit self,
@@ -54,6 +61,8 @@ pub fn Soak.pass_turn(
   is_held: Bool,
   must_end: Bool,
 ) -> News? {
+  // A piece wasn't there for the whole of its first turn.
+  if replace(edit @has_new_piece, false) { return none }
   if not @is_owed() or temperature > hottest_to_soak(kiln, anneal) { return none }
   if anneal.is_too_cold(kiln, temperature) {
     if not must_end { return none }

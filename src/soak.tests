@@ -54,3 +54,13 @@ test "the half hour of being too cold is added up, but only once the firing has 
 
   expect alarms == [135] and not soak.is_owed()
 }
+
+test "the turn in which a piece goes in pays nothing" {
+  var soak = Soak.for_piece(fusing_range), owed = List<Int>()
+  for _ in 0..2 {
+    _ = soak.pass_turn(sample_kiln(), fusing_range, 482 * degree, is_held: true, must_end: false)
+    owed.push(soak.owed_seconds)
+  }
+
+  expect owed == [3600, 3590]
+}

@@ -8,7 +8,7 @@ import ./glass { Glass }
 import ./health { Health }
 import ./kiln { Kiln, holds }
 import ./reach { Heat }
-import ./request { Request }
+import ./request { PieceFault, Request }
 import ./units { Temperature, Turns, cycle, degree }
 import ./watch { Watch }
 
@@ -232,6 +232,23 @@ pub fn Station.start(edit self, take firing: Firing) {
   }
 
   @load = :running(running)
+}
+
+// Why a piece can't be added to this load, if it can't.
+pub fn Station.piece_fault(self) -> PieceFault? {
+  :running(running) = @load else return :not_running
+  if (running.firing.glass.anneal?.soak_minutes else 0) == 0 { return :no_soak }
+  if running.outcome is :cut_short { return :cut_short }
+  if not running.firing.soak.was_incurred { return :never_hot }
+  none
+}
+
+pub fn Station.add_piece(edit self) {
+  require @piece_fault() is none
+
+  :running(running) = edit @load else panic("only a running load takes a piece")
+  running.firing.add_piece()
+  @news.push(:piece_added)
 }
 
 // The load gets back in line at its old place, so that its whole program is booked afresh. After a

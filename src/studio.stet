@@ -6,7 +6,7 @@ import ./events { Event, Wait }
 import ./kiln { Kiln, holds }
 import ./panel { Order, Panel, Report, worst_draw }
 import ./reach { Heat }
-import ./request { Refusal }
+import ./request { Refusal, Request }
 import ./rota { Need, Rota, Slot }
 import ./sharing { Bid }
 import ./station { Station, forecast }
@@ -70,14 +70,31 @@ pub fn Studio.refuse(edit self, line_number: Int, take refusal: Refusal) {
 
 fn Studio.accept(edit self, line: [u8]) {
   if @is_stopping { fail Refusal.stopping }
-  asked = request.parse(line)
-  kiln = @stations.find_where(station => station.kiln.name == asked.kiln)
-    else fail Refusal.no_such_kiln(asked.kiln)
+  match request.parse(line) {
+    :firing(asked) => @accept_firing(asked)
+    :piece(name) => @accept_piece(name)
+  }
+}
+
+fn Studio.kiln_named(self, name: Str) -> Size {
+  @stations.find_where(station => station.kiln.name == name) else fail Refusal.no_such_kiln(name)
+}
+
+fn Studio.accept_firing(edit self, take asked: Request) {
+  kiln = @kiln_named(asked.kiln)
   if @stations[kiln].load is not :empty { fail Refusal.kiln_in_use(asked.kiln) }
   asked.check(@stations[kiln].kiln)
 
   @tickets_given += 1
   @stations[kiln].accept(asked, @tickets_given)
+  @collect_news(kiln)
+}
+
+fn Studio.accept_piece(edit self, name: Str) {
+  kiln = @kiln_named(name)
+  if @stations[kiln].piece_fault() is some(fault) { fail Refusal.bad_piece(name, fault) }
+
+  @stations[kiln].add_piece()
   @collect_news(kiln)
 }
 

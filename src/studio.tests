@@ -1,5 +1,5 @@
 // These tests take the studio's decisions one at a time.
-import ./samples { request_line, sample_kiln }
+import ./samples { piece_line, request_line, sample_kiln }
 import ./units { Celsius, degree }
 
 // Has three kilns, and power for one at a time. No device has answered yet.
@@ -292,4 +292,17 @@ test "a stop drops a load at once if only the estimate says that it's hot" {
   expect studio.stations[0].is_waiting_hot()
   studio.stop()
   expect studio.is_finished()
+}
+
+test "a waiting firing takes no piece, and having no soak comes before never being hot" {
+  var studio = ready_studio()
+  studio.ask("a", 520)
+  studio.submit(2, piece_line("a"))
+  studio.take_turn()
+  studio.submit(3, piece_line("a"))
+  expect studio.lines() == [
+    "line 2 refused: a has no firing running",
+    "a: started at 20 C",
+    "line 3 refused: a has no annealing soak",
+  ]
 }

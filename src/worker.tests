@@ -6,7 +6,9 @@ import system { FakeStdin, FakeStdout }
 import time
 import ./fake_kilns { FakeKiln, FakeKilns, Fault, Flicker, Slip }
 import ./glass { Anneal, Glass }
-import ./samples { Step, climb, fuse, fusing_glass, fusing_range, request_line, sample_kiln }
+import ./samples {
+  Step, climb, day, fuse, fusing_glass, fusing_range, piece_line, request_line, sample_kiln,
+}
 import ./units { Celsius, Rate }
 
 // Only c can be on beside another.
@@ -1898,4 +1900,143 @@ test "a silent thermometer in a program's own free fall doesn't leave the studio
 
   expect output().count("ALARM") == 1 and was_annealed(0) and cooled_safely(0)
   expect_left("finished", 371, minute: 484)
+}
+
+// Keeps the input open until this minute, and then says that a piece has gone in.
+fn ask_for_piece(minute: Int) { Stdin.after(1m * minute, "{piece_line("a")}\n") }
+
+// Puts pieces into kiln a at these minutes. Its glass is then judged by the latest.
+fn fire_with_pieces(minutes: [Int]) {
+  for minute in minutes { ask_for_piece(minute) }
+  start = Clock.now()
+  _ = tasks.all(fire_calmly, () => {
+    for minute in minutes {
+      sleep(start + 1m * minute - Clock.now())
+      forget_soak_and_climb(0)
+    }
+  })
+
+  expect output().count("a: piece added") == minutes.size and was_annealed(0)
+}
+
+fn forget_soak_and_climb(kiln: Size) {
+  Devices.catch_up()
+  edit fake = Devices.kilns[kiln]
+  fake = FakeKiln {
+    ..fake,
+    annealed_minutes: 0.0,
+    ramp_rate: fake.safe_cooling,
+    ramp_ceiling: fake.celsius,
+    worst_rush: 0.0,
+  }
+}
+
+test "a stop ten minutes after the last piece holds the load for the other fifty" {
+  ask_to_fire(day)
+  Signals.after(490m, :term)
+  minutes: List<Int> = if each(false, true) { [300, 470, 480] } else { [480] }
+  fire_with_pieces(minutes)
+  expect_held(50, from_minute: 490)
+  expect_left("brought down early", 371, minute: 620)
+}
+
+test "a piece that has had its soak doesn't delay a stop" {
+  ask_to_fire(day)
+  Signals.after(490m, :term)
+  fire_with_pieces([300])
+  expect not output().contains("annealing at")
+  expect_left("brought down early", 371, minute: 570)
+}
+
+test "a late piece is held for after its program has ended on time" {
+  ask_to_fire(day)
+  fire_with_pieces([660])
+  expect_at(683, "a: coming down")
+  expect_held(37, from_minute: 683)
+  expect_left("finished", 371, minute: 800)
+}
+
+test "a load on its way down is warmed back for a piece, and then carries on" {
+  (program, holds) = each((fuse, 1), (climb, 2))
+  ask_to_fire(program)
+  fire_with_pieces([434])
+  expect Devices.kilns[0].worst_rush < 5.0
+  lines = output().lines().filter(line => line.contains("annealing at"))
+  expect lines.size == holds and lines[holds - 1].ends_with("a: annealing at 482 C for 60 min")
+  expect_at(460, lines[holds - 1])
+  expect_left("finished", 371, minute: 600)
+}
+
+test "a piece that goes in above the range shares the soak that's to come" {
+  ask_to_fire(fuse)
+  fire_with_pieces([235])
+  expect_left("finished", 371, minute: 484)
+}
+
+test "after a stop, a piece that's too cold for half an hour misses its soak" {
+  ask_to_fire(fuse)
+  ask_for_piece(464)
+  Signals.after(465m, :term)
+  fire_during(() => {
+    while not output().contains(missed_soak) { sleep(5s) }
+    expect (Devices.kilns[0].celsius - 441.0).abs() < 3.0
+  })
+
+  expect_at(495, missed_soak)
+  expect_left("brought down early", 371, minute: 545)
+  expect output().count("ALARM") == 1 and cooled_safely(0)
+}
+
+// Fires kilns a and c alike, but for a line at this minute, which has to be refused for this reason
+// and to make no difference.
+fn expect_refused(line: Str, minute: Int, why: Str, program: [Step], glass: Glass = fusing_glass) {
+  for kiln in [0, 2] { ask_to_fire(program, glass, kiln, after: 1s) }
+  Stdin.after(1m * minute, "{line}\n")
+  fire()
+  number = if minute == 0 { 1 } else { 3 }
+  expect first_line_with("line {number} refused: ").contains(why)
+  expect story_of("a") == story_of("c") and Devices.kilns[0].peak == Devices.kilns[2].peak
+  expect Devices.kilns[0].annealed_minutes == Devices.kilns[2].annealed_minutes
+}
+
+test "a piece is refused unless a running load has come to owe a soak" {
+  (minute, why) = each(
+    (0, "a has no firing running"),
+    (75, "a hasn't reached its annealing temperature"),
+    (500, "a has no firing running"),
+  )
+
+  expect_refused(piece_line("a"), minute, why, fuse)
+}
+
+test "a piece is refused if its load has no annealing soak" {
+  glass = each(Glass { safe_cooling: 83 }, unsoaked_glass)
+  expect_refused(piece_line("a"), 660, "a has no annealing soak", day, glass)
+}
+
+test "a piece is refused if its load is being brought down early" {
+  _ = tasks.all(
+    () => expect_refused(piece_line("a"), 240, "a is being brought down early", day),
+    () => {
+      sleep(200m)
+      for kiln in [0, 2] { Devices.kilns[kiln].wrong_reading = no_answer }
+    },
+  )
+}
+
+test "a piece is refused after a stop" {
+  Signals.after(490m, :term)
+  expect_refused(piece_line("a"), 500, "the worker is stopping", day)
+}
+
+test "a line that isn't quite a piece is refused" {
+  (line, why) = each(
+    (`{"kiln": "a", "piece_added": false}`, "piece_added"),
+    (`{"kiln": "a", "piece_added": 1}`, "piece_added"),
+    (`{"kiln": "a", "piece_added": true, "program": []}`, "the name at column 36 isn't allowed"),
+    (`{"kiln": "z", "piece_added": true}`, `there's no kiln named "z"`),
+    (`{"kiln": "a", "safe_cooling": 83, "program": []}`, "a already has a firing"),
+  )
+
+  expect_refused(line, 660, why, day)
 }
