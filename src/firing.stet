@@ -102,7 +102,7 @@ pub fn Firing.is_rising(self) -> Bool {
 pub fn Firing.count_soak(edit self, kiln: Kiln, temperature: Temperature, must_end: Bool) -> News? {
   anneal = try @glass.anneal
   @soak.incur(kiln, anneal, temperature)
-  is_held = @held_at() is not none
+  is_held = @held_at(kiln) is not none
   @soak.pass_turn(kiln, anneal, temperature, is_held, must_end)
 }
 
@@ -116,13 +116,16 @@ pub fn Firing.forget_soak(edit self) {
 }
 
 // Where the load is held for its annealing soak, if it would otherwise be taken lower or let go.
-fn Firing.held_at(self) -> Temperature? {
+fn Firing.held_at(self, kiln: Kiln) -> Temperature? {
   anneal = try @glass.anneal
   from = anneal.from * degree
   if not @soak.is_owed() or @setpoint > from { return none }
   segment = @ahead.first() else return from
   goal = segment.to * degree
-  if goal < from and goal < max(@setpoint, @ramp_start) { from } else { none }
+  is_falling = goal < from and goal < max(@setpoint, @ramp_start)
+
+  // A piece can't wait for a level or rising segment that's too cold for it.
+  if is_falling or (@soak.is_for_piece and anneal.is_too_cold(kiln, goal)) { from } else { none }
 }
 
 // Moves on by one turn. While the thermometer is silent, the temperature is an estimate. The
@@ -146,7 +149,7 @@ pub fn Firing.advance(edit self, kiln: Kiln, temperature: Temperature, is_measur
 
   // The program waits for a kiln that has fallen behind it.
   is_keeping_up = is_measured and temperature >= @setpoint - kiln.ripple()
-  if @held_at() is some(from) {
+  if @held_at(kiln) is some(from) {
     if is_keeping_up { @setpoint = min(@setpoint + @climb(kiln, temperature), from) }
     return
   }

@@ -12,7 +12,8 @@ const max_cold_seconds = 30 * 60
 pub type Soak {
   pub readonly was_incurred: Bool = false,  // whether the load has been hot enough to owe it
   pub readonly owed_seconds: Size = 0,
-  has_new_piece: Bool = false,  // whether one has been added in this turn
+  pub readonly is_for_piece: Bool = false,  // whether an added piece has yet to have it
+  has_new_piece: Bool = false,              // whether one has been added in this turn
   was_announced: Bool = false,
   cold_turns: Int = 0,
 }
@@ -49,7 +50,12 @@ pub fn Soak.incur(edit self, kiln: Kiln, anneal: Anneal, temperature: Temperatur
 
 // A piece that has just gone in has had none of the soak, whatever the rest of the load has had.
 pub fn Soak.for_piece(anneal: Anneal) -> Soak {
-  Soak { was_incurred: true, owed_seconds: Int(anneal.soak_minutes) * 60, has_new_piece: true }
+  Soak {
+    was_incurred: true,
+    owed_seconds: Int(anneal.soak_minutes) * 60,
+    is_for_piece: true,
+    has_new_piece: true,
+  }
 }
 
 // Counts a turn at this temperature, and returns anything that's to be said of it.
@@ -69,11 +75,13 @@ pub fn Soak.pass_turn(
     @cold_turns += 1
     if @cold_turns < max_cold_seconds.ceil_div(kiln.turn_seconds) { return none }
     @owed_seconds = 0
+    @is_for_piece = false
     return :alarm(:missed_soak)
   }
 
   minutes = @owed_seconds.ceil_div(60)
   @owed_seconds = max(@owed_seconds - kiln.turn_seconds, 0)
+  if not @is_owed() { @is_for_piece = false }
   if not is_held or @was_announced { return none }
   @was_announced = true
   :annealing(anneal.from, minutes)

@@ -1967,6 +1967,23 @@ test "a load on its way down is warmed back for a piece, and then carries on" {
   expect_left("finished", 371, minute: 600)
 }
 
+test "so is one that's resting or climbing below its range, and it has the rest of that segment" {
+  // The last segment begins at 400 degrees, after 259 minutes. The piece goes in an hour later.
+  cases: List<(Step, Int, Int)> = [((83, 400, 240), 374, 673), ((20, 440, 120), 486, 792)]
+  (last, held_minute, end_minute) = each(cases)
+  ask_to_fire([(333, 482, 60), (83, 400, 57), last])
+  fire_with_pieces([319])
+  expect_held(60, from_minute: held_minute)
+  expect_at(end_minute, "a: coming down")
+}
+
+test "a day that's spent just below the annealing point isn't held up by a piece" {
+  ask_to_fire([(333, 478, 600)])
+  fire_with_pieces([300])
+  expect not output().contains("annealing at")
+  expect_at(683, "a: coming down")
+}
+
 test "a piece that goes in above the range shares the soak that's to come" {
   ask_to_fire(fuse)
   fire_with_pieces([235])
