@@ -29,6 +29,7 @@ pub data Waiting {
   ticket: Int,
   reason: Wait? = none,
   stopped_turns: Size? = none,  // how many have begun since the stop, if there has been one
+  has_piece: Bool = false,      // whether it came to owe a piece its soak, and then started over
 }
 
 pub data Running {
@@ -214,9 +215,12 @@ pub fn Station.keep_waiting(edit self, reason: Wait) {
   }
 }
 
-// The firing that a request would become if it started now.
-pub fn Station.firing_for(self, request: Request) -> Firing {
-  Firing.new(@kiln, request.program, request.glass(), @gauge.temperature)
+// The firing that a waiting load would become if it started now.
+pub fn Station.firing_for(self, waiting: Waiting) -> Firing {
+  request = waiting.request
+  var firing = Firing.new(@kiln, request.program, request.glass(), @gauge.temperature)
+  if waiting.has_piece { firing.add_piece() }
+  firing
 }
 
 pub fn Station.start(edit self, take firing: Firing) {
@@ -259,8 +263,10 @@ fn Station.start_over(edit self) {
   :running(running) = edit @load else return
 
   // A soak is forgotten, since it may have been owed on a wrong reading. That's less likely if
-  // the kiln could have cooled this far, or had been seen to cool.
+  // the kiln could have cooled this far, or had been seen to cool. A piece's is still owed.
+  has_piece = running.firing.soak.is_for_piece
   if running.was_really_hot
+      and not has_piece
       and running.firing.soak.is_owed()
       and running.firing.glass.anneal is some(anneal)
       and anneal.is_too_cold(@kiln, @gauge.temperature) {
@@ -268,11 +274,11 @@ fn Station.start_over(edit self) {
   }
 
   if running.asked is some(waiting) {
-    @load = :waiting(waiting)
+    @load = :waiting(Waiting { ..waiting, has_piece })
     @news.push(:starting_over)
   } else {
     running.must_start_over = false
-    running.firing.forget_soak()
+    if not has_piece { running.firing.forget_soak() }
     running.firing.bring_down(@gauge.temperature)
     running.watch = Watch.new(@gauge.temperature)
     @news.push(stage(@kiln, running.firing, @gauge))
@@ -306,10 +312,11 @@ pub fn Station.stop(edit self) {
 // After a stop, only a hot load goes on waiting. It waits as long as it takes for power, but not
 // for its own devices. The first turn that's counted may begin just after the stop.
 fn Station.drop_if_due(edit self) {
-  :waiting(Waiting { stopped_turns: some(turns), .. }) = @load else return
+  :waiting(Waiting { stopped_turns: some(turns), has_piece, .. }) = @load else return
   is_overdue = turns > max_stopped_seconds.ceil_div(@kiln.turn_seconds)
   if @is_known_hot() and (@has_working_devices() or not is_overdue) { return }
 
+  if has_piece { @news.push(:alarm(:missed_soak)) }
   @news.push(:dropped)
   if @is_waiting_hot() { @news.push(:left_hot(@gauge.figure(@gauge.temperature))) }
   @load = :empty

@@ -17,11 +17,15 @@ fn hot_station() -> Station {
   station
 }
 
+fn Station.begin(edit self, request: Request) {
+  @accept(request, 1)
+  @start(@firing_for(Waiting { request, ticket: 1 }))
+}
+
 // Has just started an hour's soak there.
 fn soaking_station() -> Station {
   var station = hot_station()
-  station.accept(soaking, 1)
-  station.start(station.firing_for(soaking))
+  station.begin(soaking)
   expect station.take_news() == [:accepted, :started(:measured(520 * degree)), :began(soak)]
   station
 }
@@ -162,8 +166,7 @@ test "falling behind ends a firing on a rising ramp, and not in a soak or on the
   ]
 
   var station = hot_station()
-  station.accept(Request { ..soaking, program }, 1)
-  station.start(station.firing_for(Request { ..soaking, program }))
+  station.begin(Request { ..soaking, program })
   station.run(minutes)
   station.dip()
   station.run(480)

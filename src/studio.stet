@@ -360,7 +360,7 @@ fn Studio.try_to_start(edit self, kiln: Size) -> Bool {
   }
 
   :waiting(waiting) = @stations[kiln].load else return false
-  firing = @stations[kiln].firing_for(waiting.request)
+  firing = @stations[kiln].firing_for(waiting)
   var needs = @needs()
   needs[kiln].turns = forecast(@stations[kiln].kiln, firing)
   @rota = rota.plan(@panel.limit, needs) else return false

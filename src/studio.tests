@@ -1,5 +1,5 @@
 // These tests take the studio's decisions one at a time.
-import ./samples { piece_line, request_line, sample_kiln }
+import ./samples { fusing_range, piece_line, request_line, sample_kiln }
 import ./units { Celsius, degree }
 
 // Has three kilns, and power for one at a time. No device has answered yet.
@@ -304,5 +304,26 @@ test "a waiting firing takes no piece, and having no soak comes before never bei
     "line 2 refused: a has no firing running",
     "a: started at 20 C",
     "line 3 refused: a has no annealing soak",
+  ]
+}
+
+test "a stop that drops a load before it has started again says that its piece missed its soak" {
+  var studio = ready_studio()
+  studio.read(0, 500)
+  studio.submit(1, request_line("a", 83, [(600, 500, 60)], fusing_range))
+  studio.take_turn()
+  studio.submit(2, piece_line("a"))
+  studio.read(0, 20)
+  for _ in 0..3 { _ = studio.hear_thermometer(0, none, Clock.monotonic()) }
+  studio.take_turn()
+  studio.submit(3, piece_line("a"))
+  studio.stop()
+  expect studio.lines().last_items(6) == [
+    "a: starting over: the kiln is cooler than it last read",
+    "a: waiting: its thermometer or switch hasn't answered",
+    "line 3 refused: a has no firing running",
+    "stopping: bringing every load down safely",
+    "a: ALARM: the load missed its annealing soak",
+    "a: dropped without starting",
   ]
 }

@@ -2057,3 +2057,20 @@ test "a line that isn't quite a piece is refused" {
 
   expect_refused(line, 660, why, day)
 }
+
+test "a firing that starts over still owes a piece its soak" {
+  Devices.kilns[0].celsius = 495.0
+  ask_to_fire([])
+  ask_for_piece(1)
+  if each(false, true) { Signals.after(65s, :term) }
+  fire_during(() => {
+    // The door lets out more heat than the kiln could have lost by itself.
+    sleep(70s)
+    Devices.catch_up()
+    Devices.kilns[0].celsius = 460.0
+    forget_soak_and_climb(0)
+  })
+
+  expect output().count("a: coming down") == 2 and not output().contains(missed_soak)
+  expect_held(60, from_minute: 12)
+}
