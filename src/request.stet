@@ -48,6 +48,7 @@ pub table PieceFault | text: Str {
   no_soak            | "has no annealing soak"
   cut_short          | "is being brought down early"
   never_hot          | "hasn't reached its annealing temperature"
+  no_power           | "can't be warmed back without starving another load of heat"
 }
 
 pub fn Refusal.reason(self) -> Text {

@@ -561,6 +561,14 @@ pub fn Station.turns_needed(self) -> Turns {
   max(forecast(@kiln, running.firing), for_now)
 }
 
+// The turns that a piece would need, if they're more than the load's forecast.
+pub fn Station.turns_for_piece(self) -> Turns? {
+  :running(running) = @load else return none
+  anneal = try running.firing.glass.anneal
+  turns = min(@kiln.turns_to_hold(anneal.from * degree), cycle)
+  if turns > forecast(@kiln, running.firing) { turns } else { none }
+}
+
 pub fn Station.is_overheated(self) -> Bool {
   @load is :running(running)
     and running.may_have_drifted

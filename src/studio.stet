@@ -94,6 +94,15 @@ fn Studio.accept_piece(edit self, name: Str) {
   kiln = @kiln_named(name)
   if @stations[kiln].piece_fault() is some(fault) { fail Refusal.bad_piece(name, fault) }
 
+  // A load that has cooled has given up turns, and another may be relying on them by now.
+  if @stations[kiln].turns_for_piece() is some(turns) {
+    var needs = @needs()
+    needs[kiln].turns = max(needs[kiln].turns, turns)
+    if not @rota.covers(needs) {
+      @rota = rota.plan(@panel.limit, needs) else fail Refusal.bad_piece(name, :no_power)
+    }
+  }
+
   @stations[kiln].add_piece()
   @collect_news(kiln)
 }

@@ -1,5 +1,5 @@
 // These tests take the studio's decisions one at a time.
-import ./samples { fusing_range, piece_line, request_line, sample_kiln }
+import ./samples { day, fusing_range, piece_line, request_line, sample_kiln }
 import ./units { Celsius, degree }
 
 // Has three kilns, and power for one at a time. No device has answered yet.
@@ -326,4 +326,25 @@ test "a stop that drops a load before it has started again says that its piece m
     "a: ALARM: the load missed its annealing soak",
     "a: dropped without starting",
   ]
+}
+
+test "a load that's still booked for its soak takes a piece, even while power is short" {
+  var studio = ready_studio()
+  studio.read(0, 482)
+  studio.submit(1, request_line("a", 83, day, fusing_range))
+  studio.take_turn()
+  for _ in 0..3 {
+    order = studio.next_order(1, Clock.monotonic())
+    _ = studio.hear_switch(
+      1,
+      order,
+      Report { number: order.number, is_on: true },
+      Clock.monotonic(),
+    )
+  }
+
+  studio.take_turn()
+  studio.submit(2, piece_line("a"))
+  expect studio.lines().last_items(2)
+    == ["ALARM: there isn't enough power for every load", "a: piece added"]
 }

@@ -2074,3 +2074,29 @@ test "a firing that starts over still owes a piece its soak" {
   expect output().count("a: coming down") == 2 and not output().contains(missed_soak)
   expect_held(60, from_minute: 12)
 }
+
+test "a piece is only refused for want of power if a new firing has taken the turns that it needs" {
+  // Annealing needs 13 turns. Kiln b needs 37 or 38, and starts as soon as a leaves it those.
+  (peak, is_taken) = each((1360, false), (1400, true))
+  ask_to_fire(fuse)
+  Stdin.after(1h, "{request_line("b", 600, [(600, peak, 60)])}\n")
+  ask_for_piece(434)
+  fire(trio[..2])
+  expect time_of("b: started") - time_of("a: accepted") < 434m
+  expect output().contains("a: piece added") == not is_taken
+  expect output().contains("line 3 refused: a can't be warmed back without starving") == is_taken
+
+  // With only its booked turns, it's warmed back an hour later than it would be alone.
+  expect_left("finished", 371, minute: if is_taken { 484 } else { 661 })
+  expect output().contains("b: finished") and not output().contains("ALARM") and cooled_safely(0)
+}
+
+test "a new firing waits for the turns that a piece has taken back" {
+  ask_to_fire(fuse)
+  ask_for_piece(434)
+  Stdin.after(435m, "{request_line("b", 600, [(600, 1400, 60)])}\n")
+  fire(trio[..2])
+  expect_at(539, "b: started")
+  expect_left("finished", 371, minute: 600)
+  expect not output().contains("ALARM") and cooled_safely(0)
+}
