@@ -2,6 +2,7 @@
 must only panic explicitly
 
 import ./events { Alarm, News, Outcome, Wait }
+import ./fall { Fall }
 import ./firing { Firing }
 import ./gauge { Gauge, Phase }
 import ./glass { Glass }
@@ -39,7 +40,8 @@ pub data Running {
   blind_turns: Int = 0,
   stranded_turns: Int = 0,
   may_have_drifted: Bool = false,
-  has_had_heat: Bool = false,
+  has_had_heat: Bool = false,  // or counts as having had it, since it has been seen to cool
+  fall: Fall?,                 // watches for that, in a load that started above its annealing range
   must_start_over: Bool = false,
   started_at: Temperature,
   was_really_hot: Bool = false,  // whether the readings before that may have been right
@@ -228,7 +230,8 @@ pub fn Station.start(edit self, take firing: Firing) {
   @news.push(:started(@gauge.figure(@gauge.temperature)))
   @news.push(stage(@kiln, firing, @gauge))
   started_at = @gauge.temperature
-  var running = Running { firing, watch: Watch.new(started_at), started_at, asked: none }
+  fall = fall_from(@kiln, firing.glass, started_at)
+  var running = Running { firing, watch: Watch.new(started_at), fall, started_at, asked: none }
   if waiting.stopped_turns is none {
     running.asked = Waiting { ..waiting, reason: none }
   } else {
@@ -236,6 +239,12 @@ pub fn Station.start(edit self, take firing: Firing) {
   }
 
   @load = :running(running)
+}
+
+// A load that starts above its range may get no heat for hours, and has a soak to lose meanwhile.
+fn fall_from(kiln: Kiln, glass: Glass, start: Temperature) -> Fall? {
+  anneal = try glass.anneal
+  if start > anneal.from * degree { Fall.new(kiln, start) } else { none }
 }
 
 // Why a piece can't be added to this load, if it can't.
@@ -281,6 +290,7 @@ fn Station.start_over(edit self) {
     if not has_piece { running.firing.forget_soak() }
     running.firing.bring_down(@gauge.temperature)
     running.watch = Watch.new(@gauge.temperature)
+    running.fall = fall_from(@kiln, running.firing.glass, @gauge.temperature)
     @news.push(stage(@kiln, running.firing, @gauge))
   }
 }
@@ -434,6 +444,10 @@ fn Running.advance(edit self, kiln: Kiln, gauge: Gauge, switch: Health) -> News?
     @may_have_drifted = false
     @firing.resume_from(kiln, gauge.temperature)
     @watch = Watch.new(gauge.temperature)
+  }
+
+  if not @has_had_heat and edit @fall is some(fall) {
+    @has_had_heat = fall.pass_turn(kiln, if gauge.is_estimate { none } else { gauge.temperature })
   }
 
   if gauge.health.is_working() { @blind_turns = 0 } else { @blind_turns += 1 }

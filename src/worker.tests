@@ -1706,8 +1706,9 @@ test "a hot load that starts over owes its soak again, or else is said to have m
   expect output().count(missed_soak) == if is_missed { 1 } else { 0 }
 }
 
-test "so is one that was seen to be cooling, if its thermocouple shorts before its first heat" {
-  Devices.kilns[0].celsius = 700.0
+test "so is one that has cooled from within its range, if its thermocouple shorts before any heat" {
+  Devices.kilns[0].celsius = 480.0
+  Devices.kilns[0].is_door_open = true
   ask_to_fire([])
   fire_during(() => {
     sleep(10m)
@@ -1715,6 +1716,43 @@ test "so is one that was seen to be cooling, if its thermocouple shorts before i
   })
 
   expect time_of(missed_soak) == time_of("a: starting over")
+}
+
+test "one that has been seen to cool from above its range isn't lost to a wrong reading" {
+  Devices.kilns[0].celsius = 700.0
+  (after, span) = each((30m, 20s), (10m, 1m))
+  ask_to_fire([])
+  fire_during(() => {
+    sleep(after)
+    misread(20.0, span)
+  })
+
+  expect not output().contains("starting over") and not output().contains(missed_soak)
+  expect_held(60, from_minute: 75)
+  expect_left("finished", 371, minute: 214)
+  expect cooled_safely(0)
+}
+
+test "nor to a thermometer that goes silent for good" {
+  Devices.kilns[0].celsius = 700.0
+  ask_to_fire([])
+  fire_during(() => {
+    sleep(30m)
+    Devices.kilns[0].thermometer = :silent
+  })
+
+  expect was_annealed(0) and cooled_safely(0) and not output().contains(missed_soak)
+}
+
+test "a cold kiln whose wrong reading slides down faster than it could cool still starts over" {
+  Devices.kilns[0].wrong_reading = 1372.0
+  ask_to_fire([])
+  fire_during(() => {
+    for step in 0..60 { misread(1372.0 - 5.0 * F64(step), 5s) }
+  })
+
+  expect output().contains("a: starting over") and not output().contains("annealing at")
+  expect Devices.most_on_at_once == 0 and output().contains("a: finished")
 }
 
 // A load with an annealing range, which may be found hot. Its program goes to any temperatures,
