@@ -2138,3 +2138,87 @@ test "a new firing waits for the turns that a piece has taken back" {
   expect_left("finished", 371, minute: 600)
   expect not output().contains("ALARM") and cooled_safely(0)
 }
+
+// A piece goes into a kiln, in the first eight and a half hours.
+data Addition { kiln: KilnNumber, at: u8, seconds: StartupSeconds }
+
+type KilnNumber = Int where 0 <= it <= 2
+type Additions = List<Addition> where 1 <= it.size <= 4
+
+fn Addition.time(self) -> Duration { 1m + 2m * @at + 1s * @seconds }
+
+// Runs `work` while these pieces go in. A load that takes one is judged from then on.
+fn with_pieces(additions: [Addition], work: concurrent fn()) {
+  for addition in additions {
+    Stdin.after(addition.time(), "{piece_line(trio[addition.kiln].name)}\n")
+  }
+
+  _ = tasks.all(work, () => tasks.each_index(additions.size, at => {
+    kiln = additions[at].kiln
+    taken = "{trio[kiln].name}: piece added"
+    sleep(additions[at].time() - 100ms)
+    before = output().count(taken)
+    sleep(200ms)
+    if output().count(taken) > before { forget_soak_and_climb(kiln) }
+  }))
+}
+
+test "any pieces in three loads that share the power are annealed, and harm no other load" (
+  batches: [Batch; 3],
+  additions: Additions,
+  stop_at: u8?,
+) {
+  set_time_limit(120s)
+  for kiln, batch in batches { batch.ask(kiln) }
+  if stop_at is some(at) { Signals.after(3s + 2m * at, :term) }
+  with_pieces(additions, () => fire())
+
+  // Only a stop can leave too little time to warm a load back.
+  expect output().count("ALARM") == if stop_at is none { 0 } else { output().count("missed its") }
+  expect stop_at is not none or output().count(": finished") == 3
+  for kiln, batch in batches {
+    name = trio[kiln].name
+    expect cooled_safely(kiln)
+    if output().contains("{name}: piece added") {
+      expect batch.had_soak(kiln) or output().contains("{name}: ALARM")
+    } else {
+      expect batch.had_soak(kiln) and not output().contains("{name}: ALARM")
+    }
+  }
+}
+
+test "a piece never starves a firing that has taken every spare turn" (
+  batch: Batch,
+  additions: Additions,
+  peak: GreedyPeak,
+) {
+  set_time_limit(120s)
+  batch.ask(0)
+  Devices.kilns[1].safe_cooling = 300.0
+  Stdin.after(1m, "{request_line("b", 300, [(600, peak, 60)])}\n")
+  with_pieces(additions.map(addition => Addition { ..addition, kiln: 0 }), () => fire(trio[..2]))
+  expect output().count(": finished") == 2 and not output().contains("ALARM")
+  expect batch.had_soak(0) and cooled_safely(0) and cooled_safely(1)
+}
+
+test "whatever fails, a piece has had its soak or an alarm says that it hasn't" (
+  batch: Batch,
+  addition: Addition,
+  mishap: Mishap,
+  stop_after: u8,
+) {
+  set_time_limit(120s)
+  batch.ask(0)
+  Signals.after(addition.time() + 1s + 1m * stop_after, :term)
+  with_pieces([Addition { ..addition, kiln: 0 }], () => {
+    (ending, _) =
+      tasks.all(() => tasks.within(48h, () => run(limit, trio[..1], 10s)), () => mishap.happen())
+
+    expect ending is :whole(_)
+  })
+
+  if output().cut_text("a: piece added").1 is some(since) {
+    expect Devices.kilns[0].annealed_minutes >= F64(batch.soak_minutes)
+      or since.contains(missed_soak)
+  }
+}
