@@ -12,8 +12,8 @@ const max_cold_seconds = 30 * 60
 pub type Soak {
   pub readonly was_incurred: Bool = false,  // whether the load has been hot enough to owe it
   pub readonly owed_seconds: Size = 0,
-  pub readonly is_for_piece: Bool = false,  // whether an added piece has yet to have it
-  has_new_piece: Bool = false,              // whether one has been added in this turn
+  pub readonly is_for_piece: Bool = false,   // whether an added piece has yet to have it
+  pub readonly has_new_piece: Bool = false,  // whether one has been added in this turn
   was_announced: Bool = false,
   cold_turns: Int = 0,
 }

@@ -89,6 +89,18 @@ pub type Station {
     }
   }
 
+  // Only a whole turn at its annealing point pays off any of a piece's soak. Starting over, being
+  // dropped and being let go don't, unless an alarm says so.
+  claim every method {
+    @owed_to_piece() >= (old self).owed_to_piece() - (old self).piece_may_pay(@gauge.temperature)
+      or @missed_soaks() > (old self).missed_soaks()
+  }
+
+  // A firing starts over with the same glass.
+  claim if @load is :running(running) and running.asked is some(waiting) {
+    waiting.request.glass() == running.firing.glass
+  }
+
   // A load that's being brought down for good never goes back to its program.
   claim every method {
     if old @load is :running(_) and (old self).is_winding_down() { @is_winding_down() }
@@ -99,6 +111,34 @@ spec fn Station.can_be_left(self, glass: Glass) -> Bool {
 }
 
 spec fn Station.missed_soaks(self) -> Int { @news.count(news => news is :alarm(:missed_soak)) }
+
+// The seconds of soak that the latest piece has yet to have.
+pub spec fn Station.owed_to_piece(self) -> Int {
+  match @load {
+    :empty => 0
+    :waiting(waiting) => if waiting.has_piece { whole_soak(waiting.request.glass()) } else { 0 }
+    :running(running) => if running.firing.soak.is_for_piece { @owed_seconds() } else { 0 }
+  }
+}
+
+pub spec fn whole_soak(glass: Glass) -> Int { Int(glass.anneal?.soak_minutes else 0) * 60 }
+
+// How much of that a turn which ends at this temperature may pay off.
+spec fn Station.piece_may_pay(self, temperature: Int) -> Int {
+  :running(running) = @load else return 0
+  anneal = running.firing.glass.anneal else return 0
+  is_at_point = anneal.from * degree - @kiln.ripple()
+    <= temperature
+    <= max(anneal.from * degree + @kiln.ripple(), (@kiln.room + 50) * degree)
+  if is_at_point and not running.firing.soak.has_new_piece { @kiln.turn_seconds } else { 0 }
+}
+
+// Whether a piece has just gone in, and is owed a whole soak from the next turn on.
+pub spec fn Station.has_new_piece(self) -> Bool {
+  @load is :running(running)
+    and running.firing.soak.has_new_piece
+    and @owed_to_piece() == whole_soak(running.firing.glass) > 0
+}
 
 pub fn Station.new(take kiln: Kiln) -> Station {
   gauge = Gauge.new(kiln)
@@ -226,6 +266,12 @@ pub fn Station.firing_for(self, waiting: Waiting) -> Firing {
 }
 
 pub fn Station.start(edit self, take firing: Firing) {
+  proved require if @load is :waiting(waiting) {
+    firing.glass == waiting.request.glass()
+      and (not waiting.has_piece
+        or (firing.soak.is_for_piece and firing.soak.owed_seconds == whole_soak(firing.glass)))
+  }
+
   :waiting(waiting) = @load else panic("only a waiting load is started")
   @news.push(:started(@gauge.figure(@gauge.temperature)))
   @news.push(stage(@kiln, firing, @gauge))
@@ -258,6 +304,14 @@ pub fn Station.piece_fault(self) -> PieceFault? {
 
 pub fn Station.add_piece(edit self) {
   require @piece_fault() is none
+  claim @has_new_piece()
+
+  // All that's new ahead of the load is its annealing point.
+  claim old @load is :running(before)
+    and before.firing.glass.anneal is some(anneal)
+    and @load is :running(running)
+    and running.firing.hottest_ahead(@kiln)
+      == max(before.firing.hottest_ahead(@kiln), anneal.from * degree)
 
   :running(running) = edit @load else panic("only a running load takes a piece")
   running.firing.add_piece()
@@ -577,6 +631,11 @@ pub fn Station.turns_needed(self) -> Turns {
 
 // The turns that a piece would need, if they're more than the load's forecast.
 pub fn Station.turns_for_piece(self) -> Turns? {
+  claim if @load is :running(running) and running.firing.glass.anneal is some(anneal) {
+    turns = result else forecast(@kiln, running.firing)
+    turns == cycle or holds(@kiln, anneal.from * degree, turns)
+  }
+
   :running(running) = @load else return none
   anneal = try running.firing.glass.anneal
   turns = min(@kiln.turns_to_hold(anneal.from * degree), cycle)

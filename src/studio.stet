@@ -10,7 +10,7 @@ import ./request { Refusal, Request }
 import ./rota { Need, Rota, Slot }
 import ./sharing { Bid }
 import ./station { Station, forecast }
-import ./units { Temperature, Watts, cycle }
+import ./units { Temperature, Watts, cycle, degree }
 
 pub type Studio {
   stations: List<Station>,
@@ -69,6 +69,11 @@ pub fn Studio.refuse(edit self, line_number: Int, take refusal: Refusal) {
 }
 
 fn Studio.accept(edit self, line: [u8]) {
+  // A refused line changes nothing, and no line leaves a load without its turns.
+  claim if fails { identical(self, old self) }
+  claim @is_short_of_power == old @is_short_of_power
+  claim if (old self).is_in_order() { @is_in_order() }
+
   if @is_stopping { fail Refusal.stopping }
   match request.parse(line) {
     :firing(asked) => @accept_firing(asked)
@@ -81,6 +86,9 @@ fn Studio.kiln_named(self, name: Str) -> Size {
 }
 
 fn Studio.accept_firing(edit self, take asked: Request) {
+  require not @is_stopping
+  claim if (old self).is_in_order() { @is_in_order() }
+
   kiln = @kiln_named(asked.kiln)
   if @stations[kiln].load is not :empty { fail Refusal.kiln_in_use(asked.kiln) }
   asked.check(@stations[kiln].kiln)
@@ -91,20 +99,38 @@ fn Studio.accept_firing(edit self, take asked: Request) {
 }
 
 fn Studio.accept_piece(edit self, name: Str) {
+  claim if succeeds {
+    any station in @stations { station.kiln.name == name and station.has_new_piece() }
+  }
+
+  claim if (old self).is_in_order() { @is_in_order() }
+
   kiln = @kiln_named(name)
   if @stations[kiln].piece_fault() is some(fault) { fail Refusal.bad_piece(name, fault) }
-
-  // A load that has cooled has given up turns, and another may be relying on them by now.
-  if @stations[kiln].turns_for_piece() is some(turns) {
-    var needs = @needs()
-    needs[kiln].turns = max(needs[kiln].turns, turns)
-    if not @rota.covers(needs) {
-      @rota = rota.plan(@panel.limit, needs) else fail Refusal.bad_piece(name, :no_power)
-    }
-  }
+  if not @book_for_piece(kiln) { fail Refusal.bad_piece(name, :no_power) }
 
   @stations[kiln].add_piece()
   @collect_news(kiln)
+}
+
+// A load that has cooled has given up turns, and another may be relying on them by now. Returns
+// false if it can't have them back.
+fn Studio.book_for_piece(edit self, kiln: Size) -> Bool {
+  require kiln < @stations.size
+  claim identical(self, Studio { ..old self, rota: if result { @rota } else { old @rota } })
+  claim if result and (old self).provides_for_all() { @provides_for_all() }
+  claim if result
+      and (old self).provides_for_all()
+      and @stations[kiln].load is :running(running)
+      and running.firing.glass.anneal is some(anneal) {
+    @can_hold(kiln, anneal.from * degree)
+  }
+
+  turns = @stations[kiln].turns_for_piece() else return true
+  var needs = @needs()
+  needs[kiln].turns = max(needs[kiln].turns, turns)
+  if not @rota.covers(needs) { @rota = rota.plan(@panel.limit, needs) else return false }
+  true
 }
 
 // No more requests will come. Those that were accepted still run.
