@@ -30,9 +30,13 @@ async def start(folder, limit, kiln_count, stdin, stderr):
     return studio, worker
 
 
-def request(kiln, peak, segment_count=1, safe_cooling=3600):
+def line(**fields):
+    return json.dumps(fields).encode() + b"\n"
+
+
+def request(kiln, peak, segment_count=1, safe_cooling=3600, **more):
     program = [{"rate": 54000, "to": peak, "soak_minutes": 60}] * segment_count
-    return json.dumps({"kiln": kiln, "safe_cooling": safe_cooling, "program": program}).encode() + b"\n"
+    return line(kiln=kiln, safe_cooling=safe_cooling, program=program, **more)
 
 
 async def finish(studio, worker, limit):
@@ -72,6 +76,27 @@ async def many_kilns_with_long_programs_and_unread_output(studio, worker):
     assert output.count("brought down early") == 100, output[-2000:]
 
 
+async def pieces_go_into_a_long_program(_studio, worker):
+    anneal = {"from": 95, "soak_minutes": 60, "to": 80}
+    worker.stdin.write(request("k0", 95, segment_count=21_000, anneal=anneal))
+    piece = line(kiln="k0", piece_added=True)
+    worker.stdin.write(piece)
+    while b"k0: piece added" not in (said := await worker.stdout.readline()):
+        if b"refused" in said:
+            await asyncio.sleep(0.5)
+            worker.stdin.write(piece)
+
+    worker.stdin.write(request("k0", 95, segment_count=21_000, piece_added=True))
+    await worker.stdout.readuntil(b"isn't allowed here")
+    worker.stdin.write(piece * 5000)
+    for _ in range(5000):
+        await worker.stdout.readuntil(b"k0: piece added")
+
+    # The soak takes a real hour, so this worker is killed once it has begun.
+    worker.send_signal(signal.SIGTERM)
+    await worker.stdout.readuntil(b"k0: annealing at 95 C for 60 min")
+
+
 async def unreadable_input_is_reported(_studio, worker):
     output, errors = await worker.communicate()
     assert worker.returncode == 3 and output == b"", (worker.returncode, output)
@@ -85,6 +110,7 @@ async def check(story, folder, limit, kiln_count, stdin=PIPE, stderr=None):
     finally:
         if worker.returncode is None:
             worker.kill()
+            await worker.wait()
         for server in studio.servers:
             server.close()
 
@@ -92,4 +118,5 @@ async def check(story, folder, limit, kiln_count, stdin=PIPE, stderr=None):
 if __name__ == "__main__":
     asyncio.run(check(two_kilns_share_one_heaters_power, "two", 6000, 2))
     asyncio.run(check(many_kilns_with_long_programs_and_unread_output, "many", 240_000, 100))
+    asyncio.run(check(pieces_go_into_a_long_program, "pieces", 6000, 1))
     asyncio.run(check(unreadable_input_is_reported, "deaf", 6000, 1, stdin=os.open(".", os.O_RDONLY), stderr=PIPE))
