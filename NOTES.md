@@ -53,7 +53,8 @@
 - A waiting load that would owe a soak is hot.
 
 **Pieces**
-- Any line with a `piece_added` field is taken to be about a piece. As with a request, a stop is the first reason for refusing it, and a mistake in the line is the second. Want of power is the last.
+- Any line with a `piece_added` field is taken to be about a piece, so its mistakes are reported as a piece's.
+- A load that's still booked for `from` takes a piece even while power is short.
 - The turn in which a piece goes in doesn't count toward its soak. Its 30 minutes of being too cold also start afresh.
 - A load is warmed back for a piece at once, from any segment that ends over a ripple below `from`, even a level or a rising one. It then goes back at that segment's rate, or the safe rate if that's slower. A ramp that's rising to `from` or above carries on.
 - A firing that starts over still owes a piece's soak, however cold it turns out to be. If a stop drops it before it has started again, it gets the alarm for a missed soak.

@@ -87,9 +87,28 @@ A load that gets too cold meanwhile is warmed back, no faster than `safe_cooling
 
 Without a thermometer, the soak goes by the estimate. That's wrong if the kiln is off its figures or its switch has failed too, and the glass may then miss its soak with only the devices' alarms. It may also be given a soak that it didn't need.
 
-A firing that starts over (see Wrong readings) forgets its soak. If it's then too cold to owe it again, it gets the alarm, so long as the kiln could really have cooled that far, or its readings had already fallen by more than the margin. Otherwise the earlier readings are taken to have been wrong. So two wrong low readings, in a hot load's first few minutes, let it go with no soak and no alarm.
+A firing that starts over (see Wrong readings) forgets its soak, unless that's owed to an added piece. If it's then too cold to owe it again, it gets the alarm, so long as the kiln could really have cooled that far, or its readings had already fallen by more than the margin. Otherwise the earlier readings are taken to have been wrong. So two wrong low readings, in a hot load's first few minutes, let it go with no soak and no alarm.
 
 If `from` is within 50° of the room, the kiln may never get that cool. So the soak is also paid, and isn't owed again, anywhere from there up to 50° above the room.
+
+## Adding a piece
+
+Send this line when a piece goes into a kiln whose firing is running.
+
+    {"kiln": "big", "piece_added": true}
+
+The worker prints `big: piece added`, and that load owes its whole annealing soak again. Each such line starts the count afresh, so they don't add up. The soak is paid, held for, announced and missed like any other, so a stop ten minutes later holds the fuse's glass for fifty. A load that has cooled below `from` is warmed back, which is slow if the other kilns leave no spare turns. Afterward it carries on with the segment that it was in, or comes down if its program is over. Readings are judged as ever, door or no door.
+
+The line is refused after a stop, if `piece_added` isn't `true`, or if it has any other field. Otherwise it's refused with the first of these that fits. A refused line changes nothing, so that piece isn't counted.
+
+| Refusal | When |
+|-|-|
+| there's no kiln named "big" | |
+| big has no firing running | Also if one is waiting |
+| big has no annealing soak | It has no `anneal`, or `soak_minutes` is 0 |
+| big is being brought down early | |
+| big hasn't reached its annealing temperature | It has never owed the soak |
+| big can't be warmed back without starving another load of heat | It has cooled below `from`, and can't be booked for it again beside the other loads and any stuck heater |
 
 ## Devices
 
@@ -115,6 +134,8 @@ A reading that's out of reach counts as no answer, for as long as it's repeated.
 **A stuck thermometer** is refused once the kiln must have moved by the margin, even if it flickers or creeps. That's because the reach only starts afresh from a new reading that needs none of the margin, or from readings that are really moving: a degree further in all than in their largest step. In a soak, a kiln that's well off its figures can look stuck too. So the worker first aims it up to 3° higher or lower, until its reading moves.
 
 **Until a firing has had any heat,** two readings that agree are also believed if they're below its reach. So are two that have dropped by more than the margin, and the firing starts over from there. A stuck one is refused as at any other time, unless it's within 50° of the room. Its first heat is only given on a believed reading.
+
+A load that starts above its `from` counts as having had heat once it has been seen to cool, in reach, by more than the margin. That takes about four minutes for the kiln above, at 700°. From then on a wrong reading doesn't lose it, and it's annealed by the estimate if need be.
 
 These still can't be told from true readings:
 - One that's wrong from the start, or too low before the first heat.
@@ -162,7 +183,9 @@ These are about the worker's decisions, and the temperatures that it reads or es
 - A waiting load that last read too hot to be let go, or hot enough to owe a soak, and still is, is only dropped if a device of its own isn't working, and 30 minutes' worth of turns have been counted since the stop. That the count follows the clock, that it starts as soon as it can, and that other waiting loads are dropped, is only tested.
 
 **The annealing soak**
-- At the end of each turn, a running load owes just what its temperatures call for, and it's never let go or given up while it still would. Both leave out a firing that's starting over, and a turn in which the alarm for a missed soak is raised. That the alarm only comes when it should, and is printed, is only tested.
+- At the end of each turn, a running load owes just what its temperatures and any added piece call for, and it's never let go or given up while it still would. Both leave out a firing that's starting over, and a turn in which the alarm for a missed soak is raised. That the alarm only comes when it should, and is printed, is only tested.
+- A piece that's taken is owed the whole soak. That only goes down while the load is at its annealing point, a turn at a time, unless the alarm for a missed soak is raised. Starting over, being dropped and being let go don't end it. That a piece is taken when it should be, that "piece added" is printed just then, and that the turn in which it goes in doesn't count, is only tested.
+- A refused line changes nothing. A piece that's taken leaves every load booked, its own for `from`, unless the studio was already short of power.
 - While a load owes, following its program never lowers its setpoint below `from`. Nor, while it's too cold, does that raise it faster than `safe_cooling`. That it's warmed back at all, and that a stop ends, is only tested.
 - A load that's being brought down never wants heat at 3° or more above `from`, and the hottest point ahead of it is at most `from`.
 
@@ -180,8 +203,9 @@ The tests play the thermometers, switches and clock, with physics of their own, 
 - That booked loads are held on switches that take a tenth of a turn to answer, that hot loads start before cold ones, and that firings finish in a room that's up to 40° warmer than stated.
 - That a stop brings loads down, including hot ones that hadn't started, and ends with the heaters off.
 - That the glass really spends its soak within 10° of `from`, beside other loads, whenever a stop comes, and in kilns with 60% to 160% of their figures that stay under 700°. In a kiln that matches its figures, it does so or gets the alarm if one device fails or the door is opened. That its setpoint waits at `from` for it to fall there.
+- That an added piece really spends its soak there after its line, beside other loads. If there's a stop, one device fails or the door is opened, it does so or gets the alarm.
 - That estimates are marked in the output, and control characters escaped.
-- That a load goes through the same with a reading that's out of reach as with none, that a true reading is believed after a silence or a failed switch, that a stuck thermometer is found out even if it flickers, and the rules for a firing that has had no heat.
+- That a load goes through the same with a reading that's out of reach as with none, that a true reading is believed after a silence or a failed switch, that a stuck thermometer is found out even if it flickers, and the rules for a firing that has had no heat or has been seen to cool.
 - That the kiln above anneals at 516° with no alarm, with anything from 60% to 160% of its figures. A kiln that's much leakier than stated is let go too hot, though, and then cools faster than the safe rate for a while.
 - Timeouts, retries and alarms, including lost and late calls, silent thermometers and welded switches. The simulations only try a sample of their faults.
 - That the worker is given the file's limit and kilns. Reading the studio file and the requests, and the devices' protocol. The scripts in test/ run the built program with up to 100 kilns, on real sockets.
