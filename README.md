@@ -162,7 +162,11 @@ After the alarm, the load is still brought down by its readings, so it may cool 
 
 ## What's proved
 
-These are about the worker's decisions, and the temperatures that it reads or estimates. No proof covers the real kilns, or that the worker's tasks run on time.
+These rules are about the worker's decisions. No proof covers the real kilns, and these gaps apply throughout:
+- A temperature is the one that the worker believes or estimates, and a kiln's figures are the stated ones. **So a wrong estimate can pay off a soak that the glass never had.**
+- A load's **setpoint** is the temperature that the worker is aiming it at. That the load keeps to its setpoint is only tested.
+- Soaks and waits are counted in turns. That each turn is counted once, and keeps to the clock, is only tested.
+- Reading lines and signals, and printing events and alarms, is only tested.
 
 **Power**
 - A switch is only ordered on if its heater, with all the others that count as on, is within the limit.
@@ -170,30 +174,36 @@ These are about the worker's decisions, and the temperatures that it reads or es
 - Once the worker has run, it exits with 1 if any heater still counts as on. So 0 and 3 mean that every one is confirmed off. It never exits with 0 once it has noticed lost input or output. Noticing that is only tested.
 
 **Turns**
-- When a firing starts, every running load is booked enough turns to hold the hottest point ahead of it, with a tenth to spare, or else every turn. That includes `from`, for a load that owes its annealing soak. One that got too hot while a device had failed is booked for that temperature too, or above `from`, for the setpoint that it would carry on from. No turn is booked over the limit. The rota is checked for both each time that one is planned. That one is found when there's room is only tested.
-- Every load stays booked for the hottest point ahead of it on every later turn, unless the studio is short of power. It can only become short if a heater is stuck, a load's device has failed or just come back, or its reading has just jumped: by more than the margin, or back up from a dip. It also can if a load that's booked for less than `from` is within a turn's heat of being both over a ripple above its booking and hot enough to soak. That the alarm is then printed is only tested.
-- Unless the studio is short, a load that wants its booked turn gets it if its switch works, and all the kilns that get a turn fit under the limit beside any stuck heaters. A kiln that has the turn is ordered on if there's room when its order is made. That the others make way promptly, and that each slot comes round once in a cycle, is only tested.
-- Only a running load that wants heat is given a turn. It wants heat if it's over 3° below its setpoint, apart from its first heat on an estimate or when it's ready to be let go, and never if it's 3° above.
+- When a firing starts, every running load is booked enough turns to hold the hottest point ahead of it, with a tenth to spare, or else every turn. That includes `from`, if it owes its annealing soak. A load that got too hot while a device had failed is also booked for the temperature that it would carry on from.
+- No turn is booked over the limit. This rule and the last are checked each time that bookings are made. That a firing starts when there's room is only tested.
+- Every load stays booked for the hottest point ahead of it, unless the studio is short of power.
+- The studio only becomes short if a heater is stuck, a load's device has failed, or a load may have drifted from its setpoint or be about to overshoot into a soak that it wasn't booked for. That only a failed device or a jump in its reading counts as drifting is only tested.
+- Unless the studio is short, a load that wants its booked turn gets it if its switch works, and all the kilns that get a turn fit under the limit beside any stuck heaters. A kiln that has the turn is ordered on if there's room when its order is made. That the others make way promptly, and that each booked turn comes round once in a cycle, is only tested.
+- Only a running load that wants heat is given a turn. It never wants heat at 3° or more above its setpoint. It always does at over 3° below, unless it's ready to be let go, or its first heat would go by an estimate.
 
 **Programs**
-- Following a program never lowers a load's setpoint faster than the safe rate for that temperature, nor raises the hottest point ahead of it, unless the load strays into owing a soak, as above. This leaves out moving the setpoint to the load's real temperature, at a stop, after a device has failed or a reading has jumped, when the load has fallen far behind or when a firing starts over. When a device comes back or a reading jumps, the hottest point ahead can only rise to the temperature that the load already has, or to a `from` that's within the margin above it.
+- Following a program never lowers a load's setpoint faster than the safe rate for that temperature. Nor does it raise the hottest point ahead, unless the load overshoots into owing a soak. Both leave out the times when the setpoint is moved to where the load is: at a stop, on starting over, after a failed device or a jump in its reading, or when it has fallen far behind.
+- When a device comes back or a reading jumps, the hottest point ahead can only rise to the load's own temperature, or to a `from` that's within the margin above it.
 - Each turn leaves a load's setpoint at most the margin above its temperature. That it's then warmed no faster than its program is only tested.
-- A load is only let go once it's within a ripple of where its kiln, by its stated figures, cools safely by itself all the way down, or within 50° of the room, and its heater no longer counts as on. That leaves out a load whose switch has failed, which is only given up if that leaves the worker with no load and none to come. That a load is ever let go, and that the worker waits for that before it exits, is only tested.
+- A load is only let go once its heater is confirmed off, and it's within a ripple of where its kiln cools safely by itself all the way down, or within 50° of the room. One whose switch has failed may be given up instead, but only if the worker then has no load and none to come. That a load is ever let go, and that the worker waits for that before it exits, is only tested.
 - After a stop, no load follows its program, ever again.
-- A waiting load that last read too hot to be let go, or hot enough to owe a soak, and still is, is only dropped if a device of its own isn't working, and 30 minutes' worth of turns have been counted since the stop. That the count follows the clock, that it starts as soon as it can, and that other waiting loads are dropped, is only tested.
+- A waiting load that last read too hot to go without heat, and still is, is only dropped if one of its own devices isn't working, 30 minutes or more after a stop. That it starts as soon as it can, and that other waiting loads are dropped, is only tested.
 
 **The annealing soak**
-- At the end of each turn, a running load owes just what its temperatures and any added piece call for, and it's never let go or given up while it still would. Both leave out a firing that's starting over, and a turn in which the alarm for a missed soak is raised. That the alarm only comes when it should, and is printed, is only tested.
-- A piece that's taken is owed the whole soak. That only goes down while the load is at its annealing point, a turn at a time, unless the alarm for a missed soak is raised. Starting over, being dropped and being let go don't end it. That a piece is taken when it should be, that "piece added" is printed just then, and that the turn in which it goes in doesn't count, is only tested.
-- A refused line changes nothing. A piece that's taken leaves every load booked, its own for `from`, unless the studio was already short of power.
-- While a load owes, following its program never lowers its setpoint below `from`. Nor, while it's too cold, does that raise it faster than `safe_cooling`. That it's warmed back at all, and that a stop ends, is only tested.
+
+The alarm for a missed soak ends what's owed, so these rules only hold until it's raised. That it only comes when it should is only tested.
+- After each turn, a running load owes just the soak that its temperatures and any added piece call for. It's never let go or given up while it owes any. Both leave out a firing that's starting over.
+- A piece that's taken is owed the whole soak. Only time at the annealing point pays that off, even if the firing starts over or is dropped. That a piece is taken when it should be, and that the turn in which it goes in doesn't count, is only tested.
+- A piece that's taken leaves every load booked, and its own load booked for `from`, unless the studio was already short of power.
+- A refused line changes nothing.
+- While a load owes, following its program never takes its setpoint down past `from`, or any lower if it's already below. While the load is too cold, it never raises the setpoint faster than `safe_cooling`. **That doesn't stop the load itself from cooling,** since its setpoint may be far below it. That it's warmed back at all, and that a stop ends, is only tested.
 - A load that's being brought down never wants heat at 3° or more above `from`, and the hottest point ahead of it is at most `from`.
 
 **Readings**
-- Once a firing has had heat, a reading that's out of reach by more than the margin, or among those that have just been refused, leaves the kiln's temperature and its thermometer's health just as no answer would. Any other that's in reach without the margin is believed if it's given twice.
-- Flickering between two readings that the reach has left behind never starts the reach afresh, so long as no third one has been doubted since it last started. That such a thermometer is then refused in time is only tested.
-- Each step of the reach, of up to a second, keeps any kiln inside it that's within a quarter of its figures, taking its loss as steady for that step. That the steps follow the real clock and heater, and that a firing knows whether it has had heat, is only tested.
-- Each such step keeps the slow kiln from passing any kiln that has 60% to 160% of its figures. Once a firing has had heat, a believed reading on a rising ramp that's over the margin behind the slow kiln brings the load down for good. That the comparison covers every stretch of just those ramps, that the alarm is printed, and that a working kiln never gets it in a whole firing, is only tested.
+- Once a firing has had heat, a reading that's out of reach by more than the margin, or among those that have just been refused, counts as no answer. Any other that's in reach without the margin is believed if it's given twice. That a firing knows whether it has had heat, or has been seen to cool, is only tested.
+- A thermometer that flickers between two readings, both outside the reach, never starts the reach afresh. That leaves out one that has given a third doubtful reading since the reach last started. That it's then refused in time is only tested.
+- The reach is worked out in steps of up to a second. A step never loses a kiln that's within a quarter of its figures, taking its heat loss as steady for that step. Nor does a step take the slow kiln (see Heating far too slowly) past one that has 60% to 160% of its figures. That the steps follow the real clock and heater is only tested.
+- Once a firing has had heat, a believed reading on a rising ramp that's over the margin behind the slow kiln brings the load down for good. That the comparison covers every stretch of just those ramps, and that a working kiln never gets that alarm in a whole firing, is only tested.
 
 ## What's only tested
 
@@ -203,7 +213,7 @@ The tests play the thermometers, switches and clock, with physics of their own, 
 - That booked loads are held on switches that take a tenth of a turn to answer, that hot loads start before cold ones, and that firings finish in a room that's up to 40° warmer than stated.
 - That a stop brings loads down, including hot ones that hadn't started, and ends with the heaters off.
 - That the glass really spends its soak within 10° of `from`, beside other loads, whenever a stop comes, and in kilns with 60% to 160% of their figures that stay under 700°. In a kiln that matches its figures, it does so or gets the alarm if one device fails or the door is opened. That its setpoint waits at `from` for it to fall there.
-- That an added piece really spends its soak there after its line, beside other loads. If there's a stop, one device fails or the door is opened, it does so or gets the alarm.
+- That an added piece really spends its soak there after its line, beside other loads. In a kiln that matches its figures, it does so or gets the alarm if there's a stop, one device fails or the door is opened. **In both of these, a failed device is a silent one, and an open door only cuts the heater.** With a stuck thermometer, or a door that lets out more heat than the margin, the glass can miss its soak with only the thermometer's alarm.
 - That estimates are marked in the output, and control characters escaped.
 - That a load goes through the same with a reading that's out of reach as with none, that a true reading is believed after a silence or a failed switch, that a stuck thermometer is found out even if it flickers, and the rules for a firing that has had no heat or has been seen to cool.
 - That the kiln above anneals at 516° with no alarm, with anything from 60% to 160% of its figures. A kiln that's much leakier than stated is let go too hot, though, and then cools faster than the safe rate for a while.
