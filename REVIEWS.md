@@ -38,3 +38,37 @@ These gaps are named in README.md or NOTES.md. Each was tried, and each can hurt
 - **A kiln that's leakier than stated.** At 125%, beside a firing that takes every spare turn, the day sank to 437, with an alarm. At 160%, a load that was let go lost 13° more than is safe, with none.
 - **A welded switch starves the others.** In an hour, the load beside it lost 69° more than is safe, with alarms.
 - **Two things can get round the limit.** A second worker starts if the lock file is removed, and two kilns may share a switch as `localhost:7302` and `127.0.0.1:7302`.
+
+## 2027-01-07, a second look
+
+The program hasn't changed since the review above, so its bugs stand, and aren't repeated here.
+
+**Tried.** The built program on a real terminal, with Ctrl-Z, Ctrl-S and a hangup, and under `nohup`. Pausing it, and killing and restarting it while busy. Devices that hang, drip, flood, cut their answers short or reboot, each beside a good kiln, which was never harmed. In a copy, on the tests' pretend kilns: thermometers that are coarse, noisy or lagging, some 1,200 firings with one or two stray readings, a kiln losing both devices at once, two firings in a row, and about 450 random studios, 300 of them with heating from 150 to 3,000, turns from 1 to 60 seconds and other rooms. The limit always held, and nothing panicked.
+
+Kiln a, the glass, "the day" and "the fuse" are TICKET.md's.
+
+### Bugs
+
+**1. Ctrl-Z can freeze the worker with a heater on, if a script started it.**
+- Input: a start.sh of `#!/bin/sh`, `tmp/main shop` and an `echo`, run from bash in a terminal. Type the day's request, with kiln a at 470. Press Ctrl-Z while the heater is on, and type `ls /nonexist` at the prompt that comes back.
+- Right: the firing carries on. NOTES.md says that Ctrl-Z changes nothing, and the terminal is where a glassblower would type "piece added".
+- It did: carried on after the Ctrl-Z, but was suspended by the typing (`ps` shows `T`). It sent no more orders, and printed nothing. The heater stayed on, and the kiln went from 477 to 530 in the seven minutes until `fg`. Only the kiln's own cutoff would have ended that.
+- It's a race: one typed command froze it in 6 of 11 tries. Started with no script, it carried on.
+
+**2. A load that gets far too hot, or cools too quickly, while the worker is held up never gets an alarm.**
+- Input: kiln a at 482, and `{"kiln": "a", "safe_cooling": 15, "program": [{"rate": 333, "to": 482, "soak_minutes": 600}]}`. Send the built program SIGSTOP, and SIGCONT eight minutes later. Every device works.
+- Right: an alarm once it reads the kiln again. NOTES.md has alarms for being three ripples too hot, which is 19°, and for losing two ripples more than is safe, which is 12.7°. It says that the program carries on from the real temperature, but not that those alarms are skipped.
+- It did: printed nothing in the five turns that followed. With the heater on, the kiln was at 542, which is 60° too hot. With it off, the load had lost 18° where 2° is safe. Nor was anything printed after the `fg` in bug 1. A failed device at least has its own alarm, but here nothing tells the owner that the glass may be spoiled.
+
+**3. One stray reading of about 13° ends a working kiln's firing, as "heating far too slowly".**
+- Input: the fuse, with a thermometer that reads in whole degrees. In the first ramp, a single reading is 13° too high. The built program was given 27, 28, 41, 28, 28.
+- Right: the firing goes on, as it does if that reading is missing, or 30° too high. The kiln matches its figures, so rule 9 says that it's never called too slow.
+- It did: printed `ALARM: the kiln is heating far too slowly`, and "brought down early, and left to cool from 28 C". That was 2 of 8 tries. On the pretend kilns, the same reading at 100 minutes ended the fuse at 391.
+- Of 25 random moments in that ramp, 13° too high ended it in 10, 12° too high in 4, and 13° too low in 6. With quarter degrees, 13° too high ended it in 2, or in 22 if it came after a minute's silence.
+- Plain noise does it too, with short turns. With a standard deviation of 1.5° and turns of 1 or 2 seconds, all six fuses ended below 90°. With turns of 5 or 10 seconds, all six finished.
+
+### For the owner to decide
+
+These gaps are named in README.md, and the review above didn't list them.
+- **A hot load whose thermometer is dead at a restart is never called hot.** At 520, with an empty program, it waited with no heat. When the thermometer came back two hours later, it was "finished" at 294, with 9 of its 60 minutes, and having lost 42° more than is safe. A stop drops it at once. Either way, the only alarm is the thermometer's.
+- **An overheated load isn't caught at `from` without its thermometer.** At 430 minutes into the fuse, both devices go silent with the heater on, and only the switch comes back, 20 minutes later. The worker printed "annealing at 482 C for 60 min", but let the load fall straight through. The glass had 9 minutes, and the alarm for a missed soak did come.
