@@ -1,0 +1,120 @@
+#!/usr/bin/env python3
+"""Runs the built program, $PROGRAM, from bash on a terminal, and presses Ctrl-Z."""
+import asyncio
+import fcntl
+import json
+import os
+import signal
+import sys
+import termios
+from pathlib import Path
+
+sys.dont_write_bytecode = True
+from run import PORT, request
+from kilns import Studio
+
+CTRL_Z = b"\x1a"
+
+
+class Shop:
+    """One pretend kiln, and a terminal from which its worker is started."""
+
+    def __init__(self, number):
+        self.folder = Path(f"shop{number}")
+        self.folder.mkdir()
+        host = f"127.0.0.{number + 1}"
+        config = {"limit_watts": 6000, "turn_seconds": 1, "kilns": [
+            {"name": "a", "watts": 6000, "heating": 600, "heat_loss": 30,
+             "thermometer": f"{host}:{PORT}", "switch": f"{host}:{PORT + 1}"}]}
+        (self.folder / "studio.json").write_text(json.dumps(config))
+        self.studio = Studio(config)
+        self.kiln = self.studio.kilns[0]
+        self.screen = b""
+        self.job = None
+
+    async def open(self):
+        await self.studio.listen()
+        self.terminal, device = os.openpty()
+        self.shell = await asyncio.create_subprocess_exec(
+            "bash", "--norc", "+o", "history", "-i", cwd=self.folder,
+            env={**os.environ, "PS1": "prompt> "},
+            stdin=device, stdout=device, stderr=device, start_new_session=True,
+            preexec_fn=lambda: fcntl.ioctl(0, termios.TIOCSCTTY, 0))
+        self.device = device
+        asyncio.get_running_loop().add_reader(self.terminal, self.show)
+
+    def show(self):
+        self.screen += os.read(self.terminal, 4096)
+
+    async def close(self):
+        try:
+            if self.job:
+                os.killpg(self.job, signal.SIGKILL)
+        except ProcessLookupError:
+            pass  # It has ended by itself.
+        self.shell.kill()
+        await self.shell.wait()
+        for server in self.studio.servers:
+            server.close()
+
+    def type(self, keys):
+        os.write(self.terminal, keys)
+
+    async def until(self, what, has_happened):
+        for _ in range(600):
+            if has_happened():
+                return
+            await asyncio.sleep(0.05)
+        raise AssertionError(f"never saw {what}:\n{self.screen.decode()}")
+
+    async def see(self, words):
+        """Waits for these words, and forgets the screen up to their end."""
+        await self.until(words, lambda: words in self.screen)
+        self.screen = self.screen.split(words, 1)[1]
+
+    async def start_firing(self, script):
+        """Runs a script that starts the worker, types a firing, and waits for the heater."""
+        path = self.folder / "start.sh"
+        path.write_text(f"#!/bin/sh\n{script}\n")
+        path.chmod(0o755)
+        await self.see(b"prompt> ")
+        self.type(b"./start.sh\n")
+        await self.until("an order", lambda: self.kiln.last_order)
+        self.job = os.tcgetpgrp(self.terminal)
+        self.type(request("a", 482))
+        await self.until("the heater on", lambda: self.kiln.is_on)
+
+    async def expect_orders(self):
+        await asyncio.sleep(0.5)
+        for _ in range(3):
+            latest = self.kiln.last_order
+            await self.until("another order", lambda: self.kiln.last_order > latest)
+
+
+async def a_command_at_the_prompt_leaves_the_worker_running(shop):
+    await shop.start_firing('"$PROGRAM" .\necho "ended with $?"')
+    shop.type(CTRL_Z)
+    await shop.see(b"prompt> ")
+    await asyncio.sleep(0.5)
+    shop.type(b"ls /nonexist\n")
+    await shop.expect_orders()
+
+
+async def check(number, story):
+    shop = Shop(number)
+    await shop.open()
+    try:
+        await story(shop)
+    finally:
+        await shop.close()
+
+
+async def main():
+    # The worker and the shell race for what's typed, so one try shows little.
+    stories = [a_command_at_the_prompt_leaves_the_worker_running] * 20
+    checks = [check(number, story) for number, story in enumerate(stories)]
+    failures = [e for e in await asyncio.gather(*checks, return_exceptions=True) if e]
+    assert not failures, f"{len(failures)} of {len(stories)} failed, such as: {failures[0]!r}"
+
+
+asyncio.run(main())
