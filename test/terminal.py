@@ -4,6 +4,7 @@ import asyncio
 import fcntl
 import json
 import os
+import random
 import signal
 import sys
 import termios
@@ -14,6 +15,13 @@ from run import PORT, request
 from kilns import Studio
 
 CTRL_Z = b"\x1a"
+KEYS = [CTRL_Z, b"ls /nonexist\n", b"fg\n", b"bg\n", b"\n", b"half a line"]
+
+# Scripts that start the worker. The last three are safe however quickly the keys come.
+PLAIN = '"$PROGRAM" .\necho "ended with $?"'
+EXEC = 'exec "$PROGRAM" .'
+TRAPPED = f"trap '' TTIN TTOU\nstty tostop\n{PLAIN}"
+PIPED = f"trap '' TTIN TTOU\ncat | {PLAIN}"
 
 
 class Shop:
@@ -92,12 +100,44 @@ class Shop:
 
 
 async def a_command_at_the_prompt_leaves_the_worker_running(shop):
-    await shop.start_firing('"$PROGRAM" .\necho "ended with $?"')
+    await shop.start_firing(PLAIN)
     shop.type(CTRL_Z)
     await shop.see(b"prompt> ")
     await asyncio.sleep(0.5)
     shop.type(b"ls /nonexist\n")
     await shop.expect_orders()
+
+
+def nothing_typed_freezes_it(script, pause, seed):
+    async def story(shop):
+        await shop.start_firing(script)
+        for keys in [CTRL_Z] + random.Random(seed).choices(KEYS, k=12):
+            shop.type(keys)
+            await asyncio.sleep(pause)
+        await shop.expect_orders()
+
+    return story
+
+
+async def a_worker_that_gives_up_its_input_says_so_and_exits_with_3(shop):
+    await shop.start_firing(f"trap : QUIT\n{PLAIN}")  # The script has to outlive the stop.
+    shop.type(CTRL_Z)
+    await shop.see(b"no more input is read")
+    shop.type(b"fg\n")
+    await shop.until("the job in front", lambda: os.tcgetpgrp(shop.terminal) == shop.job)
+    await shop.expect_orders()
+    os.killpg(shop.job, signal.SIGQUIT)
+    await shop.see(b"a: brought down early")
+    await shop.see(b"annealer: couldn't read standard input")
+    await shop.see(b"ended with 3")
+
+
+async def a_worker_that_leads_its_job_keeps_its_input(shop):
+    await shop.start_firing(EXEC)
+    shop.type(CTRL_Z)
+    await shop.expect_orders()
+    shop.type(b"nonsense\n")
+    await shop.see(b"line 2 refused")
 
 
 async def check(number, story):
@@ -112,6 +152,10 @@ async def check(number, story):
 async def main():
     # The worker and the shell race for what's typed, so one try shows little.
     stories = [a_command_at_the_prompt_leaves_the_worker_running] * 20
+    for script, pause in [(PLAIN, 0.5), (EXEC, 0.001), (TRAPPED, 0.001), (PIPED, 0.001)]:
+        stories += [nothing_typed_freezes_it(script, pause, seed) for seed in range(6)]
+    stories += [a_worker_that_gives_up_its_input_says_so_and_exits_with_3,
+                a_worker_that_leads_its_job_keeps_its_input]
     checks = [check(number, story) for number, story in enumerate(stories)]
     failures = [e for e in await asyncio.gather(*checks, return_exceptions=True) if e]
     assert not failures, f"{len(failures)} of {len(stories)} failed, such as: {failures[0]!r}"
