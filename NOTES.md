@@ -17,6 +17,7 @@
 10. A running load that has reached its annealing temperature is never let go without its whole soak, unless an alarm says so.
 11. Once I've been told "piece added", that load is never let go without a whole soak after that line, unless an alarm says so.
 12. A refused line changes nothing.
+13. Started as README.md says, the worker is never frozen by Ctrl-Z, or by my typing afterward.
 
 ## Other rules
 **Requests**
@@ -74,6 +75,6 @@
 **Stopping**
 - A stop skips any soak of the program's, but not the annealing soak, and brings the load down from where it is.
 - A waiting load's readings aren't checked against its reach. So after a stop, two wrong low ones drop it, and a stuck high one keeps it waiting for as long as there's no power.
-- A second signal, or Ctrl-Z, changes nothing.
+- A second signal changes nothing. Nor does Ctrl-Z, unless the worker is still reading a terminal and isn't the first process of its job. `fg` doesn't bring back input that was given up then.
 - A load whose switch has failed is only given up when the worker has nothing else to wait for, and no sooner than 30 minutes after its setpoint has come down. A setpoint that's kept up for annealing counts as down if the load reads too cool to be hot, or if it has no thermometer and its heater counts as on. One that's seen to be hot is never given up.
 - Once every load is down or given up, a switch gets ten more minutes to confirm "off".

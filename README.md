@@ -54,12 +54,19 @@ Each running load is booked enough turns, in a cycle of 50, to hold it at the ho
 
 An accepted load that's known to be too hot to go without heat isn't dropped by a stop. It starts as soon as its devices work and it can be booked, only comes down from where it is, and ends "brought down early". It's dropped if it cools enough while it waits, or if it hasn't started and a device of its own is failing 30 minutes or more after the stop. Any other waiting load is dropped at once. Knowing that a load is hot takes a believed reading, and without its thermometer it stays so until the estimate has cooled. So one whose thermometer has never been believed, as in the worker's first half second, is dropped at once.
 
+**Ctrl-Z** doesn't suspend the worker, since a heater would stay on. But it does suspend a script that started the worker, and the shell then takes the terminal back. So a worker that reads a terminal from within a script prints `no more input is read after Ctrl-Z, but the firings carry on`, and ends as if its input couldn't be read.
+
+The system still freezes a worker that uses its terminal from the background, and the worker can't prevent that. It can happen after `&`, with `stty tostop`, or if keys follow Ctrl-Z within a few milliseconds. **So start it in one of these ways:**
+- At the prompt, with no `&`. Ctrl-Z then changes nothing.
+- From a script that's run like that, and whose last line is `exec tmp/main STUDIO`. That comes to the same.
+- From any other script, or with `&`, only after `trap '' TTIN TTOU`.
+
 | Exit code | Meaning |
 |-|-|
 | 0 | Every heater is confirmed off |
 | 1 | A heater may still be on. It's named on standard error |
 | 2 | The worker couldn't start |
-| 3 | The heaters are off, but some output was lost, or standard input couldn't be read. Standard error says which |
+| 3 | The heaters are off, but some output was lost, or standard input couldn't be read or was given up. Standard error says which |
 
 **Alarms** are lines with `ALARM:` in them. They report a failed thermometer or switch, a load that's cooling too quickly or has missed its annealing soak, a hot load that's kept waiting or dropped, a kiln that's too hot, is heating far too slowly or isn't reaching its temperature, and too little power after a switch has failed. While a thermometer's alarm is on, its load's temperature is given as an estimate, as in `coming down from an estimated 485 C`.
 
@@ -214,6 +221,7 @@ The tests play the thermometers, switches and clock, with physics of their own, 
 - That a stop brings loads down, including hot ones that hadn't started, and ends with the heaters off.
 - That the glass really spends its soak within 10° of `from`, beside other loads, whenever a stop comes, and in kilns with 60% to 160% of their figures that stay under 700°. In a kiln that matches its figures, it does so or gets the alarm if one device fails or the door is opened. That its setpoint waits at `from` for it to fall there.
 - That an added piece really spends its soak there after its line, beside other loads. In a kiln that matches its figures, it does so or gets the alarm if there's a stop, one device fails or the door is opened. **In both of these, a failed device is a silent one, and an open door only cuts the heater.** With a stuck thermometer, or a door that lets out more heat than the margin, the glass can miss its soak with only the thermometer's alarm.
+- That neither Ctrl-Z nor what's typed afterward freezes the worker, under bash on a real terminal.
 - That estimates are marked in the output, and control characters escaped.
 - That a load goes through the same with a reading that's out of reach as with none, that a true reading is believed after a silence or a failed switch, that a stuck thermometer is found out even if it flickers, and the rules for a firing that has had no heat or has been seen to cool.
 - That the kiln above anneals at 516° with no alarm, with anything from 60% to 160% of its figures. A kiln that's much leakier than stated is let go too hot, though, and then cools faster than the safe rate for a while.

@@ -50,6 +50,7 @@ pub type Event =
   | at_kiln(Text, News)
   | refused(line: Int, Refusal)
   | short_of_power(is_short: Bool)
+  | input_given_up
   | stopping
 
 pub fn Event.text(self) -> Text {
@@ -58,6 +59,7 @@ pub fn Event.text(self) -> Text {
     :refused(line, refusal) => "line {line} refused: {system.unquoted_line(refusal.reason())}"
     :short_of_power(true) => "ALARM: there isn't enough power for every load"
     :short_of_power(false) => "alarm over: there isn't enough power for every load"
+    :input_given_up => "no more input is read after Ctrl-Z, but the firings carry on"
     :stopping => "stopping: bringing every load down safely"
   }
 }

@@ -6,6 +6,7 @@ import cli
 import io
 import settings
 import system
+import unix
 import ./config { Config }
 import ./devices { Devices }
 import ./tcp_devices { TcpDevices }
@@ -28,15 +29,15 @@ fn load_config() -> Config {
 
 fn run(studio: Config) -> u8 {
   // It's 1 if a heater may still be on, and only then.
-  claim last worker.run(_, _, _) returned ending
+  claim last worker.run(_, _, _, _) returned ending
     and (result == 1) == not ending.heaters_on.is_empty()
 
   // It's only 0 if no input or output was lost.
-  claim last worker.run(_, _, _) returned ending
+  claim last worker.run(_, _, _, _) returned ending
     and (result != 0 or (ending.input_error is none and not ending.was_output_lost))
 
   with Devices = TcpDevices { wiring: studio.wiring } {
-    ending = worker.run(studio.limit, studio.kilns, studio.turn)
+    ending = worker.run(studio.limit, studio.kilns, studio.turn, may_lose_terminal())
 
     // Every problem is reported, and the last one decides the code.
     var exit_code: u8 = 0
@@ -50,13 +51,19 @@ fn run(studio: Config) -> u8 {
   }
 }
 
+// Ctrl-Z suspends a script that started the worker, and the shell then takes the terminal back. A
+// worker that leads its own job keeps it, since the shell goes on waiting for that.
+fn may_lose_terminal() -> Bool {
+  Terminal.is_terminal(:input) and unix.Process.identity().process_group != unix.Process.pid()
+}
+
 fn report(exit_code: u8, message: Str) -> u8 {
   io.report(exit_code, "annealer: {system.unquoted_line(message)}")
 }
 
 fn main() -> u8 {
   // Once the worker has run, exit codes 0 and 3 mean that every heater is confirmed off.
-  claim every worker.run(_, _, _) returned ending { result == 1 or ending.heaters_on.is_empty() }
+  claim every worker.run(_, _, _, _) returned ending { result == 1 or ending.heaters_on.is_empty() }
 
   options = cli.read<Options>("annealer") catch e { return cli.report(e) }
   studio = load_config() catch e {

@@ -139,6 +139,14 @@ pub fn Studio.end_requests(edit self) { @expects_requests = false }
 // The input couldn't be read to its end, which is reported when the worker exits.
 pub fn Studio.lose_input(edit self, take why: Text) { @input_error = why }
 
+// The shell has taken the terminal back. That's no loss if the input had already ended.
+pub fn Studio.give_up_input(edit self) {
+  if not @expects_requests { return }
+  @expects_requests = false
+  @input_error = "standard input: it was given up at Ctrl-Z"
+  @events.push(:input_given_up)
+}
+
 pub fn Studio.why_input_was_lost(self) -> Text? { @input_error }
 
 pub fn Studio.stop(edit self) {

@@ -23,6 +23,7 @@ shared port Control = Studio {
   refuse,
   end_requests,
   lose_input,
+  give_up_input,
   why_input_was_lost,
   stop,
   is_finished,
@@ -50,21 +51,25 @@ const events_changed = tasks.Notify.new()
 
 pub data Ending { heaters_on: List<Text>, was_output_lost: Bool, input_error: Text? = none }
 
-// Returns once every load is down, and no more can come.
-pub fn run(limit: Watts, kilns: [Kiln], turn: Duration) -> Ending {
+// Returns once every load is down, and no more can come. `may_lose_terminal` says that the input is
+// a terminal which the shell takes back at Ctrl-Z.
+pub fn run(limit: Watts, kilns: [Kiln], turn: Duration, may_lose_terminal: Bool = false) -> Ending {
   claim never uses Devices.set_switch except [tend_switch]
   claim never uses Panel.hear except [Studio.hear_switch]
   claim never uses Control.hear_switch except [tend_switch]
 
   // It reports what the panel says once no more orders can be made or sent.
   claim last Studio.heaters_on(_) returned names and names == result.heaters_on
-  claim after run_kilns(_, _, _) returned _ { Studio.heaters_on called }
+  claim after run_kilns(_, _, _, _) returned _ { Studio.heaters_on called }
   claim never uses tend_switch except [run_kilns]
 
   // Starting from the time puts this run's order numbers above an earlier run's.
   with Control = Studio.new(limit, kilns, last_order: Clock.now().ms()), Repeats = Rounds {} {
     sockets.receive_signals([:int, :term, :hup, :quit, :tstp], signals => {
-      was_printed = tasks.cancel_when(print_events, () => run_kilns(kilns.size, turn, signals))
+      was_printed = tasks.cancel_when(
+        print_events,
+        () => run_kilns(kilns.size, turn, signals, may_lose_terminal),
+      )
       Ending {
         heaters_on: Control.heaters_on(),
         was_output_lost: not was_printed,
@@ -74,15 +79,20 @@ pub fn run(limit: Watts, kilns: [Kiln], turn: Duration) -> Ending {
   }
 }
 
-fn run_kilns(kiln_count: Size, turn: Duration, signals: sockets.SignalQueue) {
+fn run_kilns(
+  kiln_count: Size,
+  turn: Duration,
+  signals: sockets.SignalQueue,
+  may_lose_terminal: Bool,
+) {
   tasks.cancel_when(
     () => take_turns(turn),
     () => {
       _ = tasks.all(
         () => tasks.each_index(kiln_count, kiln => tend_switch(kiln, turn)),
         () => tasks.each_index(kiln_count, kiln => tend_thermometer(kiln, turn)),
-        () => stop_at_signal(signals),
-        read_requests,
+        () => heed_signals(signals, may_lose_terminal),
+        () => tasks.cancel_when(read_requests, wait_for_lost_input),
       )
     },
   )
@@ -150,12 +160,18 @@ fn tend_thermometer(kiln: Size, turn: Duration) {
 }
 
 // A second signal changes nothing, since giving up halfway down would crack the glass. Nor does
-// Ctrl-Z, which would freeze the worker with its heaters on.
-fn stop_at_signal(signals: sockets.SignalQueue) {
+// Ctrl-Z suspend the worker, which would leave its heaters on. Reading a terminal that the shell
+// has taken back would do that too, and can't be caught, so that input is given up.
+fn heed_signals(signals: sockets.SignalQueue, may_lose_terminal: Bool) {
   while signals.next() is some(signal) {
     if signal is not :tstp { Control.stop() }
+    if signal is :tstp and may_lose_terminal { Control.give_up_input() }
     announce_events()
   }
+}
+
+fn wait_for_lost_input() {
+  _ = events_changed.wait_until(forever, () => Control.why_input_was_lost() is not none)
 }
 
 fn read_requests() {

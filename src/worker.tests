@@ -132,6 +132,20 @@ test "Ctrl-Z doesn't interrupt a firing" {
   expect output().contains("a: finished")
 }
 
+test "input that the shell takes back at Ctrl-Z is given up at once, unless it had ended" {
+  is_open = each(false, true)
+  ask("a", 100)
+  if is_open { ask("c", 100, after: 5m + 1s) }
+  for time in [5m, 6m] { Signals.after(time, :tstp) }
+  ending = run(limit, trio, 10s, may_lose_terminal: true)
+  expect output().contains("a: finished") and not output().contains("c: ")
+  expect (ending.input_error is not none) == is_open
+  expect output().count("no more input") == if is_open { 1 } else { 0 }
+  if is_open {
+    expect time_of("no more input") - time_of("a: accepted") == 5m
+  }
+}
+
 test "heaters that were left on are switched off" {
   for kiln in [0, 2] { Devices.kilns[kiln].is_on = true }
   Devices.kilns[0].last_order = 9_000_000_000_000_000
