@@ -1,5 +1,6 @@
 // Kilns for the tests to fire. Their physics is worked out here, without the worker's model, and
 // the limit is checked at every flick of a switch.
+import random
 import sim
 import ./devices { Devices }
 import ./glass { Anneal }
@@ -26,6 +27,10 @@ pub data FakeKiln {
   wrong_reading: F64? = none,  // what its thermometer says in place of the truth
   flicker: Flicker = Flicker {},
   slip: Slip? = none,
+  resolution: F64 = 0.25,
+  stray: F64 = 0.0,  // how much too high its next reading is
+  noise: F64 = 0.0,  // the standard deviation of every reading's error
+  rng: random.Rng = random.new(0),
   switch: Fault = :working,    // A silent one gets no orders. A mute one obeys, but doesn't answer.
   is_door_open: Bool = false,  // Its switch then stays off, and says so.
   switch_ms: Size = 0,         // how long its switch takes to answer
@@ -74,9 +79,9 @@ fn FakeKiln.sensed(self) -> F64 {
   min(@celsius, slip.above + (@celsius - slip.above) * slip.share)
 }
 
-fn FakeKiln.reading(self) -> F64 {
-  // It reads to a quarter of a degree.
-  wrong = @wrong_reading else return (@sensed() * 4.0).round() / 4.0
+fn FakeKiln.reading(edit self) -> F64 {
+  error = replace(edit @stray, 0.0) + @noise * @rng.normal()
+  wrong = @wrong_reading else return ((@sensed() + error) / @resolution).round() * @resolution
   is_higher = Clock.now().ms() / @flicker.period.ms() % 2 == 1
   if is_higher { wrong + @flicker.celsius } else { wrong }
 }

@@ -2236,3 +2236,41 @@ test "whatever fails, a piece has had its soak or an alarm says that it hasn't" 
       or since.contains(missed_soak)
   }
 }
+
+// Fires the fuse, with one reading that's this much too high.
+fn fuse_with_stray(error: Int, after: Duration, silence: Duration = 0s) {
+  ask_to_fire(fuse)
+  _ = tasks.all(
+    () => fire_within(24h),
+    () => {
+      sleep(after)
+      go_silent(silence)
+      Devices.kilns[0].stray = F64(error)
+    },
+  )
+
+  expect not output().contains(slow_alarm) and output().contains("a: finished")
+}
+
+test "one stray reading doesn't end a fuse" {
+  set_time_limit(120s)
+  Devices.kilns[0].resolution = 1.0
+  fuse_with_stray(each(12, 13, 30, -12, -13, -30), after: each(1m, 100m), silence: each(0s, 1m))
+  expect_left("finished", 371, minute: 484)
+}
+
+// Fires kiln a with these turns, and a thermometer whose noise has a standard deviation of 1.5.
+fn fire_with_noise(program: [Step], turn_seconds: ShortTurn, seed: u8) {
+  kiln = Kiln { ..trio[0], turn_seconds }
+  Devices.kilns[0] = FakeKiln { kiln, noise: 1.5, rng: random.new(seed) }
+  ask_to_fire(program)
+  expect tasks.within(24h, () => run(limit, [kiln], 1s * turn_seconds)) is :whole(_)
+  expect not output().contains(slow_alarm) and output().contains("a: finished")
+}
+
+type ShortTurn = Int where 1 <= it <= 5
+
+test "nor does slight noise, with short turns" {
+  set_time_limit(120s)
+  fire_with_noise(fuse, turn_seconds: each(1, 2), seed: 0)
+}
