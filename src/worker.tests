@@ -2259,18 +2259,79 @@ test "one stray reading doesn't end a fuse" {
   expect_left("finished", 371, minute: 484)
 }
 
-// Fires kiln a with these turns, and a thermometer whose noise has a standard deviation of 1.5.
-fn fire_with_noise(program: [Step], turn_seconds: ShortTurn, seed: u8) {
+// Fires kiln a for up to this long, with a thermometer whose noise has a standard deviation of 1.5.
+fn fire_with_noise(program: [Step], turn_seconds: ShortTurn, seed: u8, time: Duration) {
   kiln = Kiln { ..trio[0], turn_seconds }
-  Devices.kilns[0] = FakeKiln { kiln, noise: 1.5, rng: random.new(seed) }
+  Devices.kilns[0] = FakeKiln { ..Devices.kilns[0], kiln, noise: 1.5, rng: random.new(seed) }
   ask_to_fire(program)
-  expect tasks.within(24h, () => run(limit, [kiln], 1s * turn_seconds)) is :whole(_)
-  expect not output().contains(slow_alarm) and output().contains("a: finished")
+  _ = tasks.within(time, () => run(limit, [kiln], 1s * turn_seconds))
+  expect not output().contains(slow_alarm)
 }
 
 type ShortTurn = Int where 1 <= it <= 5
 
 test "nor does slight noise, with short turns" {
   set_time_limit(120s)
-  fire_with_noise(fuse, turn_seconds: each(1, 2), seed: 0)
+  fire_with_noise(fuse, turn_seconds: each(1, 2), seed: 0, time: 24h)
+  expect output().contains("a: finished")
+}
+
+// Any that's further out is simply refused.
+type StrayError = Int where -25 <= it <= 25
+
+test "no one reading gets a working kiln called slow, whenever it comes" (
+  strays: [(StrayError, u8, u8); 8],
+  is_coarse: Bool,
+  heating: RoughPercent,
+  heat_loss: RoughPercent,
+  rate: SafeCooling,
+) {
+  set_time_limit(120s)
+  Devices.kilns[0].true_heating = F64(heating) / 100.0
+  Devices.kilns[0].true_loss = F64(heat_loss) / 100.0
+  if is_coarse { Devices.kilns[0].resolution = 1.0 }
+  Stdin.after(0s, "{request_line("a", 600, [(rate, 500, 0)])}\n")
+  _ = tasks.all(
+    () => fire_within(24h),
+    () => {
+      // Each is a quarter of an hour after the last, which has been forgotten by then.
+      for (error, seconds, silent_seconds) in strays {
+        sleep(1s * seconds)
+        go_silent(1s * silent_seconds)
+        Devices.kilns[0].stray = F64(error)
+        sleep(15m)
+      }
+    },
+  )
+
+  expect not output().contains(slow_alarm)
+}
+
+test "nor does slight noise, on any ramp" (rate: Rate, turn_seconds: ShortTurn, seed: u8) {
+  set_time_limit(120s)
+  fire_with_noise([(rate, 800, 0)], turn_seconds, seed, time: 30m)
+}
+
+test "a thermocouple that shows a fifth of the rise is caught within three minutes of lagging" {
+  // Where it slips, the turn, and the second at which it first lags by the margin.
+  cases: List<(F64, Int, Int)> = [
+    (20.0, 2, 154),
+    (20.0, 10, 280),
+    (20.0, 60, 1140),
+    (300.0, 10, 5868),
+    (370.0, 10, 8129),
+  ]
+  (above, turn_seconds, second) = each(cases)
+  kiln = Kiln { ..trio[0], turn_seconds }
+  Devices.kilns[0] = FakeKiln { kiln, slip: Slip { above, share: 0.2 } }
+  ask_to_anneal("a")
+  _ = run(limit, [kiln], 1s * turn_seconds)
+  expect time_of(slow_alarm) - time_of("a: accepted") <= 1s * second + 3m
+}
+
+test "so is one that only lags as its ramp ends" {
+  Devices.kilns[0].slip = Slip { above: 20.0, share: 0.2 }
+  Stdin.after(0s, "{request_line("a", 60, [(200, 36, 60)])}\n")
+  fire_within(24h)
+  expect_early_slow_alarm()
 }
