@@ -152,13 +152,15 @@ These still can't be told from true readings:
 
 Once one of the first three has been believed in a heated firing, the true reading may be the one that's refused. It may also be if the kiln is more than a quarter off its figures, and its thermometer has been silent or it can hardly climb on the heat that it gets. With 60% of its heating and 160% of its heat loss, the kiln above keeps its thermometer up to about 700°, and could never pass 770°. Such a true reading looks just like a wrong one, so it's treated as one. The estimate may then give the load too little heat, and let it cool too quickly.
 
+**A noisy thermometer needs turns of 5 seconds or more,** since the margin shrinks with the turn. With a standard deviation of 1.5° and shorter turns, the kiln above gets many false alarms for its thermometer and for cooling, and its annealing soak is owed again whenever a reading passes the margin. With turns of 1 second, that soak may never end, even after a stop.
+
 **An overheated load isn't heated on its estimate alone,** since that takes a silent heater to have been on. If a failed switch comes back without its thermometer, the load gets no heat until the estimate is down to its setpoint, so it may cool too quickly.
 
 ## Heating far too slowly
 
-On a rising ramp, the believed readings are compared with a kiln that has half the stated heating and 160% of the stated heat loss, given the heat that the switch has confirmed. If over any stretch they fall behind it by more than the margin, the worker prints `ALARM: the kiln is heating far too slowly`, and brings that load down as at a stop. It ends "brought down early", and never goes back to its program. The other kilns carry on. Regaining lost heat in a soak or on the way down isn't a rising ramp, so opening a door there doesn't end a firing.
+On a rising ramp, the believed readings are compared with a kiln that has half the stated heating and 160% of the stated heat loss, given the heat that the switch has confirmed. If over any stretch they fall behind it by more than the margin, and haven't come back within a ripple of it 135 seconds later, the worker prints `ALARM: the kiln is heating far too slowly`, and brings that load down as at a stop. It ends "brought down early", and never goes back to its program. The other kilns carry on. No single reading can do that, however wrong it is. Regaining lost heat in a soak or on the way down isn't a rising ramp, so opening a door there doesn't end a firing.
 
-That catches a thermocouple that's half out, and a kiln that has lost most of its elements. Say that the kiln above ramps at 200 to 516°. If its thermocouple shows a fifth of the rise, the alarm comes after five minutes, at about 65°. If that only begins at 300°, it comes at about 415°.
+That catches a thermocouple that's half out, and a kiln that has lost most of its elements. Say that the kiln above ramps at 200 to 516°. If its thermocouple shows a fifth of the rise, the alarm comes after seven minutes, at about 85°. If that only begins at 300°, it comes at about 430°.
 
 **What it misses can still melt a load, with no alarm:**
 - A thermocouple that shows half of the rise, or more. With half, that firing reaches about 1,015°.
@@ -210,7 +212,7 @@ The alarm for a missed soak ends what's owed, so these rules only hold until it'
 - Once a firing has had heat, a reading that's out of reach by more than the margin, or among those that have just been refused, counts as no answer. Any other that's in reach without the margin is believed if it's given twice. That a firing knows whether it has had heat, or has been seen to cool, is only tested.
 - A thermometer that flickers between two readings, both outside the reach, never starts the reach afresh. That leaves out one that has given a third doubtful reading since the reach last started. That it's then refused in time is only tested.
 - The reach is worked out in steps of up to a second. A step never loses a kiln that's within a quarter of its figures, taking its heat loss as steady for that step. Nor does a step take the slow kiln (see Heating far too slowly) past one that has 60% to 160% of its figures. That the steps follow the real clock and heater is only tested.
-- Once a firing has had heat, a believed reading on a rising ramp that's over the margin behind the slow kiln brings the load down for good. That the comparison covers every stretch of just those ramps, and that a working kiln never gets that alarm in a whole firing, is only tested.
+- Believed readings that fall over the margin behind the slow kiln, and stay over a ripple behind it for 135 seconds, bring the load down for good. One wrong reading, of any size, doesn't do that to a kiln whose other readings keep up. Both are proved a reading at a time. That the comparison covers every stretch of just the rising ramps, and that a working kiln never gets that alarm in a whole firing, even with noise, is only tested.
 
 ## What's only tested
 

@@ -152,8 +152,8 @@ fn Gauge.is_in_reach(self, kiln: Kiln, reading: Temperature) -> Bool {
 }
 
 // Is called after each believed reading. Outside a climb, the earlier ones no longer count.
-pub fn Gauge.set_pace(edit self, is_climbing: Bool) {
-  @pace = if is_climbing { @pace.including(@last_believed) } else { Pace.new(@last_believed) }
+pub fn Gauge.set_pace(edit self, kiln: Kiln, is_climbing: Bool) {
+  @pace = if is_climbing { @pace.including(kiln, @last_believed) } else { Pace.new(@last_believed) }
 }
 
 // Is told what the heater is doing from now on.

@@ -10,49 +10,115 @@ import ./units { Temperature, coldest, degree, hottest }
 const heating_percent = 50
 const heat_loss_percent = 160
 
-// The hottest that kiln would be by now, had it set out from any one of the climb's readings. Of
-// two such kilns the hotter stays hotter, so this one number stands for every stretch of the climb.
-pub type Pace { pub readonly temperature: Temperature }
+// How long readings have to stay behind. That outlasts any noise, and leaves time to say that a
+// piece went in. With the wait for the next reading, it's under three minutes.
+const patience = 135s
+
+// How the readings have kept up, as of the latest.
+pub type Standing = keeping_up | behind(time: Duration) | outrun
+
+pub type Pace {
+  // The hottest that kiln would be by now, had it set out from any one of the climb's readings. Of
+  // two such kilns the hotter stays hotter, so this one number stands for every stretch of the
+  // climb.
+  pub readonly temperature: Temperature,
+
+  // The second hottest of them, which no single reading can raise.
+  pub readonly runner_up: Temperature = coldest,
+  pub readonly standing: Standing = :keeping_up,
+}
 
 pub fn Pace.new(reading: Temperature) -> Pace { Pace { temperature: reading } }
 
-pub fn Pace.including(self, reading: Temperature) -> Pace { Pace.new(max(@temperature, reading)) }
+// Readings fall behind by the margin, and only catch up by coming within a ripple. So those that
+// hover at the margin don't put the verdict off.
+pub fn Pace.including(self, kiln: Kiln, reading: Temperature) -> Pace {
+  standing: Standing = if reading >= @runner_up - kiln.ripple() {
+    :keeping_up
+  } else if @standing is :behind(time) and time >= patience {
+    :outrun
+  } else if @standing is :keeping_up and @is_far_ahead_of(kiln, reading) {
+    :behind(0s)
+  } else {
+    @standing
+  }
 
-pub fn Pace.has_outrun(self, kiln: Kiln, reading: Temperature) -> Bool {
+  Pace {
+    temperature: max(@temperature, reading),
+    runner_up: max(@runner_up, min(@temperature, reading)),
+    standing,
+  }
+}
+
+fn Pace.is_far_ahead_of(self, kiln: Kiln, reading: Temperature) -> Bool {
   claim result == (@temperature - reading > 6 * degree + 4 * kiln.heating * kiln.turn_seconds)
 
   reading < @temperature - reach.margin(kiln)
 }
 
 pub fn Pace.pass(edit self, kiln: Kiln, heat: Heat, time: Duration) {
-  reach.each_step(time, micros => { self = @after_step(kiln, heat, micros) })
+  reach.each_step(time, micros => {
+    @temperature = after_step(kiln, @temperature, heat, micros)
+    @runner_up = after_step(kiln, @runner_up, heat, micros)
+  })
+
+  if edit @standing is :behind(so_far) { so_far += time }
 }
 
 // Only heat that the switch has confirmed counts. The pace stops where a thermometer's range does.
-fn Pace.after_step(self, kiln: Kiln, heat: Heat, micros: StepMicros) -> Pace {
+fn after_step(kiln: Kiln, from: Temperature, heat: Heat, micros: StepMicros) -> Temperature {
   heating = if heat is :on { heating_percent } else { 0 }
-  change = reach.change(kiln, @temperature, heating, heat_loss_percent, micros)
-  Pace.new((@temperature + change).clamp(coldest, hottest))
+  (from + reach.change(kiln, from, heating, heat_loss_percent, micros)).clamp(coldest, hottest)
 }
 
 // A step never takes the pace past a kiln that has 60% to 160% of its figures.
 pub proof fn trails_working_kiln(
-  pace: Pace,
+  pace: Temperature,
   kiln: Kiln,
   heat: Heat,
   micros: StepMicros,
   real: Real,
 ) {
-  require pace.temperature <= real.temperature and 60 <= real.heat_loss <= 160
+  require pace <= real.temperature and 60 <= real.heat_loss <= 160
   require (if heat is :on { 60 } else { 0 }) <= real.heating <= 160
-  claim pace.after_step(kiln, heat, micros).temperature * reach.scale
-    <= real.scaled_after(kiln, micros)
+  claim after_step(kiln, pace, heat, micros) * reach.scale <= real.scaled_after(kiln, micros)
 
-  pacer = Real {
-    temperature: pace.temperature,
-    heating: if heat is :on { 50 } else { 0 },
-    heat_loss: 160,
-  }
+  pacer = Real { temperature: pace, heating: if heat is :on { 50 } else { 0 }, heat_loss: 160 }
 
   reach.stays_cooler(kiln, micros, pacer, real)
+}
+
+// Whether the pace is no further on than a kiln that reads this high at most, or would be no
+// further on but for one wrong reading.
+spec fn Pace.trails(self, highest: Int, has_strayed: Bool) -> Bool {
+  @runner_up <= highest and (has_strayed or (@temperature <= highest and @standing is :keeping_up))
+}
+
+// One wrong reading, of any size, never gets a kiln that stays ahead of the pace called slow. Its
+// other readings may differ from each other by a ripple.
+pub proof fn forgives_one_reading(
+  pace: Pace,
+  kiln: Kiln,
+  highest: Temperature,
+  has_strayed: Bool,
+  reading: Temperature,
+) {
+  spec is_stray = reading > highest or reading < highest - kiln.ripple()
+
+  require pace.trails(highest, has_strayed) and not (has_strayed and is_stray)
+
+  claim pace.including(kiln, reading).trails(highest, has_strayed or is_stray)
+  claim pace.including(kiln, reading).standing is not :outrun
+}
+
+// Readings that fall behind by the margin, and don't catch up, are outrun after 135 seconds.
+pub proof fn outruns_lagging_readings(pace: Pace, kiln: Kiln, reading: Temperature) {
+  require reading < pace.runner_up - 3 * degree - 2 * kiln.heating * kiln.turn_seconds
+  claim match pace.standing {
+    :keeping_up => pace.including(kiln, reading).standing
+      == if pace.is_far_ahead_of(kiln, reading) { :behind(0s) } else { :keeping_up }
+    :behind(time) => pace.including(kiln, reading).standing
+      == if time < 135s { :behind(time) } else { :outrun }
+    :outrun => true
+  }
 }

@@ -150,17 +150,15 @@ pub fn Station.take_news(edit self) -> List<News> { replace(edit @news, []) }
 
 // Returns whether the reading was believed.
 pub fn Station.hear_thermometer(edit self, now: MonotonicTime, reading: Temperature?) -> Bool {
-  // A load whose believed reading has fallen too far behind on a rising ramp is brought down for
+  // A load whose believed readings have stayed too far behind on a rising ramp is brought down for
   // good. No other reading cuts a program short.
   claim if old @load is :running(earlier) {
     @load is :running(running)
-      and if result
-          and (old self).is_climbing()
-          and @gauge.pace.has_outrun(@kiln, @gauge.temperature) {
-            @is_winding_down() and running.outcome is :cut_short
-          } else {
-            running.firing == earlier.firing
-          }
+      and if result and @gauge.pace.standing is :outrun {
+        @is_winding_down() and running.outcome is :cut_short
+      } else {
+        running.firing == earlier.firing
+      }
   }
 
   phase = @phase()
@@ -195,16 +193,20 @@ pub fn Station.hear_thermometer(edit self, now: MonotonicTime, reading: Temperat
 // A thermocouple that's half out of its kiln keeps moving, so it's believed, and it would keep the
 // heater on until the load melted.
 fn Station.check_pace(edit self) {
-  @gauge.set_pace(@is_climbing())
-  if @gauge.pace.has_outrun(@kiln, @gauge.last_believed) {
+  @gauge.set_pace(@kiln, @is_climbing())
+  if @gauge.pace.standing is :outrun {
     @news.push(:alarm(:heating_too_slowly))
     @stop()
+    if edit @load is :running(running) { running.outcome = :cut_short }
   }
 }
 
-// Until a firing has had heat, a fall only shows that the earlier readings were too high.
+// Until a firing has had heat, a fall only shows that the earlier readings were too high. A climb
+// whose readings are behind is judged even if its ramp ends meanwhile.
 fn Station.is_climbing(self) -> Bool {
-  @load is :running(running) and running.firing.is_rising() and @phase() is :heated
+  @load is :running(running)
+    and (running.firing.is_rising() or @gauge.pace.standing is :behind(_))
+    and @phase() is :heated
 }
 
 fn Station.phase(self) -> Phase {

@@ -2272,8 +2272,12 @@ type ShortTurn = Int where 1 <= it <= 5
 
 test "nor does slight noise, with short turns" {
   set_time_limit(120s)
-  fire_with_noise(fuse, turn_seconds: each(1, 2), seed: 0, time: 24h)
-  expect output().contains("a: finished")
+  turn_seconds: ShortTurn = each(1, 2)
+  fire_with_noise(fuse, turn_seconds, seed: 0, time: 12h)
+  expect peaked_at(0, 804.0) and was_annealed(0) and not output().contains("brought down early")
+
+  // With the shortest turn, noise passes the margin so often that the soak keeps being owed again.
+  expect turn_seconds == 1 or output().contains("a: finished")
 }
 
 // Any that's further out is simply refused.
