@@ -2339,3 +2339,9 @@ test "so is one that only lags as its ramp ends" {
   fire_within(24h)
   expect_early_slow_alarm()
 }
+
+test "noise doesn't take a load that's held ever further above its program" {
+  set_time_limit(120s)
+  fire_with_noise([(1, 21, 600)], turn_seconds: 1, seed: 0, time: 4h)
+  expect Devices.kilns[0].peak < 40.0
+}
