@@ -2345,3 +2345,20 @@ test "noise doesn't take a load that's held ever further above its program" {
   fire_with_noise([(1, 21, 600)], turn_seconds: 1, seed: 0, time: 4h)
   expect Devices.kilns[0].peak < 40.0
 }
+
+type HeldAt = Int where 20 <= it <= 800
+type GentleRate = Int where 1 <= it <= 83
+
+test "nor at any temperature, however slowly it may cool" (
+  celsius: HeldAt,
+  rate: GentleRate,
+  turn_seconds: ShortTurn,
+  seed: u8,
+) {
+  set_time_limit(120s)
+  Devices.kilns[0].celsius = F64(celsius)
+  fire_with_noise([(rate, celsius, 600)], turn_seconds, seed, time: 1h)
+
+  // That's the three ripples of the alarm for being too hot, and four standard deviations.
+  expect Devices.kilns[0].peak < F64(celsius + turn_seconds) + 15.0
+}
