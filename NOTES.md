@@ -70,7 +70,7 @@
 - A firing that starts over is booked afresh, at its old place in line. Until its first heat it starts over even if it had been given up for want of a thermometer, but after a stop it only comes down.
 - A firing has had heat once its heater may have been on. A switch that answers that it stayed off has given none.
 - A load that starts above `from` also counts as having had heat once its readings have fallen by more than the margin, and its kiln has had the time to cool that far. A fall that outruns the reach by more than the margin begins that count again.
-- When a failed device comes back, or a kiln has moved by more than the margin while the worker was held up, the program carries on from the load's real temperature. If that's hotter than the load was booked for, it's booked for more, and by the estimate until then. Above `from`, its setpoint isn't raised if it would fall freely from there anyway.
+- When a failed device comes back, or a kiln has moved by more than the margin while the worker was held up, the program carries on from the load's real temperature. That leaves out a thermometer that was gone so briefly that the reach is still within the margin, unless its reading has jumped by more. If the load is hotter than it was booked for, it's booked for more, and by the estimate until then. Above `from`, its setpoint isn't raised if it would fall freely from there anyway.
 
 **Stopping**
 - A stop skips any soak of the program's, but not the annealing soak, and brings the load down from where it is.

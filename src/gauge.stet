@@ -186,6 +186,12 @@ pub fn Gauge.measured(self) -> Temperature? {
   if @health.is_working() { @temperature } else { none }
 }
 
+// Whether the thermometer has been out for so long that the estimate may be a ripple wrong. Until
+// then, a reading that comes back further off than that is likelier to be noise.
+pub fn Gauge.has_lost_track(self, kiln: Kiln) -> Bool {
+  not @health.is_working() and @reach.high - @reach.low > 2 * kiln.ripple()
+}
+
 // While the thermometer's alarm is on, nothing that's said of the kiln has been measured.
 pub fn Gauge.figure(self, temperature: Temperature) -> Figure {
   if @health.has_failed() { :estimated(temperature) } else { :measured(temperature) }

@@ -494,9 +494,9 @@ fn Running.advance(edit self, kiln: Kiln, gauge: Gauge, switch: Health) -> News?
     @firing.soak.owed_seconds == (old @firing.soak).due_after(kiln, anneal, gauge.temperature)
   }
 
-  if not gauge.health.is_working() or not switch.is_working() {
+  if gauge.has_lost_track(kiln) or not switch.is_working() {
     @may_have_drifted = true
-  } else if @may_have_drifted {
+  } else if @may_have_drifted and gauge.health.is_working() {
     @may_have_drifted = false
     @firing.resume_from(kiln, gauge.temperature)
     @watch = Watch.new(gauge.temperature)
