@@ -2362,3 +2362,40 @@ test "nor at any temperature, however slowly it may cool" (
   // That's the three ripples of the alarm for being too hot, and four standard deviations.
   expect Devices.kilns[0].peak < F64(celsius + turn_seconds) + 15.0
 }
+
+// Follows kiln a from a piece until it's warm enough to soak. It has to be warmed at once, at 83
+// degrees an hour.
+fn expect_warmed_back(piece_after: Duration) {
+  sleep(piece_after + 100ms)
+  if not output().contains("a: piece added") { return }
+  Devices.catch_up()
+  var expected = Devices.kilns[0].celsius
+  while expected < 472.0 {
+    expect (Devices.kilns[0].celsius - expected).abs() < 5.0
+    sleep(1m)
+    expected += 83.0 / 60.0
+  }
+}
+
+test "a load that lags behind a falling segment is warmed back from where it is" {
+  ask_to_fire(fuse + [(300, 50, 0)])
+  _ = tasks.all(() => fire_with_pieces([534]), () => expect_warmed_back(piece_after: 534m))
+  expect_held(60, from_minute: 664)
+}
+
+test "so a stop doesn't cost it a soak that it had time for" {
+  Devices.kilns[0].kiln.heat_loss = 10
+  ask_to_fire([(333, 482, 60), (83, 371, 0)])
+  Signals.after(185m, :term)
+  ask_for_piece(184)
+  _ = tasks.all(
+    () => fire([Devices.kilns[0].kiln]),
+    () => {
+      sleep(184m)
+      forget_soak_and_climb(0)
+    },
+  )
+
+  expect_held(60, from_minute: 200)
+  expect not output().contains("ALARM")
+}
