@@ -2399,3 +2399,23 @@ test "so a stop doesn't cost it a soak that it had time for" {
   expect_held(60, from_minute: 200)
   expect not output().contains("ALARM")
 }
+
+type TightLoss = Int where 5 <= it <= 30
+type FallRate = Int where 83 <= it <= 300
+type FallingMinute = Int where 160 <= it <= 300
+type LastCelsius = Int where 50 <= it <= 371
+
+test "any load is warmed back at once for a piece, however far it lags behind its program" (
+  heat_loss: TightLoss,
+  last: (FallRate, LastCelsius, SoakMinutes)?,
+  minute: FallingMinute,
+) {
+  set_time_limit(120s)
+  Devices.kilns[0].kiln.heat_loss = heat_loss
+  var program: List<Step> = [(333, 482, 60), (83, 371, 0)]
+  if last is some((rate, to, minutes)) { program.push((rate, to, u32(minutes))) }
+  ask_to_fire(program)
+  ask_for_piece(minute)
+  _ = tasks.all(() => fire([Devices.kilns[0].kiln]), () => expect_warmed_back(1m * minute))
+  expect not output().contains("ALARM") and cooled_safely(0)
+}
