@@ -104,7 +104,7 @@ Send this line when a piece goes into a kiln whose firing is running.
 
     {"kiln": "big", "piece_added": true}
 
-The worker prints `big: piece added`, and that load owes its whole annealing soak again. Each such line starts the count afresh, so they don't add up. The soak is paid, held for, announced and missed like any other, so a stop ten minutes later holds the fuse's glass for fifty. A load that has cooled below `from` is warmed back, which is slow if the other kilns leave no spare turns. Afterward it carries on with the segment that it was in, or comes down if its program is over. Readings are judged as ever, door or no door.
+The worker prints `big: piece added`, and that load owes its whole annealing soak again. Each such line starts the count afresh, so they don't add up. The soak is paid, held for, announced and missed like any other, so a stop ten minutes later holds the fuse's glass for fifty. A load that has cooled below `from` is warmed back at once, from where it is, which is slow if the other kilns leave no spare turns. Afterward it carries on with the segment that it was in, or comes down if its program is over. Readings are judged as ever, door or no door.
 
 The line is refused after a stop, if `piece_added` isn't `true`, or if it has any other field. Otherwise it's refused with the first of these that fits. A refused line changes nothing, so that piece isn't counted.
 
@@ -191,7 +191,7 @@ These rules are about the worker's decisions. No proof covers the real kilns, an
 - Only a running load that wants heat is given a turn. It never wants heat at 3° or more above its setpoint. It always does at over 3° below, unless it's ready to be let go, or its first heat would go by an estimate.
 
 **Programs**
-- Following a program never lowers a load's setpoint faster than the safe rate for that temperature. Nor does it raise the hottest point ahead, unless the load overshoots into owing a soak. Both leave out the times when the setpoint is moved to where the load is: at a stop, on starting over, after a failed device or a jump in its reading, or when it has fallen far behind.
+- Following a program never lowers a load's setpoint faster than the safe rate for that temperature. Nor does it raise the hottest point ahead, unless the load overshoots into owing a soak. Both leave out the times when the setpoint is moved to where the load is: at a stop, on starting over, for a piece, after a failed device or a jump in its reading, or when it has fallen far behind.
 - When a device comes back or a reading jumps, the hottest point ahead can only rise to the load's own temperature, or to a `from` that's within the margin above it.
 - Each turn leaves a load's setpoint at most the margin above its temperature. That it's then warmed no faster than its program is only tested.
 - A load is only let go once its heater is confirmed off, and it's within a ripple of where its kiln cools safely by itself all the way down, or within 50° of the room. One whose switch has failed may be given up instead, but only if the worker then has no load and none to come. That a load is ever let go, and that the worker waits for that before it exits, is only tested.
@@ -205,7 +205,7 @@ The alarm for a missed soak ends what's owed, so these rules only hold until it'
 - A piece that's taken is owed the whole soak. Only time at the annealing point pays that off, even if the firing starts over or is dropped. That a piece is taken when it should be, and that the turn in which it goes in doesn't count, is only tested.
 - A piece that's taken leaves every load booked, and its own load booked for `from`, unless the studio was already short of power.
 - A refused line changes nothing.
-- While a load owes, following its program never takes its setpoint down past `from`, or any lower if it's already below. While the load is too cold, it never raises the setpoint faster than `safe_cooling`. **That doesn't stop the load itself from cooling,** since its setpoint may be far below it. That it's warmed back at all, and that a stop ends, is only tested.
+- While a load owes, following its program never takes its setpoint down past `from`, or any lower if it's already below. While the load is too cold, it never raises the setpoint faster than `safe_cooling`. A piece brings the setpoint up to its load, or at least to within a ripple of `from`. That the load is then warmed back, and that a stop ends, is only tested.
 - A load that's being brought down never wants heat at 3° or more above `from`, and the hottest point ahead of it is at most `from`.
 
 **Readings**

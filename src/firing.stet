@@ -106,9 +106,18 @@ pub fn Firing.count_soak(edit self, kiln: Kiln, temperature: Temperature, must_e
   @soak.pass_turn(kiln, anneal, temperature, is_held, must_end)
 }
 
-pub fn Firing.add_piece(edit self) {
+pub fn Firing.add_piece(edit self, kiln: Kiln, temperature: Temperature) {
+  // The load isn't left to cool to a setpoint that's too cold for its soak.
+  claim @glass.anneal is some(anneal)
+    and @setpoint >= min(temperature, anneal.from * degree - kiln.ripple())
+
   anneal = @glass.anneal else panic("only a load with an annealing soak takes a piece")
   @soak = Soak.for_piece(anneal)
+
+  // A falling segment can take the setpoint far below its load.
+  if anneal.is_too_cold(kiln, @setpoint) {
+    @setpoint = max(@setpoint, @glass.first_at_risk(temperature))
+  }
 }
 
 pub fn Firing.forget_soak(edit self) {

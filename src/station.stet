@@ -263,7 +263,7 @@ pub fn Station.keep_waiting(edit self, reason: Wait) {
 pub fn Station.firing_for(self, waiting: Waiting) -> Firing {
   request = waiting.request
   var firing = Firing.new(@kiln, request.program, request.glass(), @gauge.temperature)
-  if waiting.has_piece { firing.add_piece() }
+  if waiting.has_piece { firing.add_piece(@kiln, @gauge.temperature) }
   firing
 }
 
@@ -316,7 +316,7 @@ pub fn Station.add_piece(edit self) {
       == max(before.firing.hottest_ahead(@kiln), anneal.from * degree)
 
   :running(running) = edit @load else panic("only a running load takes a piece")
-  running.firing.add_piece()
+  running.firing.add_piece(@kiln, @gauge.temperature)
   @news.push(:piece_added)
 }
 
