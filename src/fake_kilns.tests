@@ -27,6 +27,7 @@ pub data FakeKiln {
   wrong_reading: F64? = none,  // what its thermometer says in place of the truth
   flicker: Flicker = Flicker {},
   slip: Slip? = none,
+  air_chill: F64 = 0.0,  // how much cooler its air is than its load, which shrinks by 1.5% a second
   resolution: F64 = 0.25,
   stray: F64 = 0.0,  // how much too high its next reading is
   noise: F64 = 0.0,  // the standard deviation of every reading's error
@@ -53,6 +54,7 @@ fn FakeKiln.pass(edit self, hours: F64) {
   loss = F64(@kiln.heat_loss) / 100.0 * @true_loss
   resting = F64(@kiln.room) + if @is_on { F64(@kiln.heating) * @true_heating / loss } else { 0.0 }
   @celsius = resting + (@celsius - resting) * (-loss * hours).exp()
+  @air_chill *= F64(0.985).pow(hours * 3600.0)
 
   @peak = max(@peak, @celsius)
   @safe_floor = max(@safe_floor_after(hours), @celsius)
@@ -75,7 +77,7 @@ fn FakeKiln.safe_floor_after(self, hours: F64) -> F64 {
 }
 
 fn FakeKiln.sensed(self) -> F64 {
-  slip = @slip else return @celsius
+  slip = @slip else return @celsius - @air_chill
   min(@celsius, slip.above + (@celsius - slip.above) * slip.share)
 }
 

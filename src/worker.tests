@@ -2419,3 +2419,75 @@ test "any load is warmed back at once for a piece, however far it lags behind it
   _ = tasks.all(() => fire([Devices.kilns[0].kiln]), () => expect_warmed_back(1m * minute))
   expect not output().contains("ALARM") and cooled_safely(0)
 }
+
+// A piece's line is sent at this minute. The door lets out so many degrees in ten seconds, which
+// begin this long after the line.
+data Visit { minute: Int, drop: Int, after: Duration = 0s - 10s, is_in_air: Bool = false }
+
+fn let_heat_out(celsius: Int, is_in_air: Bool = false) {
+  for _ in 0..20 {
+    sleep(500ms)
+    Devices.catch_up()
+    edit fake = Devices.kilns[0]
+    step = F64(celsius) / 20.0
+    if is_in_air { fake.air_chill += step } else { fake.celsius -= step }
+  }
+}
+
+// Runs the worker with kiln a alone. Its glass is judged by the latest piece.
+fn fire_with_visits(visits: [Visit]) {
+  for visit in visits { ask_for_piece(visit.minute) }
+  kiln = Devices.kilns[0].kiln
+  _ = tasks.all(
+    () => {
+      expect tasks.within(48h, () => run(limit, [kiln], 1s * kiln.turn_seconds)) is :whole(_)
+    },
+    () => tasks.each_index(visits.size, at => {
+      sleep(1m * visits[at].minute)
+      forget_soak_and_climb(0)
+    }),
+    () => tasks.each_index(visits.size, at => {
+      sleep(1m * visits[at].minute + visits[at].after)
+      let_heat_out(visits[at].drop, visits[at].is_in_air)
+    }),
+  )
+
+  expect output().count("a: piece added") == visits.size
+}
+
+fn has_soak_alarm() -> Bool {
+  output().lines().any(line => line.contains("ALARM") and line.contains("soak"))
+}
+
+test "a piece that goes in as the kiln drops by 30 has its whole soak, despite a stop" {
+  ask_to_fire(day)
+  Signals.after(490m, :term)
+  fire_with_visits([Visit { minute: 480, drop: 30, after: each(0s - 10s, 1m) }])
+  expect was_annealed(0) and not has_soak_alarm()
+}
+
+test "a drop of 50 doesn't end the day" {
+  ask_to_fire(day)
+  fire_with_visits([Visit { minute: 300, drop: 50 }, Visit { minute: 360, drop: 0 }])
+  expect output().contains("a: finished") and was_annealed(0) and not has_soak_alarm()
+}
+
+fn six_visits(drop: Int, is_in_air: Bool = false) -> List<Visit> {
+  List.filled_by(6, at => Visit { minute: 430 + 10 * at, drop, is_in_air })
+}
+
+test "the last of six pieces has its soak, or after a stop the alarm for a missed one" {
+  ask_to_fire(day)
+  is_stopped = each(false, true)
+  if is_stopped { Signals.after(490m, :term) }
+  fire_with_visits(six_visits(drop: 40))
+  expect output().contains(missed_soak) == is_stopped
+  expect is_stopped or (was_annealed(0) and output().contains("a: finished"))
+}
+
+test "if they only chill the air, it has its soak despite the stop, and isn't overheated" {
+  ask_to_fire(day)
+  Signals.after(490m, :term)
+  fire_with_visits(six_visits(drop: 60, is_in_air: true))
+  expect was_annealed(0) and not has_soak_alarm() and Devices.kilns[0].peak < 500.0
+}
