@@ -9,7 +9,7 @@ import ./glass { Anneal, Glass }
 import ./samples {
   Step, climb, day, fuse, fusing_glass, fusing_range, piece_line, request_line, sample_kiln,
 }
-import ./units { Celsius, Rate }
+import ./units { Celsius, Rate, TurnSeconds }
 
 // Only c can be on beside another.
 const limit = 10_000
@@ -2490,4 +2490,97 @@ test "if they only chill the air, it has its soak despite the stop, and isn't ov
   Signals.after(490m, :term)
   fire_with_visits(six_visits(drop: 60, is_in_air: true))
   expect was_annealed(0) and not has_soak_alarm() and Devices.kilns[0].peak < 500.0
+}
+
+type HotMinute = Int where 135 <= it <= 440
+type DoorDrop = Int where 0 <= it <= 100
+type DoorSeconds = Int where -120 <= it <= 120
+
+fn is_believed() -> Bool {
+  output().count(thermometer_alarm) == output().count(thermometer_all_clear)
+}
+
+test "any drop of up to 100 around a piece is believed in three minutes, and the firing goes on" (
+  is_fuse: Bool,
+  minute: HotMinute,
+  drop: DoorDrop,
+  seconds: DoorSeconds,
+  is_in_air: Bool,
+  turn_seconds: TurnSeconds?,
+) {
+  set_time_limit(120s)
+  Devices.kilns[0].kiln.turn_seconds = turn_seconds else 10
+  ask_to_fire(if is_fuse { fuse } else { day })
+  _ = tasks.all(
+    () => fire_with_visits([Visit { minute, drop, after: 1s * seconds, is_in_air }]),
+    () => {
+      sleep(1m * minute + 3m)
+      expect is_believed()
+      alarms = output().count("ALARM")
+      while not output().contains("left to cool") { sleep(10m) }
+      expect output().count("ALARM") == alarms
+    },
+  )
+
+  expect output().contains("a: finished") and not has_soak_alarm()
+
+  // With longer turns, the ripple is wider than the 10 degrees that the glass is judged by.
+  if (turn_seconds else 10) <= 10 {
+    expect was_annealed(0) and peaked_at(0, if is_fuse { 804.0 } else { 482.0 })
+  }
+}
+
+test "a drop that's too far from a piece, or too deep, is refused, and so is a rise" {
+  (drop, after) = each((30, 0s - 3m), (30, 150s), (30, 1h), (120, 0s), (150, 1m), (-30, 0s))
+  ask_to_fire(day)
+  _ = tasks.all(
+    () => fire_with_visits([Visit { minute: 480, drop, after }]),
+    () => {
+      sleep(480m + after + 6m)
+      expect not is_believed() and not output().contains(thermometer_all_clear)
+    },
+  )
+}
+
+test "a wild reading as a piece goes in does just what no answer does" {
+  (wrong, after) = (each(20.0, 350.0, 520.0), each(0s - 10s, 0s, 1m))
+  for kiln in [0, 2] { ask_to_fire(day, kiln: kiln) }
+  Stdin.after(480m, "{piece_line("a")}\n{piece_line("c")}\n")
+  Signals.after(490m, :term)
+  fire_during(() => {
+    sleep(480m + after)
+    Devices.kilns[2].wrong_reading = no_answer
+    misread(wrong, 20s)
+    Devices.kilns[2].wrong_reading = none
+  })
+
+  expect story_of("a") == story_of("c") and was_annealed(0)
+  expect Devices.kilns[0].annealed_minutes == Devices.kilns[2].annealed_minutes
+}
+
+test "pieces don't keep a stuck thermometer believed" {
+  ask_to_fire(day)
+  Devices.kilns[0].flicker = Flicker { celsius: each(0.0, -1.0) }
+  _ = tasks.all(
+    () => fire_with_visits(List.filled_by(20, at => Visit { minute: 480 + at, drop: 0 })),
+    () => {
+      sleep(480m)
+      Devices.kilns[0].wrong_reading = 481.0
+    },
+  )
+
+  expect Devices.kilns[0].peak < 510.0 and output().count(thermometer_alarm) == 1
+}
+
+test "nor do they hide a thermocouple that's half out" {
+  Devices.kilns[0].slip = Slip { above: 200.0, share: 0.2 }
+  ask_to_fire([(200, 516, 0)], Glass {
+    ..fusing_glass,
+    anneal: Anneal { from: 150, soak_minutes: 60, to: 100 },
+  })
+
+  for minute in 50..70 { ask_for_piece(minute) }
+  fire_within(24h)
+  expect output().contains("a: piece added") and output().contains(slow_alarm)
+  expect Devices.kilns[0].peak < 300.0
 }
