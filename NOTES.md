@@ -11,7 +11,7 @@
 4. While its devices work, no load cools faster than the safe rate for its temperature, beyond the ripple of taking turns.
 5. A silent device is timed out, retried and reported, and the other kilns' devices don't wait for it.
 6. Once I ask it to stop, nothing new starts, no load follows its program, every load comes down safely, and the worker ends with every heater switched off. A hot load is only dropped for want of a device.
-7. Once a firing has been given heat, a reading that its kiln couldn't have reached does no more to the load than silence would.
+7. Once a firing has been given heat, a reading that its kiln couldn't have reached does no more to the load than silence would. Around a piece, the kiln could also have dropped by 100°, and recovered.
 8. A working thermometer, in a kiln that's close to its stated figures, is never given up on. Where that clashes with rule 7, rule 7 wins.
 9. A working kiln, with 60% to 160% of its figures, is never said to heat far too slowly, even because of one wrong reading.
 10. A running load that has reached its annealing temperature is never let go without its whole soak, unless an alarm says so.
@@ -38,7 +38,7 @@
 - A load that loses heat, as when power is short or its door is open, only regains two ripples at full power. From there it goes on at its program's pace. What it regains by itself, it keeps.
 - A load isn't let go until its own temperature, read or estimated, is within a ripple of where the kiln cools safely by itself, or within 50° of the room. Its heater also has to be confirmed off.
 - The alarms are for cooling by two ripples more than the safe rate allows, being three ripples too hot, and making no headway for 30 minutes. None of them ends a firing.
-- The alarm for heating far too slowly does end one, and no "alarm over" follows it. A stretch runs on through a silence, and from one rising ramp into the next unless there's a soak between them. Opening the door on a rising ramp can raise it. Readings that have fallen behind are still judged if the ramp then ends, or there's a stop. If they're refused as stuck meanwhile, only the thermometer's alarm comes.
+- The alarm for heating far too slowly does end one, and no "alarm over" follows it. A stretch runs on through a silence, and from one rising ramp into the next unless there's a soak between them. Opening the door on a rising ramp can raise it, unless a piece goes in. Readings that have fallen behind are still judged if the ramp then ends, or there's a stop. If they're refused as stuck meanwhile, only the thermometer's alarm comes.
 - No such stretch starts before the last reading ahead of a firing's first heat, or reaches back past a believed reading that was then refused as stuck.
 
 **The annealing soak**
@@ -58,6 +58,7 @@
 - A load that's still booked for `from` takes a piece even while power is short.
 - The turn in which a piece goes in doesn't count toward its soak. Its 30 minutes of being too cold also start afresh.
 - A load is warmed back for a piece at once, from any segment that ends over a ripple below `from`, even a level or a rising one. It then goes back at that segment's rate, or the safe rate if that's slower. A ramp that's rising to `from` or above carries on.
+- A door's drop doesn't start a firing over, unless that has happened before the line comes. Nor is it blamed for cooling too quickly, since the whole soak is owed again.
 - A firing that starts over still owes a piece's soak, however cold it turns out to be. If a stop drops it before it has started again, it gets the alarm for a missed soak.
 
 **Devices**

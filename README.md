@@ -104,7 +104,16 @@ Send this line when a piece goes into a kiln whose firing is running.
 
     {"kiln": "big", "piece_added": true}
 
-The worker prints `big: piece added`, and that load owes its whole annealing soak again. Each such line starts the count afresh, so they don't add up. The soak is paid, held for, announced and missed like any other, so a stop ten minutes later holds the fuse's glass for fifty. A load that has cooled below `from` is warmed back at once, from where it is, which is slow if the other kilns leave no spare turns. Afterward it carries on with the segment that it was in, or comes down if its program is over. Readings are judged as ever, door or no door.
+The worker prints `big: piece added`, and that load owes its whole annealing soak again. Each such line starts the count afresh, so they don't add up. The soak is paid, held for, announced and missed like any other, so a stop ten minutes later holds the fuse's glass for fifty. A load that has cooled below `from` is warmed back at once, from where it is, which is slow if the other kilns leave no spare turns. Afterward it carries on with the segment that it was in, or comes down if its program is over.
+
+**The door.** Within two minutes either side of a line that's taken, a drop of up to 100° is put down to the door. It's believed ten seconds after the readings stop falling, or once the line comes, and so by three minutes after the line. A recovery from it is believed too, for four minutes after the later of the drop and the line. The load is warmed back, and the firing goes on, even on a rising ramp. A drop that comes before its line raises the thermometer's alarm until then.
+
+**That lets some wrong readings through:**
+- One that's too low by up to 100° plus the margin, if it begins within those two minutes, or some 15 seconds more. Each line allows that much afresh. The load then gets heat that it doesn't need, about 20° of it in the kiln above, before a reading that sticks there is refused. Afterward the true reading may be the one that's refused.
+- After any such drop of over a ripple, one that's back up to where the kiln would have been without it.
+- For those four minutes, a thermocouple that's half out. Nor is there an alarm meanwhile for cooling too quickly, or for being too hot.
+
+A deeper drop, or one with no line, is judged like any other reading.
 
 The line is refused after a stop, if `piece_added` isn't `true`, or if it has any other field. Otherwise it's refused with the first of these that fits. A refused line changes nothing, so that piece isn't counted.
 
@@ -136,7 +145,7 @@ In a kiln with no firing running, two readings that agree are believed. During a
 
 **The margin** beyond that is 6°, plus what the heater adds in four turns. It's 12.7° for the kiln above.
 
-A reading that's out of reach counts as no answer, for as long as it's repeated. It's retried and raises an alarm, the load is heated by an estimate, and after 30 minutes it's brought down. So do the readings that it flickers to.
+A reading that's out of reach counts as no answer, for as long as it's repeated, unless it's put down to a piece's door. It's retried and raises an alarm, the load is heated by an estimate, and after 30 minutes it's brought down. So do the readings that it flickers to.
 
 **A stuck thermometer** is refused once the kiln must have moved by the margin, even if it flickers or creeps. That's because the reach only starts afresh from a new reading that needs none of the margin, or from readings that are really moving: a degree further in all than in their largest step. In a soak, a kiln that's well off its figures can look stuck too. So the worker first aims it up to 3° higher or lower, until its reading moves.
 
@@ -186,12 +195,12 @@ These rules are about the worker's decisions. No proof covers the real kilns, an
 - When a firing starts, every running load is booked enough turns to hold the hottest point ahead of it, with a tenth to spare, or else every turn. That includes `from`, if it owes its annealing soak. A load that got too hot while a device had failed is also booked for the temperature that it would carry on from.
 - No turn is booked over the limit. This rule and the last are checked each time that bookings are made. That a firing starts when there's room is only tested.
 - Every load stays booked for the hottest point ahead of it, unless the studio is short of power.
-- The studio only becomes short if a heater is stuck, a load's device has failed, or a load may have drifted from its setpoint or be about to overshoot into a soak that it wasn't booked for. That only a failed device or a jump in its reading counts as drifting is only tested.
+- The studio only becomes short if a heater is stuck, a load's device has failed, or a load may have drifted from its setpoint or be about to overshoot into a soak that it wasn't booked for. That only a failed device, a jump in its reading or a piece's door counts as drifting is only tested.
 - Unless the studio is short, a load that wants its booked turn gets it if its switch works, and all the kilns that get a turn fit under the limit beside any stuck heaters. A kiln that has the turn is ordered on if there's room when its order is made. That the others make way promptly, and that each booked turn comes round once in a cycle, is only tested.
 - Only a running load that wants heat is given a turn. It never wants heat at 3° or more above its setpoint. It always does at over 3° below, unless it's ready to be let go, or its first heat would go by an estimate.
 
 **Programs**
-- Following a program never lowers a load's setpoint faster than the safe rate for that temperature. Nor does it raise the hottest point ahead, unless the load overshoots into owing a soak. Both leave out the times when the setpoint is moved to where the load is: at a stop, on starting over, for a piece, after a failed device or a jump in its reading, or when it has fallen far behind.
+- Following a program never lowers a load's setpoint faster than the safe rate for that temperature. Nor does it raise the hottest point ahead, unless the load overshoots into owing a soak. Both leave out the times when the setpoint is moved to where the load is: at a stop, on starting over, for a piece, after a failed device, a jump in its reading or a piece's door, or when it has fallen far behind.
 - When a device comes back or a reading jumps, the hottest point ahead can only rise to the load's own temperature, or to a `from` that's within the margin above it.
 - Each turn leaves a load's setpoint at most the margin above its temperature. That it's then warmed no faster than its program is only tested.
 - A load is only let go once its heater is confirmed off, and it's within a ripple of where its kiln cools safely by itself all the way down, or within 50° of the room. One whose switch has failed may be given up instead, but only if the worker then has no load and none to come. That a load is ever let go, and that the worker waits for that before it exits, is only tested.
@@ -209,8 +218,8 @@ The alarm for a missed soak ends what's owed, so these rules only hold until it'
 - A load that's being brought down never wants heat at 3° or more above `from`, and the hottest point ahead of it is at most `from`.
 
 **Readings**
-- Once a firing has had heat, a reading that's out of reach by more than the margin, or among those that have just been refused, counts as no answer. Any other that's in reach without the margin is believed if it's given twice. That a firing knows whether it has had heat, or has been seen to cool, is only tested.
-- A thermometer that flickers between two readings, both outside the reach, never starts the reach afresh. That leaves out one that has given a third doubtful reading since the reach last started. That it's then refused in time is only tested.
+- Once a firing has had heat, a reading that's out of reach by more than the margin, or among those that have just been refused, counts as no answer. The exception lasts at most six minutes after a piece, and is for readings within the margin of where the kiln could have been without its door, or up to 100° lower. That only a door's drop and recovery get through then, and that they do, is only tested. Any other that's in reach without the margin is believed if it's given twice. That a firing knows whether it has had heat, or has been seen to cool, is only tested.
+- A thermometer that flickers between two readings, both outside the reach, never starts the reach afresh. That leaves out one that has given a third doubtful reading since the reach last started, and the six minutes after a piece. That it's then refused in time is only tested.
 - The reach is worked out in steps of up to a second. A step never loses a kiln that's within a quarter of its figures, taking its heat loss as steady for that step. Nor does a step take the slow kiln (see Heating far too slowly) past one that has 60% to 160% of its figures. That the steps follow the real clock and heater is only tested.
 - Believed readings that fall over the margin behind the slow kiln, and stay over a ripple behind it for 135 seconds, bring the load down for good. One wrong reading, of any size, doesn't do that to a kiln whose other readings keep up. Both are proved a reading at a time. That the comparison covers every stretch of just the rising ramps, and that a working kiln never gets that alarm in a whole firing, even with noise, is only tested.
 
@@ -222,7 +231,8 @@ The tests play the thermometers, switches and clock, with physics of their own, 
 - That booked loads are held on switches that take a tenth of a turn to answer, that hot loads start before cold ones, and that firings finish in a room that's up to 40° warmer than stated.
 - That a stop brings loads down, including hot ones that hadn't started, and ends with the heaters off.
 - That the glass really spends its soak within 10° of `from`, beside other loads, whenever a stop comes, and in kilns with 60% to 160% of their figures that stay under 700°. In a kiln that matches its figures, it does so or gets the alarm if one device fails or the door is opened. That its setpoint waits at `from` for it to fall there.
-- That an added piece really spends its soak there after its line, beside other loads. In a kiln that matches its figures, it does so or gets the alarm if there's a stop, one device fails or the door is opened. **In both of these, a failed device is a silent one, and an open door only cuts the heater.** With a stuck thermometer, or a door that lets out more heat than the margin, the glass can miss its soak with only the thermometer's alarm.
+- That an added piece really spends its soak there after its line, beside other loads. In a kiln that matches its figures, it does so or gets the alarm if there's a stop, one device fails or the door is opened. **In both of these, a failed device is a silent one, and an open door only cuts the heater.** With a stuck thermometer, or a door that lets out heat with no line, the glass can miss its soak with only the thermometer's alarm.
+- That a door's drop of up to 100° around a piece is believed, in the kiln or just its air, with any length of turn, and that the firing finishes. That pieces excuse no other readings.
 - That neither Ctrl-Z nor what's typed afterward freezes the worker, under bash on a real terminal.
 - That estimates are marked in the output, and control characters escaped.
 - That a load goes through the same with a reading that's out of reach as with none, that a true reading is believed after a silence or a failed switch, that a stuck thermometer is found out even if it flickers, and the rules for a firing that has had no heat or has been seen to cool.

@@ -1,6 +1,7 @@
 // A kiln's temperature: what its thermometer says, or failing that, what the model predicts.
 must only panic explicitly
 
+import ./door { Door }
 import ./events { Figure }
 import ./health { Health }
 import ./kiln { Kiln }
@@ -33,6 +34,9 @@ pub type Gauge {
   // What the readings have to keep up with, also as of `updated`.
   pub readonly pace: Pace,
 
+  // What a piece's door may have done to the readings, also as of `updated`.
+  pub readonly door: Door,
+
   // Readings that were believed, though either they're stuck or the kiln is off its figures.
   doubted: Waver? = none,
 
@@ -47,6 +51,7 @@ pub fn Gauge.new(kiln: Kiln) -> Gauge {
     last_believed: room,
     reach: Reach.new(kiln, room),
     pace: Pace.new(room),
+    door: Door.new(room),
   }
 }
 
@@ -74,8 +79,14 @@ fn Gauge.judge(edit self, kiln: Kiln, reading: Temperature?, phase: Phase) -> Bo
     return false
   }
 
-  is_fresh_start = @is_fresh_start(kiln, temperature, phase)
-  if not is_fresh_start and not @is_in_reach(kiln, temperature) {
+  if not @was_refused(temperature) { @door.hear(kiln, @reach, temperature) }
+  is_in_reach = @is_in_reach(kiln, temperature)
+  is_door_drop = not is_in_reach and @door.is_drop(kiln, temperature)
+  if is_door_drop and @door.is_dropping() { return false }
+
+  is_recovery = temperature > @reach.high and @door.allows(kiln, temperature)
+  is_fresh_start = is_door_drop or is_recovery or @is_fresh_start(kiln, temperature, phase)
+  if not is_fresh_start and not is_in_reach {
     @refused = @refused_with(kiln, temperature)
     @health.record(false)
     return false
@@ -92,6 +103,7 @@ fn Gauge.judge(edit self, kiln: Kiln, reading: Temperature?, phase: Phase) -> Bo
     @last_believed = temperature
     @was_read_this_turn = true
     @refused = none
+    @door.believe(temperature)
   }
 
   is_believed
@@ -113,6 +125,7 @@ fn Gauge.follow(edit self, kiln: Kiln, reading: Temperature) {
 fn Gauge.restart_reach(edit self, kiln: Kiln, reading: Temperature) {
   @reach = Reach.new(kiln, reading)
   @doubted = none
+  @door.settle()
 }
 
 // A wrong reading is refused along with the others that it flickers to.
@@ -156,13 +169,19 @@ pub fn Gauge.set_pace(edit self, kiln: Kiln, is_climbing: Bool) {
   @pace = if is_climbing { @pace.including(kiln, @last_believed) } else { Pace.new(@last_believed) }
 }
 
+// Is told that a piece has gone in.
+pub fn Gauge.open_door(edit self, kiln: Kiln, now: MonotonicTime) {
+  @catch_up(kiln, now)
+  @door.open(kiln, @reach)
+}
+
 // Is told what the heater is doing from now on.
 pub fn Gauge.set_heat(edit self, kiln: Kiln, now: MonotonicTime, heat: Heat) {
   @catch_up(kiln, now)
   @heat = heat
 }
 
-// Brings the reach and the pace up to the present.
+// Brings the reach, the pace and the door up to the present.
 pub fn Gauge.catch_up(edit self, kiln: Kiln, now: MonotonicTime) {
   time = now - (@updated else now)
 
@@ -171,6 +190,7 @@ pub fn Gauge.catch_up(edit self, kiln: Kiln, now: MonotonicTime) {
   heat: Heat = if is_neglected { :unsure } else { @heat }
   @reach.pass(kiln, heat, time)
   @pace.pass(kiln, heat, time)
+  @door.pass(kiln, heat, time)
   @updated = now
 }
 
@@ -216,17 +236,21 @@ pub fn Gauge.nudge(self, kiln: Kiln) -> Int {
 }
 
 // Once a firing has had heat, a reading that's out of reach leaves the gauge as no answer would. So
-// does one that has been refused, however far the reach has widened since.
+// does one that has been refused, however far the reach has widened since. Both leave out what a
+// piece's door may explain.
 pub proof fn out_of_reach_is_no_answer(gauge: Gauge, kiln: Kiln, reading: Temperature) {
   require reading < gauge.reach.low - 2 * kiln.ripple()
     or reading > gauge.reach.high + 2 * kiln.ripple()
     or gauge.was_refused(reading)
+  require gauge.door.rules_out(kiln, reading)
   claim identical(gauge.after(kiln, reading, :heated), Gauge {
     ..gauge.after(kiln, none, :heated),
     refused: gauge.after(kiln, reading, :heated).refused,
+    door: gauge.after(kiln, reading, :heated).door,
   })
 
   claim gauge.after(kiln, reading, :heated).was_refused(reading)
+  claim gauge.after(kiln, reading, :heated).door.is_shut() == gauge.door.is_shut()
 }
 
 // A reading that's in reach is believed if it's given twice, unless it's among those refused.
@@ -236,7 +260,7 @@ pub proof fn in_reach_is_believed(gauge: Gauge, kiln: Kiln, reading: Temperature
 }
 
 // A thermometer that flickers between two readings can't hold back a reach that has left them
-// behind, whatever they are and in whatever order they come.
+// behind, whatever they are and in whatever order they come, unless a piece has just gone in.
 pub proof fn flicker_keeps_reach(
   gauge: Gauge,
   kiln: Kiln,
@@ -244,7 +268,7 @@ pub proof fn flicker_keeps_reach(
   other: Temperature,
 ) {
   require reading < gauge.reach.low or reading > gauge.reach.high
-  require gauge.has_only_doubted(reading, other)
+  require gauge.has_only_doubted(reading, other) and gauge.door.is_shut()
   claim gauge.after(kiln, reading, :heated).reach == gauge.reach
   claim gauge.after(kiln, reading, :heated).has_only_doubted(reading, other)
   claim gauge.after(kiln, reading, :heated).has_only_doubted(other, reading)

@@ -170,6 +170,7 @@ pub fn Station.hear_thermometer(edit self, now: MonotonicTime, reading: Temperat
   // A hot kiln reads a little lower each time until it's heated, and that's no reason to start
   // over.
   has_dropped = @gauge.last_believed < before - reach.margin(@kiln)
+    and not @gauge.door.allows(@kiln, @gauge.last_believed)
   if edit @load is :running(running) and phase is :unheated and has_dropped {
     running.must_start_over = true
     running.was_really_hot = earlier_reach.allows(@kiln, @gauge.last_believed)
@@ -177,11 +178,13 @@ pub fn Station.hear_thermometer(edit self, now: MonotonicTime, reading: Temperat
   }
 
   // A kiln can only really move this far between readings if it went unwatched, as it does while
-  // the worker is held up.
+  // the worker is held up, or if its door was opened.
   has_jumped = (@gauge.last_believed - before).abs() > reach.margin(@kiln)
     and @gauge.reach.has(@gauge.last_believed)
   if edit @load is :running(running)
-      and (has_jumped or running.firing.has_rebounded(@kiln, @gauge.temperature)) {
+      and (has_jumped
+        or @gauge.door.has_let_heat_out(@kiln)
+        or running.firing.has_rebounded(@kiln, @gauge.temperature)) {
     running.may_have_drifted = true
   }
 
@@ -202,11 +205,13 @@ fn Station.check_pace(edit self) {
 }
 
 // Until a firing has had heat, a fall only shows that the earlier readings were too high. A climb
-// whose readings are behind is judged even if its ramp ends meanwhile.
+// whose readings are behind is judged even if its ramp ends meanwhile, but not across a door's
+// drop.
 fn Station.is_climbing(self) -> Bool {
   @load is :running(running)
     and (running.firing.is_rising() or @gauge.pace.standing is :behind(_))
     and @phase() is :heated
+    and not @gauge.door.has_let_heat_out(@kiln)
 }
 
 fn Station.phase(self) -> Phase {
@@ -304,7 +309,7 @@ pub fn Station.piece_fault(self) -> PieceFault? {
   none
 }
 
-pub fn Station.add_piece(edit self) {
+pub fn Station.add_piece(edit self, now: MonotonicTime) {
   require @piece_fault() is none
   claim @has_new_piece()
 
@@ -317,6 +322,7 @@ pub fn Station.add_piece(edit self) {
 
   :running(running) = edit @load else panic("only a running load takes a piece")
   running.firing.add_piece(@kiln, @gauge.temperature)
+  @gauge.open_door(@kiln, now)
   @news.push(:piece_added)
 }
 
@@ -498,8 +504,11 @@ fn Running.advance(edit self, kiln: Kiln, gauge: Gauge, switch: Health) -> News?
     @may_have_drifted = true
   } else if @may_have_drifted and gauge.health.is_working() {
     @may_have_drifted = false
-    @firing.resume_from(kiln, gauge.temperature)
     @watch = Watch.new(gauge.temperature)
+
+    // A door's drop is followed down like any loss of heat, since it may come back by itself.
+    is_door_drop = gauge.door.has_let_heat_out(kiln) and gauge.temperature < @firing.setpoint
+    if not is_door_drop { @firing.resume_from(kiln, gauge.temperature) }
   }
 
   if not @has_had_heat and edit @fall is some(fall) {

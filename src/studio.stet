@@ -60,15 +60,15 @@ pub fn Studio.new(limit: Watts, kilns: [Kiln], last_order: Int) -> Studio {
 }
 
 // Takes one line of input. An accepted firing starts at a later turn, as soon as that's safe.
-pub fn Studio.submit(edit self, line_number: Int, line: [u8]) {
-  @accept(line) catch refusal { @refuse(line_number, refusal) }
+pub fn Studio.submit(edit self, line_number: Int, line: [u8], now: MonotonicTime) {
+  @accept(line, now) catch refusal { @refuse(line_number, refusal) }
 }
 
 pub fn Studio.refuse(edit self, line_number: Int, take refusal: Refusal) {
   @events.push(:refused(line_number, refusal))
 }
 
-fn Studio.accept(edit self, line: [u8]) {
+fn Studio.accept(edit self, line: [u8], now: MonotonicTime) {
   // A refused line changes nothing, and no line leaves a load without its turns.
   claim if fails { identical(self, old self) }
   claim @is_short_of_power == old @is_short_of_power
@@ -77,7 +77,7 @@ fn Studio.accept(edit self, line: [u8]) {
   if @is_stopping { fail Refusal.stopping }
   match request.parse(line) {
     :firing(asked) => @accept_firing(asked)
-    :piece(name) => @accept_piece(name)
+    :piece(name) => @accept_piece(name, now)
   }
 }
 
@@ -98,7 +98,7 @@ fn Studio.accept_firing(edit self, take asked: Request) {
   @collect_news(kiln)
 }
 
-fn Studio.accept_piece(edit self, name: Str) {
+fn Studio.accept_piece(edit self, name: Str, now: MonotonicTime) {
   claim if succeeds {
     any station in @stations { station.kiln.name == name and station.has_new_piece() }
   }
@@ -109,7 +109,7 @@ fn Studio.accept_piece(edit self, name: Str) {
   if @stations[kiln].piece_fault() is some(fault) { fail Refusal.bad_piece(name, fault) }
   if not @book_for_piece(kiln) { fail Refusal.bad_piece(name, :no_power) }
 
-  @stations[kiln].add_piece()
+  @stations[kiln].add_piece(now)
   @collect_news(kiln)
 }
 

@@ -33,7 +33,7 @@ fn ready_studio() -> Studio {
 
 // Asks for a firing. A peak of 520 degrees needs 14 of the 50 turns, and one of 1,020 needs 28.
 fn Studio.ask(edit self, name: Str, peak: Celsius) {
-  @submit(1, request_line(name, 60, [(600, peak, 60)]))
+  @submit(1, request_line(name, 60, [(600, peak, 60)]), Clock.monotonic())
 }
 
 // The lines that the studio has for its user, apart from routine ones.
@@ -56,7 +56,7 @@ test "a request that can't run is refused" {
 
 test "an unknown kiln's name is shown with its control characters escaped" {
   var studio = ready_studio()
-  studio.submit(1, `{"kiln":"x\u009b2J\u202ey","safe_cooling":60,"program":[]}`)
+  studio.submit(1, `{"kiln":"x\u009b2J\u202ey","safe_cooling":60,"program":[]}`, Clock.monotonic())
   studio.ask("é", 520)
   expect studio.lines() == [
     `line 1 refused: there's no kiln named "x\xc2\x9b2J\xe2\x80\xaey"`,
@@ -243,7 +243,7 @@ const left_hot = "b: ALARM: the load is at 1000 C with no heat, and will cool to
 // An hour after a stop, kiln b's load is still waiting for turns that kiln a's needs.
 fn studio_with_hot_load_waiting() -> Studio {
   var studio = ready_studio()
-  studio.submit(1, request_line("a", 1, []))
+  studio.submit(1, request_line("a", 1, []), Clock.monotonic())
   studio.ask("b", 1200)
   studio.wait(2, 1000)
   expect studio.lines()
@@ -297,9 +297,9 @@ test "a stop drops a load at once if only the estimate says that it's hot" {
 test "a waiting firing takes no piece, and having no soak comes before never being hot" {
   var studio = ready_studio()
   studio.ask("a", 520)
-  studio.submit(2, piece_line("a"))
+  studio.submit(2, piece_line("a"), Clock.monotonic())
   studio.take_turn()
-  studio.submit(3, piece_line("a"))
+  studio.submit(3, piece_line("a"), Clock.monotonic())
   expect studio.lines() == [
     "line 2 refused: a has no firing running",
     "a: started at 20 C",
@@ -310,13 +310,13 @@ test "a waiting firing takes no piece, and having no soak comes before never bei
 test "a stop that drops a load before it has started again says that its piece missed its soak" {
   var studio = ready_studio()
   studio.read(0, 500)
-  studio.submit(1, request_line("a", 83, [(600, 500, 60)], fusing_range))
+  studio.submit(1, request_line("a", 83, [(600, 500, 60)], fusing_range), Clock.monotonic())
   studio.take_turn()
-  studio.submit(2, piece_line("a"))
+  studio.submit(2, piece_line("a"), Clock.monotonic())
   studio.read(0, 20)
   for _ in 0..3 { _ = studio.hear_thermometer(0, none, Clock.monotonic()) }
   studio.take_turn()
-  studio.submit(3, piece_line("a"))
+  studio.submit(3, piece_line("a"), Clock.monotonic())
   studio.stop()
   expect studio.lines().last_items(6) == [
     "a: starting over: the kiln is cooler than it last read",
@@ -331,7 +331,7 @@ test "a stop that drops a load before it has started again says that its piece m
 test "a load that's still booked for its soak takes a piece, even while power is short" {
   var studio = ready_studio()
   studio.read(0, 482)
-  studio.submit(1, request_line("a", 83, day, fusing_range))
+  studio.submit(1, request_line("a", 83, day, fusing_range), Clock.monotonic())
   studio.take_turn()
   for _ in 0..3 {
     order = studio.next_order(1, Clock.monotonic())
@@ -344,7 +344,7 @@ test "a load that's still booked for its soak takes a piece, even while power is
   }
 
   studio.take_turn()
-  studio.submit(2, piece_line("a"))
+  studio.submit(2, piece_line("a"), Clock.monotonic())
   expect studio.lines().last_items(2)
     == ["ALARM: there isn't enough power for every load", "a: piece added"]
 }

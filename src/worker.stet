@@ -195,7 +195,10 @@ fn read_requests() {
     }
 
     if not has_line { break }
-    if not lines.line().trim().is_empty() { Control.submit(lines.number, lines.line()) }
+    if not lines.line().trim().is_empty() {
+      Control.submit(lines.number, lines.line(), Clock.monotonic())
+    }
+
     announce_events()
   }
 

@@ -2110,21 +2110,22 @@ test "a line that isn't quite a piece is refused" {
   expect_refused(line, 660, why, day)
 }
 
-test "a firing that starts over still owes a piece its soak" {
-  Devices.kilns[0].celsius = 495.0
+test "a firing that starts over still owes a piece its soak, and its door doesn't start it over" {
+  (after, starts) = each((70s, 1), (210s, 2))
+  Devices.kilns[0].celsius = 500.0
   ask_to_fire([])
   ask_for_piece(1)
   if each(false, true) { Signals.after(65s, :term) }
   fire_during(() => {
     // The door lets out more heat than the kiln could have lost by itself.
-    sleep(70s)
+    sleep(after)
     Devices.catch_up()
     Devices.kilns[0].celsius = 460.0
     forget_soak_and_climb(0)
   })
 
-  expect output().count("a: coming down") == 2 and not output().contains(missed_soak)
-  expect_held(60, from_minute: 12)
+  expect output().count("a: coming down") == starts and not output().contains(missed_soak)
+  expect_held(60, from_minute: if starts == 1 { 4 } else { 14 })
 }
 
 test "a piece is only refused for want of power if a new firing has taken the turns that it needs" {
@@ -2528,6 +2529,23 @@ test "any drop of up to 100 around a piece is believed in three minutes, and the
   if (turn_seconds else 10) <= 10 {
     expect was_annealed(0) and peaked_at(0, if is_fuse { 804.0 } else { 482.0 })
   }
+}
+
+test "so is one that ends past the window, or whose air is slow to come back, with short turns" {
+  set_time_limit(120s)
+  cases: List<(TurnSeconds, Rate, List<Step>, Visit)> = [
+    (5, 600, fuse, Visit { minute: 271, drop: 73, after: 2m }),
+    (2, 600, fuse, Visit { minute: 249, drop: 100, is_in_air: true }),
+    (2, 350, day, Visit { minute: 206, drop: 65, after: 50s, is_in_air: true }),
+  ]
+
+  (turn_seconds, heating, program, visit) = each(cases)
+  Devices.kilns[0].kiln = Kiln { ..trio[0], turn_seconds, heating }
+  Devices.kilns[0].resolution = each(0.25, 1.0)
+  ask_to_fire(program)
+  fire_with_visits([visit])
+  expect output().count("ALARM") == if visit.after < 0s { 1 } else { 0 }
+  expect output().contains("a: finished") and was_annealed(0)
 }
 
 test "a drop that's too far from a piece, or too deep, is refused, and so is a rise" {
