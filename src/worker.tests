@@ -2602,3 +2602,35 @@ test "nor do they hide a thermocouple that's half out" {
   expect output().contains("a: piece added") and output().contains(slow_alarm)
   expect Devices.kilns[0].peak < 300.0
 }
+
+const unmeasured_soak = "a: ALARM: the annealing soak wasn't measured"
+
+// The day has a piece at 480 minutes, just as this trouble begins, and a stop at 490.
+fn fire_last_piece(trouble: concurrent fn()) {
+  ask_to_fire(day)
+  Signals.after(490m, :term)
+  _ = tasks.all(
+    () => fire_with_visits([Visit { minute: 480, drop: 0 }]),
+    () => {
+      sleep(480m)
+      trouble()
+    },
+  )
+}
+
+test "a soak that's paid without a thermometer is said once not to have been measured" {
+  is_silent = each(false, true)
+  fire_last_piece(() => if is_silent { go_silent(24h) } else { let_heat_out(150) })
+  expect output().count("wasn't measured") == 1
+  expect_at(485, unmeasured_soak)
+}
+
+test "so is one whose thermometer sticks as the piece goes in" {
+  fire_last_piece(() => misread(481.0, 24h))
+  expect output().count("wasn't measured") == 1 and Devices.kilns[0].peak < 530.0
+}
+
+test "but not one that had three minutes of silence" {
+  fire_last_piece(() => go_silent(3m))
+  expect was_annealed(0) and not has_soak_alarm()
+}
