@@ -2634,3 +2634,32 @@ test "but not one that had three minutes of silence" {
   fire_last_piece(() => go_silent(3m))
   expect was_annealed(0) and not has_soak_alarm()
 }
+
+type AnyDrop = Int where 0 <= it <= 300
+type SoakSeconds = Int where -300 <= it <= 3000
+type Blindness = silent | stuck
+
+test "whatever the door and the thermometer do, a piece has its soak, or an alarm about it" (
+  drop: AnyDrop,
+  seconds: SoakSeconds,
+  is_in_air: Bool,
+  blindness: (Blindness, SoakSeconds)?,
+  heating: Percent,
+  heat_loss: Percent,
+  stop_after: u8,
+) {
+  set_time_limit(120s)
+  Devices.kilns[0].true_heating = F64(heating) / 100.0
+  Devices.kilns[0].true_loss = F64(heat_loss) / 100.0
+  ask_to_fire(day)
+  Signals.after(201m + 1m * stop_after, :term)
+  _ = tasks.all(
+    () => fire_with_visits([Visit { minute: 200, drop, after: 1s * seconds, is_in_air }]),
+    () => if blindness is some((kind, after)) {
+      sleep(200m + 1s * after)
+      if kind is :silent { go_silent(24h) } else { misread(Devices.kilns[0].celsius.round(), 24h) }
+    },
+  )
+
+  expect was_annealed(0) or has_soak_alarm()
+}
