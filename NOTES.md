@@ -1,8 +1,8 @@
 # Notes
 
 ## Open questions
-- **What if there's no power to warm a load back for a piece?** A load that has cooled below `from` gives up turns, and a new firing may have taken them. Taking them back could starve that one, against rules 3 and 4. So just then the line is refused, for a reason that the ticket doesn't list: "big can't be warmed back without starving another load of heat". The other way is to keep every load booked for `from` until it's let go, which would make firings wait longer though no piece ever came.
-- **Has a load been "seen to cool" if it fell during a silence?** Not if its reading drops by more than the margin in one step, since the earlier one may have been wrong. That still starts the firing over.
+- **Should a piece's soak be trusted if five minutes or less of it went unmeasured?** The ticket's alarm only comes after more than five, and the soak still goes by the estimate. So if the kiln drops by more than a door can explain in the soak's last five minutes, the glass is that much short with only the thermometer's alarm. Rule 11 is kept to that limit.
+- **Should the margin allow for noise?** It shrinks with the turn, and the ticket keeps how readings are judged. Noise of 1.5° no longer ends a firing as too slow, but with turns of 1 second it keeps making the annealing soak owed again, so even a stop may not end. README.md says to use turns of 5 seconds or more.
 
 ## Rules that must always hold
 1. The heaters together never draw more than the limit.
@@ -15,7 +15,7 @@
 8. A working thermometer, in a kiln that's close to its stated figures, is never given up on. Where that clashes with rule 7, rule 7 wins.
 9. A working kiln, with 60% to 160% of its figures, is never said to heat far too slowly, even because of one wrong reading.
 10. A running load that has reached its annealing temperature is never let go without its whole soak, unless an alarm says so.
-11. Once I've been told "piece added", that load is never let go without a whole soak after that line, unless an alarm says so.
+11. Once I've been told "piece added", that load is never let go without a whole soak after that line, even if the door lets heat out, unless an alarm says that the soak was missed or wasn't measured.
 12. A refused line changes nothing.
 13. Started as README.md says, the worker is never frozen by Ctrl-Z, or by my typing afterward.
 
@@ -55,6 +55,7 @@
 
 **Pieces**
 - Any line with a `piece_added` field is taken to be about a piece, so its mistakes are reported as a piece's.
+- A load that has cooled below `from` gives up turns, and doesn't take them back from a new firing for a piece.
 - A load that's still booked for `from` takes a piece even while power is short.
 - The turn in which a piece goes in doesn't count toward its soak. Its 30 minutes of being too cold also start afresh.
 - A load is warmed back for a piece at once, from any segment that ends over a ripple below `from`, even a level or a rising one. It then goes back at that segment's rate, or the safe rate if that's slower. A ramp that's rising to `from` or above carries on.
@@ -70,7 +71,7 @@
 - A failed switch whose heater counts as on keeps its power, even if that starves another load. The limit comes first. If the rest can't be booked around it, turns go to the loads that are cooling fastest.
 - A firing that starts over is booked afresh, at its old place in line. Until its first heat it starts over even if it had been given up for want of a thermometer, but after a stop it only comes down.
 - A firing has had heat once its heater may have been on. A switch that answers that it stayed off has given none.
-- A load that starts above `from` also counts as having had heat once its readings have fallen by more than the margin, and its kiln has had the time to cool that far. A fall that outruns the reach by more than the margin begins that count again.
+- A load that starts above `from` also counts as having had heat once its readings have fallen by more than the margin, and its kiln has had the time to cool that far. A fall that outruns the reach by more than the margin begins that count again. A reading that drops by more than the margin in one step, as after a silence, starts the firing over.
 - When a failed device comes back, or a kiln has moved by more than the margin while the worker was held up, the program carries on from the load's real temperature. That leaves out a thermometer that was gone so briefly that the reach is still within the margin, unless its reading has jumped by more. If the load is hotter than it was booked for, it's booked for more, and by the estimate until then. Above `from`, its setpoint isn't raised if it would fall freely from there anyway.
 
 **Stopping**

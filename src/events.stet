@@ -13,6 +13,7 @@ pub table Alarm      | text: Str {
   stalled            | "the kiln isn't reaching its temperature"
   heating_too_slowly | "the kiln is heating far too slowly"
   missed_soak        | "the load missed its annealing soak"
+  unmeasured_soak    | "the annealing soak wasn't measured"
 }
 
 pub table Wait | text: Str {

@@ -99,11 +99,17 @@ pub fn Firing.is_rising(self) -> Bool {
 }
 
 // Counts a turn for or against the annealing soak, and returns anything that's to be said of it.
-pub fn Firing.count_soak(edit self, kiln: Kiln, temperature: Temperature, must_end: Bool) -> News? {
+pub fn Firing.count_soak(
+  edit self,
+  kiln: Kiln,
+  temperature: Temperature,
+  must_end: Bool,
+  is_blind: Bool,
+) -> News? {
   anneal = try @glass.anneal
   @soak.incur(kiln, anneal, temperature)
   is_held = @held_at(kiln) is not none
-  @soak.pass_turn(kiln, anneal, temperature, is_held, must_end)
+  @soak.pass_turn(kiln, anneal, temperature, is_held, must_end, is_blind)
 }
 
 pub fn Firing.add_piece(edit self, kiln: Kiln, temperature: Temperature) {

@@ -9,18 +9,25 @@ import ./units { Temperature, degree }
 // How long in all a load may be too cold for its soak, once its firing has to end.
 const max_cold_seconds = 30 * 60
 
+// How much of a soak may be paid by the estimate before that's reported.
+const max_unmeasured_seconds = 5 * 60
+
 pub type Soak {
   pub readonly was_incurred: Bool = false,  // whether the load has been hot enough to owe it
   pub readonly owed_seconds: Size = 0,
-  pub readonly is_for_piece: Bool = false,   // whether an added piece has yet to have it
-  pub readonly has_new_piece: Bool = false,  // whether one has been added in this turn
+  pub readonly is_for_piece: Bool = false,    // whether an added piece has yet to have it
+  pub readonly has_new_piece: Bool = false,   // whether one has been added in this turn
+  pub readonly unmeasured_seconds: Size = 0,  // how many were paid with the thermometer's alarm on
   was_announced: Bool = false,
   cold_turns: Int = 0,
 }
+  claim @was_incurred or @owed_seconds == 0
 
 pub fn Soak.new() -> Soak { Soak {} }
 
 pub fn Soak.is_owed(self) -> Bool { @owed_seconds > 0 }
+
+pub fn Soak.is_unmeasured(self) -> Bool { @unmeasured_seconds > max_unmeasured_seconds }
 
 // Whether a load whose setpoint will get this high has to be booked for the soak. It may run a
 // ripple above its setpoint.
@@ -44,6 +51,7 @@ pub fn Soak.incur(edit self, kiln: Kiln, anneal: Anneal, temperature: Temperatur
   if anneal.calls_for_soak(kiln, temperature) and (is_well_above or not @was_incurred) {
     @was_incurred = true
     @owed_seconds = Int(anneal.soak_minutes) * 60
+    @unmeasured_seconds = 0
     @was_announced = false
   }
 }
@@ -66,6 +74,7 @@ pub fn Soak.pass_turn(
   temperature: Temperature,
   is_held: Bool,
   must_end: Bool,
+  is_blind: Bool = false,
 ) -> News? {
   // A piece wasn't there for the whole of its first turn.
   if replace(edit @has_new_piece, false) { return none }
@@ -80,7 +89,9 @@ pub fn Soak.pass_turn(
   }
 
   minutes = @owed_seconds.ceil_div(60)
-  @owed_seconds = max(@owed_seconds - kiln.turn_seconds, 0)
+  paid = min(@owed_seconds, kiln.turn_seconds)
+  @owed_seconds -= paid
+  if is_blind and not @is_unmeasured() { @unmeasured_seconds += paid }
   if not @is_owed() { @is_for_piece = false }
   if not is_held or @was_announced { return none }
   @was_announced = true

@@ -64,3 +64,15 @@ test "the turn in which a piece goes in pays nothing" {
 
   expect owed == [3600, 3590]
 }
+
+test "a soak is unmeasured after over five blind minutes, until it's all owed again" {
+  var soak = Soak.new()
+  soak.incur(sample_kiln(), fusing_range, 482 * degree)
+  for turn in 1..=31 {
+    _ = soak.pass_turn(sample_kiln(), fusing_range, 482 * degree, true, false, is_blind: true)
+    expect soak.is_unmeasured() == (turn == 31)
+  }
+
+  soak.incur(sample_kiln(), fusing_range, 495 * degree)
+  expect soak.unmeasured_seconds == 0
+}

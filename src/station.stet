@@ -112,6 +112,10 @@ spec fn Station.can_be_left(self, glass: Glass) -> Bool {
 
 spec fn Station.missed_soaks(self) -> Int { @news.count(news => news is :alarm(:missed_soak)) }
 
+spec fn Station.unmeasured_soaks(self) -> Int {
+  @news.count(news => news is :alarm(:unmeasured_soak))
+}
+
 // The seconds of soak that the latest piece has yet to have.
 pub spec fn Station.owed_to_piece(self) -> Int {
   match @load {
@@ -457,6 +461,18 @@ pub fn Station.end_turn(edit self, was_heated: Bool) {
       or @missed_soaks() > (old self).missed_soaks()
   }
 
+  // An alarm comes with the turn that takes what's paid without a thermometer past five minutes.
+  claim if old @load is :running(before)
+      and before.firing.glass.anneal is some(anneal)
+      and not before.must_start_over
+      and @gauge.health.has_failed() {
+    soak = before.firing.soak
+    paid = soak.owed_seconds - soak.due_after(@kiln, anneal, @gauge.temperature)
+    if soak.unmeasured_seconds <= 5 * 60 < soak.unmeasured_seconds + paid {
+      @unmeasured_soaks() > (old self).unmeasured_soaks()
+    }
+  }
+
   // A load that has yet to get that hot will still owe its soak when it does.
   claim if @load is :running(running)
       and running.firing.soak.was_incurred
@@ -474,12 +490,16 @@ pub fn Station.end_turn(edit self, was_heated: Bool) {
   if @load is :running(Running { must_start_over: true, .. }) { @start_over() }
   if edit @load is :running(running) {
     segments_ahead = running.firing.ahead.size
+    was_unmeasured = running.firing.soak.is_unmeasured()
     soak_news = running.advance(@kiln, @gauge, @switch)
     if running.firing.ahead.size != segments_ahead {
       @news.push(stage(@kiln, running.firing, @gauge))
     }
 
     if soak_news is some(news) { @news.push(news) }
+    if running.firing.soak.is_unmeasured() and not was_unmeasured {
+      @news.push(:alarm(:unmeasured_soak))
+    }
 
     // A heater that won't go off makes its load hot again.
     if running.is_done(@kiln, @gauge) and not was_heated {
@@ -498,6 +518,15 @@ fn Running.advance(edit self, kiln: Kiln, gauge: Gauge, switch: Health) -> News?
   claim @firing.glass == old @firing.glass
   claim if @firing.glass.anneal is some(anneal) and result is not some(:alarm(:missed_soak)) {
     @firing.soak.owed_seconds == (old @firing.soak).due_after(kiln, anneal, gauge.temperature)
+  }
+
+  // What's paid without a thermometer is added up, until it's past five minutes.
+  claim if @firing.glass.anneal is some(anneal) and gauge.health.has_failed() {
+    soak = old @firing.soak
+    paid = soak.owed_seconds - soak.due_after(kiln, anneal, gauge.temperature)
+    paid <= 0
+      or soak.unmeasured_seconds > 5 * 60
+      or @firing.soak.unmeasured_seconds == soak.unmeasured_seconds + paid
   }
 
   if gauge.has_lost_track(kiln) or not switch.is_working() {
@@ -527,7 +556,7 @@ fn Running.advance(edit self, kiln: Kiln, gauge: Gauge, switch: Health) -> News?
 
   // Without its thermometer, even a load whose program is over can't be warmed back.
   must_end = @outcome is :cut_short or @asked is none or is_long_blind
-  soak_news = @firing.count_soak(kiln, gauge.temperature, must_end)
+  soak_news = @firing.count_soak(kiln, gauge.temperature, must_end, gauge.health.has_failed())
   @firing.advance(kiln, gauge.temperature, is_measured: gauge.measured() is not none)
   @firing.stay_with(kiln, gauge.temperature)
   if @is_stranded(kiln, gauge, switch) { @stranded_turns += 1 } else { @stranded_turns = 0 }

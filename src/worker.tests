@@ -1592,8 +1592,8 @@ test "a load is annealed by the estimate if its thermometer goes silent" {
     Devices.kilns[0].thermometer = :silent
   })
 
-  expect output().contains(thermometer_alarm) and output().count("ALARM") == 1
-  expect was_annealed(0) and cooled_safely(0)
+  expect output().contains(thermometer_alarm) and output().contains(unmeasured_soak)
+  expect output().count("ALARM") == 2 and was_annealed(0) and cooled_safely(0)
   expect (celsius_after("left to cool from an estimated") - 371).abs() <= 3
 }
 
@@ -2662,4 +2662,20 @@ test "whatever the door and the thermometer do, a piece has its soak, or an alar
   )
 
   expect was_annealed(0) or has_soak_alarm()
+}
+
+test "silences add up, and the count starts afresh when the whole soak is owed again" {
+  ask_to_fire(day)
+  for minute in [200, 300] { ask_for_piece(minute) }
+  start = Clock.now()
+  fire_during(() => {
+    // The first hour's soak has been paid by the second of these.
+    for (minute, alarms) in [(90, 0), (180, 0), (210, 0), (220, 1), (230, 1), (310, 1), (320, 2)] {
+      sleep(start + 1m * minute - Clock.now())
+      go_silent(4m)
+      expect output().count(unmeasured_soak) == alarms
+    }
+  })
+
+  expect output().count("wasn't measured") == 2
 }
