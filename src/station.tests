@@ -1,7 +1,7 @@
 import tasks
 import ./request { Segment }
 import ./samples { fusing_glass, sample_kiln }
-import ./units { degree }
+import ./units { Celsius, Rate, degree }
 
 const soak = Segment { rate: 100, to: 520, soak_minutes: 60 }
 const soaking = Request { kiln: "a", safe_cooling: 66, program: [soak] }
@@ -180,4 +180,58 @@ test "a load is booked for its annealing soak if its program comes within the ma
   (to, booked_for) = each((469, 469), (470, 482))
   firing = Firing.new(kiln, [Segment { rate: 100, to }], fusing_glass, 20 * degree)
   expect firing.hottest_ahead(kiln) == booked_for * degree
+}
+
+// Has followed this program for a minute, from this temperature.
+fn running_station(celsius: Celsius, request: Request) -> Station {
+  var station = Station.new(sample_kiln())
+  station.hear_switch(Clock.monotonic(), true, :off)
+  for _ in 0..2 {
+    _ = station.hear_thermometer(Clock.monotonic(), celsius * degree)
+  }
+
+  station.begin(request)
+  station.run(1)
+  _ = station.take_news()
+  station
+}
+
+// The worker resumes after this long, and has three turns. Its first turn may end before any device
+// has answered. Returns the alarms that it raises.
+fn Station.resume(
+  edit self,
+  time: Duration,
+  found: Temperature,
+  is_heated: Bool,
+  is_turn_due: Bool,
+) -> List<Alarm> {
+  @hear_switch(Clock.monotonic(), true, if is_heated { :on } else { :off })
+  _ = tasks.sleep(time)
+  if is_turn_due { @end_turn(is_heated) }
+  @hear_switch(Clock.monotonic(), true, :off)
+  for _ in 0..3 {
+    for _ in 0..2 {
+      _ = @hear_thermometer(Clock.monotonic(), found)
+      _ = tasks.sleep(5s)
+    }
+
+    @end_turn(was_heated: false)
+  }
+
+  @take_news().filter_map(news => if news is :alarm(alarm) { some(alarm) } else { none })
+}
+
+test "harm that's done while the worker is held up gets its alarm" {
+  cases: List<(Rate, Duration, Celsius, List<Alarm>)> = [
+    (15, 8m, 542, [:too_hot]),
+    (15, 8m, 464, [:cooling_too_fast]),
+    (15, 30s, 486, []),
+    (15, 30s, 481, []),
+    (300, 8m, 464, []),
+  ]
+
+  (safe_cooling, time, found, alarms) = each(cases)
+  program: List<Segment> = [Segment { rate: 333, to: 482, soak_minutes: 600 }]
+  var station = running_station(482, Request { kiln: "a", safe_cooling, program })
+  expect station.resume(time, found * degree, is_heated: found > 482, each(false, true)) == alarms
 }

@@ -35,17 +35,18 @@ async def only_true_readings_are_believed(studio, worker):
     await worker.stdout.readuntil(b"alarm over: the thermometer")
     assert kiln.celsius < 130, kiln.celsius
 
-    # The heater goes on heating while no turn passes, and the worker has to believe where that led.
-    # The answer that it finds waiting is long out of date.
+    # The heater goes on heating while no turn passes, and the worker has to believe where that led,
+    # and say so. The answer that it finds waiting is long out of date.
     to_hold_up.append(worker)
     while to_hold_up:
         await asyncio.sleep(0.1)
-    await asyncio.sleep(8)
+    await asyncio.sleep(12)
     worker.send_signal(signal.SIGCONT)
     await asyncio.sleep(3)
 
     output = await finish(studio, worker, 6000)
     assert "ALARM: the thermometer" not in output, output
+    assert "ALARM: the kiln is hotter than its program" in output, output
 
 
 Kiln.thermometer = hold_up_and_read
