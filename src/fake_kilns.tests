@@ -50,7 +50,7 @@ pub data FakeKiln {
   worst_rush: F64 = 0.0,  // and degrees gained, beyond the ramp's
 }
 
-fn FakeKiln.pass(edit self, hours: F64) {
+pub fn FakeKiln.pass(edit self, hours: F64) {
   loss = F64(@kiln.heat_loss) / 100.0 * @true_loss
   resting = F64(@kiln.room) + if @is_on { F64(@kiln.heating) * @true_heating / loss } else { 0.0 }
   @celsius = resting + (@celsius - resting) * (-loss * hours).exp()

@@ -1,6 +1,8 @@
 import tasks
+import ./fake_kilns { FakeKiln }
+import ./glass { Anneal }
 import ./request { Segment }
-import ./samples { fusing_glass, sample_kiln }
+import ./samples { fusing_glass, fusing_range, sample_kiln }
 import ./units { Celsius, Rate, degree }
 
 const soak = Segment { rate: 100, to: 520, soak_minutes: 60 }
@@ -234,4 +236,55 @@ test "harm that's done while the worker is held up gets its alarm" {
   program: List<Segment> = [Segment { rate: 333, to: 482, soak_minutes: 600 }]
   var station = running_station(482, Request { kiln: "a", safe_cooling, program })
   expect station.resume(time, found * degree, is_heated: found > 482, each(false, true)) == alarms
+}
+
+type WarmCelsius = Int where 300 <= it <= 800
+type SegmentRate = Int where 10 <= it <= 600
+type SafeRate = Int where 10 <= it <= 300
+
+test "any hold-up gets just the alarms that the real kiln would have, had it been watched" (
+  start: WarmCelsius,
+  to: WarmCelsius?,
+  rate: SegmentRate,
+  safe_cooling: SafeRate,
+  has_range: Bool,
+  minutes: u8,
+  is_heated: Bool,
+  is_turn_due: Bool,
+) {
+  anneal: Anneal? = if has_range { Anneal { ..fusing_range, soak_minutes: 0 } } else { none }
+  program: List<Segment> = [Segment { rate, to: to else start, soak_minutes: 600 }]
+  var station = running_station(start, Request { kiln: "a", safe_cooling, program, anneal })
+
+  celsius = F64(station.gauge.temperature) / F64(degree)
+  var fake = FakeKiln {
+    kiln: sample_kiln(),
+    celsius,
+    safe_floor: celsius,
+    safe_cooling: F64(safe_cooling),
+    anneal,
+    is_on: is_heated,
+  }
+
+  var overheating = 0.0
+  for minute in 1..=Int(minutes) {
+    fake.pass(1.0 / 60.0)
+    program_at = min(celsius + F64(rate * minute) / 60.0, F64(to else start))
+    overheating = max(overheating, fake.celsius - max(program_at, celsius))
+  }
+
+  found = (fake.celsius * F64(degree)).to_int() else panic("a kiln's heat is finite")
+  alarms = station.resume(1m * minutes, found, is_heated, is_turn_due)
+
+  // The alarms are for 12.7 and 19 degrees, give or take the ripple of taking turns.
+  for (alarm, harm, threshold) in [
+    (Alarm.cooling_too_fast, fake.worst_overcooling, 12.7),
+    (Alarm.too_hot, overheating, 19.0),
+  ] {
+    if (harm - threshold).abs() > 3.0 {
+      expect alarms.count(it => it == alarm) == if harm > threshold { 1 } else { 0 }
+    }
+  }
+
+  expect alarms.all(alarm => alarm is :cooling_too_fast | :too_hot)
 }
