@@ -37,7 +37,7 @@
 - A rising ramp waits for a kiln that's behind, and a soak only counts while the kiln is at its temperature. So a firing can take longer than its program says.
 - A load that loses heat, as when power is short or its door is open, only regains two ripples at full power. From there it goes on at its program's pace. What it regains by itself, it keeps.
 - A load isn't let go until its own temperature, read or estimated, is within a ripple of where the kiln cools safely by itself, or within 50° of the room. Its heater also has to be confirmed off.
-- The alarms are for cooling by two ripples more than the safe rate allows, being three ripples too hot, and making no headway for 30 minutes. None of them ends a firing.
+- The alarms are for cooling by two ripples more than the safe rate allows, being three ripples too hot, and making no headway for 30 minutes. None of them ends a firing. After a hold-up, the first two are judged as if a rising ramp had kept climbing meanwhile, as far as its end, and the third doesn't count that time.
 - The alarm for heating far too slowly does end one, and no "alarm over" follows it. A stretch runs on through a silence, and from one rising ramp into the next unless there's a soak between them. Opening the door on a rising ramp can raise it, unless a piece goes in. Readings that have fallen behind are still judged if the ramp then ends, or there's a stop. If they're refused as stuck meanwhile, only the thermometer's alarm comes.
 - No such stretch starts before the last reading ahead of a firing's first heat, or reaches back past a believed reading that was then refused as stuck.
 

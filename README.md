@@ -70,6 +70,8 @@ The system still freezes a worker that uses its terminal from the background, an
 
 **Alarms** are lines with `ALARM:` in them. They report a failed thermometer or switch, a load that's cooling too quickly or has missed its annealing soak, a soak that wasn't measured, a hot load that's kept waiting or dropped, a kiln that's too hot, is heating far too slowly or isn't reaching its temperature, and too little power after a switch has failed. While a thermometer's alarm is on, its load's temperature is given as an estimate, as in `coming down from an estimated 485 C`.
 
+**If the worker is held up,** as by SIGSTOP, each heater stays as it was. Once it reads a kiln again, it raises the alarm for being too hot or cooling too quickly if the time that passed calls for one, taking the kiln to have changed smoothly meanwhile. The load then carries on from where it is, so "alarm over" may follow within a turn, though the glass may be spoiled.
+
 **If the worker is killed,** its firings are forgotten. Start it again, and send `"program": []` to bring a hot load down from where it is. Do that before any new firing, and give its `anneal` again.
 
 ## Annealing
@@ -236,6 +238,7 @@ The tests play the thermometers, switches and clock, with physics of their own, 
 - That a piece has its soak, or an alarm says that it was missed or wasn't measured, if the kiln drops by up to 300° or the thermometer sticks or goes silent for good, in a kiln within a quarter of its figures. That trouble begins in the soak's first 50 minutes, since its last five can go unmeasured with only the thermometer's alarm.
 - That a door's drop of up to 100° around a piece is believed, in the kiln or just its air, with any length of turn, and that the firing finishes. That pieces excuse no other readings.
 - That neither Ctrl-Z nor what's typed afterward freezes the worker, under bash on a real terminal.
+- That a hold-up gets just the alarms that watching the kiln would have raised, to within 3°.
 - That estimates are marked in the output, and control characters escaped.
 - That a load goes through the same with a reading that's out of reach as with none, that a true reading is believed after a silence or a failed switch, that a stuck thermometer is found out even if it flickers, and the rules for a firing that has had no heat or has been seen to cool.
 - That the kiln above anneals at 516° with no alarm, with anything from 60% to 160% of its figures. A kiln that's much leakier than stated is let go too hot, though, and then cools faster than the safe rate for a while.

@@ -204,6 +204,17 @@ pub fn Firing.advance(edit self, kiln: Kiln, temperature: Temperature, is_measur
   }
 }
 
+// Where a setpoint would be a turn later, if it's still climbing and the kiln keeps up.
+pub fn Firing.raised(
+  self,
+  kiln: Kiln,
+  setpoint: Temperature,
+  temperature: Temperature,
+) -> Temperature {
+  goal = @held_at(kiln) else @ahead.first().map(segment => segment.to * degree) else setpoint
+  max(setpoint, min(setpoint + @climb(kiln, temperature), goal))
+}
+
 // How far the setpoint may rise in one turn.
 fn Firing.climb(self, kiln: Kiln, temperature: Temperature) -> Int {
   var rate = @ahead.first()?.rate else @glass.safe_cooling

@@ -23,6 +23,7 @@ pub type Gauge {
   pub readonly health: Health = Health.new(),
   last_reading: Temperature? = none,
   was_read_this_turn: Bool = false,
+  uncounted: Duration = 0s,  // the time since the last believed reading, less the turns since then
 
   // Where the kiln could have got to, as of `updated`, from the last reading that showed the
   // thermometer to be working. It goes by the clock and not by turns, since a kiln doesn't wait for
@@ -191,6 +192,7 @@ pub fn Gauge.catch_up(edit self, kiln: Kiln, now: MonotonicTime) {
   @reach.pass(kiln, heat, time)
   @pace.pass(kiln, heat, time)
   @door.pass(kiln, heat, time)
+  @uncounted += time
   @updated = now
 }
 
@@ -199,6 +201,14 @@ pub fn Gauge.end_turn(edit self, kiln: Kiln, was_heated: Bool) {
   @is_estimate = not @was_read_this_turn
   if @is_estimate { @temperature = kiln.predict(@temperature, was_heated) }
   @was_read_this_turn = false
+  @uncounted -= 1s * kiln.turn_seconds
+}
+
+// Is called after each believed reading, and returns how many turns the worker was held up for
+// since the one before. A single one may only be about to end.
+pub fn Gauge.take_missed_turns(edit self, kiln: Kiln) -> Int {
+  turns = replace(edit @uncounted, 0s).seconds() / kiln.turn_seconds
+  if turns > 1 { turns } else { 0 }
 }
 
 // The temperature, unless it's only an estimate for a thermometer that has failed.

@@ -169,7 +169,16 @@ pub fn Station.hear_thermometer(edit self, now: MonotonicTime, reading: Temperat
   before = @gauge.last_believed
   @gauge.catch_up(@kiln, now)
   earlier_reach = @gauge.reach
+  earlier_temperature = @gauge.temperature
   is_believed = @gauge.hear(@kiln, now, reading, phase)
+
+  // This can't wait for the turn's end, when a load that has drifted is watched afresh.
+  missed_turns = if is_believed { @gauge.take_missed_turns(@kiln) } else { 0 }
+  if edit @load is :running(running) {
+    running.watch.catch_up(
+      @kiln, running.firing, missed_turns, earlier_temperature, @gauge.temperature,
+    )
+  }
 
   // A hot kiln reads a little lower each time until it's heated, and that's no reason to start
   // over.
@@ -690,6 +699,10 @@ pub fn Station.is_overheated(self) -> Bool {
 
 // Reports each alarm once as it begins, and once as it ends.
 fn Station.update_alarms(edit self) {
+  claim identical(self, Station { ..old self, alarms: @alarms, news: @news })
+  claim @missed_soaks() >= (old self).missed_soaks()
+  claim @unmeasured_soaks() >= (old self).unmeasured_soaks()
+
   var alarms = List<Alarm>()
   if @gauge.health.has_failed() { alarms.push(:thermometer_failed) }
   if @switch.has_failed() { alarms.push(:switch_failed) }

@@ -260,7 +260,7 @@ test "any hold-up gets just the alarms that the real kiln would have, had it bee
   var fake = FakeKiln {
     kiln: sample_kiln(),
     celsius,
-    safe_floor: celsius,
+    safe_floor: celsius + F64(station.overcooling()) / F64(degree),
     safe_cooling: F64(safe_cooling),
     anneal,
     is_on: is_heated,
