@@ -2260,6 +2260,12 @@ test "one stray reading doesn't end a fuse" {
   expect_left("finished", 371, minute: 484)
 }
 
+test "nor does one that gets the true readings after it refused" {
+  Devices.kilns[0].resolution = 1.0
+  fuse_with_stray(-12, after: 7114s)
+  expect_left("finished", 371, minute: 484)
+}
+
 // Fires kiln a for up to this long, with a thermometer whose noise has a standard deviation of 1.5.
 fn fire_with_noise(program: [Step], turn_seconds: ShortTurn, seed: u8, time: Duration) {
   kiln = Kiln { ..trio[0], turn_seconds }
