@@ -2318,7 +2318,34 @@ test "no one reading gets a working kiln called slow, whenever it comes" (
   expect not output().contains(slow_alarm)
 }
 
-test "nor does slight noise, on any ramp" (rate: Rate, turn_seconds: ShortTurn, seed: u8) {
+type StraySeconds = Int where 15 <= it <= 120
+
+test "a fuse keeps its thermometer and finishes, though a reading strays every minute or so" (
+  seconds: StraySeconds,
+) {
+  set_time_limit(120s)
+  Devices.kilns[0].resolution = 1.0
+
+  // These are sometimes believed, and sometimes refused.
+  error = each(12.0, 13.0, -12.0, -13.0)
+  ask_to_fire(fuse)
+  _ = tasks.all(
+    () => fire_within(24h),
+    () => while not output().contains("a: ramping to 804") and not output().contains("a: coming") {
+      sleep(1s * seconds)
+      Devices.kilns[0].stray = error
+    },
+  )
+
+  expect not output().contains(thermometer_alarm) and not output().contains(slow_alarm)
+  expect output().contains("a: finished")
+}
+
+test "nor is a kiln called slow for slight noise, on any ramp" (
+  rate: Rate,
+  turn_seconds: ShortTurn,
+  seed: u8,
+) {
   set_time_limit(120s)
   fire_with_noise([(rate, 800, 0)], turn_seconds, seed, time: 30m)
 }
