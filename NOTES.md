@@ -2,7 +2,7 @@
 
 ## Open questions
 - **Should a piece's soak be trusted if five minutes or less of it went unmeasured?** The ticket's alarm only comes after more than five, and the soak still goes by the estimate. So if the kiln drops by more than a door can explain in the soak's last five minutes, the glass is that much short with only the thermometer's alarm. Rule 11 is kept to that limit.
-- **Should the margin allow for noise?** It shrinks with the turn, and the ticket keeps how readings are judged. Noise of 1.5° no longer ends a firing as too slow, but with turns of 1 second it keeps making the annealing soak owed again, so even a stop may not end. README.md says to use turns of 5 seconds or more.
+- **Should the margin allow for noise?** It shrinks with the turn, and the ticket keeps how readings are judged. Noise of 1.5° no longer ends a firing as too slow, but with turns of 1 second it keeps making the annealing soak owed again, so even a stop can take a day or more. README.md says to use turns of 5 seconds or more.
 
 ## Rules that must always hold
 1. The heaters together never draw more than the limit.
@@ -65,7 +65,7 @@
 **Devices**
 - A failed call is tried again after half a second, without end. Three failures in a row raise an alarm.
 - A reading is only believed if it's within three ripples of the one before. One that was refused as out of reach doesn't count as the one before.
-- After a refusal, a reading that's within the margin of the refused ones has to be in reach without the margin.
+- After a refusal, a reading that's within the margin of the refused ones has to be in reach without the margin, unless it's nearer to the last believed one than to them.
 - A kiln whose reading hardly moves under heat, as with a dead element, looks like a shorted thermocouple. It gets the thermometer's alarm, and is brought down.
 - Without its thermometer, a load that has had heat is heated by the model's estimate. It doesn't climb, and its soak doesn't count. After 30 minutes it's brought down.
 - A failed switch whose heater counts as on keeps its power, even if that starves another load. The limit comes first. If the rest can't be booked around it, turns go to the loads that are cooling fastest.

@@ -149,7 +149,7 @@ In a kiln with no firing running, two readings that agree are believed. During a
 
 A reading that's out of reach counts as no answer, for as long as it's repeated, unless it's put down to a piece's door. It's retried and raises an alarm, the load is heated by an estimate, and after 30 minutes it's brought down. So do the readings that it flickers to.
 
-**A stuck thermometer** is refused once the kiln must have moved by the margin, even if it flickers or creeps. That's because the reach only starts afresh from a new reading that needs none of the margin, or from readings that are really moving: a degree further in all than in their largest step. In a soak, a kiln that's well off its figures can look stuck too. So the worker first aims it up to 3° higher or lower, until its reading moves.
+**A stuck thermometer** is refused once the kiln must have moved by the margin, even if it flickers or creeps. That's because the reach only starts afresh from a new reading that needs none of the margin, or from readings that are really moving: a degree further in all than in their largest step, and not just by a jump of over a ripple. In a soak, a kiln that's well off its figures can look stuck too. So the worker first aims it up to 3° higher or lower, until its reading moves.
 
 **Until a firing has had any heat,** two readings that agree are also believed if they're below its reach. So are two that have dropped by more than the margin, and the firing starts over from there. A stuck one is refused as at any other time, unless it's within 50° of the room. Its first heat is only given on a believed reading.
 
@@ -163,13 +163,13 @@ These still can't be told from true readings:
 
 Once one of the first three has been believed in a heated firing, the true reading may be the one that's refused. It may also be if the kiln is more than a quarter off its figures, and its thermometer has been silent or it can hardly climb on the heat that it gets. With 60% of its heating and 160% of its heat loss, the kiln above keeps its thermometer up to about 700°, and could never pass 770°. Such a true reading looks just like a wrong one, so it's treated as one. The estimate may then give the load too little heat, and let it cool too quickly.
 
-**A noisy thermometer needs turns of 5 seconds or more,** since the margin shrinks with the turn. With a standard deviation of 1.5° and shorter turns, the kiln above gets many false alarms for its thermometer and for cooling, and its annealing soak is owed again whenever a reading passes the margin. With turns of 1 second, that soak may never end, even after a stop.
+**A noisy thermometer needs turns of 5 seconds or more,** since the margin shrinks with the turn. With a standard deviation of 1.5° and shorter turns, the kiln above gets false alarms for its thermometer and for cooling, and its annealing soak is owed again whenever a reading passes the margin. With turns of 1 second, that soak can go on for a day or more, even after a stop.
 
 **An overheated load isn't heated on its estimate alone,** since that takes a silent heater to have been on. If a failed switch comes back without its thermometer, the load gets no heat until the estimate is down to its setpoint, so it may cool too quickly.
 
 ## Heating far too slowly
 
-On a rising ramp, the believed readings are compared with a kiln that has half the stated heating and 160% of the stated heat loss, given the heat that the switch has confirmed. If over any stretch they fall behind it by more than the margin, and haven't come back within a ripple of it 135 seconds later, the worker prints `ALARM: the kiln is heating far too slowly`, and brings that load down as at a stop. It ends "brought down early", and never goes back to its program. The other kilns carry on. No single reading can do that, however wrong it is. Regaining lost heat in a soak or on the way down isn't a rising ramp, so opening a door there doesn't end a firing.
+On a rising ramp, the believed readings are compared with a kiln that has half the stated heating and 160% of the stated heat loss, given the heat that the switch has confirmed. If over any stretch they fall behind it by more than the margin, and haven't come back within a ripple of it 135 seconds later, the worker prints `ALARM: the kiln is heating far too slowly`, and brings that load down as at a stop. It ends "brought down early", and never goes back to its program. The other kilns carry on. Stray readings can't do that, however wrong they are, unless two come in a row. Regaining lost heat in a soak or on the way down isn't a rising ramp, so opening a door there doesn't end a firing.
 
 That catches a thermocouple that's half out, and a kiln that has lost most of its elements. Say that the kiln above ramps at 200 to 516°. If its thermocouple shows a fifth of the rise, the alarm comes after seven minutes, at about 85°. If that only begins at 300°, it comes at about 430°.
 
@@ -224,7 +224,7 @@ The alarm for a missed soak ends what's owed, so these rules only hold until it'
 - Once a firing has had heat, a reading that's out of reach by more than the margin, or among those that have just been refused, counts as no answer. The exception lasts at most six minutes after a piece, and is for readings within the margin of where the kiln could have been without its door, or up to 100° lower. That only a door's drop and recovery get through then, and that they do, is only tested. Any other that's in reach without the margin is believed if it's given twice. That a firing knows whether it has had heat, or has been seen to cool, is only tested.
 - A thermometer that flickers between two readings, both outside the reach, never starts the reach afresh. That leaves out one that has given a third doubtful reading since the reach last started, and the six minutes after a piece. That it's then refused in time is only tested.
 - The reach is worked out in steps of up to a second. A step never loses a kiln that's within a quarter of its figures, taking its heat loss as steady for that step. Nor does a step take the slow kiln (see Heating far too slowly) past one that has 60% to 160% of its figures. That the steps follow the real clock and heater is only tested.
-- Believed readings that fall over the margin behind the slow kiln, and stay over a ripple behind it for 135 seconds, bring the load down for good. One wrong reading, of any size, doesn't do that to a kiln whose other readings keep up. Both are proved a reading at a time. That the comparison covers every stretch of just the rising ramps, and that a working kiln never gets that alarm in a whole firing, even with noise, is only tested.
+- Believed readings that fall over the margin behind the slow kiln, and stay over a ripple behind it for 135 seconds, bring the load down for good. Wrong readings of any size don't do that to a kiln whose other readings keep up, unless two are believed in a row. Both are proved a reading at a time. That the comparison covers every stretch of just the rising ramps, and that a working kiln never gets that alarm in a whole firing, even with noise, is only tested.
 
 ## What's only tested
 
@@ -239,6 +239,7 @@ The tests play the thermometers, switches and clock, with physics of their own, 
 - That a door's drop of up to 100° around a piece is believed, in the kiln or just its air, with any length of turn, and that the firing finishes. That pieces excuse no other readings.
 - That neither Ctrl-Z nor what's typed afterward freezes the worker, under bash on a real terminal.
 - That a hold-up gets just the alarms that watching the kiln would have raised, to within 3°.
+- That stray readings of about the margin don't cost a fuse its thermometer, and that noise doesn't heat a load away from its program.
 - That estimates are marked in the output, and control characters escaped.
 - That a load goes through the same with a reading that's out of reach as with none, that a true reading is believed after a silence or a failed switch, that a stuck thermometer is found out even if it flickers, and the rules for a firing that has had no heat or has been seen to cool.
 - That the kiln above anneals at 516° with no alarm, with anything from 60% to 160% of its figures. A kiln that's much leakier than stated is let go too hot, though, and then cools faster than the safe rate for a while.

@@ -117,7 +117,10 @@ fn Gauge.follow(edit self, kiln: Kiln, reading: Temperature) {
     @restart_reach(kiln, reading)
   } else if edit @doubted is some(doubted) {
     doubted.add(reading)
-    if doubted.has_moved() { @restart_reach(kiln, reading) }
+
+    // A jump may be one stray reading, and the true ones would be out of reach from there.
+    has_jumped = (reading - @last_believed).abs() > kiln.ripple()
+    if doubted.has_moved() and not has_jumped { @restart_reach(kiln, reading) }
   } else if @reach.farthest_from(reading) > kiln.ripple() / 2 {
     @doubted = Waver.new(reading)
   }
@@ -159,10 +162,17 @@ fn Gauge.is_fresh_start(self, kiln: Kiln, reading: Temperature, phase: Phase) ->
 }
 
 // The reach widens with time, and that mustn't let in a thermometer that's still stuck. Nor does
-// the margin let in one that has drifted a little.
+// the margin let in one that has drifted a little, unless it has gone back from a stray reading.
 fn Gauge.is_in_reach(self, kiln: Kiln, reading: Temperature) -> Bool {
   if @was_refused(reading) { return false }
-  if @is_near_refused(kiln, reading) { @reach.has(reading) } else { @reach.allows(kiln, reading) }
+  is_suspect = @is_near_refused(kiln, reading) and not @has_gone_back(reading)
+  if is_suspect { @reach.has(reading) } else { @reach.allows(kiln, reading) }
+}
+
+// Whether a reading is nearer to the last believed one than to any that have been refused since.
+fn Gauge.has_gone_back(self, reading: Temperature) -> Bool {
+  @refused is some(span)
+    and (reading - @last_believed).abs() < max(span.low - reading, reading - span.high)
 }
 
 // Is called after each believed reading. Outside a climb, the earlier ones no longer count.

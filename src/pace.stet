@@ -23,17 +23,18 @@ pub type Pace {
   // climb.
   pub readonly temperature: Temperature,
 
-  // The second hottest of them, which no single reading can raise.
-  pub readonly runner_up: Temperature = coldest,
+  // The same, if it took two readings in a row to raise it. A stray one has no effect on this.
+  confirmed: Temperature = coldest,
+  latest: Temperature,  // the kiln that set out from the latest reading
   pub readonly standing: Standing = :keeping_up,
 }
 
-pub fn Pace.new(reading: Temperature) -> Pace { Pace { temperature: reading } }
+pub fn Pace.new(reading: Temperature) -> Pace { Pace { temperature: reading, latest: reading } }
 
 // Readings fall behind by the margin, and only catch up by coming within a ripple. So those that
 // hover at the margin don't put the verdict off.
 pub fn Pace.including(self, kiln: Kiln, reading: Temperature) -> Pace {
-  standing: Standing = if reading >= @runner_up - kiln.ripple() {
+  standing: Standing = if reading >= @confirmed - kiln.ripple() {
     :keeping_up
   } else if @standing is :behind(time) and time >= patience {
     :outrun
@@ -45,7 +46,8 @@ pub fn Pace.including(self, kiln: Kiln, reading: Temperature) -> Pace {
 
   Pace {
     temperature: max(@temperature, reading),
-    runner_up: max(@runner_up, min(@temperature, reading)),
+    confirmed: max(@confirmed, min(@latest, reading)),
+    latest: reading,
     standing,
   }
 }
@@ -59,7 +61,8 @@ fn Pace.is_far_ahead_of(self, kiln: Kiln, reading: Temperature) -> Bool {
 pub fn Pace.pass(edit self, kiln: Kiln, heat: Heat, time: Duration) {
   reach.each_step(time, micros => {
     @temperature = after_step(kiln, @temperature, heat, micros)
-    @runner_up = after_step(kiln, @runner_up, heat, micros)
+    @confirmed = after_step(kiln, @confirmed, heat, micros)
+    @latest = after_step(kiln, @latest, heat, micros)
   })
 
   if edit @standing is :behind(so_far) { so_far += time }
@@ -88,32 +91,32 @@ pub proof fn trails_working_kiln(
   reach.stays_cooler(kiln, micros, pacer, real)
 }
 
-// Whether the pace is no further on than a kiln that reads this high at most, or would be no
-// further on but for one wrong reading.
-spec fn Pace.trails(self, highest: Int, has_strayed: Bool) -> Bool {
-  @runner_up <= highest and (has_strayed or (@temperature <= highest and @standing is :keeping_up))
+// Whether the pace is no further on than a kiln that reads this high at most, and is only misled by
+// the latest reading if that was wrong.
+spec fn Pace.trails(self, highest: Int, was_stray: Bool) -> Bool {
+  @confirmed <= highest and (was_stray or (@latest <= highest and @standing is :keeping_up))
 }
 
-// One wrong reading, of any size, never gets a kiln that stays ahead of the pace called slow. Its
-// other readings may differ from each other by a ripple.
-pub proof fn forgives_one_reading(
+// Wrong readings of any size never get a kiln that stays ahead of the pace called slow, unless two
+// come in a row. Its other readings may differ from each other by a ripple.
+pub proof fn forgives_stray_reading(
   pace: Pace,
   kiln: Kiln,
   highest: Temperature,
-  has_strayed: Bool,
+  was_stray: Bool,
   reading: Temperature,
 ) {
   spec is_stray = reading > highest or reading < highest - kiln.ripple()
 
-  require pace.trails(highest, has_strayed) and not (has_strayed and is_stray)
+  require pace.trails(highest, was_stray) and not (was_stray and is_stray)
 
-  claim pace.including(kiln, reading).trails(highest, has_strayed or is_stray)
+  claim pace.including(kiln, reading).trails(highest, is_stray)
   claim pace.including(kiln, reading).standing is not :outrun
 }
 
 // Readings that fall behind by the margin, and don't catch up, are outrun after 135 seconds.
 pub proof fn outruns_lagging_readings(pace: Pace, kiln: Kiln, reading: Temperature) {
-  require reading < pace.runner_up - 3 * degree - 2 * kiln.heating * kiln.turn_seconds
+  require reading < pace.confirmed - 3 * degree - 2 * kiln.heating * kiln.turn_seconds
   claim match pace.standing {
     :keeping_up => pace.including(kiln, reading).standing
       == if pace.is_far_ahead_of(kiln, reading) { :behind(0s) } else { :keeping_up }

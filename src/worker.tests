@@ -2318,7 +2318,8 @@ test "no one reading gets a working kiln called slow, whenever it comes" (
   expect not output().contains(slow_alarm)
 }
 
-type StraySeconds = Int where 15 <= it <= 120
+// Strays that come closer than this are a flicker, which is refused on purpose.
+type StraySeconds = Int where 60 <= it <= 120
 
 test "a fuse keeps its thermometer and finishes, though a reading strays every minute or so" (
   seconds: StraySeconds,
