@@ -111,7 +111,7 @@ The worker prints `big: piece added`, and that load owes its whole annealing soa
 **The door.** Within two minutes either side of a line that's taken, a drop of up to 100° is put down to the door. It's believed ten seconds after the readings stop falling, or once the line comes, and so by three minutes after the line. A recovery from it is believed too, for four minutes after the later of the drop and the line. The load is warmed back, and the firing goes on, even on a rising ramp. A drop that comes before its line raises the thermometer's alarm until then.
 
 **That lets some wrong readings through:**
-- One that's too low by up to 100° plus the margin, if it begins within those two minutes, or some 15 seconds more. Each line allows that much afresh. The load then gets heat that it doesn't need, about 20° of it in the kiln above, before a reading that sticks there is refused. Afterward the true reading may be the one that's refused.
+- One that's too low by up to 100° plus the margin, if it begins within those two minutes, or some 15 seconds more. Each line allows that much afresh. The load then gets heat that it doesn't need, about 30° of it in the kiln above, before a reading that sticks there is refused. Afterward the true reading may be the one that's refused.
 - After any such drop of over a ripple, one that's back up to where the kiln would have been without it.
 - For those four minutes, a thermocouple that's half out. Nor is there an alarm meanwhile for cooling too quickly, or for being too hot.
 

@@ -64,6 +64,9 @@ test "a mistake in the studio file is reported" with scenarios {
     expect complaint(`"limit_watts": 10000, `, "").contains("limit_watts")
     expect complaint("limit_watts", `turn_seconds":0,"limit_watts`).contains("turn_seconds")
     expect complaint(`"heating": 600`, `"heating": 0`).contains("heating")
+    expect complaint(`"heating": 600`, `"heating": 100001`).contains("heating")
+    expect complaint("limit_watts", `room":2001,"limit_watts`).contains("room")
+    expect complaint(":7001", "").contains("HOST:PORT")
     expect complaint(`"heat_loss": 30`, `"heat_loss": 5001`).contains("heat_loss")
     expect complaint("limit_watts", `turn_seconds":61,"limit_watts`).contains("turn_seconds")
     expect complaint("limit_watts", `room":-101,"limit_watts`).contains("room")
