@@ -59,7 +59,7 @@ An accepted load that's known to be too hot to go without heat isn't dropped by 
 The system still freezes a worker that uses its terminal from the background, and the worker can't prevent that. It can happen after `&`, with `stty tostop`, or if keys follow Ctrl-Z within a few milliseconds. **So start it in one of these ways:**
 - At the prompt, with no `&`. Ctrl-Z then changes nothing.
 - From a script that's run like that, and whose last line is `exec tmp/main STUDIO`. That comes to the same.
-- From any other script, or with `&`, only after `trap '' TTIN TTOU`.
+- From a script that begins with `trap '' TTIN TTOU`, however that's run. Typing that line at the prompt isn't enough.
 
 | Exit code | Meaning |
 |-|-|

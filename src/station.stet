@@ -165,6 +165,11 @@ pub fn Station.hear_thermometer(edit self, now: MonotonicTime, reading: Temperat
       }
   }
 
+  // That takes a firing that has had heat, and readings that were behind already.
+  claim if result and @gauge.pace.standing is :outrun {
+    (old self).phase() is :heated and (old @gauge).pace.standing is not :keeping_up
+  }
+
   phase = @phase()
   before = @gauge.last_believed
   @gauge.catch_up(@kiln, now)
