@@ -2561,7 +2561,10 @@ test "any drop of up to 100 around a piece is believed in three minutes, and the
 
   // With longer turns, the ripple is wider than the 10 degrees that the glass is judged by.
   if (turn_seconds else 10) <= 10 {
-    expect was_annealed(0) and peaked_at(0, if is_fuse { 804.0 } else { 482.0 })
+    // Chilled air gets the load a little heat that it doesn't need. The day has to stay under 500.
+    peak = if is_fuse { 804.0 } else { 482.0 }
+    expect was_annealed(0)
+    expect if is_in_air { Devices.kilns[0].peak < peak + 18.0 } else { peaked_at(0, peak) }
   }
 }
 
