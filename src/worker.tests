@@ -2667,8 +2667,25 @@ test "so is one whose thermometer sticks as the piece goes in" {
   expect output().count("wasn't measured") == 1 and Devices.kilns[0].peak < 530.0
 }
 
+test "so is one that ends on an estimate which the thermometer disputes, however briefly" {
+  Devices.kilns[0].true_heating = 0.75
+  Devices.kilns[0].true_loss = 0.75
+  is_stuck = each(false, true)
+  fire_last_piece(() => {
+    sleep(if is_stuck { 2867s } else { 57m })
+    if is_stuck { misread(482.0, 24h) } else { let_heat_out(150) }
+  })
+
+  expect not was_annealed(0) and output().count(unmeasured_soak) == 1
+}
+
 test "but not one that had three minutes of silence" {
-  fire_last_piece(() => go_silent(3m))
+  after = each(0m, 58m)
+  fire_last_piece(() => {
+    sleep(after)
+    go_silent(3m)
+  })
+
   expect was_annealed(0) and not has_soak_alarm()
 }
 
