@@ -1,7 +1,7 @@
 # Notes
 
 ## Open questions
-- **Should a piece's soak be trusted if five minutes or less of it went unmeasured?** The ticket's alarm only comes after more than five, and the soak still goes by the estimate. So if the kiln drops by more than a door can explain in the soak's last five minutes, the glass is that much short with only the thermometer's alarm. Rule 11 is kept to that limit.
+- **Should a piece's soak be trusted if five minutes or less of it went unmeasured?** The ticket's alarm only comes after more than five, but rule 11 asks for the whole soak. So it also comes if a piece's soak ends while readings are being refused. The glass can still be a few minutes short with no such alarm, if the kiln strays during a short silence, or its thermometer sticks too late to be found out.
 - **Should the margin allow for noise?** It shrinks with the turn, and the ticket keeps how readings are judged. Noise of 1.5° no longer ends a firing as too slow, but with turns of 1 second it keeps making the annealing soak owed again, so even a stop can take a day or more. README.md says to use turns of 5 seconds or more.
 
 ## Rules that must always hold

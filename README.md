@@ -94,7 +94,7 @@ A falling segment is refused if it's too fast anywhere along its way. A load tha
 
 A load that gets too cold meanwhile is warmed back, no faster than `safe_cooling`. After a stop, or once it's being brought down early, it gets 30 minutes of being too cold in all. Then the worker prints `ALARM: the load missed its annealing soak`, and brings it down without. A load that's given up while it owes gets that alarm too.
 
-Without a thermometer, the soak goes by the estimate. That's wrong if the kiln is off its figures or its switch has failed too, and the glass may then miss its soak, or be given one that it didn't need. So once over five minutes of a soak have been paid while the thermometer's alarm was on, the worker prints `ALARM: the annealing soak wasn't measured`. That comes once, with no "alarm over", and the count starts afresh when the whole soak is owed again. Up to five minutes can go unmeasured without it.
+Without a thermometer, the soak goes by the estimate. That's wrong if the kiln is off its figures or its switch has failed too, and the glass may then miss its soak, or be given one that it didn't need. So once over five minutes of a soak have been paid while the thermometer's alarm was on, the worker prints `ALARM: the annealing soak wasn't measured`. That comes once, with no "alarm over", and the count starts afresh when the whole soak is owed again. It also comes if a piece's soak ends while that alarm is on for readings that are refused. Otherwise up to five minutes can go unmeasured without it.
 
 A firing that starts over (see Wrong readings) forgets its soak, unless that's owed to an added piece. If it's then too cold to owe it again, it gets the alarm, so long as the kiln could really have cooled that far, or its readings had already fallen by more than the margin. Otherwise the earlier readings are taken to have been wrong. So two wrong low readings, in a hot load's first few minutes, let it go with no soak and no alarm.
 
@@ -213,7 +213,7 @@ These rules are about the worker's decisions. No proof covers the real kilns, an
 
 The alarm for a missed soak ends what's owed, so these rules only hold until it's raised. That it only comes when it should is only tested.
 - After each turn, a running load owes just the soak that its temperatures and any added piece call for. It's never let go or given up while it owes any. Both leave out a firing that's starting over.
-- Turns that pay a soak while the thermometer's alarm is on are added up, and the one that takes them past five minutes raises the alarm for an unmeasured soak. That it comes at no other time, and when the count starts afresh, is only tested.
+- Turns that pay a soak while the thermometer's alarm is on are added up, and the one that takes them past five minutes raises the alarm for an unmeasured soak. When else it comes, and when the count starts afresh, is only tested.
 - A piece that's taken is owed the whole soak. Only time at the annealing point pays that off, even if the firing starts over or is dropped. That a piece is taken when it should be, and that the turn in which it goes in doesn't count, is only tested.
 - A piece that's taken leaves every load booked, and its own load booked for `from`, unless the studio was already short of power.
 - A refused line changes nothing.
@@ -235,7 +235,7 @@ The tests play the thermometers, switches and clock, with physics of their own, 
 - That a stop brings loads down, including hot ones that hadn't started, and ends with the heaters off.
 - That the glass really spends its soak within 10° of `from`, beside other loads, whenever a stop comes, and in kilns with 60% to 160% of their figures that stay under 700°. In a kiln that matches its figures, it does so or gets the alarm if one device fails or the door is opened. That its setpoint waits at `from` for it to fall there.
 - That an added piece really spends its soak there after its line, beside other loads. In a kiln that matches its figures, it does so or gets the alarm if there's a stop, one device fails or the door is opened. **In both of these, a failed device is a silent one, and an open door only cuts the heater.**
-- That a piece has its soak, or an alarm says that it was missed or wasn't measured, if the kiln drops by up to 300° or the thermometer sticks or goes silent for good, in a kiln within a quarter of its figures. That trouble begins in the soak's first 50 minutes, since its last five can go unmeasured with only the thermometer's alarm.
+- That a piece has its soak, or an alarm says that it was missed or wasn't measured, if the kiln drops by up to 300° or the thermometer sticks or goes silent for good, in a kiln within a quarter of its figures. That trouble begins in the soak's first 50 minutes. Later, a silence or a thermometer that has yet to be found stuck can leave the glass a few minutes short, with no alarm about the soak.
 - That a door's drop of up to 100° around a piece is believed, in the kiln or just its air, with any length of turn, and that the firing finishes. That pieces excuse no other readings.
 - That neither Ctrl-Z nor what's typed afterward freezes the worker, under bash on a real terminal.
 - That a hold-up gets just the alarms that watching the kiln would have raised, to within 3°.

@@ -6,7 +6,7 @@ import ./events { News }
 import ./glass { Glass }
 import ./kiln { Kiln }
 import ./request { Segment }
-import ./soak { Soak }
+import ./soak { Evidence, Soak }
 import ./units { Temperature, degree }
 
 // No load can regain more than a thermometer's whole range.
@@ -104,12 +104,12 @@ pub fn Firing.count_soak(
   kiln: Kiln,
   temperature: Temperature,
   must_end: Bool,
-  is_blind: Bool,
+  evidence: Evidence,
 ) -> News? {
   anneal = try @glass.anneal
   @soak.incur(kiln, anneal, temperature)
   is_held = @held_at(kiln) is not none
-  @soak.pass_turn(kiln, anneal, temperature, is_held, must_end, is_blind)
+  @soak.pass_turn(kiln, anneal, temperature, is_held, must_end, evidence)
 }
 
 pub fn Firing.add_piece(edit self, kiln: Kiln, temperature: Temperature) {

@@ -7,6 +7,7 @@ import ./health { Health }
 import ./kiln { Kiln }
 import ./pace { Pace }
 import ./reach { Heat, Reach }
+import ./soak { Evidence }
 import ./units { Temperature, degree }
 import ./waver { Span, Waver }
 
@@ -230,6 +231,11 @@ pub fn Gauge.measured(self) -> Temperature? {
 // then, a reading that comes back further off than that is likelier to be noise.
 pub fn Gauge.has_lost_track(self, kiln: Kiln) -> Bool {
   not @health.is_working() and @reach.high - @reach.low > 2 * kiln.ripple()
+}
+
+pub fn Gauge.evidence(self) -> Evidence {
+  if not @health.has_failed() { return :measured }
+  if @refused is none { :estimated } else { :disputed }
 }
 
 // While the thermometer's alarm is on, nothing that's said of the kiln has been measured.

@@ -12,22 +12,28 @@ const max_cold_seconds = 30 * 60
 // How much of a soak may be paid by the estimate before that's reported.
 const max_unmeasured_seconds = 5 * 60
 
+// What a turn's temperature goes by. An estimate is disputed if readings are being refused.
+pub type Evidence = measured | estimated | disputed
+
 pub type Soak {
   pub readonly was_incurred: Bool = false,  // whether the load has been hot enough to owe it
   pub readonly owed_seconds: Size = 0,
   pub readonly is_for_piece: Bool = false,    // whether an added piece has yet to have it
   pub readonly has_new_piece: Bool = false,   // whether one has been added in this turn
   pub readonly unmeasured_seconds: Size = 0,  // how many were paid with the thermometer's alarm on
+  has_ended_disputed: Bool = false,
   was_announced: Bool = false,
   cold_turns: Int = 0,
 }
-  claim @was_incurred or @owed_seconds == 0
+  claim @owed_seconds == 0 or (@was_incurred and not @has_ended_disputed)
 
 pub fn Soak.new() -> Soak { Soak {} }
 
 pub fn Soak.is_owed(self) -> Bool { @owed_seconds > 0 }
 
-pub fn Soak.is_unmeasured(self) -> Bool { @unmeasured_seconds > max_unmeasured_seconds }
+pub fn Soak.is_unmeasured(self) -> Bool {
+  @unmeasured_seconds > max_unmeasured_seconds or @has_ended_disputed
+}
 
 // Whether a load whose setpoint will get this high has to be booked for the soak. It may run a
 // ripple above its setpoint.
@@ -52,6 +58,7 @@ pub fn Soak.incur(edit self, kiln: Kiln, anneal: Anneal, temperature: Temperatur
     @was_incurred = true
     @owed_seconds = Int(anneal.soak_minutes) * 60
     @unmeasured_seconds = 0
+    @has_ended_disputed = false
     @was_announced = false
   }
 }
@@ -74,7 +81,7 @@ pub fn Soak.pass_turn(
   temperature: Temperature,
   is_held: Bool,
   must_end: Bool,
-  is_blind: Bool = false,
+  evidence: Evidence = :measured,
 ) -> News? {
   // A piece wasn't there for the whole of its first turn.
   if replace(edit @has_new_piece, false) { return none }
@@ -91,8 +98,13 @@ pub fn Soak.pass_turn(
   minutes = @owed_seconds.ceil_div(60)
   paid = min(@owed_seconds, kiln.turn_seconds)
   @owed_seconds -= paid
-  if is_blind and not @is_unmeasured() { @unmeasured_seconds += paid }
-  if not @is_owed() { @is_for_piece = false }
+  if evidence is not :measured and not @is_unmeasured() { @unmeasured_seconds += paid }
+  if not @is_owed() {
+    // A stuck thermometer takes minutes to find out, so the count may have begun too late.
+    @has_ended_disputed = @is_for_piece and evidence is :disputed
+    @is_for_piece = false
+  }
+
   if not is_held or @was_announced { return none }
   @was_announced = true
   :annealing(anneal.from, minutes)

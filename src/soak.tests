@@ -69,7 +69,7 @@ test "a soak is unmeasured after over five blind minutes, until it's all owed ag
   var soak = Soak.new()
   soak.incur(sample_kiln(), fusing_range, 482 * degree)
   for turn in 1..=31 {
-    _ = soak.pass_turn(sample_kiln(), fusing_range, 482 * degree, true, false, is_blind: true)
+    _ = soak.pass_turn(sample_kiln(), fusing_range, 482 * degree, true, false, :estimated)
     expect soak.is_unmeasured() == (turn == 31)
   }
 

@@ -570,7 +570,7 @@ fn Running.advance(edit self, kiln: Kiln, gauge: Gauge, switch: Health) -> News?
 
   // Without its thermometer, even a load whose program is over can't be warmed back.
   must_end = @outcome is :cut_short or @asked is none or is_long_blind
-  soak_news = @firing.count_soak(kiln, gauge.temperature, must_end, gauge.health.has_failed())
+  soak_news = @firing.count_soak(kiln, gauge.temperature, must_end, gauge.evidence())
   @firing.advance(kiln, gauge.temperature, is_measured: gauge.measured() is not none)
   @firing.stay_with(kiln, gauge.temperature)
   if @is_stranded(kiln, gauge, switch) { @stranded_turns += 1 } else { @stranded_turns = 0 }
