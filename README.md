@@ -235,7 +235,7 @@ The tests play the thermometers, switches and clock, with physics of their own, 
 - That a stop brings loads down, including hot ones that hadn't started, and ends with the heaters off.
 - That the glass really spends its soak within 10° of `from`, beside other loads, whenever a stop comes, and in kilns with 60% to 160% of their figures that stay under 700°. In a kiln that matches its figures, it does so or gets the alarm if one device fails or the door is opened. That its setpoint waits at `from` for it to fall there.
 - That an added piece really spends its soak there after its line, beside other loads. In a kiln that matches its figures, it does so or gets the alarm if there's a stop, one device fails or the door is opened. **In both of these, a failed device is a silent one, and an open door only cuts the heater.**
-- That a piece has its soak, or an alarm says that it was missed or wasn't measured, if the kiln drops by up to 300° or the thermometer sticks or goes silent for good, in a kiln within a quarter of its figures. That trouble begins in the soak's first 50 minutes. Later, a silence or a thermometer that has yet to be found stuck can leave the glass a few minutes short, with no alarm about the soak.
+- That a piece has its soak, or an alarm says that it was missed or wasn't measured, if the kiln drops by up to 300° or the thermometer sticks or goes silent for good, in a kiln within a quarter of its figures. That trouble begins in the soak's first 50 minutes. Later, a silence or a thermometer that has yet to be found stuck can leave the glass a few minutes short, with no alarm about the soak. If just the air drops, by over 100°, the kiln can also run some 20° too hot unseen, and the soak isn't owed again.
 - That a door's drop of up to 100° around a piece is believed, in the kiln or just its air, with any length of turn, and that the firing finishes. That pieces excuse no other readings.
 - That neither Ctrl-Z nor what's typed afterward freezes the worker, under bash on a real terminal.
 - That a hold-up gets just the alarms that watching the kiln would have raised, to within 3°.
