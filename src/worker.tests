@@ -14,6 +14,7 @@ import ./units { Celsius, Rate, TurnSeconds }
 // Only c can be on beside another.
 const limit = 10_000
 const trio: List<Kiln> = [sample_kiln("a", 6000), sample_kiln("b", 5000), sample_kiln("c", 4000)]
+const only_a: List<Kiln> = [trio[0]]
 
 with Devices = FakeKilns.new(limit, trio),
   Stdin = FakeStdin.new(""),
@@ -26,9 +27,27 @@ fn ask(name: Str, peak: Celsius, after: Duration = 0s) {
   Stdin.after(after, "{line}\n")
 }
 
+// The worker is told that it has these kilns, whatever the pretend ones are really like.
+fn run_worker(kilns: [Kiln] = trio) -> Ending { run(limit, kilns, 1s * kilns[0].turn_seconds) }
+
+// Returns none if the worker was still running after this long.
+fn run_for(time: Duration, kilns: [Kiln]) -> Ending? {
+  if tasks.within(time, () => run_worker(kilns)) is :whole(ending) { ending } else { none }
+}
+
+fn run_within(time: Duration, kilns: [Kiln] = only_a) -> Ending {
+  run_for(time, kilns) else panic("the worker hadn't ended after {time}")
+}
+
+// The worker has to end by itself, with its heaters off.
+fn fire_within(time: Duration, kilns: [Kiln] = only_a) {
+  expect run_within(time, kilns).heaters_on.is_empty()
+  expect_estimates_marked()
+}
+
 // Runs the worker to a clean end, and then leaves the kilns to cool.
 fn fire(kilns: [Kiln] = trio) {
-  expect run(limit, kilns, 10s) == Ending { heaters_on: [], was_output_lost: false }
+  expect run_worker(kilns) == Ending { heaters_on: [], was_output_lost: false }
   expect Devices.kilns.all(fake => not fake.is_on)
   expect_estimates_marked()
   leave_to_cool()
@@ -232,14 +251,14 @@ test "a load whose switch fails while it's off raises alarms, and is then finish
 test "the worker names a heater that it couldn't confirm off" {
   Devices.kilns[2].switch = :silent
   ask("a", 100)
-  expect run(limit, trio, 10s).heaters_on == ["c"] and output().contains("a: finished")
+  expect run_worker().heaters_on == ["c"] and output().contains("a: finished")
 }
 
 test "a stop ends even if a hot kiln's devices never come back" {
   ask("a", 520)
   Signals.after(2h, :term)
   (ending, _) = tasks.all(
-    () => run(limit, trio, 10s),
+    () => run_worker(),
     () => {
       sleep(1h)
       break_switch(0, :silent, while_on: true)
@@ -272,8 +291,7 @@ test "whatever happens to the calls, the limit holds and the heaters end up off"
   Signals.after(4m, :term)
 
   // The firings take three minutes, and an outage up to ten.
-  :whole(ending) = simulate(() => tasks.within(30m, () => run(limit, trio, 10s)))
-    else panic("the worker never finished")
+  ending = simulate(() => run_within(30m, trio))
   for fake in Devices.kilns {
     expect not fake.is_on or ending.heaters_on.has(fake.kiln.name)
   }
@@ -295,7 +313,7 @@ test "hot loads that share one heater's power cool safely, whichever call is los
   Signals.after(1m, :term)
 
   // Nothing could slow a load's cooling while its switch is out of reach for minutes.
-  ending = simulate(except: [:outage], () => run(limit, quick_pair, 10s))
+  ending = simulate(except: [:outage], () => run_worker(quick_pair))
   leave_to_cool()
   expect ending.heaters_on.is_empty()
   for fake in Devices.kilns {
@@ -417,7 +435,7 @@ test "one failing device among five loads harms no other, unless power is said t
   set_time_limit(120s)
   kilns = ask_for_jobs(jobs)
   if stop_at_minute is some(minute) { Signals.after(2m * minute, :term) }
-  (ending, _) = tasks.all(() => run(limit, kilns, 10s), () => breakdown.happen())
+  (ending, _) = tasks.all(() => run_worker(kilns), () => breakdown.happen())
   leave_to_cool()
 
   // The worker may have had to end before the switch came back.
@@ -720,7 +738,7 @@ fn fire_off_figures(heating: Int, heat_loss: Int) {
   Devices.kilns[0].true_heating = F64(heating) / 100.0
   Devices.kilns[0].true_loss = F64(heat_loss) / 100.0
   ask_to_anneal("a")
-  expect run(limit, trio[..1], 10s) == Ending { heaters_on: [], was_output_lost: false }
+  expect run_worker(only_a) == Ending { heaters_on: [], was_output_lost: false }
   expect output().contains("a: finished") and not output().contains("ALARM")
   expect peaked_at(0, 516.0) and cooled_safely(0)
 }
@@ -822,7 +840,7 @@ test "a load that has to cool very slowly still finishes in a room that's warmer
   Devices.kilns[0].kiln.room = 32
   Devices.kilns[0].celsius = 33.0
   Stdin.after(0s, "{request_line("a", 1, [])}\n")
-  expect tasks.within(12h, () => run(limit, trio[..1], 10s)) is :whole(_)
+  fire_within(12h)
   expect output().contains("a: finished") and not output().contains("ALARM")
 }
 
@@ -842,13 +860,6 @@ test "a new firing leaves room for a load that a stuck heater has overheated uns
 
   expect Devices.kilns[0].peak > 1000.0 and not output().contains("there isn't enough power")
   expect output().contains("b: finished") and cooled_safely(0) and cooled_safely(1)
-}
-
-// Runs the worker with kiln a alone. It has to end by itself, with the heater off.
-fn fire_within(time: Duration) {
-  expect tasks.within(time, () => run(limit, trio[..1], 10s)) is :whole(ending)
-    and ending.heaters_on.is_empty()
-  expect_estimates_marked()
 }
 
 // The worker is still told that the room is at 20 degrees.
@@ -1133,7 +1144,7 @@ test "with longer turns and stronger heaters, loads cool safely to within their 
     kiln = Kiln { ..kiln, heating: heating[at], turn_seconds }
   }
 
-  ending = run(limit, Devices.kilns.map(fake => fake.kiln), 1s * turn_seconds)
+  ending = run_worker(Devices.kilns.map(fake => fake.kiln))
   leave_to_cool()
   expect ending.heaters_on.is_empty()
   expect output().count(": finished") == jobs.size and not output().contains("ALARM")
@@ -1248,7 +1259,7 @@ test "nor is the weakest kiln that works, whichever of its devices fails for a w
   kiln = sample_kiln("k0")
   Devices.kilns = [FakeKiln { kiln, true_heating: 0.6, true_loss: 1.6 }]
   Stdin.after(0s, "{request_line("k0", 200, [(120, 516, 0)])}\n")
-  _ = tasks.all(() => run(limit, [kiln], 10s), () => breakdown.happen())
+  _ = tasks.all(() => run_worker([kiln]), () => breakdown.happen())
   expect not output().contains("far too slowly")
 }
 
@@ -1295,7 +1306,7 @@ test "so does one whose switch only answers after the stop" {
 test "a hot load whose switch never answers is dropped half an hour after the first stop" {
   stop_hot_load_with_silent_switch()
   Signals.after(20m, :int)
-  expect run(limit, trio, 10s).heaters_on == ["a"]
+  expect run_worker().heaters_on == ["a"]
   expect 30m <= time_of("a: dropped without starting") - time_of("stopping") <= 30m + 10s
   expect output().lines().last() is some(line) and line.contains("a: ALARM: the load is at")
 }
@@ -1360,7 +1371,7 @@ test "so has any load, waiting or running, just while its thermometer's alarm is
   ask("a", 520, after: 1m)
   Signals.after(1m * stop_at_minute, :term)
   _ = tasks.all(
-    () => run(limit, trio[..1], 10s),
+    () => run_worker(only_a),
     () => {
       sleep(1s)
       Devices.kilns[0].switch = :silent
@@ -1383,7 +1394,7 @@ test "whenever the input fails, the firings so far finish, and the ending isn't 
   for kiln in trio[..asked] { ask(kiln.name, 100) }
   Stdin.after(2m, "\n")
   (ending, _) = tasks.all(
-    () => run(limit, trio, 10s),
+    () => run_worker(),
     () => {
       sleep(1m)
       Stdin.read_into.answer_next(:failed(reason))
@@ -1405,7 +1416,7 @@ fn ask_to_fire(program: [Step], glass: Glass = fusing_glass, kiln: Size = 0, aft
 
 // Fires kiln a alone, which has to cool safely with no alarm.
 fn fire_calmly() {
-  fire(trio[..1])
+  fire(only_a)
   expect cooled_safely(0) and not output().contains("ALARM")
 }
 
@@ -1444,8 +1455,8 @@ const missed_soak = "a: ALARM: the load missed its annealing soak"
 fn lose_devices_at_top(glass: Glass, while_on: Bool) {
   ask_to_fire(fuse, glass)
   Signals.after(238m, :term)
-  (ending, _) = tasks.all(
-    () => tasks.within(24h, () => run(limit, trio[..1], 10s)),
+  _ = tasks.all(
+    () => run_within(24h),
     () => {
       sleep(235m)
       break_switch(0, :silent, while_on)
@@ -1455,7 +1466,7 @@ fn lose_devices_at_top(glass: Glass, while_on: Bool) {
 
   // A heater that's known to be off lets the estimate come down.
   outcome = if while_on { "given up for want of its switch" } else { "brought down early" }
-  expect ending is :whole(_) and time_of("a: {outcome}") - time_of("stopping") < 6h
+  expect time_of("a: {outcome}") - time_of("stopping") < 6h
 }
 
 test "a stop ends even if a load that's above its range never gets its devices back" {
@@ -1890,11 +1901,11 @@ test "whatever fails, a stop ends, and a load has had its soak or an alarm says 
   batch.ask(0)
   Signals.after(1m + 1m * stop_at_minute, :term)
   (ending, _) = tasks.all(
-    () => tasks.within(48h, () => run(limit, trio[..1], 10s)),
+    () => run_within(48h),
     () => tasks.each_index(mishaps.size, at => mishaps[at].happen()),
   )
 
-  expect ending is :whole(ended) and (ended.heaters_on == ["a"] or not Devices.kilns[0].is_on)
+  expect ending.heaters_on == ["a"] or not Devices.kilns[0].is_on
 
   // The soak may be paid by the estimate, which is too high if it takes a silent heater to be on.
   if output().contains(thermometer_alarm) and output().contains("a: ALARM: the switch") { return }
@@ -1923,7 +1934,7 @@ test "with longer turns and a stronger heater, a load with a range still ends wi
   kiln = Kiln { ..trio[0], heating, turn_seconds }
   Devices.kilns[0].kiln = kiln
   batch.ask(0)
-  expect tasks.within(48h, () => run(limit, [kiln], 1s * turn_seconds)) is :whole(_)
+  fire_within(48h, [kiln])
   leave_to_cool()
   expect output().contains("a: finished") and not output().contains("ALARM")
   expect Devices.kilns[0].worst_overcooling < 3.0 + F64(2 * heating * turn_seconds) / 3600.0
@@ -2226,10 +2237,7 @@ test "whatever fails, a piece has had its soak or an alarm says that it hasn't" 
   batch.ask(0)
   Signals.after(addition.time() + 1s + 1m * stop_after, :term)
   with_pieces([Addition { ..addition, kiln: 0 }], () => {
-    (ending, _) =
-      tasks.all(() => tasks.within(48h, () => run(limit, trio[..1], 10s)), () => mishap.happen())
-
-    expect ending is :whole(_)
+    _ = tasks.all(() => run_within(48h), () => mishap.happen())
   })
 
   if output().cut_text("a: piece added").1 is some(since) {
@@ -2271,7 +2279,7 @@ fn fire_with_noise(program: [Step], turn_seconds: ShortTurn, seed: u8, time: Dur
   kiln = Kiln { ..trio[0], turn_seconds }
   Devices.kilns[0] = FakeKiln { ..Devices.kilns[0], kiln, noise: 1.5, rng: random.new(seed) }
   ask_to_fire(program)
-  _ = tasks.within(time, () => run(limit, [kiln], 1s * turn_seconds))
+  _ = run_for(time, [kiln])
   expect not output().contains(slow_alarm)
 }
 
@@ -2364,7 +2372,7 @@ test "a thermocouple that shows a fifth of the rise is caught within three minut
   kiln = Kiln { ..trio[0], turn_seconds }
   Devices.kilns[0] = FakeKiln { kiln, slip: Slip { above, share: 0.2 } }
   ask_to_anneal("a")
-  _ = run(limit, [kiln], 1s * turn_seconds)
+  _ = run_worker([kiln])
   expect time_of(slow_alarm) - time_of("a: accepted") <= 1s * second + 3m
 }
 
@@ -2474,9 +2482,7 @@ fn fire_with_visits(visits: [Visit]) {
   for visit in visits { ask_for_piece(visit.minute) }
   kiln = Devices.kilns[0].kiln
   _ = tasks.all(
-    () => {
-      expect tasks.within(48h, () => run(limit, [kiln], 1s * kiln.turn_seconds)) is :whole(_)
-    },
+    () => fire_within(48h, [kiln]),
     () => tasks.each_index(visits.size, at => {
       sleep(1m * visits[at].minute)
       forget_soak_and_climb(0)
