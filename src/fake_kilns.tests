@@ -32,9 +32,9 @@ pub data FakeKiln {
   stray: F64 = 0.0,  // how much too high its next reading is
   noise: F64 = 0.0,  // the standard deviation of every reading's error
   rng: random.Rng = random.new(0),
-  switch: Fault = :working,    // A silent one gets no orders. A mute one obeys, but doesn't answer.
-  is_door_open: Bool = false,  // Its switch then stays off, and says so.
-  switch_ms: Size = 0,         // how long its switch takes to answer
+  switch: Fault = :working,  // A silent one gets no orders. A mute one obeys, but doesn't answer.
+  is_heater_cut: Bool = false,  // Its switch stays off and says so, as one may for an open door.
+  switch_ms: Size = 0,  // how long its switch takes to answer
 
   // What the glass went through.
   safe_cooling: F64 = 60.0,
@@ -132,7 +132,7 @@ pub FakeKilns is Devices {
     if fake.switch is not :silent and order.number > fake.last_order {
       fake.last_order = order.number
       fake.is_on =
-        (order.is_on and not fake.is_door_open) or (fake.is_on and fake.switch is :welded)
+        (order.is_on and not fake.is_heater_cut) or (fake.is_on and fake.switch is :welded)
     }
 
     if fake.switch is :silent | :mute { Sim.delay(60_000) }

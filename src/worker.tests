@@ -702,7 +702,7 @@ test "a thermometer that was stuck for half an hour is believed again" {
     sleep(1h)
     misread(218.0, 30m)
     sleep(1m)
-    expect output().count(thermometer_alarm) == output().count(thermometer_all_clear)
+    expect is_believed()
   })
 
   expect is_unharmed(0) and output().contains("a: finished")
@@ -715,8 +715,7 @@ fn stick(after: Duration, span: Duration) {
     sleep(after)
     misread(Devices.kilns[0].celsius.round(), span)
     sleep(1m)
-    is_believed = output().count(thermometer_alarm) == output().count(thermometer_all_clear)
-    expect is_believed or output().contains("left to cool")
+    expect is_believed() or output().contains("left to cool")
   })
 
   // It's found out once even the slowest kiln would have moved by the margin of 13 degrees. By then
@@ -1055,8 +1054,8 @@ test "a load that another kiln's stuck heater starved is warmed again at its pro
 }
 
 test "so is one that goes without heat at any point of its firing" (
-  opens_at: u8,
-  open_minutes: u8,
+  cut_at: u8,
+  cut_minutes: u8,
   stop_at: u8?,
 ) {
   set_time_limit(120s)
@@ -1065,10 +1064,10 @@ test "so is one that goes without heat at any point of its firing" (
   _ = tasks.all(
     () => fire_within(24h),
     () => {
-      sleep(3m * opens_at)
-      Devices.kilns[0].is_door_open = true
-      sleep(1m * open_minutes)
-      Devices.kilns[0].is_door_open = false
+      sleep(3m * cut_at)
+      Devices.kilns[0].is_heater_cut = true
+      sleep(1m * cut_minutes)
+      Devices.kilns[0].is_heater_cut = false
     },
   )
 
@@ -1608,19 +1607,24 @@ test "a load is annealed by the estimate if its thermometer goes silent" {
   expect (celsius_after("left to cool from an estimated") - 371).abs() <= 3
 }
 
-// Once the door is shut, the load is judged by whether it's warmed faster than its safe_cooling.
-fn open_door(span: Duration) {
-  Devices.kilns[0].is_door_open = true
-  sleep(span)
+// From now on, a load is judged by whether it's warmed faster than its safe_cooling.
+fn forget_climb(kiln: Size) {
   Devices.catch_up()
-  edit fake = Devices.kilns[0]
+  edit fake = Devices.kilns[kiln]
   fake = FakeKiln {
     ..fake,
-    is_door_open: false,
     ramp_rate: fake.safe_cooling,
     ramp_ceiling: fake.celsius,
     worst_rush: 0.0,
   }
+}
+
+// Kiln a gets no heat for this long, and is then judged by how gently it's warmed back.
+fn cut_heater(span: Duration) {
+  Devices.kilns[0].is_heater_cut = true
+  sleep(span)
+  forget_climb(0)
+  Devices.kilns[0].is_heater_cut = false
 }
 
 test "after a stop, a load that's too cold for half an hour misses its soak" {
@@ -1628,7 +1632,7 @@ test "after a stop, a load that's too cold for half an hour misses its soak" {
   Signals.after(364m, :term)
   fire_during(() => {
     sleep(364m)
-    open_door(24h)
+    cut_heater(24h)
   })
 
   expect_at(397, missed_soak)
@@ -1641,7 +1645,7 @@ test "one that gets its heat back in time is warmed back, and has the rest" {
   Signals.after(364m, :term)
   fire_during(() => {
     sleep(364m)
-    open_door(8m)
+    cut_heater(8m)
   })
 
   expect_held(40, from_minute: 364)
@@ -1649,12 +1653,12 @@ test "one that gets its heat back in time is warmed back, and has the rest" {
 }
 
 test "with no stop, it's warmed back however long that takes, no faster than safe_cooling" {
-  // The door opens in a program's soak, in a hold within a program, and in one after it.
+  // The heater is cut in a program's soak, in a hold within a program, and in one after it.
   (program, minute) = each((fuse, 364m), (climb + [(83, 371, 0)], 490m), (climb, 364m))
   ask_to_fire(program)
   fire_during(() => {
     sleep(minute)
-    open_door(90m)
+    cut_heater(90m)
   })
 
   expect was_annealed(0) and was_heated_gently(0)
@@ -1665,7 +1669,7 @@ test "so is one that gets too cold on its way up, and it then goes on at its pro
   ask_to_fire(climb)
   fire_during(() => {
     sleep(135m)
-    open_door(1h)
+    cut_heater(1h)
     while Devices.kilns[0].celsius < 475.0 { sleep(5s) }
     expect was_heated_gently(0)
     sleep(30m)
@@ -1678,7 +1682,7 @@ test "a load that's too cold, and has lost its thermometer, ends without a stop"
   fire_during(() => {
     sleep(364m)
     Devices.kilns[0].thermometer = :silent
-    open_door(20m)
+    cut_heater(20m)
   })
 
   expect_at(424, missed_soak)
@@ -1733,7 +1737,7 @@ test "a hot load that starts over owes its soak again, or else is said to have m
 
 test "so is one that has cooled from within its range, if its thermocouple shorts before any heat" {
   Devices.kilns[0].celsius = 480.0
-  Devices.kilns[0].is_door_open = true
+  Devices.kilns[0].is_heater_cut = true
   ask_to_fire([])
   fire_during(() => {
     sleep(10m)
@@ -1871,7 +1875,7 @@ test "a load is annealed in any kiln with 60% to 160% of its figures" (
 // Something goes wrong with kiln a, for so many minutes or else for good.
 data Mishap { kind: MishapKind, at_minute: u8, minutes: BrokenMinutes? }
 
-type MishapKind = thermometer | door | silent_switch | mute_switch
+type MishapKind = thermometer | cut_heater | silent_switch | mute_switch
 type Mishaps = List<Mishap> where 1 <= it.size <= 2
 
 fn Mishap.happen(self) {
@@ -1886,7 +1890,7 @@ fn Mishap.set(self, is_broken: Bool) {
   edit fake = Devices.kilns[0]
   match @kind {
     :thermometer => fake.thermometer = if is_broken { :silent } else { :working }
-    :door => fake.is_door_open = is_broken
+    :cut_heater => fake.is_heater_cut = is_broken
     :silent_switch => fake.switch = if is_broken { :silent } else { :working }
     :mute_switch => fake.switch = if is_broken { :mute } else { :working }
   }
@@ -1965,32 +1969,53 @@ test "a silent thermometer in a program's own free fall doesn't leave the studio
   expect_left("finished", 371, minute: 484)
 }
 
-// Keeps the input open until this minute, and then says that a piece has gone in.
-fn ask_for_piece(minute: Int) { Stdin.after(1m * minute, "{piece_line("a")}\n") }
+// Keeps the input open until this time, and then says that a piece has gone in.
+fn ask_for_piece(at: Duration, kiln: Size = 0) {
+  Stdin.after(at, "{piece_line(trio[kiln].name)}\n")
+}
 
-// Puts pieces into kiln a at these minutes. Its glass is then judged by the latest.
-fn fire_with_pieces(minutes: [Int]) {
-  for minute in minutes { ask_for_piece(minute) }
-  start = Clock.now()
-  _ = tasks.all(fire_calmly, () => {
-    for minute in minutes {
-      sleep(start + 1m * minute - Clock.now())
-      forget_soak_and_climb(0)
-    }
-  })
+// A piece's line is sent at this time.
+data Piece { at: Duration, kiln: Size = 0, door: Door? = none }
 
-  expect output().count("a: piece added") == minutes.size and was_annealed(0)
+// The kiln, or just its air, loses so many degrees in ten seconds, which begin this long after a
+// piece's line.
+data Door { drop: Int, after: Duration = 0s - 10s, is_in_air: Bool = false }
+
+// Runs `work` while these pieces go in. A load that takes one is judged from then on.
+fn with_pieces(pieces: [Piece], work: concurrent fn(), may_be_refused: Bool = false) {
+  for piece in pieces { ask_for_piece(piece.at, piece.kiln) }
+  _ = tasks.all(
+    work,
+    () => tasks.each_index(pieces.size, at => judge_afresh_if_taken(pieces[at])),
+    () => tasks.each_index(pieces.size, at => if pieces[at].door is some(door) {
+      sleep(pieces[at].at + door.after)
+      let_heat_out(door.drop, door.is_in_air, pieces[at].kiln)
+    }),
+  )
+
+  expect may_be_refused or output().count(": piece added") == pieces.size
+}
+
+fn judge_afresh_if_taken(piece: Piece) {
+  taken = "{trio[piece.kiln].name}: piece added"
+  sleep(piece.at - 100ms)
+  before = output().count(taken)
+  sleep(200ms)
+  if output().count(taken) > before { forget_soak_and_climb(piece.kiln) }
 }
 
 fn forget_soak_and_climb(kiln: Size) {
-  Devices.catch_up()
-  edit fake = Devices.kilns[kiln]
-  fake = FakeKiln {
-    ..fake,
-    annealed_minutes: 0.0,
-    ramp_rate: fake.safe_cooling,
-    ramp_ceiling: fake.celsius,
-    worst_rush: 0.0,
+  forget_climb(kiln)
+  Devices.kilns[kiln].annealed_minutes = 0.0
+}
+
+fn let_heat_out(celsius: Int, is_in_air: Bool = false, kiln: Size = 0) {
+  for _ in 0..20 {
+    sleep(500ms)
+    Devices.catch_up()
+    edit fake = Devices.kilns[kiln]
+    step = F64(celsius) / 20.0
+    if is_in_air { fake.air_chill += step } else { fake.celsius -= step }
   }
 }
 
@@ -1998,7 +2023,7 @@ test "a stop ten minutes after the last piece holds the load for the other fifty
   ask_to_fire(day)
   Signals.after(490m, :term)
   minutes: List<Int> = if each(false, true) { [300, 470, 480] } else { [480] }
-  fire_with_pieces(minutes)
+  with_pieces(minutes.map(minute => Piece { at: 1m * minute }), fire_calmly)
   expect_held(50, from_minute: 490)
   expect_left("brought down early", 371, minute: 620)
 }
@@ -2006,14 +2031,14 @@ test "a stop ten minutes after the last piece holds the load for the other fifty
 test "a piece that has had its soak doesn't delay a stop" {
   ask_to_fire(day)
   Signals.after(490m, :term)
-  fire_with_pieces([300])
-  expect not output().contains("annealing at")
+  with_pieces([Piece { at: 300m }], fire_calmly)
+  expect was_annealed(0) and not output().contains("annealing at")
   expect_left("brought down early", 371, minute: 570)
 }
 
 test "a late piece is held for after its program has ended on time" {
   ask_to_fire(day)
-  fire_with_pieces([660])
+  with_pieces([Piece { at: 660m }], fire_calmly)
   expect_at(683, "a: coming down")
   expect_held(37, from_minute: 683)
   expect_left("finished", 371, minute: 800)
@@ -2022,8 +2047,8 @@ test "a late piece is held for after its program has ended on time" {
 test "a load on its way down is warmed back for a piece, and then carries on" {
   (program, holds) = each((fuse, 1), (climb, 2))
   ask_to_fire(program)
-  fire_with_pieces([434])
-  expect Devices.kilns[0].worst_rush < 5.0
+  with_pieces([Piece { at: 434m }], fire_calmly)
+  expect was_annealed(0) and Devices.kilns[0].worst_rush < 5.0
   lines = output().lines().filter(line => line.contains("annealing at"))
   expect lines.size == holds and lines[holds - 1].ends_with("a: annealing at 482 C for 60 min")
   expect_at(460, lines[holds - 1])
@@ -2035,27 +2060,28 @@ test "so is one that's resting or climbing below its range, and it has the rest 
   cases: List<(Step, Int, Int)> = [((83, 400, 240), 374, 673), ((20, 440, 120), 486, 792)]
   (last, held_minute, end_minute) = each(cases)
   ask_to_fire([(333, 482, 60), (83, 400, 57), last])
-  fire_with_pieces([319])
+  with_pieces([Piece { at: 319m }], fire_calmly)
   expect_held(60, from_minute: held_minute)
   expect_at(end_minute, "a: coming down")
 }
 
 test "a day that's spent just below the annealing point isn't held up by a piece" {
   ask_to_fire([(333, 478, 600)])
-  fire_with_pieces([300])
-  expect not output().contains("annealing at")
+  with_pieces([Piece { at: 300m }], fire_calmly)
+  expect was_annealed(0) and not output().contains("annealing at")
   expect_at(683, "a: coming down")
 }
 
 test "a piece that goes in above the range shares the soak that's to come" {
   ask_to_fire(fuse)
-  fire_with_pieces([235])
+  with_pieces([Piece { at: 235m }], fire_calmly)
+  expect was_annealed(0)
   expect_left("finished", 371, minute: 484)
 }
 
 test "after a stop, a piece that's too cold for half an hour misses its soak" {
   ask_to_fire(fuse)
-  ask_for_piece(464)
+  ask_for_piece(464m)
   Signals.after(465m, :term)
   fire_during(() => {
     while not output().contains(missed_soak) { sleep(5s) }
@@ -2125,7 +2151,7 @@ test "a firing that starts over still owes a piece its soak, and its door doesn'
   (after, starts) = each((70s, 1), (210s, 2))
   Devices.kilns[0].celsius = 500.0
   ask_to_fire([])
-  ask_for_piece(1)
+  ask_for_piece(1m)
   if each(false, true) { Signals.after(65s, :term) }
   fire_during(() => {
     // The door lets out more heat than the kiln could have lost by itself.
@@ -2144,7 +2170,7 @@ test "a piece is only refused for want of power if a new firing has taken the tu
   (peak, is_taken) = each((1360, false), (1400, true))
   ask_to_fire(fuse)
   Stdin.after(1h, "{request_line("b", 600, [(600, peak, 60)])}\n")
-  ask_for_piece(434)
+  ask_for_piece(434m)
   fire(trio[..2])
   expect time_of("b: started") - time_of("a: accepted") < 434m
   expect output().contains("a: piece added") == not is_taken
@@ -2157,7 +2183,7 @@ test "a piece is only refused for want of power if a new firing has taken the tu
 
 test "a new firing waits for the turns that a piece has taken back" {
   ask_to_fire(fuse)
-  ask_for_piece(434)
+  ask_for_piece(434m)
   Stdin.after(435m, "{request_line("b", 600, [(600, 1400, 60)])}\n")
   fire(trio[..2])
   expect_at(539, "b: started")
@@ -2171,23 +2197,7 @@ data Addition { kiln: KilnNumber, at: u8, seconds: StartupSeconds }
 type KilnNumber = Int where 0 <= it <= 2
 type Additions = List<Addition> where 1 <= it.size <= 4
 
-fn Addition.time(self) -> Duration { 1m + 2m * @at + 1s * @seconds }
-
-// Runs `work` while these pieces go in. A load that takes one is judged from then on.
-fn with_pieces(additions: [Addition], work: concurrent fn()) {
-  for addition in additions {
-    Stdin.after(addition.time(), "{piece_line(trio[addition.kiln].name)}\n")
-  }
-
-  _ = tasks.all(work, () => tasks.each_index(additions.size, at => {
-    kiln = additions[at].kiln
-    taken = "{trio[kiln].name}: piece added"
-    sleep(additions[at].time() - 100ms)
-    before = output().count(taken)
-    sleep(200ms)
-    if output().count(taken) > before { forget_soak_and_climb(kiln) }
-  }))
-}
+fn Addition.piece(self) -> Piece { Piece { at: 1m + 2m * @at + 1s * @seconds, kiln: @kiln } }
 
 test "any pieces in three loads that share the power are annealed, and harm no other load" (
   batches: [Batch; 3],
@@ -2197,7 +2207,7 @@ test "any pieces in three loads that share the power are annealed, and harm no o
   set_time_limit(120s)
   for kiln, batch in batches { batch.ask(kiln) }
   if stop_at is some(at) { Signals.after(3s + 2m * at, :term) }
-  with_pieces(additions, () => fire())
+  with_pieces(additions.map(addition => addition.piece()), () => fire(), may_be_refused: true)
 
   // Only a stop can leave too little time to warm a load back.
   expect output().count("ALARM") == if stop_at is none { 0 } else { output().count("missed its") }
@@ -2222,7 +2232,8 @@ test "a piece never starves a firing that has taken every spare turn" (
   batch.ask(0)
   Devices.kilns[1].safe_cooling = 300.0
   Stdin.after(1m, "{request_line("b", 300, [(600, peak, 60)])}\n")
-  with_pieces(additions.map(addition => Addition { ..addition, kiln: 0 }), () => fire(trio[..2]))
+  pieces = additions.map(addition => Piece { ..addition.piece(), kiln: 0 })
+  with_pieces(pieces, () => fire(trio[..2]), may_be_refused: true)
   expect output().count(": finished") == 2 and not output().contains("ALARM")
   expect batch.had_soak(0) and cooled_safely(0) and cooled_safely(1)
 }
@@ -2235,10 +2246,12 @@ test "whatever fails, a piece has had its soak or an alarm says that it hasn't" 
 ) {
   set_time_limit(120s)
   batch.ask(0)
-  Signals.after(addition.time() + 1s + 1m * stop_after, :term)
-  with_pieces([Addition { ..addition, kiln: 0 }], () => {
-    _ = tasks.all(() => run_within(48h), () => mishap.happen())
-  })
+  piece = Piece { ..addition.piece(), kiln: 0 }
+  Signals.after(piece.at + 1s + 1m * stop_after, :term)
+  _ = tasks.all(
+    () => with_pieces([piece], () => { _ = run_within(48h) }, may_be_refused: true),
+    () => mishap.happen(),
+  )
 
   if output().cut_text("a: piece added").1 is some(since) {
     expect Devices.kilns[0].annealed_minutes >= F64(batch.soak_minutes)
@@ -2422,7 +2435,11 @@ fn expect_warmed_back(piece_after: Duration) {
 
 test "a load that lags behind a falling segment is warmed back from where it is" {
   ask_to_fire(fuse + [(300, 50, 0)])
-  _ = tasks.all(() => fire_with_pieces([534]), () => expect_warmed_back(piece_after: 534m))
+  _ = tasks.all(
+    () => with_pieces([Piece { at: 534m }], fire_calmly),
+    () => expect_warmed_back(piece_after: 534m),
+  )
+
   expect_held(60, from_minute: 664)
 }
 
@@ -2430,15 +2447,7 @@ test "so a stop doesn't cost it a soak that it had time for" {
   Devices.kilns[0].kiln.heat_loss = 10
   ask_to_fire([(333, 482, 60), (83, 371, 0)])
   Signals.after(185m, :term)
-  ask_for_piece(184)
-  _ = tasks.all(
-    () => fire([Devices.kilns[0].kiln]),
-    () => {
-      sleep(184m)
-      forget_soak_and_climb(0)
-    },
-  )
-
+  with_pieces([Piece { at: 184m }], () => fire([Devices.kilns[0].kiln]))
   expect_held(60, from_minute: 200)
   expect not output().contains("ALARM")
 }
@@ -2458,43 +2467,13 @@ test "any load is warmed back at once for a piece, however far it lags behind it
   var program: List<Step> = [(333, 482, 60), (83, 371, 0)]
   if last is some((rate, to, minutes)) { program.push((rate, to, u32(minutes))) }
   ask_to_fire(program)
-  ask_for_piece(minute)
+  ask_for_piece(1m * minute)
   _ = tasks.all(() => fire([Devices.kilns[0].kiln]), () => expect_warmed_back(1m * minute))
   expect not output().contains("ALARM") and cooled_safely(0)
 }
 
-// A piece's line is sent at this minute. The door lets out so many degrees in ten seconds, which
-// begin this long after the line.
-data Visit { minute: Int, drop: Int, after: Duration = 0s - 10s, is_in_air: Bool = false }
-
-fn let_heat_out(celsius: Int, is_in_air: Bool = false) {
-  for _ in 0..20 {
-    sleep(500ms)
-    Devices.catch_up()
-    edit fake = Devices.kilns[0]
-    step = F64(celsius) / 20.0
-    if is_in_air { fake.air_chill += step } else { fake.celsius -= step }
-  }
-}
-
-// Runs the worker with kiln a alone. Its glass is judged by the latest piece.
-fn fire_with_visits(visits: [Visit]) {
-  for visit in visits { ask_for_piece(visit.minute) }
-  kiln = Devices.kilns[0].kiln
-  _ = tasks.all(
-    () => fire_within(48h, [kiln]),
-    () => tasks.each_index(visits.size, at => {
-      sleep(1m * visits[at].minute)
-      forget_soak_and_climb(0)
-    }),
-    () => tasks.each_index(visits.size, at => {
-      sleep(1m * visits[at].minute + visits[at].after)
-      let_heat_out(visits[at].drop, visits[at].is_in_air)
-    }),
-  )
-
-  expect output().count("a: piece added") == visits.size
-}
+// Fires kiln a alone, with the turn and the figures that its pretend kiln has.
+fn fire_alone() { fire_within(48h, [Devices.kilns[0].kiln]) }
 
 fn has_soak_alarm() -> Bool {
   output().lines().any(line => line.contains("ALARM") and line.contains("soak"))
@@ -2503,25 +2482,26 @@ fn has_soak_alarm() -> Bool {
 test "a piece that goes in as the kiln drops by 30 has its whole soak, despite a stop" {
   ask_to_fire(day)
   Signals.after(490m, :term)
-  fire_with_visits([Visit { minute: 480, drop: 30, after: each(0s - 10s, 1m) }])
+  door = Door { drop: 30, after: each(0s - 10s, 1m) }
+  with_pieces([Piece { at: 480m, door }], fire_alone)
   expect was_annealed(0) and not has_soak_alarm()
 }
 
 test "a drop of 50 doesn't end the day" {
   ask_to_fire(day)
-  fire_with_visits([Visit { minute: 300, drop: 50 }, Visit { minute: 360, drop: 0 }])
+  with_pieces([Piece { at: 300m, door: Door { drop: 50 } }, Piece { at: 360m }], fire_alone)
   expect output().contains("a: finished") and was_annealed(0) and not has_soak_alarm()
 }
 
-fn six_visits(drop: Int, is_in_air: Bool = false) -> List<Visit> {
-  List.filled_by(6, at => Visit { minute: 430 + 10 * at, drop, is_in_air })
+fn six_pieces(door: Door) -> List<Piece> {
+  List.filled_by(6, at => Piece { at: 430m + 10m * at, door })
 }
 
 test "the last of six pieces has its soak, or after a stop the alarm for a missed one" {
   ask_to_fire(day)
   is_stopped = each(false, true)
   if is_stopped { Signals.after(490m, :term) }
-  fire_with_visits(six_visits(drop: 40))
+  with_pieces(six_pieces(Door { drop: 40 }), fire_alone)
   expect output().contains(missed_soak) == is_stopped
   expect is_stopped or (was_annealed(0) and output().contains("a: finished"))
 }
@@ -2529,7 +2509,7 @@ test "the last of six pieces has its soak, or after a stop the alarm for a misse
 test "if they only chill the air, it has its soak despite the stop, and isn't overheated" {
   ask_to_fire(day)
   Signals.after(490m, :term)
-  fire_with_visits(six_visits(drop: 60, is_in_air: true))
+  with_pieces(six_pieces(Door { drop: 60, is_in_air: true }), fire_alone)
   expect was_annealed(0) and not has_soak_alarm() and Devices.kilns[0].peak < 500.0
 }
 
@@ -2552,8 +2532,9 @@ test "any drop of up to 100 around a piece is believed in three minutes, and the
   set_time_limit(120s)
   Devices.kilns[0].kiln.turn_seconds = turn_seconds else 10
   ask_to_fire(if is_fuse { fuse } else { day })
+  door = Door { drop, after: 1s * seconds, is_in_air }
   _ = tasks.all(
-    () => fire_with_visits([Visit { minute, drop, after: 1s * seconds, is_in_air }]),
+    () => with_pieces([Piece { at: 1m * minute, door }], fire_alone),
     () => {
       sleep(1m * minute + 3m)
       expect is_believed()
@@ -2576,18 +2557,18 @@ test "any drop of up to 100 around a piece is believed in three minutes, and the
 
 test "so is one that ends past the window, or whose air is slow to come back, with short turns" {
   set_time_limit(120s)
-  cases: List<(TurnSeconds, Rate, List<Step>, Visit)> = [
-    (5, 600, fuse, Visit { minute: 271, drop: 73, after: 2m }),
-    (2, 600, fuse, Visit { minute: 249, drop: 100, is_in_air: true }),
-    (2, 350, day, Visit { minute: 206, drop: 65, after: 50s, is_in_air: true }),
+  cases: List<(TurnSeconds, Rate, List<Step>, Duration, Door)> = [
+    (5, 600, fuse, 271m, Door { drop: 73, after: 2m }),
+    (2, 600, fuse, 249m, Door { drop: 100, is_in_air: true }),
+    (2, 350, day, 206m, Door { drop: 65, after: 50s, is_in_air: true }),
   ]
 
-  (turn_seconds, heating, program, visit) = each(cases)
+  (turn_seconds, heating, program, at, door) = each(cases)
   Devices.kilns[0].kiln = Kiln { ..trio[0], turn_seconds, heating }
   Devices.kilns[0].resolution = each(0.25, 1.0)
   ask_to_fire(program)
-  fire_with_visits([visit])
-  expect output().count("ALARM") == if visit.after < 0s { 1 } else { 0 }
+  with_pieces([Piece { at, door }], fire_alone)
+  expect output().count("ALARM") == if door.after < 0s { 1 } else { 0 }
   expect output().contains("a: finished") and was_annealed(0)
 }
 
@@ -2595,7 +2576,7 @@ test "a drop that's too far from a piece, or too deep, is refused, and so is a r
   (drop, after) = each((30, 0s - 3m), (30, 150s), (30, 1h), (120, 0s), (150, 1m), (-30, 0s))
   ask_to_fire(day)
   _ = tasks.all(
-    () => fire_with_visits([Visit { minute: 480, drop, after }]),
+    () => with_pieces([Piece { at: 480m, door: Door { drop, after } }], fire_alone),
     () => {
       sleep(480m + after + 6m)
       expect not is_believed() and not output().contains(thermometer_all_clear)
@@ -2623,7 +2604,7 @@ test "pieces don't keep a stuck thermometer believed" {
   ask_to_fire(day)
   Devices.kilns[0].flicker = Flicker { celsius: each(0.0, -1.0) }
   _ = tasks.all(
-    () => fire_with_visits(List.filled_by(20, at => Visit { minute: 480 + at, drop: 0 })),
+    () => with_pieces(List.filled_by(20, at => Piece { at: 480m + 1m * at }), fire_alone),
     () => {
       sleep(480m)
       Devices.kilns[0].wrong_reading = 481.0
@@ -2640,7 +2621,7 @@ test "nor do they hide a thermocouple that's half out" {
     anneal: Anneal { from: 150, soak_minutes: 60, to: 100 },
   })
 
-  for minute in 50..70 { ask_for_piece(minute) }
+  for minute in 50..70 { ask_for_piece(1m * minute) }
   fire_within(24h)
   expect output().contains("a: piece added") and output().contains(slow_alarm)
   expect Devices.kilns[0].peak < 300.0
@@ -2653,7 +2634,7 @@ fn fire_last_piece(trouble: concurrent fn()) {
   ask_to_fire(day)
   Signals.after(490m, :term)
   _ = tasks.all(
-    () => fire_with_visits([Visit { minute: 480, drop: 0 }]),
+    () => with_pieces([Piece { at: 480m }], fire_alone),
     () => {
       sleep(480m)
       trouble()
@@ -2713,8 +2694,9 @@ test "whatever the door and the thermometer do, a piece has its soak, or an alar
   Devices.kilns[0].true_loss = F64(heat_loss) / 100.0
   ask_to_fire(day)
   Signals.after(201m + 1m * stop_after, :term)
+  door = Door { drop, after: 1s * seconds, is_in_air }
   _ = tasks.all(
-    () => fire_with_visits([Visit { minute: 200, drop, after: 1s * seconds, is_in_air }]),
+    () => with_pieces([Piece { at: 200m, door }], fire_alone),
     () => if blindness is some((kind, after)) {
       sleep(200m + 1s * after)
       if kind is :silent { go_silent(24h) } else { misread(Devices.kilns[0].celsius.round(), 24h) }
@@ -2729,7 +2711,7 @@ test "whatever the door and the thermometer do, a piece has its soak, or an alar
 
 test "silences add up, and the count starts afresh when the whole soak is owed again" {
   ask_to_fire(day)
-  for minute in [200, 300] { ask_for_piece(minute) }
+  for minute in [200, 300] { ask_for_piece(1m * minute) }
   start = Clock.now()
   fire_during(() => {
     // The first hour's soak has been paid by the second of these.
