@@ -96,7 +96,7 @@ test "a stuck reading isn't believed even once the kiln could have got there" {
   expect gauge.believes(399) and gauge.believes(400)
 }
 
-test "nor is one that flickers" {
+test "a stuck reading that flickers isn't believed even once the kiln could have got there" {
   var gauge = hot_gauge(:off)
   expect not gauge.believes(400) and not gauge.believes(402)
   gauge.wait(60)

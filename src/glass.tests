@@ -19,7 +19,7 @@ test "a load is cool enough within a ripple of the end of its range" {
   expect not fusing_glass.is_cool_enough(sample_kiln(), each(378, 482, 804) * degree)
 }
 
-test "or at any temperature, if its kiln cools slowly enough all through the range" {
+test "a load is cool enough at any temperature, if its kiln cools slowly all through the range" {
   glass = Glass { ..fusing_glass, safe_cooling: 140 }
   expect glass.is_cool_enough(sample_kiln(), 804 * degree)
 }

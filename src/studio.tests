@@ -260,13 +260,13 @@ test "after a stop, a hot load starts once it can be booked for the heat that it
   expect studio.lines() == ["b: started at 800 C", "b: coming down from 800 C"]
 }
 
-test "it's dropped with no alarm if it cools enough first" {
+test "after a stop, a hot load that cools enough while it waits is dropped with no alarm" {
   var studio = studio_with_hot_load_waiting()
   studio.wait(1, 220)
   expect studio.lines() == ["b: dropped without starting"]
 }
 
-test "it's dropped with an alarm if a device fails, that long after the stop" {
+test "a hot load that's waiting an hour after a stop is dropped with an alarm if a device fails" {
   var studio = studio_with_hot_load_waiting()
   is_blind = each(false, true)
   for _ in 0..3 {

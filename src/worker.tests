@@ -308,8 +308,8 @@ test "hot loads that share one heater's power cool safely, whichever call is los
   Devices.kilns = quick_pair.map(kiln => FakeKiln { kiln, celsius: 420.0, safe_cooling: 360.0 })
   for name in ["a", "b"] { Stdin.after(0s, "{request_line(name, 360, [])}\n") }
 
-  // The input may seem to stay open, as above. A stop changes nothing for a load that's coming
-  // down.
+  // A read of the input that's lost looks like input that's still open, so that run needs a stop.
+  // That changes nothing for a load that's coming down.
   Signals.after(1m, :term)
 
   // Nothing could slow a load's cooling while its switch is out of reach for minutes.
@@ -749,7 +749,7 @@ test "a kiln that's well off its figures keeps its thermometer, and finishes" {
 
 type RoughPercent = Int where 60 <= it <= 160
 
-test "so does any kiln with 60% to 160% of its figures" (
+test "any kiln with 60% to 160% of its figures keeps its thermometer, and finishes" (
   heating: RoughPercent,
   heat_loss: RoughPercent,
 ) {
@@ -770,7 +770,9 @@ test "a thermocouple that's left outside the kiln doesn't melt the load, though 
   expect output().contains(thermometer_alarm) and output().contains("a: brought down early")
 }
 
-test "nor does one that's noisy, and drifts up as the room warms" (seed: u8) {
+test "a thermocouple that's left out doesn't melt the load, though it's noisy and drifts up" (
+  seed: u8,
+) {
   set_time_limit(120s)
   Devices.kilns[0].wrong_reading = 20.0
   ask_to_anneal("a")
@@ -797,7 +799,7 @@ test "a reading that flickers about the temperature of a soak is found out" {
 type FlickerQuarters = Int where 1 <= it <= 4
 type FlickerSeconds = Int where 1 <= it <= 60
 
-test "a thermometer that sticks and flickers is found out too, and is believed again" (
+test "a thermometer that sticks and flickers is found out, and is believed again" (
   sticks_at_minute: u8,
   stuck_minutes: u8,
   quarters: FlickerQuarters,
@@ -977,7 +979,7 @@ test "a load that a welded switch keeps hot isn't let go in twenty seconds of si
   expect Devices.kilns[0].peak > 1000.0 and cooled_safely(0)
 }
 
-test "nor is one that it has only begun to heat" {
+test "a load that a welded switch has only begun to heat isn't let go" {
   Stdin.after(0s, "{request_line("a", 60, [(400, 120, 0)])}\n")
   ask("c", 520)
   fire_during(() => {
@@ -1028,7 +1030,7 @@ test "after a restart, a cold firing doesn't take the turns of a load that's sti
   expect cooled_safely(0) and cooled_safely(1) and output().count(": finished") == 2
 }
 
-test "nor does a hot load wait in line behind one, while there's power for it" {
+test "a hot load doesn't wait in line behind a cold firing, while there's power for it" {
   Devices.kilns[2].celsius = 516.0
   for name in ["a", "b"] { ask(name, 1020) }
   Stdin.after(0s, "{request_line("c", 60, [])}\n")
@@ -1053,7 +1055,7 @@ test "a load that another kiln's stuck heater starved is warmed again at its pro
   expect was_heated_gently(1) and peaked_at(1, 516.0)
 }
 
-test "so is one that goes without heat at any point of its firing" (
+test "a load that goes without heat at any point is warmed again at its program's pace" (
   cut_at: u8,
   cut_minutes: u8,
   stop_at: u8?,
@@ -1118,7 +1120,7 @@ test "loads that need every turn are held, though each switch takes a tenth of o
 
 type BookedTurns = Int where 15 <= it <= 35
 
-test "so are any two that fill the rota, on any switches that are as quick" (
+test "any two loads that fill the rota are held, on switches that answer in a tenth of a turn" (
   turns: BookedTurns,
   switch_ms: [SwitchMs; 2],
 ) {
@@ -1168,7 +1170,7 @@ test "a thermocouple that shows a fifth of the rise ends its own firing, and no 
   expect output().contains("c: finished") and is_unharmed(2)
 }
 
-test "so does a reading that just climbs at 60 degrees an hour" {
+test "a reading that just climbs at 60 degrees an hour ends its firing as too slow" {
   ask_to_anneal("a")
   fire_during(() => {
     for step in 0..720 * 9 { misread(20.0 + F64(step) / 12.0, 5s) }
@@ -1177,7 +1179,7 @@ test "so does a reading that just climbs at 60 degrees an hour" {
   expect_early_slow_alarm()
 }
 
-test "so does a thermocouple that's true up to 300 degrees, and shows a fifth of the rest" {
+test "a thermocouple that shows a fifth of the rise above 300 degrees ends its firing" {
   Devices.kilns[0].slip = Slip { above: 300.0, share: 0.2 }
   ask_to_anneal("a")
   fire_within(24h)
@@ -1185,7 +1187,7 @@ test "so does a thermocouple that's true up to 300 degrees, and shows a fifth of
   expect output().count(slow_alarm) == 1 and output().contains("a: brought down early")
 }
 
-test "so does a kiln that has lost most of its elements" {
+test "a kiln that has lost most of its elements ends its firing as too slow" {
   Devices.kilns[0].true_heating = 0.4
   ask_to_anneal("a")
   fire()
@@ -1198,7 +1200,7 @@ type ShownPercent = Int where 0 <= it <= 20
 type BriskRate = Int where 150 <= it <= 1000
 type RampCount = Int where 1 <= it <= 200
 
-test "no thermocouple that shows so little of a climb takes a load past its program's peak" (
+test "no thermocouple that shows a fifth of a climb or less takes a load past its peak" (
   above: SlipPoint,
   shown: ShownPercent,
   rate: BriskRate,
@@ -1241,7 +1243,7 @@ test "kilns with 60% to 160% of their figures aren't called slow, though they sh
   expect not output().contains("far too slowly") and output().count(": finished") == 3
 }
 
-test "nor is a true kiln whose ramp is held back to half its rate" {
+test "a true kiln whose ramp is held back to half its rate isn't called slow" {
   for name in ["a", "b"] {
     Stdin.after(0s, "{request_line(name, 200, [(600, 516, 0)])}\n")
   }
@@ -1251,7 +1253,7 @@ test "nor is a true kiln whose ramp is held back to half its rate" {
   expect not output().contains("ALARM") and output().count(": finished") == 2
 }
 
-test "nor is the weakest kiln that works, whichever of its devices fails for a while" (
+test "the weakest working kiln isn't called slow, whichever of its devices fails for a while" (
   breakdown: Breakdown,
 ) {
   set_time_limit(120s)
@@ -1262,7 +1264,7 @@ test "nor is the weakest kiln that works, whichever of its devices fails for a w
   expect not output().contains("far too slowly")
 }
 
-test "nor is one that cooled behind a stuck reading, which has since been refused" {
+test "a kiln that cooled behind a stuck reading isn't called slow once that has been refused" {
   Devices.kilns[0].celsius = 450.0
   Stdin.after(0s, "{request_line("a", 200, [(10, 470, 0)])}\n")
   fire_during(() => {
@@ -1292,7 +1294,7 @@ fn stop_hot_load_with_silent_switch() {
   Signals.after(15s, :term)
 }
 
-test "so does one whose switch only answers after the stop" {
+test "a hot load whose switch only answers after the stop is brought down" {
   stop_hot_load_with_silent_switch()
   fire_during(() => {
     sleep(30s)
@@ -1359,7 +1361,7 @@ test "a load that's brought down without its thermometer has an estimated temper
   expect celsius_after("left to cool from") < 220
 }
 
-test "so has any load, waiting or running, just while its thermometer's alarm is on" (
+test "any load's temperature is called an estimate just while its thermometer's alarm is on" (
   silent_from_minute: u8,
   silent_minutes: u8,
   switch_minutes: u8,
@@ -1640,7 +1642,7 @@ test "after a stop, a load that's too cold for half an hour misses its soak" {
   expect output().contains("a: ALARM: the load is cooling too quickly")
 }
 
-test "one that gets its heat back in time is warmed back, and has the rest" {
+test "after a stop, a load that gets its heat back in time has the rest of its soak" {
   ask_to_fire(fuse)
   Signals.after(364m, :term)
   fire_during(() => {
@@ -1652,7 +1654,7 @@ test "one that gets its heat back in time is warmed back, and has the rest" {
   expect was_heated_gently(0) and not output().contains(missed_soak)
 }
 
-test "with no stop, it's warmed back however long that takes, no faster than safe_cooling" {
+test "with no stop, a load that's too cold to soak is warmed back gently, however long that takes" {
   // The heater is cut in a program's soak, in a hold within a program, and in one after it.
   (program, minute) = each((fuse, 364m), (climb + [(83, 371, 0)], 490m), (climb, 364m))
   ask_to_fire(program)
@@ -1665,7 +1667,7 @@ test "with no stop, it's warmed back however long that takes, no faster than saf
   expect output().contains("a: finished") and not output().contains(missed_soak)
 }
 
-test "so is one that gets too cold on its way up, and it then goes on at its program's pace" {
+test "a load that gets too cold on its way up is warmed back gently, and then climbs on" {
   ask_to_fire(climb)
   fire_during(() => {
     sleep(135m)
@@ -1735,7 +1737,7 @@ test "a hot load that starts over owes its soak again, or else is said to have m
   expect output().count(missed_soak) == if is_missed { 1 } else { 0 }
 }
 
-test "so is one that has cooled from within its range, if its thermocouple shorts before any heat" {
+test "a load that has cooled within its range misses its soak, if a short then starts it over" {
   Devices.kilns[0].celsius = 480.0
   Devices.kilns[0].is_heater_cut = true
   ask_to_fire([])
@@ -1747,7 +1749,7 @@ test "so is one that has cooled from within its range, if its thermocouple short
   expect time_of(missed_soak) == time_of("a: starting over")
 }
 
-test "one that has been seen to cool from above its range isn't lost to a wrong reading" {
+test "a load that has been seen to cool from above its range isn't lost to a wrong reading" {
   Devices.kilns[0].celsius = 700.0
   (after, span) = each((30m, 20s), (10m, 1m))
   ask_to_fire([])
@@ -1762,7 +1764,7 @@ test "one that has been seen to cool from above its range isn't lost to a wrong 
   expect cooled_safely(0)
 }
 
-test "nor to a thermometer that goes silent for good" {
+test "a load that has been seen to cool is annealed, though its thermometer goes silent for good" {
   Devices.kilns[0].celsius = 700.0
   ask_to_fire([])
   fire_during(() => {
@@ -2055,7 +2057,7 @@ test "a load on its way down is warmed back for a piece, and then carries on" {
   expect_left("finished", 371, minute: 600)
 }
 
-test "so is one that's resting or climbing below its range, and it has the rest of that segment" {
+test "a load that's resting or climbing below its range is warmed for a piece, and then resumes" {
   // The last segment begins at 400 degrees, after 259 minutes. The piece goes in an hour later.
   cases: List<(Step, Int, Int)> = [((83, 400, 240), 374, 673), ((20, 440, 120), 486, 792)]
   (last, held_minute, end_minute) = each(cases)
@@ -2281,7 +2283,7 @@ test "one stray reading doesn't end a fuse" {
   expect_left("finished", 371, minute: 484)
 }
 
-test "nor does one that gets the true readings after it refused" {
+test "a stray reading that gets the true ones after it refused doesn't end a fuse" {
   Devices.kilns[0].resolution = 1.0
   fuse_with_stray(-12, after: 7114s)
   expect_left("finished", 371, minute: 484)
@@ -2298,7 +2300,7 @@ fn fire_with_noise(program: [Step], turn_seconds: ShortTurn, seed: u8, time: Dur
 
 type ShortTurn = Int where 1 <= it <= 5
 
-test "nor does slight noise, with short turns" {
+test "slight noise doesn't end a fuse, with short turns" {
   set_time_limit(120s)
   turn_seconds: ShortTurn = each(1, 2)
   fire_with_noise(fuse, turn_seconds, seed: 0, time: 12h)
@@ -2363,7 +2365,7 @@ test "a fuse keeps its thermometer and finishes, though a reading strays every m
   expect output().contains("a: finished")
 }
 
-test "nor is a kiln called slow for slight noise, on any ramp" (
+test "a kiln isn't called slow for slight noise, on any ramp" (
   rate: Rate,
   turn_seconds: ShortTurn,
   seed: u8,
@@ -2389,7 +2391,7 @@ test "a thermocouple that shows a fifth of the rise is caught within three minut
   expect time_of(slow_alarm) - time_of("a: accepted") <= 1s * second + 3m
 }
 
-test "so is one that only lags as its ramp ends" {
+test "a thermocouple that only lags as its ramp ends is still caught" {
   Devices.kilns[0].slip = Slip { above: 20.0, share: 0.2 }
   Stdin.after(0s, "{request_line("a", 60, [(200, 36, 60)])}\n")
   fire_within(24h)
@@ -2405,7 +2407,7 @@ test "noise doesn't take a load that's held ever further above its program" {
 type HeldAt = Int where 20 <= it <= 800
 type GentleRate = Int where 1 <= it <= 83
 
-test "nor at any temperature, however slowly it may cool" (
+test "noise doesn't overheat a load that's held at any temperature, however slowly it may cool" (
   celsius: HeldAt,
   rate: GentleRate,
   turn_seconds: ShortTurn,
@@ -2443,7 +2445,7 @@ test "a load that lags behind a falling segment is warmed back from where it is"
   expect_held(60, from_minute: 664)
 }
 
-test "so a stop doesn't cost it a soak that it had time for" {
+test "a stop doesn't cost a piece its soak, in a load that lags behind a falling segment" {
   Devices.kilns[0].kiln.heat_loss = 10
   ask_to_fire([(333, 482, 60), (83, 371, 0)])
   Signals.after(185m, :term)
@@ -2487,7 +2489,7 @@ test "a piece that goes in as the kiln drops by 30 has its whole soak, despite a
   expect was_annealed(0) and not has_soak_alarm()
 }
 
-test "a drop of 50 doesn't end the day" {
+test "a door's drop of 50 doesn't end the day" {
   ask_to_fire(day)
   with_pieces([Piece { at: 300m, door: Door { drop: 50 } }, Piece { at: 360m }], fire_alone)
   expect output().contains("a: finished") and was_annealed(0) and not has_soak_alarm()
@@ -2506,7 +2508,7 @@ test "the last of six pieces has its soak, or after a stop the alarm for a misse
   expect is_stopped or (was_annealed(0) and output().contains("a: finished"))
 }
 
-test "if they only chill the air, it has its soak despite the stop, and isn't overheated" {
+test "six pieces that only chill the air don't overheat the load, or lose the soak to a stop" {
   ask_to_fire(day)
   Signals.after(490m, :term)
   with_pieces(six_pieces(Door { drop: 60, is_in_air: true }), fire_alone)
@@ -2555,7 +2557,7 @@ test "any drop of up to 100 around a piece is believed in three minutes, and the
   }
 }
 
-test "so is one that ends past the window, or whose air is slow to come back, with short turns" {
+test "with short turns, a drop is believed if it ends past the window, or its air is slow to warm" {
   set_time_limit(120s)
   cases: List<(TurnSeconds, Rate, List<Step>, Duration, Door)> = [
     (5, 600, fuse, 271m, Door { drop: 73, after: 2m }),
@@ -2614,7 +2616,7 @@ test "pieces don't keep a stuck thermometer believed" {
   expect Devices.kilns[0].peak < 510.0 and output().count(thermometer_alarm) == 1
 }
 
-test "nor do they hide a thermocouple that's half out" {
+test "pieces don't hide a thermocouple that's half out" {
   Devices.kilns[0].slip = Slip { above: 200.0, share: 0.2 }
   ask_to_fire([(200, 516, 0)], Glass {
     ..fusing_glass,
@@ -2649,12 +2651,12 @@ test "a soak that's paid without a thermometer is said once not to have been mea
   expect_at(485, unmeasured_soak)
 }
 
-test "so is one whose thermometer sticks as the piece goes in" {
+test "a soak is called unmeasured if the thermometer sticks as the piece goes in" {
   fire_last_piece(() => misread(481.0, 24h))
   expect output().count("wasn't measured") == 1 and Devices.kilns[0].peak < 530.0
 }
 
-test "so is one that ends on an estimate which the thermometer disputes, however briefly" {
+test "a piece's soak is called unmeasured if it ends on a disputed estimate, however briefly" {
   Devices.kilns[0].true_heating = 0.75
   Devices.kilns[0].true_loss = 0.75
   is_stuck = each(false, true)
@@ -2666,7 +2668,7 @@ test "so is one that ends on an estimate which the thermometer disputes, however
   expect not was_annealed(0) and output().count(unmeasured_soak) == 1
 }
 
-test "but not one that had three minutes of silence" {
+test "a soak that had three minutes of silence isn't called unmeasured" {
   after = each(0m, 58m)
   fire_last_piece(() => {
     sleep(after)
@@ -2709,7 +2711,7 @@ test "whatever the door and the thermometer do, a piece has its soak, or an alar
   expect was_annealed(0) or has_soak_alarm()
 }
 
-test "silences add up, and the count starts afresh when the whole soak is owed again" {
+test "silences in a soak add up, and the count starts afresh when it's all owed again" {
   ask_to_fire(day)
   for minute in [200, 300] { ask_for_piece(1m * minute) }
   start = Clock.now()
