@@ -8,26 +8,22 @@ import ./units { Celsius, Rate, degree }
 const soak = Segment { rate: 100, to: 520, soak_minutes: 60 }
 const soaking = Request { kiln: "a", safe_cooling: 66, program: [soak] }
 
-// Has working devices, and is at 520 degrees.
-fn hot_station() -> Station {
+// Has working devices, and has just started this firing from this temperature.
+fn started_station(celsius: Celsius, request: Request) -> Station {
   var station = Station.new(sample_kiln())
   station.hear_switch(Clock.monotonic(), true, :off)
   for _ in 0..2 {
-    _ = station.hear_thermometer(Clock.monotonic(), 520 * degree)
+    _ = station.hear_thermometer(Clock.monotonic(), celsius * degree)
   }
 
+  station.accept(request, 1)
+  station.start(station.firing_for(Waiting { request, ticket: 1 }))
   station
 }
 
-fn Station.begin(edit self, request: Request) {
-  @accept(request, 1)
-  @start(@firing_for(Waiting { request, ticket: 1 }))
-}
-
-// Has just started an hour's soak there.
+// Has just started an hour's soak at 520 degrees.
 fn soaking_station() -> Station {
-  var station = hot_station()
-  station.begin(soaking)
+  var station = started_station(520, soaking)
   expect station.take_news() == [:accepted, :started(:measured(520 * degree)), :began(soak)]
   station
 }
@@ -109,6 +105,43 @@ test "the forecast is for the hottest point ahead" {
   expect forecast(kiln, Firing.new(kiln, [], fusing_glass, 2000 * degree)) == 13
 }
 
+test "a load is booked for its annealing soak if its program comes within the margin of it" {
+  kiln = sample_kiln()
+  (to, booked_for) = each((469, 469), (470, 482))
+  firing = Firing.new(kiln, [Segment { rate: 100, to }], fusing_glass, 20 * degree)
+  expect firing.hottest_ahead(kiln) == booked_for * degree
+}
+
+// The air in the kiln loses 30 degrees in under a minute, as when its door is opened.
+fn Station.dip(edit self) {
+  for _ in 0..5 {
+    @hear_switch(Clock.monotonic(), true, :on)
+    for _ in 0..2 {
+      _ = tasks.sleep(5s)
+      expect @hear_thermometer(Clock.monotonic(), @gauge.temperature - 3 * degree)
+    }
+
+    @end_turn(was_heated: true)
+  }
+}
+
+test "falling behind ends a firing on a rising ramp, and not in a soak or on the way down" {
+  (minutes, is_rising) = each((10, true), (40, false), (68, false), (80, true))
+  program: List<Segment> = [
+    Segment { rate: 60, to: 550, soak_minutes: 20 },
+    Segment { rate: 60, to: 530 },
+    Segment { rate: 60, to: 560 },
+  ]
+
+  var station = started_station(520, Request { ..soaking, program })
+  station.run(minutes)
+  station.dip()
+  station.run(480)
+  news = station.take_news()
+  expect news.has(:alarm(:heating_too_slowly)) == is_rising
+  expect news.any(it => it is :ended(outcome, _) and (outcome is :cut_short) == is_rising)
+}
+
 // The worker is held up, and its heater stays as it was. Returns the temperature that it finds.
 fn Station.hold_up(edit self, minutes: Int, is_heated: Bool) -> Temperature {
   @hear_switch(Clock.monotonic(), true, if is_heated { :on } else { :off })
@@ -146,58 +179,6 @@ test "after any hold-up, a load goes back to its soak no faster than its program
   }
 }
 
-// The air in the kiln loses 30 degrees in under a minute, as when its door is opened.
-fn Station.dip(edit self) {
-  for _ in 0..5 {
-    @hear_switch(Clock.monotonic(), true, :on)
-    for _ in 0..2 {
-      _ = tasks.sleep(5s)
-      expect @hear_thermometer(Clock.monotonic(), @gauge.temperature - 3 * degree)
-    }
-
-    @end_turn(was_heated: true)
-  }
-}
-
-test "falling behind ends a firing on a rising ramp, and not in a soak or on the way down" {
-  (minutes, is_rising) = each((10, true), (40, false), (68, false), (80, true))
-  program: List<Segment> = [
-    Segment { rate: 60, to: 550, soak_minutes: 20 },
-    Segment { rate: 60, to: 530 },
-    Segment { rate: 60, to: 560 },
-  ]
-
-  var station = hot_station()
-  station.begin(Request { ..soaking, program })
-  station.run(minutes)
-  station.dip()
-  station.run(480)
-  news = station.take_news()
-  expect news.has(:alarm(:heating_too_slowly)) == is_rising
-  expect news.any(it => it is :ended(outcome, _) and (outcome is :cut_short) == is_rising)
-}
-
-test "a load is booked for its annealing soak if its program comes within the margin of it" {
-  kiln = sample_kiln()
-  (to, booked_for) = each((469, 469), (470, 482))
-  firing = Firing.new(kiln, [Segment { rate: 100, to }], fusing_glass, 20 * degree)
-  expect firing.hottest_ahead(kiln) == booked_for * degree
-}
-
-// Has followed this program for a minute, from this temperature.
-fn running_station(celsius: Celsius, request: Request) -> Station {
-  var station = Station.new(sample_kiln())
-  station.hear_switch(Clock.monotonic(), true, :off)
-  for _ in 0..2 {
-    _ = station.hear_thermometer(Clock.monotonic(), celsius * degree)
-  }
-
-  station.begin(request)
-  station.run(1)
-  _ = station.take_news()
-  station
-}
-
 // The worker resumes after this long, and has three turns. Its first turn may end before any device
 // has answered. Returns the alarms that it raises.
 fn Station.resume(
@@ -207,6 +188,7 @@ fn Station.resume(
   is_heated: Bool,
   is_turn_due: Bool,
 ) -> List<Alarm> {
+  _ = @take_news()
   @hear_switch(Clock.monotonic(), true, if is_heated { :on } else { :off })
   _ = tasks.sleep(time)
   if is_turn_due { @end_turn(is_heated) }
@@ -234,7 +216,8 @@ test "harm that's done while the worker is held up gets its alarm" {
 
   (safe_cooling, time, found, alarms) = each(cases)
   program: List<Segment> = [Segment { rate: 333, to: 482, soak_minutes: 600 }]
-  var station = running_station(482, Request { kiln: "a", safe_cooling, program })
+  var station = started_station(482, Request { kiln: "a", safe_cooling, program })
+  station.run(1)
   expect station.resume(time, found * degree, is_heated: found > 482, each(false, true)) == alarms
 }
 
@@ -254,7 +237,8 @@ test "any hold-up gets just the alarms that the real kiln would have, had it bee
 ) {
   anneal: Anneal? = if has_range { Anneal { ..fusing_range, soak_minutes: 0 } } else { none }
   program: List<Segment> = [Segment { rate, to: to else start, soak_minutes: 600 }]
-  var station = running_station(start, Request { kiln: "a", safe_cooling, program, anneal })
+  var station = started_station(start, Request { kiln: "a", safe_cooling, program, anneal })
+  station.run(1)
 
   celsius = F64(station.gauge.temperature) / F64(degree)
   var fake = FakeKiln {
