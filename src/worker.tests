@@ -1,92 +1,41 @@
 // These tests run the whole worker, and play its thermometers, switches, input and clock.
 import random
-import sim
 import sockets { FakeSignals }
 import system { FakeStdin, FakeStdout }
-import time
 import ./fake_kilns { FakeKiln, FakeKilns, Fault, Flicker, Slip }
 import ./glass { Anneal, Glass }
 import ./samples {
   Step, climb, day, fuse, fusing_glass, fusing_range, piece_line, request_line, sample_kiln,
 }
 import ./units { Celsius, Rate, TurnSeconds }
-
-// Only c can be on beside another.
-const limit = 10_000
-const trio: List<Kiln> = [sample_kiln("a", 6000), sample_kiln("b", 5000), sample_kiln("c", 4000)]
-const only_a: List<Kiln> = [trio[0]]
+import ./worker_tests/helpers/adding { Door, Piece, ask_for_piece, with_pieces }
+import ./worker_tests/helpers/drawn {
+  AnyHeating, Batch, GreedyPeak, Job, LongTurn, Peak, Percent, RoughPercent, SafeCooling,
+  SoakMinutes, StartupSeconds, SwitchMs, ask_for_jobs,
+}
+import ./worker_tests/helpers/judging {
+  cooled_safely, expect_held, forget_history, forget_soak_and_climb, is_unharmed, peaked_at,
+  was_annealed, was_heated_gently,
+}
+import ./worker_tests/helpers/printed {
+  celsius_after, expect_at, expect_estimates_marked, expect_left, first_line_with, has_soak_alarm,
+  is_believed, missed_soak, output, slow_alarm, story_of, thermometer_alarm, thermometer_all_clear,
+  time_of,
+}
+import ./worker_tests/helpers/rig {
+  ask, ask_to_anneal, ask_to_fire, fire, fire_alone, fire_calmly, fire_during, fire_within,
+  leave_to_cool, limit, only_a, run_for, run_within, run_worker, sleep, trio, unsoaked_glass,
+  wait_for_fall_to,
+}
+import ./worker_tests/helpers/trouble {
+  Breakdown, Mishap, break_switch, cut_heater, go_silent, let_heat_out, mend_devices, misread,
+  no_answer,
+}
 
 with Devices = FakeKilns.new(limit, trio),
   Stdin = FakeStdin.new(""),
   Stdout, Console = FakeStdout.new(),
   Signals = FakeSignals.new()
-
-// Heats to a peak, soaks for half an hour, and anneals through 30 degrees.
-fn ask(name: Str, peak: Celsius, after: Duration = 0s) {
-  line = request_line(name, 60, [(400, peak, 30), (40, peak - 30, 0)])
-  Stdin.after(after, "{line}\n")
-}
-
-// The worker is told that it has these kilns, whatever the pretend ones are really like.
-fn run_worker(kilns: [Kiln] = trio) -> Ending { run(limit, kilns, 1s * kilns[0].turn_seconds) }
-
-// Returns none if the worker was still running after this long.
-fn run_for(time: Duration, kilns: [Kiln]) -> Ending? {
-  if tasks.within(time, () => run_worker(kilns)) is :whole(ending) { ending } else { none }
-}
-
-fn run_within(time: Duration, kilns: [Kiln] = only_a) -> Ending {
-  run_for(time, kilns) else panic("the worker hadn't ended after {time}")
-}
-
-// The worker has to end by itself, with its heaters off.
-fn fire_within(time: Duration, kilns: [Kiln] = only_a) {
-  expect run_within(time, kilns).heaters_on.is_empty()
-  expect_estimates_marked()
-}
-
-// Runs the worker to a clean end, and then leaves the kilns to cool.
-fn fire(kilns: [Kiln] = trio) {
-  expect run_worker(kilns) == Ending { heaters_on: [], was_output_lost: false }
-  expect Devices.kilns.all(fake => not fake.is_on)
-  expect_estimates_marked()
-  leave_to_cool()
-}
-
-fn leave_to_cool() {
-  for _ in 0..30 {
-    _ = tasks.sleep(10m)
-    Devices.catch_up()
-  }
-}
-
-fn output() -> Text { Stdout.out.utf8_lossy() }
-
-// Every temperature that didn't come from a request is called an estimate just while its
-// thermometer's alarm is on.
-fn expect_estimates_marked() {
-  var blind = Set<Text>()
-  for line in output().lines() {
-    [_, kiln, ..] = line.words().list() else continue
-    if line.contains("ALARM: the thermometer") { _ = blind.add(kiln) }
-    if line.contains("alarm over: the thermometer") { _ = blind.swap_remove(kiln) }
-    is_goal = line.contains("ramping to") or line.contains("annealing at")
-    if line.words().has("C") and not is_goal {
-      expect line.contains("an estimated") == blind.has(kiln)
-    }
-  }
-}
-
-// No stretch of cooling took off more than the safe rate allows, plus five degrees of ripple.
-fn cooled_safely(kiln: Size) -> Bool { Devices.kilns[kiln].worst_overcooling < 5.0 }
-
-fn peaked_at(kiln: Size, celsius: F64) -> Bool { (Devices.kilns[kiln].peak - celsius).abs() < 5.0 }
-
-// From now on, a load is judged only by what's yet to happen to it.
-fn forget_history(kiln: Size) {
-  edit fake = Devices.kilns[kiln]
-  fake = FakeKiln { ..fake, peak: fake.celsius, safe_floor: fake.celsius, worst_overcooling: 0.0 }
-}
 
 test "three kilns fire at once, on power for two" {
   for name in ["a", "b", "c"] { ask(name, 520) }
@@ -182,17 +131,6 @@ test "bad lines are refused, and the rest still run" {
   expect output().contains("line 3 refused: it's over 1048576 bytes")
   expect output().contains("line 5 refused: a already has a firing")
   expect output().contains("a: finished")
-}
-
-// Runs the worker while `trouble` happens to its kilns.
-fn fire_during(trouble: concurrent fn()) { _ = tasks.all(() => fire(), trouble) }
-
-fn sleep(span: Duration) { _ = tasks.sleep(span) }
-
-// Breaks a switch at a moment when its heater is on, or off.
-fn break_switch(kiln: Size, fault: Fault, while_on: Bool) {
-  while Devices.kilns[kiln].is_on != while_on { sleep(1s) }
-  Devices.kilns[kiln].switch = fault
 }
 
 test "a load anneals on the model's estimate while its thermometer is silent" {
@@ -352,40 +290,6 @@ test "three loads anneal safely while calls and replies keep getting lost" (seed
   for kiln in 0..3 { expect peaked_at(kiln, 520.0) and cooled_safely(kiln) }
 }
 
-// A kiln and a load of the sizes that studios have, with power for any one of them.
-data Job {
-  kilowatts: Kilowatts,
-  heating: Heating,
-  heat_loss: HeatLoss,
-  peak: Peak,
-  safe_cooling: SafeCooling,
-  asked_at_minute: u8,
-}
-
-type Kilowatts = Int where 2 <= it <= 10
-type Heating = Int where 500 <= it <= 700
-type HeatLoss = Int where 25 <= it <= 50
-type Peak = Int where 450 <= it <= 820
-type SafeCooling = Int where 60 <= it <= 200
-
-// Loads a kiln for each job, and returns those kilns.
-fn ask_for_jobs(jobs: [Job]) -> List<Kiln> {
-  kilns = List.filled_by(jobs.size, at => Kiln {
-    ..sample_kiln("k{at}", jobs[at].kilowatts * 1000),
-    heating: jobs[at].heating,
-    heat_loss: jobs[at].heat_loss,
-  })
-
-  Devices.kilns = FakeKilns.new(limit, kilns).kilns
-  for at, job in jobs {
-    Devices.kilns[at].safe_cooling = F64(job.safe_cooling)
-    line = request_line("k{at}", job.safe_cooling, [(500, job.peak, 20), (60, job.peak - 30, 0)])
-    Stdin.after(1m * job.asked_at_minute, "{line}\n")
-  }
-
-  kilns
-}
-
 test "any five loads come through safely, whenever the stop comes" (
   jobs: [Job; 5],
   stop_at_minute: u8?,
@@ -397,34 +301,6 @@ test "any five loads come through safely, whenever the stop comes" (
   expect not output().contains("ALARM")
   expect stop_at_minute is not none or output().count(": finished") == jobs.size
   for at in 0..jobs.size { expect cooled_safely(at) }
-}
-
-// One of kiln k0's devices fails for a while, once its firing has begun.
-data Breakdown { device: BrokenDevice, after_minutes: u8, minutes: BrokenMinutes }
-
-type BrokenDevice = thermometer | switch_off | switch_on | mute_switch | welded_switch
-type BrokenMinutes = Int where 1 <= it <= 60
-
-fn Breakdown.happen(self) {
-  while not output().contains("k0: started") and not output().contains("stopping") { sleep(1m) }
-  sleep(1m + 1m * @after_minutes)
-
-  // The load may be past needing heat, so this doesn't wait long for its heater.
-  while_on = @device is not :switch_off
-  for _ in 0..300 {
-    if Devices.kilns[0].is_on != while_on { sleep(1s) }
-  }
-
-  match @device {
-    :thermometer => Devices.kilns[0].thermometer = :silent
-    :switch_off | :switch_on => Devices.kilns[0].switch = :silent
-    :mute_switch => Devices.kilns[0].switch = :mute
-    :welded_switch => Devices.kilns[0].switch = :welded
-  }
-
-  sleep(1m * @minutes)
-  Devices.kilns[0].thermometer = :working
-  Devices.kilns[0].switch = :working
 }
 
 test "one failing device among five loads harms no other, unless power is said to be short" (
@@ -452,49 +328,6 @@ test "one failing device among five loads harms no other, unless power is said t
 
   if breakdown.device is :thermometer { expect not was_short and cooled_safely(0) }
 }
-
-// Soaks for an hour at 516 degrees, and anneals down to 370.
-fn ask_to_anneal(name: Str) {
-  Stdin.after(0s, "{request_line(name, 60, [(200, 516, 60), (30, 370, 0)])}\n")
-}
-
-// Waits until kiln a has annealed down to this temperature.
-fn wait_for_fall_to(celsius: F64) {
-  while not output().contains("a: ramping to 370") { sleep(1m) }
-  while Devices.kilns[0].celsius > celsius { sleep(5s) }
-}
-
-fn go_silent(span: Duration) {
-  Devices.kilns[0].thermometer = :silent
-  sleep(span)
-  Devices.kilns[0].thermometer = :working
-}
-
-fn misread(celsius: F64, span: Duration) {
-  Devices.kilns[0].wrong_reading = celsius
-  sleep(span)
-  Devices.kilns[0].wrong_reading = none
-}
-
-fn first_line_with(words: Str) -> Text {
-  output().lines().first_where(line => line.contains(words)) else panic("no {words} in {output()}")
-}
-
-fn time_of(words: Str) -> Moment {
-  time.parse(first_line_with(words).cut(' ').0) else panic("each line begins with its time")
-}
-
-// The temperature that comes after these words in the output.
-fn celsius_after(words: Str) -> Int {
-  rest = first_line_with(words).cut_text(words).1 else ""
-  rest.trim_prefix(" an estimated").trim_suffix(" C").trim().to_int()
-    else panic("no temperature after {words}")
-}
-
-fn is_unharmed(kiln: Size) -> Bool { Devices.kilns[kiln].peak < 521.0 and cooled_safely(kiln) }
-
-const thermometer_alarm = "a: ALARM: the thermometer"
-const thermometer_all_clear = "a: alarm over: the thermometer"
 
 test "twenty seconds of silence and twenty of a wrong reading do a load no harm" {
   for name in ["a", "c"] { ask_to_anneal(name) }
@@ -564,16 +397,6 @@ type WrongSeconds = Int where 1 <= it <= 20_000
 // In the longest of those silences, the kiln could have strayed by less than this.
 type Error = Int where -600 <= it <= 1400 and it.abs() >= 30
 
-// The fake refuses a reading that's off its scale at once, as the real provider does.
-const no_answer = 9999.0
-
-// What was said of one kiln, up to the end of its firing.
-fn story_of(name: Str) -> List<Text> {
-  lines = output().lines().filter(line => line.contains(" {name}: "))
-  end = lines.find_where(line => line.contains("left to cool")) else panic("the firing has ended")
-  lines[..end + 1].map(line => line.replace(" {name}: ", " "))
-}
-
 test "a reading that the kiln couldn't have reached does just what no answer does" (
   spells: Spells,
   stop_at_minute: u8?,
@@ -599,8 +422,6 @@ test "a reading that the kiln couldn't have reached does just what no answer doe
   expect story_of("a") == story_of("c") and Devices.kilns[0].peak == Devices.kilns[2].peak
   expect Devices.kilns[0].worst_overcooling == Devices.kilns[2].worst_overcooling
 }
-
-type Percent = Int where 75 <= it <= 125
 
 // A switch that fails during a silence, for up to an hour.
 data SwitchTrouble { fault: Fault, while_on: Bool, quarter_minutes: u8 }
@@ -648,6 +469,7 @@ test "a cold kiln that reads full scale at the start is fired from its true temp
 
 // A firing that starts on a reading this high has no reason to heat its kiln.
 type HighReading = Int where 516 <= it <= 2000
+
 type TrueStart = Int where 20 <= it <= 490
 
 test "a firing gets no heat until its thermometer is right, and then runs its whole program" (
@@ -746,8 +568,6 @@ test "a kiln that's well off its figures keeps its thermometer, and finishes" {
   (heating, heat_loss) = each((60, 160), (160, 60), (60, 60), (160, 160), (100, 20))
   fire_off_figures(heating, heat_loss)
 }
-
-type RoughPercent = Int where 60 <= it <= 160
 
 test "any kiln with 60% to 160% of its figures keeps its thermometer, and finishes" (
   heating: RoughPercent,
@@ -956,15 +776,6 @@ test "a firing is brought down and ends, whenever and wherever its thermometer s
   expect output().contains("a: brought down early")
 }
 
-// Mends both of kiln a's devices. Nothing could have been done for its load until now.
-fn mend_devices() {
-  Devices.kilns[0].thermometer = :working
-  Devices.kilns[0].switch = :working
-  sleep(1m)
-  Devices.catch_up()
-  forget_history(0)
-}
-
 test "a load that a welded switch keeps hot isn't let go in twenty seconds of silence" {
   ask("a", 300)
   Signals.after(1h, :term)
@@ -1038,9 +849,6 @@ test "a hot load doesn't wait in line behind a cold firing, while there's power 
   expect cooled_safely(2) and output().count(": finished") == 3
 }
 
-// No stretch of heating added more than 50 degrees an hour, plus the margin and some ripple.
-fn was_heated_gently(kiln: Size) -> Bool { Devices.kilns[kiln].worst_rush < 17.0 }
-
 test "a load that another kiln's stuck heater starved is warmed again at its program's pace" {
   Stdin.after(0s, "{request_line("b", 60, [(50, 516, 60)])}\n")
   ask("a", 300, after: 7h)
@@ -1111,9 +919,6 @@ fn soak_both(celsius: [Celsius; 2], switch_ms: [SwitchMs; 2]) {
   expect not output().contains("ALARM") and output().count(": finished") == 2
 }
 
-// A turn should be ten times as long as this.
-type SwitchMs = Int where 0 <= it <= 1000
-
 test "loads that need every turn are held, though each switch takes a tenth of one to answer" {
   soak_both([920, 920], [1000, 1000])
 }
@@ -1129,9 +934,6 @@ test "any two loads that fill the rota are held, on switches that answer in a te
   // Each turn of the cycle holds one of these kilns 36 degrees above the room.
   soak_both([20 + 36 * turns, 20 + 36 * (50 - turns)], switch_ms)
 }
-
-type LongTurn = Int where 10 <= it <= 60
-type AnyHeating = Int where 500 <= it <= 3000
 
 test "with longer turns and stronger heaters, loads cool safely to within their ripple" (
   jobs: [Job; 3],
@@ -1153,8 +955,6 @@ test "with longer turns and stronger heaters, loads cool safely to within their 
     expect fake.worst_overcooling < 3.0 + F64(2 * heating[at] * turn_seconds) / 3600.0
   }
 }
-
-const slow_alarm = "a: ALARM: the kiln is heating far too slowly"
 
 fn expect_early_slow_alarm() {
   expect Devices.kilns[0].peak < 130.0
@@ -1323,8 +1123,6 @@ test "a cold load that's stopped before it starts is dropped at once, and gets n
 // A load that's found in its kiln after a restart, and whose switch may be slow to come back.
 data Leftover { hot_at: Peak?, peak: Peak, silent_seconds: StartupSeconds }
 
-type StartupSeconds = Int where 0 <= it <= 30
-
 test "an early stop brings every hot load down safely, and takes none through its program" (
   loads: [Leftover; 3],
   stop_at_second: StartupSeconds,
@@ -1407,32 +1205,6 @@ test "whenever the input fails, the firings so far finish, and the ending isn't 
   expect output().count(": finished") == asked and not output().contains("refused")
 }
 
-// Loads a kiln with glass that has an annealing range, which it's then judged by.
-fn ask_to_fire(program: [Step], glass: Glass = fusing_glass, kiln: Size = 0, after: Duration = 0s) {
-  Devices.kilns[kiln].safe_cooling = F64(glass.safe_cooling)
-  Devices.kilns[kiln].anneal = glass.anneal
-  line = request_line(Devices.kilns[kiln].kiln.name, glass.safe_cooling, program, glass.anneal)
-  Stdin.after(after, "{line}\n")
-}
-
-// Fires kiln a alone, which has to cool safely with no alarm.
-fn fire_calmly() {
-  fire(only_a)
-  expect cooled_safely(0) and not output().contains("ALARM")
-}
-
-fn expect_at(minute: Int, words: Str) {
-  expect (time_of(words) - time_of("a: accepted") - 1m * minute).abs() <= 3m
-}
-
-fn expect_left(outcome: Str, celsius: Int, minute: Int) {
-  words = "a: {outcome}, and left to cool from"
-  expect_at(minute, words)
-  expect (celsius_after(words) - celsius).abs() <= 3
-}
-
-const unsoaked_glass = Glass { ..fusing_glass, anneal: Anneal { ..fusing_range, soak_minutes: 0 } }
-
 test "a full fuse falls freely to its range, and is let go at the end of it" {
   ask_to_fire(fuse)
   fire_calmly()
@@ -1449,8 +1221,6 @@ test "a load that falls freely is slowed once it's in its range, though it has n
   expect_left("finished", 371, minute: 158)
   expect not output().contains("annealing at")
 }
-
-const missed_soak = "a: ALARM: the load missed its annealing soak"
 
 // Both of kiln a's devices fail for good at the top of a fuse, and there's a stop.
 fn lose_devices_at_top(glass: Glass, while_on: Bool) {
@@ -1527,16 +1297,6 @@ test "a waiting firing starts as soon as a load is brought down to its range" {
   expect output().count("ALARM") == if is_blind { 1 } else { 0 }
 }
 
-fn was_annealed(kiln: Size) -> Bool { Devices.kilns[kiln].annealed_minutes >= 60.0 }
-
-// Kiln a's load was held once, from this time, and so had its whole soak.
-fn expect_held(minutes: Int, from_minute: Int) {
-  expect output().count("annealing at") == 1 and was_annealed(0)
-  expect_at(from_minute, "a: annealing at 482 C for ")
-  said = first_line_with("annealing at").cut_text(" for ").1 else ""
-  expect said.strip_suffix(" min")?.to_int() is some(owed) and (owed - minutes).abs() <= 1
-}
-
 test "a program that soaks too briefly is held for the rest" {
   ask_to_fire(climb + [(9999, 482, 15), (83, 371, 0)])
   fire_calmly()
@@ -1607,26 +1367,6 @@ test "a load is annealed by the estimate if its thermometer goes silent" {
   expect output().contains(thermometer_alarm) and output().contains(unmeasured_soak)
   expect output().count("ALARM") == 2 and was_annealed(0) and cooled_safely(0)
   expect (celsius_after("left to cool from an estimated") - 371).abs() <= 3
-}
-
-// From now on, a load is judged by whether it's warmed faster than its safe_cooling.
-fn forget_climb(kiln: Size) {
-  Devices.catch_up()
-  edit fake = Devices.kilns[kiln]
-  fake = FakeKiln {
-    ..fake,
-    ramp_rate: fake.safe_cooling,
-    ramp_ceiling: fake.celsius,
-    worst_rush: 0.0,
-  }
-}
-
-// Kiln a gets no heat for this long, and is then judged by how gently it's warmed back.
-fn cut_heater(span: Duration) {
-  Devices.kilns[0].is_heater_cut = true
-  sleep(span)
-  forget_climb(0)
-  Devices.kilns[0].is_heater_cut = false
 }
 
 test "after a stop, a load that's too cold for half an hour misses its soak" {
@@ -1786,49 +1526,6 @@ test "a cold kiln whose wrong reading slides down faster than it could cool stil
   expect Devices.most_on_at_once == 0 and output().contains("a: finished")
 }
 
-// A load with an annealing range, which may be found hot. Its program goes to any temperatures,
-// and falls as fast as the range allows.
-data Batch {
-  from: AnnealingPoint,
-  soak_minutes: SoakMinutes,
-  safe_cooling: SafeCooling,
-  has_faster_end: Bool,
-  found_at: Peak?,
-  stays: Stays,
-}
-
-data Stay { celsius: StayCelsius, minutes: SoakMinutes }
-
-type AnnealingPoint = Int where 470 <= it <= 520
-type SoakMinutes = Int where 0 <= it <= 60
-type StayCelsius = Int where 350 <= it <= 600
-type Stays = List<Stay> where it.size <= 3
-
-fn Batch.ask(self, kiln: Size, after: Duration = 0s) {
-  var program = List<Step>(), last = 2000
-  for stay in @stays {
-    is_slow = stay.celsius < min(last, @from)
-    program.push((if is_slow { @safe_cooling } else { 600 }, stay.celsius, u32(stay.minutes)))
-    last = stay.celsius
-  }
-
-  anneal = Anneal {
-    from: @from,
-    soak_minutes: u32(@soak_minutes),
-    to: @from - 100,
-    cooling_below: if @has_faster_end { 300 } else { none },
-  }
-
-  Devices.kilns[kiln].celsius = F64(@found_at else 20)
-  ask_to_fire(program, Glass { safe_cooling: @safe_cooling, anneal }, kiln, after)
-}
-
-// Whether the glass had any soak that it came to need.
-fn Batch.had_soak(self, kiln: Size) -> Bool {
-  fake = Devices.kilns[kiln]
-  fake.peak < F64(@from - 4) or fake.annealed_minutes >= F64(@soak_minutes)
-}
-
 test "any three loads that share the power are annealed, whenever the stop comes" (
   batches: [Batch; 3],
   stop_at_minute: u8?,
@@ -1855,9 +1552,6 @@ test "a new firing that would take every spare turn leaves a load the heat for i
   expect batch.had_soak(0) and cooled_safely(0)
 }
 
-// These need from 33 to 42 turns, and annealing needs 13 or 14.
-type GreedyPeak = Int where 1200 <= it <= 1540
-
 test "a load is annealed in any kiln with 60% to 160% of its figures" (
   batch: Batch,
   heating: RoughPercent,
@@ -1874,29 +1568,7 @@ test "a load is annealed in any kiln with 60% to 160% of its figures" (
   expect output().contains("a: finished") and not output().contains("ALARM") and batch.had_soak(0)
 }
 
-// Something goes wrong with kiln a, for so many minutes or else for good.
-data Mishap { kind: MishapKind, at_minute: u8, minutes: BrokenMinutes? }
-
-type MishapKind = thermometer | cut_heater | silent_switch | mute_switch
 type Mishaps = List<Mishap> where 1 <= it.size <= 2
-
-fn Mishap.happen(self) {
-  sleep(1m + 1m * @at_minute)
-  @set(is_broken: true)
-  minutes = @minutes else return
-  sleep(1m * minutes)
-  @set(is_broken: false)
-}
-
-fn Mishap.set(self, is_broken: Bool) {
-  edit fake = Devices.kilns[0]
-  match @kind {
-    :thermometer => fake.thermometer = if is_broken { :silent } else { :working }
-    :cut_heater => fake.is_heater_cut = is_broken
-    :silent_switch => fake.switch = if is_broken { :silent } else { :working }
-    :mute_switch => fake.switch = if is_broken { :mute } else { :working }
-  }
-}
 
 test "whatever fails, a stop ends, and a load has had its soak or an alarm says that it hasn't" (
   batch: Batch,
@@ -1969,56 +1641,6 @@ test "a silent thermometer in a program's own free fall doesn't leave the studio
 
   expect output().count("ALARM") == 1 and was_annealed(0) and cooled_safely(0)
   expect_left("finished", 371, minute: 484)
-}
-
-// Keeps the input open until this time, and then says that a piece has gone in.
-fn ask_for_piece(at: Duration, kiln: Size = 0) {
-  Stdin.after(at, "{piece_line(trio[kiln].name)}\n")
-}
-
-// A piece's line is sent at this time.
-data Piece { at: Duration, kiln: Size = 0, door: Door? = none }
-
-// The kiln, or just its air, loses so many degrees in ten seconds, which begin this long after a
-// piece's line.
-data Door { drop: Int, after: Duration = 0s - 10s, is_in_air: Bool = false }
-
-// Runs `work` while these pieces go in. A load that takes one is judged from then on.
-fn with_pieces(pieces: [Piece], work: concurrent fn(), may_be_refused: Bool = false) {
-  for piece in pieces { ask_for_piece(piece.at, piece.kiln) }
-  _ = tasks.all(
-    work,
-    () => tasks.each_index(pieces.size, at => judge_afresh_if_taken(pieces[at])),
-    () => tasks.each_index(pieces.size, at => if pieces[at].door is some(door) {
-      sleep(pieces[at].at + door.after)
-      let_heat_out(door.drop, door.is_in_air, pieces[at].kiln)
-    }),
-  )
-
-  expect may_be_refused or output().count(": piece added") == pieces.size
-}
-
-fn judge_afresh_if_taken(piece: Piece) {
-  taken = "{trio[piece.kiln].name}: piece added"
-  sleep(piece.at - 100ms)
-  before = output().count(taken)
-  sleep(200ms)
-  if output().count(taken) > before { forget_soak_and_climb(piece.kiln) }
-}
-
-fn forget_soak_and_climb(kiln: Size) {
-  forget_climb(kiln)
-  Devices.kilns[kiln].annealed_minutes = 0.0
-}
-
-fn let_heat_out(celsius: Int, is_in_air: Bool = false, kiln: Size = 0) {
-  for _ in 0..20 {
-    sleep(500ms)
-    Devices.catch_up()
-    edit fake = Devices.kilns[kiln]
-    step = F64(celsius) / 20.0
-    if is_in_air { fake.air_chill += step } else { fake.celsius -= step }
-  }
 }
 
 test "a stop ten minutes after the last piece holds the load for the other fifty" {
@@ -2474,13 +2096,6 @@ test "any load is warmed back at once for a piece, however far it lags behind it
   expect not output().contains("ALARM") and cooled_safely(0)
 }
 
-// Fires kiln a alone, with the turn and the figures that its pretend kiln has.
-fn fire_alone() { fire_within(48h, [Devices.kilns[0].kiln]) }
-
-fn has_soak_alarm() -> Bool {
-  output().lines().any(line => line.contains("ALARM") and line.contains("soak"))
-}
-
 test "a piece that goes in as the kiln drops by 30 has its whole soak, despite a stop" {
   ask_to_fire(day)
   Signals.after(490m, :term)
@@ -2518,10 +2133,6 @@ test "six pieces that only chill the air don't overheat the load, or lose the so
 type HotMinute = Int where 135 <= it <= 440
 type DoorDrop = Int where 0 <= it <= 100
 type DoorSeconds = Int where -120 <= it <= 120
-
-fn is_believed() -> Bool {
-  output().count(thermometer_alarm) == output().count(thermometer_all_clear)
-}
 
 test "any drop of up to 100 around a piece is believed in three minutes, and the firing goes on" (
   is_fuse: Bool,
