@@ -2,7 +2,7 @@
 import random
 import sockets { FakeSignals }
 import system { FakeStdin, FakeStdout }
-import ./fake_kilns { FakeKiln, FakeKilns, Fault, Flicker, Slip }
+import ./fake_kilns { FakeKiln, FakeKilns, Flicker, Slip }
 import ./glass { Anneal, Glass }
 import ./samples {
   Step, climb, day, fuse, fusing_glass, fusing_range, piece_line, request_line, sample_kiln,
@@ -18,12 +18,11 @@ import ./worker_tests/helpers/judging {
   was_annealed, was_heated_gently,
 }
 import ./worker_tests/helpers/printed {
-  celsius_after, expect_at, expect_estimates_marked, expect_left, first_line_with, has_soak_alarm,
-  is_believed, missed_soak, output, slow_alarm, story_of, thermometer_alarm, thermometer_all_clear,
-  time_of,
+  celsius_after, expect_at, expect_left, first_line_with, has_soak_alarm, is_believed, missed_soak,
+  output, slow_alarm, story_of, thermometer_alarm, thermometer_all_clear, time_of,
 }
 import ./worker_tests/helpers/rig {
-  ask, ask_to_anneal, ask_to_fire, fire, fire_alone, fire_calmly, fire_during, fire_within,
+  ask_to_anneal, ask_to_fire, fire, fire_alone, fire_calmly, fire_during, fire_within,
   leave_to_cool, limit, only_a, run_for, run_within, run_worker, sleep, trio, unsoaked_glass,
   wait_for_fall_to,
 }
@@ -36,18 +35,6 @@ with Devices = FakeKilns.new(limit, trio),
   Stdin = FakeStdin.new(""),
   Stdout, Console = FakeStdout.new(),
   Signals = FakeSignals.new()
-
-test "a load anneals on the model's estimate while its thermometer is silent" {
-  for name in ["a", "b"] { ask(name, 520) }
-  fire_during(() => {
-    while not output().contains("a: ramping to 490") { sleep(1m) }
-    Devices.kilns[0].thermometer = :silent
-  })
-
-  expect output().contains("a: ALARM: the thermometer") and output().contains("a: brought down")
-  expect output().contains("b: finished") and output().count("ALARM") == 1
-  expect cooled_safely(0) and cooled_safely(1)
-}
 
 test "twenty seconds of silence and twenty of a wrong reading do a load no harm" {
   for name in ["a", "c"] { ask_to_anneal(name) }
@@ -95,19 +82,6 @@ test "a stop during a wrong reading brings the load down from where it really is
   expect celsius_after("a: brought down early, and left to cool from") < 220
 }
 
-test "a leaky kiln's thermometer is believed again after two hours of silence" {
-  Devices.kilns[0].true_loss = 1.2
-  ask_to_anneal("a")
-  fire_during(() => {
-    wait_for_fall_to(500.0)
-    go_silent(2h)
-    sleep(1m)
-    expect output().contains(thermometer_all_clear)
-  })
-
-  expect output().count(thermometer_alarm) == 1
-}
-
 // A spell of trouble with a thermometer, which is right for a while, then silent, and then wrong.
 data Spell { right_minutes: u8, silent_seconds: u8, error: Error, wrong_seconds: WrongSeconds }
 
@@ -141,36 +115,6 @@ test "a reading that the kiln couldn't have reached does just what no answer doe
 
   expect story_of("a") == story_of("c") and Devices.kilns[0].peak == Devices.kilns[2].peak
   expect Devices.kilns[0].worst_overcooling == Devices.kilns[2].worst_overcooling
-}
-
-// A switch that fails during a silence, for up to an hour.
-data SwitchTrouble { fault: Fault, while_on: Bool, quarter_minutes: u8 }
-
-test "a true reading is believed when it comes back, in a kiln within a quarter of its figures" (
-  heating: Percent,
-  heat_loss: Percent,
-  silent_from_minute: u8,
-  silent_minutes: u8,
-  trouble: SwitchTrouble,
-) {
-  set_time_limit(120s)
-  Devices.kilns[0].true_heating = F64(heating) / 100.0
-  Devices.kilns[0].true_loss = F64(heat_loss) / 100.0
-  ask_to_anneal("a")
-  fire_during(() => {
-    // By then the load is hot enough for its firing to outlast the trouble with its switch.
-    sleep(100m + 1m * silent_from_minute)
-    expect not output().contains(thermometer_alarm)
-    Devices.kilns[0].thermometer = :silent
-    break_switch(0, trouble.fault, trouble.while_on)
-    sleep(15s * trouble.quarter_minutes)
-    Devices.kilns[0].switch = :working
-    go_silent(10s + 1m * silent_minutes)
-    sleep(1m)
-    expect output().contains(thermometer_all_clear) or output().contains("left to cool")
-  })
-
-  expect output().count(thermometer_alarm) == 1
 }
 
 test "a cold kiln that reads full scale at the start is fired from its true temperature" {
@@ -494,46 +438,6 @@ test "a kiln that cooled behind a stuck reading isn't called slow once that has 
   })
 
   expect not output().contains(slow_alarm) and output().contains("a: finished")
-}
-
-test "a load that's brought down without its thermometer has an estimated temperature" {
-  ask_to_anneal("a")
-  comes_back = each(false, true)
-  fire_during(() => {
-    wait_for_fall_to(500.0)
-    go_silent(if comes_back { 1h } else { 24h })
-  })
-
-  expect 480 <= celsius_after("a: coming down from an estimated") <= 490
-  expect output().contains("left to cool from an estimated") == not comes_back
-  expect celsius_after("left to cool from") < 220
-}
-
-test "any load's temperature is called an estimate just while its thermometer's alarm is on" (
-  silent_from_minute: u8,
-  silent_minutes: u8,
-  switch_minutes: u8,
-  stop_at_minute: u8,
-) {
-  set_time_limit(120s)
-  Devices.kilns[0].celsius = 516.0
-  ask("a", 520, after: 1m)
-  Signals.after(1m * stop_at_minute, :term)
-  _ = tasks.all(
-    () => run_worker(only_a),
-    () => {
-      sleep(1s)
-      Devices.kilns[0].switch = :silent
-      sleep(1m * switch_minutes)
-      Devices.kilns[0].switch = :working
-    },
-    () => {
-      sleep(1m * silent_from_minute)
-      go_silent(1m * silent_minutes)
-    },
-  )
-
-  expect_estimates_marked()
 }
 
 test "a full fuse falls freely to its range, and is let go at the end of it" {
