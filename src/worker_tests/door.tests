@@ -1,46 +1,27 @@
-// These tests run the whole worker, and play its thermometers, switches, input and clock.
+// The door lets heat out as a piece goes in.
 import sockets { FakeSignals }
 import system { FakeStdin, FakeStdout }
-import ./fake_kilns { FakeKilns, Flicker, Slip }
-import ./glass { Anneal, Glass }
-import ./samples { Step, day, fuse, fusing_glass, piece_line }
-import ./units { Rate, TurnSeconds }
-import ./worker_tests/helpers/adding { Door, Piece, ask_for_piece, with_pieces }
-import ./worker_tests/helpers/drawn { Percent }
-import ./worker_tests/helpers/judging {
-  expect_held, forget_soak_and_climb, peaked_at, was_annealed,
-}
-import ./worker_tests/helpers/printed {
+import tasks
+import /src/devices { Devices }
+import /src/fake_kilns { FakeKilns, Flicker, Slip }
+import /src/glass { Anneal, Glass }
+import /src/kiln { Kiln }
+import /src/samples { Step, day, fuse, fusing_glass, piece_line }
+import /src/units { Rate, TurnSeconds }
+import ./helpers/adding { Door, Piece, ask_for_piece, with_pieces }
+import ./helpers/drawn { Percent }
+import ./helpers/judging { expect_held, forget_soak_and_climb, peaked_at, was_annealed }
+import ./helpers/printed {
   has_soak_alarm, is_believed, missed_soak, output, slow_alarm, story_of, thermometer_alarm,
   thermometer_all_clear,
 }
-import ./worker_tests/helpers/rig {
-  ask_to_fire, fire_alone, fire_during, fire_within, limit, sleep, trio,
-}
-import ./worker_tests/helpers/trouble { go_silent, misread, no_answer }
+import ./helpers/rig { ask_to_fire, fire_alone, fire_during, fire_within, limit, sleep, trio }
+import ./helpers/trouble { go_silent, misread, no_answer }
 
 with Devices = FakeKilns.new(limit, trio),
   Stdin = FakeStdin.new(""),
   Stdout, Console = FakeStdout.new(),
   Signals = FakeSignals.new()
-
-test "a firing that starts over still owes a piece its soak, and its door doesn't start it over" {
-  (after, starts) = each((70s, 1), (210s, 2))
-  Devices.kilns[0].celsius = 500.0
-  ask_to_fire([])
-  ask_for_piece(1m)
-  if each(false, true) { Signals.after(65s, :term) }
-  fire_during(() => {
-    // The door lets out more heat than the kiln could have lost by itself.
-    sleep(after)
-    Devices.catch_up()
-    Devices.kilns[0].celsius = 460.0
-    forget_soak_and_climb(0)
-  })
-
-  expect output().count("a: coming down") == starts and not output().contains(missed_soak)
-  expect_held(60, from_minute: if starts == 1 { 4 } else { 14 })
-}
 
 test "a piece that goes in as the kiln drops by 30 has its whole soak, despite a stop" {
   ask_to_fire(day)
@@ -129,6 +110,24 @@ test "with short turns, a drop is believed if it ends past the window, or its ai
   with_pieces([Piece { at, door }], fire_alone)
   expect output().count("ALARM") == if door.after < 0s { 1 } else { 0 }
   expect output().contains("a: finished") and was_annealed(0)
+}
+
+test "a firing that starts over still owes a piece its soak, and its door doesn't start it over" {
+  (after, starts) = each((70s, 1), (210s, 2))
+  Devices.kilns[0].celsius = 500.0
+  ask_to_fire([])
+  ask_for_piece(1m)
+  if each(false, true) { Signals.after(65s, :term) }
+  fire_during(() => {
+    // The door lets out more heat than the kiln could have lost by itself.
+    sleep(after)
+    Devices.catch_up()
+    Devices.kilns[0].celsius = 460.0
+    forget_soak_and_climb(0)
+  })
+
+  expect output().count("a: coming down") == starts and not output().contains(missed_soak)
+  expect_held(60, from_minute: if starts == 1 { 4 } else { 14 })
 }
 
 test "a drop that's too far from a piece, or too deep, is refused, and so is a rise" {
