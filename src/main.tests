@@ -70,10 +70,26 @@ test "a mistake in the studio file is reported" with scenarios {
     expect complaint(`"heat_loss": 30`, `"heat_loss": 5001`).contains("heat_loss")
     expect complaint("limit_watts", `turn_seconds":61,"limit_watts`).contains("turn_seconds")
     expect complaint("limit_watts", `room":-101,"limit_watts`).contains("room")
+    expect complaint(studio_json, `{"limit_watts": 10000, "kilns": [{"name": "a", "watts": 6000`)
+      .contains("studio.json")
+    expect complaint(`"heat_loss": 30`, `"heat_loss": 30.5`).contains("heat_loss")
+    expect complaint(`, "switch": "127.0.0.1:7002"`, "").contains("switch")
+    expect complaint("10000", "1000000001").contains("limit_watts")
+    expect complaint(`"a"`, `"a\u001b[2J"`).contains("name")
 
     anneal = `"anneal": {"from": 482, "soak_minutes": 60, "to": 371}`
     expect complaint(`"name": "a"`, `"name": "a", ` + anneal).contains("studio.json")
     expect complaint(`"name": "a"`, `"name": "a", "piece_added": true`).contains("studio.json")
+  })
+}
+
+test "a folder that has no studio file is reported" with scenarios {
+  with_tool(() => {
+    write_file("bare/notes.txt", "no studio file here\n")
+    outcome = run_command("bare")
+    expect outcome.exit_code == 2
+      and outcome.stdout == ""
+      and outcome.stderr.contains("studio.json")
   })
 }
 

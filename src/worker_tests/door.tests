@@ -10,12 +10,14 @@ import /src/samples { Step, day, fuse, fusing_glass, piece_line }
 import /src/units { Rate, TurnSeconds }
 import ./helpers/adding { Door, Piece, ask_for_piece, with_pieces }
 import ./helpers/drawn { Percent }
-import ./helpers/judging { expect_held, forget_soak_and_climb, peaked_at, was_annealed }
+import ./helpers/judging {
+  cooled_safely, expect_held, forget_soak_and_climb, peaked_at, was_annealed,
+}
 import ./helpers/printed {
   has_soak_alarm, is_believed, missed_soak, output, slow_alarm, story_of, thermometer_alarm,
   thermometer_all_clear,
 }
-import ./helpers/rig { ask_to_fire, fire_alone, fire_during, fire_within, limit, sleep, trio }
+import ./helpers/rig { ask_to_fire, fire, fire_alone, fire_during, fire_within, limit, sleep, trio }
 import ./helpers/trouble { go_silent, misread, no_answer }
 
 with Devices = FakeKilns.new(limit, trio),
@@ -55,6 +57,36 @@ test "six pieces that only chill the air don't overheat the load, or lose the so
   Signals.after(490m, :term)
   with_pieces(six_pieces(Door { drop: 60, is_in_air: true }), fire_alone)
   expect was_annealed(0) and not has_soak_alarm() and Devices.kilns[0].peak < 500.0
+}
+
+// A day of eighteen pieces, beside a fuse. Each chills kiln a's air, this long after its line.
+fn fire_busy_day(after: Duration) {
+  Devices.kilns[0].resolution = 1.0
+  ask_to_fire(day)
+  ask_to_fire(fuse, kiln: 1)
+  Signals.after(475m, :term)
+  door = Door { drop: 60, after, is_in_air: true }
+  with_pieces(List.filled_by(18, at => Piece { at: 120m + 20m * at, door }), () => fire(trio[..2]))
+  expect Devices.kilns[0].peak < 500.0 and was_annealed(0) and cooled_safely(1)
+}
+
+test "a day of pieces whose lines come just before the door opens has no alarm" {
+  fire_busy_day(after: 30s)
+  expect not output().contains("ALARM")
+}
+
+test "a piece whose line comes after the door has opened only gets the thermometer's alarm" {
+  fire_busy_day(after: 0s - 1m)
+  said = output()
+    .lines()
+    .filter(line => line.lower_ascii().contains("alarm") or line.contains("piece added"))
+    .map(line => line.cut(' ').1 else "")
+  expect said.size == 18 * 3
+  for piece in said.chunks(3) {
+    expect piece[0] == "a: ALARM: the thermometer gives no usable reading"
+    expect piece[1] == "a: piece added"
+    expect piece[2] == "a: alarm over: the thermometer gives no usable reading"
+  }
 }
 
 type HotMinute = Int where 135 <= it <= 440
