@@ -130,5 +130,5 @@ pub fn Door.is_drop(self, kiln: Kiln, reading: Temperature) -> Bool {
 pub fn Door.is_dropping(self) -> Bool { @drop is some(drop) and drop.age < drop_time }
 
 fn is_within_drop(kiln: Kiln, from: Reach, reading: Temperature) -> Bool {
-  from.low - max_drop - reach.margin(kiln) <= reading <= from.high + reach.margin(kiln)
+  from.low - max_drop - kiln.margin() <= reading <= from.high + kiln.margin()
 }

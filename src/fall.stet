@@ -16,6 +16,6 @@ pub fn Fall.new(kiln: Kiln, top: Temperature) -> Fall { Fall { top, reach: Reach
 pub fn Fall.pass_turn(edit self, kiln: Kiln, measured: Temperature?) -> Bool {
   @reach.pass(kiln, :off, 1s * kiln.turn_seconds)
   reading = measured else return false
-  if reading < @reach.low - reach.margin(kiln) { self = Fall.new(kiln, reading) }
-  max(reading, @reach.low) < @top - reach.margin(kiln)
+  if reading < @reach.low - kiln.margin() { self = Fall.new(kiln, reading) }
+  max(reading, @reach.low) < @top - kiln.margin()
 }

@@ -73,7 +73,7 @@ pub fn Firing.hottest_ahead(self, kiln: Kiln) -> Temperature {
 
   peak = @program_peak()
   if @glass.anneal is some(anneal) and @soak.lies_ahead(kiln, anneal, peak) {
-    max(peak, anneal.from * degree)
+    max(peak, anneal.point())
   } else {
     peak
   }
@@ -133,14 +133,14 @@ pub fn Firing.forget_soak(edit self) {
 // Where the load is held for its annealing soak, if it would otherwise be taken lower or let go.
 fn Firing.held_at(self, kiln: Kiln) -> Temperature? {
   anneal = try @glass.anneal
-  from = anneal.from * degree
-  if not @soak.is_owed() or @setpoint > from { return none }
-  segment = @ahead.first() else return from
+  point = anneal.point()
+  if not @soak.is_owed() or @setpoint > point { return none }
+  segment = @ahead.first() else return point
   goal = segment.to * degree
-  is_falling = goal < from and goal < max(@setpoint, @ramp_start)
+  is_falling = goal < point and goal < max(@setpoint, @ramp_start)
 
   // A piece can't wait for a level or rising segment that's too cold for it.
-  if is_falling or (@soak.is_for_piece and anneal.is_too_cold(kiln, goal)) { from } else { none }
+  if is_falling or (@soak.is_for_piece and anneal.is_too_cold(kiln, goal)) { point } else { none }
 }
 
 // Moves on by one turn. While the thermometer is silent, the temperature is an estimate. The
@@ -164,8 +164,11 @@ pub fn Firing.advance(edit self, kiln: Kiln, temperature: Temperature, is_measur
 
   // The program waits for a kiln that has fallen behind it.
   is_keeping_up = is_measured and temperature >= @setpoint - kiln.ripple()
-  if @held_at(kiln) is some(from) {
-    if is_keeping_up { @setpoint = min(@setpoint + @climb(kiln, temperature), from) }
+  if @held_at(kiln) is some(point) {
+    if is_keeping_up {
+      @setpoint = min(@setpoint + @climb(kiln, temperature), point)
+    }
+
     return
   }
 
@@ -226,7 +229,7 @@ fn Firing.climb(self, kiln: Kiln, temperature: Temperature) -> Int {
 // as soon as the load is warm enough to soak.
 fn Firing.is_warming_back(self, kiln: Kiln, temperature: Temperature) -> Bool {
   anneal = @glass.anneal else return false
-  is_regaining = @setpoint < anneal.from * degree and not @is_rising()
+  is_regaining = @setpoint < anneal.point() and not @is_rising()
   @soak.is_owed() and (is_regaining or anneal.is_too_cold(kiln, temperature))
 }
 
@@ -234,7 +237,7 @@ fn Firing.is_warming_back(self, kiln: Kiln, temperature: Temperature) -> Bool {
 // load would follow it through the range with no heat.
 pub fn Firing.awaits_load(self, kiln: Kiln, temperature: Temperature) -> Bool {
   @glass.anneal is some(anneal)
-    and @setpoint == anneal.from * degree
+    and @setpoint == anneal.point()
     and temperature > max(@setpoint, kiln.warmest_room())
 }
 
@@ -275,7 +278,7 @@ pub fn Firing.stay_with(edit self, kiln: Kiln, temperature: Temperature) {
   claim @ahead == old @ahead and @glass == old @glass
   claim @hottest_ahead(kiln) <= (old self).hottest_ahead(kiln)
 
-  lowered = min(@setpoint, temperature + 2 * kiln.ripple())
+  lowered = min(@setpoint, temperature + kiln.margin())
   @ceded = min(@ceded + @setpoint - lowered, max_ceded)
   @setpoint = lowered
 }

@@ -120,8 +120,8 @@ fn Gauge.follow(edit self, kiln: Kiln, reading: Temperature) {
     doubted.add(reading)
 
     // A jump may be one stray reading, and the true ones would be out of reach from there.
-    has_jumped = (reading - @last_believed).abs() > kiln.ripple()
-    if doubted.has_moved() and not has_jumped { @restart_reach(kiln, reading) }
+    may_be_stray = (reading - @last_believed).abs() > kiln.ripple()
+    if doubted.has_moved() and not may_be_stray { @restart_reach(kiln, reading) }
   } else if @reach.farthest_from(reading) > kiln.ripple() / 2 {
     @doubted = Waver.new(reading)
   }
@@ -149,7 +149,7 @@ fn Gauge.was_refused(self, reading: Temperature) -> Bool {
 }
 
 fn Gauge.is_near_refused(self, kiln: Kiln, reading: Temperature) -> Bool {
-  @refused is some(span) and span.including(reading).width() <= reach.margin(kiln)
+  @refused is some(span) and span.including(reading).width() <= kiln.margin()
 }
 
 // Whether a reading needs no support from earlier ones. Before any heat, those may have been too
@@ -157,7 +157,7 @@ fn Gauge.is_near_refused(self, kiln: Kiln, reading: Temperature) -> Bool {
 fn Gauge.is_fresh_start(self, kiln: Kiln, reading: Temperature, phase: Phase) -> Bool {
   match phase {
     :no_firing => true
-    :unheated => reading < max(@reach.low, @last_believed - reach.margin(kiln))
+    :unheated => reading < max(@reach.low, @last_believed - kiln.margin())
     :heated => false
   }
 }
@@ -230,7 +230,7 @@ pub fn Gauge.measured(self) -> Temperature? {
 // Whether the thermometer has been out for so long that the estimate may be a ripple wrong. Until
 // then, a reading that comes back further off than that is likelier to be noise.
 pub fn Gauge.has_lost_track(self, kiln: Kiln) -> Bool {
-  not @health.is_working() and @reach.high - @reach.low > 2 * kiln.ripple()
+  not @health.is_working() and @reach.high - @reach.low > kiln.margin()
 }
 
 pub fn Gauge.evidence(self) -> Evidence {

@@ -13,9 +13,12 @@ pub data Anneal is Json {
   cooling_below: Rate? = none,
 }
 
+// The annealing point, where the glass is soaked.
+pub fn Anneal.point(self) -> Temperature { @from * degree }
+
 // Whether a load is below the temperatures at which it can soak.
 pub fn Anneal.is_too_cold(self, kiln: Kiln, temperature: Int) -> Bool {
-  temperature < @from * degree - kiln.ripple()
+  temperature < @point() - kiln.ripple()
 }
 
 pub fn Anneal.calls_for_soak(self, kiln: Kiln, temperature: Int) -> Bool {
@@ -33,7 +36,7 @@ pub fn Glass.first_at_risk(self, temperature: Temperature) -> Temperature {
     or (@anneal is some(anneal) and anneal.from * degree == result < temperature)
 
   anneal = @anneal else return temperature
-  min(temperature, anneal.from * degree)
+  min(temperature, anneal.point())
 }
 
 // The coolest that the load may be a turn later. It stops wherever its safe rate changes.
@@ -49,8 +52,8 @@ pub fn Glass.coolest_next(self, kiln: Kiln, temperature: Temperature) -> Int {
 
   at_safe_cooling = temperature - @safe_cooling * kiln.turn_seconds
   anneal = @anneal else return at_safe_cooling
-  if temperature > anneal.from * degree {
-    anneal.from * degree
+  if temperature > anneal.point() {
+    anneal.point()
   } else if temperature > anneal.to * degree {
     max(at_safe_cooling, anneal.to * degree)
   } else {

@@ -69,3 +69,7 @@ pub fn Kiln.predict(self, temperature: Temperature, is_heated: Bool) -> Temperat
 // How far the temperature may stray from its setpoint and still count as there. Heat comes in whole
 // turns, so a stronger heater or a longer turn makes a wider ripple.
 pub fn Kiln.ripple(self) -> Int { 3 * degree + 2 * @heating * @turn_seconds }
+
+// How far two true readings may differ beyond what the kiln really did. That's a ripple for each,
+// since they aren't exact and take time to arrive.
+pub fn Kiln.margin(self) -> Int { 2 * @ripple() }

@@ -55,7 +55,7 @@ pub fn Pace.including(self, kiln: Kiln, reading: Temperature) -> Pace {
 fn Pace.is_far_ahead_of(self, kiln: Kiln, reading: Temperature) -> Bool {
   claim result == (@temperature - reading > 6 * degree + 4 * kiln.heating * kiln.turn_seconds)
 
-  reading < @temperature - reach.margin(kiln)
+  reading < @temperature - kiln.margin()
 }
 
 pub fn Pace.pass(edit self, kiln: Kiln, heat: Heat, time: Duration) {

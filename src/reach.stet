@@ -43,7 +43,7 @@ fn Reach.after_step(self, kiln: Kiln, heat: Heat, micros: StepMicros) -> Reach {
     @high + change(kiln, @high, if heat is :off { 0 } else { most_percent }, least_percent, micros)
 
   // A kiln may come to rest in a warm room. The margin allows the rest of the room's warmth.
-  resting = min(@high, kiln.warmest_room() - margin(kiln))
+  resting = min(@high, kiln.warmest_room() - kiln.margin())
 
   // A change is rounded down, and the ends stop where a thermometer's range does.
   Reach { low: low.clamp(coldest, hottest), high: max(high + 1, resting).clamp(coldest, hottest) }
@@ -66,12 +66,9 @@ pub fn change(
 
 pub fn Reach.has(self, reading: Temperature) -> Bool { @low <= reading <= @high }
 
-// How far outside its ends a true reading may be. That's a ripple for each of the two readings,
-// which aren't exact and take time to arrive.
-pub fn margin(kiln: Kiln) -> Int { 2 * kiln.ripple() }
-
+// Whether a true reading could be this far outside its ends.
 pub fn Reach.allows(self, kiln: Kiln, reading: Temperature) -> Bool {
-  @low - margin(kiln) <= reading <= @high + margin(kiln)
+  @low - kiln.margin() <= reading <= @high + kiln.margin()
 }
 
 // How wrong a reading could be.

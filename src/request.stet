@@ -118,7 +118,7 @@ fn Request.anneal_fault(self, kiln: Kiln) -> AnnealFault? {
   anneal = try @anneal
   if anneal.to < kiln.room { return :below_room }
   if anneal.to >= anneal.from { return :no_range }
-  if kiln.turns_to_hold(anneal.from * degree) > cycle { return :too_hot }
+  if kiln.turns_to_hold(anneal.point()) > cycle { return :too_hot }
   if @glass().cooling_below() < @safe_cooling { return :slower_below }
   none
 }

@@ -112,5 +112,5 @@ pub fn Soak.pass_turn(
 
 // A kiln may never get cooler than a warm room, and a stop still has to end.
 fn hottest_to_soak(kiln: Kiln, anneal: Anneal) -> Int {
-  max(anneal.from * degree + kiln.ripple(), kiln.warmest_room())
+  max(anneal.point() + kiln.ripple(), kiln.warmest_room())
 }

@@ -180,27 +180,27 @@ pub fn Station.hear_thermometer(edit self, now: MonotonicTime, reading: Temperat
   // This can't wait for the turn's end, when a load that has drifted is watched afresh.
   missed_turns = if is_believed { @gauge.take_missed_turns(@kiln) } else { 0 }
   if edit @load is :running(running) {
-    running.watch.catch_up(
+    running.watch.replay_missed_turns(
       @kiln, running.firing, missed_turns, earlier_temperature, @gauge.temperature,
     )
   }
 
   // A hot kiln reads a little lower each time until it's heated, and that's no reason to start
   // over.
-  has_dropped = @gauge.last_believed < before - reach.margin(@kiln)
+  has_dropped = @gauge.last_believed < before - @kiln.margin()
     and not @gauge.door.allows(@kiln, @gauge.last_believed)
   if edit @load is :running(running) and phase is :unheated and has_dropped {
     running.must_start_over = true
     running.was_really_hot = earlier_reach.allows(@kiln, @gauge.last_believed)
-      or before < running.started_at - reach.margin(@kiln)
+      or before < running.started_at - @kiln.margin()
   }
 
   // A kiln can only really move this far between readings if it went unwatched, as it does while
   // the worker is held up, or if its door was opened.
-  has_jumped = (@gauge.last_believed - before).abs() > reach.margin(@kiln)
+  has_moved_unwatched = (@gauge.last_believed - before).abs() > @kiln.margin()
     and @gauge.reach.has(@gauge.last_believed)
   if edit @load is :running(running)
-      and (has_jumped
+      and (has_moved_unwatched
         or @gauge.door.has_let_heat_out(@kiln)
         or running.firing.has_rebounded(@kiln, @gauge.temperature)) {
     running.may_have_drifted = true
@@ -315,7 +315,7 @@ pub fn Station.start(edit self, take firing: Firing) {
 // A load that starts above its range may get no heat for hours, and has a soak to lose meanwhile.
 fn fall_from(kiln: Kiln, glass: Glass, start: Temperature) -> Fall? {
   anneal = try glass.anneal
-  if start > anneal.from * degree { Fall.new(kiln, start) } else { none }
+  if start > anneal.point() { Fall.new(kiln, start) } else { none }
 }
 
 // Why a piece can't be added to this load, if it can't.
@@ -692,7 +692,7 @@ pub fn Station.turns_for_piece(self) -> Turns? {
 
   :running(running) = @load else return none
   anneal = try running.firing.glass.anneal
-  turns = min(@kiln.turns_to_hold(anneal.from * degree), cycle)
+  turns = min(@kiln.turns_to_hold(anneal.point()), cycle)
   if turns > forecast(@kiln, running.firing) { turns } else { none }
 }
 

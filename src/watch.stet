@@ -39,7 +39,7 @@ pub fn Watch.observe(
 
 // Judges the turns that were missed while the worker was held up. An alarm that any of them would
 // have raised is on afterward, since the glass may have passed through its range long before.
-pub fn Watch.catch_up(
+pub fn Watch.replay_missed_turns(
   edit self,
   kiln: Kiln,
   firing: Firing,
