@@ -29,7 +29,7 @@ pub table Outcome | text: Str {
 }
 
 // A load's temperature, as it's reported.
-pub type Figure = measured(Temperature) | estimated(Temperature)
+pub type Figure = plain(Temperature) | estimated(Temperature)
 
 // What happened at one kiln.
 pub type News =
@@ -89,7 +89,7 @@ fn News.text(self) -> Text {
 
 fn Figure.text(self) -> Text {
   match self {
-    :measured(temperature) => celsius(temperature)
+    :plain(temperature) => celsius(temperature)
     :estimated(temperature) => "an estimated {celsius(temperature)}"
   }
 }

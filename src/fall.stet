@@ -13,9 +13,9 @@ pub fn Fall.new(kiln: Kiln, top: Temperature) -> Fall { Fall { top, reach: Reach
 
 // Takes in a turn with no heat, and returns whether the kiln has now been seen to cool, in reach,
 // by more than the margin.
-pub fn Fall.pass_turn(edit self, kiln: Kiln, measured: Temperature?) -> Bool {
+pub fn Fall.pass_turn(edit self, kiln: Kiln, fresh_reading: Temperature?) -> Bool {
   @reach.pass(kiln, :off, 1s * kiln.turn_seconds)
-  reading = measured else return false
+  reading = fresh_reading else return false
   if reading < @reach.low - kiln.margin() { self = Fall.new(kiln, reading) }
   max(reading, @reach.low) < @top - kiln.margin()
 }

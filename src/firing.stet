@@ -3,10 +3,11 @@
 must only panic explicitly
 
 import ./events { News }
+import ./gauge { Outage }
 import ./glass { Glass }
 import ./kiln { Kiln }
 import ./request { Segment }
-import ./soak { Evidence, Soak }
+import ./soak { Soak }
 import ./units { Temperature, degree }
 
 // No load can regain more than a thermometer's whole range.
@@ -104,12 +105,12 @@ pub fn Firing.count_soak(
   kiln: Kiln,
   temperature: Temperature,
   must_end: Bool,
-  evidence: Evidence,
+  outage: Outage?,
 ) -> News? {
   anneal = try @glass.anneal
   @soak.incur(kiln, anneal, temperature)
   is_held = @held_at(kiln) is not none
-  @soak.pass_turn(kiln, anneal, temperature, is_held, must_end, evidence)
+  @soak.pass_turn(kiln, anneal, temperature, is_held, must_end, outage)
 }
 
 pub fn Firing.add_piece(edit self, kiln: Kiln, temperature: Temperature) {
@@ -143,16 +144,16 @@ fn Firing.held_at(self, kiln: Kiln) -> Temperature? {
   if is_falling or (@soak.is_for_piece and anneal.is_too_cold(kiln, goal)) { point } else { none }
 }
 
-// Moves on by one turn. While the thermometer is silent, the temperature is an estimate. The
-// setpoint can then only fall, and a segment's soak doesn't count.
-pub fn Firing.advance(edit self, kiln: Kiln, temperature: Temperature, is_measured: Bool) {
+// Moves on by one turn. Without a working thermometer, the setpoint can only fall, and a segment's
+// soak doesn't count.
+pub fn Firing.advance(edit self, kiln: Kiln, temperature: Temperature, has_thermometer: Bool) {
   // The load is never asked to cool faster than is safe, whatever its program says.
   claim @setpoint >= @glass.coolest_next(kiln, old @setpoint)
   claim @glass == old @glass
 
   // The forecast never rises, so the turns that a load was given at its start are always enough.
   claim @hottest_ahead(kiln) <= (old self).hottest_ahead(kiln)
-  claim if not is_measured { @setpoint <= old @setpoint }
+  claim if not has_thermometer { @setpoint <= old @setpoint }
 
   // A load that owes its soak isn't taken below it, nor rushed back to it.
   claim @soak == old @soak
@@ -163,7 +164,7 @@ pub fn Firing.advance(edit self, kiln: Kiln, temperature: Temperature, is_measur
   }
 
   // The program waits for a kiln that has fallen behind it.
-  is_keeping_up = is_measured and temperature >= @setpoint - kiln.ripple()
+  is_keeping_up = has_thermometer and temperature >= @setpoint - kiln.ripple()
   if @held_at(kiln) is some(point) {
     if is_keeping_up {
       @setpoint = min(@setpoint + @climb(kiln, temperature), point)

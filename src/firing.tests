@@ -4,7 +4,7 @@ const annealer = sample_kiln()
 
 // Lets time pass, in a kiln that's always right at the setpoint.
 fn Firing.follow(edit self, minutes: Int) {
-  for _ in 0..minutes * 6 { @advance(annealer, @setpoint, is_measured: true) }
+  for _ in 0..minutes * 6 { @advance(annealer, @setpoint, has_thermometer: true) }
 }
 
 // Lets time pass, while the thermometer keeps saying the same.
@@ -32,11 +32,11 @@ test "a load ramps, soaks, anneals, and then comes down at its safe rate" {
   expect firing.setpoint == 520 * degree and firing.ahead.size == 2
 
   // Changing segments takes a turn.
-  firing.advance(annealer, firing.setpoint, is_measured: true)
+  firing.advance(annealer, firing.setpoint, has_thermometer: true)
   firing.follow(240)
   expect firing.setpoint == 400 * degree and firing.hottest_ahead(annealer) == 400 * degree
 
-  firing.advance(annealer, firing.setpoint, is_measured: true)
+  firing.advance(annealer, firing.setpoint, has_thermometer: true)
   firing.follow(60)
   expect firing.setpoint == 334 * degree and not firing.is_down(annealer)
   firing.follow(120)

@@ -1,4 +1,9 @@
 // A kiln's temperature: what its thermometer says, or failing that, what the model predicts.
+//
+// A thermometer is lost by stages, and each caller asks about the one that matters to it:
+// - After one turn with no believed reading, the temperature no longer `is_freshly_read`.
+// - After three failed tries, there's an `outage`, and the thermometer no longer `is_working`.
+// - After some minutes of that, the estimate `may_be_a_ripple_off`.
 must only panic explicitly
 
 import ./door { Door }
@@ -7,22 +12,24 @@ import ./health { Health }
 import ./kiln { Kiln }
 import ./pace { Pace }
 import ./reach { Heat, Reach }
-import ./soak { Evidence }
 import ./units { Temperature, degree }
 import ./waver { Span, Waver }
 
 // Enough to make a working thermometer move, even if it reads in whole degrees.
 pub const max_nudge = 3 * degree
 
+// Why a thermometer's alarm is on. It disputes the estimate if its readings are being refused.
+pub type Outage = silent | disputed
+
 // How far a kiln's firing has got, which decides what its thermometer may say.
 pub type Phase = no_firing | unheated | heated
 
 pub type Gauge {
-  pub readonly temperature: Temperature,
-  pub readonly is_estimate: Bool = true,
+  pub readonly temperature: Temperature,  // the latest believed reading, or else the estimate
   pub readonly last_believed: Temperature,
-  pub readonly health: Health = Health.new(),
+  health: Health = Health.new(),
   last_reading: Temperature? = none,
+  was_read_last_turn: Bool = false,
   was_read_this_turn: Bool = false,
   uncounted: Duration = 0s,  // the time since the last believed reading, less the turns since then
 
@@ -101,7 +108,6 @@ fn Gauge.judge(edit self, kiln: Kiln, reading: Temperature?, phase: Phase) -> Bo
     if is_fresh_start { @restart_reach(kiln, temperature) } else { @follow(kiln, temperature) }
 
     @temperature = temperature
-    @is_estimate = false
     @last_believed = temperature
     @was_read_this_turn = true
     @refused = none
@@ -209,9 +215,8 @@ pub fn Gauge.catch_up(edit self, kiln: Kiln, now: MonotonicTime) {
 
 // Fills in for a turn in which there was no reading.
 pub fn Gauge.end_turn(edit self, kiln: Kiln, was_heated: Bool) {
-  @is_estimate = not @was_read_this_turn
-  if @is_estimate { @temperature = kiln.predict(@temperature, was_heated) }
-  @was_read_this_turn = false
+  if not @was_read_this_turn { @temperature = kiln.predict(@temperature, was_heated) }
+  @was_read_last_turn = replace(edit @was_read_this_turn, false)
   @uncounted -= 1s * kiln.turn_seconds
 }
 
@@ -222,25 +227,29 @@ pub fn Gauge.take_missed_turns(edit self, kiln: Kiln) -> Int {
   if turns > 1 { turns } else { 0 }
 }
 
-// The temperature, unless it's only an estimate for a thermometer that has failed.
-pub fn Gauge.measured(self) -> Temperature? {
-  if @health.is_working() { @temperature } else { none }
+// Whether `temperature` is itself a reading. One turn without any is enough to end that, even if
+// the thermometer still counts as working.
+pub fn Gauge.is_freshly_read(self) -> Bool { @was_read_this_turn or @was_read_last_turn }
+
+// Whether the thermometer has been believed at some time, and its alarm is off.
+pub fn Gauge.is_working(self) -> Bool { @health.is_working() }
+
+// Why the thermometer's alarm is on, if it is. One that has yet to answer has no outage, though it
+// isn't working either.
+pub fn Gauge.outage(self) -> Outage? {
+  if not @health.has_failed() { return none }
+  if @refused is none { :silent } else { :disputed }
 }
 
 // Whether the thermometer has been out for so long that the estimate may be a ripple wrong. Until
 // then, a reading that comes back further off than that is likelier to be noise.
-pub fn Gauge.has_lost_track(self, kiln: Kiln) -> Bool {
-  not @health.is_working() and @reach.high - @reach.low > kiln.margin()
+pub fn Gauge.may_be_a_ripple_off(self, kiln: Kiln) -> Bool {
+  not @is_working() and @reach.high - @reach.low > kiln.margin()
 }
 
-pub fn Gauge.evidence(self) -> Evidence {
-  if not @health.has_failed() { return :measured }
-  if @refused is none { :estimated } else { :disputed }
-}
-
-// While the thermometer's alarm is on, nothing that's said of the kiln has been measured.
-pub fn Gauge.figure(self, temperature: Temperature) -> Figure {
-  if @health.has_failed() { :estimated(temperature) } else { :measured(temperature) }
+// The user is told that a temperature is an estimate just while the thermometer's alarm is on.
+pub fn Gauge.as_reported(self, temperature: Temperature) -> Figure {
+  if @outage() is none { :plain(temperature) } else { :estimated(temperature) }
 }
 
 // How far above its setpoint to aim the kiln. In a soak, a kiln that's off its figures reads just
@@ -251,7 +260,7 @@ pub fn Gauge.nudge(self, kiln: Kiln) -> Int {
 
   // Most true readings move by themselves before long.
   is_overdue = @doubted is not none and @reach.farthest_from(@temperature) > kiln.ripple()
-  if not is_overdue or @is_estimate { return 0 }
+  if not is_overdue or not @is_freshly_read() { return 0 }
   if @temperature < @reach.low {
     max_nudge
   } else if @temperature > @reach.high {
@@ -282,7 +291,7 @@ pub proof fn out_of_reach_is_no_answer(gauge: Gauge, kiln: Kiln, reading: Temper
 // A reading that's in reach is believed if it's given twice, unless it's among those refused.
 pub proof fn in_reach_is_believed(gauge: Gauge, kiln: Kiln, reading: Temperature, phase: Phase) {
   require gauge.reach.low <= reading <= gauge.reach.high and not gauge.was_refused(reading)
-  claim gauge.after(kiln, reading, phase).after(kiln, reading, phase).measured() == reading
+  claim gauge.after(kiln, reading, phase).after(kiln, reading, phase).reads(reading)
 }
 
 // A thermometer that flickers between two readings can't hold back a reach that has left them
@@ -299,6 +308,8 @@ pub proof fn flicker_keeps_reach(
   claim gauge.after(kiln, reading, :heated).has_only_doubted(reading, other)
   claim gauge.after(kiln, reading, :heated).has_only_doubted(other, reading)
 }
+
+spec fn Gauge.reads(self, reading: Int) -> Bool { @is_working() and @temperature == reading }
 
 spec fn Gauge.has_only_doubted(self, a: Int, b: Int) -> Bool {
   if @doubted is some(doubted) { doubted.is_flicker(a, b) } else { true }

@@ -13,23 +13,27 @@ fn gauge_after(readings: List<Temperature?>) -> Gauge {
   gauge
 }
 
+fn Gauge.working_temperature(self) -> Temperature? {
+  if @is_working() { @temperature } else { none }
+}
+
 const hot = 520 * degree
 const wild = 1370 * degree
 
 test "it takes two readings that agree to know the temperature" {
-  expect gauge_after([hot]).measured() is none
-  expect gauge_after([wild, hot]).measured() is none
-  expect gauge_after([hot, hot + degree]).measured() == hot + degree
+  expect gauge_after([hot]).working_temperature() is none
+  expect gauge_after([wild, hot]).working_temperature() is none
+  expect gauge_after([hot, hot + degree]).working_temperature() == hot + degree
 }
 
 test "one wild reading is passed over" {
-  expect gauge_after([hot, hot, wild]).measured() == hot
-  expect gauge_after([hot, hot, wild, hot]).measured() == hot
+  expect gauge_after([hot, hot, wild]).working_temperature() == hot
+  expect gauge_after([hot, hot, wild, hot]).working_temperature() == hot
 }
 
 test "a thermometer that jumps about has failed, like a silent one" {
-  expect gauge_after([hot, hot, wild, hot, wild]).health.has_failed()
-  expect gauge_after([hot, hot, none, none, none]).measured() is none
+  expect gauge_after([hot, hot, wild, hot, wild]).outage() is not none
+  expect gauge_after([hot, hot, none, none, none]).working_temperature() is none
 }
 
 test "the model fills in for turns that have no reading" {
@@ -38,6 +42,16 @@ test "the model fills in for turns that have no reading" {
   expect gauge.temperature == hot
   gauge.end_turn(annealer, was_heated: false)
   expect gauge.temperature == hot - 150 * 10
+}
+
+test "a reading stops being fresh before its thermometer stops working" {
+  var gauge = gauge_after([hot, hot])
+  for is_fresh in [true, false] {
+    gauge.end_turn(annealer, was_heated: false)
+    expect gauge.is_freshly_read() == is_fresh and gauge.is_working()
+  }
+
+  expect gauge.as_reported(hot) == :plain(hot)
 }
 
 // Has read 520 degrees in a firing, and its heater is doing this.
@@ -62,8 +76,8 @@ fn Gauge.wait(edit self, minutes: Int) {
 }
 
 test "with no firing, any two readings that agree are believed" {
-  expect gauge_after([hot, hot, wild, wild]).measured() == wild
-  expect gauge_after([hot, hot, 0, 0]).measured() == 0
+  expect gauge_after([hot, hot, wild, wild]).working_temperature() == wild
+  expect gauge_after([hot, hot, 0, 0]).working_temperature() == 0
 }
 
 test "what's believed in a firing depends on the heat that the kiln has had" {

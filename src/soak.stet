@@ -2,6 +2,7 @@
 must only panic explicitly
 
 import ./events { News }
+import ./gauge { Outage }
 import ./glass { Anneal }
 import ./kiln { Kiln }
 import ./units { Temperature, degree }
@@ -11,9 +12,6 @@ const max_cold_seconds = 30 * 60
 
 // How much of a soak may be paid by the estimate before that's reported.
 const max_unmeasured_seconds = 5 * 60
-
-// What a turn's temperature goes by. An estimate is disputed if readings are being refused.
-pub type Evidence = measured | estimated | disputed
 
 pub type Soak {
   pub readonly was_incurred: Bool = false,  // whether the load has been hot enough to owe it
@@ -81,7 +79,7 @@ pub fn Soak.pass_turn(
   temperature: Temperature,
   is_held: Bool,
   must_end: Bool,
-  evidence: Evidence = :measured,
+  outage: Outage?,
 ) -> News? {
   // A piece wasn't there for the whole of its first turn.
   if replace(edit @has_new_piece, false) { return none }
@@ -98,10 +96,10 @@ pub fn Soak.pass_turn(
   minutes = @owed_seconds.ceil_div(60)
   paid = min(@owed_seconds, kiln.turn_seconds)
   @owed_seconds -= paid
-  if evidence is not :measured and not @is_unmeasured() { @unmeasured_seconds += paid }
+  if outage is not none and not @is_unmeasured() { @unmeasured_seconds += paid }
   if not @is_owed() {
     // A stuck thermometer takes minutes to find out, so the count may have begun too late.
-    @has_ended_disputed = @is_for_piece and evidence is :disputed
+    @has_ended_disputed = @is_for_piece and outage is some(:disputed)
     @is_for_piece = false
   }
 

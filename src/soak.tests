@@ -14,6 +14,7 @@ fn owed_after(stays: [(Celsius, Int)]) -> Int {
         celsius * degree,
         is_held: false,
         must_end: false,
+        outage: none,
       )
     }
   }
@@ -46,7 +47,7 @@ test "the half hour of being too cold is added up, but only once the firing has 
     for _ in 0..minutes {
       minute += 1
       for _ in 0..6 {
-        news = soak.pass_turn(sample_kiln(), fusing_range, celsius * degree, true, must_end)
+        news = soak.pass_turn(sample_kiln(), fusing_range, celsius * degree, true, must_end, none)
         if news is some(:alarm(:missed_soak)) { alarms.push(minute) }
       }
     }
@@ -58,7 +59,7 @@ test "the half hour of being too cold is added up, but only once the firing has 
 test "the turn in which a piece goes in pays nothing" {
   var soak = Soak.for_piece(fusing_range), owed = List<Int>()
   for _ in 0..2 {
-    _ = soak.pass_turn(sample_kiln(), fusing_range, 482 * degree, is_held: true, must_end: false)
+    _ = soak.pass_turn(sample_kiln(), fusing_range, 482 * degree, true, false, outage: none)
     owed.push(soak.owed_seconds)
   }
 
@@ -69,7 +70,7 @@ test "a soak is unmeasured after over five blind minutes, until it's all owed ag
   var soak = Soak.new()
   soak.incur(sample_kiln(), fusing_range, 482 * degree)
   for turn in 1..=31 {
-    _ = soak.pass_turn(sample_kiln(), fusing_range, 482 * degree, true, false, :estimated)
+    _ = soak.pass_turn(sample_kiln(), fusing_range, 482 * degree, true, false, :silent)
     expect soak.is_unmeasured() == (turn == 31)
   }
 

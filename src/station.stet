@@ -59,7 +59,7 @@ pub type Station {
   // A load is only let go once it's cool enough, unless neither of its devices works.
   claim every method {
     if old @load is :running(running) and @load is :empty {
-      @can_be_left(running.firing.glass) or not (@gauge.health.is_working() or @switch.is_working())
+      @can_be_left(running.firing.glass) or not (@gauge.is_working() or @switch.is_working())
     }
   }
 
@@ -71,7 +71,7 @@ pub type Station {
         or (not @has_working_devices()
           and waiting.stopped_turns is some(turns)
           and turns * @kiln.turn_seconds >= 30 * 60)
-        or (not @gauge.health.is_working()
+        or (not @gauge.is_working()
           and not waiting.request.glass().is_hot(@kiln, @gauge.last_believed))
     }
   }
@@ -250,9 +250,7 @@ pub fn Station.hear_switch(edit self, now: MonotonicTime, went_well: Bool, heat:
   @update_alarms()
 }
 
-pub fn Station.has_working_devices(self) -> Bool {
-  @gauge.health.is_working() and @switch.is_working()
-}
+pub fn Station.has_working_devices(self) -> Bool { @gauge.is_working() and @switch.is_working() }
 
 pub fn Station.accept(edit self, take request: Request, ticket: Int) {
   require @load is :empty
@@ -270,7 +268,7 @@ pub fn Station.is_waiting_hot(self) -> Bool {
 fn Station.is_known_hot(self) -> Bool {
   :waiting(waiting) = @load else return false
   was_read_hot = waiting.request.glass().is_hot(@kiln, @gauge.last_believed)
-  @is_waiting_hot() and (was_read_hot or @gauge.health.is_working())
+  @is_waiting_hot() and (was_read_hot or @gauge.is_working())
 }
 
 // Says why the load is still waiting, unless that's been said already.
@@ -278,7 +276,9 @@ pub fn Station.keep_waiting(edit self, reason: Wait) {
   if edit @load is :waiting(waiting) and waiting.reason != reason {
     waiting.reason = reason
     @news.push(:waiting(reason))
-    if @is_waiting_hot() { @news.push(:left_hot(@gauge.figure(@gauge.temperature))) }
+    if @is_waiting_hot() {
+      @news.push(:left_hot(@gauge.as_reported(@gauge.temperature)))
+    }
   }
 }
 
@@ -298,7 +298,7 @@ pub fn Station.start(edit self, take firing: Firing) {
   }
 
   :waiting(waiting) = @load else panic("only a waiting load is started")
-  @news.push(:started(@gauge.figure(@gauge.temperature)))
+  @news.push(:started(@gauge.as_reported(@gauge.temperature)))
   @news.push(stage(@kiln, firing, @gauge))
   started_at = @gauge.temperature
   fall = fall_from(@kiln, firing.glass, started_at)
@@ -408,7 +408,10 @@ fn Station.drop_if_due(edit self) {
 
   if has_piece { @news.push(:alarm(:missed_soak)) }
   @news.push(:dropped)
-  if @is_waiting_hot() { @news.push(:left_hot(@gauge.figure(@gauge.temperature))) }
+  if @is_waiting_hot() {
+    @news.push(:left_hot(@gauge.as_reported(@gauge.temperature)))
+  }
+
   @load = :empty
 }
 
@@ -479,7 +482,7 @@ pub fn Station.end_turn(edit self, was_heated: Bool) {
   claim if old @load is :running(before)
       and before.firing.glass.anneal is some(anneal)
       and not before.must_start_over
-      and @gauge.health.has_failed() {
+      and @gauge.outage() is not none {
     soak = before.firing.soak
     paid = soak.owed_seconds - soak.due_after(@kiln, anneal, @gauge.temperature)
     if soak.unmeasured_seconds <= 5 * 60 < soak.unmeasured_seconds + paid {
@@ -517,7 +520,7 @@ pub fn Station.end_turn(edit self, was_heated: Bool) {
 
     // A heater that won't go off makes its load hot again.
     if running.is_done(@kiln, @gauge) and not was_heated {
-      @news.push(:ended(running.outcome, @gauge.figure(@gauge.temperature)))
+      @news.push(:ended(running.outcome, @gauge.as_reported(@gauge.temperature)))
       @load = :empty
     }
   }
@@ -535,7 +538,7 @@ fn Running.advance(edit self, kiln: Kiln, gauge: Gauge, switch: Health) -> News?
   }
 
   // What's paid without a thermometer is added up, until it's past five minutes.
-  claim if @firing.glass.anneal is some(anneal) and gauge.health.has_failed() {
+  claim if @firing.glass.anneal is some(anneal) and gauge.outage() is not none {
     soak = old @firing.soak
     paid = soak.owed_seconds - soak.due_after(kiln, anneal, gauge.temperature)
     paid <= 0
@@ -543,9 +546,9 @@ fn Running.advance(edit self, kiln: Kiln, gauge: Gauge, switch: Health) -> News?
       or @firing.soak.unmeasured_seconds == soak.unmeasured_seconds + paid
   }
 
-  if gauge.has_lost_track(kiln) or not switch.is_working() {
+  if gauge.may_be_a_ripple_off(kiln) or not switch.is_working() {
     @may_have_drifted = true
-  } else if @may_have_drifted and gauge.health.is_working() {
+  } else if @may_have_drifted and gauge.is_working() {
     @may_have_drifted = false
     @watch = Watch.new(gauge.temperature)
 
@@ -555,10 +558,11 @@ fn Running.advance(edit self, kiln: Kiln, gauge: Gauge, switch: Health) -> News?
   }
 
   if not @has_had_heat and edit @fall is some(fall) {
-    @has_had_heat = fall.pass_turn(kiln, if gauge.is_estimate { none } else { gauge.temperature })
+    reading = if gauge.is_freshly_read() { some(gauge.temperature) } else { none }
+    @has_had_heat = fall.pass_turn(kiln, reading)
   }
 
-  if gauge.health.is_working() { @blind_turns = 0 } else { @blind_turns += 1 }
+  if gauge.is_working() { @blind_turns = 0 } else { @blind_turns += 1 }
   is_long_blind = @blind_turns >= max_blind_seconds / kiln.turn_seconds
   if is_long_blind and not @firing.ahead.is_empty() {
     @firing.bring_down(gauge.temperature)
@@ -570,8 +574,8 @@ fn Running.advance(edit self, kiln: Kiln, gauge: Gauge, switch: Health) -> News?
 
   // Without its thermometer, even a load whose program is over can't be warmed back.
   must_end = @outcome is :cut_short or @asked is none or is_long_blind
-  soak_news = @firing.count_soak(kiln, gauge.temperature, must_end, gauge.evidence())
-  @firing.advance(kiln, gauge.temperature, is_measured: gauge.measured() is not none)
+  soak_news = @firing.count_soak(kiln, gauge.temperature, must_end, gauge.outage())
+  @firing.advance(kiln, gauge.temperature, has_thermometer: gauge.is_working())
   @firing.stay_with(kiln, gauge.temperature)
   if @is_stranded(kiln, gauge, switch) { @stranded_turns += 1 } else { @stranded_turns = 0 }
   soak_news
@@ -586,7 +590,7 @@ fn Running.is_done(self, kiln: Kiln, gauge: Gauge) -> Bool {
 fn Running.is_stranded(self, kiln: Kiln, gauge: Gauge, switch: Health) -> Bool {
   if switch.is_working() or not @firing.ahead.is_empty() { return false }
   is_owing = @firing.soak.is_owed()
-  if gauge.health.is_working() {
+  if gauge.is_working() {
     return @is_done(kiln, gauge) or (is_owing and not @firing.glass.is_hot(kiln, gauge.temperature))
   }
 
@@ -609,7 +613,7 @@ pub fn Station.is_beyond_help(self) -> Bool {
 pub fn Station.give_up(edit self) {
   if not @is_beyond_help() { return }
   if @owed_seconds() > 0 { @news.push(:alarm(:missed_soak)) }
-  @news.push(:ended(:given_up, @gauge.figure(@gauge.temperature)))
+  @news.push(:ended(:given_up, @gauge.as_reported(@gauge.temperature)))
   @load = :empty
 }
 
@@ -617,9 +621,9 @@ fn stage(kiln: Kiln, firing: Firing, gauge: Gauge) -> News {
   if firing.ahead.first() is some(segment) {
     :began(segment)
   } else if firing.awaits_load(kiln, gauge.temperature) {
-    :coming_down(gauge.figure(gauge.temperature))
+    :coming_down(gauge.as_reported(gauge.temperature))
   } else {
-    :coming_down(gauge.figure(firing.setpoint))
+    :coming_down(gauge.as_reported(firing.setpoint))
   }
 }
 
@@ -639,7 +643,7 @@ pub fn Station.wants_heat(self) -> Bool {
     @gauge.temperature < (anneal.from + 3) * degree
   }
 
-  claim if @load is :running(running) and (running.has_had_heat or not @gauge.is_estimate) {
+  claim if @load is :running(running) and (running.has_had_heat or @gauge.is_freshly_read()) {
     result
       or @gauge.temperature >= running.firing.setpoint - 3 * degree
       or (running.firing.ahead.is_empty()
@@ -649,7 +653,7 @@ pub fn Station.wants_heat(self) -> Bool {
 
   @load is :running(running)
     and @gauge.temperature < running.firing.setpoint + @gauge.nudge(@kiln)
-    and (running.has_had_heat or not @gauge.is_estimate)
+    and (running.has_had_heat or @gauge.is_freshly_read())
     and not running.is_done(@kiln, @gauge)
 }
 
@@ -709,7 +713,7 @@ fn Station.update_alarms(edit self) {
   claim @unmeasured_soaks() >= (old self).unmeasured_soaks()
 
   var alarms = List<Alarm>()
-  if @gauge.health.has_failed() { alarms.push(:thermometer_failed) }
+  if @gauge.outage() is not none { alarms.push(:thermometer_failed) }
   if @switch.has_failed() { alarms.push(:switch_failed) }
   if @load is :running(running) { alarms.append(running.watch.alarms(@kiln)) }
 

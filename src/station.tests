@@ -24,7 +24,7 @@ fn started_station(celsius: Celsius, request: Request) -> Station {
 // Has just started an hour's soak at 520 degrees.
 fn soaking_station() -> Station {
   var station = started_station(520, soaking)
-  expect station.take_news() == [:accepted, :started(:measured(520 * degree)), :began(soak)]
+  expect station.take_news() == [:accepted, :started(:plain(520 * degree)), :began(soak)]
   station
 }
 
@@ -50,9 +50,9 @@ fn Station.setpoint(self) -> Temperature {
 test "a load is done once its kiln cools safely by itself" {
   var station = soaking_station()
   station.run(330)
-  expect station.take_news() == [:coming_down(:measured(520 * degree))]
+  expect station.take_news() == [:coming_down(:plain(520 * degree))]
   station.run(5)
-  expect station.take_news() is [:ended(:completed, :measured(temperature))]
+  expect station.take_news() is [:ended(:completed, :plain(temperature))]
     and temperature < 222 * degree
   expect station.load is :empty
 }
