@@ -36,8 +36,6 @@ pub fn Panel.counts_as_on(self, kiln: Size) -> Bool {
   @heaters[kiln].counts_as_on
 }
 
-pub fn Panel.is_all_off(self) -> Bool { @heaters.all(heater => not heater.counts_as_on) }
-
 // Whether this heater fits under the limit, beside all the others that count as on.
 pub fn Panel.has_room_for(self, kiln: Size) -> Bool {
   require kiln < @heaters.size

@@ -7,6 +7,8 @@ fn Panel.switch_off(edit self, kiln: Size) {
   @confirm(kiln, order)
 }
 
+fn Panel.is_all_off(self) -> Bool { @heaters.all(heater => not heater.counts_as_on) }
+
 // Has three heaters, which have all been confirmed off.
 fn idle_panel() -> Panel {
   var panel = Panel.new(10_000, [6000, 5000, 4000], 0)
