@@ -6,7 +6,7 @@
 // - After some minutes of that, the estimate `may_be_a_ripple_off`.
 must only panic explicitly
 
-import ./door { Door }
+import ./door { Door, Excuse }
 import ./events { Figure }
 import ./health { Health }
 import ./kiln { Kiln }
@@ -80,41 +80,62 @@ pub fn Gauge.hear(
   @judge(kiln, reading, phase)
 }
 
-// A reading has to be near the one before it, since one wild value could otherwise become a
+fn Gauge.judge(edit self, kiln: Kiln, answer: Temperature?, phase: Phase) -> Bool {
+  reading = answer else {
+    @health.record(false)
+    return false
+  }
+
+  if not @was_refused(reading) { @door.note_reading(kiln, @reach, reading) }
+  is_in_reach = @is_in_reach(kiln, reading)
+  excuse = @door.excuse(kiln, @reach, reading, is_in_reach)
+  match verdict(excuse, @needs_no_reach(kiln, reading, phase), is_in_reach) {
+    :too_soon => return false
+    :out_of_reach => {
+      @refused = @refused_with(kiln, reading)
+      @health.record(false)
+      return false
+    }
+    :in_reach => {
+      if not @confirm(kiln, reading) { return false }
+      @follow(kiln, reading)
+    }
+    :fresh_start => {
+      if not @confirm(kiln, reading) { return false }
+      @restart_reach(kiln, reading)
+    }
+  }
+
+  @believe(reading)
+  true
+}
+
+// A reading with one of the last two is believed, if it agrees with the one before.
+type Verdict = too_soon | out_of_reach | in_reach | fresh_start
+
+table verdict(excuse: Excuse, needs_no_reach: Bool, is_in_reach: Bool) -> Verdict {
+  :unfinished_drop   | _     | _     => :too_soon
+  :drop or :recovery | _     | _     => :fresh_start
+  :nothing           | true  | _     => :fresh_start
+  :nothing           | false | true  => :in_reach
+  :nothing           | false | false => :out_of_reach
+}
+
+// Returns whether a reading agrees with the one before. One wild value could otherwise become a
 // firing's starting point.
-fn Gauge.judge(edit self, kiln: Kiln, reading: Temperature?, phase: Phase) -> Bool {
-  temperature = reading else {
-    @health.record(false)
-    return false
-  }
+fn Gauge.confirm(edit self, kiln: Kiln, reading: Temperature) -> Bool {
+  agrees = @last_reading is some(last) and (reading - last).abs() <= 3 * kiln.ripple()
+  @last_reading = reading
+  @health.record(agrees)
+  agrees
+}
 
-  if not @was_refused(temperature) { @door.hear(kiln, @reach, temperature) }
-  is_in_reach = @is_in_reach(kiln, temperature)
-  is_door_drop = not is_in_reach and @door.is_drop(kiln, temperature)
-  if is_door_drop and @door.is_dropping() { return false }
-
-  is_recovery = temperature > @reach.high and @door.allows(kiln, temperature)
-  is_fresh_start = is_door_drop or is_recovery or @is_fresh_start(kiln, temperature, phase)
-  if not is_fresh_start and not is_in_reach {
-    @refused = @refused_with(kiln, temperature)
-    @health.record(false)
-    return false
-  }
-
-  is_believed = @last_reading is some(last) and (temperature - last).abs() <= 3 * kiln.ripple()
-  @last_reading = temperature
-  @health.record(is_believed)
-  if is_believed {
-    if is_fresh_start { @restart_reach(kiln, temperature) } else { @follow(kiln, temperature) }
-
-    @temperature = temperature
-    @last_believed = temperature
-    @was_read_this_turn = true
-    @refused = none
-    @door.believe(temperature)
-  }
-
-  is_believed
+fn Gauge.believe(edit self, reading: Temperature) {
+  @temperature = reading
+  @last_believed = reading
+  @was_read_this_turn = true
+  @refused = none
+  @door.note_believed(reading)
 }
 
 // If every reading began the reach again, a stuck thermometer would always be within the margin. So
@@ -160,7 +181,7 @@ fn Gauge.is_near_refused(self, kiln: Kiln, reading: Temperature) -> Bool {
 
 // Whether a reading needs no support from earlier ones. Before any heat, those may have been too
 // high from the start.
-fn Gauge.is_fresh_start(self, kiln: Kiln, reading: Temperature, phase: Phase) -> Bool {
+fn Gauge.needs_no_reach(self, kiln: Kiln, reading: Temperature, phase: Phase) -> Bool {
   match phase {
     :no_firing => true
     :unheated => reading < max(@reach.low, @last_believed - kiln.margin())
@@ -187,10 +208,10 @@ pub fn Gauge.set_pace(edit self, kiln: Kiln, is_climbing: Bool) {
   @pace = if is_climbing { @pace.including(kiln, @last_believed) } else { Pace.new(@last_believed) }
 }
 
-// Is told that a piece has gone in.
-pub fn Gauge.open_door(edit self, kiln: Kiln, now: MonotonicTime) {
+// Is told that a piece's line has come.
+pub fn Gauge.note_piece(edit self, kiln: Kiln, now: MonotonicTime) {
   @catch_up(kiln, now)
-  @door.open(kiln, @reach)
+  @door.note_piece(kiln, @reach)
 }
 
 // Is told what the heater is doing from now on.
@@ -285,7 +306,7 @@ pub proof fn out_of_reach_is_no_answer(gauge: Gauge, kiln: Kiln, reading: Temper
   })
 
   claim gauge.after(kiln, reading, :heated).was_refused(reading)
-  claim gauge.after(kiln, reading, :heated).door.is_shut() == gauge.door.is_shut()
+  claim gauge.after(kiln, reading, :heated).door.has_no_piece() == gauge.door.has_no_piece()
 }
 
 // A reading that's in reach is believed if it's given twice, unless it's among those refused.
@@ -303,7 +324,7 @@ pub proof fn flicker_keeps_reach(
   other: Temperature,
 ) {
   require reading < gauge.reach.low or reading > gauge.reach.high
-  require gauge.has_only_doubted(reading, other) and gauge.door.is_shut()
+  require gauge.has_only_doubted(reading, other) and gauge.door.has_no_piece()
   claim gauge.after(kiln, reading, :heated).reach == gauge.reach
   claim gauge.after(kiln, reading, :heated).has_only_doubted(reading, other)
   claim gauge.after(kiln, reading, :heated).has_only_doubted(other, reading)

@@ -340,7 +340,7 @@ pub fn Station.add_piece(edit self, now: MonotonicTime) {
 
   :running(running) = edit @load else panic("only a running load takes a piece")
   running.firing.add_piece(@kiln, @gauge.temperature)
-  @gauge.open_door(@kiln, now)
+  @gauge.note_piece(@kiln, now)
   @news.push(:piece_added)
 }
 
