@@ -24,6 +24,18 @@ pub type Outage = silent | disputed
 // How far a kiln's firing has got, which decides what its thermometer may say.
 pub type Phase = no_firing | unheated | heated
 
+// What a believed reading shows, beside the one before.
+pub data Finding {
+  before: Temperature,  // what the temperature was taken to be until now
+  missed_turns: Int,    // how long the worker was held up for meanwhile
+  plunge: Plunge?,
+  has_moved_unwatched: Bool,
+  is_too_slow: Bool,
+}
+
+// A drop of over the margin from one believed reading to the next, which no door explains.
+pub data Plunge { from: Temperature, was_in_reach: Bool }
+
 pub type Gauge {
   pub readonly temperature: Temperature,  // the latest believed reading, or else the estimate
   pub readonly last_believed: Temperature,
@@ -36,7 +48,7 @@ pub type Gauge {
   // Where the kiln could have got to, as of `updated`, from the last reading that showed the
   // thermometer to be working. It goes by the clock and not by turns, since a kiln doesn't wait for
   // a busy machine.
-  pub readonly reach: Reach,
+  reach: Reach,
   pub readonly heat: Heat = :unsure,
   updated: MonotonicTime? = none,
 
@@ -44,7 +56,7 @@ pub type Gauge {
   pub readonly pace: Pace,
 
   // What a piece's door may have done to the readings, also as of `updated`.
-  pub readonly door: Door,
+  door: Door,
 
   // Readings that were believed, though either they're stuck or the kiln is off its figures.
   doubted: Waver? = none,
@@ -64,22 +76,36 @@ pub fn Gauge.new(kiln: Kiln) -> Gauge {
   }
 }
 
-// Takes in the outcome of one try at reading the thermometer, and returns whether it was believed.
+// Takes in the outcome of one try at reading the thermometer. Returns none unless it's believed.
 pub fn Gauge.hear(
   edit self,
   kiln: Kiln,
   now: MonotonicTime,
-  reading: Temperature?,
+  answer: Temperature?,
   phase: Phase,
-) -> Bool {
-  @catch_up(kiln, now)
+  is_rising: Bool,
+) -> Finding? {
+  @advance_to(kiln, now)
 
   // A believed reading that has since been refused was stuck, and the kiln may have cooled behind
   // it.
   if @was_refused(@last_believed) { @pace = Pace.new(units.coldest) }
-  @judge(kiln, reading, phase)
+
+  (before, earlier_reading, earlier_reach) = (@temperature, @last_believed, @reach)
+  if not @judge(kiln, answer, phase) { return none }
+
+  @keep_pace(kiln, phase, is_rising)
+  missed_turns = @take_missed_turns(kiln)
+  Finding {
+    before,
+    missed_turns,
+    plunge: @plunge_from(kiln, earlier_reading, earlier_reach),
+    has_moved_unwatched: @has_moved_unwatched(kiln, earlier_reading),
+    is_too_slow: @pace.standing is :outrun,
+  }
 }
 
+// Returns whether the answer is believed.
 fn Gauge.judge(edit self, kiln: Kiln, answer: Temperature?, phase: Phase) -> Bool {
   reading = answer else {
     @health.record(false)
@@ -203,25 +229,52 @@ fn Gauge.has_gone_back(self, reading: Temperature) -> Bool {
     and (reading - @last_believed).abs() < max(span.low - reading, reading - span.high)
 }
 
-// Is called after each believed reading. Outside a climb, the earlier ones no longer count.
-pub fn Gauge.set_pace(edit self, kiln: Kiln, is_climbing: Bool) {
+// Until a firing has had heat, a fall only shows that the earlier readings were too high. A climb
+// whose readings are behind is judged even if its ramp ends meanwhile, but not across a door's
+// drop. Outside a climb, the earlier readings no longer count.
+fn Gauge.keep_pace(edit self, kiln: Kiln, phase: Phase, is_rising: Bool) {
+  is_climbing = phase is :heated
+    and (is_rising or @pace.standing is :behind(_))
+    and not @is_disturbed_by_door(kiln)
   @pace = if is_climbing { @pace.including(kiln, @last_believed) } else { Pace.new(@last_believed) }
 }
 
+// Returns how many turns the worker was held up for since the last call. A single one may only be
+// about to end.
+fn Gauge.take_missed_turns(edit self, kiln: Kiln) -> Int {
+  turns = replace(edit @uncounted, 0s).seconds() / kiln.turn_seconds
+  if turns > 1 { turns } else { 0 }
+}
+
+// A hot kiln reads a little lower each time until it's heated, and that's no plunge.
+fn Gauge.plunge_from(self, kiln: Kiln, from: Temperature, earlier_reach: Reach) -> Plunge? {
+  if @last_believed >= from - kiln.margin() or @door.allows(kiln, @last_believed) { return none }
+  Plunge { from, was_in_reach: earlier_reach.allows(kiln, @last_believed) }
+}
+
+// A kiln can only really move this far between readings if it went unwatched, as it does while the
+// worker is held up, or if its door was opened.
+fn Gauge.has_moved_unwatched(self, kiln: Kiln, from: Temperature) -> Bool {
+  (@last_believed - from).abs() > kiln.margin() and @reach.has(@last_believed)
+}
+
+// Whether the readings have dropped as a piece went in, and may still be recovering.
+pub fn Gauge.is_disturbed_by_door(self, kiln: Kiln) -> Bool { @door.has_let_heat_out(kiln) }
+
 // Is told that a piece's line has come.
 pub fn Gauge.note_piece(edit self, kiln: Kiln, now: MonotonicTime) {
-  @catch_up(kiln, now)
+  @advance_to(kiln, now)
   @door.note_piece(kiln, @reach)
 }
 
 // Is told what the heater is doing from now on.
 pub fn Gauge.set_heat(edit self, kiln: Kiln, now: MonotonicTime, heat: Heat) {
-  @catch_up(kiln, now)
+  @advance_to(kiln, now)
   @heat = heat
 }
 
 // Brings the reach, the pace and the door up to the present.
-pub fn Gauge.catch_up(edit self, kiln: Kiln, now: MonotonicTime) {
+fn Gauge.advance_to(edit self, kiln: Kiln, now: MonotonicTime) {
   time = now - (@updated else now)
 
   // Orders are repeated every turn, and a switch may turn itself off when they stop.
@@ -239,13 +292,6 @@ pub fn Gauge.end_turn(edit self, kiln: Kiln, was_heated: Bool) {
   if not @was_read_this_turn { @temperature = kiln.predict(@temperature, was_heated) }
   @was_read_last_turn = replace(edit @was_read_this_turn, false)
   @uncounted -= 1s * kiln.turn_seconds
-}
-
-// Is called after each believed reading, and returns how many turns the worker was held up for
-// since the one before. A single one may only be about to end.
-pub fn Gauge.take_missed_turns(edit self, kiln: Kiln) -> Int {
-  turns = replace(edit @uncounted, 0s).seconds() / kiln.turn_seconds
-  if turns > 1 { turns } else { 0 }
 }
 
 // Whether `temperature` is itself a reading. One turn without any is enough to end that, even if

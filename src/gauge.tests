@@ -4,11 +4,14 @@ import ./units { Celsius }
 
 const annealer = sample_kiln()
 
+// Returns whether the answer is believed.
+fn Gauge.try_reading(edit self, answer: Temperature?, phase: Phase) -> Bool {
+  @hear(annealer, Clock.monotonic(), answer, phase, is_rising: false) is not none
+}
+
 fn gauge_after(readings: List<Temperature?>) -> Gauge {
   var gauge = Gauge.new(annealer)
-  for reading in readings {
-    _ = gauge.hear(annealer, Clock.monotonic(), reading, :no_firing)
-  }
+  for reading in readings { _ = gauge.try_reading(reading, :no_firing) }
 
   gauge
 }
@@ -63,15 +66,15 @@ fn hot_gauge(heat: Heat) -> Gauge {
 
 // Whether a reading is believed in a firing, if it's given twice.
 fn Gauge.believes(edit self, celsius: Celsius) -> Bool {
-  _ = @hear(annealer, Clock.monotonic(), celsius * degree, :heated)
-  @hear(annealer, Clock.monotonic(), celsius * degree, :heated)
+  _ = @try_reading(celsius * degree, :heated)
+  @try_reading(celsius * degree, :heated)
 }
 
 // Lets time pass while the thermometer is tried, and is silent.
 fn Gauge.wait(edit self, minutes: Int) {
   for _ in 0..minutes * 6 {
     _ = tasks.sleep(10s)
-    _ = @hear(annealer, Clock.monotonic(), none, :heated)
+    _ = @try_reading(none, :heated)
   }
 }
 
@@ -99,7 +102,7 @@ test "what's believed in a firing depends on the heat that the kiln has had" {
 test "a reading that's out of reach doesn't count against the true one after it" {
   var gauge = hot_gauge(:off)
   expect not gauge.believes(0)
-  expect gauge.hear(annealer, Clock.monotonic(), hot, :heated)
+  expect gauge.try_reading(hot, :heated)
 }
 
 test "a stuck reading isn't believed even once the kiln could have got there" {
@@ -126,10 +129,8 @@ test "the worker may have been held up for an hour, whether or not the heater st
 
 test "before any heat, two readings that agree are believed if they're lower, and not if higher" {
   var gauge = hot_gauge(:off)
-  for _ in 0..5 {
-    expect not gauge.hear(annealer, Clock.monotonic(), wild, :unheated)
-  }
+  for _ in 0..5 { expect not gauge.try_reading(wild, :unheated) }
 
-  expect not gauge.hear(annealer, Clock.monotonic(), 20 * degree, :unheated)
-  expect gauge.hear(annealer, Clock.monotonic(), 20 * degree, :unheated)
+  expect not gauge.try_reading(20 * degree, :unheated)
+  expect gauge.try_reading(20 * degree, :unheated)
 }

@@ -4,7 +4,7 @@ must only panic explicitly
 import ./events { Alarm, News, Outcome, Wait }
 import ./fall { Fall }
 import ./firing { Firing }
-import ./gauge { Gauge, Phase }
+import ./gauge { Finding, Gauge, Phase }
 import ./glass { Glass }
 import ./health { Health }
 import ./kiln { Kiln, holds }
@@ -171,65 +171,39 @@ pub fn Station.hear_thermometer(edit self, now: MonotonicTime, reading: Temperat
   }
 
   phase = @phase()
-  before = @gauge.last_believed
-  @gauge.catch_up(@kiln, now)
-  earlier_reach = @gauge.reach
-  earlier_temperature = @gauge.temperature
-  is_believed = @gauge.hear(@kiln, now, reading, phase)
+  is_rising = @load is :running(running) and running.firing.is_rising()
+  finding = @gauge.hear(@kiln, now, reading, phase, is_rising)
+  if edit @load is :running(running) { running.hear(@kiln, @gauge, phase, finding) }
+  @update_alarms()
+  if finding is some(Finding { is_too_slow: true, .. }) { @end_slow_firing() }
+  finding is not none
+}
+
+// Takes in a try at reading the thermometer, whether or not that was believed. No step here reads
+// what another writes, so their order doesn't matter.
+fn Running.hear(edit self, kiln: Kiln, gauge: Gauge, phase: Phase, finding: Finding?) {
+  if gauge.is_disturbed_by_door(kiln) or @firing.has_rebounded(kiln, gauge.temperature) {
+    @may_have_drifted = true
+  }
+
+  found = finding else return
+  if found.has_moved_unwatched { @may_have_drifted = true }
 
   // This can't wait for the turn's end, when a load that has drifted is watched afresh.
-  missed_turns = if is_believed { @gauge.take_missed_turns(@kiln) } else { 0 }
-  if edit @load is :running(running) {
-    running.watch.replay_missed_turns(
-      @kiln, running.firing, missed_turns, earlier_temperature, @gauge.temperature,
-    )
-  }
+  @watch.replay_missed_turns(kiln, @firing, found.missed_turns, found.before, gauge.temperature)
 
-  // A hot kiln reads a little lower each time until it's heated, and that's no reason to start
-  // over.
-  has_dropped = @gauge.last_believed < before - @kiln.margin()
-    and not @gauge.door.allows(@kiln, @gauge.last_believed)
-  if edit @load is :running(running) and phase is :unheated and has_dropped {
-    running.must_start_over = true
-    running.was_really_hot = earlier_reach.allows(@kiln, @gauge.last_believed)
-      or before < running.started_at - @kiln.margin()
+  if phase is :unheated and found.plunge is some(plunge) {
+    @must_start_over = true
+    @was_really_hot = plunge.was_in_reach or plunge.from < @started_at - kiln.margin()
   }
-
-  // A kiln can only really move this far between readings if it went unwatched, as it does while
-  // the worker is held up, or if its door was opened.
-  has_moved_unwatched = (@gauge.last_believed - before).abs() > @kiln.margin()
-    and @gauge.reach.has(@gauge.last_believed)
-  if edit @load is :running(running)
-      and (has_moved_unwatched
-        or @gauge.door.has_let_heat_out(@kiln)
-        or running.firing.has_rebounded(@kiln, @gauge.temperature)) {
-    running.may_have_drifted = true
-  }
-
-  @update_alarms()
-  if is_believed { @check_pace() }
-  is_believed
 }
 
 // A thermocouple that's half out of its kiln keeps moving, so it's believed, and it would keep the
 // heater on until the load melted.
-fn Station.check_pace(edit self) {
-  @gauge.set_pace(@kiln, @is_climbing())
-  if @gauge.pace.standing is :outrun {
-    @news.push(:alarm(:heating_too_slowly))
-    @stop()
-    if edit @load is :running(running) { running.outcome = :cut_short }
-  }
-}
-
-// Until a firing has had heat, a fall only shows that the earlier readings were too high. A climb
-// whose readings are behind is judged even if its ramp ends meanwhile, but not across a door's
-// drop.
-fn Station.is_climbing(self) -> Bool {
-  @load is :running(running)
-    and (running.firing.is_rising() or @gauge.pace.standing is :behind(_))
-    and @phase() is :heated
-    and not @gauge.door.has_let_heat_out(@kiln)
+fn Station.end_slow_firing(edit self) {
+  @news.push(:alarm(:heating_too_slowly))
+  @stop()
+  if edit @load is :running(running) { running.outcome = :cut_short }
 }
 
 fn Station.phase(self) -> Phase {
@@ -553,7 +527,7 @@ fn Running.advance(edit self, kiln: Kiln, gauge: Gauge, switch: Health) -> News?
     @watch = Watch.new(gauge.temperature)
 
     // A door's drop is followed down like any loss of heat, since it may come back by itself.
-    is_door_drop = gauge.door.has_let_heat_out(kiln) and gauge.temperature < @firing.setpoint
+    is_door_drop = gauge.is_disturbed_by_door(kiln) and gauge.temperature < @firing.setpoint
     if not is_door_drop { @firing.resume_from(kiln, gauge.temperature) }
   }
 
