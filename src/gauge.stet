@@ -21,8 +21,9 @@ pub const max_nudge = 3 * degree
 // Why a thermometer's alarm is on. It disputes the estimate if its readings are being refused.
 pub type Outage = silent | disputed
 
-// How far a kiln's firing has got, which decides what its thermometer may say.
-pub type Phase = no_firing | unheated | heated
+// How far a kiln's firing has got, which decides what its thermometer may say. It's established
+// once it may have had heat, or has been seen to cool.
+pub type Phase = no_firing | provisional | established
 
 // What a believed reading shows, beside the one before.
 pub data Finding {
@@ -210,8 +211,8 @@ fn Gauge.is_near_refused(self, kiln: Kiln, reading: Temperature) -> Bool {
 fn Gauge.needs_no_reach(self, kiln: Kiln, reading: Temperature, phase: Phase) -> Bool {
   match phase {
     :no_firing => true
-    :unheated => reading < max(@reach.low, @last_believed - kiln.margin())
-    :heated => false
+    :provisional => reading < max(@reach.low, @last_believed - kiln.margin())
+    :established => false
   }
 }
 
@@ -233,7 +234,7 @@ fn Gauge.has_gone_back(self, reading: Temperature) -> Bool {
 // whose readings are behind is judged even if its ramp ends meanwhile, but not across a door's
 // drop. Outside a climb, the earlier readings no longer count.
 fn Gauge.keep_pace(edit self, kiln: Kiln, phase: Phase, is_rising: Bool) {
-  is_climbing = phase is :heated
+  is_climbing = phase is :established
     and (is_rising or @pace.standing is :behind(_))
     and not @is_disturbed_by_door(kiln)
   @pace = if is_climbing { @pace.including(kiln, @last_believed) } else { Pace.new(@last_believed) }
@@ -345,14 +346,14 @@ pub proof fn out_of_reach_is_no_answer(gauge: Gauge, kiln: Kiln, reading: Temper
     or reading > gauge.reach.high + 2 * kiln.ripple()
     or gauge.was_refused(reading)
   require gauge.door.rules_out(kiln, reading)
-  claim identical(gauge.after(kiln, reading, :heated), Gauge {
-    ..gauge.after(kiln, none, :heated),
-    refused: gauge.after(kiln, reading, :heated).refused,
-    door: gauge.after(kiln, reading, :heated).door,
+  claim identical(gauge.after(kiln, reading, :established), Gauge {
+    ..gauge.after(kiln, none, :established),
+    refused: gauge.after(kiln, reading, :established).refused,
+    door: gauge.after(kiln, reading, :established).door,
   })
 
-  claim gauge.after(kiln, reading, :heated).was_refused(reading)
-  claim gauge.after(kiln, reading, :heated).door.has_no_piece() == gauge.door.has_no_piece()
+  claim gauge.after(kiln, reading, :established).was_refused(reading)
+  claim gauge.after(kiln, reading, :established).door.has_no_piece() == gauge.door.has_no_piece()
 }
 
 // A reading that's in reach is believed if it's given twice, unless it's among those refused.
@@ -371,9 +372,9 @@ pub proof fn flicker_keeps_reach(
 ) {
   require reading < gauge.reach.low or reading > gauge.reach.high
   require gauge.has_only_doubted(reading, other) and gauge.door.has_no_piece()
-  claim gauge.after(kiln, reading, :heated).reach == gauge.reach
-  claim gauge.after(kiln, reading, :heated).has_only_doubted(reading, other)
-  claim gauge.after(kiln, reading, :heated).has_only_doubted(other, reading)
+  claim gauge.after(kiln, reading, :established).reach == gauge.reach
+  claim gauge.after(kiln, reading, :established).has_only_doubted(reading, other)
+  claim gauge.after(kiln, reading, :established).has_only_doubted(other, reading)
 }
 
 spec fn Gauge.reads(self, reading: Int) -> Bool { @is_working() and @temperature == reading }

@@ -66,15 +66,15 @@ fn hot_gauge(heat: Heat) -> Gauge {
 
 // Whether a reading is believed in a firing, if it's given twice.
 fn Gauge.believes(edit self, celsius: Celsius) -> Bool {
-  _ = @try_reading(celsius * degree, :heated)
-  @try_reading(celsius * degree, :heated)
+  _ = @try_reading(celsius * degree, :established)
+  @try_reading(celsius * degree, :established)
 }
 
 // Lets time pass while the thermometer is tried, and is silent.
 fn Gauge.wait(edit self, minutes: Int) {
   for _ in 0..minutes * 6 {
     _ = tasks.sleep(10s)
-    _ = @try_reading(none, :heated)
+    _ = @try_reading(none, :established)
   }
 }
 
@@ -102,7 +102,7 @@ test "what's believed in a firing depends on the heat that the kiln has had" {
 test "a reading that's out of reach doesn't count against the true one after it" {
   var gauge = hot_gauge(:off)
   expect not gauge.believes(0)
-  expect gauge.try_reading(hot, :heated)
+  expect gauge.try_reading(hot, :established)
 }
 
 test "a stuck reading isn't believed even once the kiln could have got there" {
@@ -129,8 +129,8 @@ test "the worker may have been held up for an hour, whether or not the heater st
 
 test "before any heat, two readings that agree are believed if they're lower, and not if higher" {
   var gauge = hot_gauge(:off)
-  for _ in 0..5 { expect not gauge.try_reading(wild, :unheated) }
+  for _ in 0..5 { expect not gauge.try_reading(wild, :provisional) }
 
-  expect not gauge.try_reading(20 * degree, :unheated)
-  expect gauge.try_reading(20 * degree, :unheated)
+  expect not gauge.try_reading(20 * degree, :provisional)
+  expect gauge.try_reading(20 * degree, :provisional)
 }

@@ -33,19 +33,27 @@ pub data Waiting {
   has_piece: Bool = false,      // whether it came to owe a piece its soak, and then started over
 }
 
+// Whether the readings that a firing started on are known to be right. Until it has had heat or
+// been seen to cool, they may have been too high. Only a load that started above its annealing
+// range is watched for a fall.
+pub type Footing = provisional(Fall?) | heated | seen_to_cool
+
+// Why a firing has to start over from a lower temperature.
+pub type Restart = was_misread | may_have_cooled
+
 pub data Running {
+  request: Request,  // what it would start over as
+  ticket: Int,
   firing: Firing,
   watch: Watch,
-  outcome: Outcome = :completed,
+  started_at: Temperature,
+  footing: Footing,
+  restart: Restart? = none,  // if it has to start over at the end of this turn
+  is_stopped: Bool,          // by the user, or for heating far too slowly
+  outcome: Outcome,
+  may_have_drifted: Bool = false,
   blind_turns: Int = 0,
   stranded_turns: Int = 0,
-  may_have_drifted: Bool = false,
-  has_had_heat: Bool = false,  // or counts as having had it, since it has been seen to cool
-  fall: Fall?,                 // watches for that, in a load that started above its annealing range
-  must_start_over: Bool = false,
-  started_at: Temperature,
-  was_really_hot: Bool = false,  // whether the readings before that may have been right
-  asked: Waiting?,               // what it starts over as, unless it has been stopped
 }
 
 pub type Station {
@@ -81,7 +89,7 @@ pub type Station {
   claim every method {
     if old @load is :running(running)
         and running.firing.glass.anneal is some(anneal)
-        and not running.must_start_over {
+        and running.restart is none {
       @owed_seconds() >= min(
         running.firing.soak.owed_seconds,
         running.firing.soak.due_after(@kiln, anneal, @gauge.temperature),
@@ -97,9 +105,7 @@ pub type Station {
   }
 
   // A firing starts over with the same glass.
-  claim if @load is :running(running) and running.asked is some(waiting) {
-    waiting.request.glass() == running.firing.glass
-  }
+  claim if @load is :running(running) { running.request.glass() == running.firing.glass }
 
   // A load that's being brought down for good never goes back to its program.
   claim every method {
@@ -167,7 +173,7 @@ pub fn Station.hear_thermometer(edit self, now: MonotonicTime, reading: Temperat
 
   // That takes a firing that has had heat, and readings that were behind already.
   claim if result and @gauge.pace.standing is :outrun {
-    (old self).phase() is :heated and (old @gauge).pace.standing is not :keeping_up
+    (old self).phase() is :established and (old @gauge).pace.standing is not :keeping_up
   }
 
   phase = @phase()
@@ -192,9 +198,9 @@ fn Running.hear(edit self, kiln: Kiln, gauge: Gauge, phase: Phase, finding: Find
   // This can't wait for the turn's end, when a load that has drifted is watched afresh.
   @watch.replay_missed_turns(kiln, @firing, found.missed_turns, found.before, gauge.temperature)
 
-  if phase is :unheated and found.plunge is some(plunge) {
-    @must_start_over = true
-    @was_really_hot = plunge.was_in_reach or plunge.from < @started_at - kiln.margin()
+  if phase is :provisional and found.plunge is some(plunge) {
+    may_have_cooled = plunge.was_in_reach or plunge.from < @started_at - kiln.margin()
+    @restart = if may_have_cooled { :may_have_cooled } else { :was_misread }
   }
 }
 
@@ -206,9 +212,11 @@ fn Station.end_slow_firing(edit self) {
   if edit @load is :running(running) { running.outcome = :cut_short }
 }
 
+fn Running.is_provisional(self) -> Bool { @footing is :provisional(_) }
+
 fn Station.phase(self) -> Phase {
   :running(running) = @load else return :no_firing
-  if running.has_had_heat or @gauge.heat is not :off { :heated } else { :unheated }
+  if running.is_provisional() and @gauge.heat is :off { :provisional } else { :established }
 }
 
 // An order that would change the heater may take effect at any moment, or never.
@@ -219,7 +227,7 @@ pub fn Station.order_switch(edit self, now: MonotonicTime, is_on: Bool) {
 
 pub fn Station.hear_switch(edit self, now: MonotonicTime, went_well: Bool, heat: Heat) {
   @gauge.set_heat(@kiln, now, heat)
-  if edit @load is :running(running) and heat is not :off { running.has_had_heat = true }
+  if edit @load is :running(running) and heat is not :off { running.footing = :heated }
   @switch.record(went_well)
   @update_alarms()
 }
@@ -274,22 +282,23 @@ pub fn Station.start(edit self, take firing: Firing) {
   :waiting(waiting) = @load else panic("only a waiting load is started")
   @news.push(:started(@gauge.as_reported(@gauge.temperature)))
   @news.push(stage(@kiln, firing, @gauge))
-  started_at = @gauge.temperature
-  fall = fall_from(@kiln, firing.glass, started_at)
-  var running = Running { firing, watch: Watch.new(started_at), fall, started_at, asked: none }
-  if waiting.stopped_turns is none {
-    running.asked = Waiting { ..waiting, reason: none }
-  } else {
-    running.outcome = :cut_short
-  }
-
-  @load = :running(running)
+  is_stopped = waiting.stopped_turns is not none
+  @load = :running(Running {
+    request: waiting.request,
+    ticket: waiting.ticket,
+    watch: Watch.new(@gauge.temperature),
+    started_at: @gauge.temperature,
+    footing: first_footing(@kiln, firing.glass, @gauge.temperature),
+    is_stopped,
+    outcome: if is_stopped { :cut_short } else { :completed },
+    firing,
+  })
 }
 
 // A load that starts above its range may get no heat for hours, and has a soak to lose meanwhile.
-fn fall_from(kiln: Kiln, glass: Glass, start: Temperature) -> Fall? {
-  anneal = try glass.anneal
-  if start > anneal.point() { Fall.new(kiln, start) } else { none }
+fn first_footing(kiln: Kiln, glass: Glass, start: Temperature) -> Footing {
+  is_above_range = glass.anneal is some(anneal) and start > anneal.point()
+  :provisional(if is_above_range { Fall.new(kiln, start) } else { none })
 }
 
 // Why a piece can't be added to this load, if it can't.
@@ -321,14 +330,14 @@ pub fn Station.add_piece(edit self, now: MonotonicTime) {
 // The load gets back in line at its old place, so that its whole program is booked afresh. After a
 // stop it only comes down from where it really is.
 fn Station.start_over(edit self) {
-  require @load is :running(Running { must_start_over: true, .. })
+  require @load is :running(Running { restart: some(_), .. })
 
   :running(running) = edit @load else return
 
   // A soak is forgotten, since it may have been owed on a wrong reading. That's less likely if
   // the kiln could have cooled this far, or had been seen to cool. A piece's is still owed.
   has_piece = running.firing.soak.is_for_piece
-  if running.was_really_hot
+  if running.restart is some(:may_have_cooled)
       and not has_piece
       and running.firing.soak.is_owed()
       and running.firing.glass.anneal is some(anneal)
@@ -336,16 +345,19 @@ fn Station.start_over(edit self) {
     @news.push(:alarm(:missed_soak))
   }
 
-  if running.asked is some(waiting) {
-    @load = :waiting(Waiting { ..waiting, has_piece })
-    @news.push(:starting_over)
-  } else {
-    running.must_start_over = false
+  if running.is_stopped {
+    running.restart = none
     if not has_piece { running.firing.forget_soak() }
     running.firing.bring_down(@gauge.temperature)
     running.watch = Watch.new(@gauge.temperature)
-    running.fall = fall_from(@kiln, running.firing.glass, @gauge.temperature)
+    if running.is_provisional() {
+      running.footing = first_footing(@kiln, running.firing.glass, @gauge.temperature)
+    }
+
     @news.push(stage(@kiln, running.firing, @gauge))
+  } else {
+    @load = :waiting(Waiting { request: running.request, ticket: running.ticket, has_piece })
+    @news.push(:starting_over)
   }
 }
 
@@ -363,7 +375,7 @@ pub fn Station.stop(edit self) {
       @drop_if_due()
     }
     :running(running) => {
-      running.asked = none
+      running.is_stopped = true
       if not running.firing.ahead.is_empty() {
         running.firing.bring_down(@gauge.temperature)
         running.outcome = :cut_short
@@ -394,7 +406,7 @@ pub spec fn Station.is_winding_down(self) -> Bool {
   match @load {
     :empty => true
     :waiting(waiting) => waiting.request.program.is_empty() and waiting.stopped_turns is not none
-    :running(running) => running.firing.ahead.is_empty() and running.asked is none
+    :running(running) => running.firing.ahead.is_empty() and running.is_stopped
   }
 }
 
@@ -431,7 +443,7 @@ pub fn Station.end_turn(edit self, was_heated: Bool) {
   // Nor does its setpoint fall faster than is safe, unless the load is already well below it.
   claim if (old self).is_untroubled()
       and old @load is :running(before)
-      and not before.must_start_over
+      and before.restart is none
       and @load is :running(running) {
     running.firing.setpoint >= min(
       before.firing.glass.coolest_next(@kiln, before.firing.setpoint),
@@ -447,7 +459,7 @@ pub fn Station.end_turn(edit self, was_heated: Bool) {
   // It owes just what its temperatures call for, and a load that has gone owes nothing.
   claim if old @load is :running(before)
       and before.firing.glass.anneal is some(anneal)
-      and not before.must_start_over {
+      and before.restart is none {
     @owed_seconds() == before.firing.soak.due_after(@kiln, anneal, @gauge.temperature)
       or @missed_soaks() > (old self).missed_soaks()
   }
@@ -455,7 +467,7 @@ pub fn Station.end_turn(edit self, was_heated: Bool) {
   // An alarm comes with the turn that takes what's paid without a thermometer past five minutes.
   claim if old @load is :running(before)
       and before.firing.glass.anneal is some(anneal)
-      and not before.must_start_over
+      and before.restart is none
       and @gauge.outage() is not none {
     soak = before.firing.soak
     paid = soak.owed_seconds - soak.due_after(@kiln, anneal, @gauge.temperature)
@@ -478,7 +490,7 @@ pub fn Station.end_turn(edit self, was_heated: Bool) {
     @drop_if_due()
   }
 
-  if @load is :running(Running { must_start_over: true, .. }) { @start_over() }
+  if @load is :running(Running { restart: some(_), .. }) { @start_over() }
   if edit @load is :running(running) {
     segments_ahead = running.firing.ahead.size
     was_unmeasured = running.firing.soak.is_unmeasured()
@@ -531,9 +543,9 @@ fn Running.advance(edit self, kiln: Kiln, gauge: Gauge, switch: Health) -> News?
     if not is_door_drop { @firing.resume_from(kiln, gauge.temperature) }
   }
 
-  if not @has_had_heat and edit @fall is some(fall) {
+  if edit @footing is :provisional(some(fall)) {
     reading = if gauge.is_freshly_read() { some(gauge.temperature) } else { none }
-    @has_had_heat = fall.pass_turn(kiln, reading)
+    if fall.pass_turn(kiln, reading) { @footing = :seen_to_cool }
   }
 
   if gauge.is_working() { @blind_turns = 0 } else { @blind_turns += 1 }
@@ -547,7 +559,7 @@ fn Running.advance(edit self, kiln: Kiln, gauge: Gauge, switch: Health) -> News?
   @watch.observe(kiln, @firing.glass, @firing.setpoint, gauge.temperature)
 
   // Without its thermometer, even a load whose program is over can't be warmed back.
-  must_end = @outcome is :cut_short or @asked is none or is_long_blind
+  must_end = @outcome is :cut_short or @is_stopped or is_long_blind
   soak_news = @firing.count_soak(kiln, gauge.temperature, must_end, gauge.outage())
   @firing.advance(kiln, gauge.temperature, has_thermometer: gauge.is_working())
   @firing.stay_with(kiln, gauge.temperature)
@@ -617,7 +629,8 @@ pub fn Station.wants_heat(self) -> Bool {
     @gauge.temperature < (anneal.from + 3) * degree
   }
 
-  claim if @load is :running(running) and (running.has_had_heat or @gauge.is_freshly_read()) {
+  claim if @load is :running(running)
+      and (not running.is_provisional() or @gauge.is_freshly_read()) {
     result
       or @gauge.temperature >= running.firing.setpoint - 3 * degree
       or (running.firing.ahead.is_empty()
@@ -627,7 +640,7 @@ pub fn Station.wants_heat(self) -> Bool {
 
   @load is :running(running)
     and @gauge.temperature < running.firing.setpoint + @gauge.nudge(@kiln)
-    and (running.has_had_heat or @gauge.is_freshly_read())
+    and (not running.is_provisional() or @gauge.is_freshly_read())
     and not running.is_done(@kiln, @gauge)
 }
 
