@@ -11,6 +11,7 @@ import ./kiln { Kiln, holds }
 import ./reach { Heat }
 import ./request { PieceFault, Request }
 import ./units { Temperature, Turns, cycle, degree }
+import ./waiting { Waiting }
 import ./watch { Watch }
 
 // After this long without a thermometer, a load's program is given up, and it's brought down.
@@ -19,19 +20,7 @@ const max_blind_seconds = 30 * 60
 // How long a worker with nothing else to do waits for the switch of a load that may still need it.
 const max_stranded_seconds = 30 * 60
 
-// After a stop, how long a hot load that has yet to start waits for a failed device.
-const max_stopped_seconds = 30 * 60
-
 pub type Load = empty | waiting(Waiting) | running(Running)
-
-// The lowest ticket has waited longest.
-pub data Waiting {
-  request: Request,
-  ticket: Int,
-  reason: Wait? = none,
-  stopped_turns: Size? = none,  // how many have begun since the stop, if there has been one
-  has_piece: Bool = false,      // whether it came to owe a piece its soak, and then started over
-}
 
 // Whether the readings that a firing started on are known to be right. Until it has had heat or
 // been seen to cool, they may have been too high. Only a load that started above its annealing
@@ -243,14 +232,7 @@ pub fn Station.accept(edit self, take request: Request, ticket: Int) {
 
 // Whether a load that has yet to start is already too hot to go without heat.
 pub fn Station.is_waiting_hot(self) -> Bool {
-  @load is :waiting(waiting) and waiting.request.glass().is_hot(@kiln, @gauge.temperature)
-}
-
-// Whether a waiting load is hot by more than the estimate, which takes a silent heater to be on.
-fn Station.is_known_hot(self) -> Bool {
-  :waiting(waiting) = @load else return false
-  was_read_hot = waiting.request.glass().is_hot(@kiln, @gauge.last_believed)
-  @is_waiting_hot() and (was_read_hot or @gauge.is_working())
+  @load is :waiting(waiting) and waiting.is_hot(@kiln, @gauge)
 }
 
 // Says why the load is still waiting, unless that's been said already.
@@ -262,14 +244,6 @@ pub fn Station.keep_waiting(edit self, reason: Wait) {
       @news.push(:left_hot(@gauge.as_reported(@gauge.temperature)))
     }
   }
-}
-
-// The firing that a waiting load would become if it started now.
-pub fn Station.firing_for(self, waiting: Waiting) -> Firing {
-  request = waiting.request
-  var firing = Firing.new(@kiln, request.program, request.glass(), @gauge.temperature)
-  if waiting.has_piece { firing.add_piece(@kiln, @gauge.temperature) }
-  firing
 }
 
 pub fn Station.start(edit self, take firing: Firing) {
@@ -370,8 +344,7 @@ pub fn Station.stop(edit self) {
   match edit @load {
     :empty => {}
     :waiting(waiting) => {
-      waiting.request.program.clear()
-      if waiting.stopped_turns is none { waiting.stopped_turns = 0 }
+      waiting.stop()
       @drop_if_due()
     }
     :running(running) => {
@@ -385,14 +358,11 @@ pub fn Station.stop(edit self) {
   }
 }
 
-// After a stop, only a hot load goes on waiting. It waits as long as it takes for power, but not
-// for its own devices. The first turn that's counted may begin just after the stop.
 fn Station.drop_if_due(edit self) {
-  :waiting(Waiting { stopped_turns: some(turns), has_piece, .. }) = @load else return
-  is_overdue = turns > max_stopped_seconds.ceil_div(@kiln.turn_seconds)
-  if @is_known_hot() and (@has_working_devices() or not is_overdue) { return }
+  :waiting(waiting) = @load else return
+  if not waiting.is_due_to_drop(@kiln, @gauge, @switch) { return }
 
-  if has_piece { @news.push(:alarm(:missed_soak)) }
+  if waiting.has_piece { @news.push(:alarm(:missed_soak)) }
   @news.push(:dropped)
   if @is_waiting_hot() {
     @news.push(:left_hot(@gauge.as_reported(@gauge.temperature)))
@@ -485,11 +455,8 @@ pub fn Station.end_turn(edit self, was_heated: Bool) {
   }
 
   @gauge.end_turn(@kiln, was_heated)
-  if edit @load is :waiting(Waiting { stopped_turns: some(turns), .. }) {
-    turns += 1
-    @drop_if_due()
-  }
-
+  if edit @load is :waiting(waiting) { waiting.end_turn() }
+  @drop_if_due()
   if @load is :running(Running { restart: some(_), .. }) { @start_over() }
   if edit @load is :running(running) {
     segments_ahead = running.firing.ahead.size

@@ -17,7 +17,7 @@ fn started_station(celsius: Celsius, request: Request) -> Station {
   }
 
   station.accept(request, 1)
-  station.start(station.firing_for(Waiting { request, ticket: 1 }))
+  station.start(Waiting { request, ticket: 1 }.firing(station.kiln, station.gauge))
   station
 }
 

@@ -403,7 +403,7 @@ fn Studio.try_to_start(edit self, kiln: Size) -> Bool {
   }
 
   :waiting(waiting) = @stations[kiln].load else return false
-  firing = @stations[kiln].firing_for(waiting)
+  firing = waiting.firing(@stations[kiln].kiln, @stations[kiln].gauge)
   var needs = @needs()
   needs[kiln].turns = forecast(@stations[kiln].kiln, firing)
   @rota = rota.plan(@panel.limit, needs) else return false
