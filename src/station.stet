@@ -1,16 +1,17 @@
 // One kiln, with its two devices and the load that's in it.
 must only panic explicitly
 
+import ./alarms { Alarms }
 import ./events { Alarm, News, Outcome, Wait }
 import ./fall { Fall }
 import ./firing { Firing }
 import ./gauge { Finding, Gauge, Phase }
 import ./glass { Glass }
 import ./health { Health }
-import ./kiln { Kiln, holds }
+import ./kiln { Kiln }
 import ./reach { Heat }
 import ./request { PieceFault, Request }
-import ./units { Temperature, Turns, cycle, degree }
+import ./units { Temperature, degree }
 import ./waiting { Waiting }
 import ./watch { Watch }
 
@@ -50,7 +51,7 @@ pub type Station {
   pub readonly gauge: Gauge,
   pub readonly switch: Health = Health.new(),
   pub readonly load: Load = :empty,
-  alarms: List<Alarm> = [],
+  alarms: Alarms = Alarms.new(),
   news: List<News> = [],
 }
   // A load is only let go once it's cool enough, unless neither of its devices works.
@@ -615,69 +616,17 @@ pub fn Station.overcooling(self) -> Size {
   if @load is :running(running) { running.watch.overcooling } else { 0 }
 }
 
-// The forecast: enough turns to hold the load at the hottest point that's still ahead of it. It
-// doesn't say when, since a ramp may run late, and a stop may start every load cooling at once.
-pub fn forecast(kiln: Kiln, firing: Firing) -> Turns {
-  claim result == cycle or holds(kiln, firing.hottest_ahead(kiln), result)
-
-  // A kiln can be found hotter than its heater could keep it, and then a whole cycle has to do.
-  min(kiln.turns_to_hold(firing.hottest_ahead(kiln)), cycle)
-}
-
-// A load that got too hot while a device had failed will be brought down from there, once both
-// devices work. No new firing may take the turns for that meanwhile.
-pub fn Station.turns_needed(self) -> Turns {
-  claim if @load is :running(running) {
-    result == cycle or holds(@kiln, running.firing.hottest_ahead(@kiln), result)
-  }
-
-  claim if @is_overheated() and @load is :running(running) {
-    result == cycle or holds(@kiln, running.firing.setpoint_for(@kiln, @gauge.temperature), result)
-  }
-
-  :running(running) = @load else return 0
-  resumed = running.firing.setpoint_for(@kiln, @gauge.temperature)
-  for_now = if @is_overheated() { min(@kiln.turns_to_hold(resumed), cycle) } else { 0 }
-  max(forecast(@kiln, running.firing), for_now)
-}
-
-// The turns that a piece would need, if they're more than the load's forecast.
-pub fn Station.turns_for_piece(self) -> Turns? {
-  claim if @load is :running(running) and running.firing.glass.anneal is some(anneal) {
-    turns = result else forecast(@kiln, running.firing)
-    turns == cycle or holds(@kiln, anneal.from * degree, turns)
-  }
-
-  :running(running) = @load else return none
-  anneal = try running.firing.glass.anneal
-  turns = min(@kiln.turns_to_hold(anneal.point()), cycle)
-  if turns > forecast(@kiln, running.firing) { turns } else { none }
-}
-
 pub fn Station.is_overheated(self) -> Bool {
   @load is :running(running)
     and running.may_have_drifted
     and @gauge.temperature > running.firing.setpoint + @kiln.ripple()
 }
 
-// Reports each alarm once as it begins, and once as it ends.
 fn Station.update_alarms(edit self) {
   claim identical(self, Station { ..old self, alarms: @alarms, news: @news })
   claim @missed_soaks() >= (old self).missed_soaks()
   claim @unmeasured_soaks() >= (old self).unmeasured_soaks()
 
-  var alarms = List<Alarm>()
-  if @gauge.outage() is not none { alarms.push(:thermometer_failed) }
-  if @switch.has_failed() { alarms.push(:switch_failed) }
-  if @load is :running(running) { alarms.append(running.watch.alarms(@kiln)) }
-
-  for alarm in @alarms {
-    if not alarms.has(alarm) { @news.push(:all_clear(alarm)) }
-  }
-
-  for alarm in alarms {
-    if not @alarms.has(alarm) { @news.push(:alarm(alarm)) }
-  }
-
-  @alarms = alarms
+  of_load: List<Alarm> = if @load is :running(running) { running.watch.alarms(@kiln) } else { [] }
+  @alarms.update(@gauge, @switch, of_load, edit @news)
 }

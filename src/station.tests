@@ -2,7 +2,7 @@ import tasks
 import ./fake_kilns { FakeKiln }
 import ./glass { Anneal }
 import ./request { Segment }
-import ./samples { fusing_glass, fusing_range, sample_kiln }
+import ./samples { fusing_range, sample_kiln }
 import ./units { Celsius, Rate, degree }
 
 const soak = Segment { rate: 100, to: 520, soak_minutes: 60 }
@@ -95,21 +95,6 @@ test "a load that a stuck heater kept hot is still brought down" {
   expect station.take_news().has(:alarm(:too_hot))
   station.run(60)
   expect (station.setpoint() - 634 * degree).abs() < degree
-}
-
-test "the forecast is for the hottest point ahead" {
-  kiln = sample_kiln()
-  expect forecast(kiln, Firing.new(kiln, [soak], soaking.glass(), 20 * degree)) == 14
-  expect forecast(kiln, Firing.new(kiln, [soak], soaking.glass(), 820 * degree)) == 22
-  expect forecast(kiln, Firing.new(kiln, [], soaking.glass(), 2000 * degree)) == cycle
-  expect forecast(kiln, Firing.new(kiln, [], fusing_glass, 2000 * degree)) == 13
-}
-
-test "a load is booked for its annealing soak if its program comes within the margin of it" {
-  kiln = sample_kiln()
-  (to, booked_for) = each((469, 469), (470, 482))
-  firing = Firing.new(kiln, [Segment { rate: 100, to }], fusing_glass, 20 * degree)
-  expect firing.hottest_ahead(kiln) == booked_for * degree
 }
 
 // The air in the kiln loses 30 degrees in under a minute, as when its door is opened.

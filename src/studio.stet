@@ -3,13 +3,14 @@
 must only panic explicitly
 
 import ./events { Event, Wait }
+import ./forecast
 import ./kiln { Kiln, holds }
 import ./panel { Order, Panel, Report, worst_draw }
 import ./reach { Heat }
 import ./request { Refusal, Request }
 import ./rota { Need, Rota, Slot }
 import ./sharing { Bid }
-import ./station { Station, forecast }
+import ./station { Station }
 import ./units { Temperature, Watts, cycle, degree }
 
 pub type Studio {
@@ -126,7 +127,7 @@ fn Studio.book_for_piece(edit self, kiln: Size) -> Bool {
     @can_hold(kiln, anneal.from * degree)
   }
 
-  turns = @stations[kiln].turns_for_piece() else return true
+  turns = forecast.for_piece(@stations[kiln]) else return true
   var needs = @needs()
   needs[kiln].turns = max(needs[kiln].turns, turns)
   if not @rota.covers(needs) { @rota = rota.plan(@panel.limit, needs) else return false }
@@ -405,7 +406,7 @@ fn Studio.try_to_start(edit self, kiln: Size) -> Bool {
   :waiting(waiting) = @stations[kiln].load else return false
   firing = waiting.firing(@stations[kiln].kiln, @stations[kiln].gauge)
   var needs = @needs()
-  needs[kiln].turns = forecast(@stations[kiln].kiln, firing)
+  needs[kiln].turns = forecast.for_firing(@stations[kiln].kiln, firing)
   @rota = rota.plan(@panel.limit, needs) else return false
   @stations[kiln].start(firing)
   true
@@ -460,7 +461,7 @@ fn Studio.need(self, kiln: Size) -> Need {
   require kiln < @stations.size
 
   station = @stations[kiln]
-  turns = if @is_stuck(kiln) { cycle } else { station.turns_needed() }
+  turns = if @is_stuck(kiln) { cycle } else { forecast.for_station(station) }
   Need { watts: station.kiln.watts, turns }
 }
 
