@@ -2,8 +2,7 @@
 must only panic explicitly
 
 import ./alarms { Alarms }
-import ./events { Alarm, News, Outcome, Wait }
-import ./fall { Fall }
+import ./events { Alarm, News, Wait }
 import ./firing { Firing }
 import ./gauge { Finding, Gauge, Phase }
 import ./glass { Glass }
@@ -11,40 +10,11 @@ import ./health { Health }
 import ./kiln { Kiln }
 import ./reach { Heat }
 import ./request { PieceFault, Request }
+import ./running { Running }
 import ./units { Temperature, degree }
 import ./waiting { Waiting }
-import ./watch { Watch }
-
-// After this long without a thermometer, a load's program is given up, and it's brought down.
-const max_blind_seconds = 30 * 60
-
-// How long a worker with nothing else to do waits for the switch of a load that may still need it.
-const max_stranded_seconds = 30 * 60
 
 pub type Load = empty | waiting(Waiting) | running(Running)
-
-// Whether the readings that a firing started on are known to be right. Until it has had heat or
-// been seen to cool, they may have been too high. Only a load that started above its annealing
-// range is watched for a fall.
-pub type Footing = provisional(Fall?) | heated | seen_to_cool
-
-// Why a firing has to start over from a lower temperature.
-pub type Restart = was_misread | may_have_cooled
-
-pub data Running {
-  request: Request,  // what it would start over as
-  ticket: Int,
-  firing: Firing,
-  watch: Watch,
-  started_at: Temperature,
-  footing: Footing,
-  restart: Restart? = none,  // if it has to start over at the end of this turn
-  is_stopped: Bool,          // by the user, or for heating far too slowly
-  outcome: Outcome,
-  may_have_drifted: Bool = false,
-  blind_turns: Int = 0,
-  stranded_turns: Int = 0,
-}
 
 pub type Station {
   pub readonly kiln: Kiln,
@@ -93,9 +63,6 @@ pub type Station {
     @owed_to_piece() >= (old self).owed_to_piece() - (old self).piece_may_pay(@gauge.temperature)
       or @missed_soaks() > (old self).missed_soaks()
   }
-
-  // A firing starts over with the same glass.
-  claim if @load is :running(running) { running.request.glass() == running.firing.glass }
 
   // A load that's being brought down for good never goes back to its program.
   claim every method {
@@ -166,32 +133,12 @@ pub fn Station.hear_thermometer(edit self, now: MonotonicTime, reading: Temperat
     (old self).phase() is :established and (old @gauge).pace.standing is not :keeping_up
   }
 
-  phase = @phase()
   is_rising = @load is :running(running) and running.firing.is_rising()
-  finding = @gauge.hear(@kiln, now, reading, phase, is_rising)
-  if edit @load is :running(running) { running.hear(@kiln, @gauge, phase, finding) }
+  finding = @gauge.hear(@kiln, now, reading, @phase(), is_rising)
+  if edit @load is :running(running) { running.hear(@kiln, @gauge, finding) }
   @update_alarms()
   if finding is some(Finding { is_too_slow: true, .. }) { @end_slow_firing() }
   finding is not none
-}
-
-// Takes in a try at reading the thermometer, whether or not that was believed. No step here reads
-// what another writes, so their order doesn't matter.
-fn Running.hear(edit self, kiln: Kiln, gauge: Gauge, phase: Phase, finding: Finding?) {
-  if gauge.is_disturbed_by_door(kiln) or @firing.has_rebounded(kiln, gauge.temperature) {
-    @may_have_drifted = true
-  }
-
-  found = finding else return
-  if found.has_moved_unwatched { @may_have_drifted = true }
-
-  // This can't wait for the turn's end, when a load that has drifted is watched afresh.
-  @watch.replay_missed_turns(kiln, @firing, found.missed_turns, found.before, gauge.temperature)
-
-  if phase is :provisional and found.plunge is some(plunge) {
-    may_have_cooled = plunge.was_in_reach or plunge.from < @started_at - kiln.margin()
-    @restart = if may_have_cooled { :may_have_cooled } else { :was_misread }
-  }
 }
 
 // A thermocouple that's half out of its kiln keeps moving, so it's believed, and it would keep the
@@ -199,14 +146,11 @@ fn Running.hear(edit self, kiln: Kiln, gauge: Gauge, phase: Phase, finding: Find
 fn Station.end_slow_firing(edit self) {
   @news.push(:alarm(:heating_too_slowly))
   @stop()
-  if edit @load is :running(running) { running.outcome = :cut_short }
+  if edit @load is :running(running) { running.mark_cut_short() }
 }
 
-fn Running.is_provisional(self) -> Bool { @footing is :provisional(_) }
-
 fn Station.phase(self) -> Phase {
-  :running(running) = @load else return :no_firing
-  if running.is_provisional() and @gauge.heat is :off { :provisional } else { :established }
+  if @load is :running(running) { running.phase(@gauge) } else { :no_firing }
 }
 
 // An order that would change the heater may take effect at any moment, or never.
@@ -217,7 +161,7 @@ pub fn Station.order_switch(edit self, now: MonotonicTime, is_on: Bool) {
 
 pub fn Station.hear_switch(edit self, now: MonotonicTime, went_well: Bool, heat: Heat) {
   @gauge.set_heat(@kiln, now, heat)
-  if edit @load is :running(running) and heat is not :off { running.footing = :heated }
+  if edit @load is :running(running) and heat is not :off { running.note_heat() }
   @switch.record(went_well)
   @update_alarms()
 }
@@ -256,33 +200,14 @@ pub fn Station.start(edit self, take firing: Firing) {
 
   :waiting(waiting) = @load else panic("only a waiting load is started")
   @news.push(:started(@gauge.as_reported(@gauge.temperature)))
-  @news.push(stage(@kiln, firing, @gauge))
-  is_stopped = waiting.stopped_turns is not none
-  @load = :running(Running {
-    request: waiting.request,
-    ticket: waiting.ticket,
-    watch: Watch.new(@gauge.temperature),
-    started_at: @gauge.temperature,
-    footing: first_footing(@kiln, firing.glass, @gauge.temperature),
-    is_stopped,
-    outcome: if is_stopped { :cut_short } else { :completed },
-    firing,
-  })
-}
-
-// A load that starts above its range may get no heat for hours, and has a soak to lose meanwhile.
-fn first_footing(kiln: Kiln, glass: Glass, start: Temperature) -> Footing {
-  is_above_range = glass.anneal is some(anneal) and start > anneal.point()
-  :provisional(if is_above_range { Fall.new(kiln, start) } else { none })
+  running = Running.new(@kiln, waiting, firing, @gauge.temperature)
+  @news.push(running.stage(@kiln, @gauge))
+  @load = :running(running)
 }
 
 // Why a piece can't be added to this load, if it can't.
 pub fn Station.piece_fault(self) -> PieceFault? {
-  :running(running) = @load else return :not_running
-  if (running.firing.glass.anneal?.soak_minutes else 0) == 0 { return :no_soak }
-  if running.outcome is :cut_short { return :cut_short }
-  if not running.firing.soak.was_incurred { return :never_hot }
-  none
+  if @load is :running(running) { running.piece_fault() } else { :not_running }
 }
 
 pub fn Station.add_piece(edit self, now: MonotonicTime) {
@@ -297,41 +222,21 @@ pub fn Station.add_piece(edit self, now: MonotonicTime) {
       == max(before.firing.hottest_ahead(@kiln), anneal.from * degree)
 
   :running(running) = edit @load else panic("only a running load takes a piece")
-  running.firing.add_piece(@kiln, @gauge.temperature)
+  running.add_piece(@kiln, @gauge.temperature)
   @gauge.note_piece(@kiln, now)
   @news.push(:piece_added)
 }
 
-// The load gets back in line at its old place, so that its whole program is booked afresh. After a
-// stop it only comes down from where it really is.
 fn Station.start_over(edit self) {
   require @load is :running(Running { restart: some(_), .. })
 
   :running(running) = edit @load else return
-
-  // A soak is forgotten, since it may have been owed on a wrong reading. That's less likely if
-  // the kiln could have cooled this far, or had been seen to cool. A piece's is still owed.
-  has_piece = running.firing.soak.is_for_piece
-  if running.restart is some(:may_have_cooled)
-      and not has_piece
-      and running.firing.soak.is_owed()
-      and running.firing.glass.anneal is some(anneal)
-      and anneal.is_too_cold(@kiln, @gauge.temperature) {
-    @news.push(:alarm(:missed_soak))
-  }
-
+  if running.misses_soak_by_restart(@kiln, @gauge) { @news.push(:alarm(:missed_soak)) }
   if running.is_stopped {
-    running.restart = none
-    if not has_piece { running.firing.forget_soak() }
-    running.firing.bring_down(@gauge.temperature)
-    running.watch = Watch.new(@gauge.temperature)
-    if running.is_provisional() {
-      running.footing = first_footing(@kiln, running.firing.glass, @gauge.temperature)
-    }
-
-    @news.push(stage(@kiln, running.firing, @gauge))
+    running.come_down_afresh(@kiln, @gauge.temperature)
+    @news.push(running.stage(@kiln, @gauge))
   } else {
-    @load = :waiting(Waiting { request: running.request, ticket: running.ticket, has_piece })
+    @load = :waiting(running.back_in_line())
     @news.push(:starting_over)
   }
 }
@@ -349,12 +254,9 @@ pub fn Station.stop(edit self) {
       @drop_if_due()
     }
     :running(running) => {
-      running.is_stopped = true
-      if not running.firing.ahead.is_empty() {
-        running.firing.bring_down(@gauge.temperature)
-        running.outcome = :cut_short
-        @news.push(stage(@kiln, running.firing, @gauge))
-      }
+      had_program = not running.firing.ahead.is_empty()
+      running.stop(@gauge.temperature)
+      if had_program { @news.push(running.stage(@kiln, @gauge)) }
     }
   }
 }
@@ -463,9 +365,7 @@ pub fn Station.end_turn(edit self, was_heated: Bool) {
     segments_ahead = running.firing.ahead.size
     was_unmeasured = running.firing.soak.is_unmeasured()
     soak_news = running.advance(@kiln, @gauge, @switch)
-    if running.firing.ahead.size != segments_ahead {
-      @news.push(stage(@kiln, running.firing, @gauge))
-    }
+    if running.firing.ahead.size != segments_ahead { @news.push(running.stage(@kiln, @gauge)) }
 
     if soak_news is some(news) { @news.push(news) }
     if running.firing.soak.is_unmeasured() and not was_unmeasured {
@@ -482,85 +382,12 @@ pub fn Station.end_turn(edit self, was_heated: Bool) {
   @update_alarms()
 }
 
-// Returns anything that's to be said of the annealing soak.
-fn Running.advance(edit self, kiln: Kiln, gauge: Gauge, switch: Health) -> News? {
-  // However a load fell behind, it's never so far below its setpoint that it would be rushed back.
-  claim @firing.setpoint <= gauge.temperature + 6 * degree + 4 * kiln.heating * kiln.turn_seconds
-  claim @firing.glass == old @firing.glass
-  claim if @firing.glass.anneal is some(anneal) and result is not some(:alarm(:missed_soak)) {
-    @firing.soak.owed_seconds == (old @firing.soak).due_after(kiln, anneal, gauge.temperature)
-  }
-
-  // What's paid without a thermometer is added up, until it's past five minutes.
-  claim if @firing.glass.anneal is some(anneal) and gauge.outage() is not none {
-    soak = old @firing.soak
-    paid = soak.owed_seconds - soak.due_after(kiln, anneal, gauge.temperature)
-    paid <= 0
-      or soak.unmeasured_seconds > 5 * 60
-      or @firing.soak.unmeasured_seconds == soak.unmeasured_seconds + paid
-  }
-
-  if gauge.may_be_a_ripple_off(kiln) or not switch.is_working() {
-    @may_have_drifted = true
-  } else if @may_have_drifted and gauge.is_working() {
-    @may_have_drifted = false
-    @watch = Watch.new(gauge.temperature)
-
-    // A door's drop is followed down like any loss of heat, since it may come back by itself.
-    is_door_drop = gauge.is_disturbed_by_door(kiln) and gauge.temperature < @firing.setpoint
-    if not is_door_drop { @firing.resume_from(kiln, gauge.temperature) }
-  }
-
-  if edit @footing is :provisional(some(fall)) {
-    reading = if gauge.is_freshly_read() { some(gauge.temperature) } else { none }
-    if fall.pass_turn(kiln, reading) { @footing = :seen_to_cool }
-  }
-
-  if gauge.is_working() { @blind_turns = 0 } else { @blind_turns += 1 }
-  is_long_blind = @blind_turns >= max_blind_seconds / kiln.turn_seconds
-  if is_long_blind and not @firing.ahead.is_empty() {
-    @firing.bring_down(gauge.temperature)
-    @outcome = :cut_short
-  }
-
-  // The kiln is judged by the setpoint that it was given, and not by the next one.
-  @watch.observe(kiln, @firing.glass, @firing.setpoint, gauge.temperature)
-
-  // Without its thermometer, even a load whose program is over can't be warmed back.
-  must_end = @outcome is :cut_short or @is_stopped or is_long_blind
-  soak_news = @firing.count_soak(kiln, gauge.temperature, must_end, gauge.outage())
-  @firing.advance(kiln, gauge.temperature, has_thermometer: gauge.is_working())
-  @firing.stay_with(kiln, gauge.temperature)
-  if @is_stranded(kiln, gauge, switch) { @stranded_turns += 1 } else { @stranded_turns = 0 }
-  soak_news
-}
-
-// Whether the load needs no more heat. Its setpoint can be far below it, so both have to be down.
-fn Running.is_done(self, kiln: Kiln, gauge: Gauge) -> Bool {
-  @firing.is_down(kiln) and @firing.glass.is_cool_enough(kiln, gauge.temperature)
-}
-
-// Whether the load is only waiting for a failed switch, and isn't seen to be hot.
-fn Running.is_stranded(self, kiln: Kiln, gauge: Gauge, switch: Health) -> Bool {
-  if switch.is_working() or not @firing.ahead.is_empty() { return false }
-  is_owing = @firing.soak.is_owed()
-  if gauge.is_working() {
-    return @is_done(kiln, gauge) or (is_owing and not @firing.glass.is_hot(kiln, gauge.temperature))
-  }
-
-  // An estimate that takes the heater to be on will never come down to the annealing range.
-  is_kept_up = is_owing or @firing.awaits_load(kiln, gauge.temperature)
-  @firing.is_down(kiln) or (is_kept_up and gauge.heat is not :off)
-}
-
 fn Station.owed_seconds(self) -> Size {
   if @load is :running(running) { running.firing.soak.owed_seconds } else { 0 }
 }
 
 pub fn Station.is_beyond_help(self) -> Bool {
-  @load is :running(running)
-    and running.is_stranded(@kiln, @gauge, @switch)
-    and running.stranded_turns >= max_stranded_seconds / @kiln.turn_seconds
+  @load is :running(running) and running.is_beyond_help(@kiln, @gauge, @switch)
 }
 
 // Lets go of a load that's beyond help, so that the worker can end.
@@ -571,17 +398,6 @@ pub fn Station.give_up(edit self) {
   @load = :empty
 }
 
-fn stage(kiln: Kiln, firing: Firing, gauge: Gauge) -> News {
-  if firing.ahead.first() is some(segment) {
-    :began(segment)
-  } else if firing.awaits_load(kiln, gauge.temperature) {
-    :coming_down(gauge.as_reported(gauge.temperature))
-  } else {
-    :coming_down(gauge.as_reported(firing.setpoint))
-  }
-}
-
-// An estimate never earns a firing its first heat, since it may come from a wrong first reading.
 pub fn Station.wants_heat(self) -> Bool {
   // A load that's over 3 degrees too cool asks for heat, unless it's ready to be let go. One that's
   // 3 too hot doesn't.
@@ -606,10 +422,7 @@ pub fn Station.wants_heat(self) -> Bool {
         and @can_be_left(running.firing.glass))
   }
 
-  @load is :running(running)
-    and @gauge.temperature < running.firing.setpoint + @gauge.nudge(@kiln)
-    and (not running.is_provisional() or @gauge.is_freshly_read())
-    and not running.is_done(@kiln, @gauge)
+  @load is :running(running) and running.wants_heat(@kiln, @gauge)
 }
 
 pub fn Station.overcooling(self) -> Size {
