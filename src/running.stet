@@ -150,8 +150,23 @@ fn Running.drop_program(edit self, temperature: Temperature) {
 
 pub fn Running.mark_cut_short(edit self) { @outcome = :cut_short }
 
-// Returns anything that's to be said of the annealing soak.
-pub fn Running.advance(edit self, kiln: Kiln, gauge: Gauge, switch: Health) -> News? {
+pub fn Running.end_turn(
+  edit self,
+  kiln: Kiln,
+  gauge: Gauge,
+  switch: Health,
+  edit news: List<News>,
+) {
+  segments_ahead = @firing.ahead.size
+  was_unmeasured = @firing.soak.is_unmeasured()
+  soak_news = @advance(kiln, gauge, switch)
+  if @firing.ahead.size != segments_ahead { news.push(@stage(kiln, gauge)) }
+  if soak_news is some(said) { news.push(said) }
+  if @firing.soak.is_unmeasured() and not was_unmeasured { news.push(:alarm(:unmeasured_soak)) }
+}
+
+// Moves on by one turn, and returns anything that's to be said of the annealing soak.
+fn Running.advance(edit self, kiln: Kiln, gauge: Gauge, switch: Health) -> News? {
   // However a load fell behind, it's never so far below its setpoint that it would be rushed back.
   claim @firing.setpoint <= gauge.temperature + 6 * degree + 4 * kiln.heating * kiln.turn_seconds
   claim @firing.glass == old @firing.glass

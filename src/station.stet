@@ -362,15 +362,7 @@ pub fn Station.end_turn(edit self, was_heated: Bool) {
   @drop_if_due()
   if @load is :running(Running { restart: some(_), .. }) { @start_over() }
   if edit @load is :running(running) {
-    segments_ahead = running.firing.ahead.size
-    was_unmeasured = running.firing.soak.is_unmeasured()
-    soak_news = running.advance(@kiln, @gauge, @switch)
-    if running.firing.ahead.size != segments_ahead { @news.push(running.stage(@kiln, @gauge)) }
-
-    if soak_news is some(news) { @news.push(news) }
-    if running.firing.soak.is_unmeasured() and not was_unmeasured {
-      @news.push(:alarm(:unmeasured_soak))
-    }
+    running.end_turn(@kiln, @gauge, @switch, edit @news)
 
     // A heater that won't go off makes its load hot again.
     if running.is_done(@kiln, @gauge) and not was_heated {
