@@ -305,6 +305,8 @@ pub fn Gauge.is_working(self) -> Bool { @health.is_working() }
 // Why the thermometer's alarm is on, if it is. One that has yet to answer has no outage, though it
 // isn't working either.
 pub fn Gauge.outage(self) -> Outage? {
+  claim (result is not none) == @health.has_failed()
+
   if not @health.has_failed() { return none }
   if @refused is none { :silent } else { :disputed }
 }

@@ -112,7 +112,7 @@ pub fn Running.misses_soak_by_restart(self, kiln: Kiln, gauge: Gauge) -> Bool {
 
 // Starts over at its old place in line, so that its whole program is booked afresh.
 pub fn Running.back_in_line(self) -> Waiting {
-  Waiting { request: @request, ticket: @ticket, has_piece: @firing.soak.is_for_piece }
+  Waiting { request: copy @request, ticket: @ticket, has_piece: @firing.soak.is_for_piece }
 }
 
 // Starts over after a stop, when it only comes down from where it really is.

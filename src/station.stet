@@ -2,7 +2,7 @@
 must only panic explicitly
 
 import ./alarms { Alarms }
-import ./events { Alarm, News, Wait }
+import ./events { Alarm, Figure, News, Wait }
 import ./firing { Firing }
 import ./gauge { Finding, Gauge, Phase }
 import ./glass { Glass }
@@ -115,6 +115,8 @@ pub fn Station.new(take kiln: Kiln) -> Station {
 // Returns what has happened here since the last call.
 pub fn Station.take_news(edit self) -> List<News> { replace(edit @news, []) }
 
+fn Station.reported_temperature(self) -> Figure { @gauge.as_reported(@gauge.temperature) }
+
 // Returns whether the reading was believed.
 pub fn Station.hear_thermometer(edit self, now: MonotonicTime, reading: Temperature?) -> Bool {
   // A load whose believed readings have stayed too far behind on a rising ramp is brought down for
@@ -131,6 +133,12 @@ pub fn Station.hear_thermometer(edit self, now: MonotonicTime, reading: Temperat
   // That takes a firing that has had heat, and readings that were behind already.
   claim if result and @gauge.pace.standing is :outrun {
     (old self).phase() is :established and (old @gauge).pace.standing is not :keeping_up
+  }
+
+  // No reading gives a load more to be booked for.
+  claim if @load is :running(running) {
+    old @load is :running(before)
+      and running.firing.hottest_ahead(@kiln) <= before.firing.hottest_ahead(@kiln)
   }
 
   is_rising = @load is :running(running) and running.firing.is_rising()
@@ -185,9 +193,7 @@ pub fn Station.keep_waiting(edit self, reason: Wait) {
   if edit @load is :waiting(waiting) and waiting.reason != reason {
     waiting.reason = reason
     @news.push(:waiting(reason))
-    if @is_waiting_hot() {
-      @news.push(:left_hot(@gauge.as_reported(@gauge.temperature)))
-    }
+    if @is_waiting_hot() { @news.push(:left_hot(@reported_temperature())) }
   }
 }
 
@@ -199,7 +205,7 @@ pub fn Station.start(edit self, take firing: Firing) {
   }
 
   :waiting(waiting) = @load else panic("only a waiting load is started")
-  @news.push(:started(@gauge.as_reported(@gauge.temperature)))
+  @news.push(:started(@reported_temperature()))
   running = Running.new(@kiln, waiting, firing, @gauge.temperature)
   @news.push(running.stage(@kiln, @gauge))
   @load = :running(running)
@@ -267,10 +273,7 @@ fn Station.drop_if_due(edit self) {
 
   if waiting.has_piece { @news.push(:alarm(:missed_soak)) }
   @news.push(:dropped)
-  if @is_waiting_hot() {
-    @news.push(:left_hot(@gauge.as_reported(@gauge.temperature)))
-  }
-
+  if @is_waiting_hot() { @news.push(:left_hot(@reported_temperature())) }
   @load = :empty
 }
 
@@ -366,7 +369,7 @@ pub fn Station.end_turn(edit self, was_heated: Bool) {
 
     // A heater that won't go off makes its load hot again.
     if running.is_done(@kiln, @gauge) and not was_heated {
-      @news.push(:ended(running.outcome, @gauge.as_reported(@gauge.temperature)))
+      @news.push(:ended(running.outcome, @reported_temperature()))
       @load = :empty
     }
   }
@@ -386,7 +389,7 @@ pub fn Station.is_beyond_help(self) -> Bool {
 pub fn Station.give_up(edit self) {
   if not @is_beyond_help() { return }
   if @owed_seconds() > 0 { @news.push(:alarm(:missed_soak)) }
-  @news.push(:ended(:given_up, @gauge.as_reported(@gauge.temperature)))
+  @news.push(:ended(:given_up, @reported_temperature()))
   @load = :empty
 }
 
