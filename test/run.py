@@ -1,51 +1,12 @@
 #!/usr/bin/env python3
 """Runs the built program, $PROGRAM, with real sockets, signals and time, in an empty folder."""
 import asyncio
-import json
 import os
 import signal
 import sys
-from pathlib import Path
 
 sys.dont_write_bytecode = True
-sys.path.insert(0, str(Path(__file__).resolve().parent.parent / "demo"))
-from kilns import Studio
-
-PORT = int(os.environ["PORT"])
-PIPE = asyncio.subprocess.PIPE
-
-
-async def start(folder, limit, kiln_count, stdin, stderr):
-    """Starts a worker, and its pretend 6 kW kilns. Each kiln has its own loopback address."""
-    config = {"limit_watts": limit, "turn_seconds": 1, "kilns": [
-        {"name": f"k{n}", "watts": 6000, "heating": 54000, "heat_loss": 5000,
-         "thermometer": f"127.0.0.{n + 1}:{PORT}", "switch": f"127.0.0.{n + 1}:{PORT + 1}"}
-        for n in range(kiln_count)]}
-    os.mkdir(folder)
-    Path(folder, "studio.json").write_text(json.dumps(config))
-    studio = Studio(config)
-    await studio.listen()
-    worker = await asyncio.create_subprocess_exec(
-        os.environ["PROGRAM"], folder, stdin=stdin, stdout=PIPE, stderr=stderr)
-    return studio, worker
-
-
-def line(**fields):
-    return json.dumps(fields).encode() + b"\n"
-
-
-def request(kiln, peak, segment_count=1, safe_cooling=3600, **more):
-    program = [{"rate": 54000, "to": peak, "soak_minutes": 60}] * segment_count
-    return line(kiln=kiln, safe_cooling=safe_cooling, program=program, **more)
-
-
-async def finish(studio, worker, limit):
-    """Stops the worker, and returns the rest of its output."""
-    worker.send_signal(signal.SIGTERM)
-    output = (await worker.stdout.read()).decode()
-    assert await worker.wait() == 0, output
-    assert studio.watts() == 0 and studio.peak_watts == limit, studio.peak_watts
-    return output
+from harness import PIPE, check, finish, line, request
 
 
 async def two_kilns_share_one_heaters_power(studio, worker):
@@ -103,20 +64,8 @@ async def unreadable_input_is_reported(_studio, worker):
     assert b"standard input" in errors, errors
 
 
-async def check(story, folder, limit, kiln_count, stdin=PIPE, stderr=None):
-    studio, worker = await start(folder, limit, kiln_count, stdin, stderr)
-    try:
-        await asyncio.wait_for(story(studio, worker), 120)
-    finally:
-        if worker.returncode is None:
-            worker.kill()
-            await worker.wait()
-        for server in studio.servers:
-            server.close()
-
-
-if __name__ == "__main__":
-    asyncio.run(check(two_kilns_share_one_heaters_power, "two", 6000, 2))
-    asyncio.run(check(many_kilns_with_long_programs_and_unread_output, "many", 240_000, 100))
-    asyncio.run(check(pieces_go_into_a_long_program, "pieces", 6000, 1))
-    asyncio.run(check(unreadable_input_is_reported, "deaf", 6000, 1, stdin=os.open(".", os.O_RDONLY), stderr=PIPE))
+asyncio.run(check(two_kilns_share_one_heaters_power, "two", 6000, 2))
+asyncio.run(check(many_kilns_with_long_programs_and_unread_output, "many", 240_000, 100))
+asyncio.run(check(pieces_go_into_a_long_program, "pieces", 6000, 1))
+asyncio.run(check(unreadable_input_is_reported, "deaf", 6000, 1,
+                  stdin=os.open(".", os.O_RDONLY), stderr=PIPE))

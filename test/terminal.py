@@ -2,7 +2,6 @@
 """Runs the built program, $PROGRAM, from bash on a terminal, and presses Ctrl-Z."""
 import asyncio
 import fcntl
-import json
 import os
 import random
 import signal
@@ -11,8 +10,7 @@ import termios
 from pathlib import Path
 
 sys.dont_write_bytecode = True
-from run import PORT, request
-from kilns import Studio
+from harness import close_studio, kiln_entry, open_studio, request
 
 CTRL_Z = b"\x1a"
 KEYS = [CTRL_Z, b"ls /nonexist\n", b"fg\n", b"bg\n", b"\n", b"half a line"]
@@ -29,19 +27,13 @@ class Shop:
 
     def __init__(self, number):
         self.folder = Path(f"shop{number}")
-        self.folder.mkdir()
-        host = f"127.0.0.{number + 1}"
-        config = {"limit_watts": 6000, "turn_seconds": 1, "kilns": [
-            {"name": "a", "watts": 6000, "heating": 600, "heat_loss": 30,
-             "thermometer": f"{host}:{PORT}", "switch": f"{host}:{PORT + 1}"}]}
-        (self.folder / "studio.json").write_text(json.dumps(config))
-        self.studio = Studio(config)
-        self.kiln = self.studio.kilns[0]
+        self.entry = kiln_entry("a", number, heating=600, heat_loss=30)
         self.screen = b""
         self.job = None
 
     async def open(self):
-        await self.studio.listen()
+        self.studio = await open_studio(self.folder, 6000, [self.entry])
+        self.kiln = self.studio.kilns[0]
         self.terminal, device = os.openpty()
         self.shell = await asyncio.create_subprocess_exec(
             "bash", "--norc", "+o", "history", "-i", cwd=self.folder,
@@ -62,8 +54,7 @@ class Shop:
             pass  # It has ended by itself.
         self.shell.kill()
         await self.shell.wait()
-        for server in self.studio.servers:
-            server.close()
+        close_studio(self.studio)
 
     def type(self, keys):
         os.write(self.terminal, keys)
