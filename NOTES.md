@@ -84,7 +84,7 @@ README.md's known limits say where the program falls short of these.
 
 **Stopping**
 - A stop skips any soak of the program's, and brings the load down from where it is. A second signal changes nothing.
-- A hot load that's waiting starts as soon as its devices work and it can be booked, only comes down, and ends "brought down early". It's dropped if it cools enough first. Without its thermometer, it stays hot until the estimate has cooled.
+- A hot load that's waiting starts as soon as its devices work and it can be booked, only comes down, and ends "brought down early". It's dropped if it cools enough first, or if a device of its own is failing 30 minutes or more after the stop. Without its thermometer, it stays hot until the estimate has cooled.
 - Ctrl-Z changes nothing, unless the worker is still reading a terminal and isn't the first process of its job. It then prints `no more input is read after Ctrl-Z, but the firings carry on`, and `fg` doesn't bring that input back.
 - A load whose switch has failed is only given up when the worker has nothing else to wait for, and no sooner than 30 minutes after its setpoint has come down. A setpoint that's kept up for annealing counts as down if the load reads too cool to be hot, or if it has no thermometer and its heater counts as on. One that's seen to be hot is never given up.
 - Once every load is down or given up, a switch gets ten more minutes to confirm "off".
